@@ -1,0 +1,57 @@
+// Every length is a whole number of micrometers. Inches and millimeters are both exact in those, so
+// no rounding error can decide whether a reading is over its limit.
+pub const millimeter = 1000
+pub const inch = 25_400
+pub const foot = 12 * inch
+pub const meter = 1000 * millimeter
+
+// A slope is in hundredths of a percent, so this one rises as far as it runs.
+pub const one_in_one = 10_000
+
+// A station is a distance along the route.
+pub data Point { station: Int, height: Int }
+
+// A stretch of the route between two stations, which includes both.
+pub data Span { from: Int, to: Int }
+
+pub fn Span.length(self) -> Int { @to - @from }
+pub fn Span.middle(self) -> Int { @from + @length() / 2 }
+pub fn Span.has(self, station: Int) -> Bool { @from <= station <= @to }
+pub fn Span.covers(self, other: Span) -> Bool { @from <= other.from and other.to <= @to }
+
+// Spans that only touch don't overlap.
+pub fn Span.overlaps(self, other: Span) -> Bool { @from < other.to and other.from < @to }
+
+// The straight line through two points, which goes on past both.
+pub data Line { left: Point, right: Point } where left.station < right.station
+
+pub fn Line.run(self) -> Int { @right.station - @left.station }
+pub fn Line.rise(self) -> Int { @right.height - @left.height }
+
+// This is rounded as a digital level rounds it, so 1 in 12 reads 8.33% whichever way it runs.
+pub fn Line.slope(self) -> Int {
+  steepness = (2 * @rise().abs() * one_in_one + @run()) / (2 * @run())
+  if @rise() < 0 { -steepness } else { steepness }
+}
+
+// The height at a station, multiplied by the run so that it's exact.
+pub spec fn Line.scaled_height(self, station: Int) -> Int {
+  @left.height * (@right.station - station) + @right.height * (station - @left.station)
+}
+
+// How far the line is above a point, multiplied by the run so that it's exact.
+pub fn Line.scaled_clearance(self, point: Point) -> Int {
+  @rise() * (point.station - @left.station) - (point.height - @left.height) * @run()
+}
+
+// This is rounded up, so it's over a limit just when the exact clearance is.
+pub fn Line.clearance(self, point: Point) -> Int { @scaled_clearance(point).ceil_div(@run()) }
+
+// The height is rounded up, so whatever clears this point clears the line there too.
+pub fn Line.point_at(self, station: Int) -> Point {
+  claim result.station == station
+  claim 0 <= result.height * @run() - @scaled_height(station) < @run()
+
+  climb = (@rise() * (station - @left.station)).ceil_div(@run())
+  Point { station, height: @left.height + climb }
+}

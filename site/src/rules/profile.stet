@@ -1,0 +1,67 @@
+import ./geometry { Line, Point, Span }
+
+// The measured surface. It runs straight from each sample to the next, and that stretch is a piece.
+pub type Profile { pub readonly points: List<Point> }
+  claim @points.size >= 2
+  claim every later in 0..@points.size {
+    every earlier in 0..later { @points[earlier].station < @points[later].station }
+  }
+
+// Returns none unless there are at least two points, and each is further along than the last.
+pub fn Profile.of(take points: List<Point>) -> Profile? {
+  if points.size < 2 { return none }
+  for i in 1..points.size {
+    if points[i - 1].station >= points[i].station { return none }
+  }
+
+  Profile { points }
+}
+
+pub fn Profile.piece_count(self) -> Int { @points.size - 1 }
+
+pub fn Profile.piece(self, index: Int) -> Line {
+  Line { left: @points[index], right: @points[index + 1] }
+}
+
+// The stretch from one sample to another.
+pub fn Profile.between(self, first: Int, last: Int) -> Span {
+  Span { from: @points[first].station, to: @points[last].station }
+}
+
+pub fn Profile.span(self) -> Span { @between(0, @piece_count()) }
+
+// Finds the piece that a station is on. Where two meet, it's the later one.
+pub fn Profile.piece_at(self, station: Int) -> Int {
+  require @span().has(station)
+  claim 0 <= result < @piece_count() and @points[result].station <= station
+  claim station < @points[result + 1].station or result == @piece_count() - 1
+
+  var low = 0, high = @piece_count()
+  while high - low > 1 {
+    middle = (low + high) / 2
+    if @points[middle].station <= station { low = middle } else { high = middle }
+  }
+
+  low
+}
+
+pub fn Profile.point_at(self, station: Int) -> Point {
+  @piece(@piece_at(station)).point_at(station)
+}
+
+// The station may be off either end of the route.
+pub fn Profile.nearest_sample(self, station: Int) -> Int {
+  index = @piece_at(station.clamp(@span().from, @span().to))
+  if station <= @between(index, index + 1).middle() { index } else { index + 1 }
+}
+
+// The corners of the surface along a span: its two ends, and every sample between them.
+pub fn Profile.outline(self, span: Span) -> List<Point> {
+  require span.from < span.to and @span().covers(span)
+
+  (first, last) = (@piece_at(span.from), @piece_at(span.to - 1))
+  var corners: List<Point> = @points[first..last + 2]
+  corners[0] = @piece(first).point_at(span.from)
+  corners[last + 1 - first] = @piece(last).point_at(span.to)
+  corners
+}

@@ -1,0 +1,41 @@
+// Surfaces for the other tests to measure.
+import ./geometry { Point, Span, inch }
+import ./profile { Profile }
+
+pub fn inches(count: F64) -> Int {
+  (count * F64(inch)).round().to_int() else panic("that's a small number")
+}
+
+pub fn span(from: F64, to: F64) -> Span { Span { from: inches(from), to: inches(to) } }
+
+pub fn point(station: F64, height: F64) -> Point {
+  Point { station: inches(station), height: inches(height) }
+}
+
+// A surface with a sample at each corner, which is a station and a height in inches.
+pub fn sparse(corners: [(F64, F64)]) -> Profile {
+  Profile.of(corners.map(corner => point(corner.0, corner.1))) else panic("they're in order")
+}
+
+// The same surface, with a sample at every inch.
+pub fn surface(corners: [(F64, F64)]) -> Profile {
+  shape = sparse(corners)
+  points = List.filled_by(shape.span().to / inch + 1, i => shape.point_at(i * inch))
+  Profile.of(points) else panic("they're in order")
+}
+
+// A rough, unevenly sampled surface, from generated runs and rises.
+pub fn rough(moves: [(u8, i8)]) -> Profile {
+  var last = point(1.0, 0.0)
+  var points: List<Point> = [point(0.0, 0.0), last]
+  for (run, rise) in moves {
+    last = Point {
+      station: last.station + 1 + Int(run) * 499,
+      height: last.height + Int(rise) * 601,
+    }
+
+    points.push(last)
+  }
+
+  Profile.of(points) else panic("they're in order")
+}
