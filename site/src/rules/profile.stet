@@ -1,3 +1,4 @@
+import ./clearance
 import ./geometry { Line, Point, Span }
 
 // The measured surface. It runs straight from each sample to the next, and that stretch is a piece.
@@ -58,6 +59,7 @@ pub fn Profile.nearest_sample(self, station: Int) -> Int {
 // The corners of the surface along a span: its two ends, and every sample between them.
 pub fn Profile.outline(self, span: Span) -> List<Point> {
   require span.from < span.to and @span().covers(span)
+  claim clearance.is_outline(result, self, span, @piece_at(span.from))
 
   (first, last) = (@piece_at(span.from), @piece_at(span.to - 1))
   var corners: List<Point> = @points[first..last + 2]
