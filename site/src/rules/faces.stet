@@ -1,0 +1,61 @@
+import ./geometry { Line, Span, inch, millimeter }
+import ./profile { Profile }
+
+// Between samples that are further apart than this, a lip can't be told from a slope.
+pub const close_spacing = 4 * inch
+
+// A smaller change of level is taken for the surface's texture, or the instrument's noise.
+pub const smallest_face = 2 * millimeter
+
+// An abrupt change of level, which is a lip or a step. Its height is negative if it drops.
+pub data Face { span: Span, height: Int }
+
+pub fn find_faces(profile: Profile) -> List<Face> {
+  pieces = List.filled_by(profile.piece_count(), i => profile.piece(i))
+  var faces = List<Face>()
+  for i, piece in pieces {
+    height = jump(piece, typical_piece(pieces, i))
+    if height == 0 { continue }
+
+    // Close samples spread one face over several pieces.
+    span = profile.between(i, i + 1)
+    if faces.last() is some(last)
+        and last.span.to == span.from
+        and (last.height > 0) == (height > 0) {
+      faces[faces.size - 1] = Face {
+        span: Span { ..last.span, to: span.to },
+        height: last.height + height,
+      }
+    } else {
+      faces.push(Face { span, height })
+    }
+  }
+
+  faces.filter(face => face.height.abs() > smallest_face)
+}
+
+// How much of a piece's rise is abrupt. The grade around it is taken off, so that a lip measures
+// the same on a ramp as on the level.
+fn jump(piece: Line, typical: Line) -> Int {
+  if piece.run() > close_spacing {
+    return if is_wall(piece) { piece.rise() } else { 0 }
+  }
+
+  expected = if is_wall(typical) { 0 } else { typical.rise() * piece.run() / typical.run() }
+  extra = piece.rise() - expected
+
+  // A level spot on a ramp is unlike its neighbors too, but there's nothing there to catch a wheel.
+  toward_jump = if extra > 0 { piece.rise() } else { -piece.rise() }
+  stands_out = extra.abs() > smallest_face and toward_jump > smallest_face / 2
+  if stands_out or is_wall(piece) { extra } else { 0 }
+}
+
+fn is_wall(piece: Line) -> Bool { piece.rise().abs() * 3 >= piece.run() }
+
+// The median of the five nearest pieces by slope. That ignores a lip, but follows a change of
+// grade.
+fn typical_piece(pieces: [Line], index: Int) -> Line {
+  first = max(0, min(index - 2, pieces.size - 5))
+  nearby = pieces[first..min(first + 5, pieces.size)].sorted_by(piece => piece.slope())
+  nearby[nearby.size / 2]
+}

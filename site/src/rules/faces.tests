@@ -1,0 +1,27 @@
+import ./surfaces { inches, span, sparse, surface }
+
+test "lips and steps are found, up and down" {
+  ground = surface([(0.0, 0.0), (10.0, 0.0), (11.0, 0.3), (20.0, 0.3), (21.0, -6.0), (30.0, -6.0)])
+  expect find_faces(ground) == [
+    Face { span: span(10.0, 11.0), height: inches(0.3) },
+    Face { span: span(20.0, 21.0), height: inches(-6.3) },
+  ]
+}
+
+test "a lip on a ramp has its own height, whichever way it faces" {
+  lip = each(0.3, -0.3)
+  ground = surface([(0.0, 0.0), (10.0, 0.8), (11.0, 0.88 + lip), (21.0, 1.68 + lip)])
+  expect find_faces(ground) == [Face { span: span(10.0, 11.0), height: inches(lip) }]
+}
+
+test "a face that covers several samples is one face" {
+  ground =
+    sparse([(0.0, 0.0), (1.0, 0.0), (1.1, 0.1), (1.2, 0.2), (1.3, 0.3), (1.4, 0.4), (3.0, 0.4)])
+  expect find_faces(ground) == [Face { span: span(1.0, 1.4), height: inches(0.4) }]
+}
+
+test "the ends of a steep ramp, a level spot on it and a rough finish aren't faces" {
+  expect find_faces(surface([(0.0, 0.0), (10.0, 0.0), (20.0, 2.0), (30.0, 2.0)])).is_empty()
+  expect find_faces(surface([(0.0, 0.0), (10.0, 2.0), (12.0, 2.0), (22.0, 4.0)])).is_empty()
+  expect find_faces(sparse([(0.0, 0.0), (0.04, 0.03), (0.08, 0.0), (0.12, 0.03)])).is_empty()
+}
