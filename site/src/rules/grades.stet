@@ -1,0 +1,72 @@
+import ./faces { Face }
+import ./geometry { inch, millimeter, one_in_one }
+import ./limits { Limits }
+import ./profile { Profile }
+
+// A slope that rises no more than this is only unevenness, which the straightedge judges.
+const smallest_ramp = inch / 2
+
+// A ramp has to gain this much on the threshold slope to count, and has ended once it has lost
+// `ramp_ends_after`. With no such margins, noise would cut the route into slivers.
+const ramp_counts_after = 1 * millimeter
+const ramp_ends_after = 3 * millimeter
+
+pub type Grade = level | up | down | step
+
+// Says what each piece of the profile belongs to.
+pub fn grade_pieces(profile: Profile, faces: [Face], limits: Limits) -> List<Grade> {
+  claim result.size == profile.piece_count()
+
+  var is_face = List.filled(profile.piece_count(), false)
+  for face in faces {
+    is_face[profile.piece_at(face.span.from)..profile.nearest_sample(face.span.to)].fill(true)
+  }
+
+  var grades = List.filled(profile.piece_count(), Grade.level)
+  for (grade, direction) in [(Grade.up, 1), (Grade.down, -1)] {
+    for climb in find_climbs(profile, is_face, direction, limits.ramp_above) {
+      grades[climb.first..climb.end].fill(grade)
+    }
+  }
+
+  for step in faces.filter(face => face.height.abs() > limits.step_above) {
+    grades[profile.piece_at(step.span.from)..profile.nearest_sample(step.span.to)].fill(:step)
+  }
+
+  grades
+}
+
+// The pieces from `first` up to `end`. `lead` is how much more they rise than the threshold slope
+// would, multiplied by `one_in_one`.
+data Climb { first: Int, end: Int, rise: Int = 0, lead: Int = 0 }
+
+fn Climb.is_ramp(self) -> Bool {
+  @rise > smallest_ramp and @lead > ramp_counts_after * one_in_one
+}
+
+// Races the ground against the threshold slope. A climb starts where the ground begins to gain, and
+// ends where its lead is greatest. That puts both ends right on the corners, where a moving average
+// would blur them and make a short flat look longer than it is.
+fn find_climbs(profile: Profile, is_face: [Bool], direction: Int, threshold: Int) -> List<Climb> {
+  var climbs = List<Climb>()
+  var current = Climb { first: 0, end: 0 }
+  var best = current
+  for i in 0..profile.piece_count() {
+    current.end = i + 1
+    if not is_face[i] {
+      piece = profile.piece(i)
+      current.rise += direction * piece.rise()
+      current.lead += direction * piece.rise() * one_in_one - threshold * piece.run()
+    }
+
+    if current.lead > best.lead { best = current }
+    if current.lead <= 0 or best.lead - current.lead > ramp_ends_after * one_in_one {
+      if best.is_ramp() { climbs.push(best) }
+      current = Climb { first: i + 1, end: i + 1 }
+      best = current
+    }
+  }
+
+  if best.is_ramp() { climbs.push(best) }
+  climbs
+}

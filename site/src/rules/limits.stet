@@ -1,0 +1,16 @@
+import ./geometry { inch }
+
+// What the inspector enters. The defaults follow the 2010 ADA Standards where those give a figure.
+pub data Limits {
+  straightedge: Int = 24 * inch,
+  max_ramp_slope: Int = 833,
+  max_rise: Int = 30 * inch,
+  min_landing: Int = 60 * inch,
+  max_landing_slope: Int = 208,
+  max_lip: Int = inch / 4,
+  max_gap: Int = inch / 4,
+  // Ground that's steeper than this is a ramp.
+  ramp_above: Int = 500,
+  // A face that's taller than this is a step.
+  step_above: Int = 2 * inch,
+}

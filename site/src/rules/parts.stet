@@ -1,0 +1,96 @@
+import ./faces { Face }
+import ./geometry { Span, foot }
+import ./grades { Grade, grade_pieces }
+import ./limits { Limits }
+import ./profile { Profile }
+
+// If less than this is left over beside a landing, it's part of that landing.
+const shortest_walkway = 2 * foot
+
+pub table PartKind | title: Str {
+  walkway          | "Walkway"
+  landing          | "Landing"
+  short_flat       | "Short flat"
+  ramp_up          | "Ramp up"
+  ramp_down        | "Ramp down"
+  step             | "Step"
+}
+
+pub data Part { kind: PartKind, span: Span }
+
+pub fn Part.is_ramp(self) -> Bool { @kind is :ramp_up | :ramp_down }
+
+// Whether the parts follow one another along the whole span, with no hole and no overlap.
+pub spec fn tiles(parts: [Part], from: Int, to: Int) -> Bool {
+  parts.size > 0
+    and parts[0].span.from == from
+    and parts[parts.size - 1].span.to == to
+    and (every part in parts { part.span.from < part.span.to })
+    and (every i in 1..parts.size { parts[i - 1].span.to == parts[i].span.from })
+}
+
+pub spec fn has_true_landings(parts: [Part], min_landing: Int) -> Bool {
+  every part in parts {
+    (if part.kind == :landing { part.span.to - part.span.from >= min_landing })
+      and (if part.kind == :short_flat { part.span.to - part.span.from < min_landing })
+  }
+}
+
+pub fn divide(profile: Profile, faces: [Face], limits: Limits) -> List<Part> {
+  require limits.min_landing > 0
+  claim tiles(result, profile.span().from, profile.span().to)
+  claim has_true_landings(result, limits.min_landing)
+
+  grades = grade_pieces(profile, faces, limits)
+  var parts = List<Part>(), first = 0
+  for i, grade in grades {
+    invariant 0 <= first <= i and (i < grades.size or first == i)
+    invariant if first == 0 {
+      parts.is_empty()
+    } else {
+      tiles(parts, profile.points[0].station, profile.points[first].station)
+    }
+
+    if grades.get(i + 1) == grade { continue }
+    parts.append(parts_of(grade, profile.between(first, i + 1), profile.span(), limits.min_landing))
+    first = i + 1
+  }
+
+  parts
+}
+
+fn parts_of(grade: Grade, span: Span, route: Span, min_landing: Int) -> List<Part> {
+  require span.from < span.to and min_landing > 0
+  claim tiles(result, span.from, span.to) and has_true_landings(result, min_landing)
+
+  match grade {
+    :up => [Part { kind: :ramp_up, span }]
+    :down => [Part { kind: :ramp_down, span }]
+    :step => [Part { kind: :step, span }]
+    :level if span == route => [Part { kind: :walkway, span }]
+    :level if span.length() < min_landing => [Part { kind: :short_flat, span }]
+    :level => with_landings(span, route, min_landing)
+  }
+}
+
+// A long level stretch is a walkway, with a landing wherever it meets a ramp or a step.
+fn with_landings(span: Span, route: Span, min_landing: Int) -> List<Part> {
+  walkway = Span {
+    from: if span.from == route.from { span.from } else { span.from + min_landing },
+    to: if span.to == route.to { span.to } else { span.to - min_landing },
+  }
+
+  if walkway.length() < shortest_walkway { return [Part { kind: :landing, span }] }
+
+  var parts = List<Part>()
+  if span.from < walkway.from {
+    parts.push(Part { kind: :landing, span: Span { ..span, to: walkway.from } })
+  }
+
+  parts.push(Part { kind: :walkway, span: walkway })
+  if walkway.to < span.to {
+    parts.push(Part { kind: :landing, span: Span { ..span, from: walkway.to } })
+  }
+
+  parts
+}

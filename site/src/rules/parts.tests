@@ -1,0 +1,53 @@
+import random
+import ./faces { find_faces }
+import ./geometry { Point, inch }
+import ./surfaces { surface }
+
+fn described(ground: Profile, limits: Limits = Limits {}) -> Text {
+  parts = divide(ground, find_faces(ground), limits)
+  parts.map(part => "{part.kind.name} {part.span.length() / inch}").join(", ")
+}
+
+fn two_runs(flat: F64) -> Profile {
+  surface([(0.0, 0.0), (120.0, 10.0), (120.0 + flat, 10.0), (240.0 + flat, 20.0)])
+}
+
+test "a route is divided at its corners" {
+  ground = surface([
+    (0.0, 0.0), (200.0, 2.0), (320.0, 12.0), (390.0, 12.0), (391.0, 6.0), (402.0, 6.0),
+    (403.0, 0.0), (600.0, 0.0), (650.0, -4.0),
+  ])
+  expect described(ground)
+    == "walkway 140, landing 60, ramp_up 120, landing 70, step 1, "
+      + "short_flat 11, step 1, landing 60, walkway 77, landing 60, ramp_down 50"
+}
+
+test "a flat is a landing from exactly the entered length" {
+  expect described(two_runs(60.0)) == "ramp_up 120, landing 60, ramp_up 120"
+  expect described(two_runs(59.0)) == "ramp_up 120, short_flat 59, ramp_up 120"
+  expect described(two_runs(59.0), limits: Limits { min_landing: 48 * inch })
+    == "ramp_up 120, landing 59, ramp_up 120"
+}
+
+test "ground is a ramp only if it's steeper than the threshold" {
+  expect described(surface([(0.0, 0.0), (100.0, 5.0)])) == "walkway 100"
+  expect described(surface([(0.0, 0.0), (100.0, 5.1)])) == "ramp_up 100"
+}
+
+test "two short flats don't add up to a landing across a gentle ramp" {
+  ground =
+    surface([(0.0, 0.0), (60.0, 5.0), (95.0, 5.0), (125.0, 6.6), (160.0, 6.6), (220.0, 11.6)])
+  expect described(ground) == "ramp_up 60, short_flat 35, ramp_up 30, short_flat 35, ramp_up 60"
+}
+
+test "a lip doesn't cut a ramp in two" {
+  expect described(surface([(0.0, 0.0), (50.0, 4.0), (51.0, 3.0), (101.0, 7.0)])) == "ramp_up 101"
+}
+
+test "noise of a fifth of a millimeter doesn't move a corner" (seed: u32) {
+  var noise = random.new(seed)
+  points = two_runs(59.0).points
+    .map(point => Point { ..point, height: point.height + noise.below(401) - 200 })
+  ground = Profile.of(points) else panic("the stations haven't changed")
+  expect described(ground) == "ramp_up 120, short_flat 59, ramp_up 120"
+}
