@@ -1,0 +1,25 @@
+import ./faces { Face, find_faces }
+import ./geometry { Line, Span }
+import ./limits { Limits }
+import ./parts { Part, divide }
+import ./profile { Profile }
+import ./ramps { Ramp, find_ramps }
+
+// What a route is made of. None of it depends on the straightedge.
+pub data Layout { faces: List<Face>, parts: List<Part>, ramps: List<Ramp> }
+
+pub fn Layout.new(profile: Profile, limits: Limits) -> Layout {
+  faces = find_faces(profile)
+  parts = divide(profile, faces, limits)
+  Layout { faces, parts, ramps: find_ramps(profile, parts) }
+}
+
+// Where two parts meet, this is the later one.
+pub fn Layout.part_at(self, station: Int) -> Part {
+  @parts[@parts.partition_point(part => part.span.from <= station) - 1]
+}
+
+// The line from the ground at one end of a span to the ground at the other.
+pub fn chord(profile: Profile, span: Span) -> Line {
+  Line { left: profile.point_at(span.from), right: profile.point_at(span.to) }
+}
