@@ -3,12 +3,16 @@ import ./geometry { Line, Span }
 import ./limits { Limits }
 import ./parts { Part, divide }
 import ./profile { Profile }
-import ./ramps { Ramp, find_ramps }
+import ./ramps { Ramp, find_ramps, is_rise_of }
+import ./rise_rule
 
 // What a route is made of. None of it depends on the straightedge.
 pub data Layout { faces: List<Face>, parts: List<Part>, ramps: List<Ramp> }
 
 pub fn Layout.new(profile: Profile, limits: Limits) -> Layout {
+  claim rise_rule.covers_every_climb(result.ramps, result.parts, limits.min_landing)
+  claim every ramp in result.ramps { is_rise_of(ramp.rise, profile, ramp.span) }
+
   faces = find_faces(profile)
   parts = divide(profile, faces, limits)
   Layout { faces, parts, ramps: find_ramps(profile, parts) }

@@ -27,6 +27,9 @@ pub spec fn tiles(parts: [Part], from: Int, to: Int) -> Bool {
     and parts[parts.size - 1].span.to == to
     and (every part in parts { part.span.from < part.span.to })
     and (every i in 1..parts.size { parts[i - 1].span.to == parts[i].span.from })
+    and (every j in 0..parts.size {
+      every i in 0..j { parts[i].span.to <= parts[j].span.from }
+    })
 }
 
 pub spec fn has_true_landings(parts: [Part], min_landing: Int) -> Bool {

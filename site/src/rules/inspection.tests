@@ -1,0 +1,101 @@
+import ./geometry { Point, inch }
+import ./reading { read_all }
+import ./surfaces { inches, rough, span, surface }
+
+fn inspected(ground: Profile, entered: Limits) -> Inspection {
+  inspect(ground, read_all(ground, entered.straightedge), entered)
+}
+
+fn found(corners: [(F64, F64)], entered: Limits = Limits {}) -> List<(Kind, Span, Int)> {
+  inspected(surface(corners), entered).findings.map(one => (one.kind, one.span, one.worst))
+}
+
+test "a ramp that's built right to the limits has no findings, with any straightedge" {
+  corners = [(0.0, 0.0), (100.0, 0.0), (460.0, 30.0), (520.0, 30.0), (880.0, 60.0), (980.0, 60.0)]
+  expect found(corners, entered: Limits { straightedge: each(12, 24, 48, 120) * inch }).is_empty()
+}
+
+test "a steep ramp is one finding, with its worst slope" {
+  corners = [(0.0, 0.0), (100.0, 0.0), (150.0, 4.5), (200.0, 10.0), (300.0, 10.0)]
+  expect found(corners) == [(:steep_slope, span(99.0, 200.0), 1100)]
+}
+
+test "a short flat is reported, and so is the rise that it fails to reset" {
+  corners = [(0.0, 0.0), (20.0, 0.0), (260.0, 20.0), (319.0, 20.0), (499.0, 35.0), (520.0, 35.0)]
+  expect found(corners) == [
+    (:tall_ramp, span(20.0, 499.0), inches(35.0)),
+    (:short_landing, span(260.0, 319.0), inches(59.0)),
+  ]
+}
+
+test "a lip is reported once, and only if it's over the limit" {
+  expect found([(0.0, 0.0), (50.0, 0.0), (51.0, 0.25), (99.0, 0.25)]).is_empty()
+  expect found([(0.0, 0.0), (50.0, 0.0), (51.0, -1.5), (99.0, -1.5)])
+    == [(:lip, span(50.0, 51.0), inches(1.5))]
+}
+
+test "each riser of a stair is a step, and a tread isn't a short landing" {
+  expect found([(0.0, 0.0), (80.0, 0.0), (81.0, 7.0), (92.0, 7.0), (93.0, 13.0), (180.0, 13.0)])
+    == [(:step, span(80.0, 81.0), inches(7.0)), (:step, span(92.0, 93.0), inches(6.0))]
+}
+
+test "a hollow is reported from rim to rim" {
+  expect found([(0.0, 0.0), (50.0, 0.0), (55.0, -0.4), (62.0, 0.0), (120.0, 0.0)])
+    == [(:hollow, span(50.0, 62.0), inches(0.4))]
+}
+
+test "two hollows are one finding only if no position between them passes" {
+  apart = each(4.0, 40.0)
+  corners = [
+    (0.0, 0.0),
+    (50.0, 0.0),
+    (55.0, -0.3),
+    (60.0, 0.0),
+    (60.0 + apart, 0.0),
+    (65.0 + apart, -0.4),
+    (70.0 + apart, 0.0),
+    (200.0, 0.0),
+  ]
+  spans = found(corners).map(one => one.1)
+  if apart == 4.0 {
+    expect spans == [span(50.0, 74.0)]
+  } else {
+    expect spans == [span(50.0, 60.0), span(100.0, 110.0)]
+  }
+}
+
+test "a long straightedge doesn't hide a short ramp's slope, or a landing's" {
+  long = Limits { straightedge: 120 * inch }
+  expect found([(0.0, 0.0), (200.0, 0.0), (220.0, 2.0), (420.0, 2.0)], entered: long)
+    == [(:steep_slope, span(200.0, 220.0), 1000)]
+  expect found([(0.0, 0.0), (200.0, 14.0), (270.0, 16.1), (470.0, 30.1)], entered: long)
+    == [(:sloped_landing, span(200.0, 270.0), 300)]
+}
+
+test "on rough ground, every position that fails is in a finding" (moves: [(u8, i8)]) {
+  (ground, entered) = (rough(moves), Limits {})
+  report = inspected(ground, entered)
+  for shown in read_all(ground, entered.straightedge) {
+    for failed in [
+      slope_failure(shown, report.layout, entered),
+      gap_failure(shown, ground, report.layout, entered),
+    ] {
+      failure = failed else continue
+      expect report.findings.any(
+        one => one.kind == failure.kind
+          and one.span.covers(failure.span)
+          and one.worst >= failure.worst
+      )
+    }
+  }
+}
+
+test "the height of the benchmark makes no difference" (moves: [(u8, i8)], benchmark: i32) {
+  ground = rough(moves)
+  raised = Profile.of(ground.points.map(point => Point {
+    ..point,
+    height: point.height + benchmark,
+  })) else panic("the stations haven't changed")
+
+  expect inspected(raised, Limits {}) == inspected(ground, Limits {})
+}
