@@ -1,0 +1,33 @@
+#stage > svg { display: block; width: 100%; user-select: none; font-size: 12px; }
+#stage text { fill: var(--text, var(--faint)); font-variant-numeric: tabular-nums; }
+
+.ground { fill: light-dark(#dad5ca, #3d3a34); }
+.grain { fill: url(#aggregate); }
+.aggregate { fill: none; stroke: light-dark(#bdb6a7, #57534a); stroke-linecap: round; }
+.surface { fill: none; stroke: var(--ink); stroke-width: 1.25; stroke-linejoin: round; }
+
+.part-walkway { --tint: #9a9382; }
+.part-landing { --tint: #2fa56b; }
+.part-short_flat { --tint: #ee8a1d; }
+.part-ramp_up, .part-ramp_down { --tint: #4285dd; }
+.part-step { --tint: #9a55d6; }
+.part { --text: var(--ink); fill: var(--tint); font-weight: 600; text-anchor: middle; }
+.part .wash { opacity: 0.07; }
+.part .band { opacity: 0.24; }
+
+.ruler rect { fill: var(--paper); }
+.ruler path { stroke: var(--ink); opacity: 0.09; }
+
+.level { --text: #15200f; cursor: grab; }
+.level .beam { fill: var(--yellow); }
+.level .rail { fill: #c99400; }
+.level .cap { fill: light-dark(#2a2722, #5e4a0c); }
+.level .vial { fill: #a4e035; stroke: #2a2722; stroke-width: 1.5; }
+.level .bubble { fill: #f7ffe3; }
+.level .vial-marks { stroke: #2a2722; stroke-width: 0.8; }
+.level .display { fill: #dce8cd; stroke: #2a2722; stroke-width: 1.5; }
+.level .display.over { fill: #ffb3a6; }
+.level .digits { font: 700 12px ui-monospace, monospace; text-anchor: middle; }
+.daylight { fill: var(--daylight); opacity: 0.6; }
+.daylight.over { fill: var(--fail); opacity: 0.8; }
+.contact { fill: var(--ink); }

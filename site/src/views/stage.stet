@@ -1,0 +1,20 @@
+import page
+import ../drawing/scales { Across }
+import ../state/bench
+import ./close_up { CloseUp }
+
+// The drawings. One unit in each is one pixel, so their labels are the same size on any screen.
+pub view Stage() {
+  var width = 960.0
+  live across = Across { span: bench.shown, width: @width }
+
+  task follow_width {
+    await page.watch_rect("#stage", box => if box is some(found) {
+      @width = max(found.width, 100.0)
+    })
+  }
+
+  <section id="stage" aria-label="The route">
+    <CloseUp across={@across}/>
+  </section>
+}
