@@ -1,0 +1,93 @@
+// Reads a table of distances and heights, as a profiler or a spreadsheet writes it.
+import csv
+import ./rules/geometry { Point, meter }
+import ./rules/profile { Profile }
+import ./units { Unit }
+
+// No real route comes near these, and they keep every product of two lengths within an Int.
+const furthest_station = 1_000_000 * meter
+const furthest_height = 10_000 * meter
+const widest_spacing = 100 * meter
+
+pub data Problem { message: Text }
+
+pub fn read_heights(text: Str, station_unit: Unit, height_unit: Unit) -> Profile {
+  var points = List<Point>()
+  for i, row in rows_of(text) {
+    if i == 0 and row.is_heading() { continue }
+    [station, height] =
+      row.cells else fail row.problem("should have two columns, a distance and a height")
+    point = Point {
+      station: row.length(station, station_unit, furthest_station),
+      height: row.length(height, height_unit, furthest_height),
+    }
+
+    if points.last() is some(last) {
+      spacing = point.station - last.station
+      if spacing <= 0 { fail row.problem("isn't further along than the line before") }
+      if spacing > widest_spacing { fail row.problem("is over 100 m past the line before") }
+    }
+
+    points.push(point)
+  }
+
+  Profile.of(points) else fail Problem { message: "A route needs at least two heights." }
+}
+
+// The units that the headings name, as in "distance_ft" or "Height (mm)".
+pub fn named_units(text: Str) -> (Unit?, Unit?) {
+  rows = rows_of(text.trim().cut('\n').0) catch _ { return (none, none) }
+  heading = rows.first() else return (none, none)
+  [station, height] = heading.cells else return (none, none)
+  (unit_named_in(station), unit_named_in(height))
+}
+
+// It's the last that counts, since "distance in feet" also has "in".
+fn unit_named_in(heading: Str) -> Unit? {
+  letters = heading.lower_ascii().bytes.map(byte => if byte is 'a'..='z' { byte } else { ' ' })
+  letters.utf8_lossy().words().list().filter_map(word => unit_called(word)).last()
+}
+
+table unit_called(word: Str) -> Unit? {
+  "ft" or "feet" or "foot"               => :feet
+  "in" or "inch" or "inches"             => :inches
+  "m" or "meters" or "metres"            => :meters
+  "cm" or "centimeters" or "centimetres" => :centimeters
+  "mm" or "millimeters" or "millimetres" => :millimeters
+  else                                   => none
+}
+
+data Row { line: Int, cells: List<Text> }
+
+fn rows_of(text: Str) -> List<Row> {
+  var reader =
+    csv.reader(text, if text.has(';') { ';' } else if text.has('\t') { '\t' } else { ',' })
+  var rows = List<Row>()
+  loop {
+    has_row = reader.next() catch e {
+      fail Problem { message: "Line {e.line} can't be read as CSV." }
+    }
+
+    if not has_row { return rows }
+
+    var cells = List<Text>()
+    for cell in reader.row { cells.push(cell.trim()) }
+    if reader.row is [only] { cells = only.words().list().map(word => Text(word)) }
+    while cells.last() == "" { _ = cells.pop() }
+    if not cells.is_empty() { rows.push(Row { line: reader.line, cells }) }
+  }
+}
+
+// A comma that's still in a cell is a decimal mark.
+fn number_in(cell: Str) -> F64? { cell.replace(",", ".").to_float() }
+
+fn Row.is_heading(self) -> Bool { @cells.all(cell => number_in(cell) is none) }
+
+fn Row.length(self, cell: Str, unit: Unit, most: Int) -> Int {
+  amount =
+    number_in(cell) else fail @problem("has “{cell.first_bytes(24)}” where a number should be")
+  if unit.read(amount) is some(length) and -most <= length <= most { return length }
+  fail @problem("has a number that's too large to be a measurement")
+}
+
+fn Row.problem(self, what: Str) -> Problem { Problem { message: "Line {@line} {what}." } }

@@ -1,0 +1,48 @@
+import ./rules/inspection { inspect }
+import ./rules/limits { Limits }
+import ./rules/reading { read_all }
+import ./rules/surfaces { point }
+
+test "commas, tabs, semicolons and spaces all separate columns" {
+  text = each(
+    "0,0\n0.5,-1.25",
+    "distance,height\r\n0, 0,\r\n\r\n0.5, -1.25,\r\n,,\r\n",
+    "0\t0\n0.5\t-1.25\n",
+    "x;z\n0;0\n0,5;-1,25",
+    "  0   0\n0.5  -1.25",
+  )
+  expect read_heights(text, :feet, :inches).points == [point(0.0, 0.0), point(6.0, -1.25)]
+}
+
+fn problem_with(text: Str) -> Text {
+  _ = read_heights(text, :feet, :inches) catch problem { return problem.message }
+  "none"
+}
+
+test "a mistake is refused, with its line" {
+  expect problem_with("x,z\n0,0\n\n1,abc") == "Line 4 has “abc” where a number should be."
+  expect problem_with("0,O\n1,1\n2,2") == "Line 1 has “O” where a number should be."
+  expect problem_with("0,0\n1,1\n1,2") == "Line 3 isn't further along than the line before."
+  expect problem_with("0,0\n400,1") == "Line 2 is over 100 m past the line before."
+  expect problem_with("0,0\n1,") == "Line 2 should have two columns, a distance and a height."
+  expect problem_with("1,0,0\n2,1,1") == "Line 1 should have two columns, a distance and a height."
+  expect problem_with("0,0\n1,1e99") == "Line 2 has a number that's too large to be a measurement."
+  expect problem_with("0,0\n1,\"2") == "Line 2 can't be read as CSV."
+  expect problem_with(each("", "x,z", "0,0")) == "A route needs at least two heights."
+  expect problem_with("0,0\n1,NaN") != "none"
+}
+
+test "units are taken from the headings" {
+  expect named_units("Distance in feet,Height (mm)\n0,0") == (some(:feet), some(:millimeters))
+  expect named_units("station_m\theight\n") == (some(:meters), none)
+  expect named_units("0,0\n1,1") == (none, none)
+}
+
+test "the most extreme file that's accepted can be inspected" {
+  text =
+    "999699,-10000\n999699.000001,10000\n999699.1,-10000\n999799,10000\n999899,-10000\n999999,-9990"
+  ground = read_heights(text, :meters, :meters)
+  entered = Limits { straightedge: 6 * meter }
+  expect inspect(ground, read_all(ground, entered.straightedge), entered).findings
+    .any(one => one.kind == :step)
+}
