@@ -23,3 +23,13 @@ html, body { background: var(--desk); color: var(--ink); }
 
 .masthead { display: flex; flex-wrap: wrap; align-items: center; gap: 8px; padding-block: 12px; }
 .masthead h1 { margin: 0 auto 0 0; font-size: 1.25rem; letter-spacing: -0.02em; }
+
+.route-heading { display: flex; flex-wrap: wrap; align-items: center; gap: 8px 16px; padding: 10px 16px; }
+.route-heading hgroup { display: flex; flex-wrap: wrap; align-items: baseline; gap: 0 12px; margin: 0 auto 0 0; }
+.route-heading h2 { margin: 0; font-size: 1.1rem; overflow-wrap: anywhere; }
+.route-heading p { margin: 0; color: var(--faint); }
+.caution { margin: 0; padding: 8px 16px; background: color-mix(in srgb, var(--yellow) 22%, transparent); }
+
+.open-route textarea { height: 8rem; field-sizing: fixed; font-family: ui-monospace, monospace; }
+.open-route .drop { justify-content: center; padding: 16px; border: 1.5px dashed var(--rule); border-radius: 10px; }
+.pair { display: grid; grid-template-columns: 1fr 1fr; gap: 12px; }

@@ -1,10 +1,15 @@
+import ./views/masthead { Masthead }
+import ./views/route_heading { RouteHeading }
 import ./views/stage { Stage }
 
 view Page() {
   <div class="app">
-    <header class="masthead"><h1>"Slide the Straightedge"</h1></header>
+    <Masthead/>
     <main>
-      <div class="bench panel"><Stage/></div>
+      <div class="panel">
+        <RouteHeading/>
+        <div class="bench"><Stage/></div>
+      </div>
     </main>
   </div>
 }

@@ -1,4 +1,5 @@
 // Made-up routes to try the page on. Lengths are in inches, and slopes in percent.
+import json { Json }
 import math { pi }
 import random
 import ./rules/geometry { Point, inch }
@@ -9,6 +10,8 @@ pub table Example | title: Str {
   sidewalk        | "Elm Street sidewalk"
   rebuilt         | "Clinic ramp, rebuilt"
 }
+
+pub Example is Json
 
 type Stretch =
   | straight(length: Int, slope: F64)

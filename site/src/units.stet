@@ -1,3 +1,4 @@
+import json { Json }
 import ./rules/findings { Kind }
 import ./rules/geometry { foot, inch, meter, millimeter, one_in_one }
 
@@ -9,6 +10,8 @@ pub table Unit | suffix: Str | size: Int {
   millimeters  | " mm"       | millimeter
   percent      | "%"         | one_in_one / 100
 }
+
+pub Unit is Json
 
 pub const length_units: List<Unit> = [:feet, :inches, :meters, :centimeters, :millimeters]
 

@@ -1,11 +1,16 @@
 // The route that's open, and all that has been worked out about it.
-import ../examples { Example }
+import storage
 import ../rules/inspection { inspect }
 import ../rules/limits { Limits }
 import ../rules/reading { read_all }
+import ../source { Route, Source, example_route }
 import ../units { System }
 
-pub live profile = Example.library.profile()
+live last_opened = storage.slot("route", Source.example(:library))
+
+// This doesn't follow the slot, so two tabs can each have a route of their own.
+pub var route = route_from(@last_opened.value)
+pub live profile = @route.profile
 pub live limits = Limits {}
 pub live system = System.customary
 
@@ -13,3 +18,13 @@ pub live system = System.customary
 live length = @limits.straightedge
 pub live readings = read_all(@profile, @length)
 pub live report = inspect(@profile, @readings, @limits)
+
+// An upload is checked before it's opened, so this only fails if the saved one has been damaged.
+fn route_from(source: Source) -> Route {
+  source.route() catch _ { example_route(:library) }
+}
+
+pub fn open(source: Source) {
+  @route = route_from(source)
+  @last_opened.set(source)
+}

@@ -1,0 +1,19 @@
+// Chooses the stretch of the route that the close-up shows.
+import ../rules/geometry { Span, inch }
+
+pub const narrowest = 6 * inch
+
+// The nearest stretch to `wanted` that's all on the route.
+pub fn fit(wanted: Span, route: Span) -> Span {
+  require route.from < route.to
+  claim route.covers(result) and result.from < result.to
+
+  length = min(max(wanted.length(), narrowest), route.length())
+  from = wanted.from.clamp(route.from, route.to - length)
+  Span { from, to: from + length }
+}
+
+pub fn around(station: Int, length: Int) -> Span {
+  from = station - length / 2
+  Span { from, to: from + length }
+}

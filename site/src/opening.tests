@@ -1,0 +1,64 @@
+import test_tabs { css, open_tab, role }
+import ./steps { heights, open_route, paste_route, route_heading, walkway }
+
+with test_tabs
+
+test "a dropped file is previewed, opened, and still there after a reload" {
+  tab = open_tab("/")
+  tab.add_file("Oak Lane.csv", "text/csv", heights(walkway).bytes)
+  tab.click("Open heights")
+  tab.drop_files(css(".drop"), ["Oak Lane.csv"])
+  expect tab.is_visible("241 heights along 20.00 ft, with 0.88 in from lowest to highest.")
+  tab.click("Inspect this route")
+  expect route_heading(tab) == ["Oak Lane", "241 heights along 20.00 ft"]
+  tab.reload()
+  expect route_heading(tab) == ["Oak Lane", "241 heights along 20.00 ft"]
+}
+
+test "a mistake is explained, and canceling keeps the route that was open" {
+  tab = open_tab("/")
+  tab.add_file("book.xlsx", "application/zip", [0x50, 0xff, 0xfe])
+  tab.click("Open heights")
+  expect tab.is_disabled("Inspect this route")
+  tab.drop_files(css(".drop"), ["book.xlsx"])
+  expect tab.is_visible("That file isn't plain text. Save it as CSV.")
+  tab.paste("Or paste the heights", "0,0\n1,x")
+  expect tab.is_visible("Line 2 has “x” where a number should be.")
+  expect tab.is_disabled("Inspect this route")
+  tab.click("Cancel")
+  expect route_heading(tab)[0] == "Library entrance"
+}
+
+test "a unit that's chosen by hand outlasts more typing" {
+  tab = open_tab("/")
+  tab.click("Open heights")
+  tab.paste("Or paste the heights", "x_in,z_in\n0,0\n12,1")
+  tab.type("Distances are in", "feet")
+  tab.press_in("Or paste the heights", "0")
+  expect tab.is_visible("2 heights along 12.00 ft, with 10.00 in from lowest to highest.")
+}
+
+test "a route that's sparse or very short gets a caution" {
+  tab = open_route(walkway)
+  expect tab.count(css(".caution")) == 0
+  paste_route(tab, "0,0\n1,0")
+  expect tab.texts(css(".caution")) == [
+    "Some heights are 12.00 in apart, so lips and hollows between them may be missed.",
+    "This route is shorter than the straightedge, which has been cut to fit.",
+  ]
+}
+
+test "a route opens even if there's no room to save it" {
+  tab = open_tab("/")
+  tab.set_storage_full(true)
+  paste_route(tab, heights(walkway))
+  expect route_heading(tab) == ["Unnamed route", "241 heights along 20.00 ft"]
+}
+
+test "an example opens in one tab, and leaves another tab's route alone" {
+  (first, second) = (open_route(walkway), open_tab("/"))
+  second.click("Examples")
+  second.click("Elm Street sidewalk")
+  expect route_heading(second)[0] == "Elm Street sidewalk"
+  expect route_heading(first)[0] == "Unnamed route"
+}

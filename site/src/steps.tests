@@ -1,0 +1,31 @@
+// Steps and routes that the page tests share.
+import test_tabs { BrowserTab, css, open_tab }
+import ./rules/surfaces { surface }
+import ./units { Unit }
+
+// Twenty feet of level walkway. It has a hollow of 0.4 in at 4.5 ft, and a lip of 0.48 in at 12 ft.
+pub const walkway = [
+  (0.0, 0.0), (48.0, 0.0), (54.0, -0.4), (60.0, 0.0), (144.0, 0.0), (145.0, 0.48), (240.0, 0.48),
+]
+
+// The corners are in inches, and the file has a height at every inch.
+pub fn heights(corners: [(F64, F64)]) -> Text {
+  rows = surface(corners).points.map(
+    point => "{Unit.inches.brief_digits(point.station)},{Unit.inches.brief_digits(point.height)}"
+  )
+  "distance_in,height_in\n{rows.join("\n")}"
+}
+
+pub fn paste_route(tab: BrowserTab, text: Str) {
+  tab.click("Open heights")
+  tab.paste("Or paste the heights", text)
+  tab.click("Inspect this route")
+}
+
+pub fn open_route(corners: [(F64, F64)]) -> BrowserTab {
+  tab = open_tab("/")
+  paste_route(tab, heights(corners))
+  tab
+}
+
+pub fn route_heading(tab: BrowserTab) -> List<Text> { tab.texts(css(".route-heading hgroup > *")) }

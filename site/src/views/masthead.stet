@@ -1,0 +1,24 @@
+import icons { Icon }
+import widgets/menus
+import ../examples { Example }
+import ../state/bench
+import ./open_dialog { OpenDialog }
+
+pub view Masthead() {
+  var is_opening = false
+
+  <header class="masthead">
+    <img src="/level.svg" alt="" width="34" height="34"/>
+    <h1>"Slide the Straightedge"</h1>
+    <menus.Menu class="ghost">
+      view label() { "Examples" <Icon name={icons.chevron_down}/> }
+      for example in Example.all {
+        <menus.MenuItem on.click={bench.open(:example(example))}>{example.title}</menus.MenuItem>
+      }
+    </menus.Menu>
+    <button class="primary" on.click={@is_opening = true}>
+      <Icon name={icons.folder_open}/>"Open heights"
+    </button>
+  </header>
+  if @is_opening { <OpenDialog on.close={@is_opening = false}/> }
+}

@@ -1,0 +1,27 @@
+import ../rules/faces { close_spacing }
+import ../state/survey
+
+live widest_spacing =
+  List.filled_by(survey.profile.piece_count(), i => survey.profile.piece(i).run()).max() else 0
+
+pub view RouteHeading() {
+  length = survey.profile.span().length()
+
+  <header class="route-heading">
+    <hgroup>
+      <h2>{survey.route.name}</h2>
+      <p>
+        if survey.route.is_example { "A made-up example · " }
+        "{survey.profile.points.size.with_commas()} heights along {survey.system.station(length)}"
+      </p>
+    </hgroup>
+  </header>
+  if @widest_spacing > close_spacing {
+    <p class="caution">
+      "Some heights are {survey.system.length(@widest_spacing)} apart, so lips and hollows between them may be missed."
+    </p>
+  }
+  if length < survey.limits.straightedge {
+    <p class="caution">"This route is shorter than the straightedge, which has been cut to fit."</p>
+  }
+}
