@@ -31,3 +31,7 @@
 .daylight { fill: var(--daylight); opacity: 0.6; }
 .daylight.over { fill: var(--fail); opacity: 0.8; }
 .contact { fill: var(--ink); }
+
+#close-up { touch-action: pan-y; cursor: crosshair; outline-offset: -2px; }
+#close-up:focus:not(:focus-visible) { outline: none; }
+#close-up.holding, #close-up.holding .level { cursor: grabbing; }

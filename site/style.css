@@ -33,3 +33,19 @@ html, body { background: var(--desk); color: var(--ink); }
 .open-route textarea { height: 8rem; field-sizing: fixed; font-family: ui-monospace, monospace; }
 .open-route .drop { justify-content: center; padding: 16px; border: 1.5px dashed var(--rule); border-radius: 10px; }
 .pair { display: grid; grid-template-columns: 1fr 1fr; gap: 12px; }
+
+.bench { display: grid; grid-template-columns: minmax(0, 1fr) 244px; border-top: 1px solid var(--rule); }
+
+.gauges { display: flex; flex-direction: column; border-left: 1px solid var(--rule); font-variant-numeric: tabular-nums; }
+.gauges .position { margin: 0; padding: 12px 16px; font-weight: 600; }
+.gauges .position::before {
+  content: ""; display: inline-block; width: 28px; height: 9px; margin-right: 10px;
+  border-inline: 3px solid var(--faint); background: var(--yellow);
+}
+.gauge { flex: 1; display: grid; align-content: center; gap: 2px; padding: 12px 16px; border-top: 1px solid var(--rule); }
+.gauge h3 { margin: 0; color: var(--faint); font-size: 0.75rem; letter-spacing: 0.06em; text-transform: uppercase; }
+.gauge strong { font-size: 2.25rem; line-height: 1.15; letter-spacing: -0.02em; }
+.gauge p { margin: 0; font-size: 0.85rem; font-weight: 600; }
+.gauge small { color: var(--faint); }
+.gauge-within p { color: var(--pass); }
+.gauge-over { color: var(--fail); background: color-mix(in srgb, var(--fail) 7%, transparent); }

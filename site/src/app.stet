@@ -1,3 +1,4 @@
+import ./views/gauges { Gauges }
 import ./views/masthead { Masthead }
 import ./views/route_heading { RouteHeading }
 import ./views/stage { Stage }
@@ -8,7 +9,7 @@ view Page() {
     <main>
       <div class="panel">
         <RouteHeading/>
-        <div class="bench"><Stage/></div>
+        <div class="bench"><Stage/><Gauges/></div>
       </div>
     </main>
   </div>

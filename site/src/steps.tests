@@ -29,3 +29,18 @@ pub fn open_route(corners: [(F64, F64)]) -> BrowserTab {
 }
 
 pub fn route_heading(tab: BrowserTab) -> List<Text> { tab.texts(css(".route-heading hgroup > *")) }
+
+pub fn position(tab: BrowserTab) -> Text { tab.texts(css(".position")).join("") }
+
+// A gauge's figure, its verdict and its note.
+pub fn gauge(tab: BrowserTab, id: Str) -> List<Text> { tab.texts(css("#{id} > :not(h3)")) }
+
+pub fn stage_width(tab: BrowserTab) -> F64 {
+  box = tab.attribute("Straightedge", "viewBox") else panic("it's an SVG")
+  box.words().list()[2].to_float() else panic("that's the width")
+}
+
+// Points at a share of the close-up's width. On level ground, the straightedge is at y = 165.
+pub fn point(tab: BrowserTab, share: F64, y: F64 = 165.0) {
+  tab.point_at("Straightedge", share * stage_width(tab), y)
+}

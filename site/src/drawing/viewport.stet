@@ -17,3 +17,17 @@ pub fn around(station: Int, length: Int) -> Span {
   from = station - length / 2
   Span { from, to: from + length }
 }
+
+pub fn shifted(shown: Span, distance: Int) -> Span {
+  Span { from: shown.from + distance, to: shown.to + distance }
+}
+
+// Scrolls just far enough to show the target with some room around it.
+pub fn revealing(shown: Span, target: Span) -> Span {
+  margin = shown.length() / 8
+  if target.length() + 2 * margin > shown.length() {
+    return around(target.middle(), shown.length())
+  }
+
+  shifted(shown, 0.clamp(target.to + margin - shown.to, target.from - margin - shown.from))
+}

@@ -1,6 +1,7 @@
 // Where the straightedge lies, and which stretch of the route is in the close-up.
 import ../drawing/viewport
 import ../rules/geometry { Span }
+import ../rules/verdicts { judge_gap, judge_slope }
 import ../source { Source }
 import ./survey
 
@@ -8,8 +9,20 @@ var station = opening_station()
 var wanted_view = view_around(opening_station())
 
 pub live shown = viewport.fit(@wanted_view, survey.profile.span())
-pub live sample = survey.profile.nearest_sample(@station)
+pub live sample = within_reach(survey.profile.nearest_sample(@station))
 pub live reading = survey.readings[@sample]
+pub live middle = @reading.edge.span.middle()
+pub live slope_verdict = judge_slope(@reading, survey.report.layout, survey.limits)
+pub live gap_verdict = judge_gap(@reading, survey.profile, survey.report.layout, survey.limits)
+
+// Near each end of the route, many samples give the same position. Skipping those means that a key
+// always moves the straightedge if it can be moved.
+fn within_reach(index: Int) -> Int {
+  profile = survey.profile
+  first = profile.piece_at(survey.readings[0].edge.span.middle())
+  last_middle = survey.readings[profile.piece_count()].edge.span.middle()
+  index.clamp(first, profile.points.partition_point(point => point.station < last_middle))
+}
 
 // A route opens with the straightedge on its first finding.
 fn opening_station() -> Int {
@@ -22,4 +35,15 @@ pub fn open(source: Source) {
   survey.open(source)
   @station = opening_station()
   @wanted_view = view_around(@station)
+}
+
+pub fn look_at(span: Span) { @wanted_view = span }
+
+// It always lands on a sampled position, so a reading by hand can't disagree with the findings.
+pub fn set_down_at(wanted: Int) { @station = wanted }
+
+// Moves it by a number of samples, and keeps it in view.
+pub fn slide_by(samples: Int) {
+  @station = survey.profile.points[within_reach(@sample + samples)].station
+  look_at(viewport.revealing(@shown, @reading.edge.span))
 }

@@ -1,0 +1,71 @@
+import ../rules/verdicts { Verdict }
+import ../state/bench
+import ../state/survey
+
+// What the straightedge reads where it lies now.
+pub view Gauges() {
+  (reading, system) = (bench.reading, survey.system)
+
+  <section class="gauges" aria-label="Readings">
+    <p class="position">
+      "{system.station(reading.edge.span.from)} to {system.station(reading.edge.span.to)}"
+    </p>
+    <Gauge id="slope" title="Slope" value={reading.slope.abs()} verdict={bench.slope_verdict}>
+      if reading.slope > 0 {
+        "Rising"
+      } else if reading.slope < 0 {
+        "Falling"
+      } else {
+        "Dead level"
+      }
+    </Gauge>
+    <Gauge id="gap" title="Gap beneath" value={reading.gap} verdict={bench.gap_verdict}>
+      if reading.overhang > max(reading.gap, survey.limits.max_gap / 5) {
+        "An end overhangs, {system.length(reading.overhang)} up"
+      } else {
+        "Between the points it rests on"
+      }
+    </Gauge>
+    <RiseGauge/>
+  </section>
+}
+
+view RiseGauge() {
+  if survey.report.layout.ramps.first_where(ramp => ramp.span.has(bench.middle)) is some(ramp) {
+    limit = survey.limits.max_rise
+    verdict = Verdict {
+      kind: :tall_ramp,
+      limit,
+      outcome: if ramp.rise > limit { :over } else { :within },
+    }
+    so_far =
+      survey.profile.point_at(bench.middle).height - survey.profile.point_at(ramp.span.from).height
+
+    <Gauge id="rise" title="Ramp's total rise" value={ramp.rise} verdict={verdict}>
+      "{survey.system.length(so_far.abs())} to this point"
+    </Gauge>
+  } else {
+    <div id="rise" class="gauge">
+      <h3>"Ramp's total rise"</h3><strong class="muted">"–"</strong><small>"Not on a ramp"</small>
+    </div>
+  }
+}
+
+view Gauge(title: Str, value: Int, verdict: Verdict, children: view(), ...div) {
+  limit = survey.system.unit_for(verdict.kind).brief(verdict.limit)
+  which = if verdict.kind == :sloped_landing { "landing limit" } else { "limit" }
+
+  <div class="gauge gauge-{verdict.outcome.name}" ...>
+    <h3>{title}</h3>
+    <strong>{survey.system.reading(verdict.kind, value, verdict.limit)}</strong>
+    <p>
+      match verdict.outcome {
+        :within => "Within the {limit} {which}"
+        :over => "Over the {limit} {which}"
+        :across_face => "Due to a listed lip or step"
+        :across_foot => "Due to the foot of a ramp"
+      }
+    </p>
+    <small>children()</small>
+  </div>
+}
