@@ -35,3 +35,7 @@
 #close-up { touch-action: pan-y; cursor: crosshair; outline-offset: -2px; }
 #close-up:focus:not(:focus-visible) { outline: none; }
 #close-up.holding, #close-up.holding .level { cursor: grabbing; }
+
+#overview { touch-action: pan-y; cursor: pointer; }
+.frame { fill: var(--yellow); fill-opacity: 0.14; stroke: #dba400; stroke-width: 2; }
+.here { fill: var(--yellow); stroke: #2a2722; stroke-width: 1.5; }

@@ -49,3 +49,6 @@ html, body { background: var(--desk); color: var(--ink); }
 .gauge small { color: var(--faint); }
 .gauge-within p { color: var(--pass); }
 .gauge-over { color: var(--fail); background: color-mix(in srgb, var(--fail) 7%, transparent); }
+
+.toolbar { display: flex; flex-wrap: wrap; align-items: center; gap: 2px; padding: 4px 8px 4px 16px; border-block: 1px solid var(--rule); }
+.toolbar p { flex: 1 1 18rem; margin: 0; color: var(--faint); font-size: 0.8125rem; }

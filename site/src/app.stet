@@ -1,3 +1,4 @@
+import widgets/tooltips
 import ./views/gauges { Gauges }
 import ./views/masthead { Masthead }
 import ./views/route_heading { RouteHeading }
@@ -12,5 +13,6 @@ view Page() {
         <div class="bench"><Stage/><Gauges/></div>
       </div>
     </main>
+    <tooltips.Tooltips/>
   </div>
 }

@@ -44,3 +44,9 @@ pub fn stage_width(tab: BrowserTab) -> F64 {
 pub fn point(tab: BrowserTab, share: F64, y: F64 = 165.0) {
   tab.point_at("Straightedge", share * stage_width(tab), y)
 }
+
+// The first and last marks on the close-up's ruler.
+pub fn ruler(tab: BrowserTab) -> Text {
+  marks = tab.texts(css(".ruler text"))
+  "{marks[0]} to {marks[marks.size - 1]}"
+}

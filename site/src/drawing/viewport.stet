@@ -1,5 +1,6 @@
 // Chooses the stretch of the route that the close-up shows.
 import ../rules/geometry { Span, inch }
+import ./scales { whole }
 
 pub const narrowest = 6 * inch
 
@@ -30,4 +31,11 @@ pub fn revealing(shown: Span, target: Span) -> Span {
   }
 
   shifted(shown, 0.clamp(target.to + margin - shown.to, target.from - margin - shown.from))
+}
+
+// The anchor stays at the same place on the screen, even when the zoom reaches a limit.
+pub fn zoomed(shown: Span, anchor: Int, scale: F64, route: Span) -> Span {
+  length = min(max(whole(F64(shown.length()) / scale.clamp(0.1, 10.0)), narrowest), route.length())
+  from = anchor - whole(F64(anchor - shown.from) * F64(length) / F64(shown.length()))
+  Span { from, to: from + length }
 }

@@ -47,3 +47,11 @@ pub fn slide_by(samples: Int) {
   @station = survey.profile.points[within_reach(@sample + samples)].station
   look_at(viewport.revealing(@shown, @reading.edge.span))
 }
+
+// Zooms about the straightedge, if that's in view.
+pub fn zoom(scale: F64) {
+  anchor = if @shown.has(@middle) { @middle } else { @shown.middle() }
+  look_at(viewport.zoomed(@shown, anchor, scale, survey.profile.span()))
+}
+
+pub fn show_whole_route() { look_at(survey.profile.span()) }

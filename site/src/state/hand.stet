@@ -25,12 +25,27 @@ pub fn press(event: PointerEvent, across: Across, is_on_level: Bool) {
 }
 
 pub fn move(event: PointerEvent, across: Across) {
-  _ = @pointers.move(event)
+  motion = @pointers.move(event)
   if @grip is some(held) and held.pointer == event.id {
     moved = Grip { ..held, x: event.x.clamp(0.0, across.width), has_moved: true }
     @grip = moved
     carry(moved)
+  } else if motion is some(gesture) {
+    follow(gesture, across.width)
   }
+}
+
+// The wheel zooms, and a sideways swipe on a trackpad pans.
+pub fn turn_wheel(event: PointerEvent, across: Across) {
+  event.prevent_default()
+  follow(gestures.wheel(event, always_zooms: event.dy.abs() >= event.dx.abs()), across.width)
+}
+
+fn follow(motion: gestures.Motion, width: F64) {
+  across = Across { span: bench.shown, width }
+  panned = viewport.shifted(bench.shown, across.length(-motion.dx))
+  anchor = across.station(motion.x - motion.dx)
+  bench.look_at(viewport.zoomed(panned, anchor, motion.scale, survey.profile.span()))
 }
 
 // A tap on the ground sets the straightedge down there.

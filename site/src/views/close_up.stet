@@ -60,6 +60,7 @@ pub view CloseUp(across: Across) {
     on.pointermove={hand.move(event, across)}
     on.pointerup={hand.lift(event, across)}
     on.pointercancel={hand.cancel(event)}
+    on.wheel={hand.turn_wheel(event, across)}
     on.keydown={hand.press_key(event)}
   >
     <PartBands across={across} floor={floor}/>

@@ -2,6 +2,8 @@ import page
 import ../drawing/scales { Across }
 import ../state/bench
 import ./close_up { CloseUp }
+import ./overview { Overview }
+import ./toolbar { Toolbar }
 
 // The drawings. One unit in each is one pixel, so their labels are the same size on any screen.
 pub view Stage() {
@@ -15,6 +17,8 @@ pub view Stage() {
   }
 
   <section id="stage" aria-label="The route">
+    <Overview width={@width}/>
+    <Toolbar/>
     <CloseUp across={@across}/>
   </section>
 }

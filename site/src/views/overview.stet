@@ -1,0 +1,66 @@
+import ../drawing/scales { Across, Plot }
+import ../drawing/viewport
+import ../state/bench
+import ../state/survey
+
+const height = 96.0
+const floor = 89.0
+
+// The whole route, with a frame around what's in the close-up.
+pub view Overview(width: F64) {
+  var is_dragging = false
+  live across = Across { span: survey.profile.span(), width }
+  live plot = Plot.fitting(
+    @across,
+    survey.profile.points.map(point => point.height),
+    28.0,
+    floor - 8.0,
+    100.0,
+  )
+  live frame = @across.edges(bench.shown)
+
+  fn go_to(x: F64) {
+    bench.set_down_at(@across.station(x))
+    bench.look_at(viewport.around(@across.station(x), bench.shown.length()))
+  }
+
+  <svg
+    id="overview"
+    viewBox="0 0 {width} {height}"
+    role="img"
+    aria-label="The whole route from the side"
+    on.pointerdown={
+      @is_dragging = event.button == 0
+      if @is_dragging { go_to(event.x) }
+    }
+    on.pointermove={if @is_dragging { go_to(event.x) }}
+    on.pointerup={@is_dragging = false}
+    on.pointercancel={@is_dragging = false}
+  >
+    <path class="ground" d={@plot.area(survey.profile.points, floor)}/>
+    <path class="surface" d={@plot.line(survey.profile.points)}/>
+    for part in survey.report.layout.parts key part.span.from {
+      <rect
+        class="part part-{part.kind.name}"
+        x={@across.x(part.span.from)}
+        y={floor}
+        width={@across.pixels(part.span.length())}
+        height={height - floor}
+      />
+    }
+    <rect
+      class="frame"
+      x={@frame.0}
+      y="1"
+      width={max(@frame.1 - @frame.0, 2.0)}
+      height={height - 2.0}
+      rx="4"
+    />
+    <circle
+      class="here"
+      cx={@across.x(bench.middle)}
+      cy={@plot.y(survey.profile.point_at(bench.middle).height)}
+      r="4"
+    />
+  </svg>
+}
