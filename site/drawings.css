@@ -39,3 +39,7 @@
 #overview { touch-action: pan-y; cursor: pointer; }
 .frame { fill: var(--yellow); fill-opacity: 0.14; stroke: #dba400; stroke-width: 2; }
 .here { fill: var(--yellow); stroke: #2a2722; stroke-width: 1.5; }
+
+.failing-ground { fill: none; stroke: var(--fail); stroke-width: 2.5; stroke-linecap: round; stroke-linejoin: round; }
+.bracket { fill: none; stroke: var(--fail); opacity: 0.65; }
+.tag { --text: var(--paper); fill: var(--fail); font-weight: 700; text-anchor: middle; }

@@ -52,3 +52,12 @@ html, body { background: var(--desk); color: var(--ink); }
 
 .toolbar { display: flex; flex-wrap: wrap; align-items: center; gap: 2px; padding: 4px 8px 4px 16px; border-block: 1px solid var(--rule); }
 .toolbar p { flex: 1 1 18rem; margin: 0; color: var(--faint); font-size: 0.8125rem; }
+
+.failing { color: var(--fail); }
+.passing { color: var(--pass); }
+.tally { padding: 3px 12px; border-radius: 99px; background: color-mix(in srgb, currentColor 11%, transparent); font-weight: 600; text-decoration: none; }
+.pin-number {
+  display: inline-block; min-width: 20px; padding-inline: 5px; border-radius: 10px;
+  background: var(--fail); color: var(--paper); font-size: 12px; font-weight: 700; line-height: 20px; text-align: center;
+}
+#findings .row-link { font-weight: 600; }

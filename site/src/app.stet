@@ -1,4 +1,5 @@
 import widgets/tooltips
+import ./views/findings_table { FindingsTable }
 import ./views/gauges { Gauges }
 import ./views/masthead { Masthead }
 import ./views/route_heading { RouteHeading }
@@ -12,6 +13,7 @@ view Page() {
         <RouteHeading/>
         <div class="bench"><Stage/><Gauges/></div>
       </div>
+      <section id="results" class="panel"><FindingsTable/></section>
     </main>
     <tooltips.Tooltips/>
   </div>

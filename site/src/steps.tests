@@ -50,3 +50,12 @@ pub fn ruler(tab: BrowserTab) -> Text {
   marks = tab.texts(css(".ruler text"))
   "{marks[0]} to {marks[marks.size - 1]}"
 }
+
+// Two runs with a flat of 48 in between them. The second rises 15 in along 150, which is 10%.
+pub const ramp = [(0.0, 0.0), (240.0, 18.0), (288.0, 18.0), (438.0, 33.0), (510.0, 33.0)]
+
+// Each row of a table, with bars between its cells.
+pub fn rows(tab: BrowserTab, id: Str) -> List<Text> {
+  columns = tab.count(css("#{id} thead th"))
+  tab.texts(css("#{id} tbody td")).chunks(columns).map(cells => cells.join(" | "))
+}

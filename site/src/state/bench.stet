@@ -1,5 +1,6 @@
 // Where the straightedge lies, and which stretch of the route is in the close-up.
 import ../drawing/viewport
+import ../rules/findings { Finding }
 import ../rules/geometry { Span }
 import ../rules/verdicts { judge_gap, judge_slope }
 import ../source { Source }
@@ -7,32 +8,42 @@ import ./survey
 
 var station = opening_station()
 var wanted_view = view_around(opening_station())
+var last_shown: Finding? = none
+
+// A change of limits can renumber that finding, or do away with it.
+pub live chosen = survey.findings.find_where(finding => @last_shown == finding)
 
 pub live shown = viewport.fit(@wanted_view, survey.profile.span())
-pub live sample = within_reach(survey.profile.nearest_sample(@station))
+pub live sample = sample_for(@station)
 pub live reading = survey.readings[@sample]
 pub live middle = @reading.edge.span.middle()
-pub live slope_verdict = judge_slope(@reading, survey.report.layout, survey.limits)
-pub live gap_verdict = judge_gap(@reading, survey.profile, survey.report.layout, survey.limits)
+pub live slope_verdict = judge_slope(@reading, survey.layout, survey.limits)
+pub live gap_verdict = judge_gap(@reading, survey.profile, survey.layout, survey.limits)
 
 // Near each end of the route, many samples give the same position. Skipping those means that a key
 // always moves the straightedge if it can be moved.
-fn within_reach(index: Int) -> Int {
+fn sample_for(wanted: Int) -> Int {
   profile = survey.profile
-  first = profile.piece_at(survey.readings[0].edge.span.middle())
-  last_middle = survey.readings[profile.piece_count()].edge.span.middle()
-  index.clamp(first, profile.points.partition_point(point => point.station < last_middle))
+  first = survey.readings[0].edge.span.middle()
+  last = survey.readings[profile.piece_count()].edge.span.middle()
+  if wanted <= first { return profile.piece_at(first) }
+  if wanted >= last {
+    return profile.points.partition_point(point => point.station < last)
+  }
+
+  profile.nearest_sample(wanted)
 }
 
 // A route opens with the straightedge on its first finding.
 fn opening_station() -> Int {
-  survey.report.findings.map(finding => finding.worst_at).min() else survey.profile.span().from
+  survey.findings.map(finding => finding.worst_at).min() else survey.profile.span().from
 }
 
 fn view_around(middle: Int) -> Span { viewport.around(middle, 4 * survey.limits.straightedge) }
 
 pub fn open(source: Source) {
   survey.open(source)
+  @last_shown = none
   @station = opening_station()
   @wanted_view = view_around(@station)
 }
@@ -44,7 +55,8 @@ pub fn set_down_at(wanted: Int) { @station = wanted }
 
 // Moves it by a number of samples, and keeps it in view.
 pub fn slide_by(samples: Int) {
-  @station = survey.profile.points[within_reach(@sample + samples)].station
+  @station =
+    survey.profile.points[(@sample + samples).clamp(0, survey.profile.piece_count())].station
   look_at(viewport.revealing(@shown, @reading.edge.span))
 }
 
@@ -55,3 +67,11 @@ pub fn zoom(scale: F64) {
 }
 
 pub fn show_whole_route() { look_at(survey.profile.span()) }
+
+pub fn show_finding(index: Int) {
+  finding = survey.findings.get(index) else return
+  @last_shown = finding
+  @station = finding.worst_at
+  length = max(finding.span.length() * 5 / 4, 4 * survey.limits.straightedge)
+  look_at(viewport.around(finding.span.middle(), length))
+}

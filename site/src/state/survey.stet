@@ -1,5 +1,6 @@
 // The route that's open, and all that has been worked out about it.
 import storage
+import ../report { finding_rows }
 import ../rules/inspection { inspect }
 import ../rules/limits { Limits }
 import ../rules/reading { read_all }
@@ -17,7 +18,10 @@ pub live system = System.customary
 // Resting the straightedge is the slow part, and no other limit makes it start again.
 live length = @limits.straightedge
 pub live readings = read_all(@profile, @length)
-pub live report = inspect(@profile, @readings, @limits)
+live inspected = inspect(@profile, @readings, @limits)
+pub live layout = @inspected.layout
+pub live findings = @inspected.findings.sorted_by(finding => finding.span.from)
+pub live rows = finding_rows(@findings, @limits, @system)
 
 // An upload is checked before it's opened, so this only fails if the saved one has been damaged.
 fn route_from(source: Source) -> Route {

@@ -6,6 +6,7 @@ import ../state/hand
 import ../state/survey
 import ../units { Unit }
 import ./level { Level }
+import ./marks { Brackets, FailingGround }
 import ./scenery { Ground, PartBands, Ruler }
 
 const height = 372.0
@@ -66,6 +67,8 @@ pub view CloseUp(across: Across) {
     <PartBands across={across} floor={floor}/>
     <Ground plot={@plot} floor={floor}/>
     <Ruler across={across} floor={floor}/>
+    <FailingGround plot={@plot}/>
+    <Brackets plot={@plot} floor={floor}/>
     <text class="stretch" x="10" y="44">"Heights ×{@plot.stretch().to_fixed(1)}"</text>
     <Level
       reading={bench.reading}

@@ -31,7 +31,7 @@ pub view Gauges() {
 }
 
 view RiseGauge() {
-  if survey.report.layout.ramps.first_where(ramp => ramp.span.has(bench.middle)) is some(ramp) {
+  if survey.layout.ramps.first_where(ramp => ramp.span.has(bench.middle)) is some(ramp) {
     limit = survey.limits.max_rise
     verdict = Verdict {
       kind: :tall_ramp,

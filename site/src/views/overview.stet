@@ -2,6 +2,7 @@ import ../drawing/scales { Across, Plot }
 import ../drawing/viewport
 import ../state/bench
 import ../state/survey
+import ./marks { FailingGround, Flags }
 
 const height = 96.0
 const floor = 89.0
@@ -39,7 +40,8 @@ pub view Overview(width: F64) {
   >
     <path class="ground" d={@plot.area(survey.profile.points, floor)}/>
     <path class="surface" d={@plot.line(survey.profile.points)}/>
-    for part in survey.report.layout.parts key part.span.from {
+    <FailingGround plot={@plot}/>
+    for part in survey.layout.parts key part.span.from {
       <rect
         class="part part-{part.kind.name}"
         x={@across.x(part.span.from)}
@@ -56,6 +58,7 @@ pub view Overview(width: F64) {
       height={height - 2.0}
       rx="4"
     />
+    <Flags plot={@plot}/>
     <circle
       class="here"
       cx={@across.x(bench.middle)}

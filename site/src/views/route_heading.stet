@@ -15,6 +15,13 @@ pub view RouteHeading() {
         "{survey.profile.points.size.with_commas()} heights along {survey.system.station(length)}"
       </p>
     </hgroup>
+    if survey.findings.is_empty() {
+      <span class="tally passing">"No findings"</span>
+    } else {
+      <a class="tally failing" href="#results">
+        {survey.findings.size.with_noun("finding", "findings")}
+      </a>
+    }
   </header>
   if @widest_spacing > close_spacing {
     <p class="caution">

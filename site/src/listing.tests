@@ -1,0 +1,40 @@
+import test_tabs { css }
+import ./steps { gauge, open_route, position, ramp, rows, walkway }
+
+with test_tabs
+
+test "each finding is listed with its start, its end and its worst reading" {
+  tab = open_route(walkway)
+  expect rows(tab, "findings") == [
+    "1 | Hollow | 4.00 ft | 5.00 ft | 0.40 in | at most 0.25 in",
+    "2 | Lip | 12.00 ft | 12.08 ft | 0.48 in | at most 0.25 in",
+  ]
+  expect tab.texts(css(".tally")) == ["2 findings"]
+  expect tab.texts(css("#overview .tag")) == ["1", "2"]
+  expect tab.texts(css("#close-up .tag")) == ["1 · Hollow 0.40 in"]
+}
+
+// The slope first fails with 21 in of the straightedge on the ramp, and its low end at 285 in.
+test "a short flat doesn't reset the rise, and a steep run is one finding" {
+  expect rows(open_route(ramp), "findings") == [
+    "1 | Ramp rises too far | 0.00 ft | 36.50 ft | 33.00 in | at most 30 in",
+    "2 | Landing too short | 20.00 ft | 24.00 ft | 48.00 in | at least 60 in",
+    "3 | Slope too steep | 23.75 ft | 36.50 ft | 10.00% | at most 8.33%",
+  ]
+}
+
+test "choosing a finding sets the straightedge on its worst reading, however the list is sorted" {
+  tab = open_route(ramp)
+  tab.click(css("th button", text: "Finding"))
+  tab.click("Show 3: Slope too steep")
+  expect gauge(tab, "slope")[..2] == ["10.00%", "Over the 8.33% limit"]
+  tab.click("Show 2: Landing too short")
+  expect position(tab) == "21.00 ft to 23.00 ft" and tab.is_focused("Straightedge")
+  expect tab.texts(css("[aria-current=true]")) == ["Landing too short"]
+}
+
+test "a route that passes says so" {
+  tab = open_route([(0.0, 0.0), (120.0, 10.0)])
+  expect tab.is_visible("No findings")
+    and tab.is_visible("Nothing on this route breaks your limits.")
+}
