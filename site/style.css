@@ -61,3 +61,15 @@ html, body { background: var(--desk); color: var(--ink); }
   background: var(--fail); color: var(--paper); font-size: 12px; font-weight: 700; line-height: 20px; text-align: center;
 }
 #findings .row-link { font-weight: 600; }
+
+.desk { display: grid; grid-template-columns: minmax(0, 1fr) 360px; align-items: start; gap: 16px; }
+.desk > .panel { padding: 12px 16px 16px; }
+#results { --background: var(--paper); }
+
+.limits { display: grid; gap: 6px; }
+.limits header { display: flex; align-items: center; justify-content: space-between; }
+.limits h2 { margin: 0; font-size: 1rem; }
+.limits h3 { margin: 8px 0 0; padding-top: 12px; border-top: 1px solid var(--rule); font-size: 1rem; }
+.limits label { grid-template-columns: 1fr 7rem; align-items: center; font-weight: 400; }
+.limits input { min-width: 0; text-align: right; font-variant-numeric: tabular-nums; }
+.limits p { margin: 0; font-size: 0.8125rem; }

@@ -1,6 +1,8 @@
+import widgets/toasts
 import widgets/tooltips
 import ./views/findings_table { FindingsTable }
 import ./views/gauges { Gauges }
+import ./views/limits_panel { LimitsPanel }
 import ./views/masthead { Masthead }
 import ./views/route_heading { RouteHeading }
 import ./views/stage { Stage }
@@ -13,8 +15,12 @@ view Page() {
         <RouteHeading/>
         <div class="bench"><Stage/><Gauges/></div>
       </div>
-      <section id="results" class="panel"><FindingsTable/></section>
+      <div class="desk">
+        <section id="results" class="panel"><FindingsTable/></section>
+        <LimitsPanel/>
+      </div>
     </main>
+    <toasts.ToastList/>
     <tooltips.Tooltips/>
   </div>
 }

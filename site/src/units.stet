@@ -21,11 +21,14 @@ pub table System | title: Str | long: Unit | short: Unit  | short_places: Int {
   metric         | "m, mm"    | :meters    | :millimeters | 1
 }
 
+pub System is Json
+
 // Returns none for an amount that's far too large to be a measurement. A half always rounds up, so
 // the difference between two heights doesn't depend on their signs.
 pub fn Unit.read(self, amount: F64) -> Int? { (amount * F64(@size) + 0.5).floor().to_int() }
 
-pub fn Unit.amount(self, value: Int) -> F64 { F64(value) / F64(@size) }
+// To three places, for a field that someone edits.
+pub fn Unit.amount(self, value: Int) -> F64 { (F64(value) * 1000.0 / F64(@size)).round() / 1000.0 }
 
 pub fn Unit.digits(self, value: Int, places: Int) -> Text {
   scale = 10.pow(places)

@@ -1,3 +1,4 @@
+import json { Json }
 import ./geometry { inch }
 
 // What the inspector enters. The defaults follow the 2010 ADA Standards where those give a figure.
@@ -14,3 +15,5 @@ pub data Limits {
   // A face that's taller than this is a step.
   step_above: Int = 2 * inch,
 }
+
+pub Limits is Json

@@ -4,6 +4,7 @@ import ../report { finding_rows }
 import ../rules/inspection { inspect }
 import ../rules/limits { Limits }
 import ../rules/reading { read_all }
+import ../settings { Field, Settings, with_value }
 import ../source { Route, Source, example_route }
 import ../units { System }
 
@@ -12,8 +13,10 @@ live last_opened = storage.slot("route", Source.example(:library))
 // This doesn't follow the slot, so two tabs can each have a route of their own.
 pub var route = route_from(@last_opened.value)
 pub live profile = @route.profile
-pub live limits = Limits {}
-pub live system = System.customary
+
+live saved = storage.slot("settings", Settings {})
+pub live limits = @saved.value.limits
+pub live system = @saved.value.system
 
 // Resting the straightedge is the slow part, and no other limit makes it start again.
 live length = @limits.straightedge
@@ -32,3 +35,10 @@ pub fn open(source: Source) {
   @route = route_from(source)
   @last_opened.set(source)
 }
+
+pub fn set_limit(field: Field, value: Int) {
+  @saved.change(it => it.limits = with_value(it.limits, field, value))
+}
+
+pub fn set_limits(chosen: Limits) { @saved.change(it => it.limits = chosen) }
+pub fn set_system(chosen: System) { @saved.change(it => it.system = chosen) }

@@ -4,8 +4,8 @@ import ../state/survey
 
 pub view FindingsTable() {
   live columns = [
-    data_table.column("number", "No.", cell_class: "card-top"),
-    data_table.column("finding", "Finding", cell_class: "card-top"),
+    data_table.column("number", "No.", width: 64, cell_class: "card-top"),
+    data_table.column("finding", "Finding", width: 210, cell_class: "card-top"),
     data_table.column("from", "Start"),
     data_table.column("to", "End"),
     data_table.column("worst", "Worst reading", sortable: false, numeric: true),

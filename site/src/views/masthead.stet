@@ -2,6 +2,8 @@ import icons { Icon }
 import widgets/menus
 import ../examples { Example }
 import ../state/bench
+import ../state/survey
+import ../units { System }
 import ./open_dialog { OpenDialog }
 
 pub view Masthead() {
@@ -10,6 +12,13 @@ pub view Masthead() {
   <header class="masthead">
     <img src="/level.svg" alt="" width="34" height="34"/>
     <h1>"Slide the Straightedge"</h1>
+    <div class="segmented" role="group" aria-label="Units">
+      for system in System.all {
+        <button aria-pressed={system == survey.system} on.click={survey.set_system(system)}>
+          {system.title}
+        </button>
+      }
+    </div>
     <menus.Menu class="ghost">
       view label() { "Examples" <Icon name={icons.chevron_down}/> }
       for example in Example.all {

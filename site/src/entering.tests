@@ -1,0 +1,76 @@
+import test_tabs { BrowserTab, css, open_tab }
+import ./steps { open_route, position, ramp, rows, walkway }
+
+with test_tabs
+
+fn enter(tab: BrowserTab, label: Str, text: Str) {
+  tab.type(label, text)
+  tab.press("enter")
+}
+
+fn kinds(tab: BrowserTab) -> List<Text> { tab.texts(css("#findings .row-link")) }
+
+test "once the flat is long enough to be a landing, it resets the rise" {
+  tab = open_route(ramp)
+  enter(tab, "Shortest landing", "48.01")
+  expect kinds(tab) == ["Ramp rises too far", "Landing too short", "Slope too steep"]
+  enter(tab, "Shortest landing", "48")
+  expect kinds(tab) == ["Slope too steep"]
+  enter(tab, "Steepest slope", "10")
+  tab.reload()
+  expect tab.is_visible("No findings") and tab.value("Shortest landing") == "48"
+}
+
+test "a longer straightedge covers more ground" {
+  tab = open_route(walkway)
+  enter(tab, "Straightedge length", "48")
+  tab.press_in("Straightedge", "home")
+  expect position(tab) == "0.00 ft to 4.00 ft"
+}
+
+test "a limit that's out of range, blank or not a number changes nothing" {
+  tab = open_route(walkway)
+  enter(tab, "Straightedge length", "0")
+  expect tab.is_visible("That wasn't changed. Enter 6 in to 240 in.")
+  for text in ["", "long", "-3"] {
+    enter(tab, "Tallest lip", text)
+    tab.press("tab")
+  }
+
+  expect tab.value("Straightedge length") == "24" and tab.value("Tallest lip") == "0.25"
+  expect tab.is_disabled("Reset")
+}
+
+test "metric shows the same findings, and takes limits in millimeters" {
+  tab = open_route(walkway)
+  tab.click("m, mm")
+  expect tab.value("Shortest landing") == "1524"
+  expect rows(tab, "findings")[0] == "1 | Hollow | 1.22 m | 1.52 m | 10.2 mm | at most 6.35 mm"
+  enter(tab, "Deepest hollow", "11")
+  expect rows(tab, "findings") == ["1 | Lip | 3.66 m | 3.68 m | 12.2 mm | at most 6.35 mm"]
+}
+
+test "a reset can be undone" {
+  tab = open_route(walkway)
+  enter(tab, "Deepest hollow", "0.5")
+  tab.click("Reset")
+  expect kinds(tab) == ["Hollow", "Lip"]
+  tab.click("Undo")
+  expect kinds(tab) == ["Lip"]
+}
+
+test "limits that are entered in two tabs are both kept" {
+  (first, second) = (open_tab("/"), open_tab("/"))
+  first.type("Steepest slope", "9")
+  enter(second, "Tallest lip", "0.5")
+  first.press_in("Steepest slope", "enter")
+  expect first.value("Tallest lip") == "0.5" and second.value("Steepest slope") == "9"
+}
+
+test "damaged storage gives the defaults" {
+  tab = open_tab("/")
+  tab.store(:local, "settings", `{"limits":{"straightedge":0}}`)
+  tab.store(:local, "route", "[")
+  tab.reload()
+  expect tab.value("Straightedge length") == "24" and tab.is_visible("7 findings")
+}
