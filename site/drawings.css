@@ -36,10 +36,15 @@
 #close-up:focus:not(:focus-visible) { outline: none; }
 #close-up.holding, #close-up.holding .level { cursor: grabbing; }
 
-#overview { touch-action: pan-y; cursor: pointer; }
+.strip { touch-action: pan-y; cursor: pointer; }
 .frame { fill: var(--yellow); fill-opacity: 0.14; stroke: #dba400; stroke-width: 2; }
 .here { fill: var(--yellow); stroke: #2a2722; stroke-width: 1.5; }
 
 .failing-ground { fill: none; stroke: var(--fail); stroke-width: 2.5; stroke-linecap: round; stroke-linejoin: round; }
 .bracket { fill: none; stroke: var(--fail); opacity: 0.65; }
 .tag { --text: var(--paper); fill: var(--fail); font-weight: 700; text-anchor: middle; }
+
+.trace { box-shadow: 0 1px var(--rule) inset; }
+.trace .readings { fill: var(--daylight); opacity: 0.35; }
+.trace .failures { fill: var(--fail); opacity: 0.85; }
+.trace .limit { fill: none; stroke: var(--ink); stroke-dasharray: 4 4; opacity: 0.6; }

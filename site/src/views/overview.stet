@@ -3,13 +3,13 @@ import ../drawing/viewport
 import ../state/bench
 import ../state/survey
 import ./marks { FailingGround, Flags }
+import ./strip { Strip }
 
 const height = 96.0
 const floor = 89.0
 
 // The whole route, with a frame around what's in the close-up.
 pub view Overview(width: F64) {
-  var is_dragging = false
   live across = Across { span: survey.profile.span(), width }
   live plot = Plot.fitting(
     @across,
@@ -25,18 +25,12 @@ pub view Overview(width: F64) {
     bench.look_at(viewport.around(@across.station(x), bench.shown.length()))
   }
 
-  <svg
+  <Strip
     id="overview"
-    viewBox="0 0 {width} {height}"
-    role="img"
+    width={width}
+    height={height}
     aria-label="The whole route from the side"
-    on.pointerdown={
-      @is_dragging = event.button == 0
-      if @is_dragging { go_to(event.x) }
-    }
-    on.pointermove={if @is_dragging { go_to(event.x) }}
-    on.pointerup={@is_dragging = false}
-    on.pointercancel={@is_dragging = false}
+    on.scrub={go_to(value)}
   >
     <path class="ground" d={@plot.area(survey.profile.points, floor)}/>
     <path class="surface" d={@plot.line(survey.profile.points)}/>
@@ -65,5 +59,5 @@ pub view Overview(width: F64) {
       cy={@plot.y(survey.profile.point_at(bench.middle).height)}
       r="4"
     />
-  </svg>
+  </Strip>
 }

@@ -4,6 +4,7 @@ import ../state/bench
 import ./close_up { CloseUp }
 import ./overview { Overview }
 import ./toolbar { Toolbar }
+import ./traces { Traces }
 
 // The drawings. One unit in each is one pixel, so their labels are the same size on any screen.
 pub view Stage() {
@@ -20,5 +21,6 @@ pub view Stage() {
     <Overview width={@width}/>
     <Toolbar/>
     <CloseUp across={@across}/>
+    <Traces across={@across}/>
   </section>
 }

@@ -1,0 +1,55 @@
+// Reads the drawings back, and checks them against the heights that were opened.
+import test_tabs { BrowserTab, css }
+import ./steps { open_route, stage_width, walkway }
+
+with test_tabs
+
+fn numbers(tab: BrowserTab, selector: Str, attribute: Str) -> List<F64> {
+  text = tab.attribute(css(selector), attribute) else panic("it has that attribute")
+  digits = text.bytes.map(byte => if byte is '0'..='9' | '.' | '-' { byte } else { ' ' })
+  digits.utf8_lossy().words().list().filter_map(word => word.to_float())
+}
+
+fn corners(tab: BrowserTab, selector: Str) -> List<(F64, F64)> {
+  numbers(tab, selector, "d").chunks(2).map(pair => (pair[0], pair[1]))
+}
+
+test "the hollow is drawn where it is, as deep as the stated scale says" {
+  tab = open_route(walkway)
+  inch = stage_width(tab) / 96.0
+  surface = corners(tab, "#close-up .surface")
+  expect tab.is_visible("Heights ×6.0")
+  expect (surface[54].0 - 54.0 * inch).abs() < 0.2
+  expect (surface[54].1 - surface[0].1 - 0.4 * 6.0 * inch).abs() < 0.2
+}
+
+test "as it crosses the hollow and the lip, it's drawn on the surface and never in it" {
+  tab = open_route(walkway)
+  for _ in 0..12 {
+    [_, tilt, _, _, left, left_y] = numbers(tab, ".level", "transform") else panic("it's a matrix")
+    width = numbers(tab, ".beam", "width")[0]
+    under =
+      corners(tab, "#close-up .surface").filter(((x, _)) => left - 0.1 <= x <= left + width + 0.1)
+    least_room =
+      under.map(((x, y)) => y - left_y - tilt * (x - left)).min() else panic("it's in view")
+    expect least_room.abs() < 0.2 and (width - stage_width(tab) / 4.0).abs() < 0.2
+    tab.press_in("Straightedge", "shift+right")
+  }
+}
+
+// The inches at which a trace is above zero, when the whole walkway is in view.
+fn raised(tab: BrowserTab, selector: Str) -> List<F64> {
+  drawn = corners(tab, selector)
+  width = stage_width(tab)
+  drawn[..drawn.size - 1].filter(((_, y)) => y < 73.0).map(((x, _)) => (x * 240.0 / width).round())
+}
+
+// It bridges the hollow while its middle is between the rims, at 48 in and 60 in.
+test "the traces are red in just the positions that fail" {
+  tab = open_route(walkway)
+  tab.click("Whole route")
+  expect raised(tab, "#gap-trace .failures") == List.filled_by(13, i => F64(48 + i))
+  expect raised(tab, "#slope-trace .failures").is_empty()
+  expect raised(tab, "#slope-trace .readings").filter(at => at > 100.0)
+    == List.filled_by(13, i => F64(133 + i))
+}
