@@ -28,8 +28,9 @@
 .level .display { fill: #dce8cd; stroke: #2a2722; stroke-width: 1.5; }
 .level .display.over { fill: #ffb3a6; }
 .level .digits { font: 700 12px ui-monospace, monospace; text-anchor: middle; }
-.daylight { fill: var(--daylight); opacity: 0.6; }
-.daylight.over { fill: var(--fail); opacity: 0.8; }
+.daylight { fill: var(--daylight); opacity: 0.3; }
+.daylight.over { fill: color-mix(in srgb, var(--fail) 45%, var(--paper)); opacity: 1; }
+.feeler { stroke: var(--ink); }
 .contact { fill: var(--ink); }
 
 #close-up { touch-action: pan-y; cursor: crosshair; outline-offset: -2px; }

@@ -11,8 +11,7 @@ test "a click sets it down over the hollow, and a drag takes it off again" {
   tab.pointer_up()
   expect position(tab) == "3.50 ft to 5.50 ft"
   expect gauge(tab, "slope") == ["0.00%", "Within the 8.33% limit", "Dead level"]
-  expect gauge(tab, "gap")
-    == ["0.40 in", "Over the 0.25 in limit", "Between the points it rests on"]
+  expect gauge(tab, "gap") == ["0.40 in", "Over the 0.25 in limit", "Supports are 24.00 in apart"]
 
   // It's taken hold of off center, and doesn't jump.
   point(tab, 5.0 / 8.0)
@@ -35,6 +34,11 @@ test "the keys move it a sample at a time, and it stops at the ends" {
   for _ in 0..8 { tab.press_in("Straightedge", "shift+left") }
   expect gauge(tab, "slope") == ["2.53%", "Within the 8.33% limit", "Rising"]
   expect gauge(tab, "gap")[..2] == ["0.45 in", "Due to a listed lip or step"]
+
+  // With its middle past the lip it lies level, and its back end sticks out.
+  tab.press_in("Straightedge", "shift+right")
+  expect gauge(tab, "gap")
+    == ["0.48 in", "Under a free end, not judged", "0.00 in between its supports"]
 }
 
 test "held at the edge, it travels on to the end of the route" {

@@ -5,34 +5,47 @@ import ./limits { Limits }
 import ./profile { Profile }
 import ./reading { Reading }
 
-// A reading can be over its limit just because the straightedge is propped on a lip or a step that
-// has a finding of its own, or spans the foot of a ramp, which even a perfect ramp has.
-pub type Outcome = within | over | across_face | across_foot
+// A reading can be over its limit for a reason that isn't a new failure. The straightedge may be
+// propped on a lip or a step that has a finding of its own, span the foot of a ramp, or stick out
+// over its crest. Even a perfect ramp has a foot and a crest.
+pub type Outcome = within | over | across_face | across_foot | overhanging
 
 // `kind` is the finding that it makes if it's over.
-pub data Verdict { kind: Kind, limit: Int, outcome: Outcome }
+pub data Verdict { kind: Kind, value: Int, limit: Int, outcome: Outcome }
+  where (outcome == :within) == (value <= limit)
+
+pub fn Verdict.new(kind: Kind, value: Int, limit: Int) -> Verdict {
+  Verdict { kind, value, limit, outcome: if value > limit { :over } else { :within } }
+}
 
 pub fn judge_slope(reading: Reading, layout: Layout, limits: Limits) -> Verdict {
   part = layout.part_at(reading.edge.span.from)
-  (kind, limit) = if part.kind == :landing and part.span.covers(reading.edge.span) {
-    (Kind.sloped_landing, limits.max_landing_slope)
+  verdict = if part.kind == :landing and part.span.covers(reading.edge.span) {
+    Verdict(:sloped_landing, reading.slope.abs(), limits.max_landing_slope)
   } else {
-    (Kind.steep_slope, limits.max_ramp_slope)
+    Verdict(:steep_slope, reading.slope.abs(), limits.max_ramp_slope)
   }
 
-  excess = reading.slope.abs() - limit
-  if excess <= 0 { return Verdict { kind, limit, outcome: :within } }
+  excess = verdict.value - verdict.limit
+  if excess <= 0 { return verdict }
 
   propped = height_of_faces(reading.support, layout, limits)
   is_explained = excess * reading.support.length() <= propped * one_in_one
-  Verdict { kind, limit, outcome: if is_explained { :across_face } else { :over } }
+  Verdict { ..verdict, outcome: if is_explained { :across_face } else { :over } }
 }
 
 pub fn judge_gap(reading: Reading, profile: Profile, layout: Layout, limits: Limits) -> Verdict {
-  verdict = Verdict { kind: :hollow, limit: limits.max_gap, outcome: :within }
   excess = reading.gap - limits.max_gap
-  if excess <= 0 { return verdict }
+  if excess <= 0 {
+    widest = Verdict(:hollow, max(reading.gap, reading.overhang), limits.max_gap)
+    return if widest.outcome == :over {
+      Verdict { ..widest, outcome: :overhanging }
+    } else {
+      widest
+    }
+  }
 
+  verdict = Verdict(:hollow, reading.gap, limits.max_gap)
   propped = height_of_faces(reading.support, layout, limits)
   if excess <= propped { return Verdict { ..verdict, outcome: :across_face } }
 

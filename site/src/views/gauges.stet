@@ -10,7 +10,7 @@ pub view Gauges() {
     <p class="position">
       "{system.station(reading.edge.span.from)} to {system.station(reading.edge.span.to)}"
     </p>
-    <Gauge id="slope" title="Slope" value={reading.slope.abs()} verdict={bench.slope_verdict}>
+    <Gauge id="slope" title="Slope" verdict={bench.slope_verdict}>
       if reading.slope > 0 {
         "Rising"
       } else if reading.slope < 0 {
@@ -19,11 +19,11 @@ pub view Gauges() {
         "Dead level"
       }
     </Gauge>
-    <Gauge id="gap" title="Gap beneath" value={reading.gap} verdict={bench.gap_verdict}>
-      if reading.overhang > max(reading.gap, survey.limits.max_gap / 5) {
-        "An end overhangs, {system.length(reading.overhang)} up"
+    <Gauge id="gap" title="Gap beneath" verdict={bench.gap_verdict}>
+      if bench.gap_verdict.outcome == :overhanging {
+        "{system.length(reading.gap)} between its supports"
       } else {
-        "Between the points it rests on"
+        "Supports are {system.length(reading.support.length())} apart"
       }
     </Gauge>
     <RiseGauge/>
@@ -32,16 +32,11 @@ pub view Gauges() {
 
 view RiseGauge() {
   if survey.layout.ramps.first_where(ramp => ramp.span.has(bench.middle)) is some(ramp) {
-    limit = survey.limits.max_rise
-    verdict = Verdict {
-      kind: :tall_ramp,
-      limit,
-      outcome: if ramp.rise > limit { :over } else { :within },
-    }
+    verdict = Verdict(:tall_ramp, ramp.rise, survey.limits.max_rise)
     so_far =
       survey.profile.point_at(bench.middle).height - survey.profile.point_at(ramp.span.from).height
 
-    <Gauge id="rise" title="Ramp's total rise" value={ramp.rise} verdict={verdict}>
+    <Gauge id="rise" title="Ramp's total rise" verdict={verdict}>
       "{survey.system.length(so_far.abs())} to this point"
     </Gauge>
   } else {
@@ -51,19 +46,20 @@ view RiseGauge() {
   }
 }
 
-view Gauge(title: Str, value: Int, verdict: Verdict, children: view(), ...div) {
+view Gauge(title: Str, verdict: Verdict, children: view(), ...div) {
   limit = survey.system.unit_for(verdict.kind).brief(verdict.limit)
   which = if verdict.kind == :sloped_landing { "landing limit" } else { "limit" }
 
   <div class="gauge gauge-{verdict.outcome.name}" ...>
     <h3>{title}</h3>
-    <strong>{survey.system.reading(verdict.kind, value, verdict.limit)}</strong>
+    <strong>{survey.system.reading(verdict.kind, verdict.value, verdict.limit)}</strong>
     <p>
       match verdict.outcome {
         :within => "Within the {limit} {which}"
         :over => "Over the {limit} {which}"
         :across_face => "Due to a listed lip or step"
         :across_foot => "Due to the foot of a ramp"
+        :overhanging => "Under a free end, not judged"
       }
     </p>
     <small>children()</small>

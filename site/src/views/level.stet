@@ -11,12 +11,19 @@ pub view Level(reading: Reading, profile: Profile, plot: Plot, is_steep: Bool, i
   (span, line) = (reading.edge.span, reading.edge.underside)
   (left, right) = (plot.x(span.from), plot.x(span.to))
   left_y = plot.y(line.point_at(span.from).height)
-  tilt = (plot.y(line.point_at(span.to).height) - left_y) / (right - left)
+  right_y = plot.y(line.point_at(span.to).height)
+  tilt = (right_y - left_y) / (right - left)
 
+  <path class="daylight" d="{plot.whole_line(profile.outline(span))}V{right_y}L{left},{left_y}Z"/>
   <path
     class="daylight"
     class.over={is_hollow}
     d="{plot.whole_line(profile.outline(reading.support))}Z"
+  />
+
+  <path
+    class="feeler"
+    d="M{plot.x(reading.deepest.station)},{plot.y(reading.deepest.height)}v{-F64(reading.gap) * plot.gain}"
   />
 
   // It's sheared and not turned, so that its ends stay upright and never lean into a step.

@@ -21,21 +21,21 @@ data Series {
 live slopes = series(
   survey.readings,
   survey.limits.max_ramp_slope * 3 / 2,
-  reading => (reading.slope.abs(), judge_slope(reading, survey.layout, survey.limits)),
+  reading => judge_slope(reading, survey.layout, survey.limits),
 )
 
 live gaps = series(
   survey.readings,
   survey.limits.max_gap * 2,
-  reading => (reading.gap, judge_gap(reading, survey.profile, survey.layout, survey.limits)),
+  reading => judge_gap(reading, survey.profile, survey.layout, survey.limits),
 )
 
 // Readings are cut off at the ceiling, or one step would flatten all the others.
-fn series(readings: [Reading], ceiling: Int, measure: fn(Reading) -> (Int, Verdict)) -> Series {
+fn series(readings: [Reading], ceiling: Int, judge: fn(Reading) -> Verdict) -> Series {
   var all = Series { ceiling: max(ceiling, 1) }
   for reading in readings {
-    (value, verdict) = measure(reading)
-    point = Point { station: reading.edge.span.middle(), height: min(value, all.ceiling) }
+    verdict = judge(reading)
+    point = Point { station: reading.edge.span.middle(), height: min(verdict.value, all.ceiling) }
     all.readings.push(point)
     all.failures.push(if verdict.outcome == :over { point } else { Point { ..point, height: 0 } })
     all.limits.push(Point { ..point, height: verdict.limit })
