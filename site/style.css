@@ -60,11 +60,15 @@ html, body { background: var(--desk); color: var(--ink); }
   display: inline-block; min-width: 20px; padding-inline: 5px; border-radius: 10px;
   background: var(--fail); color: var(--paper); font-size: 12px; font-weight: 700; line-height: 20px; text-align: center;
 }
-#findings .row-link { font-weight: 600; }
+#results .row-link { font-weight: 600; }
 
 .desk { display: grid; grid-template-columns: minmax(0, 1fr) 360px; align-items: start; gap: 16px; }
 .desk > .panel { padding: 12px 16px 16px; }
 #results { --background: var(--paper); }
+#results > header { display: flex; flex-wrap: wrap; align-items: center; gap: 4px; }
+#results [role="tablist"] { margin-right: auto; }
+.swatch::before { content: ""; display: inline-block; width: 10px; height: 10px; margin-right: 8px; border-radius: 3px; background: var(--tint); }
+.footnote { margin: 12px 0 0; color: var(--faint); font-size: 0.8125rem; }
 
 .limits { display: grid; gap: 6px; }
 .limits header { display: flex; align-items: center; justify-content: space-between; }

@@ -1,9 +1,9 @@
 import widgets/toasts
 import widgets/tooltips
-import ./views/findings_table { FindingsTable }
 import ./views/gauges { Gauges }
 import ./views/limits_panel { LimitsPanel }
 import ./views/masthead { Masthead }
+import ./views/results { Results }
 import ./views/route_heading { RouteHeading }
 import ./views/stage { Stage }
 
@@ -16,7 +16,7 @@ view Page() {
         <div class="bench"><Stage/><Gauges/></div>
       </div>
       <div class="desk">
-        <section id="results" class="panel"><FindingsTable/></section>
+        <Results/>
         <LimitsPanel/>
       </div>
     </main>

@@ -38,3 +38,28 @@ test "a route that passes says so" {
   expect tab.is_visible("No findings")
     and tab.is_visible("Nothing on this route breaks your limits.")
 }
+
+test "the parts are listed, and each can be shown" {
+  tab = open_route(ramp)
+  tab.click("Parts of the route")
+  expect rows(tab, "parts") == [
+    "Ramp up | 0.00 ft | 20.00 ft | 240.00 in | 7.50% | 18.00 in | 33.00 in",
+    "Short flat | 20.00 ft | 24.00 ft | 48.00 in | 0.00% | 0.00 in | 33.00 in",
+    "Ramp up | 24.00 ft | 36.50 ft | 150.00 in | 10.00% | 15.00 in | 33.00 in",
+    "Landing | 36.50 ft | 42.50 ft | 72.00 in | 0.00% | 0.00 in | –",
+  ]
+  tab.click("Show Landing at 36.50 ft")
+  expect position(tab) == "38.50 ft to 40.50 ft" and gauge(tab, "rise") == ["–", "Not on a ramp"]
+  expect tab.texts(css(".part-landing text")) == ["Landing · 72.00 in"]
+}
+
+test "the download has the findings" {
+  tab = open_route(ramp)
+  tab.click("Download findings")
+  expect tab.downloads()[0].text().lines() == [
+    "No.,Finding,Start (ft),End (ft),Worst reading,Limit,Unit",
+    "1,Ramp rises too far,0.000,36.500,33.00,30,in",
+    "2,Landing too short,20.000,24.000,48.00,60,in",
+    "3,Slope too steep,23.750,36.500,10.00,8.33,%",
+  ]
+}

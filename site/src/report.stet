@@ -1,7 +1,11 @@
-// The findings as they're listed.
+// The findings and the parts, as they're listed.
+import csv
 import fields
 import ./rules/findings { Finding, Kind }
+import ./rules/layout { Layout, chord }
 import ./rules/limits { Limits }
+import ./rules/parts { PartKind }
+import ./rules/profile { Profile }
 import ./units { System }
 
 pub data FindingRow { number: Int, finding: Text, from: Int, to: Int, worst: Text, limit: Text }
@@ -35,4 +39,61 @@ fn limit_for(kind: Kind, limits: Limits) -> Int {
 
 fn bound_for(kind: Kind) -> Str {
   if kind == :short_landing { "at least" } else { "at most" }
+}
+
+// `ramp_rise` is the total for the ramp that the part belongs to.
+pub data PartRow {
+  kind: PartKind,
+  from: Int,
+  to: Int,
+  length: Int,
+  slope: Int?,
+  rise: Int,
+  ramp_rise: Int?,
+}
+
+pub PartRow is fields.Fields
+
+pub fn part_rows(profile: Profile, layout: Layout) -> List<PartRow> {
+  layout.parts.map(part => {
+    line = chord(profile, part.span)
+    PartRow {
+      kind: part.kind,
+      from: part.span.from,
+      to: part.span.to,
+      length: line.run(),
+      slope: if part.kind == :step { none } else { line.slope().abs() },
+      rise: line.rise(),
+      ramp_rise: layout.ramps.first_where(ramp => ramp.span.covers(part.span))?.rise,
+    }
+  })
+}
+
+// Units have a column of their own, so that a spreadsheet takes the readings for numbers.
+pub fn findings_csv(findings: [Finding], limits: Limits, system: System) -> Text {
+  var out = csv.Writer.for_programs(',')
+  along = system.long.suffix.trim()
+  out.write_row([
+    "No.",
+    "Finding",
+    "Start ({along})",
+    "End ({along})",
+    "Worst reading",
+    "Limit",
+    "Unit",
+  ])
+  for i, finding in findings {
+    (unit, limit) = (system.unit_for(finding.kind), limit_for(finding.kind, limits))
+    out.write_row([
+      "{i + 1}",
+      finding.kind.title,
+      system.long.digits(finding.span.from, 3),
+      system.long.digits(finding.span.to, 3),
+      system.reading_digits(finding.kind, finding.worst, limit),
+      unit.brief_digits(limit),
+      unit.suffix.trim(),
+    ])
+  }
+
+  out.take_text()
 }

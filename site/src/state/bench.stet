@@ -70,8 +70,14 @@ pub fn show_whole_route() { look_at(survey.profile.span()) }
 
 pub fn show_finding(index: Int) {
   finding = survey.findings.get(index) else return
+  show_span(finding.span)
   @last_shown = finding
   @station = finding.worst_at
-  length = max(finding.span.length() * 5 / 4, 4 * survey.limits.straightedge)
-  look_at(viewport.around(finding.span.middle(), length))
+}
+
+pub fn show_span(span: Span) {
+  @last_shown = none
+  @station = span.middle()
+  length = max(span.length() + 2 * survey.limits.straightedge, 4 * survey.limits.straightedge)
+  look_at(viewport.around(span.middle(), length))
 }

@@ -1,6 +1,7 @@
 import extra/data_table
 import ../state/bench
 import ../state/survey
+import ./stage { return_to_stage }
 
 pub view FindingsTable() {
   live columns = [
@@ -47,6 +48,5 @@ pub view FindingsTable() {
 
 fn show(index: Int) {
   bench.show_finding(index)
-  Window.scroll_into_view("stage")
-  Window.focus("close-up")
+  return_to_stage()
 }

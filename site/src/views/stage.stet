@@ -24,3 +24,9 @@ pub view Stage() {
     <Traces across={@across}/>
   </section>
 }
+
+// Brings the close-up into view, ready for the arrow keys.
+pub fn return_to_stage() {
+  Window.scroll_into_view("stage")
+  Window.focus("close-up")
+}

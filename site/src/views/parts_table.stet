@@ -1,0 +1,49 @@
+import extra/data_table
+import ../report { PartRow, part_rows }
+import ../state/bench
+import ../state/survey
+import ../units { Unit }
+import ./stage { return_to_stage }
+
+pub view PartsTable() {
+  live rows = part_rows(survey.profile, survey.layout)
+  live columns = [
+    data_table.column("kind", "Part", width: 140, cell_class: "card-top"),
+    data_table.column("from", "Start"),
+    data_table.column("to", "End"),
+    data_table.column("length", "Length"),
+    data_table.column("slope", "Mean slope"),
+    data_table.column("rise", "Rise"),
+    data_table.column("ramp_rise", "Ramp total"),
+  ]
+  live table =
+    data_table.table(@rows, row => "{row.from}", @columns, default_sort: "from", is_paged: false)
+
+  fn show(row: PartRow) {
+    bench.show_span(survey.layout.part_at(row.from).span)
+    return_to_stage()
+  }
+
+  <data_table.Table table={@table} label="Parts of the route" id="parts">
+    view cell(row, field) {
+      (system, limits) = (survey.system, survey.limits)
+      match field {
+        "kind" => <button
+          class="plain row-link swatch part-{row.kind.name}"
+          aria-label="Show {row.kind.title} at {system.station(row.from)}"
+          on.click={show(row)}
+        >
+          {row.kind.title}
+        </button>
+        "from" => "{system.station(row.from)}"
+        "to" => "{system.station(row.to)}"
+        "length" => "{system.reading(:short_landing, row.length, limits.min_landing)}"
+        "rise" => "{system.length(row.rise)}"
+        "slope" if row.slope is some(slope) => "{Unit.percent.text(slope, 2)}"
+        "ramp_rise"
+          if row.ramp_rise is some(rise) => "{system.reading(:tall_ramp, rise, limits.max_rise)}"
+        else => "–"
+      }
+    }
+  </data_table.Table>
+}
