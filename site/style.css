@@ -51,6 +51,7 @@ html, body { background: var(--desk); color: var(--ink); }
 .gauge-over { color: var(--fail); background: color-mix(in srgb, var(--fail) 7%, transparent); }
 
 .toolbar { display: flex; flex-wrap: wrap; align-items: center; gap: 2px; padding: 4px 8px 4px 16px; border-block: 1px solid var(--rule); }
+.toolbar .sweep { min-width: 5rem; margin-right: 6px; }
 .toolbar p { flex: 1 1 18rem; margin: 0; color: var(--faint); font-size: 0.8125rem; }
 
 .failing { color: var(--fail); }
@@ -77,3 +78,7 @@ html, body { background: var(--desk); color: var(--ink); }
 .limits label { grid-template-columns: 1fr 7rem; align-items: center; font-weight: 400; }
 .limits input { min-width: 0; text-align: right; font-variant-numeric: tabular-nums; }
 .limits p { margin: 0; font-size: 0.8125rem; }
+
+.help { width: 40rem; }
+.help h2 { outline: none; }
+.help > * + * { margin-top: 12px; }

@@ -1,6 +1,8 @@
 import widgets/toasts
 import widgets/tooltips
+import ./state/commands
 import ./views/gauges { Gauges }
+import ./views/help { Help }
 import ./views/limits_panel { LimitsPanel }
 import ./views/masthead { Masthead }
 import ./views/results { Results }
@@ -8,7 +10,7 @@ import ./views/route_heading { RouteHeading }
 import ./views/stage { Stage }
 
 view Page() {
-  <div class="app">
+  <div class="app" on.keydown={commands.press(event)}>
     <Masthead/>
     <main>
       <div class="panel">
@@ -20,6 +22,7 @@ view Page() {
         <LimitsPanel/>
       </div>
     </main>
+    if commands.shows_help { <Help on.close={commands.set_help(false)}/> }
     <toasts.ToastList/>
     <tooltips.Tooltips/>
   </div>

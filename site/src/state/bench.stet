@@ -1,4 +1,5 @@
 // Where the straightedge lies, and which stretch of the route is in the close-up.
+import ../drawing/scales { whole }
 import ../drawing/viewport
 import ../rules/findings { Finding }
 import ../rules/geometry { Span }
@@ -9,6 +10,7 @@ import ./survey
 var station = opening_station()
 var wanted_view = view_around(opening_station())
 var last_shown: Finding? = none
+pub var is_sweeping = false
 
 // A change of limits can renumber that finding, or do away with it.
 pub live chosen = survey.findings.find_where(finding => @last_shown == finding)
@@ -43,20 +45,23 @@ fn view_around(middle: Int) -> Span { viewport.around(middle, 4 * survey.limits.
 
 pub fn open(source: Source) {
   survey.open(source)
-  @last_shown = none
-  @station = opening_station()
+  set_down_at(opening_station())
   @wanted_view = view_around(@station)
 }
 
 pub fn look_at(span: Span) { @wanted_view = span }
 
 // It always lands on a sampled position, so a reading by hand can't disagree with the findings.
-pub fn set_down_at(wanted: Int) { @station = wanted }
+pub fn set_down_at(wanted: Int) {
+  @station = wanted
+  @last_shown = none
+  @is_sweeping = false
+}
 
 // Moves it by a number of samples, and keeps it in view.
 pub fn slide_by(samples: Int) {
-  @station =
-    survey.profile.points[(@sample + samples).clamp(0, survey.profile.piece_count())].station
+  index = (@sample + samples).clamp(0, survey.profile.piece_count())
+  set_down_at(survey.profile.points[index].station)
   look_at(viewport.revealing(@shown, @reading.edge.span))
 }
 
@@ -76,8 +81,54 @@ pub fn show_finding(index: Int) {
 }
 
 pub fn show_span(span: Span) {
-  @last_shown = none
-  @station = span.middle()
+  set_down_at(span.middle())
   length = max(span.length() + 2 * survey.limits.straightedge, 4 * survey.limits.straightedge)
   look_at(viewport.around(span.middle(), length))
+}
+
+// Goes on from the finding that was last shown, or else from where the straightedge lies.
+pub fn step_through_findings(direction: Int) {
+  count = survey.findings.size
+  if count == 0 { return }
+  next = match @chosen {
+    some(index) => index + direction
+    none if direction > 0 => survey.findings.count(finding => finding.span.from <= @middle)
+    none => survey.findings.find_last_where(finding => finding.span.to < @middle) else -1
+  }
+
+  show_finding(next.floor_mod(count))
+}
+
+pub fn toggle_sweep() {
+  if @is_sweeping {
+    @is_sweeping = false
+  } else {
+    route = survey.profile.span()
+    set_down_at(
+      if @reading.edge.span.to == route.to {
+        survey.readings[0].edge.span.middle()
+      } else {
+        @middle
+      }
+    )
+    @is_sweeping = true
+  }
+}
+
+const milliseconds_to_cross_view = 4000.0
+
+task sweep {
+  run while @is_sweeping
+
+  var last_frame = await Window.next_frame()
+  while @reading.edge.span.to < survey.profile.span().to {
+    now = await Window.next_frame()
+    @station += whole(
+      F64(@shown.length()) * min(now - last_frame, 100.0) / milliseconds_to_cross_view
+    )
+    look_at(viewport.revealing(@shown, @reading.edge.span))
+    last_frame = now
+  }
+
+  @is_sweeping = false
 }

@@ -2,9 +2,11 @@ import icons { Icon }
 import widgets/menus
 import ../examples { Example }
 import ../state/bench
+import ../state/commands
 import ../state/survey
 import ../units { System }
 import ./open_dialog { OpenDialog }
+import ./toolbar { IconButton }
 
 pub view Masthead() {
   var is_opening = false
@@ -12,6 +14,11 @@ pub view Masthead() {
   <header class="masthead">
     <img src="/level.svg" alt="" width="34" height="34"/>
     <h1>"Slide the Straightedge"</h1>
+    <IconButton
+      label="How it measures"
+      icon={icons.circle_question_mark}
+      on.click={commands.set_help(true)}
+    />
     <div class="segmented" role="group" aria-label="Units">
       for system in System.all {
         <button aria-pressed={system == survey.system} on.click={survey.set_system(system)}>

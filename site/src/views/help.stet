@@ -1,0 +1,29 @@
+import widgets/dialog
+import widgets/shortcuts
+import ../state/commands
+
+pub view Help(on.close) {
+  <dialog.Dialog aria-label="How it measures" class="help" on.close={on.close()}>
+    <h2 tabindex="-1" autofocus>"How it measures"</h2>
+    <p>
+      <strong>"The straightedge "</strong>
+      "rests on the high points on each side of its middle, which the small triangles mark. "
+      "The page sets it down over every measured height, and joins adjoining failures of one "
+      "kind into a single finding."
+    </p>
+    <p>
+      <strong>"A hollow "</strong>
+      "is a gap between the points that it rests on. The gap at the foot of a ramp, or beside a "
+      "listed lip or step, only counts if it's deeper than that explains by more than your limit."
+    </p>
+    <p>
+      <strong>"A ramp's rise "</strong>
+      "is counted from one landing to the next. A flat that's shorter than your shortest landing "
+      "doesn't start it again."
+    </p>
+    <h3>"Keys"</h3>
+    <p>"Click the close-up, and the arrow keys move the straightedge. Shift makes that faster."</p>
+    <shortcuts.Sheet commands={commands.all}/>
+    <button on.click={on.close()}>"Close"</button>
+  </dialog.Dialog>
+}
