@@ -6,6 +6,7 @@
 :root {
   --desk: light-dark(#f1eee7, #161513);
   --paper: light-dark(#fffefb, #211f1c);
+  --background: var(--paper);
   --ink: light-dark(#26231e, #eee9df);
   --faint: light-dark(#6b655a, #aaa395);
   --rule: light-dark(#ddd8cc, #3b3832);
@@ -65,7 +66,7 @@ html, body { background: var(--desk); color: var(--ink); }
 
 .desk { display: grid; grid-template-columns: minmax(0, 1fr) 360px; align-items: start; gap: 16px; }
 .desk > .panel { padding: 12px 16px 16px; }
-#results { --background: var(--paper); }
+@media screen { #findings, #parts { max-height: 85vh; } }
 #results > header { display: flex; flex-wrap: wrap; align-items: center; gap: 4px; }
 #results [role="tablist"] { margin-right: auto; }
 .swatch::before { content: ""; display: inline-block; width: 10px; height: 10px; margin-right: 8px; border-radius: 3px; background: var(--tint); }
@@ -75,10 +76,44 @@ html, body { background: var(--desk); color: var(--ink); }
 .limits header { display: flex; align-items: center; justify-content: space-between; }
 .limits h2 { margin: 0; font-size: 1rem; }
 .limits h3 { margin: 8px 0 0; padding-top: 12px; border-top: 1px solid var(--rule); font-size: 1rem; }
-.limits label { grid-template-columns: 1fr 7rem; align-items: center; font-weight: 400; }
+.limits label { display: flex; align-items: center; justify-content: space-between; font-weight: 400; }
+.limits .input { flex: none; width: 7.25rem; margin: 0; }
 .limits input { min-width: 0; text-align: right; font-variant-numeric: tabular-nums; }
 .limits p { margin: 0; font-size: 0.8125rem; }
 
 .help { width: 40rem; }
+.help p { color: inherit; }
 .help h2 { outline: none; }
 .help > * + * { margin-top: 12px; }
+
+/* On a small screen, the readings go above the drawings, where a finger doesn't cover them. */
+@media (width < 900px), print {
+  .bench, .desk { grid-template-columns: minmax(0, 1fr); }
+  .gauges { order: -1; display: grid; grid-template-columns: repeat(3, minmax(0, 1fr)); border-left: 0; border-bottom: 1px solid var(--rule); }
+  .gauges .position { grid-column: 1 / -1; padding-block: 6px; }
+
+  /* Its height is fixed, so that a longer verdict doesn't move the drawing in the middle of a drag. */
+  .gauge { align-content: start; height: 5.75rem; padding: 8px 4px 0 10px; }
+  .gauge h3 { font-size: 0.6875rem; letter-spacing: 0; text-transform: none; }
+  .gauge strong { font-size: 1.25rem; }
+  .gauge p { font-size: 0.6875rem; line-height: 1.3; }
+  .gauge:has(p) small { display: none; }
+}
+
+@media (width < 600px) {
+  .app { padding-inline: 8px; }
+  .masthead h1 { flex-basis: calc(100% - 100px); }
+  .masthead .primary { margin-left: auto; }
+  #results [role="tablist"] { flex-basis: 100%; }
+  .toolbar { justify-content: space-between; padding: 6px 10px; }
+  .toolbar p { flex-basis: 100%; margin-bottom: 4px; }
+}
+
+/* A printout has the whole route, the list and the limits that it was judged by. */
+@media print {
+  html, body { background: none; }
+  .app { padding: 0; print-color-adjust: exact; }
+  .masthead, .toolbar, .gauges, #stage > :is(#close-up, .trace), .desk header > button { display: none; }
+  .limits { grid-template-columns: 1fr 1fr; column-gap: 24px; break-inside: avoid; }
+  .limits > :not(label) { grid-column: 1 / -1; }
+}

@@ -41,7 +41,12 @@ fn opening_station() -> Int {
   survey.findings.map(finding => finding.worst_at).min() else survey.profile.span().from
 }
 
-fn view_around(middle: Int) -> Span { viewport.around(middle, 4 * survey.limits.straightedge) }
+fn view_around(middle: Int) -> Span { viewport.around(middle, close_view()) }
+
+// A phone shows less of the route, so that the straightedge is still large enough to read.
+fn close_view() -> Int {
+  survey.limits.straightedge * (if Window.size().0 < 600 { 2 } else { 4 })
+}
 
 pub fn open(source: Source) {
   survey.open(source)
@@ -82,7 +87,7 @@ pub fn show_finding(index: Int) {
 
 pub fn show_span(span: Span) {
   set_down_at(span.middle())
-  length = max(span.length() + 2 * survey.limits.straightedge, 4 * survey.limits.straightedge)
+  length = max(span.length() + 2 * survey.limits.straightedge, close_view())
   look_at(viewport.around(span.middle(), length))
 }
 

@@ -14,7 +14,8 @@ pub view Help(on.close) {
     <p>
       <strong>"A hollow "</strong>
       "is a gap between the points that it rests on. The gap at the foot of a ramp, or beside a "
-      "listed lip or step, only counts if it's deeper than that explains by more than your limit."
+      "listed lip or step, only counts if it's deeper than that explains by more than your limit. "
+      "The gap under an end that sticks out isn't judged. Such readings stay blue on the charts."
     </p>
     <p>
       <strong>"A ramp's rise "</strong>

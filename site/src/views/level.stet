@@ -36,7 +36,7 @@ pub view Level(reading: Reading, profile: Profile, plot: Plot, is_steep: Bool, i
 }
 
 view Body(width: F64, slope: Int, is_steep: Bool) {
-  scale = (width / design_width).clamp(0.3, 1.5)
+  scale = (width / design_width).clamp(0.45, 1.5)
   height = design_height * scale
   cap = min(7.0 * scale, width / 4.0)
 
@@ -45,7 +45,7 @@ view Body(width: F64, slope: Int, is_steep: Bool) {
   <rect class="rail" y={-height} width={width} height={2.0 * scale}/>
   <rect class="cap" y={-height} width={cap} height={height}/>
   <rect class="cap" x={width - cap} y={-height} width={cap} height={height}/>
-  if width > 70.0 {
+  if width > 105.0 {
     <g transform="translate({width / 2.0} {-height / 2.0}) scale({scale})">
       <rect class="cap" x="-100" y="-5" width="44" height="9" rx="4.5"/>
       <Vial slope={slope}/>

@@ -57,7 +57,7 @@ view LimitField(field: Field) {
         value={@unit.amount(@current)}
         on.change={enter(value)}
       />
-      {@unit.suffix.trim()}
+      <span class="muted">{@unit.suffix.trim()}</span>
     </span>
   </label>
   if @was_refused {

@@ -8,13 +8,13 @@ import ./stage { return_to_stage }
 pub view PartsTable() {
   live rows = part_rows(survey.profile, survey.layout)
   live columns = [
-    data_table.column("kind", "Part", width: 140, cell_class: "card-top"),
-    data_table.column("from", "Start"),
-    data_table.column("to", "End"),
-    data_table.column("length", "Length"),
-    data_table.column("slope", "Mean slope"),
-    data_table.column("rise", "Rise"),
-    data_table.column("ramp_rise", "Ramp total"),
+    data_table.column("kind", "Part", width: 124, cell_class: "card-top"),
+    data_table.column("from", "Start", width: 104),
+    data_table.column("to", "End", width: 104),
+    data_table.column("length", "Length", width: 120),
+    data_table.column("slope", "Mean slope", width: 124),
+    data_table.column("rise", "Rise", width: 112),
+    data_table.column("ramp_rise", "Ramp total", width: 120),
   ]
   live table =
     data_table.table(@rows, row => "{row.from}", @columns, default_sort: "from", is_paged: false)
@@ -24,7 +24,7 @@ pub view PartsTable() {
     return_to_stage()
   }
 
-  <data_table.Table table={@table} label="Parts of the route" id="parts">
+  <data_table.Table table={@table} label="Parts of the route" id="parts" class="in-pane">
     view cell(row, field) {
       (system, limits) = (survey.system, survey.limits)
       match field {

@@ -68,7 +68,7 @@ view Trace(title: Str, values: Series, across: Across, ...svg) {
     <path class="readings" d={@plot.area(values.readings, height)}/>
     <path class="failures" d={@plot.area(values.failures, @plot.datum_y)}/>
     <path class="limit" d={@plot.line(values.limits)}/>
-    <text x="10" y="15">"{title}, and its limit (dashed)"</text>
+    <text x="10" y="15">"{title} · dashed is the limit, red fails"</text>
     if values.readings.get(bench.sample) is some(point) {
       <circle class="here" cx={@plot.x(point.station)} cy={@plot.y(point.height)} r="4"/>
     }
