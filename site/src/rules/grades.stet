@@ -19,7 +19,8 @@ pub fn grade_pieces(profile: Profile, faces: [Face], limits: Limits) -> List<Gra
 
   var is_face = List.filled(profile.piece_count(), false)
   for face in faces {
-    is_face[profile.piece_at(face.span.from)..profile.nearest_sample(face.span.to)].fill(true)
+    (first, end) = pieces_of(face, profile)
+    is_face[first..end].fill(true)
   }
 
   var grades = List.filled(profile.piece_count(), Grade.level)
@@ -29,11 +30,25 @@ pub fn grade_pieces(profile: Profile, faces: [Face], limits: Limits) -> List<Gra
     }
   }
 
-  for step in faces.filter(face => face.height.abs() > limits.step_above) {
-    grades[profile.piece_at(step.span.from)..profile.nearest_sample(step.span.to)].fill(:step)
+  for face in faces {
+    (first, end) = pieces_of(face, profile)
+    if face.height.abs() > limits.step_above {
+      grades[first..end].fill(:step)
+    } else if ramp_beside(grades, first, end) is some(ramp) {
+      grades[first..end].fill(ramp)
+    }
   }
 
   grades
+}
+
+fn pieces_of(face: Face, profile: Profile) -> (Int, Int) {
+  (profile.nearest_sample(face.span.from), profile.nearest_sample(face.span.to))
+}
+
+// A lip at the end of a ramp goes with the ramp, so that it can't add to the length of a flat.
+fn ramp_beside(grades: [Grade], first: Int, end: Int) -> Grade? {
+  grades[max(first - 1, 0)..min(end + 1, grades.size)].first_where(grade => grade is :up | :down)
 }
 
 // The pieces from `first` up to `end`. `lead` is how much more they rise than the threshold slope

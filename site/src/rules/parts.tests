@@ -51,3 +51,8 @@ test "noise of a fifth of a millimeter doesn't move a corner" (seed: u32) {
   ground = Profile.of(points) else panic("the stations haven't changed")
   expect described(ground) == "ramp_up 120, short_flat 59, ramp_up 120"
 }
+
+test "a bevel between a ramp and a short flat doesn't make up the flat's length" {
+  ground = surface([(0.0, 0.0), (60.0, 5.0), (117.0, 5.0), (120.0, 6.5), (180.0, 11.5)])
+  expect described(ground) == "ramp_up 60, short_flat 57, ramp_up 63"
+}
