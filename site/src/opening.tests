@@ -62,3 +62,20 @@ test "an example opens in one tab, and leaves another tab's route alone" {
   expect route_heading(second)[0] == "Elm Street sidewalk"
   expect route_heading(first)[0] == "Unnamed route"
 }
+
+test "a mile of heights opens, and each of its lips is found" {
+  set_time_limit(120s)
+  var corners = List<(F64, F64)>()
+  for slab in 0..132 {
+    (start, height) = (480.0 * F64(slab), 0.4 * F64(slab % 2))
+    corners.extend([(start, height), (start + 479.0, height)])
+  }
+
+  tab = open_tab("/")
+  tab.add_file("Mile.csv", "text/csv", heights(corners).bytes)
+  tab.click("Open heights")
+  tab.drop_files(css(".drop"), ["Mile.csv"])
+  tab.click("Inspect this route")
+  expect route_heading(tab) == ["Mile", "63,360 heights along 5279.92 ft"]
+  expect tab.is_visible("131 findings")
+}

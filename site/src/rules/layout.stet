@@ -23,6 +23,16 @@ pub fn Layout.part_at(self, station: Int) -> Part {
   @parts[@parts.partition_point(part => part.span.from <= station) - 1]
 }
 
+pub fn Layout.parts_along(self, span: Span) -> [Part] {
+  first = @parts.partition_point(part => part.span.to <= span.from)
+  @parts[first..@parts.partition_point(part => part.span.from < span.to)]
+}
+
+pub fn Layout.faces_along(self, span: Span) -> [Face] {
+  first = @faces.partition_point(face => face.span.to <= span.from)
+  @faces[first..@faces.partition_point(face => face.span.from < span.to)]
+}
+
 // The line from the ground at one end of a span to the ground at the other.
 pub fn chord(profile: Profile, span: Span) -> Line {
   Line { left: profile.point_at(span.from), right: profile.point_at(span.to) }

@@ -56,14 +56,13 @@ pub fn judge_gap(reading: Reading, profile: Profile, layout: Layout, limits: Lim
 // The net height of the failing faces in a span. The two sides of a pothole cancel, so a pothole is
 // still a hollow.
 fn height_of_faces(span: Span, layout: Layout, limits: Limits) -> Int {
-  failing =
-    layout.faces.filter(face => face.span.overlaps(span) and face.height.abs() > limits.max_lip)
+  failing = layout.faces_along(span).filter(face => face.height.abs() > limits.max_lip)
   failing.sum(face => face.height).abs()
 }
 
 // The gap that there would be across a span if each of its parts were perfectly straight.
 fn gap_of_feet(span: Span, profile: Profile, layout: Layout) -> Int {
-  parts = layout.parts.filter(part => part.span.overlaps(span))
+  parts = layout.parts_along(span)
 
   // A hollow that's deep enough has ramps for sides, and they don't excuse it.
   if parts.any(part => part.kind == :ramp_down) and parts.any(part => part.kind == :ramp_up) {

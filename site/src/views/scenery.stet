@@ -24,8 +24,7 @@ pub view Ground(plot: Plot, floor: F64) {
 
 // A band of color for each part, with its name along the top.
 pub view PartBands(across: Across, floor: F64) {
-  for part in survey.layout.parts.filter(part => part.span.overlaps(across.span))
-      key part.span.from {
+  for part in survey.layout.parts_along(across.span) key part.span.from {
     (left, right) = across.edges(part.span)
     labels: List<Text> = ["{part.kind.title} · {size_of(part)}", part.kind.title]
 
