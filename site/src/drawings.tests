@@ -53,3 +53,12 @@ test "the traces are red in just the positions that fail" {
   expect raised(tab, "#slope-trace .readings").filter(at => at > 100.0)
     == List.filled_by(13, i => F64(133 + i))
 }
+
+test "a finding's bracket and its red ground run from its start to its end" {
+  tab = open_route(walkway)
+  inch = stage_width(tab) / 96.0
+  bracket = numbers(tab, ".bracket", "d")
+  red = corners(tab, "#close-up .failing-ground")
+  drawn = [bracket[0], bracket[3], red[0].0, red[red.size - 1].0]
+  expect drawn.map(x => (x / inch).round()) == [48.0, 60.0, 48.0, 60.0]
+}

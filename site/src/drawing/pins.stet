@@ -2,8 +2,6 @@
 import ../rules/findings { Finding }
 import ./scales { Across }
 
-pub const pin_spacing = 24.0
-
 // `room` is how wide its label may be.
 pub data Pin { key index: Int, x: F64, room: F64 }
 
@@ -13,11 +11,12 @@ pub fn place_pins(
   across: Across,
   is_chosen: fn(Finding) -> Bool,
 ) -> List<Pin> {
+  spacing = 17.0 + 7.0 * F64("{findings.size}".size)  // This fits the longest number.
   var wanted = List<Pin>()
   for index, finding in findings {
     if not is_chosen(finding) or not finding.span.overlaps(across.span) { continue }
     (left, right) = across.edges(finding.span)
-    x = ((left + right) / 2.0).clamp(pin_spacing / 2.0, across.width - pin_spacing / 2.0)
+    x = ((left + right) / 2.0).clamp(spacing / 2.0, across.width - spacing / 2.0)
     wanted.push(Pin { index, x, room: 2.0 * min(x, across.width - x) })
   }
 
@@ -25,7 +24,7 @@ pub fn place_pins(
   var pins = List<Pin>()
   for pin in wanted {
     distance = pin.x - (pins.last()?.x else -across.width)
-    if distance < pin_spacing { continue }
+    if distance < spacing { continue }
     if edit pins.last() is some(last) { last.room = min(last.room, distance) }
     pins.push(Pin { ..pin, room: min(pin.room, distance) })
   }

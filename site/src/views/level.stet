@@ -30,6 +30,9 @@ pub view Level(reading: Reading, profile: Profile, plot: Plot, is_steep: Bool, i
   <g class="level" transform="matrix(1 {tilt} 0 1 {left} {left_y})">
     <Body width={right - left} slope={reading.slope} is_steep={is_steep}/>
   </g>
+
+  // From far enough away it would be too small to find.
+  if right - left < 10.0 { <circle class="here" cx={left} cy={left_y - 6.0} r="6"/> }
   for i, station in [reading.support.from, reading.support.to] key i {
     <path class="contact" d="M{plot.x(station)},{plot.y(line.point_at(station).height)}l5,9h-10Z"/>
   }

@@ -17,18 +17,10 @@ pub view Brackets(plot: Plot, floor: F64) {
   for lane in 0..3 {
     y = floor - 15.0 - 22.0 * F64(lane)
 
-    for i, finding in survey.findings key i {
-      if lane_of(finding.kind) != lane or not finding.span.overlaps(plot.across.span) { continue }
-      (start, end) =
-        (survey.profile.point_at(finding.span.from), survey.profile.point_at(finding.span.to))
-      <path
-        class="bracket"
-        d="M{plot.x(start.station)},{plot.y(start.height) + 4.0}V{y}H{plot.x(end.station)}V{plot.y(end.height) + 4.0}"
-      />
-    }
     for pin in place_pins(survey.findings, plot.across, finding => lane_of(finding.kind) == lane) {
       row = survey.rows.get(pin.index) else continue
       label = "{row.number} · {row.finding} {row.worst}"
+      <path class="bracket" d={bracket(plot, row.from, row.to, y)}/>
       <Tag
         x={pin.x}
         y={y}
@@ -36,6 +28,13 @@ pub view Brackets(plot: Plot, floor: F64) {
       />
     }
   }
+}
+
+// Drops from the surface to `y`, runs along, and comes back up.
+fn bracket(plot: Plot, from: Int, to: Int, y: F64) -> Text {
+  start_y = plot.y(survey.profile.point_at(from).height)
+  end_y = plot.y(survey.profile.point_at(to).height)
+  "M{plot.x(from)},{start_y + 4.0}V{y}H{plot.x(to)}V{end_y + 4.0}"
 }
 
 // A numbered flag over each finding in the overview. A whole ramp's goes under the surface, since
