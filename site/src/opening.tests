@@ -75,6 +75,9 @@ test "a mile of heights opens, and each of its lips is found" {
   tab.add_file("Mile.csv", "text/csv", heights(corners).bytes)
   tab.click("Open heights")
   tab.drop_files(css(".drop"), ["Mile.csv"])
+  tab.click("Clear these heights")
+  expect tab.value("Or paste the heights") == ""
+  tab.drop_files(css(".drop"), ["Mile.csv"])
   tab.click("Inspect this route")
   expect route_heading(tab) == ["Mile", "63,360 heights along 5279.92 ft"]
   expect tab.is_visible("131 findings")

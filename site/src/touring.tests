@@ -1,5 +1,5 @@
 import test_tabs { BrowserTab, css, wait }
-import ./steps { open_route, position, ramp, ruler, walkway }
+import ./steps { open_route, point, position, ramp, ruler, walkway }
 
 with test_tabs
 
@@ -53,4 +53,12 @@ test "a digit that's typed in a limit isn't a shortcut, and the help opens and c
   expect tab.is_visible("Keys")
   tab.click("Close")
   expect not tab.is_visible("Keys")
+}
+
+test "taking hold of it stops it sliding" {
+  tab = open_route(walkway)
+  tab.click("Slide")
+  point(tab, 0.55)
+  tab.pointer_down()
+  expect tab.is_visible("Slide")
 }

@@ -19,6 +19,7 @@ pub fn press(event: PointerEvent, across: Across, is_on_level: Bool) {
   @pointers.press(event)
   @grip = none
   if is_on_level and @pointers.count() == 1 {
+    bench.set_down_at(bench.middle)  // This stops it, if it's sliding by itself.
     offset = across.station(event.x) - bench.middle
     @grip = Grip { pointer: event.id, offset, x: event.x, width: across.width }
   }

@@ -77,6 +77,8 @@ pub view OpenDialog(on.close) {
             on.input={set_text(value)}
           ></textarea>
         </label>
+      } else {
+        <button type="button" on.click={set_text("")}>"Clear these heights"</button>
       }
       <div class="pair">
         <UnitChoice label="Distances are in" unit={edit @draft.station_unit}/>
