@@ -130,12 +130,12 @@ proof fn clears_between(line: Line, a: Point, b: Point, p: Point, q: Point, stat
   claim clears_piece(line, a, b, station)
 
   clears_under(line, a, b, p)
-  clears_under(line, a, b, q)
+  clears_under(line, a, b, q)  // So there's room at both points.
+
+  // The room between them is a weighted average of those two.
   (before, after) = (station - p.station, q.station - station)
   prove room(line, a, b, station) * (q.station - p.station)
     == room(line, a, b, p.station) * after + room(line, a, b, q.station) * before
-  mul_nonnegative(room(line, a, b, p.station), after)
-  mul_nonnegative(room(line, a, b, q.station), before)
 }
 
 proof fn clears_under(line: Line, a: Point, b: Point, point: Point) {
