@@ -1,6 +1,6 @@
 // Reads the drawings back, and checks them against the heights that were opened.
 import test_tabs { BrowserTab, css }
-import ./steps { open_route, stage_width, walkway }
+import ./steps { open_route, ramp, stage_width, walkway }
 
 with test_tabs
 
@@ -61,4 +61,27 @@ test "a finding's bracket and its red ground run from its start to its end" {
   red = corners(tab, "#close-up .failing-ground")
   drawn = [bracket[0], bracket[3], red[0].0, red[red.size - 1].0]
   expect drawn.map(x => (x / inch).round()) == [48.0, 60.0, 48.0, 60.0]
+}
+
+test "the level's own display shows the slope, and is red only if that fails" {
+  tab = open_route(ramp)
+  tab.click("Show 3: Slope too steep")
+  expect tab.texts(css(".digits")) == ["10.00%"] and numbers(tab, ".bubble", "cx")[0] > 0.0
+  expect tab.count(css(".display.over")) == 1 and tab.count(css(".daylight.over")) == 0
+  expect tab.is_visible("Ramp up · 12.50 ft at 10.00%")
+}
+
+test "a reading that's at its limit is charted on the dashed line" {
+  tab = open_route([(0.0, 0.0), (120.0, 10.0)])
+  limit_y = corners(tab, "#slope-trace .limit")[0].1
+  expect (numbers(tab, "#slope-trace .here", "cy")[0] - limit_y).abs() < 0.1
+}
+
+test "the overview frames the close-up, and marks the straightedge" {
+  tab = open_route(walkway)
+  tab.press_in("Straightedge", "end")
+  drawn = [(".frame", "x"), (".frame", "width"), ("#overview .here", "cx")]
+  inch = stage_width(tab) / 240.0
+  expect drawn.map(((shape, name)) => (numbers(tab, shape, name)[0] / inch).round())
+    == [144.0, 96.0, 228.0]
 }

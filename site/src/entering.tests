@@ -1,5 +1,5 @@
 import test_tabs { BrowserTab, css, open_tab }
-import ./steps { open_route, position, ramp, rows, walkway }
+import ./steps { gauge, open_route, position, ramp, rows, walkway }
 
 with test_tabs
 
@@ -73,4 +73,19 @@ test "damaged storage gives the defaults" {
   tab.store(:local, "route", "[")
   tab.reload()
   expect tab.value("Straightedge length") == "24" and tab.is_visible("7 findings")
+}
+
+test "a hollow and a lip each have their own limit" {
+  tab = open_route(walkway)
+  enter(tab, "Deepest hollow", "0.3")
+  expect tab.texts(css("#findings tbody td:last-child")) == ["at most 0.3 in", "at most 0.25 in"]
+}
+
+test "a landing has its own limit on slope" {
+  tab = open_route([(0.0, 0.0), (70.0, 2.1), (190.0, 11.1)])
+  expect rows(tab, "findings")
+    == ["1 | Landing not level | 0.00 ft | 5.83 ft | 3.00% | at most 2.08%"]
+  expect gauge(tab, "slope")[..2] == ["3.00%", "Over the 2.08% landing limit"]
+  enter(tab, "Steepest landing", "3")
+  expect tab.is_visible("No findings")
 }

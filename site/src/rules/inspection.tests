@@ -99,3 +99,8 @@ test "the height of the benchmark makes no difference" (moves: [(u8, i8)], bench
 
   expect inspected(raised, Limits {}) == inspected(ground, Limits {})
 }
+
+test "a short flat between a ramp and a step is a short landing" {
+  corners = [(0.0, 0.0), (120.0, 9.0), (150.0, 9.0), (151.0, 15.0), (220.0, 15.0)]
+  expect found(corners)[0] == (:short_landing, span(120.0, 150.0), inches(30.0))
+}

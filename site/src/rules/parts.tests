@@ -56,3 +56,10 @@ test "a bevel between a ramp and a short flat doesn't make up the flat's length"
   ground = surface([(0.0, 0.0), (60.0, 5.0), (117.0, 5.0), (120.0, 6.5), (180.0, 11.5)])
   expect described(ground) == "ramp_up 60, short_flat 57, ramp_up 63"
 }
+
+test "the entered thresholds decide what's a ramp and what's a step" {
+  ground = surface([(0.0, 0.0), (50.0, 2.0), (51.0, 3.0), (101.0, 5.0)])
+  expect described(ground) == "walkway 101"
+  expect described(ground, limits: Limits { ramp_above: 300, step_above: inch / 2 })
+    == "ramp_up 50, step 1, ramp_up 50"
+}
