@@ -39,3 +39,26 @@ pub fn rough(moves: [(u8, i8)]) -> Profile {
 
   Profile.of(points) else panic("they're in order")
 }
+
+// How a survey's heights differ from the ground's. Lengths are in inches.
+pub type Flaw = exact | rounded(to: F64) | added(in_turn: List<F64>)
+
+// The surface as a survey writes it down. Its samples are each of the spacings apart, in turn.
+pub fn surveyed(corners: [(F64, F64)], spacings: [F64], flaw: Flaw) -> Profile {
+  shape = sparse(corners)
+  var points = List<Point>(), station = 0
+  while shape.span().has(station) {
+    points.push(Point { station, height: flaw.written(shape.point_at(station).height, points.size) })
+    station += inches(spacings[points.size % spacings.size])
+  }
+
+  Profile.of(points) else panic("they're in order")
+}
+
+fn Flaw.written(self, height: Int, sample: Int) -> Int {
+  match self {
+    :exact => height
+    :rounded(to) => (2 * height + inches(to)).floor_div(2 * inches(to)) * inches(to)
+    :added(errors) => height + inches(errors[sample % errors.size])
+  }
+}

@@ -1,0 +1,70 @@
+// Whole routes, inspected from heights that are rounded or scattered.
+import ./findings { Kind }
+import ./geometry { Span, inch }
+import ./inspection { Inspection, inspect }
+import ./limits { Limits }
+import ./parts { PartKind }
+import ./profile { Profile }
+import ./reading { read_all }
+import ./surfaces { Flaw, inches, span, surveyed }
+
+fn inspected(ground: Profile) -> Inspection {
+  inspect(ground, read_all(ground, Limits {}.straightedge), Limits {})
+}
+
+fn two_runs(flat: F64) -> List<(F64, F64)> {
+  [
+    (0.0, 0.0),
+    (100.0, 0.0),
+    (340.0, 18.0),
+    (340.0 + flat, 18.0),
+    (580.0 + flat, 36.0),
+    (680.0 + flat, 36.0),
+  ]
+}
+
+fn is_near(length: Int, wanted: F64, within: F64) -> Bool {
+  (length - inches(wanted)).abs() <= inches(within)
+}
+
+fn spans_of(report: Inspection, kind: PartKind) -> List<Span> {
+  report.layout.parts.filter(part => part.kind == kind).map(part => part.span)
+}
+
+fn expect_short_landing(flat: F64, spacing: F64, flaw: Flaw) {
+  found = inspected(surveyed(two_runs(flat), [spacing], flaw)).findings
+  expect found.map(finding => finding.kind) == [Kind.tall_ramp, :short_landing]
+  expect is_near(found[0].worst, 36.0, 0.25) and is_near(found[1].worst, flat, 3.0)
+}
+
+test "rounding doesn't hide two runs and the short flat between them" {
+  expect_short_landing(48.0, 0.5, :rounded(0.1))
+}
+
+test "scatter doesn't hide two runs and the short flat between them" {
+  expect_short_landing(48.0, 1.0, :added([0.0, 0.04, 0.0, -0.04]))
+}
+
+test "scatter doesn't make ramps of the level ground beside a sound run" {
+  corners = [(0.0, 0.0), (100.0, 0.0), (340.0, 18.0), (440.0, 18.0)]
+  report = inspected(surveyed(corners, [1.0], :added([0.04, -0.04, 0.04, -0.04, 0.0])))
+  expect report.findings.is_empty()
+  ramps = spans_of(report, :ramp_up)
+  expect ramps.size == 1 and is_near(ramps[0].from, 100.0, 3.0) and is_near(ramps[0].to, 340.0, 3.0)
+}
+
+test "on rounded heights, a landing resets the rise" {
+  report = inspected(surveyed(two_runs(72.0), [0.5], :rounded(0.1)))
+  expect report.findings.is_empty()
+  expect report.layout.parts.map(part => part.kind.name).join(" ")
+    == "walkway landing ramp_up landing ramp_up landing walkway"
+  expect report.layout.ramps.map(ramp => is_near(ramp.rise, 18.0, 0.25)) == [true, true]
+}
+
+test "on rounded heights, a lip is still found" {
+  corners = [(0.0, 0.0), (50.0, 0.0), (50.5, 0.5), (150.0, 0.5), (390.0, 18.5), (490.0, 18.5)]
+  report = inspected(surveyed(corners, [0.5], :rounded(0.1)))
+  expect spans_of(report, :ramp_up).size == 1
+  expect report.findings.map(one => (one.kind, one.span, one.worst))
+    == [(:lip, span(50.0, 50.5), inch / 2)]
+}
