@@ -1,8 +1,11 @@
 // Whole routes, inspected from heights that are rounded or scattered.
+import random { Rng }
 import ./findings { Kind }
 import ./geometry { Span, inch }
 import ./inspection { Inspection, inspect }
+import ./layout { Layout }
 import ./limits { Limits }
+import ./lots { any_run, any_survey, between, one_of, route_of }
 import ./parts { PartKind }
 import ./profile { Profile }
 import ./reading { read_all }
@@ -67,4 +70,34 @@ test "on rounded heights, a lip is still found" {
   expect spans_of(report, :ramp_up).size == 1
   expect report.findings.map(one => (one.kind, one.span, one.worst))
     == [(:lip, span(50.0, 50.5), inch / 2)]
+}
+
+// Level ground, a run, a flat, another run, and level ground again.
+fn any_two_runs(edit rng: Rng, flat: F64) -> List<(F64, F64)> {
+  (first, second) = (any_run(edit rng), any_run(edit rng))
+  route_of(edit rng, [(30.0, 0.0), first, (flat, 0.0), second, (30.0, 0.0)])
+}
+
+test "rounding and scatter neither lose a ramp, nor make up a ramp or a lip" (seed: u32) {
+  var rng = random.new(seed)
+  flat = between(edit rng, 8.0, 70.0)
+  corners = any_two_runs(edit rng, flat)
+  divided = Layout(any_survey(edit rng, corners), Limits {})
+  wanted =
+    [1, 3].map(i => if corners[i + 1].1 > corners[i].1 { PartKind.ramp_up } else { :ramp_down })
+  expect divided.parts.size == 5 and [divided.parts[1].kind, divided.parts[3].kind] == wanted
+  expect divided.faces.all(face => face.height.abs() <= Limits {}.max_lip)
+}
+
+test "rounding and scatter don't hide a lip, a step or a hollow" (seed: u32) {
+  var rng = random.new(seed)
+  (sheer, way) = (0.0001, one_of(edit rng, [1.0, -1.0]))
+  corners = route_of(edit rng, [
+    (30.0, 0.0), (sheer, 0.5 * way), (30.0, 0.0), (6.5, -0.4), (1.0, 0.0), (6.5, 0.4), (30.0, 0.0),
+    (sheer, 6.0 * way), (70.0, 0.0), (30.0, 2.1), (sheer, -0.5 * way), (30.0, 2.1),
+  ])
+  found = inspected(any_survey(edit rng, corners)).findings
+  for (kind, station) in [(Kind.lip, 30.0), (:hollow, 67.0), (:step, 104.0), (:lip, 204.0)] {
+    expect found.any(one => one.kind == kind and one.span.overlaps(span(station, station + 0.01)))
+  }
 }

@@ -1,0 +1,58 @@
+// Routes and surveys that are drawn by lot, from the range that README.md says the page copes with.
+import math { pi }
+import random { Rng }
+import ./profile { Profile }
+import ./surfaces { Flaw, surveyed }
+
+pub fn one_of<T: Copy>(edit rng: Rng, choices: [T]) -> T { choices[rng.below(choices.size)] }
+
+pub fn between(edit rng: Rng, low: F64, high: F64) -> F64 { low + (high - low) * rng.float() }
+
+// The length and the rise of a ramp, which goes up or down. The gentlest are the hardest to find.
+pub fn any_run(edit rng: Rng) -> (F64, F64) {
+  slope = one_of(edit rng, [0.065, 0.065, 0.07, 0.075, 0.083, between(edit rng, 0.065, 0.2)])
+  length = between(edit rng, 24.0, 80.0)
+  (length, length * slope * one_of(edit rng, [1.0, -1.0]))
+}
+
+// The corners of a route that's made of these lengths and rises, starting at any height.
+pub fn route_of(edit rng: Rng, stretches: [(F64, F64)]) -> List<(F64, F64)> {
+  var corners: List<(F64, F64)> = [(0.0, rng.float())]
+  for i, (length, rise) in stretches { corners.push((corners[i].0 + length, corners[i].1 + rise)) }
+  corners
+}
+
+pub fn any_spacings(edit rng: Rng) -> List<F64> {
+  match rng.below(4) {
+    0 | 1 => [one_of(edit rng, [0.25, 0.5, 1.0])]
+    2 => [between(edit rng, 0.25, 1.0)]
+    else => List.filled_by(31, _ => between(edit rng, 0.25, 1.0))
+  }
+}
+
+// Rounding, or scatter that changes from each height to the next.
+pub fn any_jitter(edit rng: Rng) -> Flaw {
+  match rng.below(5) {
+    0 | 1 => :rounded(one_of(edit rng, [0.125, 0.12, 0.1, between(edit rng, 0.01, 0.125)]))
+    2 => :added(List.filled_by(997, _ => between(edit rng, -0.04, 0.04)))
+    3 => :added(List.filled_by(997, _ => one_of(edit rng, [-0.04, 0.04])))
+    else => :added(List.filled_by(rng.between(2, 7), _ => one_of(edit rng, [-0.04, 0.0, 0.04])))
+  }
+}
+
+// That, or an error that drifts in waves, jumps back and forth, or drifts and then jumps back.
+pub fn any_flaw(edit rng: Rng) -> Flaw {
+  period = rng.between(4, 60)
+  phases = List.filled_by(period, i => F64(i) / F64(period))
+  match rng.below(8) {
+    0 => :added(phases.map(phase => 0.04 * (2.0 * pi * phase).sin()))
+    1 => :added(phases.map(phase => if phase < 0.5 { 0.04 } else { -0.04 }))
+    2 => :added(phases.map(phase => 0.04 - 0.08 * phase))
+    else => any_jitter(edit rng)
+  }
+}
+
+pub fn any_survey(edit rng: Rng, corners: [(F64, F64)]) -> Profile {
+  spacings = any_spacings(edit rng)
+  surveyed(corners, spacings, any_flaw(edit rng))
+}
