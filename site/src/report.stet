@@ -2,10 +2,10 @@
 import csv
 import fields
 import ./rules/findings { Finding, Kind }
-import ./rules/layout { Layout, chord }
+import ./rules/layout { Layout }
 import ./rules/limits { Limits }
 import ./rules/parts { PartKind }
-import ./rules/profile { Profile }
+import ./rules/profile { Profile, chord }
 import ./units { System }
 
 pub data FindingRow { number: Int, finding: Text, from: Int, to: Int, worst: Text, limit: Text }

@@ -1,11 +1,15 @@
 import ./geometry { Line, Span, inch, millimeter }
-import ./profile { Profile }
+import ./profile { Profile, chord }
+import ./scatter { is_straight, is_uneven_near, scatter }
 
 // Between samples that are further apart than this, a lip can't be told from a slope.
 pub const close_spacing = 4 * inch
 
 // A smaller change of level is taken for the surface's texture, or the instrument's noise.
 pub const smallest_face = 2 * millimeter
+
+// On uneven heights, so is a change of this much, which is more than rounding to 1/8 in can make.
+const smallest_uneven_face = 3 * inch / 16
 
 // An abrupt change of level, which is a lip or a step. Its height is negative if it drops.
 pub data Face { span: Span, height: Int }
@@ -31,7 +35,28 @@ pub fn find_faces(profile: Profile) -> List<Face> {
     }
   }
 
-  faces.filter(face => face.height.abs() > smallest_face)
+  faces.filter_map(face => beyond_scatter(face, profile))
+}
+
+// Rounding and scatter make little jumps of their own, and tilt single pieces steeply. So on uneven
+// heights, a face is measured again against the grade of a longer stretch beside it.
+fn beyond_scatter(face: Face, profile: Profile) -> Face? {
+  (span, length) = (face.span, face.span.length())
+  if face.height.abs() <= scatter { return none }
+  if length > close_spacing or not is_uneven_near(profile, span.middle()) { return face }
+
+  // The stretches keep an inch away, since the face may go on for a sample more than was seen.
+  reach = 3 * max(length, inch)
+  heights = [span.from - inch - reach, span.to + inch].filter_map(from => {
+    side = Span { from, to: from + reach }
+    if not profile.span().covers(side) { return none }
+    if not is_straight(profile.samples_along(side), smallest_uneven_face) { return none }
+    chord(profile, span).rise() - chord(profile, side).rise() * length / reach
+  })
+
+  // At a corner the two sides differ, and it's only a face if neither explains it.
+  height = heights.min_by(one => one.abs()) else face.height
+  if height.abs() > smallest_uneven_face { Face { span, height } } else { none }
 }
 
 // How much of a piece's rise is abrupt. The grade around it is taken off, so that a lip measures

@@ -1,4 +1,4 @@
-import ./surfaces { inches, span, sparse, surface }
+import ./surfaces { inches, span, sparse, surface, surveyed }
 
 test "lips and steps are found, up and down" {
   ground = surface([(0.0, 0.0), (10.0, 0.0), (11.0, 0.3), (20.0, 0.3), (21.0, -6.0), (30.0, -6.0)])
@@ -24,4 +24,22 @@ test "the ends of a steep ramp, a level spot on it and a rough finish aren't fac
   expect find_faces(surface([(0.0, 0.0), (10.0, 0.0), (20.0, 2.0), (30.0, 2.0)])).is_empty()
   expect find_faces(surface([(0.0, 0.0), (10.0, 2.0), (12.0, 2.0), (22.0, 4.0)])).is_empty()
   expect find_faces(sparse([(0.0, 0.0), (0.04, 0.03), (0.08, 0.0), (0.12, 0.03)])).is_empty()
+}
+
+test "a small lip is found on exact heights, but not told from scatter on uneven ones" {
+  corners = [(0.0, 0.0), (30.0, 0.0), (31.0, 0.1), (60.0, 0.1)]
+  expect find_faces(surface(corners)) == [Face { span: span(30.0, 31.0), height: inches(0.1) }]
+  expect find_faces(surveyed(corners, [1.0], :added([-0.04, 0.04]))).is_empty()
+}
+
+test "on uneven heights, a lip is measured against the grade, and not the pieces beside it" {
+  corners = [(0.0, 0.0), (30.0, 2.1), (31.0, 2.47), (61.0, 4.57)]
+  found = find_faces(surveyed(corners, [1.0], :added([0.0, 0.0, -0.04])))
+  expect found == [Face { span: span(30.0, 31.0), height: inches(0.3) }]
+}
+
+test "on uneven heights, a step beside a lip isn't taken for its grade" {
+  corners = [(0.0, 0.0), (30.0, 0.0), (31.0, 1.0), (33.0, 1.0), (34.0, 4.0), (60.0, 4.0)]
+  found = find_faces(surveyed(corners, [1.0], :added([0.0, 0.0, -0.04])))
+  expect found.map(face => face.height) == [inches(1.0), inches(3.0)]
 }

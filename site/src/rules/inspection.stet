@@ -1,9 +1,9 @@
 import ./findings { Finding, Kind, are_apart, merge }
 import ./geometry { Span }
-import ./layout { Layout, chord }
+import ./layout { Layout }
 import ./limits { Limits }
 import ./parts { Part }
-import ./profile { Profile }
+import ./profile { Profile, chord }
 import ./reading { Reading }
 import ./rise_rule
 import ./verdicts { judge_gap, judge_slope }

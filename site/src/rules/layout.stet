@@ -1,5 +1,5 @@
 import ./faces { Face, find_faces }
-import ./geometry { Line, Span }
+import ./geometry { Span }
 import ./limits { Limits }
 import ./parts { Part, divide }
 import ./profile { Profile }
@@ -31,9 +31,4 @@ pub fn Layout.parts_along(self, span: Span) -> [Part] {
 pub fn Layout.faces_along(self, span: Span) -> [Face] {
   first = @faces.partition_point(face => face.span.to <= span.from)
   @faces[first..@faces.partition_point(face => face.span.from < span.to)]
-}
-
-// The line from the ground at one end of a span to the ground at the other.
-pub fn chord(profile: Profile, span: Span) -> Line {
-  Line { left: profile.point_at(span.from), right: profile.point_at(span.to) }
 }

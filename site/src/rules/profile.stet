@@ -56,6 +56,11 @@ pub fn Profile.nearest_sample(self, station: Int) -> Int {
   if station <= @between(index, index + 1).middle() { index } else { index + 1 }
 }
 
+// From the sample that's nearest to one end of a span, to the one that's nearest to the other.
+pub fn Profile.samples_along(self, span: Span) -> [Point] {
+  @points[@nearest_sample(span.from)..@nearest_sample(span.to) + 1]
+}
+
 // The corners of the surface along a span: its two ends, and every sample between them.
 pub fn Profile.outline(self, span: Span) -> List<Point> {
   require span.from < span.to and @span().covers(span)
@@ -66,4 +71,9 @@ pub fn Profile.outline(self, span: Span) -> List<Point> {
   corners[0] = @piece(first).point_at(span.from)
   corners[last + 1 - first] = @piece(last).point_at(span.to)
   corners
+}
+
+// The line from the ground at one end of a span to the ground at the other.
+pub fn chord(profile: Profile, span: Span) -> Line {
+  Line { left: profile.point_at(span.from), right: profile.point_at(span.to) }
 }

@@ -48,7 +48,11 @@ pub fn surveyed(corners: [(F64, F64)], spacings: [F64], flaw: Flaw) -> Profile {
   shape = sparse(corners)
   var points = List<Point>(), station = 0
   while shape.span().has(station) {
-    points.push(Point { station, height: flaw.written(shape.point_at(station).height, points.size) })
+    points.push(Point {
+      station,
+      height: flaw.written(shape.point_at(station).height, points.size),
+    })
+
     station += inches(spacings[points.size % spacings.size])
   }
 

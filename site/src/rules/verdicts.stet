@@ -1,8 +1,8 @@
 import ./findings { Kind }
 import ./geometry { Span, one_in_one }
-import ./layout { Layout, chord }
+import ./layout { Layout }
 import ./limits { Limits }
-import ./profile { Profile }
+import ./profile { Profile, chord }
 import ./reading { Reading }
 
 // A reading can be over its limit for a reason that isn't a new failure. The straightedge may be

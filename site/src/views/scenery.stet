@@ -1,7 +1,7 @@
 // What the close-up shows around the straightedge.
 import ../drawing/scales { Across, Plot }
-import ../rules/layout { chord }
 import ../rules/parts { Part }
+import ../rules/profile { chord }
 import ../state/survey
 import ../units { Unit }
 

@@ -1,0 +1,33 @@
+// Tells the rounding and scatter of measured heights from the shape of the ground.
+import ./geometry { Line, Point, Span, inch }
+import ./profile { Profile }
+
+// Two heights that are each out by 0.04 in can be out by this much from each other. The few
+// micrometers over are what a straight slope loses to whole numbers.
+pub const scatter = 2 * (4 * inch / 100) + 4
+
+// Heights are uneven if they make this many small bends, up and down by turns, within this distance
+// of a place. A lip, a hollow or a corner makes fewer, and stairs make larger ones.
+const uneven_turns = 6
+const uneven_within = 18 * inch
+
+fn is_small(bend: Int) -> Bool { inch / 100 < bend.abs() <= inch / 8 }
+
+pub fn is_uneven_near(profile: Profile, station: Int) -> Bool {
+  near = profile.samples_along(Span { from: station - uneven_within, to: station + uneven_within })
+  var turns = 0, was_dip: Bool? = none
+  for i in 1..near.size - 1 {
+    bend = Line { left: near[i - 1], right: near[i + 1] }.clearance(near[i])
+    if not is_small(bend) or was_dip == (bend > 0) { continue }
+    (turns, was_dip) = (turns + 1, bend > 0)
+    if turns == uneven_turns { return true }
+  }
+
+  false
+}
+
+// Whether every sample is within `slack` of the line from the first to the last.
+pub fn is_straight(samples: [Point], slack: Int) -> Bool {
+  [left, .., right] = samples else return true
+  samples.all(sample => Line { left, right }.clearance(sample).abs() <= slack)
+}
