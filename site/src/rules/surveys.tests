@@ -72,6 +72,21 @@ test "on rounded heights, a lip is still found" {
     == [(:lip, span(50.0, 50.5), inch / 2)]
 }
 
+test "rounding doesn't make a landing of a flat that's 4 in too short" {
+  expect_short_landing(56.0, 1.0, :rounded(0.12))
+}
+
+test "scatter doesn't make a landing of a flat that's 4 in too short" {
+  expect_short_landing(56.0, 1.0, :added([0.04, 0.04, 0.0, -0.04, -0.04, 0.0]))
+}
+
+test "on exact heights, a flat is measured to the inch" {
+  expect inspected(surveyed(two_runs(60.0), [1.0], :exact)).findings.is_empty()
+  found = inspected(surveyed(two_runs(59.0), [1.0], :exact)).findings
+  expect found.map(one => (one.kind, one.worst))
+    == [(:tall_ramp, 36 * inch), (:short_landing, 59 * inch)]
+}
+
 // Level ground, a run, a flat, another run, and level ground again.
 fn any_two_runs(edit rng: Rng, flat: F64) -> List<(F64, F64)> {
   (first, second) = (any_run(edit rng), any_run(edit rng))
