@@ -5,7 +5,7 @@ import ./geometry { Span, inch }
 import ./inspection { Inspection, inspect }
 import ./layout { Layout }
 import ./limits { Limits }
-import ./lots { any_run, any_survey, between, one_of, route_of }
+import ./lots { any_run, any_spacings, any_survey, between, one_of, route_of }
 import ./parts { PartKind }
 import ./profile { Profile }
 import ./reading { read_all }
@@ -115,4 +115,68 @@ test "rounding and scatter don't hide a lip, a step or a hollow" (seed: u32) {
   for (kind, station) in [(Kind.lip, 30.0), (:hollow, 67.0), (:step, 104.0), (:lip, 204.0)] {
     expect found.any(one => one.kind == kind and one.span.overlaps(span(station, station + 0.01)))
   }
+}
+
+test "a flat that's 4 in too short never resets the rise, and one with 4 in to spare does" (
+  seed: u32,
+) {
+  var rng = random.new(seed)
+  for margin in List.filled(20, 4.0) + [between(edit rng, 4.0, 50.0)] {
+    for (flat, ramps) in [(60.0 - margin, 1), (60.0 + margin, 2)] {
+      corners = any_two_runs(edit rng, flat)
+      expect Layout(any_survey(edit rng, corners), Limits {}).ramps.size == ramps
+    }
+  }
+}
+
+test "ramp and level ground are told apart, to within 3 in of where they meet" (seed: u32) {
+  var rng = random.new(seed)
+  corners = any_two_runs(edit rng, between(edit rng, 8.0, 70.0))
+  ramps = Layout(any_survey(edit rng, corners), Limits {}).parts.filter(part => part.is_ramp())
+  ends = ramps.flat_map(part => [part.span.from, part.span.to])
+  expect ends.size == 4
+  for i, end in ends { expect is_near(end, corners[i + 1].0, 3.0) }
+}
+
+// Errors can move each corner by 1.2 in unseen, and it then has to go on a sample. So the rare
+// survey in which all of that adds up one way is further out.
+test "in 999 surveys of 1,000, a flat is right to 3 in and a rise to 0.25 in" {
+  var rng = random.new(1), misses = 0
+  for _ in 0..10_000 {
+    flat = between(edit rng, 8.0, 70.0)
+    corners = any_two_runs(edit rng, flat)
+    ramps = Layout(any_survey(edit rng, corners), Limits { min_landing: inch }).ramps
+    is_right = is_near(ramps[1].span.from - ramps[0].span.to, flat, 3.0)
+      and is_near(ramps[0].rise, (corners[2].1 - corners[1].1).abs(), 0.25)
+    if not is_right { misses += 1 }
+  }
+
+  expect misses <= 10
+}
+
+test "on exact heights, a piece is part of a ramp just if it's steeper than the threshold" (
+  seed: u32,
+) {
+  var rng = random.new(seed)
+  corners = route_of(edit rng, List.filled_by(5, _ => {
+    slope = one_of(edit rng, [0.0, 0.02, 0.035, 0.052, 0.065, 0.075, -0.03, -0.06, -0.075])
+    length = between(edit rng, 30.0, 70.0)
+    (length, length * slope)
+  }))
+
+  ground = surveyed(corners, any_spacings(edit rng), :exact)
+  divided = Layout(ground, Limits {})
+  for i in 0..ground.piece_count() {
+    steepness = ground.piece(i).slope().abs()
+    if steepness == Limits {}.ramp_above { continue }
+    expect divided.part_at(ground.points[i].station).is_ramp() == (steepness > Limits {}.ramp_above)
+  }
+}
+
+test "on exact heights, a flat is right to within two spacings" (seed: u32) {
+  var rng = random.new(seed)
+  (flat, spacing) = (between(edit rng, 40.0, 70.0), between(edit rng, 0.25, 8.0))
+  ground = surveyed(any_two_runs(edit rng, flat), [spacing], :exact)
+  ramps = Layout(ground, Limits { min_landing: 20 * inch }).ramps
+  expect is_near(ramps[1].span.from - ramps[0].span.to, flat, 2.0 * spacing)
 }
