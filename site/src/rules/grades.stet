@@ -1,3 +1,4 @@
+import ./corners { place_corners }
 import ./faces { Face }
 import ./geometry { inch, millimeter, one_in_one }
 import ./limits { Limits }
@@ -30,6 +31,7 @@ pub fn grade_pieces(profile: Profile, faces: [Face], limits: Limits) -> List<Gra
     }
   }
 
+  place_corners(profile, is_face, edit grades)
   for face in faces {
     (first, end) = pieces_of(face, profile)
     if face.height.abs() > limits.step_above {
@@ -60,8 +62,7 @@ fn Climb.is_ramp(self) -> Bool {
 }
 
 // Races the ground against the threshold slope. A climb starts where the ground begins to gain, and
-// ends where its lead is greatest. That puts both ends right on the corners, where a moving average
-// would blur them and make a short flat look longer than it is.
+// ends where its lead is greatest. On exact heights, that puts both ends right on the corners.
 fn find_climbs(profile: Profile, is_face: [Bool], direction: Int, threshold: Int) -> List<Climb> {
   var climbs = List<Climb>()
   var current = Climb { first: 0, end: 0 }

@@ -18,6 +18,11 @@ pub fn Profile.of(take points: List<Point>) -> Profile? {
   Profile { points }
 }
 
+// The same surface, as it's met from the other end.
+pub fn Profile.reversed(self) -> Profile {
+  Profile { points: @points.reversed().map(point => Point { ..point, station: -point.station }) }
+}
+
 pub fn Profile.piece_count(self) -> Int { @points.size - 1 }
 
 pub fn Profile.piece(self, index: Int) -> Line {

@@ -1,0 +1,127 @@
+// Puts the ends of the ramps back on their corners.
+//
+// A ramp of 6.5% gains so slowly on a threshold of 5% that a little scatter gives its last five
+// inches to the flat. So a ramp goes on for as long as the ground, measured over a few inches, is
+// nearer to its slope than to the flat's.
+import ./geometry { Span, foot, inch }
+import ./grades { Grade }
+import ./profile { Profile, chord }
+import ./scatter { is_straight, is_uneven_near, scatter }
+
+// This much of each end of a flat may really be ramp.
+const doubt = 8 * inch
+
+// The lengths that slopes are measured over: the ground's at a corner, the ramp's and the flat's.
+const ground_base = 6 * inch
+const ramp_base = 2 * foot
+const flat_base = 4 * foot
+
+// A ramp of 6.5% turns by more than this to meet a flat of 2%.
+const sharp_turn = 400
+
+// Heights that are this close to a line are on it, even if they were written to 0.001 in.
+const exactly = inch / 1000 + 4
+
+// The ground between two changes of grade. A face is a stretch of its own, and has no grade.
+data Stretch { grade: Grade?, span: Span }
+
+pub fn place_corners(profile: Profile, is_face: [Bool], edit grades: [Grade]) {
+  place_far_corners(profile, is_face, edit grades)
+  grades.reverse()
+  place_far_corners(profile.reversed(), is_face.reversed(), edit grades)
+  grades.reverse()
+}
+
+fn place_far_corners(profile: Profile, is_face: [Bool], edit grades: [Grade]) {
+  stretches = stretches_of(profile, is_face, grades)
+  for i in 1..stretches.size {
+    (ramp, flat) = (stretches[i - 1], stretches[i])
+    grade = ramp.grade else continue
+    if flat.grade != :level { continue }
+
+    corner = end_of_ramp(profile, ramp.span, flat.span)
+    grades[profile.nearest_sample(flat.span.from)..profile.nearest_sample(corner)].fill(grade)
+  }
+}
+
+fn stretches_of(profile: Profile, is_face: [Bool], grades: [Grade]) -> List<Stretch> {
+  var stretches = List<Stretch>()
+  for i, found in grades {
+    (grade, span) = (if is_face[i] { none } else { some(found) }, profile.between(i, i + 1))
+    if stretches.last() is some(last) and last.grade == grade {
+      stretches[stretches.size - 1].span.to = span.to
+    } else {
+      stretches.push(Stretch { grade, span })
+    }
+  }
+
+  stretches
+}
+
+fn end_of_ramp(profile: Profile, ramp: Span, flat: Span) -> Int {
+  approach = Span { ..ramp, from: max(ramp.from + ramp.length() / 4, ramp.to - ramp_base) }
+  ramp_slope = chord(profile, approach).slope()
+  flat_slope = core_of(flat).map(core => chord(profile, core).slope()) else 0
+  turn = ramp_slope - flat_slope
+  is_in_doubt = is_uneven_near(profile, flat.from)
+    or (turn.abs() >= sharp_turn and is_blunted(profile, approach, flat))
+  if not is_in_doubt { return flat.from }
+
+  // This is the race for a climb again, against the slope that's halfway between the two.
+  doubtful = profile.samples_along(start_of(flat))
+  var corner = flat.from, lead = 0, best_lead = 0
+  for i in 1..doubtful.size {
+    piece = Span { from: doubtful[i - 1].station, to: doubtful[i].station }
+    around = Span {
+      from: max(piece.middle() - ground_base / 2, ramp.from),
+      to: min(piece.middle() + ground_base / 2, flat.to),
+    }
+
+    gain = (chord(profile, around).slope() - flat_slope - turn / 2) * piece.length()
+    lead += if turn > 0 { gain } else { -gain }
+    if lead > best_lead { (corner, best_lead) = (piece.to, lead) }
+  }
+
+  corner
+}
+
+fn start_of(flat: Span) -> Span { Span { ..flat, to: min(flat.from + doubt, flat.to) } }
+
+// The ground that's surely flat, if there's enough of it to have a slope.
+fn core_of(flat: Span) -> Span? {
+  core = Span { from: flat.from + doubt, to: min(flat.to - doubt, flat.from + flat_base) }
+  if core.length() >= doubt { core } else { none }
+}
+
+// Errors that drift leave the heights even, and even heights are taken at their word unless they
+// show a blunt corner that could be a sharp one, with no height out by over 0.04 in.
+fn is_blunted(profile: Profile, approach: Span, flat: Span) -> Bool {
+  around = Span { ..approach, to: core_of(flat)?.to else flat.middle() }
+  looks_exact = if core_of(flat) is none {
+    not bends_both_ways(profile, around)
+  } else {
+    is_straight(profile.samples_along(start_of(flat))[1..], exactly)
+  }
+
+  if looks_exact { return false }
+
+  ground = profile.samples_along(around)
+  for i, sample in ground {
+    if start_of(flat).has(sample.station)
+        and is_straight(ground[..i + 1], scatter)
+        and is_straight(ground[i + 1..], scatter) {
+      return true
+    }
+  }
+
+  false
+}
+
+fn bends_both_ways(profile: Profile, span: Span) -> Bool {
+  bends = List.filled_by(max(span.length() / inch - 1, 0), i => {
+    across = Span { from: span.from + i * inch, to: span.from + (i + 2) * inch }
+    chord(profile, across).clearance(profile.point_at(across.middle()))
+  })
+
+  bends.any(bend => bend > exactly) and bends.any(bend => bend < -exactly)
+}
