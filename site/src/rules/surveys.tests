@@ -87,6 +87,12 @@ test "on exact heights, a flat is measured to the inch" {
     == [(:tall_ramp, 36 * inch), (:short_landing, 59 * inch)]
 }
 
+test "scatter doesn't carry a ramp on past the step at its top" {
+  corners = [(0.0, 0.0), (360.0, 27.0), (361.0, 33.0), (440.0, 33.0)]
+  found = inspected(surveyed(corners, [1.0], :added([0.0, -0.04, 0.04]))).findings
+  expect found.map(finding => finding.kind) == [Kind.step]
+}
+
 // Level ground, a run, a flat, another run, and level ground again.
 fn any_two_runs(edit rng: Rng, flat: F64) -> List<(F64, F64)> {
   (first, second) = (any_run(edit rng), any_run(edit rng))
