@@ -31,7 +31,7 @@ pub fn any_spacings(edit rng: Rng) -> List<F64> {
 }
 
 // Rounding, or scatter that changes from each height to the next.
-pub fn any_jitter(edit rng: Rng) -> Flaw {
+fn any_jitter(edit rng: Rng) -> Flaw {
   match rng.below(5) {
     0 | 1 => :rounded(one_of(edit rng, [0.125, 0.12, 0.1, between(edit rng, 0.01, 0.125)]))
     2 => :added(List.filled_by(997, _ => between(edit rng, -0.04, 0.04)))

@@ -5,10 +5,11 @@ import ./geometry { Span, inch }
 import ./inspection { Inspection, inspect }
 import ./layout { Layout }
 import ./limits { Limits }
-import ./lots { any_run, any_spacings, any_survey, between, one_of, route_of }
+import ./lots { any_flaw, any_run, any_spacings, any_survey, between, one_of, route_of }
 import ./parts { PartKind }
 import ./profile { Profile }
 import ./reading { read_all }
+import ./scatter { is_uneven_near }
 import ./surfaces { Flaw, inches, span, surveyed }
 
 fn inspected(ground: Profile) -> Inspection {
@@ -158,6 +159,16 @@ test "in 999 surveys of 1,000, a flat is right to 3 in and a rise to 0.25 in" {
   }
 
   expect misses <= 10
+}
+
+test "uneven heights leave no sliver where a ramp meets a step or the route's end" (seed: u32) {
+  var rng = random.new(seed)
+  for _ in 0..20 {
+    corners = route_of(edit rng, [any_run(edit rng), (0.0001, 6.0), (30.0, 0.0)])
+    ground = surveyed(corners, any_spacings(edit rng), any_flaw(edit rng))
+    if not corners[..2].all(corner => is_uneven_near(ground, inches(corner.0))) { continue }
+    expect Layout(ground, Limits {}).parts.map(part => part.is_ramp()) == [true, false, false]
+  }
 }
 
 test "on exact heights, a piece is part of a ramp just if it's steeper than the threshold" (
