@@ -11,6 +11,11 @@ import ./scatter { is_straight, is_uneven_near, scatter }
 // This much of each end of a flat may really be ramp.
 const doubt = 8 * inch
 
+// Scatter alone can make this much ramp or flat beside a face, and this much flat between two
+// ramps.
+const sliver = 8 * inch / 5
+const sliver_between_ramps = 4 * inch
+
 // The lengths that slopes are measured over: the ground's at a corner, the ramp's and the flat's.
 const ground_base = 6 * inch
 const ramp_base = 2 * foot
@@ -39,8 +44,10 @@ fn place_far_corners(profile: Profile, is_face: [Bool], edit grades: [Grade]) {
     grade = ramp.grade else continue
     if flat.grade != :level { continue }
 
-    corner = end_of_ramp(profile, ramp.span, flat.span)
-    grades[profile.nearest_sample(flat.span.from)..profile.nearest_sample(corner)].fill(grade)
+    is_between_ramps = stretches.get(i + 1) is some(next) and next.grade is not none
+    corner = profile.nearest_sample(end_of_ramp(profile, ramp.span, flat.span, is_between_ramps))
+    grades[profile.nearest_sample(ramp.span.from)..corner].fill(grade)
+    grades[corner..profile.nearest_sample(flat.span.to)].fill(:level)
   }
 }
 
@@ -58,13 +65,17 @@ fn stretches_of(profile: Profile, is_face: [Bool], grades: [Grade]) -> List<Stre
   stretches
 }
 
-fn end_of_ramp(profile: Profile, ramp: Span, flat: Span) -> Int {
+fn end_of_ramp(profile: Profile, ramp: Span, flat: Span, is_between_ramps: Bool) -> Int {
+  is_uneven = is_uneven_near(profile, flat.from)
+  if ramp.length() <= sliver {
+    return if is_uneven { ramp.from } else { ramp.to }
+  }
+
   approach = Span { ..ramp, from: max(ramp.from + ramp.length() / 4, ramp.to - ramp_base) }
   ramp_slope = chord(profile, approach).slope()
   flat_slope = core_of(flat).map(core => chord(profile, core).slope()) else 0
   turn = ramp_slope - flat_slope
-  is_in_doubt = is_uneven_near(profile, flat.from)
-    or (turn.abs() >= sharp_turn and is_blunted(profile, approach, flat))
+  is_in_doubt = is_uneven or (turn.abs() >= sharp_turn and is_blunted(profile, approach, flat))
   if not is_in_doubt { return flat.from }
 
   // This is the race for a climb again, against the slope that's halfway between the two.
@@ -82,7 +93,8 @@ fn end_of_ramp(profile: Profile, ramp: Span, flat: Span) -> Int {
     if lead > best_lead { (corner, best_lead) = (piece.to, lead) }
   }
 
-  corner
+  shortest_flat = if is_between_ramps { sliver_between_ramps } else { sliver }
+  if is_uneven and flat.to - corner < shortest_flat { flat.to } else { corner }
 }
 
 fn start_of(flat: Span) -> Span { Span { ..flat, to: min(flat.from + doubt, flat.to) } }

@@ -31,3 +31,15 @@ test "scatter doesn't give a ramp the gentler slope that follows it" {
   corners = [(0.0, 0.0), (100.0, 8.0), (200.0, 12.0)]
   expect starts(corners, flaw: :added([0.02, -0.02])) == "ramp_up 0, landing 100, walkway 160"
 }
+
+test "on uneven heights, a flat of 3 in between two ramps isn't believed, but one of 7 in is" {
+  (flat, wanted) =
+    each((3.0, "ramp_up 0, ramp_down 103"), (7.0, "ramp_up 0, short_flat 100, ramp_down 107"))
+  corners = [(0.0, 0.0), (100.0, 7.5), (100.0 + flat, 7.5), (200.0 + flat, 0.0)]
+  expect starts(corners, flaw: :added([0.01, -0.01])) == wanted
+}
+
+test "on exact heights, a flat of 3 in is" {
+  corners = [(0.0, 0.0), (100.0, 7.5), (103.0, 7.5), (203.0, 15.0)]
+  expect starts(corners) == "ramp_up 0, short_flat 100, ramp_up 103"
+}
