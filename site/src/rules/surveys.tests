@@ -94,6 +94,12 @@ test "scatter doesn't carry a ramp on past the step at its top" {
   expect found.map(finding => finding.kind) == [Kind.step]
 }
 
+test "scatter doesn't pass off a hollow as the foot of a ramp" {
+  corners = [(0.0, 0.0), (60.0, 0.0), (67.0, -0.5), (74.0, 0.0), (140.0, 0.0)]
+  found = inspected(surveyed(corners, [1.0], :added([0.04, 0.0, 0.0]))).findings
+  expect found.any(one => one.kind == :hollow and one.span.has(67 * inch))
+}
+
 // Level ground, a run, a flat, another run, and level ground again.
 fn any_two_runs(edit rng: Rng, flat: F64) -> List<(F64, F64)> {
   (first, second) = (any_run(edit rng), any_run(edit rng))
