@@ -203,3 +203,26 @@ test "on exact heights, a flat is right to within two spacings" (seed: u32) {
   ramps = Layout(ground, Limits { min_landing: 20 * inch }).ramps
   expect is_near(ramps[1].span.from - ramps[0].span.to, flat, 2.0 * spacing)
 }
+
+// In the few that are missed, scatter mostly makes a lip of one side, which is listed instead.
+test "on uneven heights, 99 hollows of 100 are found, though their sides are nearly ramps" {
+  var rng = random.new(1), misses = 0
+  for _ in 0..1000 {
+    (side, depth) = (between(edit rng, 5.0, 11.0), between(edit rng, 0.4, 0.8))
+    corners =
+      route_of(edit rng, [(30.0, 0.0), (side, -depth), (1.0, 0.0), (side, depth), (30.0, 0.0)])
+    ground = surveyed(corners, any_spacings(edit rng), any_flaw(edit rng))
+    if not is_uneven_near(ground, inches(corners[2].0)) { continue }
+    if not inspected(ground).findings.any(one => one.kind == :hollow) { misses += 1 }
+  }
+
+  expect misses <= 5
+}
+
+test "the foot of a sound ramp is no hollow, however short the ramp" (seed: u32) {
+  var rng = random.new(seed)
+  slope = between(edit rng, 0.065, 0.083) * one_of(edit rng, [1.0, -1.0])
+  length = one_of(edit rng, [between(edit rng, 16.0, 24.0), 60.0])
+  corners = route_of(edit rng, [(30.0, 0.0), (length, length * slope), (30.0, 0.0)])
+  expect inspected(any_survey(edit rng, corners)).findings.all(one => one.kind == :steep_slope)
+}
