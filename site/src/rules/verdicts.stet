@@ -4,6 +4,7 @@ import ./layout { Layout }
 import ./limits { Limits }
 import ./profile { Profile, chord }
 import ./reading { Reading }
+import ./scatter { is_uneven_near }
 
 // A reading can be over its limit for a reason that isn't a new failure. The straightedge may be
 // propped on a lip or a step that has a finding of its own, span the foot of a ramp, or stick out
@@ -77,7 +78,17 @@ fn gap_of_feet(span: Span, profile: Profile, layout: Layout) -> Int {
 
     bend = chord(profile, after.span).slope() - chord(profile, before.span).slope()
     (behind, ahead) = (after.span.from - span.from, span.to - after.span.from)
-    gap += behind * ahead / span.length() * max(bend, 0) / one_in_one
+    var explained = behind * ahead / span.length() * max(bend, 0)
+
+    // On uneven heights, one side of a hollow may count as a ramp while the other just misses. A
+    // true foot tilts the straightedge away from the flat, so it explains no more than that tilt.
+    (ramp, flat, along_flat) = if after.kind == :ramp_up { (after, before, behind) } else { (before, after, ahead) }
+    if ramp.span.length() <= span.length() and is_uneven_near(profile, after.span.from) {
+      tilt = chord(profile, span).slope() - chord(profile, flat.span).slope()
+      explained = min(explained, along_flat * tilt.abs())
+    }
+
+    gap += explained / one_in_one
   }
 
   gap
