@@ -1,5 +1,6 @@
-import test_tabs { css }
-import ./steps { gauge, open_route, position, ramp, rows, walkway }
+import test_tabs { css, open_tab }
+import ./rules/surfaces { surveyed }
+import ./steps { file_of, gauge, open_route, paste_route, position, ramp, rows, walkway }
 
 with test_tabs
 
@@ -62,4 +63,16 @@ test "the download has the findings" {
     "2,Landing too short,20.000,24.000,48.00,60,in",
     "3,Slope too steep,23.750,36.500,10.00,8.33,%",
   ]
+}
+
+test "heights that are rounded to 0.1 in are divided as the ground is" {
+  corners = [(0.0, 0.0), (100.0, 0.0), (340.0, 18.0), (388.0, 18.0), (628.0, 36.0), (728.0, 36.0)]
+  tab = open_tab("/")
+  paste_route(tab, file_of(surveyed(corners, [0.5], :rounded(0.1))))
+  expect rows(tab, "findings") == [
+    "1 | Ramp rises too far | 8.33 ft | 52.33 ft | 36.00 in | at most 30 in",
+    "2 | Landing too short | 28.33 ft | 32.33 ft | 48.00 in | at least 60 in",
+  ]
+  tab.click("Show 2: Landing too short")
+  expect gauge(tab, "rise")[..2] == ["36.00 in", "Over the 30 in limit"]
 }

@@ -1,5 +1,6 @@
 // Steps and routes that the page tests share.
 import test_tabs { BrowserTab, css, open_tab }
+import ./rules/profile { Profile }
 import ./rules/surfaces { surface }
 import ./units { Unit }
 
@@ -9,8 +10,10 @@ pub const walkway = [
 ]
 
 // The corners are in inches, and the file has a height at every inch.
-pub fn heights(corners: [(F64, F64)]) -> Text {
-  rows = surface(corners).points.map(
+pub fn heights(corners: [(F64, F64)]) -> Text { file_of(surface(corners)) }
+
+pub fn file_of(profile: Profile) -> Text {
+  rows = profile.points.map(
     point => "{Unit.inches.brief_digits(point.station)},{Unit.inches.brief_digits(point.height)}"
   )
   "distance_in,height_in\n{rows.join("\n")}"
