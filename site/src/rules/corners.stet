@@ -21,8 +21,11 @@ const ground_base = 6 * inch
 const ramp_base = 2 * foot
 const flat_base = 4 * foot
 
-// A ramp of 6.5% turns by more than this to meet a flat of 2%.
-const sharp_turn = 400
+// A ramp of 6.5% bends by more than this to meet a flat of 2%.
+const sharp_bend = 400
+
+// A blunt corner is left as it is if the samples are further apart than this.
+const widest_guess = 3 * inch / 2
 
 // Heights that are this close to a line are on it, even if they were written to 0.001 in.
 const exactly = inch / 1000 + 4
@@ -30,6 +33,7 @@ const exactly = inch / 1000 + 4
 // The ground between two changes of grade. A face is a stretch of its own, and has no grade.
 data Stretch { grade: Grade?, span: Span }
 
+// The near end of a ramp is its far end when the route is taken backward.
 pub fn place_corners(profile: Profile, is_face: [Bool], edit grades: [Grade]) {
   place_far_corners(profile, is_face, edit grades)
   grades.reverse()
@@ -74,11 +78,16 @@ fn end_of_ramp(profile: Profile, ramp: Span, flat: Span, is_between_ramps: Bool)
   approach = Span { ..ramp, from: max(ramp.from + ramp.length() / 4, ramp.to - ramp_base) }
   ramp_slope = chord(profile, approach).slope()
   flat_slope = core_of(flat).map(core => chord(profile, core).slope()) else 0
-  turn = ramp_slope - flat_slope
-  is_in_doubt = is_uneven or (turn.abs() >= sharp_turn and is_blunted(profile, approach, flat))
-  if not is_in_doubt { return flat.from }
+  is_sharp = (ramp_slope - flat_slope).abs() >= sharp_bend
+  if not is_uneven and not (is_sharp and is_blunted(profile, approach, flat)) { return ramp.to }
 
-  // This is the race for a climb again, against the slope that's halfway between the two.
+  corner = race_halfway(profile, ramp, flat, ramp_slope, flat_slope)
+  shortest_flat = if is_between_ramps { sliver_between_ramps } else { sliver }
+  if is_uneven and flat.to - corner < shortest_flat { flat.to } else { corner }
+}
+
+// Races the ground against the slope that's halfway between the two, and stops at its best lead.
+fn race_halfway(profile: Profile, ramp: Span, flat: Span, ramp_slope: Int, flat_slope: Int) -> Int {
   doubtful = profile.samples_along(start_of(flat))
   var corner = flat.from, lead = 0, best_lead = 0
   for i in 1..doubtful.size {
@@ -88,13 +97,12 @@ fn end_of_ramp(profile: Profile, ramp: Span, flat: Span, is_between_ramps: Bool)
       to: min(piece.middle() + ground_base / 2, flat.to),
     }
 
-    gain = (chord(profile, around).slope() - flat_slope - turn / 2) * piece.length()
-    lead += if turn > 0 { gain } else { -gain }
+    gain = (chord(profile, around).slope() - (ramp_slope + flat_slope) / 2) * piece.length()
+    lead += if ramp_slope > flat_slope { gain } else { -gain }
     if lead > best_lead { (corner, best_lead) = (piece.to, lead) }
   }
 
-  shortest_flat = if is_between_ramps { sliver_between_ramps } else { sliver }
-  if is_uneven and flat.to - corner < shortest_flat { flat.to } else { corner }
+  corner
 }
 
 fn start_of(flat: Span) -> Span { Span { ..flat, to: min(flat.from + doubt, flat.to) } }
@@ -108,14 +116,13 @@ fn core_of(flat: Span) -> Span? {
 // Errors that drift leave the heights even, and even heights are taken at their word unless they
 // show a blunt corner that could be a sharp one, with no height out by over 0.04 in.
 fn is_blunted(profile: Profile, approach: Span, flat: Span) -> Bool {
+  if profile.piece(profile.piece_at(flat.from)).run() > widest_guess { return false }
   around = Span { ..approach, to: core_of(flat)?.to else flat.middle() }
-  looks_exact = if core_of(flat) is none {
-    not bends_both_ways(profile, around)
-  } else {
-    is_straight(profile.samples_along(start_of(flat))[1..], exactly)
-  }
 
-  if looks_exact { return false }
+  // A sharp corner that falls between two samples is left alone, and so is a rounded crest.
+  past_corner = profile.samples_along(start_of(flat))[1..]
+  if flat.length() >= doubt and is_straight(past_corner, exactly) { return false }
+  if core_of(flat) is none and not bends_both_ways(profile, around) { return false }
 
   ground = profile.samples_along(around)
   for i, sample in ground {

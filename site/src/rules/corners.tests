@@ -3,8 +3,8 @@ import ./limits { Limits }
 import ./surfaces { Flaw, surveyed }
 
 // Each part, with the station that it starts at.
-fn starts(corners: [(F64, F64)], flaw: Flaw = :exact) -> Text {
-  parts = Layout(surveyed(corners, [1.0], flaw), Limits {}).parts
+fn starts(corners: [(F64, F64)], flaw: Flaw = :exact, spacing: F64 = 1.0) -> Text {
+  parts = Layout(surveyed(corners, [spacing], flaw), Limits {}).parts
   parts.map(part => "{part.kind.name} {part.span.from / inch}").join(", ")
 }
 
@@ -42,4 +42,20 @@ test "on uneven heights, a flat of 3 in between two ramps isn't believed, but on
 test "on exact heights, a flat of 3 in is" {
   corners = [(0.0, 0.0), (100.0, 7.5), (103.0, 7.5), (203.0, 15.0)]
   expect starts(corners) == "ramp_up 0, short_flat 100, ramp_up 103"
+}
+
+test "on exact heights, a small lip at a ramp's foot doesn't take any of a short flat" {
+  corners = [(0.0, 0.0), (60.0, 4.5), (80.0, 4.5), (81.0, 4.64), (141.0, 9.14)]
+  expect starts(corners) == "ramp_up 0, short_flat 60, ramp_up 80"
+}
+
+test "with a height every 4 in, a flat of 58 in reads as 60 in" {
+  corners = [(0.0, 0.0), (240.0, 18.0), (298.0, 18.0), (538.0, 36.0)]
+  expect starts(corners, spacing: 4.0) == "ramp_up 0, landing 240, ramp_up 300"
+}
+
+test "rounding that's nearly in step with the slope doesn't cut a ramp short" {
+  corners = [(0.0, 6.01), (137.43, 6.01), (179.16, 2.254), (209.16, 2.254)]
+  expect starts(corners, flaw: :rounded(0.1))
+    == "walkway 0, landing 78, ramp_down 138, short_flat 179"
 }
