@@ -142,13 +142,22 @@ test "a flat that's 4 in too short never resets the rise, and one with 4 in to s
   }
 }
 
-test "ramp and level ground are told apart, to within 3 in of where they meet" (seed: u32) {
+fn expect_true_corners(seed: u32) {
   var rng = random.new(seed)
   corners = any_two_runs(edit rng, between(edit rng, 8.0, 70.0))
   ramps = Layout(any_survey(edit rng, corners), Limits {}).parts.filter(part => part.is_ramp())
   ends = ramps.flat_map(part => [part.span.from, part.span.to])
   expect ends.size == 4
   for i, end in ends { expect is_near(end, corners[i + 1].0, 3.0) }
+}
+
+test "ramp and level ground are told apart, to within 3 in of where they meet" (seed: u32) {
+  expect_true_corners(seed)
+}
+
+// These have a drift at a short flat, a jump of 0.081 in beside a corner, and one level piece.
+test "the corners are true in the surveys that were hardest to get right" {
+  expect_true_corners(each(145, 2_693_841_793, 39_423))
 }
 
 // Errors can move each corner by 1.2 in unseen, and it then has to go on a sample. So the rare

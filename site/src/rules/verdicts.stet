@@ -82,7 +82,12 @@ fn gap_of_feet(span: Span, profile: Profile, layout: Layout) -> Int {
 
     // On uneven heights, one side of a hollow may count as a ramp while the other just misses. A
     // true foot tilts the straightedge away from the flat, so it explains no more than that tilt.
-    (ramp, flat, along_flat) = if after.kind == :ramp_up { (after, before, behind) } else { (before, after, ahead) }
+    (ramp, flat, along_flat) = if after.kind == :ramp_up {
+      (after, before, behind)
+    } else {
+      (before, after, ahead)
+    }
+
     if ramp.span.length() <= span.length() and is_uneven_near(profile, after.span.from) {
       tilt = chord(profile, span).slope() - chord(profile, flat.span).slope()
       explained = min(explained, along_flat * tilt.abs())
