@@ -1,0 +1,1 @@
+// Finds the dips in a walkway or a flat.
