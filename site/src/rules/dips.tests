@@ -1,9 +1,11 @@
 // Whole routes that have a dip in them.
+import random { Rng }
 import ./findings { Kind }
 import ./geometry { Span, inch }
 import ./inspection { Inspection, inspect }
+import ./layout { Layout }
 import ./limits { Limits }
-import ./parts { PartKind }
+import ./lots { any_dip, any_run, any_survey, between, on_grade, one_of, route_of }
 import ./profile { Profile }
 import ./reading { read_all }
 import ./surfaces { inches, span, surface, surveyed }
@@ -75,4 +77,101 @@ test "a short ramp to a new level is still a ramp" {
 
 test "a lip at one side of a dip explains its gap" {
   expect listed(inspected(surface(walkway(0.0, 0.75, 1.0, 40.0)))) == [(:lip, 75)]
+}
+
+fn any_width(edit rng: Rng) -> F64 { F64(one_of(edit rng, [48, rng.between(4, 48)])) }
+
+fn any_side(edit rng: Rng) -> F64 { F64(one_of(edit rng, [12, rng.between(12, 40), 130])) }
+
+// What a flat may end at: the route's end, a step, or a ramp that goes up or down.
+fn any_end(edit rng: Rng) -> List<(F64, F64)> {
+  match rng.below(4) {
+    0 => []
+    1 => [(1.0, one_of(edit rng, [6.0, -6.0]))]
+    else => [(40.0, one_of(edit rng, [2.6, -2.6, 3.3, -3.3]))]
+  }
+}
+
+test "on exact heights, a route has the same parts with a dip as without it" (seed: u32) {
+  var rng = random.new(seed)
+  for _ in 0..20 {
+    (width, grade) = (any_width(edit rng), one_of(edit rng, [0.0, between(edit rng, -0.04, 0.04)]))
+    before = any_end(edit rng) + on_grade([(any_side(edit rng), 0.0)], grade)
+    after = on_grade([(any_side(edit rng), 0.0)], grade) + any_end(edit rng)
+    dip = any_dip(edit rng, width, one_of(edit rng, [2.0, between(edit rng, 0.05, 2.0)]))
+    parts = [dip, [(width, 0.0)]].map(middle => {
+      corners = route_of(edit rng, before + on_grade(middle, grade) + after)
+      Layout(surveyed(corners, [0.5], :exact), Limits {}).parts
+    })
+
+    expect parts[0] == parts[1]
+  }
+}
+
+fn expect_gaps_listed(ground: Profile) {
+  found = inspected(ground).findings
+  for shown in read_all(ground, Limits {}.straightedge) {
+    expect shown.gap <= Limits {}.max_gap or found.any(one => match one.kind {
+      :hollow => one.span.covers(shown.hollow) and one.worst >= shown.gap
+      :lip | :step => one.span.overlaps(shown.support)
+      else => false
+    })
+  }
+}
+
+test "a gap over the limit in a dip is a hollow, unless a lip or a step is listed there" (
+  seed: u32,
+) {
+  var rng = random.new(seed)
+  dip = any_dip(edit rng, any_width(edit rng), between(edit rng, 0.2, 2.0))
+  stretches = [(any_side(edit rng), 0.0)] + dip + [(any_side(edit rng), 0.0)]
+  corners = route_of(edit rng, on_grade(stretches, between(edit rng, -0.04, 0.04)))
+  expect_gaps_listed(surveyed(corners, [1.0], :exact))
+}
+
+// On uneven heights a dip can read 1/8 in too deep, so one of nearly 2 in may go either way.
+const surely_shallow = 1.875
+
+// In the rest, errors hide a gentle side or a shoulder, so it looks like a ramp to a new level.
+test "in 998 surveys of 1,000, a walkway with a dip is one walkway, and its gaps are listed" {
+  set_time_limit(120s)
+  var rng = random.new(1), misses = 0
+  for _ in 0..2000 {
+    dip = any_dip(edit rng, between(edit rng, 4.0, 48.0), between(edit rng, 0.2, surely_shallow))
+    stretches = [(any_side(edit rng) + 1.0, 0.0)] + dip + [(any_side(edit rng) + 1.0, 0.0)]
+    grade = one_of(edit rng, [0.0, between(edit rng, -0.03, 0.03)])
+    ground = any_survey(edit rng, route_of(edit rng, on_grade(stretches, grade)))
+    if Layout(ground, Limits {}).parts.size > 1 { misses += 1 } else { expect_gaps_listed(ground) }
+  }
+
+  expect misses <= 4
+}
+
+// Two runs, with a dip somewhere on the flat between them.
+fn any_dipped_flat(edit rng: Rng, flat: F64, deepest: F64) -> Layout {
+  width = between(edit rng, 4.0, min(flat - 24.0, 48.0))
+  before = between(edit rng, 12.0, flat - width - 12.0)
+  stretches = [(30.0, 0.0), any_run(edit rng), (before, 0.0)]
+    + any_dip(edit rng, width, between(edit rng, 0.2, deepest))
+    + [(flat - width - before, 0.0), any_run(edit rng), (30.0, 0.0)]
+  Layout(any_survey(edit rng, route_of(edit rng, stretches)), Limits {})
+}
+
+test "with a dip in it, a flat that's 4 in too short never resets the rise" (seed: u32) {
+  var rng = random.new(seed)
+  for flat in List.filled(5, 56.0) + [between(edit rng, 28.0, 56.0)] {
+    expect any_dipped_flat(edit rng, flat, 2.0).ramps.size == 1
+  }
+}
+
+test "in 998 surveys of 1,000, a landing with a dip is one landing, and resets the rise" {
+  set_time_limit(120s)
+  var rng = random.new(1), misses = 0
+  for _ in 0..4000 {
+    flat = one_of(edit rng, [64.0, between(edit rng, 64.0, 100.0)])
+    divided = any_dipped_flat(edit rng, flat, surely_shallow)
+    if divided.parts.size != 5 or divided.ramps.size != 2 { misses += 1 }
+  }
+
+  expect misses <= 8
 }

@@ -56,3 +56,25 @@ pub fn any_survey(edit rng: Rng, corners: [(F64, F64)]) -> Profile {
   spacings = any_spacings(edit rng)
   surveyed(corners, spacings, any_flaw(edit rng))
 }
+
+// The lengths and rises of a dip in level ground: a V, a trough, a W, a bowl or an eased bowl.
+pub fn any_dip(edit rng: Rng, width: F64, depth: F64) -> List<(F64, F64)> {
+  (early, late) = (between(edit rng, 0.05, 0.45), between(edit rng, 0.55, 0.95))
+  shares = List.filled_by(23, i => F64(i + 1) / 24.0)
+  inside: List<(F64, F64)> = match rng.below(6) {
+    0 | 1 => [(between(edit rng, 0.02, 0.98), 1.0)]
+    2 => [(early, 1.0), (late, 1.0)]
+    3 => [(early, 1.0), (0.5, between(edit rng, 0.3, 1.0)), (late, between(edit rng, 0.5, 1.0))]
+    4 => shares.map(share => (share, 4.0 * share * (1.0 - share)))
+    else => shares.map(share => (share, (pi * share).sin().powi(2)))
+  }
+
+  shape = [(0.0, 0.0)] + inside + [(1.0, 0.0)]
+  List.filled_by(shape.size - 1, i => {
+    (width * (shape[i + 1].0 - shape[i].0), depth * (shape[i].1 - shape[i + 1].1))
+  })
+}
+
+pub fn on_grade(stretches: [(F64, F64)], grade: F64) -> List<(F64, F64)> {
+  stretches.map(((length, rise)) => (length, rise + length * grade))
+}
