@@ -6,7 +6,7 @@
 import ./geometry { Span, foot, inch }
 import ./grades { Grade }
 import ./profile { Profile, chord }
-import ./scatter { is_straight, is_uneven_near, scatter }
+import ./scatter { exactly, is_straight, is_uneven_near, scatter }
 
 // This much of each end of a flat may really be ramp.
 const doubt = 8 * inch
@@ -26,9 +26,6 @@ const sharp_bend = 400
 
 // A blunt corner is left as it is if the samples are further apart than this.
 const widest_guess = 3 * inch / 2
-
-// Heights that are this close to a line are on it, even if they were written to 0.001 in.
-const exactly = inch / 1000 + 4
 
 // The ground between two changes of grade. A face is a stretch of its own, and has no grade.
 data Stretch { grade: Grade?, span: Span }

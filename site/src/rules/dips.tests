@@ -1,5 +1,6 @@
 // Whole routes that have a dip in them.
 import random { Rng }
+import ./faces { find_faces }
 import ./findings { Kind }
 import ./geometry { Span, inch }
 import ./inspection { Inspection, inspect }
@@ -174,4 +175,92 @@ test "in 998 surveys of 1,000, a landing with a dip is one landing, and resets t
   }
 
   expect misses <= 8
+}
+
+fn parts_with(middle: [(F64, F64)], entered: Limits = Limits {}) -> Text {
+  kinds_of_parts(inspected(surface([(0.0, 0.0), (100.0, 0.0)] + middle), entered))
+}
+
+const ramps_down_and_up = "walkway landing ramp_down ramp_up landing walkway"
+
+test "a dip is at most 48 in wide and 2 in deep" {
+  expect parts_with([(124.0, -2.0), (148.0, 0.0), (300.0, 0.0)]) == "walkway"
+  expect parts_with([(124.0, -2.0), (149.0, 0.0), (300.0, 0.0)]) == ramps_down_and_up
+  expect parts_with([(124.0, -2.01), (148.0, 0.0), (300.0, 0.0)]) == ramps_down_and_up
+}
+
+test "the ground has come back if it's within 1/4 in of its line" {
+  way = each(1.0, -1.0)
+  expect parts_with([(115.0, -1.5), (130.0, 0.25 * way), (300.0, 0.25 * way)]) == "walkway"
+  expect parts_with([(115.0, -1.5), (130.0, 0.26 * way), (300.0, 0.26 * way)]) == ramps_down_and_up
+}
+
+test "a dip needs a foot of flat before a ramp or the route's end" {
+  dip = [(110.0, -1.0), (120.0, 0.0)]
+  expect parts_with(dip[..] + [(132.0, 0.0)]) == "walkway"
+  expect parts_with(dip[..] + [(131.0, 0.0)]) == "walkway landing ramp_down ramp_up short_flat"
+  expect parts_with(dip[..] + [(132.0, 0.0), (172.0, 3.0)]) == "walkway landing ramp_up"
+  expect parts_with(dip[..] + [(131.0, 0.0), (171.0, 3.0)])
+    == "walkway landing ramp_down ramp_up short_flat ramp_up"
+}
+
+test "a lip beside a dip doesn't stop it from being one" {
+  lip = each(1.0, -1.0)
+  report = inspected(surface([
+    (0.0, 0.0),
+    (100.0, 0.0),
+    (108.0, -0.6),
+    (120.0, 0.0),
+    (128.0, 0.0),
+    (129.0, lip),
+    (240.0, lip),
+  ]))
+  expect kinds_of_parts(report) == "walkway"
+  expect report.findings.map(one => one.kind) == [Kind.lip, :hollow]
+}
+
+test "a step in a dip is listed, but doesn't cut the flat that it's in" {
+  report = inspected(surface(walkway(0.0, 1.5, 1.0, 20.0)), entered: Limits { step_above: inch })
+  expect kinds_of_parts(report) == "walkway" and listed(report) == [(:step, 150)]
+}
+
+test "a dip is found on a walkway that's nearly a ramp, however shallow it is" {
+  report = inspected(surface(walkway(each(0.048, -0.048), each(0.1, 1.0), 12.0, 12.0)))
+  expect kinds_of_parts(report) == "walkway"
+}
+
+test "wider and deeper sags, humps, dips in a ramp and changes of level aren't dips" (seed: u32) {
+  var rng = random.new(seed)
+  (width, depth) = (between(edit rng, 8.0, 48.0), between(edit rng, 0.6, 2.0))
+  (share, way) = (between(edit rng, 0.1, 0.9), one_of(edit rng, [1.0, -1.0]))
+  (wider, change) = (between(edit rng, 51.0, 90.0), way * between(edit rng, 0.5, 2.0))
+  walk = between(edit rng, -0.04, 0.04)
+  for (middle, grade) in [
+    (v_of(wider, share, depth, depth), walk),
+    (v_of(width, share, depth + 2.0, depth + 2.0), walk),
+    (any_dip(edit rng, width, -depth), walk),
+    (any_dip(edit rng, width, depth), way * between(edit rng, 0.055, 0.1)),
+    (v_of(width, share, depth, depth + change), walk),
+    (on_grade([(width / 4.0, change)], 0.0), walk),
+  ] {
+    stretches = [(any_side(edit rng), 0.0)] + middle + [(any_side(edit rng), 0.0)]
+    ground = surveyed(route_of(edit rng, on_grade(stretches, grade)), [1.0], :exact)
+    expect find_dips(ground, find_faces(ground), Limits {}).is_empty()
+  }
+}
+
+fn v_of(width: F64, share: F64, fall: F64, climb: F64) -> List<(F64, F64)> {
+  [(width * share, -fall), (width * (1.0 - share), climb)]
+}
+
+test "scatter doesn't make a dip of a short ramp, so two short flats don't add up to a landing" {
+  set_time_limit(120s)
+  var rng = random.new(1)
+  for _ in 0..2000 {
+    (rise, slope) = (between(edit rng, 1.5, 2.0), between(edit rng, 0.065, 0.2))
+    flats = List.filled_by(2, _ => (between(edit rng, 12.0, 56.0), 0.0))
+    short = (rise / slope, rise * one_of(edit rng, [1.0, -1.0]))
+    corners = route_of(edit rng, [any_run(edit rng), flats[0], short, flats[1], any_run(edit rng)])
+    expect Layout(any_survey(edit rng, corners), Limits {}).ramps.size == 1
+  }
 }

@@ -38,6 +38,12 @@ pub fn find_faces(profile: Profile) -> List<Face> {
   faces.filter_map(face => beyond_scatter(face, profile))
 }
 
+// The faces have to be in order.
+pub fn faces_along(faces: [Face], span: Span) -> [Face] {
+  first = faces.partition_point(face => face.span.to <= span.from)
+  faces[first..faces.partition_point(face => face.span.from < span.to)]
+}
+
 // Rounding and scatter make little jumps of their own, and tilt single pieces steeply. So on uneven
 // heights, a face is measured again against the grade of a longer stretch beside it.
 fn beyond_scatter(face: Face, profile: Profile) -> Face? {

@@ -1,3 +1,4 @@
+import ./dips { dip_along, find_dips }
 import ./faces { Face, find_faces }
 import ./geometry { Span }
 import ./limits { Limits }
@@ -14,7 +15,11 @@ pub fn Layout.new(profile: Profile, limits: Limits) -> Layout {
   claim every ramp in result.ramps { is_rise_of(ramp.rise, profile, ramp.span) }
 
   faces = find_faces(profile)
-  parts = divide(profile, faces, limits)
+  dips = find_dips(profile, faces, limits)
+
+  // The route is divided as it would be if its dips were filled in.
+  faces_outside = faces.filter(face => dip_along(dips, face.span) is none)
+  parts = divide(profile.bridged(dips), faces_outside, limits)
   Layout { faces, parts, ramps: find_ramps(profile, parts) }
 }
 
@@ -26,9 +31,4 @@ pub fn Layout.part_at(self, station: Int) -> Part {
 pub fn Layout.parts_along(self, span: Span) -> [Part] {
   first = @parts.partition_point(part => part.span.to <= span.from)
   @parts[first..@parts.partition_point(part => part.span.from < span.to)]
-}
-
-pub fn Layout.faces_along(self, span: Span) -> [Face] {
-  first = @faces.partition_point(face => face.span.to <= span.from)
-  @faces[first..@faces.partition_point(face => face.span.from < span.to)]
 }

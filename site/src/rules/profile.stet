@@ -23,6 +23,21 @@ pub fn Profile.reversed(self) -> Profile {
   Profile { points: @points.reversed().map(point => Point { ..point, station: -point.station }) }
 }
 
+// The same surface, but running straight across each of the spans.
+pub fn Profile.bridged(self, spans: [Span]) -> Profile {
+  claim result.span() == @span()
+
+  var points = @points
+  for span in spans {
+    line = chord(self, span)
+    for i in @nearest_sample(span.from)..@nearest_sample(span.to) {
+      points[i] = line.point_at(points[i].station)
+    }
+  }
+
+  Profile { points }
+}
+
 pub fn Profile.piece_count(self) -> Int { @points.size - 1 }
 
 pub fn Profile.piece(self, index: Int) -> Line {
@@ -76,6 +91,13 @@ pub fn Profile.outline(self, span: Span) -> List<Point> {
   corners[0] = @piece(first).point_at(span.from)
   corners[last + 1 - first] = @piece(last).point_at(span.to)
   corners
+}
+
+// How far a point is below the ground that's `reach` away on each side, or 0 if the route ends
+// first.
+pub fn Profile.sag_at(self, point: Point, reach: Int) -> Int {
+  around = Span { from: point.station - reach, to: point.station + reach }
+  if @span().covers(around) { chord(self, around).clearance(point) } else { 0 }
 }
 
 // The line from the ground at one end of a span to the ground at the other.

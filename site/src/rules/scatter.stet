@@ -6,6 +6,12 @@ import ./profile { Profile }
 // micrometers over are what a straight slope loses to whole numbers.
 pub const scatter = 2 * (4 * inch / 100) + 4
 
+// Two heights that are rounded to 1/8 in can be out by this much.
+pub const rounding = inch / 8 + 4
+
+// Heights that are this close to a line are on it, even if they were written to 0.001 in.
+pub const exactly = inch / 1000 + 4
+
 // Heights are uneven if they make this many small bends, up and down by turns, within this distance
 // of a place. A lip, a hollow or a corner makes fewer, and stairs make larger ones.
 const uneven_turns = 6
@@ -30,4 +36,10 @@ pub fn is_uneven_near(profile: Profile, station: Int) -> Bool {
 pub fn is_straight(samples: [Point], slack: Int) -> Bool {
   [left, .., right] = samples else return true
   samples.all(sample => Line { left, right }.clearance(sample).abs() <= slack)
+}
+
+// How far the furthest sample is from that line.
+pub fn waviness(samples: [Point]) -> Int {
+  [left, .., right] = samples else return 0
+  samples.map(sample => Line { left, right }.clearance(sample).abs()).max() else 0
 }

@@ -1,3 +1,4 @@
+import ./faces { faces_along }
 import ./findings { Kind }
 import ./geometry { Span, one_in_one }
 import ./layout { Layout }
@@ -57,7 +58,7 @@ pub fn judge_gap(reading: Reading, profile: Profile, layout: Layout, limits: Lim
 // The net height of the failing faces in a span. The two sides of a pothole cancel, so a pothole is
 // still a hollow.
 fn height_of_faces(span: Span, layout: Layout, limits: Limits) -> Int {
-  failing = layout.faces_along(span).filter(face => face.height.abs() > limits.max_lip)
+  failing = faces_along(layout.faces, span).filter(face => face.height.abs() > limits.max_lip)
   failing.sum(face => face.height).abs()
 }
 

@@ -1,0 +1,115 @@
+// Finds the places that could be the rim of a dip: the ground bends down there, beside a flat.
+import ./faces { Face, faces_along }
+import ./geometry { Line, Point, Span, foot, inch }
+import ./grades { Grade }
+import ./profile { Profile, chord }
+import ./scatter { exactly, is_straight, rounding, waviness }
+
+// A dip has this much walkway or flat on each side.
+pub const shoulder = foot
+
+// A shoulder is a poor guide to the line of uneven heights, so more is used if it's as straight.
+const longer_sides = [48 * inch, 36 * inch, 24 * inch, 18 * inch]
+
+// Unless the heights are exact, a ramp can seem to end this far from its corner.
+const corner_doubt = 3 * inch
+
+// The route as it would be graded if nothing were known of dips.
+pub data Terrain { profile: read Profile, faces: [Face], grades: [Grade], ramp_above: Int }
+
+pub data Rim {
+  point: Point,
+  side: Span,  // The flat ground beside it, which gives the dip its line.
+  far: Point,  // The other end of that side.
+  error: Int,  // How far the heights there seem to be out from one another.
+  exact_line: Line?,  // The shoulder's line, if it's perfectly straight.
+  has_lip: Bool,  // A side with a lip in it gives no line.
+}
+
+// Which way a rim's side lies from it.
+pub table Way | sign: Int {
+  behind      | -1
+  ahead       | 1
+}
+
+pub fn Terrain.rims_along(self, span: Span, way: Way) -> List<Rim> {
+  crests(@profile, span).filter_map(crest => @rim_at(crest, way))
+}
+
+// The samples where the ground bends downward, with just the sharpest of any that share an inch.
+fn crests(profile: Profile, span: Span) -> List<Point> {
+  var found = List<Point>()
+  for point in profile.samples_along(span) {
+    if not span.has(point.station) or profile.sag_at(point, inch) >= -exactly { continue }
+    if found.last() is some(last) and last.station / inch == point.station / inch {
+      if profile.sag_at(last, inch / 4) <= profile.sag_at(point, inch / 4) { continue }
+      _ = found.pop()
+    }
+
+    found.push(point)
+  }
+
+  found
+}
+
+fn Terrain.rim_at(self, point: Point, way: Way) -> Rim? {
+  route = @profile.span()
+  room = if way == :ahead { route.to - point.station } else { point.station - route.from }
+  beside = Beside { station: point.station, way, room }
+  if not @has_shoulder(beside) { return none }
+
+  error = min(2 * waviness(@profile.outline(beside.up_to(shoulder))) + exactly, rounding)
+
+  // It has to stay straight a little further, or the side could end just past a corner.
+  length = longer_sides.first_where(length => {
+    further = length + 2 * corner_doubt
+    further <= room and is_straight(@profile.outline(beside.up_to(further)), error)
+  })
+
+  side = beside.up_to(length else shoulder)
+  far = @profile.point_at(if way == :ahead { side.to } else { side.from })
+
+  // A corner that falls between two samples bends the very end of a shoulder.
+  core = beside.between(inch, shoulder - inch)
+  is_exact = is_straight(@profile.outline(core), exactly)
+  exact_line = if is_exact { some(chord(@profile, core)) } else { none }
+  Rim { point, side, far, error, exact_line, has_lip: @has_lip(beside) }
+}
+
+// A face that's right at the rim, or on a ramp, is part of the way down and not of the shoulder.
+fn Terrain.has_lip(self, beside: Beside) -> Bool {
+  faces_along(@faces, beside.up_to(shoulder)).any(face => {
+    face.height.abs() > rounding
+      and not face.span.overlaps(beside.up_to(inch))
+      and @grades[@profile.piece_at(face.span.from)] == :level
+  })
+}
+
+fn Terrain.has_shoulder(self, beside: Beside) -> Bool {
+  least = shoulder - corner_doubt
+  if beside.room < least { return false }
+  is_exact = is_straight(@profile.outline(beside.up_to(least)), exactly)
+
+  // Even on exact heights, the shoulder may end between two samples.
+  reach = if is_exact { shoulder - inch / 2 } else { least }
+  if beside.room < reach { return false }
+
+  flat = beside.between(corner_doubt, reach)
+  pieces = @grades[@profile.piece_at(flat.from)..@profile.piece_at(flat.to - 1) + 1]
+  if pieces.all(grade => grade == :level) { return true }
+
+  // On a walkway that's nearly steep enough, the ramp that a dip's side makes can run on over it.
+  is_exact
+    and is_straight(@profile.outline(flat), exactly)
+    and chord(@profile, flat).slope().abs() <= @ramp_above
+}
+
+// The ground on one side of a station. The route ends after `room`, and so do these spans.
+data Beside { station: Int, way: Way, room: Int }
+
+fn Beside.between(self, nearest: Int, furthest: Int) -> Span {
+  (near, far) = (@station + @way.sign * nearest, @station + @way.sign * min(furthest, @room))
+  Span { from: min(near, far), to: max(near, far) }
+}
+
+fn Beside.up_to(self, furthest: Int) -> Span { @between(0, furthest) }
