@@ -1,5 +1,6 @@
 // Whole routes that have a dip in them.
 import random { Rng }
+import ../report { part_rows }
 import ./faces { find_faces }
 import ./findings { Kind }
 import ./geometry { Span, inch }
@@ -262,5 +263,40 @@ test "scatter doesn't make a dip of a short ramp, so two short flats don't add u
     short = (rise / slope, rise * one_of(edit rng, [1.0, -1.0]))
     corners = route_of(edit rng, [any_run(edit rng), flats[0], short, flats[1], any_run(edit rng)])
     expect Layout(any_survey(edit rng, corners), Limits {}).ramps.size == 1
+  }
+}
+
+// The 60 in of landing before the ramp begin at the bottom of the dip.
+fn dip_at_a_landings_edge() -> Profile {
+  surface([
+    (0.0, 0.0), (135.0, 0.0), (140.0, -1.5), (145.0, 0.0), (200.0, 0.0),
+    (400.0, 15.0), (600.0, 15.0),
+  ])
+}
+
+test "a landing that begins in a dip doesn't take its slope from the dip's side" {
+  report = inspected(dip_at_a_landings_edge(), entered: Limits { straightedge: 72 * inch })
+  expect report.layout.parts[1].span == span(140.0, 200.0)
+  expect report.findings.map(one => one.kind) == [Kind.hollow]
+}
+
+test "a landing that begins in a dip doesn't make a hollow of its ramp's foot" {
+  report = inspected(dip_at_a_landings_edge(), entered: Limits { straightedge: 48 * inch })
+  expect report.findings.map(one => (one.kind, one.span)) == [(:hollow, span(135.0, 145.0))]
+}
+
+test "wherever a dip is, it changes no part's row in the list of parts" (seed: u32) {
+  var rng = random.new(seed)
+  (width, grade) = (any_width(edit rng), between(edit rng, -0.02, 0.02))
+  after = F64(rng.between(12, 80))
+  rows = [any_dip(edit rng, width, between(edit rng, 0.25, 2.0)), [(width, 0.0)]].map(middle => {
+    stretches = on_grade([(130.0, 0.0)] + middle + [(after, 0.0)], grade) + [(40.0, 3.0)]
+    ground = surveyed(route_of(edit rng, stretches), [1.0], :exact)
+    part_rows(ground, Layout(ground, Limits {}))
+  })
+
+  expect rows[0].size == rows[1].size
+  for i, row in rows[0] {
+    expect row.kind == rows[1][i].kind and (row.rise - rows[1][i].rise).abs() <= inch / 100
   }
 }
