@@ -5,7 +5,7 @@ import ./rules/findings { Finding, Kind }
 import ./rules/layout { Layout }
 import ./rules/limits { Limits }
 import ./rules/parts { PartKind }
-import ./rules/profile { Profile, chord }
+import ./rules/profile { Profile }
 import ./units { System }
 
 pub data FindingRow { number: Int, finding: Text, from: Int, to: Int, worst: Text, limit: Text }
@@ -56,7 +56,7 @@ pub PartRow is fields.Fields
 
 pub fn part_rows(profile: Profile, layout: Layout) -> List<PartRow> {
   layout.parts.map(part => {
-    line = chord(profile, part.span)
+    line = layout.line_of(part, profile)
     PartRow {
       kind: part.kind,
       from: part.span.from,

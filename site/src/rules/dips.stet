@@ -37,7 +37,9 @@ fn low_places(terrain: Terrain) -> List<Int> {
     station = profile.between(i, i + 1).middle()
     if lows.last() is some(last) and station - last < lows_apart { continue }
     begins = grades[i] != :level and grades[i] != grades[i - 1]
-    if begins or profile.sag_at(profile.points[i], shoulder) > rounding { lows.push(station) }
+    sags =
+      [shoulder, widest_dip / 2].any(reach => profile.sag_at(profile.points[i], reach) > rounding)
+    if begins or sags { lows.push(station) }
   }
 
   lows

@@ -3,7 +3,7 @@ import ./geometry { Span }
 import ./layout { Layout }
 import ./limits { Limits }
 import ./parts { Part }
-import ./profile { Profile, chord }
+import ./profile { Profile }
 import ./reading { Reading }
 import ./rise_rule
 import ./verdicts { judge_gap, judge_slope }
@@ -21,7 +21,7 @@ pub fn inspect(profile: Profile, readings: [Reading], limits: Limits) -> Inspect
   failures = rise_failures(layout, limits)
     + face_failures(layout, limits)
     + short_landings(layout.parts)
-    + short_part_failures(profile, layout.parts, limits)
+    + short_part_failures(profile, layout, limits)
     + reading_failures(profile, readings, layout, limits)
   findings = merge(failures)
   proof rise_rule.follows_from_ramps(findings, profile, layout.parts, layout.ramps, limits)
@@ -58,11 +58,11 @@ fn short_landings(parts: [Part]) -> List<Finding> {
 
 // The straightedge can't lie on a part that's shorter than itself, so those are measured from end
 // to end. Otherwise a longer straightedge would pass a short, steep ramp.
-fn short_part_failures(profile: Profile, parts: [Part], limits: Limits) -> List<Finding> {
+fn short_part_failures(profile: Profile, layout: Layout, limits: Limits) -> List<Finding> {
   var failures = List<Finding>()
-  for part in parts {
+  for part in layout.parts {
     if part.span.length() > limits.straightedge { continue }
-    slope = chord(profile, part.span).slope().abs()
+    slope = layout.line_of(part, profile).slope().abs()
     if part.is_ramp() and slope > limits.max_ramp_slope {
       failures.push(failure_along(part.span, :steep_slope, slope))
     } else if part.kind == :landing and slope > limits.max_landing_slope {

@@ -1,14 +1,14 @@
 import ./dips { dip_along, find_dips }
 import ./faces { Face, find_faces }
-import ./geometry { Span }
+import ./geometry { Line, Point, Span }
 import ./limits { Limits }
 import ./parts { Part, divide }
-import ./profile { Profile }
+import ./profile { Profile, chord }
 import ./ramps { Ramp, find_ramps, is_rise_of }
 import ./rise_rule
 
 // What a route is made of. None of it depends on the straightedge.
-pub data Layout { faces: List<Face>, parts: List<Part>, ramps: List<Ramp> }
+pub data Layout { faces: List<Face>, dips: List<Span>, parts: List<Part>, ramps: List<Ramp> }
 
 pub fn Layout.new(profile: Profile, limits: Limits) -> Layout {
   claim rise_rule.covers_every_climb(result.ramps, result.parts, limits.min_landing)
@@ -20,7 +20,17 @@ pub fn Layout.new(profile: Profile, limits: Limits) -> Layout {
   // The route is divided as it would be if its dips were filled in.
   faces_outside = faces.filter(face => dip_along(dips, face.span) is none)
   parts = divide(profile.bridged(dips), faces_outside, limits)
-  Layout { faces, parts, ramps: find_ramps(profile, parts) }
+  Layout { faces, dips, parts, ramps: find_ramps(profile, parts) }
+}
+
+// From one end of a part to the other. A landing can end in a dip, which mustn't tilt it.
+pub fn Layout.line_of(self, part: Part, profile: Profile) -> Line {
+  Line { left: @filled_at(part.span.from, profile), right: @filled_at(part.span.to, profile) }
+}
+
+fn Layout.filled_at(self, station: Int, profile: Profile) -> Point {
+  dip = dip_along(@dips, Span { from: station, to: station }) else return profile.point_at(station)
+  chord(profile, dip).point_at(station)
 }
 
 // Where two parts meet, this is the later one.

@@ -66,7 +66,7 @@ fn height_of_faces(span: Span, layout: Layout, limits: Limits) -> Int {
 fn gap_of_feet(span: Span, profile: Profile, layout: Layout) -> Int {
   parts = layout.parts_along(span)
 
-  // A hollow that's deep enough has ramps for sides, and they don't excuse it.
+  // A sag that's too wide or too deep to be a dip has ramps for sides, and they don't excuse it.
   if parts.any(part => part.kind == :ramp_down) and parts.any(part => part.kind == :ramp_up) {
     return 0
   }
@@ -77,7 +77,7 @@ fn gap_of_feet(span: Span, profile: Profile, layout: Layout) -> Int {
     is_foot = before.kind == :ramp_down or after.kind == :ramp_up
     if not is_foot or before.kind == :step or after.kind == :step { continue }
 
-    bend = chord(profile, after.span).slope() - chord(profile, before.span).slope()
+    bend = layout.line_of(after, profile).slope() - layout.line_of(before, profile).slope()
     (behind, ahead) = (after.span.from - span.from, span.to - after.span.from)
     var explained = behind * ahead / span.length() * max(bend, 0)
 
@@ -90,7 +90,7 @@ fn gap_of_feet(span: Span, profile: Profile, layout: Layout) -> Int {
     }
 
     if ramp.span.length() <= span.length() and is_uneven_near(profile, after.span.from) {
-      tilt = chord(profile, span).slope() - chord(profile, flat.span).slope()
+      tilt = chord(profile, span).slope() - layout.line_of(flat, profile).slope()
       explained = min(explained, along_flat * tilt.abs())
     }
 

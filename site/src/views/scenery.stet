@@ -1,7 +1,6 @@
 // What the close-up shows around the straightedge.
 import ../drawing/scales { Across, Plot }
 import ../rules/parts { Part }
-import ../rules/profile { chord }
 import ../state/survey
 import ../units { Unit }
 
@@ -39,7 +38,7 @@ pub view PartBands(across: Across, floor: F64) {
 }
 
 fn size_of(part: Part) -> Text {
-  line = chord(survey.profile, part.span)
+  line = survey.layout.line_of(part, survey.profile)
   match part.kind {
     :step => survey.system.length(line.rise().abs())
     :landing | :short_flat =>
