@@ -1,10 +1,10 @@
 // Finds the dips, which belong to the walkway or flat that they lie in, however steep their sides.
 import ./faces { Face }
-import ./geometry { Line, Point, Span, inch }
-import ./grades { grade_pieces }
+import ./geometry { Line, Point, Span, foot, inch }
+import ./grades { Grade, grade_pieces }
 import ./limits { Limits }
-import ./profile { Profile }
-import ./rims { Rim, Terrain, shoulder }
+import ./profile { Profile, chord }
+import ./rims { Rim, Terrain }
 import ./scatter { exactly, is_uneven_near, rounding, scatter }
 
 const widest_dip = 48 * inch
@@ -13,36 +13,73 @@ const deepest_dip = 2 * inch
 // The ground has come back to its line if it's this near to it.
 const back_within = inch / 4
 
-// Low places that are closer together than this would only lead to the same rims.
-const lows_apart = 3 * inch
-
 // Returns each dip from rim to rim, in order.
 pub fn find_dips(profile: Profile, faces: [Face], limits: Limits) -> List<Span> {
   grades = grade_pieces(profile, faces, limits)
   terrain = Terrain { profile, faces, grades, ramp_above: limits.ramp_above }
+  lows = (ramp_starts(profile, grades) + sagging_places(profile)).sorted()
+  starts = terrain.rims_along(lows.map(behind), :behind)
+  ends = terrain.rims_along(lows.map(ahead_of), :ahead)
+
   var dips = List<Span>()
-  for low in low_places(terrain) {
+  for low in lows {
     done = dips.last()?.to else profile.span().from
-    if low > done and dip_around(terrain, low, done) is some(dip) { dips.push(dip) }
+    if low <= done { continue }
+    before = Span { from: max(behind(low).from, done), to: behind(low).to }
+    if dip_between(terrain, within(starts, before), within(ends, ahead_of(low))) is some(dip) {
+      dips.push(dip)
+    }
   }
 
   dips
 }
 
-// The stations that may be in a dip: where the ground sags, and where a ramp or a step begins.
-fn low_places(terrain: Terrain) -> List<Int> {
-  (profile, grades) = (terrain.profile, terrain.grades)
-  var lows = List<Int>()
+// Where the rims of a dip around a station could be.
+fn behind(low: Int) -> Span { Span { from: low - widest_dip, to: low - 1 } }
+fn ahead_of(low: Int) -> Span { Span { from: low + 1, to: low + widest_dip } }
+
+fn within(rims: [Rim], span: Span) -> [Rim] {
+  first = rims.partition_point(rim => rim.point.station < span.from)
+  rims[first..rims.partition_point(rim => rim.point.station <= span.to)]
+}
+
+// On a steep walkway, even a dip that's too shallow to see can make a ramp. Steps count too.
+fn ramp_starts(profile: Profile, grades: [Grade]) -> List<Int> {
+  var stations = List<Int>()
   for i in 1..grades.size {
-    station = profile.between(i, i + 1).middle()
-    if lows.last() is some(last) and station - last < lows_apart { continue }
-    begins = grades[i] != :level and grades[i] != grades[i - 1]
-    sags =
-      [shoulder, widest_dip / 2].any(reach => profile.sag_at(profile.points[i], reach) > rounding)
-    if begins or sags { lows.push(station) }
+    if grades[i] != :level and grades[i] != grades[i - 1] {
+      stations.push(profile.between(i, i + 1).middle())
+    }
   }
 
-  lows
+  stations
+}
+
+// The lowest sample in each foot of the route, if it's below the ground a foot or two away.
+fn sagging_places(profile: Profile) -> List<Int> {
+  var stations = List<Int>(), first = 0
+  route = profile.span()
+  while first < profile.points.size {
+    from = profile.points[first].station
+    end = profile.points.partition_point(point => point.station < from + foot)
+    ground = profile.points[first..end]
+    first = end
+    for reach in [foot, 2 * foot] {
+      around = Span { from: max(from - reach, route.from), to: min(from + foot + reach, route.to) }
+      line = chord(profile, around)
+      bottom = lowest(ground, line)
+      if line.clearance(bottom) > rounding {
+        stations.push(bottom.station)
+        break
+      }
+    }
+  }
+
+  stations
+}
+
+fn lowest(ground: [Point], line: Line) -> Point {
+  ground.max_by(point => line.scaled_clearance(point)) else panic("every stretch has a sample")
 }
 
 // Ground that drops below its line and comes back to it, however deep it goes.
@@ -50,13 +87,9 @@ data Sag { line: Line, is_shallow: Bool }
 
 // Points a little way down a side may pass for rims too, so the highest pair counts, and of those
 // the narrowest.
-fn dip_around(terrain: Terrain, low: Int, earliest: Int) -> Span? {
-  ends = terrain.rims_along(Span { from: low + 1, to: low + widest_dip }, :ahead)
-  if ends.is_empty() { return none }
-  starts = terrain.rims_along(Span { from: max(low - widest_dip, earliest), to: low - 1 }, :behind)
-
+fn dip_between(terrain: Terrain, starts: [Rim], ends: [Rim]) -> Span? {
   var highest: Sag? = none
-  for start in starts.reversed() {
+  for start in reverse starts {
     for end in ends {
       line = Line { left: start.point, right: end.point }
       if line.run() > widest_dip { break }
@@ -79,7 +112,7 @@ fn sag_between(terrain: Terrain, start: Rim, end: Rim) -> Sag? {
   if line.slope().abs() > terrain.ramp_above { return none }
 
   ground = terrain.profile.samples_along(Span { from: start.point.station, to: end.point.station })
-  bottom = ground.max_by(point => line.clearance(point)) else panic("the rims are samples")
+  bottom = lowest(ground, line)
   (depth, error) = (line.clearance(bottom), max(start.error, end.error))
   if depth <= error or ground.any(point => line.clearance(point) < -rounding) { return none }
   if not drops_from(start, bottom) or not drops_from(end, bottom) { return none }

@@ -93,13 +93,6 @@ pub fn Profile.outline(self, span: Span) -> List<Point> {
   corners
 }
 
-// How far a point is below the ground that's `reach` away on each side, or 0 if the route ends
-// first.
-pub fn Profile.sag_at(self, point: Point, reach: Int) -> Int {
-  around = Span { from: point.station - reach, to: point.station + reach }
-  if @span().covers(around) { chord(self, around).clearance(point) } else { 0 }
-}
-
 // The line from the ground at one end of a span to the ground at the other.
 pub fn chord(profile: Profile, span: Span) -> Line {
   Line { left: profile.point_at(span.from), right: profile.point_at(span.to) }

@@ -6,7 +6,7 @@ import ./profile { Profile, chord }
 import ./scatter { exactly, is_straight, rounding, waviness }
 
 // A dip has this much walkway or flat on each side.
-pub const shoulder = foot
+const shoulder = foot
 
 // A shoulder is a poor guide to the line of uneven heights, so more is used if it's as straight.
 const longer_sides = [48 * inch, 36 * inch, 24 * inch, 18 * inch]
@@ -32,17 +32,26 @@ pub table Way | sign: Int {
   ahead       | 1
 }
 
-pub fn Terrain.rims_along(self, span: Span, way: Way) -> List<Rim> {
-  crests(@profile, span).filter_map(crest => @rim_at(crest, way))
+// The spans have to be in order. They may overlap, and each rim is returned once.
+pub fn Terrain.rims_along(self, spans: [Span], way: Way) -> List<Rim> {
+  var rims = List<Rim>(), done = @profile.span().from
+  for span in spans {
+    if span.to <= done { continue }
+    fresh = Span { ..span, from: max(span.from, done + 1) }
+    rims.append(crests(@profile, fresh).filter_map(crest => @rim_at(crest, way)))
+    done = span.to
+  }
+
+  rims
 }
 
 // The samples where the ground bends downward, with just the sharpest of any that share an inch.
 fn crests(profile: Profile, span: Span) -> List<Point> {
   var found = List<Point>()
   for point in profile.samples_along(span) {
-    if not span.has(point.station) or profile.sag_at(point, inch) >= -exactly { continue }
+    if not span.has(point.station) or sag_at(profile, point, inch) >= -exactly { continue }
     if found.last() is some(last) and last.station / inch == point.station / inch {
-      if profile.sag_at(last, inch / 4) <= profile.sag_at(point, inch / 4) { continue }
+      if sag_at(profile, last, inch / 4) <= sag_at(profile, point, inch / 4) { continue }
       _ = found.pop()
     }
 
@@ -50,6 +59,13 @@ fn crests(profile: Profile, span: Span) -> List<Point> {
   }
 
   found
+}
+
+// How far a point is below the ground that's `reach` away on each side, or 0 if the route ends
+// first.
+fn sag_at(profile: Profile, point: Point, reach: Int) -> Int {
+  around = Span { from: point.station - reach, to: point.station + reach }
+  if profile.span().covers(around) { chord(profile, around).clearance(point) } else { 0 }
 }
 
 fn Terrain.rim_at(self, point: Point, way: Way) -> Rim? {
