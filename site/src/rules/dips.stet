@@ -122,11 +122,13 @@ fn sag_between(terrain: Terrain, start: Rim, end: Rim) -> Sag? {
 // Whether the line of each side, carried across, meets the other rim.
 fn comes_back(profile: Profile, start: Rim, end: Rim) -> Bool {
   if start.has_lip and end.has_lip { return false }
-  if start.exact_line is some(before)
-      and end.exact_line is some(after)
-      and not is_uneven_near(profile, start.point.station) {
-    miss = max(before.clearance(end.point).abs(), after.clearance(start.point).abs())
-    return miss <= back_within + exactly
+
+  // On exact heights, a shoulder that bends gives no line, and the other one decides.
+  by_side = [start.exact_line?.clearance(end.point), end.exact_line?.clearance(start.point)]
+  misses = by_side.filter_map(miss => miss)
+  if not misses.is_empty() and not is_uneven_near(profile, start.point.station) {
+    if misses.all(miss => miss.abs() <= back_within + exactly) { return true }
+    if misses.size == 2 { return false }
   }
 
   may_lead_to(profile, start, end.point) and may_lead_to(profile, end, start.point)

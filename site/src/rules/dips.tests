@@ -300,3 +300,11 @@ test "wherever a dip is, it changes no part's row in the list of parts" (seed: u
     expect row.kind == rows[1][i].kind and (row.rise - rows[1][i].rise).abs() <= inch / 100
   }
 }
+
+test "on exact heights, the walkway may change its grade a few inches from a dip" (seed: u32) {
+  var rng = random.new(seed)
+  dip = any_dip(edit rng, any_width(edit rng), between(edit rng, 0.3, 2.0))
+  onward = [(F64(rng.between(2, 20)), 0.0), (80.0, 80.0 * between(edit rng, -0.02, 0.02))]
+  ground = surveyed(route_of(edit rng, [(100.0, 0.0)] + dip + onward), [1.0], :exact)
+  expect Layout(one_of(edit rng, [ground, ground.reversed()]), Limits {}).parts.size == 1
+}
