@@ -76,3 +76,17 @@ test "heights that are rounded to 0.1 in are divided as the ground is" {
   tab.click("Show 2: Landing too short")
   expect gauge(tab, "rise")[..2] == ["36.00 in", "Over the 30 in limit"]
 }
+
+test "a dip in a landing is listed as a hollow, and the landing is listed whole" {
+  tab = open_route([
+    (0.0, 0.0), (240.0, 18.0), (270.0, 18.0), (274.0, 17.4), (282.0, 18.0), (312.0, 18.0),
+    (552.0, 36.0),
+  ])
+  expect rows(tab, "findings") == ["1 | Hollow | 22.50 ft | 23.50 ft | 0.60 in | at most 0.25 in"]
+  tab.click("Parts of the route")
+  expect rows(tab, "parts") == [
+    "Ramp up | 0.00 ft | 20.00 ft | 240.00 in | 7.50% | 18.00 in | 18.00 in",
+    "Landing | 20.00 ft | 26.00 ft | 72.00 in | 0.00% | 0.00 in | –",
+    "Ramp up | 26.00 ft | 46.00 ft | 240.00 in | 7.50% | 18.00 in | 18.00 in",
+  ]
+}

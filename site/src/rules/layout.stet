@@ -2,7 +2,7 @@ import ./dips { dip_along, find_dips }
 import ./faces { Face, find_faces }
 import ./geometry { Line, Point, Span }
 import ./limits { Limits }
-import ./parts { Part, divide }
+import ./parts { Part, divide, has_true_landings, tiles }
 import ./profile { Profile, chord }
 import ./ramps { Ramp, find_ramps, is_rise_of }
 import ./rise_rule
@@ -11,6 +11,8 @@ import ./rise_rule
 pub data Layout { faces: List<Face>, dips: List<Span>, parts: List<Part>, ramps: List<Ramp> }
 
 pub fn Layout.new(profile: Profile, limits: Limits) -> Layout {
+  claim tiles(result.parts, profile.span().from, profile.span().to)
+  claim has_true_landings(result.parts, limits.min_landing)
   claim rise_rule.covers_every_climb(result.ramps, result.parts, limits.min_landing)
   claim every ramp in result.ramps { is_rise_of(ramp.rise, profile, ramp.span) }
 

@@ -18,6 +18,11 @@ pub view Help(on.close) {
       "The gap under an end that sticks out isn't judged. Such readings stay blue on the charts."
     </p>
     <p>
+      <strong>"A dip "</strong>
+      "of up to 48 in long and 2 in deep is part of the walkway or flat that it lies in. Its sides "
+      "aren't ramps, so only the straightedge judges it."
+    </p>
+    <p>
       <strong>"A ramp's rise "</strong>
       "is counted from one landing to the next. A flat that's shorter than your shortest landing "
       "doesn't start it again."
