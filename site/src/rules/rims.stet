@@ -19,11 +19,11 @@ pub data Terrain { profile: read Profile, faces: [Face], grades: [Grade], ramp_a
 
 pub data Rim {
   point: Point,
-  side: Span,  // The flat ground beside it, which gives the dip its line.
-  far: Point,  // The other end of that side.
-  error: Int,  // How far the heights there seem to be out from one another.
+  side: Span,         // The flat ground beside it, which gives the dip its line.
+  far: Point,         // The other end of that side.
+  error: Int,         // How far the heights there seem to be out from one another.
   exact_line: Line?,  // The shoulder's line, if it's perfectly straight.
-  has_lip: Bool,  // A side with a lip in it gives no line.
+  has_lip: Bool,      // A side with a lip in it gives no line.
 }
 
 // Which way a rim's side lies from it.
