@@ -44,7 +44,7 @@ pub fn grade_pieces(profile: Profile, faces: [Face], limits: Limits) -> List<Gra
   grades
 }
 
-fn pieces_of(face: Face, profile: Profile) -> (Int, Int) {
+pub fn pieces_of(face: Face, profile: Profile) -> (Int, Int) {
   (profile.nearest_sample(face.span.from), profile.nearest_sample(face.span.to))
 }
 

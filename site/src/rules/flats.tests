@@ -1,0 +1,78 @@
+// Ramps that are broken into rises, each too small to be a ramp by itself.
+import random
+import ./findings { Kind }
+import ./inspection { inspect }
+import ./layout { Layout }
+import ./lots { between, one_of, route_of }
+import ./reading { read_all }
+import ./surfaces { inches, span, surface, surveyed }
+
+fn starts(ground: Profile) -> Text {
+  parts = Layout(ground, Limits {}).parts
+  parts.map(part => "{part.kind.name} {part.span.from / inch}").join(", ")
+}
+
+// Each rib is a rise and then a level tread.
+fn ribs(count: Int, run: F64, rise: F64, tread: F64) -> List<(F64, F64)> {
+  List.filled_by(2 * count - 1, i => if i % 2 == 0 { (run, rise) } else { (tread, 0.0) })
+}
+
+fn ground_of(stretches: [(F64, F64)]) -> Profile {
+  var rng = random.new(1)
+  surface(route_of(edit rng, [(30.0, 0.0)] + stretches + [(30.0, 0.0)]))
+}
+
+test "a ramp of 7% that's measured to 1/4 in is still a ramp, and rises too far" {
+  (rise, (spacing, rounding)) = (each(42.0, -42.0), each((1.0, 0.25), (0.5, 0.2)))
+  corners = [(0.0, 0.0), (100.0, 0.0), (700.0, rise), (800.0, rise)]
+  ground = surveyed(corners, [spacing], :rounded(rounding))
+  found = inspect(ground, read_all(ground, 24 * inch), Limits {}).findings
+  expect found.map(one => (one.kind, one.worst)) == [(Kind.tall_ramp, 42 * inch)]
+  expect span(97.0, 703.0).covers(found[0].span)
+}
+
+test "a ribbed ramp is one ramp, from its first rib to its last" {
+  expect starts(ground_of(ribs(100, 3.0, 0.48, 3.0))) == "short_flat 0, ramp_up 30, short_flat 627"
+  expect starts(ground_of(ribs(100, 4.0, -0.49, 3.0)))
+    == "short_flat 0, ramp_down 30, short_flat 727"
+}
+
+test "so is a run of small lips" {
+  expect starts(ground_of(ribs(100, 1.0, 0.25, 3.0))) == "short_flat 0, ramp_up 30, short_flat 427"
+}
+
+test "a ribbed stretch between two runs isn't a landing" {
+  ground =
+    ground_of([(240.0, 18.0), (5.0, 0.0)] + ribs(11, 3.0, 0.48, 3.0) + [(5.0, 0.0), (240.0, 18.0)])
+  expect Layout(ground, Limits {}).ramps.map(ramp => ramp.rise) == [inches(41.28)]
+}
+
+test "a landing between two ribbed runs resets the rise, and a short flat doesn't" {
+  (flat, wanted) = each((60.0, "landing 147, ramp_up 207"), (59.0, "short_flat 147, ramp_up 206"))
+  run = ribs(20, 3.0, 0.48, 3.0)
+  expect starts(ground_of(run + [(flat, 0.0)] + run)).contains("ramp_up 30, {wanted},")
+}
+
+// Five ribs take 27 in, along which the threshold slope rises 1.35 in.
+test "ribs are a ramp only once they've gained over an inch on the threshold slope" {
+  expect starts(ground_of(ribs(5, 3.0, 0.47, 3.0))) == "walkway 0"
+  expect starts(ground_of(ribs(5, 3.0, 0.48, 3.0))) == "short_flat 0, ramp_up 30, short_flat 57"
+}
+
+test "lips of over half an inch don't add up to a ramp" {
+  expect starts(ground_of(ribs(5, 1.0, 0.51, 3.0))) == "walkway 0"
+  expect starts(ground_of(ribs(5, 1.0, 0.5, 3.0))) == "short_flat 0, ramp_up 30, short_flat 47"
+}
+
+test "however coarsely it's rounded, a ramp that's too tall is found, and no more than it" (
+  seed: u32,
+) {
+  var rng = random.new(seed)
+  (slope, rise) = (between(edit rng, 0.07, 0.12), one_of(edit rng, [42.0, -42.0]))
+  corners = route_of(edit rng, [(100.0, 0.0), (42.0 / slope, rise), (100.0, 0.0)])
+  rounding = between(edit rng, 0.125, 0.5)
+  ground = surveyed(corners, [between(edit rng, 0.25, 2.0)], :rounded(rounding))
+  ramps = Layout(ground, Limits {}).ramps
+  expect ramps.size == 1 and ramps[0].rise > 30 * inch
+  expect span(90.0, corners[2].0 + 10.0).covers(ramps[0].span)
+}
