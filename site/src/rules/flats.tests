@@ -76,3 +76,9 @@ test "however coarsely it's rounded, a ramp that's too tall is found, and no mor
   expect ramps.size == 1 and ramps[0].rise > 30 * inch
   expect span(90.0, corners[2].0 + 10.0).covers(ramps[0].span)
 }
+
+test "the foot of a ribbed ramp isn't a dip, with a rib for its rim" {
+  ground = ground_of([(27.0, -0.68)] + ribs(20, 3.0, 0.48, 3.0))
+  expect Layout(ground, Limits {}).dips.is_empty()
+  expect starts(ground) == "short_flat 0, ramp_up 57, short_flat 174"
+}

@@ -1,5 +1,6 @@
 import ./corners { place_corners }
 import ./faces { Face }
+import ./flats { regrade_steep_flats }
 import ./geometry { inch, millimeter, one_in_one }
 import ./limits { Limits }
 import ./profile { Profile }
@@ -41,6 +42,7 @@ pub fn grade_pieces(profile: Profile, faces: [Face], limits: Limits) -> List<Gra
     }
   }
 
+  regrade_steep_flats(profile, faces, limits, edit grades)
   grades
 }
 

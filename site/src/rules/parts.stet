@@ -1,5 +1,4 @@
 import ./faces { Face }
-import ./flats { regrade_steep_flats }
 import ./geometry { Span, foot }
 import ./grades { Grade, grade_pieces }
 import ./limits { Limits }
@@ -45,9 +44,7 @@ pub fn divide(profile: Profile, faces: [Face], limits: Limits) -> List<Part> {
   claim tiles(result, profile.span().from, profile.span().to)
   claim has_true_landings(result, limits.min_landing)
 
-  var grades = grade_pieces(profile, faces, limits)
-  regrade_steep_flats(profile, faces, limits, edit grades)
-
+  grades = grade_pieces(profile, faces, limits)
   var parts = List<Part>(), first = 0
   for i, grade in grades {
     invariant 0 <= first <= i and (i < grades.size or first == i)
