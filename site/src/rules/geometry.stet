@@ -34,6 +34,11 @@ pub fn Line.slope(self) -> Int {
   if @rise() < 0 { -steepness } else { steepness }
 }
 
+// This is exact, so it tells apart two slopes that round to the same reading.
+pub fn Line.is_steeper(self, than: Line) -> Bool {
+  @rise().abs() * than.run() > than.rise().abs() * @run()
+}
+
 // The height at a station, multiplied by the run so that it's exact.
 pub spec fn Line.scaled_height(self, station: Int) -> Int {
   @left.height * (@right.station - station) + @right.height * (station - @left.station)

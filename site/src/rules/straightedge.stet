@@ -37,7 +37,7 @@ pub fn set_down(profile: Profile, span: Span) -> Straightedge {
   // If it's balanced right on a peak it can rock either way, and the steeper way counts.
   if underside.left.station == span.middle() and span.from < span.middle() {
     rocked_back = settle(ground, span.middle() - 1)
-    if rocked_back.slope().abs() > underside.slope().abs() { underside = rocked_back }
+    if rocked_back.is_steeper(underside) { underside = rocked_back }
   }
 
   proof clearance.outline_decides(profile, span, ground, profile.piece_at(span.from), underside)

@@ -20,6 +20,12 @@ test "balanced on a peak, it takes the steeper side" {
     == -2000
 }
 
+test "it takes the steeper side even if both read the same" {
+  ground = sparse([(0.0, 0.0), (10.0, 2.0004), (20.0, 0.0002)])
+  expect set_down(ground, span(0.0, 20.0)).underside.slope() == 2000
+  expect set_down(ground.reversed(), span(-20.0, 0.0)).underside.slope() == -2000
+}
+
 test "an end that falls between two samples rests on the ground there" {
   ground = sparse([(0.0, 0.0), (23.0, 0.0), (25.0, 6.0)])
   expect set_down(ground, span(0.0, 24.0)).underside.right == point(24.0, 3.0)
