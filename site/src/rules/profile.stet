@@ -1,5 +1,5 @@
 import ./clearance
-import ./geometry { Line, Point, Span }
+import ./geometry { Line, Point, Span, are_in_order }
 
 // The measured surface. It runs straight from each sample to the next, and that stretch is a piece.
 pub type Profile { pub readonly points: List<Point> }
@@ -85,11 +85,24 @@ pub fn Profile.samples_along(self, span: Span) -> [Point] {
 pub fn Profile.outline(self, span: Span) -> List<Point> {
   require span.from < span.to and @span().covers(span)
   claim clearance.is_outline(result, self, span, @piece_at(span.from))
+  claim every point in @points {
+    if span.has(point.station) { result.has(point) }
+  }
+
+  claim every corner in result {
+    span.has(corner.station) and clearance.is_on_surface(corner, self)
+  }
+
+  claim are_in_order(result)
 
   (first, last) = (@piece_at(span.from), @piece_at(span.to - 1))
   var corners: List<Point> = @points[first..last + 2]
   corners[0] = @piece(first).point_at(span.from)
   corners[last + 1 - first] = @piece(last).point_at(span.to)
+  prove every i, point in @points {
+    if span.has(point.station) { first <= i <= last + 1 and corners[i - first] == point }
+  }
+
   corners
 }
 

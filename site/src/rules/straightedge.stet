@@ -11,11 +11,18 @@ pub fn span_over(profile: Profile, sample: Int, length: Int) -> Span {
   require length > 0
   claim profile.span().covers(result) and result.has(profile.points[sample].station)
   claim result.length() == min(length, profile.span().length())
+  claim is_centered(result, profile.points[sample].station, profile.span())
 
   route = profile.span()
   reach = min(length, route.length())
   from = (profile.points[sample].station - reach / 2).clamp(route.from, route.to - reach)
   Span { from, to: from + reach }
+}
+
+// Whether a span's middle is at a station, or as near to it as the end of the route allows.
+pub spec fn is_centered(span: Span, station: Int, route: Span) -> Bool {
+  middle = span.from + (span.to - span.from) / 2
+  (middle >= station or span.to == route.to) and (middle <= station or span.from == route.from)
 }
 
 pub fn set_down(profile: Profile, span: Span) -> Straightedge {
