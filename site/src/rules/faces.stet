@@ -14,10 +14,21 @@ const smallest_uneven_face = 3 * inch / 16
 // An abrupt change of level, which is a lip or a step. Its height is negative if it drops.
 pub data Face { span: Span, height: Int }
 
+pub spec fn are_in_turn(faces: [Face]) -> Bool {
+  (every face in faces { face.span.from < face.span.to }) and every later in 0..faces.size {
+    every earlier in 0..later { faces[earlier].span.to <= faces[later].span.from }
+  }
+}
+
 pub fn find_faces(profile: Profile) -> List<Face> {
+  claim are_in_turn(result)
+
   pieces = List.filled_by(profile.piece_count(), i => profile.piece(i))
   var faces = List<Face>()
   for i, piece in pieces {
+    invariant are_in_turn(faces)
+    invariant every face in faces { face.span.to <= profile.points[i].station }
+
     height = jump(piece, typical_piece(pieces, i))
     if height == 0 { continue }
 
@@ -40,6 +51,8 @@ pub fn find_faces(profile: Profile) -> List<Face> {
 
 // The faces have to be in order.
 pub fn faces_along(faces: [Face], span: Span) -> [Face] {
+  claim if are_in_turn(faces) { result == faces.filter(face => face.span.overlaps(span)) }
+
   first = faces.partition_point(face => face.span.to <= span.from)
   faces[first..faces.partition_point(face => face.span.from < span.to)]
 }
@@ -47,6 +60,8 @@ pub fn faces_along(faces: [Face], span: Span) -> [Face] {
 // Rounding and scatter make little jumps of their own, and tilt single pieces steeply. So on uneven
 // heights, a face is measured again against the grade of a longer stretch beside it.
 fn beyond_scatter(face: Face, profile: Profile) -> Face? {
+  claim if result is some(kept) { kept.span == face.span }
+
   (span, length) = (face.span, face.span.length())
   if face.height.abs() <= scatter { return none }
   if length > close_spacing or not is_uneven_near(profile, span.middle()) { return face }

@@ -1,5 +1,5 @@
 import ./dips { dip_along, find_dips }
-import ./faces { Face, find_faces }
+import ./faces { Face, are_in_turn, find_faces }
 import ./geometry { Line, Point, Span }
 import ./limits { Limits }
 import ./parts { Part, divide, has_true_landings, tiles }
@@ -8,7 +8,14 @@ import ./ramps { Ramp, find_ramps, is_rise_of }
 import ./rise_rule
 
 // What a route is made of. None of it depends on the straightedge.
-pub data Layout { faces: List<Face>, dips: List<Span>, parts: List<Part>, ramps: List<Ramp> }
+pub type Layout {
+  pub readonly faces: List<Face>,
+  pub readonly dips: List<Span>,
+  pub readonly parts: List<Part>,
+  pub readonly ramps: List<Ramp>,
+}
+  claim are_in_turn(@faces)
+  claim @parts.size > 0 and tiles(@parts, @parts[0].span.from, @parts[@parts.size - 1].span.to)
 
 pub fn Layout.new(profile: Profile, limits: Limits) -> Layout {
   claim tiles(result.parts, profile.span().from, profile.span().to)
@@ -37,10 +44,18 @@ fn Layout.filled_at(self, station: Int, profile: Profile) -> Point {
 
 // Where two parts meet, this is the later one.
 pub fn Layout.part_at(self, station: Int) -> Part {
+  claim @parts.has(result)
+  claim every part in @parts {
+    if part.span.from <= station < part.span.to { result == part }
+  }
+
   @parts[@parts.partition_point(part => part.span.from <= station) - 1]
 }
 
 pub fn Layout.parts_along(self, span: Span) -> [Part] {
+  claim every part in result { @parts.has(part) and part.span.overlaps(span) }
+  claim every i in 1..result.size { result[i - 1].span.to == result[i].span.from }
+
   first = @parts.partition_point(part => part.span.to <= span.from)
   @parts[first..@parts.partition_point(part => part.span.from < span.to)]
 }

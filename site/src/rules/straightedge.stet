@@ -4,6 +4,7 @@ import ./profile { Profile }
 
 // A straightedge at rest. Its underside goes through the two points that hold it up.
 pub type Straightedge { pub readonly span: Span, pub readonly underside: Line }
+  claim @span.from < @span.to
 
 // Where a straightedge lies when its middle is over a sample. It never hangs off the route, since
 // nothing is known of the ground there.

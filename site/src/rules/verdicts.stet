@@ -20,7 +20,39 @@ pub fn Verdict.new(kind: Kind, value: Int, limit: Int) -> Verdict {
   Verdict { kind, value, limit, outcome: if value > limit { :over } else { :within } }
 }
 
+// What the listed lips and steps in a span add up to.
+spec fn propped_by(layout: Layout, span: Span, limits: Limits) -> Int {
+  along = layout.faces.filter(face => face.span.overlaps(span))
+  along.filter(face => face.height.abs() > limits.max_lip).sum(face => face.height).abs()
+}
+
+// Whether the low end of a ramp is inside a span.
+spec fn has_foot(layout: Layout, span: Span) -> Bool {
+  any part in layout.parts {
+    (part.kind == :ramp_up and span.from < part.span.from < span.to)
+      or (part.kind == :ramp_down and span.from < part.span.to < span.to)
+  }
+}
+
 pub fn judge_slope(reading: Reading, layout: Layout, limits: Limits) -> Verdict {
+  spec is_on_landing = any part in layout.parts {
+    part.kind == :landing and part.span.covers(reading.edge.span)
+  }
+
+  claim result.value == reading.slope.abs()
+  claim (result.kind, result.limit)
+    == if is_on_landing {
+      (Kind.sloped_landing, limits.max_landing_slope)
+    } else {
+      (Kind.steep_slope, limits.max_ramp_slope)
+    }
+
+  // A slope that's over its limit fails, unless listed lips and steps prop it up by that much.
+  claim (result.outcome == :over)
+    == (result.value > result.limit
+      and (result.value - result.limit) * (reading.support.to - reading.support.from)
+        > propped_by(layout, reading.support, limits) * one_in_one)
+
   part = layout.part_at(reading.edge.span.from)
   verdict = if part.kind == :landing and part.span.covers(reading.edge.span) {
     Verdict(:sloped_landing, reading.slope.abs(), limits.max_landing_slope)
@@ -37,6 +69,11 @@ pub fn judge_slope(reading: Reading, layout: Layout, limits: Limits) -> Verdict 
 }
 
 pub fn judge_gap(reading: Reading, profile: Profile, layout: Layout, limits: Limits) -> Verdict {
+  // A gap fails if listed lips and steps leave it over the limit. Only a ramp's foot excuses more.
+  spec is_unexplained = reading.gap - propped_by(layout, reading.support, limits) > limits.max_gap
+  claim if result.outcome == :over { is_unexplained and result.value == reading.gap }
+  claim if is_unexplained and not has_foot(layout, reading.support) { result.outcome == :over }
+
   excess = reading.gap - limits.max_gap
   if excess <= 0 {
     widest = Verdict(:hollow, max(reading.gap, reading.overhang), limits.max_gap)
@@ -58,12 +95,16 @@ pub fn judge_gap(reading: Reading, profile: Profile, layout: Layout, limits: Lim
 // The net height of the failing faces in a span. The two sides of a pothole cancel, so a pothole is
 // still a hollow.
 fn height_of_faces(span: Span, layout: Layout, limits: Limits) -> Int {
+  claim result == propped_by(layout, span, limits)
+
   failing = faces_along(layout.faces, span).filter(face => face.height.abs() > limits.max_lip)
   failing.sum(face => face.height).abs()
 }
 
 // The gap that there would be across a span if each of its parts were perfectly straight.
 fn gap_of_feet(span: Span, profile: Profile, layout: Layout) -> Int {
+  claim result == 0 or has_foot(layout, span)
+
   parts = layout.parts_along(span)
 
   // A sag that's too wide or too deep to be a dip has ramps for sides, and they don't excuse it.
