@@ -25,7 +25,7 @@ pub spec fn Finding.accounts_for(self, failure: Finding) -> Bool {
 }
 
 // Whether a finding's worst reading, and all of its ground, come from failures of its kind.
-spec fn Finding.is_made_of(self, failures: [Finding]) -> Bool {
+pub spec fn Finding.is_made_of(self, failures: [Finding]) -> Bool {
   has_real_worst = any failure in failures {
     failure.kind == @kind
       and @span.covers(failure.span)

@@ -1,3 +1,8 @@
+import ./failure_proofs { are_joined_from, adds_nothing, has_all_joined }
+import ./failure_rule {
+  is_short_landing, is_steep_along, is_steep_part, is_tall_face, is_tall_ramp, Evidence,
+  is_steep_reading, is_hollow_reading,
+}
 import ./findings { Finding, Kind, are_apart, merge }
 import ./geometry { Span }
 import ./layout { Layout }
@@ -12,20 +17,58 @@ pub data Inspection { layout: Layout, findings: List<Finding> }
 
 // `readings` has one for each sample, in order.
 pub fn inspect(profile: Profile, readings: [Reading], limits: Limits) -> Inspection {
-  claim are_apart(result.findings)
+  spec evidence = Evidence { profile, readings, layout: result.layout, limits }
+
+  // Every failure is inside a finding, and those that touch or are neighbors are inside the same.
+  claim evidence.is_all_listed(result.findings)
+  claim are_apart(result.findings) and evidence.has_neighbors_joined(result.findings)
+
+  // A finding's start, end, worst reading and ground all come from its failures.
+  claim every finding in result.findings {
+    evidence.gives_ends_of(finding)
+      and evidence.gives_worst_of(finding)
+      and evidence.gives_ground_of(finding)
+  }
 
   // However many short flats break up a climb, it's reported if it rises too far.
   claim rise_rule.reports_every_climb(result.findings, profile, result.layout.parts, limits)
 
   layout = Layout(profile, limits)
-  failures = rise_failures(layout, limits)
+  failures = all_failures(profile, readings, layout, limits)
+  findings = merge(failures)
+  spec found = Evidence { profile, readings, layout, limits }
+  proof failure_proofs.follows_from_merging(found, failures, findings)
+  prove every finding in findings { found.gives_ends_of(finding) } by {
+    failure_proofs.ends_follow(found, findings, finding)
+  }
+
+  proof rise_rule.follows_from_ramps(findings, profile, layout.parts, layout.ramps, limits)
+  Inspection { layout, findings }
+}
+
+fn all_failures(
+  profile: Profile,
+  readings: [Reading],
+  layout: Layout,
+  limits: Limits,
+) -> List<Finding> {
+  spec evidence = Evidence { profile, readings, layout, limits }
+  claim evidence.is_all_listed(result)
+  claim has_all_joined(evidence, result)
+  claim adds_nothing(evidence, result)
+  claim rise_rule.reports_tall_ramps(result, layout.ramps, limits.max_rise)
+
+  of_layout = rise_failures(layout, limits)
     + face_failures(layout, limits)
     + short_landings(layout.parts)
     + short_part_failures(profile, layout, limits)
-    + reading_failures(profile, readings, layout, limits)
-  findings = merge(failures)
-  proof rise_rule.follows_from_ramps(findings, profile, layout.parts, layout.ramps, limits)
-  Inspection { layout, findings }
+  prove every failure: Finding {
+    of_layout.has(failure) == evidence.has_layout_failure(failure)
+  }
+
+  prove every failure in of_layout { evidence.has_failure(failure) }
+  prove adds_nothing(evidence, of_layout)
+  of_layout + reading_failures(profile, readings, layout, limits)
 }
 
 fn failure_along(span: Span, kind: Kind, reading: Int) -> Finding {
@@ -33,11 +76,16 @@ fn failure_along(span: Span, kind: Kind, reading: Int) -> Finding {
 }
 
 fn rise_failures(layout: Layout, limits: Limits) -> List<Finding> {
+  claim every failure: Finding { result.has(failure) == is_tall_ramp(failure, layout, limits) }
+  claim rise_rule.reports_tall_ramps(result, layout.ramps, limits.max_rise)
+
   tall = layout.ramps.filter(ramp => ramp.rise > limits.max_rise)
   tall.map(ramp => failure_along(ramp.span, :tall_ramp, ramp.rise))
 }
 
 fn face_failures(layout: Layout, limits: Limits) -> List<Finding> {
+  claim every failure: Finding { result.has(failure) == is_tall_face(failure, layout, limits) }
+
   layout.faces.filter(face => face.height.abs() > limits.max_lip).map(face => {
     height = face.height.abs()
     failure_along(face.span, if height > limits.step_above { :step } else { :lip }, height)
@@ -46,6 +94,8 @@ fn face_failures(layout: Layout, limits: Limits) -> List<Finding> {
 
 // A flat at either end of the route is left out, since it may go on beyond the measurements.
 fn short_landings(parts: [Part]) -> List<Finding> {
+  claim every failure: Finding { result.has(failure) == is_short_landing(failure, parts) }
+
   var failures = List<Finding>()
   for i in 1..parts.size - 1 {
     if parts[i].kind == :short_flat and (parts[i - 1].is_ramp() or parts[i + 1].is_ramp()) {
@@ -59,8 +109,20 @@ fn short_landings(parts: [Part]) -> List<Finding> {
 // The straightedge can't lie on a part that's shorter than itself, so those are measured from end
 // to end. Otherwise a longer straightedge would pass a short, steep ramp.
 fn short_part_failures(profile: Profile, layout: Layout, limits: Limits) -> List<Finding> {
+  claim every failure: Finding {
+    result.has(failure) == is_steep_part(failure, profile, layout, limits)
+  }
+
   var failures = List<Finding>()
-  for part in layout.parts {
+  for at, part in layout.parts {
+    invariant every earlier in layout.parts[..at] {
+      every failure: Finding {
+        if is_steep_along(failure, earlier, profile, layout, limits) { failures.has(failure) }
+      }
+    }
+
+    invariant every failure in failures { is_steep_part(failure, profile, layout, limits) }
+
     if part.span.length() > limits.straightedge { continue }
     slope = layout.line_of(part, profile).slope().abs()
     if part.is_ramp() and slope > limits.max_ramp_slope {
@@ -79,12 +141,31 @@ fn reading_failures(
   layout: Layout,
   limits: Limits,
 ) -> List<Finding> {
+  spec evidence = Evidence { profile, readings, layout, limits }
+  claim every position in 0..readings.size {
+    every failure: Finding {
+      if evidence.fails_at(position, failure) {
+        any joined in result { joined.accounts_for(failure) }
+      }
+    }
+  }
+
+  claim has_all_joined(evidence, result)
+  claim adds_nothing(evidence, result)
+
   slopes = readings.map(reading => slope_failure(reading, layout, limits))
   gaps = readings.map(reading => gap_failure(reading, profile, layout, limits))
-  joined_to_neighbors(slopes) + joined_to_neighbors(gaps)
+  (steep, hollow) = (joined_to_neighbors(slopes), joined_to_neighbors(gaps))
+  proof failure_proofs.joining_adds_nothing(evidence, slopes, steep)
+  proof failure_proofs.joining_adds_nothing(evidence, gaps, hollow)
+  steep + hollow
 }
 
 fn slope_failure(reading: Reading, layout: Layout, limits: Limits) -> Finding? {
+  claim every failure: Finding {
+    (result == failure) == is_steep_reading(failure, reading, layout, limits)
+  }
+
   verdict = judge_slope(reading, layout, limits)
   if verdict.outcome != :over { return none }
   worst_at = reading.edge.span.middle()
@@ -92,6 +173,10 @@ fn slope_failure(reading: Reading, layout: Layout, limits: Limits) -> Finding? {
 }
 
 fn gap_failure(reading: Reading, profile: Profile, layout: Layout, limits: Limits) -> Finding? {
+  claim every failure: Finding {
+    (result == failure) == is_hollow_reading(failure, reading, profile, layout, limits)
+  }
+
   if judge_gap(reading, profile, layout, limits).outcome != :over { return none }
   worst_at = reading.edge.span.middle()
   Finding { kind: :hollow, span: reading.hollow, worst: reading.gap, worst_at }
@@ -99,6 +184,8 @@ fn gap_failure(reading: Reading, profile: Profile, layout: Layout, limits: Limit
 
 // Failures in neighboring positions adjoin, even if the straightedge rested on different ground.
 fn joined_to_neighbors(by_position: [Finding?]) -> List<Finding> {
+  claim are_joined_from(result, by_position)
+
   var failures = List<Finding>()
   for i, found in by_position {
     var failure = found else continue

@@ -36,6 +36,14 @@ spec fn reports_rise(findings: [Finding], from: Int, to: Int, rise: Int) -> Bool
   }
 }
 
+pub spec fn reports_tall_ramps(findings: [Finding], ramps: [Ramp], max_rise: Int) -> Bool {
+  every ramp in ramps {
+    if ramp.rise > max_rise {
+      reports_rise(findings, ramp.span.from, ramp.span.to, ramp.rise)
+    }
+  }
+}
+
 // Any two samples of a stretch whose heights differ by more than the limit are in one finding.
 spec fn reports_stretch(
   findings: [Finding],
@@ -84,11 +92,6 @@ pub proof fn follows_from_ramps(
 ) {
   require covers_every_climb(ramps, parts, limits.min_landing)
   require every ramp in ramps { is_rise_of(ramp.rise, profile, ramp.span) }
-  require every ramp in ramps {
-    if ramp.rise > limits.max_rise {
-      reports_rise(findings, ramp.span.from, ramp.span.to, ramp.rise)
-    }
-  }
-
+  require reports_tall_ramps(findings, ramps, limits.max_rise)
   claim reports_every_climb(findings, profile, parts, limits)
 }

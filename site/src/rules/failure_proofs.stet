@@ -1,0 +1,100 @@
+// Why joining and merging the failures gives the findings that failure_rule.stet asks for.
+import ./failure_rule { Evidence }
+import ./findings { Finding, are_apart }
+import ./geometry { Span }
+
+// Whether `joined` is the failure in a position, stretched to meet the one before it if need be.
+pub spec fn is_joined_at(joined: Finding, by_position: [Finding?], position: Int) -> Bool {
+  if not (0 <= position < by_position.size) { return false }
+  own = by_position[position] else return false
+  if position > 0 and by_position[position - 1] is some(previous) and previous.kind == own.kind {
+    from = min(own.span.from, previous.span.to)
+    return joined
+      == Finding { ..own, span: Span { from, to: max(own.span.to, previous.span.from) } }
+  }
+
+  joined == own
+}
+
+pub spec fn are_joined_from(failures: [Finding], by_position: [Finding?]) -> Bool {
+  (every joined in failures {
+    any position in 0..by_position.size { is_joined_at(joined, by_position, position) }
+  })
+    and (every position, found in by_position {
+      found is none or any joined in failures { is_joined_at(joined, by_position, position) }
+    })
+}
+
+// Whether each failure has been stretched to meet its neighbor, ready for merging.
+pub spec fn has_all_joined(evidence: Evidence, failures: [Finding]) -> Bool {
+  every one: Finding {
+    every next: Finding {
+      if evidence.has_neighbors(one, next) {
+        any joined in failures {
+          joined.accounts_for(next)
+            and joined.span.from <= one.span.to
+            and one.span.from <= joined.span.to
+        }
+      }
+    }
+  }
+}
+
+pub spec fn adds_nothing(evidence: Evidence, failures: [Finding]) -> Bool {
+  every failure in failures {
+    evidence.gives_worst_of(failure) and evidence.gives_ground_of(failure)
+  }
+}
+
+pub proof fn joining_adds_nothing(
+  evidence: Evidence,
+  by_position: [Finding?],
+  failures: [Finding],
+) {
+  require every i, found in by_position {
+    if found is some(failure) { evidence.fails_at(i, failure) }
+  }
+
+  require are_joined_from(failures, by_position)
+  claim adds_nothing(evidence, failures)
+
+  prove every joined in failures {
+    every position in 0..by_position.size {
+      if is_joined_at(joined, by_position, position) {
+        evidence.gives_worst_of(joined) and evidence.gives_ground_of(joined)
+      }
+    }
+  } by {
+    if by_position[position] is some(own) {
+      prove evidence.has_failure(own)
+      if position > 0
+          and by_position[position - 1] is some(previous)
+          and previous.kind == own.kind {
+        prove evidence.has_failure(previous) and evidence.has_neighbors(previous, own)
+      }
+    }
+  }
+}
+
+pub proof fn follows_from_merging(evidence: Evidence, failures: [Finding], findings: [Finding]) {
+  require evidence.is_all_listed(failures)
+  require has_all_joined(evidence, failures) and adds_nothing(evidence, failures)
+  require every failure in failures { failure.span.from <= failure.span.to }
+  require every failure in failures {
+    any finding in findings { finding.accounts_for(failure) }
+  }
+
+  require every finding in findings { finding.is_made_of(failures) }
+  require are_apart(findings)
+  claim evidence.is_all_listed(findings)
+  claim evidence.has_neighbors_joined(findings)
+  claim every finding in findings { evidence.gives_worst_of(finding) }
+  claim every finding in findings { evidence.gives_ground_of(finding) }
+}
+
+pub proof fn ends_follow(evidence: Evidence, findings: [Finding], finding: Finding) {
+  require evidence.is_all_listed(findings) and evidence.has_neighbors_joined(findings)
+  require are_apart(findings) and findings.has(finding)
+  require evidence.gives_ground_of(finding) and finding.span.from <= finding.span.to
+  claim evidence.gives_ends_of(finding)
+}

@@ -1,0 +1,186 @@
+// What a failure is, and how the findings have to follow from the failures. None of this runs.
+import ./findings { Finding, Kind }
+import ./geometry { Span }
+import ./layout { Layout }
+import ./limits { Limits }
+import ./parts { Part }
+import ./profile { Profile }
+import ./reading { Reading }
+import ./verdicts { judge_gap, judge_slope }
+
+// All that an inspection has to go on.
+pub spec data Evidence { profile: Profile, readings: [Reading], layout: Layout, limits: Limits }
+
+spec fn middle_of(span: Span) -> Int { span.from + (span.to - span.from) / 2 }
+
+spec fn lies_along(failure: Finding, span: Span, kind: Kind, worst: Int) -> Bool {
+  failure.kind == kind
+    and failure.span == span
+    and failure.worst == worst
+    and failure.worst_at == middle_of(span)
+}
+
+pub spec fn is_tall_ramp(failure: Finding, layout: Layout, limits: Limits) -> Bool {
+  any ramp in layout.ramps {
+    ramp.rise > limits.max_rise and lies_along(failure, ramp.span, :tall_ramp, ramp.rise)
+  }
+}
+
+pub spec fn is_tall_face(failure: Finding, layout: Layout, limits: Limits) -> Bool {
+  any face in layout.faces {
+    height = face.height.abs()
+    kind = if height > limits.step_above { Kind.step } else { Kind.lip }
+    height > limits.max_lip and lies_along(failure, face.span, kind, height)
+  }
+}
+
+pub spec fn is_short_landing(failure: Finding, parts: [Part]) -> Bool {
+  any i in 1..parts.size - 1 {
+    span = parts[i].span
+    parts[i].kind == :short_flat
+      and (parts[i - 1].is_ramp() or parts[i + 1].is_ramp())
+      and lies_along(failure, span, :short_landing, span.to - span.from)
+  }
+}
+
+// A ramp or a landing that the straightedge can't lie on is measured from end to end.
+pub spec fn is_steep_along(
+  failure: Finding,
+  part: Part,
+  profile: Profile,
+  layout: Layout,
+  limits: Limits,
+) -> Bool {
+  (kind, limit) = if part.is_ramp() {
+    (Kind.steep_slope, limits.max_ramp_slope)
+  } else {
+    (Kind.sloped_landing, limits.max_landing_slope)
+  }
+
+  (part.is_ramp() or part.kind == :landing)
+    and part.span.to - part.span.from <= limits.straightedge
+    and failure.worst > limit
+    and lies_along(failure, part.span, kind, layout.line_of(part, profile).slope().abs())
+}
+
+pub spec fn is_steep_part(
+  failure: Finding,
+  profile: Profile,
+  layout: Layout,
+  limits: Limits,
+) -> Bool {
+  any part in layout.parts { is_steep_along(failure, part, profile, layout, limits) }
+}
+
+pub spec fn is_steep_reading(
+  failure: Finding,
+  reading: Reading,
+  layout: Layout,
+  limits: Limits,
+) -> Bool {
+  verdict = judge_slope(reading, layout, limits)
+  verdict.outcome == :over
+    and failure.kind == verdict.kind
+    and failure.span == reading.support
+    and failure.worst == reading.slope.abs()
+    and failure.worst_at == middle_of(reading.edge.span)
+}
+
+pub spec fn is_hollow_reading(
+  failure: Finding,
+  reading: Reading,
+  profile: Profile,
+  layout: Layout,
+  limits: Limits,
+) -> Bool {
+  judge_gap(reading, profile, layout, limits).outcome == :over
+    and failure.kind == :hollow
+    and failure.span == reading.hollow
+    and failure.worst == reading.gap
+    and failure.worst_at == middle_of(reading.edge.span)
+}
+
+pub spec fn Evidence.fails_at(self, position: Int, failure: Finding) -> Bool {
+  0 <= position < @readings.size
+    and (is_steep_reading(failure, @readings[position], @layout, @limits)
+      or is_hollow_reading(failure, @readings[position], @profile, @layout, @limits))
+}
+
+pub spec fn Evidence.has_layout_failure(self, failure: Finding) -> Bool {
+  is_tall_ramp(failure, @layout, @limits)
+    or is_tall_face(failure, @layout, @limits)
+    or is_short_landing(failure, @layout.parts)
+    or is_steep_part(failure, @profile, @layout, @limits)
+}
+
+pub spec fn Evidence.has_failure(self, failure: Finding) -> Bool {
+  @has_layout_failure(failure) or any position in 0..@readings.size { @fails_at(position, failure) }
+}
+
+// Whether two failures are of the same kind, and the second is in the position after the first.
+pub spec fn Evidence.has_neighbors(self, one: Finding, next: Finding) -> Bool {
+  one.kind == next.kind and any position in 1..@readings.size {
+    @fails_at(position - 1, one) and @fails_at(position, next)
+  }
+}
+
+pub spec fn Evidence.is_all_listed(self, findings: [Finding]) -> Bool {
+  every failure: Finding {
+    if @has_failure(failure) {
+      any finding in findings { finding.accounts_for(failure) }
+    }
+  }
+}
+
+pub spec fn Evidence.has_neighbors_joined(self, findings: [Finding]) -> Bool {
+  every one: Finding {
+    every next: Finding {
+      if @has_neighbors(one, next) {
+        any finding in findings { finding.accounts_for(one) and finding.accounts_for(next) }
+      }
+    }
+  }
+}
+
+// Whether a finding's worst reading, and the place of it, are those of a failure inside it.
+pub spec fn Evidence.gives_worst_of(self, finding: Finding) -> Bool {
+  any failure: Finding {
+    @has_failure(failure)
+      and finding.accounts_for(failure)
+      and failure.worst == finding.worst
+      and failure.worst_at == finding.worst_at
+  }
+}
+
+// Whether a finding starts where one of its failures does, and ends where one does.
+pub spec fn Evidence.gives_ends_of(self, finding: Finding) -> Bool {
+  (any first: Finding {
+    @has_failure(first) and finding.accounts_for(first) and first.span.from == finding.span.from
+  })
+    and (any last: Finding {
+      @has_failure(last) and finding.accounts_for(last) and last.span.to == finding.span.to
+    })
+}
+
+// Whether all of a finding's ground is under its failures, or between two that are neighbors.
+pub spec fn Evidence.gives_ground_of(self, finding: Finding) -> Bool {
+  every station in finding.span.from..=finding.span.to {
+    @is_under_failure(finding.kind, station) or @is_between_neighbors(finding.kind, station)
+  }
+}
+
+pub spec fn Evidence.is_under_failure(self, kind: Kind, station: Int) -> Bool {
+  any failure: Finding {
+    @has_failure(failure) and failure.kind == kind and failure.span.has(station)
+  }
+}
+
+pub spec fn Evidence.is_between_neighbors(self, kind: Kind, station: Int) -> Bool {
+  any one: Finding {
+    any next: Finding {
+      @has_neighbors(one, next)
+        and one.kind == kind
+        and (one.span.to < station < next.span.from or next.span.to < station < one.span.from)
+    }
+  }
+}
