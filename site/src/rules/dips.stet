@@ -1,10 +1,11 @@
 // Finds the dips, which belong to the walkway or flat that they lie in, however steep their sides.
+import ./dip_rule { are_separate, is_dip, sags_below, stays_near }
 import ./faces { Face }
 import ./geometry { Line, Point, Span, foot, inch }
 import ./grades { Grade, grade_pieces }
 import ./limits { Limits }
 import ./profile { Profile, chord }
-import ./rims { Rim, Terrain }
+import ./rims { Rim, Terrain, are_rims_in_order }
 import ./scatter { exactly, is_uneven_near, rounding, scatter }
 
 const widest_dip = 48 * inch
@@ -15,6 +16,9 @@ const back_within = inch / 4
 
 // Returns each dip from rim to rim, in order.
 pub fn find_dips(profile: Profile, faces: [Face], limits: Limits) -> List<Span> {
+  claim are_separate(result)
+  claim every dip in result { is_dip(dip, profile, limits.ramp_above) }
+
   grades = grade_pieces(profile, faces, limits)
   terrain = Terrain { profile, faces, grades, ramp_above: limits.ramp_above }
   lows = (ramp_starts(profile, grades) + sagging_places(profile)).sorted()
@@ -39,6 +43,9 @@ fn behind(low: Int) -> Span { Span { from: low - widest_dip, to: low - 1 } }
 fn ahead_of(low: Int) -> Span { Span { from: low + 1, to: low + widest_dip } }
 
 fn within(rims: [Rim], span: Span) -> [Rim] {
+  proved require are_rims_in_order(rims)
+  claim every rim in result { rims.has(rim) and span.has(rim.point.station) }
+
   first = rims.partition_point(rim => rim.point.station < span.from)
   rims[first..rims.partition_point(rim => rim.point.station <= span.to)]
 }
@@ -79,6 +86,9 @@ fn sagging_places(profile: Profile) -> List<Int> {
 }
 
 fn lowest(ground: [Point], line: Line) -> Point {
+  claim ground.has(result)
+    and every point in ground { line.room_over(point) <= line.room_over(result) }
+
   ground.max_by(point => line.scaled_clearance(point)) else panic("every stretch has a sample")
 }
 
@@ -88,6 +98,12 @@ data Sag { line: Line, is_shallow: Bool }
 // Points a little way down a side may pass for rims too, so the highest pair counts, and of those
 // the narrowest.
 fn dip_between(terrain: Terrain, starts: [Rim], ends: [Rim]) -> Span? {
+  proved require every rim in starts + ends { terrain.profile.points.has(rim.point) }
+  claim if result is some(dip) {
+    is_dip(dip, terrain.profile, terrain.ramp_above)
+      and any start in starts { start.point.station == dip.from }
+  }
+
   var highest: Sag? = none
   for start in reverse starts {
     for end in ends {
@@ -107,6 +123,15 @@ fn is_above(line: Line, other: Line) -> Bool {
 }
 
 fn sag_between(terrain: Terrain, start: Rim, end: Rim) -> Sag? {
+  proved require terrain.profile.points.has(start.point) and terrain.profile.points.has(end.point)
+  claim if result is some(sag) {
+    sag.line.left == start.point
+      and sag.line.right == end.point
+      and sag.line.slope().abs() <= terrain.ramp_above
+      and sags_below(sag.line, terrain.profile)
+      and (if sag.is_shallow { stays_near(sag.line, terrain.profile) })
+  }
+
   line = Line { left: start.point, right: end.point }
   if not comes_back(terrain.profile, start, end) { return none }
   if line.slope().abs() > terrain.ramp_above { return none }
@@ -154,6 +179,13 @@ fn through(one: Point, other: Point) -> Line {
 
 // Finds the first of the dips that overlaps a span.
 pub fn dip_along(dips: [Span], span: Span) -> Span? {
+  proved require are_separate(dips)
+  claim if result is some(dip) {
+    dips.has(dip) and dip.overlaps(span)
+  } else {
+    every dip in dips { not dip.overlaps(span) }
+  }
+
   dip = try dips.get(dips.partition_point(dip => dip.to <= span.from))
   if dip.overlaps(span) { dip } else { none }
 }

@@ -1,3 +1,4 @@
+import ./dip_rule { are_separate, is_dip }
 import ./dips { dip_along, find_dips }
 import ./faces { Face, are_in_turn, find_faces }
 import ./geometry { Line, Point, Span }
@@ -14,12 +15,13 @@ pub type Layout {
   pub readonly parts: List<Part>,
   pub readonly ramps: List<Ramp>,
 }
-  claim are_in_turn(@faces)
+  claim are_in_turn(@faces) and are_separate(@dips)
   claim @parts.size > 0 and tiles(@parts, @parts[0].span.from, @parts[@parts.size - 1].span.to)
 
 pub fn Layout.new(profile: Profile, limits: Limits) -> Layout {
   claim tiles(result.parts, profile.span().from, profile.span().to)
   claim has_true_landings(result.parts, limits.min_landing)
+  claim every dip in result.dips { is_dip(dip, profile, limits.ramp_above) }
   claim rise_rule.covers_every_climb(result.ramps, result.parts, limits.min_landing)
   claim every ramp in result.ramps { is_rise_of(ramp.rise, profile, ramp.span) }
 

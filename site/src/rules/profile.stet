@@ -25,17 +25,57 @@ pub fn Profile.reversed(self) -> Profile {
 
 // The same surface, but running straight across each of the spans.
 pub fn Profile.bridged(self, spans: [Span]) -> Profile {
-  claim result.span() == @span()
+  proved require every span in spans { @has_sample_at(span.from) and @has_sample_at(span.to) }
+  claim result.span() == @span() and result.points.size == @points.size
+
+  // A sample inside a span is put on that span's chord, and every other is left as it was.
+  claim every i, point in result.points { is_bridged(point, @points[i], self, spans) }
 
   var points = @points
-  for span in spans {
+  for at, span in spans {
+    invariant every k, point in points { is_bridged(point, @points[k], self, spans[..at]) }
+
     line = chord(self, span)
-    for i in @nearest_sample(span.from)..@nearest_sample(span.to) {
+    spec before = points
+    for i in @nearest_sample(span.from) + 1..@nearest_sample(span.to) {
+      invariant every k, point in points {
+        if span.from < @points[k].station < span.to and k < i {
+          point.station == @points[k].station and is_on_chord(point, self, span)
+        } else {
+          point == before[k]
+        }
+      }
+
       points[i] = line.point_at(points[i].station)
     }
   }
 
   Profile { points }
+}
+
+spec fn is_bridged(point: Point, original: Point, profile: Profile, spans: [Span]) -> Bool {
+  point.station == original.station
+    and if any span in spans { span.from < point.station < span.to } {
+      any span in spans {
+        span.from < point.station < span.to and is_on_chord(point, profile, span)
+      }
+    } else {
+      point == original
+    }
+}
+
+spec fn is_on_chord(point: Point, profile: Profile, span: Span) -> Bool {
+  any left in profile.points {
+    any right in profile.points {
+      left.station == span.from
+        and right.station == span.to
+        and clearance.is_on_piece(point, left, right)
+    }
+  }
+}
+
+pub spec fn Profile.has_sample_at(self, station: Int) -> Bool {
+  any point in @points { point.station == station }
 }
 
 pub fn Profile.piece_count(self) -> Int { @points.size - 1 }
@@ -67,17 +107,36 @@ pub fn Profile.piece_at(self, station: Int) -> Int {
 }
 
 pub fn Profile.point_at(self, station: Int) -> Point {
+  claim result.station == station
+  claim every point in @points {
+    if point.station == station { result == point }
+  }
+
   @piece(@piece_at(station)).point_at(station)
 }
 
 // The station may be off either end of the route.
 pub fn Profile.nearest_sample(self, station: Int) -> Int {
+  claim 0 <= result < @points.size
+  claim every i, point in @points {
+    (if point.station <= station { i <= result }) and (if point.station >= station { i >= result })
+  }
+
   index = @piece_at(station.clamp(@span().from, @span().to))
   if station <= @between(index, index + 1).middle() { index } else { index + 1 }
 }
 
 // From the sample that's nearest to one end of a span, to the one that's nearest to the other.
 pub fn Profile.samples_along(self, span: Span) -> [Point] {
+  claim are_in_order(result) and every point in result { @points.has(point) }
+  claim every point in @points {
+    if span.has(point.station) { result.has(point) }
+  }
+
+  claim if @has_sample_at(span.from) and @has_sample_at(span.to) {
+    every point in result { span.has(point.station) }
+  }
+
   @points[@nearest_sample(span.from)..@nearest_sample(span.to) + 1]
 }
 

@@ -1,6 +1,6 @@
 // Finds the places that could be the rim of a dip: the ground bends down there, beside a flat.
 import ./faces { Face, faces_along }
-import ./geometry { Line, Point, Span, foot, inch }
+import ./geometry { Line, Point, Span, are_in_order, foot, inch }
 import ./grades { Grade }
 import ./profile { Profile, chord }
 import ./scatter { exactly, is_straight, rounding, waviness }
@@ -24,6 +24,12 @@ pub data Rim {
   error: Int,         // How far the heights there seem to be out from one another.
   exact_line: Line?,  // The shoulder's line, if it's perfectly straight.
   has_lip: Bool,      // A side with a lip in it gives no line.
+} where 0 <= error <= rounding
+
+pub spec fn are_rims_in_order(rims: [Rim]) -> Bool {
+  every later in 0..rims.size {
+    every earlier in 0..later { rims[earlier].point.station < rims[later].point.station }
+  }
 }
 
 // Which way a rim's side lies from it.
@@ -34,19 +40,36 @@ pub table Way | sign: Int {
 
 // The spans have to be in order. They may overlap, and each rim is returned once.
 pub fn Terrain.rims_along(self, spans: [Span], way: Way) -> List<Rim> {
+  claim are_rims_in_order(result) and every rim in result { @profile.points.has(rim.point) }
+
   var rims = List<Rim>(), done = @profile.span().from
   for span in spans {
+    invariant are_rims_in_order(rims)
+    invariant every rim in rims { rim.point.station <= done and @profile.points.has(rim.point) }
+
     if span.to <= done { continue }
     fresh = Span { ..span, from: max(span.from, done + 1) }
-    rims.append(crests(@profile, fresh).filter_map(crest => @rim_at(crest, way)))
+    rims.append(@rims_within(fresh, way))
     done = span.to
   }
 
   rims
 }
 
+fn Terrain.rims_within(self, span: Span, way: Way) -> List<Rim> {
+  claim are_rims_in_order(result)
+  claim every rim in result {
+    span.has(rim.point.station) and @profile.points.has(rim.point)
+  }
+
+  crests(@profile, span).filter_map(crest => @rim_at(crest, way))
+}
+
 // The samples where the ground bends downward, with just the sharpest of any that share an inch.
 fn crests(profile: Profile, span: Span) -> List<Point> {
+  claim are_in_order(result)
+    and every point in result { span.has(point.station) and profile.points.has(point) }
+
   var found = List<Point>()
   for point in profile.samples_along(span) {
     if not span.has(point.station) or sag_at(profile, point, inch) >= -exactly { continue }
@@ -69,6 +92,8 @@ fn sag_at(profile: Profile, point: Point, reach: Int) -> Int {
 }
 
 fn Terrain.rim_at(self, point: Point, way: Way) -> Rim? {
+  claim if result is some(rim) { rim.point == point }
+
   route = @profile.span()
   room = if way == :ahead { route.to - point.station } else { point.station - route.from }
   beside = Beside { station: point.station, way, room }
