@@ -32,6 +32,8 @@ data Stretch { grade: Grade?, span: Span }
 
 // The near end of a ramp is its far end when the route is taken backward.
 pub fn place_corners(profile: Profile, is_face: [Bool], edit grades: [Grade]) {
+  claim if not (old grades).has(:step) { not grades.has(:step) }
+
   place_far_corners(profile, is_face, edit grades)
   grades.reverse()
   place_far_corners(profile.reversed(), is_face.reversed(), edit grades)
@@ -39,6 +41,8 @@ pub fn place_corners(profile: Profile, is_face: [Bool], edit grades: [Grade]) {
 }
 
 fn place_far_corners(profile: Profile, is_face: [Bool], edit grades: [Grade]) {
+  claim if not (old grades).has(:step) { not grades.has(:step) }
+
   stretches = stretches_of(profile, is_face, grades)
   for i in 1..stretches.size {
     (ramp, flat) = (stretches[i - 1], stretches[i])
@@ -53,6 +57,10 @@ fn place_far_corners(profile: Profile, is_face: [Bool], edit grades: [Grade]) {
 }
 
 fn stretches_of(profile: Profile, is_face: [Bool], grades: [Grade]) -> List<Stretch> {
+  claim every stretch in result {
+    if stretch.grade is some(grade) { grades.has(grade) }
+  }
+
   var stretches = List<Stretch>()
   for i, found in grades {
     (grade, span) = (if is_face[i] { none } else { some(found) }, profile.between(i, i + 1))

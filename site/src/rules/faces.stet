@@ -22,12 +22,19 @@ pub spec fn are_in_turn(faces: [Face]) -> Bool {
 
 pub fn find_faces(profile: Profile) -> List<Face> {
   claim are_in_turn(result)
+  claim every face in result {
+    profile.has_sample_at(face.span.from) and profile.has_sample_at(face.span.to)
+  }
 
   pieces = List.filled_by(profile.piece_count(), i => profile.piece(i))
   var faces = List<Face>()
   for i, piece in pieces {
     invariant are_in_turn(faces)
-    invariant every face in faces { face.span.to <= profile.points[i].station }
+    invariant every face in faces {
+      face.span.to <= profile.points[i].station
+        and profile.has_sample_at(face.span.from)
+        and profile.has_sample_at(face.span.to)
+    }
 
     height = jump(piece, typical_piece(pieces, i))
     if height == 0 { continue }

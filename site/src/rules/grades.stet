@@ -4,6 +4,7 @@ import ./flats { regrade_steep_flats }
 import ./geometry { inch, millimeter, one_in_one }
 import ./limits { Limits }
 import ./profile { Profile }
+import ./slope_rule { is_climb, reaches_between }
 
 // A slope that rises no more than this is only unevenness, which the straightedge judges.
 const smallest_ramp = inch / 2
@@ -18,21 +19,60 @@ pub type Grade = level | up | down | step
 // Says what each piece of the profile belongs to.
 pub fn grade_pieces(profile: Profile, faces: [Face], limits: Limits) -> List<Grade> {
   claim result.size == profile.piece_count()
+  claim every last in 0..profile.points.size {
+    every first in 0..last {
+      if is_climb(profile.points, first, last, faces, limits) {
+        any i in first..last { result[i] is :up | :down }
+      }
+    }
+  }
 
+  is_face = face_pieces(profile, faces)
+  var grades = List.filled(profile.piece_count(), Grade.level)
+  grade_climbs(profile, is_face, 1, limits.ramp_above, edit grades)
+  grade_climbs(profile, is_face, -1, limits.ramp_above, edit grades)
+  place_corners(profile, is_face, edit grades)
+  grade_faces(profile, faces, limits, edit grades)
+  regrade_steep_flats(profile, faces, limits, edit grades)
+  grades
+}
+
+fn face_pieces(profile: Profile, faces: [Face]) -> List<Bool> {
   var is_face = List.filled(profile.piece_count(), false)
   for face in faces {
     (first, end) = pieces_of(face, profile)
     is_face[first..end].fill(true)
   }
 
-  var grades = List.filled(profile.piece_count(), Grade.level)
-  for (grade, direction) in [(Grade.up, 1), (Grade.down, -1)] {
-    for climb in find_climbs(profile, is_face, direction, limits.ramp_above) {
-      grades[climb.first..climb.end].fill(grade)
+  is_face
+}
+
+fn grade_climbs(
+  profile: Profile,
+  is_face: [Bool],
+  direction: Int,
+  threshold: Int,
+  edit grades: [Grade],
+) {
+  claim if not (old grades).has(:step) { not grades.has(:step) }
+
+  for climb in find_climbs(profile, is_face, direction, threshold) {
+    grades[climb.first..climb.end].fill(if direction > 0 { :up } else { :down })
+  }
+}
+
+fn grade_faces(profile: Profile, faces: [Face], limits: Limits, edit grades: [Grade]) {
+  require grades.size == profile.piece_count()
+  proved require not grades.has(:step)
+  claim every i, grade in grades {
+    if grade == :step {
+      any face in faces {
+        face.height.abs() > limits.step_above
+          and reaches_between(face.span, profile.points[i], profile.points[i + 1])
+      }
     }
   }
 
-  place_corners(profile, is_face, edit grades)
   for face in faces {
     (first, end) = pieces_of(face, profile)
     if face.height.abs() > limits.step_above {
@@ -41,9 +81,6 @@ pub fn grade_pieces(profile: Profile, faces: [Face], limits: Limits) -> List<Gra
       grades[first..end].fill(ramp)
     }
   }
-
-  regrade_steep_flats(profile, faces, limits, edit grades)
-  grades
 }
 
 pub fn pieces_of(face: Face, profile: Profile) -> (Int, Int) {

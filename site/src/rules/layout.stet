@@ -7,6 +7,7 @@ import ./parts { Part, divide, has_true_landings, tiles }
 import ./profile { Profile, chord }
 import ./ramps { Ramp, find_ramps, is_rise_of }
 import ./rise_rule
+import ./slope_rule
 
 // What a route is made of. None of it depends on the straightedge.
 pub type Layout {
@@ -25,12 +26,21 @@ pub fn Layout.new(profile: Profile, limits: Limits) -> Layout {
   claim rise_rule.covers_every_climb(result.ramps, result.parts, limits.min_landing)
   claim every ramp in result.ramps { is_rise_of(ramp.rise, profile, ramp.span) }
 
+  // A climb is never taken for a flat, whatever its shape.
+  claim slope_rule.finds_every_climb(
+    result.parts, profile.points, result.faces, result.dips, limits,
+  )
+
   faces = find_faces(profile)
   dips = find_dips(profile, faces, limits)
 
   // The route is divided as it would be if its dips were filled in.
   faces_outside = faces.filter(face => dip_along(dips, face.span) is none)
-  parts = divide(profile.bridged(dips), faces_outside, limits)
+  filled = profile.bridged(dips)
+  parts = divide(filled, faces_outside, limits)
+  proof slope_rule.filling_hides_no_climb(
+    parts, profile.points, filled.points, faces, faces_outside, dips, limits,
+  )
   Layout { faces, dips, parts, ramps: find_ramps(profile, parts) }
 }
 

@@ -3,6 +3,7 @@ import ./geometry { Span, foot }
 import ./grades { Grade, grade_pieces }
 import ./limits { Limits }
 import ./profile { Profile }
+import ./slope_rule { finds_every_climb }
 
 // If less than this is left over beside a landing, it's part of that landing.
 const shortest_walkway = 2 * foot
@@ -43,6 +44,7 @@ pub fn divide(profile: Profile, faces: [Face], limits: Limits) -> List<Part> {
   require limits.min_landing > 0
   claim tiles(result, profile.span().from, profile.span().to)
   claim has_true_landings(result, limits.min_landing)
+  claim finds_every_climb(result, profile.points, faces, [], limits)
 
   grades = grade_pieces(profile, faces, limits)
   var parts = List<Part>(), first = 0
@@ -52,6 +54,15 @@ pub fn divide(profile: Profile, faces: [Face], limits: Limits) -> List<Part> {
       parts.is_empty()
     } else {
       tiles(parts, profile.points[0].station, profile.points[first].station)
+    }
+
+    invariant every k in first..=min(i, grades.size - 1) { grades[k] == grades[first] }
+    invariant every k in 0..first {
+      if grades[k] is :up | :down {
+        any part in parts {
+          part.is_ramp() and part.span.covers(profile.between(k, k + 1))
+        }
+      }
     }
 
     if grades.get(i + 1) == grade { continue }
@@ -65,6 +76,7 @@ pub fn divide(profile: Profile, faces: [Face], limits: Limits) -> List<Part> {
 fn parts_of(grade: Grade, span: Span, route: Span, min_landing: Int) -> List<Part> {
   require span.from < span.to and min_landing > 0
   claim tiles(result, span.from, span.to) and has_true_landings(result, min_landing)
+  claim if grade is :up | :down { result.size == 1 and result[0].is_ramp() }
 
   match grade {
     :up => [Part { kind: :ramp_up, span }]

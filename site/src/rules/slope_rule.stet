@@ -1,0 +1,111 @@
+// Ground that has to be taken for a ramp, stated of the heights. None of this runs. `first` and
+// `last` are the positions of two samples.
+import ./dip_rule { is_in_dip }
+import ./faces { Face }
+import ./geometry { Point, Span, inch, one_in_one }
+import ./limits { Limits }
+import ./parts { Part }
+
+// How much more the ground rises than the threshold slope would, multiplied by `one_in_one`.
+// `direction` is 1 for up, and -1 for down.
+pub spec fn lead(from: Point, to: Point, direction: Int, threshold: Int) -> Int {
+  rise = if direction > 0 { to.height - from.height } else { from.height - to.height }
+  rise * one_in_one - threshold * (to.station - from.station)
+}
+
+pub spec fn gains_an_inch(from: Point, to: Point, direction: Int, threshold: Int) -> Bool {
+  lead(from, to, direction, threshold) > inch * one_in_one
+}
+
+pub spec fn reaches_between(span: Span, from: Point, to: Point) -> Bool {
+  span.from < to.station and from.station < span.to
+}
+
+// A lip that changes the level by no more than 1/2 in.
+pub spec fn is_rib(face: Face, points: [Point], limits: Limits) -> Bool {
+  face.height.abs() <= limits.step_above and any left in points {
+    any right in points {
+      left.station == face.span.from
+        and right.station == face.span.to
+        and (right.height - left.height).abs() <= inch / 2
+    }
+  }
+}
+
+// Ground of any shape that gains over an inch on the threshold slope, with no face but ribs.
+pub spec fn is_climb(
+  points: [Point],
+  first: Int,
+  last: Int,
+  faces: [Face],
+  limits: Limits,
+) -> Bool {
+  0 <= first < last < points.size
+    and (gains_an_inch(points[first], points[last], 1, limits.ramp_above)
+      or gains_an_inch(points[first], points[last], -1, limits.ramp_above))
+    and every face in faces {
+      if reaches_between(face.span, points[first], points[last]) { is_rib(face, points, limits) }
+    }
+}
+
+pub spec fn has_ramp_between(parts: [Part], from: Point, to: Point) -> Bool {
+  any part in parts { part.is_ramp() and reaches_between(part.span, from, to) }
+}
+
+// Whether there's a ramp in every climb that has neither end inside a dip.
+pub spec fn finds_every_climb(
+  parts: [Part],
+  points: [Point],
+  faces: [Face],
+  dips: [Span],
+  limits: Limits,
+) -> Bool {
+  every last, top in points {
+    every first, foot in points {
+      if is_climb(points, first, last, faces, limits)
+          and not is_in_dip(foot.station, dips)
+          and not is_in_dip(top.station, dips) {
+        has_ramp_between(parts, foot, top)
+      }
+    }
+  }
+}
+
+// Whether two lists of samples differ only inside the dips.
+pub spec fn differ_in_dips(points: [Point], filled: [Point], dips: [Span]) -> Bool {
+  filled.size == points.size and every i, point in points {
+    filled[i].station == point.station and (filled[i] == point or is_in_dip(point.station, dips))
+  }
+}
+
+pub proof fn filling_hides_no_climb(
+  parts: [Part],
+  points: [Point],
+  filled: [Point],
+  faces: [Face],
+  outside: [Face],
+  dips: [Span],
+  limits: Limits,
+) {
+  require differ_in_dips(points, filled, dips)
+  require every face in outside {
+    faces.has(face) and not is_in_dip(face.span.from, dips) and not is_in_dip(face.span.to, dips)
+  }
+
+  require finds_every_climb(parts, filled, outside, [], limits)
+  claim finds_every_climb(parts, points, faces, dips, limits)
+
+  prove every face in outside {
+    if is_rib(face, points, limits) { is_rib(face, filled, limits) }
+  }
+
+  prove every last, top in points {
+    every first, foot in points {
+      if is_climb(points, first, last, faces, limits)
+          and not is_in_dip(foot.station, dips)
+          and not is_in_dip(top.station, dips) {
+        is_climb(filled, first, last, outside, limits)
+      }
+    }
+  }
+}
