@@ -1,10 +1,10 @@
 import ./corners { place_corners }
 import ./faces { Face }
 import ./flats { regrade_steep_flats }
-import ./geometry { inch, millimeter, one_in_one }
+import ./geometry { Point, inch, millimeter, one_in_one }
 import ./limits { Limits }
 import ./profile { Profile }
-import ./slope_rule { is_climb, reaches_between }
+import ./slope_rule { is_climb, is_plain_slope, is_slope, is_steep, lead, reaches_between }
 
 // A slope that rises no more than this is only unevenness, which the straightedge judges.
 const smallest_ramp = inch / 2
@@ -27,17 +27,44 @@ pub fn grade_pieces(profile: Profile, faces: [Face], limits: Limits) -> List<Gra
     }
   }
 
+  claim every last in 0..profile.points.size {
+    every first in 0..last {
+      if is_plain_slope(profile.points, first, last, faces, limits) {
+        every i in first..last { result[i] is :up | :down }
+      }
+    }
+  }
+
   is_face = face_pieces(profile, faces)
   var grades = List.filled(profile.piece_count(), Grade.level)
   grade_climbs(profile, is_face, 1, limits.ramp_above, edit grades)
   grade_climbs(profile, is_face, -1, limits.ramp_above, edit grades)
   place_corners(profile, is_face, edit grades)
+  prove every last in 0..profile.points.size {
+    every first in 0..last {
+      if is_plain_slope(profile.points, first, last, faces, limits) {
+        is_run(grades, first, last, :up) or is_run(grades, first, last, :down)
+      }
+    }
+  } by {
+    prove has_no_face(is_face, first, last)
+  }
+
   grade_faces(profile, faces, limits, edit grades)
   regrade_steep_flats(profile, faces, limits, edit grades)
   grades
 }
 
 fn face_pieces(profile: Profile, faces: [Face]) -> List<Bool> {
+  claim result.size == profile.piece_count()
+  claim every i, is_face in result {
+    if is_face {
+      any face in faces {
+        reaches_between(face.span, profile.points[i], profile.points[i + 1])
+      }
+    }
+  }
+
   var is_face = List.filled(profile.piece_count(), false)
   for face in faces {
     (first, end) = pieces_of(face, profile)
@@ -55,15 +82,45 @@ fn grade_climbs(
   edit grades: [Grade],
 ) {
   claim if not (old grades).has(:step) { not grades.has(:step) }
+  claim every last in 0..=grades.size {
+    every first in 0..last {
+      if has_no_face(is_face, first, last)
+          and is_slope(profile.points, first, last, direction, threshold) {
+        is_run(grades, first, last, if direction > 0 { :up } else { :down })
+      }
+    }
+  }
 
-  for climb in find_climbs(profile, is_face, direction, threshold) {
-    grades[climb.first..climb.end].fill(if direction > 0 { :up } else { :down })
+  claim every last in 0..=grades.size {
+    every first in 0..last {
+      if has_no_face(is_face, first, last)
+          and is_slope(profile.points, first, last, -direction, threshold) {
+        every i in first..last { grades[i] == old grades[i] }
+      }
+    }
+  }
+
+  grade = if direction > 0 { Grade.up } else { :down }
+  climbs = find_climbs(profile, is_face, direction, threshold)
+  for at, climb in climbs {
+    invariant grades.size == (old grades).size and every i, found in grades {
+      found
+        == if any done in climbs[..at] { done.covers(i, i + 1) } { grade } else { old grades[i] }
+    }
+
+    grades[climb.first..climb.end].fill(grade)
   }
 }
 
 fn grade_faces(profile: Profile, faces: [Face], limits: Limits, edit grades: [Grade]) {
   require grades.size == profile.piece_count()
   proved require not grades.has(:step)
+  claim every i, grade in grades {
+    grade == old grades[i] or any face in faces {
+      reaches_between(face.span, profile.points[i], profile.points[i + 1])
+    }
+  }
+
   claim every i, grade in grades {
     if grade == :step {
       any face in faces {
@@ -100,13 +157,85 @@ fn Climb.is_ramp(self) -> Bool {
   @rise > smallest_ramp and @lead > ramp_counts_after * one_in_one
 }
 
+spec fn Climb.covers(self, first: Int, end: Int) -> Bool { @first <= first and end <= @end }
+spec fn Climb.avoids(self, first: Int, end: Int) -> Bool { @end <= first or end <= @first }
+
+pub spec fn is_run(grades: [Grade], first: Int, end: Int, grade: Grade) -> Bool {
+  0 <= first < end <= grades.size and every i in first..end { grades[i] == grade }
+}
+
+pub spec fn has_no_face(is_face: [Bool], first: Int, end: Int) -> Bool {
+  0 <= first and end <= is_face.size and every i in first..end { not is_face[i] }
+}
+
 // Races the ground against the threshold slope. A climb starts where the ground begins to gain, and
 // ends where its lead is greatest. On exact heights, that puts both ends right on the corners.
 fn find_climbs(profile: Profile, is_face: [Bool], direction: Int, threshold: Int) -> List<Climb> {
+  require threshold >= 0 and (direction == 1 or direction == -1)
+  spec points = profile.points
+  claim every last in 0..points.size {
+    every first in 0..last {
+      if has_no_face(is_face, first, last) and is_slope(points, first, last, direction, threshold) {
+        any climb in result { climb.covers(first, last) }
+      }
+    }
+  }
+
+  claim every last in 0..points.size {
+    every first in 0..last {
+      if has_no_face(is_face, first, last)
+          and is_slope(points, first, last, -direction, threshold) {
+        every climb in result { climb.avoids(first, last) }
+      }
+    }
+  }
+
   var climbs = List<Climb>()
   var current = Climb { first: 0, end: 0 }
   var best = current
   for i in 0..profile.piece_count() {
+    invariant best.first == current.first and 0 <= best.first <= best.end <= current.end == i
+    invariant every climb in climbs { climb.end <= current.first }
+    invariant 0 <= current.lead <= best.lead <= current.lead + ramp_ends_after * one_in_one
+    invariant 0 <= best.rise * one_in_one - best.lead <= current.rise * one_in_one - current.lead
+    invariant every first in 0..=i {
+      if has_no_face(is_face, first, i) and is_steep(points, first, i, direction, threshold) {
+        gain = lead(points[first], points[i], direction, threshold)
+        current.first <= first
+          and current.lead >= gain
+          and current.rise * one_in_one >= lead(points[first], points[i], direction, 0)
+          and (best == current or best.lead - current.lead + gain <= ramp_ends_after * one_in_one)
+      }
+    }
+
+    invariant every first in 0..=i {
+      if has_no_face(is_face, first, i) and is_steep(points, first, i, -direction, threshold) {
+        loss = lead(points[first], points[i], -direction, threshold)
+        (every climb in climbs { climb.end <= first })
+          and ((current.first == i and best.lead == 0 and current.lead == 0)
+            or (best.end <= first and best.lead - current.lead >= loss))
+      }
+    }
+
+    invariant every last in 0..=i {
+      every first in 0..last {
+        if has_no_face(is_face, first, last)
+            and is_slope(points, first, last, direction, threshold) {
+          (best.is_ramp() and best.covers(first, last))
+            or any climb in climbs { climb.covers(first, last) }
+        }
+      }
+    }
+
+    invariant every last in 0..=i {
+      every first in 0..last {
+        if has_no_face(is_face, first, last)
+            and is_slope(points, first, last, -direction, threshold) {
+          last <= current.first and every climb in climbs { climb.avoids(first, last) }
+        }
+      }
+    }
+
     current.end = i + 1
     if not is_face[i] {
       piece = profile.piece(i)

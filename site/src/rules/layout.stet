@@ -27,6 +27,9 @@ pub fn Layout.new(profile: Profile, limits: Limits) -> Layout {
   claim every ramp in result.ramps { is_rise_of(ramp.rise, profile, ramp.span) }
 
   // A climb is never taken for a flat, whatever its shape.
+  claim slope_rule.finds_every_slope(
+    result.parts, profile.points, result.faces, result.dips, limits,
+  )
   claim slope_rule.finds_every_climb(
     result.parts, profile.points, result.faces, result.dips, limits,
   )
@@ -39,6 +42,9 @@ pub fn Layout.new(profile: Profile, limits: Limits) -> Layout {
   filled = profile.bridged(dips)
   parts = divide(filled, faces_outside, limits)
   proof slope_rule.filling_hides_no_climb(
+    parts, profile.points, filled.points, faces, faces_outside, dips, limits,
+  )
+  proof slope_rule.filling_hides_no_slope(
     parts, profile.points, filled.points, faces, faces_outside, dips, limits,
   )
   Layout { faces, dips, parts, ramps: find_ramps(profile, parts) }

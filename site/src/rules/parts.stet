@@ -3,7 +3,7 @@ import ./geometry { Span, foot }
 import ./grades { Grade, grade_pieces }
 import ./limits { Limits }
 import ./profile { Profile }
-import ./slope_rule { finds_every_climb }
+import ./slope_rule { finds_every_climb, finds_every_slope }
 
 // If less than this is left over beside a landing, it's part of that landing.
 const shortest_walkway = 2 * foot
@@ -44,6 +44,7 @@ pub fn divide(profile: Profile, faces: [Face], limits: Limits) -> List<Part> {
   require limits.min_landing > 0
   claim tiles(result, profile.span().from, profile.span().to)
   claim has_true_landings(result, limits.min_landing)
+  claim finds_every_slope(result, profile.points, faces, [], limits)
   claim finds_every_climb(result, profile.points, faces, [], limits)
 
   grades = grade_pieces(profile, faces, limits)

@@ -20,6 +20,12 @@ pub fn Profile.of(take points: List<Point>) -> Profile? {
 
 // The same surface, as it's met from the other end.
 pub fn Profile.reversed(self) -> Profile {
+  claim result.points.size == @points.size
+  claim every i, point in result.points {
+    original = @points[@points.size - 1 - i]
+    point.station == -original.station and point.height == original.height
+  }
+
   Profile { points: @points.reversed().map(point => Point { ..point, station: -point.station }) }
 }
 
@@ -133,8 +139,12 @@ pub fn Profile.samples_along(self, span: Span) -> [Point] {
     if span.has(point.station) { result.has(point) }
   }
 
-  claim if @has_sample_at(span.from) and @has_sample_at(span.to) {
-    every point in result { span.has(point.station) }
+  // It passes no sample that's at an end of the span, or beyond one.
+  claim every point in result {
+    every other in @points {
+      (if other.station <= span.from { other.station <= point.station })
+        and (if other.station >= span.to { other.station >= point.station })
+    }
   }
 
   @points[@nearest_sample(span.from)..@nearest_sample(span.to) + 1]

@@ -2,7 +2,7 @@
 // `last` are the positions of two samples.
 import ./dip_rule { is_in_dip }
 import ./faces { Face }
-import ./geometry { Point, Span, inch, one_in_one }
+import ./geometry { Point, Span, are_in_order, inch, one_in_one }
 import ./limits { Limits }
 import ./parts { Part }
 
@@ -17,8 +17,70 @@ pub spec fn gains_an_inch(from: Point, to: Point, direction: Int, threshold: Int
   lead(from, to, direction, threshold) > inch * one_in_one
 }
 
+// Whether every piece from one sample to another is steeper than the threshold, the same way.
+pub spec fn is_steep(
+  points: [Point],
+  first: Int,
+  last: Int,
+  direction: Int,
+  threshold: Int,
+) -> Bool {
+  0 <= first <= last < points.size
+    and every i in first..last { lead(points[i], points[i + 1], direction, threshold) > 0 }
+}
+
+// Such a stretch is a plain slope if it's 2 in long, rises over 1/2 in, and gains 1/8 in.
+pub spec fn is_slope(
+  points: [Point],
+  first: Int,
+  last: Int,
+  direction: Int,
+  threshold: Int,
+) -> Bool {
+  is_steep(points, first, last, direction, threshold)
+    and points[last].station - points[first].station >= 2 * inch
+    and lead(points[first], points[last], direction, 0) > inch / 2 * one_in_one
+    and lead(points[first], points[last], direction, threshold) >= inch / 8 * one_in_one
+}
+
 pub spec fn reaches_between(span: Span, from: Point, to: Point) -> Bool {
   span.from < to.station and from.station < span.to
+}
+
+pub spec fn is_plain_slope(
+  points: [Point],
+  first: Int,
+  last: Int,
+  faces: [Face],
+  limits: Limits,
+) -> Bool {
+  (is_slope(points, first, last, 1, limits.ramp_above)
+      or is_slope(points, first, last, -1, limits.ramp_above))
+    and every face in faces { not reaches_between(face.span, points[first], points[last]) }
+}
+
+// Whether each piece of every plain slope that's clear of the dips is inside a ramp.
+pub spec fn finds_every_slope(
+  parts: [Part],
+  points: [Point],
+  faces: [Face],
+  dips: [Span],
+  limits: Limits,
+) -> Bool {
+  every last in 0..points.size {
+    every first in 0..last {
+      if is_plain_slope(points, first, last, faces, limits)
+          and every dip in dips { not reaches_between(dip, points[first], points[last]) } {
+        every i in first..last { is_in_ramp(parts, points[i], points[i + 1]) }
+      }
+    }
+  }
+}
+
+pub spec fn is_in_ramp(parts: [Part], from: Point, to: Point) -> Bool {
+  any part in parts {
+    part.is_ramp() and part.span.from <= from.station and to.station <= part.span.to
+  }
 }
 
 // A lip that changes the level by no more than 1/2 in.
@@ -107,5 +169,31 @@ pub proof fn filling_hides_no_climb(
         is_climb(filled, first, last, outside, limits)
       }
     }
+  }
+}
+
+pub proof fn filling_hides_no_slope(
+  parts: [Part],
+  points: [Point],
+  filled: [Point],
+  faces: [Face],
+  outside: [Face],
+  dips: [Span],
+  limits: Limits,
+) {
+  require are_in_order(points) and differ_in_dips(points, filled, dips)
+  require every face in outside { faces.has(face) }
+  require finds_every_slope(parts, filled, outside, [], limits)
+  claim finds_every_slope(parts, points, faces, dips, limits)
+
+  prove every last in 0..points.size {
+    every first in 0..last {
+      if is_plain_slope(points, first, last, faces, limits)
+          and every dip in dips { not reaches_between(dip, points[first], points[last]) } {
+        is_plain_slope(filled, first, last, outside, limits)
+      }
+    }
+  } by {
+    prove every i in first..=last { filled[i] == points[i] }
   }
 }
