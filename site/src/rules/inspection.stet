@@ -32,6 +32,9 @@ pub fn inspect(profile: Profile, readings: [Reading], limits: Limits) -> Inspect
 
   // However many short flats break up a climb, it's reported if it rises too far.
   claim rise_rule.reports_every_climb(result.findings, profile, result.layout.parts, limits)
+  claim rise_rule.reports_every_rise(
+    result.findings, profile, result.layout.faces, result.layout.dips, limits,
+  )
 
   layout = Layout(profile, limits)
   failures = all_failures(profile, readings, layout, limits)
@@ -43,6 +46,7 @@ pub fn inspect(profile: Profile, readings: [Reading], limits: Limits) -> Inspect
   }
 
   proof rise_rule.follows_from_ramps(findings, profile, layout.parts, layout.ramps, limits)
+  proof rise_rule.follows_from_slopes(findings, profile, layout, limits)
   Inspection { layout, findings }
 }
 

@@ -1,10 +1,14 @@
 // The rule that a short flat never resets a ramp's rise, stated of the samples and the findings.
 // None of this runs.
+import ./faces { Face }
 import ./findings { Finding }
+import ./geometry { Point, Span }
+import ./layout { Layout }
 import ./limits { Limits }
 import ./parts { Part }
 import ./profile { Profile }
 import ./ramps { Ramp, is_rise_of }
+import ./slope_rule { finds_every_slope, is_in_ramp, is_sloped }
 
 // Whether two sloped parts have no flat between them that's as long as a landing.
 spec fn is_one_climb(parts: [Part], first: Int, last: Int, min_landing: Int) -> Bool {
@@ -83,6 +87,51 @@ pub spec fn reports_every_climb(
   }
 }
 
+// Whether a stretch begins and ends on plain slopes, and has no break between them that's as long
+// as a landing.
+spec fn has_only_short_flats(
+  points: [Point],
+  first: Int,
+  last: Int,
+  faces: [Face],
+  dips: [Span],
+  limits: Limits,
+) -> Bool {
+  is_sloped(points, first, faces, dips, limits)
+    and is_sloped(points, last - 1, faces, dips, limits)
+    and every from in points[first].station..=points[last].station - limits.min_landing {
+      any i in first..last {
+        from < points[i + 1].station
+          and points[i].station < from + limits.min_landing
+          and is_sloped(points, i, faces, dips, limits)
+      }
+    }
+}
+
+// The same rule again, but starting from the heights, whatever parts were found.
+pub spec fn reports_every_rise(
+  findings: [Finding],
+  profile: Profile,
+  faces: [Face],
+  dips: [Span],
+  limits: Limits,
+) -> Bool {
+  points = profile.points
+  every last in 0..points.size {
+    every first in 0..last {
+      if has_only_short_flats(points, first, last, faces, dips, limits) {
+        reports_stretch(
+          findings,
+          profile,
+          points[first].station,
+          points[last].station,
+          limits.max_rise,
+        )
+      }
+    }
+  }
+}
+
 pub proof fn follows_from_ramps(
   findings: [Finding],
   profile: Profile,
@@ -94,4 +143,64 @@ pub proof fn follows_from_ramps(
   require every ramp in ramps { is_rise_of(ramp.rise, profile, ramp.span) }
   require reports_tall_ramps(findings, ramps, limits.max_rise)
   claim reports_every_climb(findings, profile, parts, limits)
+}
+
+pub proof fn follows_from_slopes(
+  findings: [Finding],
+  profile: Profile,
+  layout: Layout,
+  limits: Limits,
+) {
+  require limits.min_landing > 0
+  require finds_every_slope(layout.parts, profile.points, layout.faces, layout.dips, limits)
+  require reports_every_climb(findings, profile, layout.parts, limits)
+  claim reports_every_rise(findings, profile, layout.faces, layout.dips, limits)
+
+  (points, parts) = (profile.points, layout.parts)
+  prove every last in 0..points.size {
+    every first in 0..last {
+      if has_only_short_flats(points, first, last, layout.faces, layout.dips, limits) {
+        reports_stretch(
+          findings,
+          profile,
+          points[first].station,
+          points[last].station,
+          limits.max_rise,
+        )
+      }
+    }
+  } by {
+    prove is_in_ramp(parts, points[first], points[first + 1])
+      and is_in_ramp(parts, points[last - 1], points[last])
+    foot = parts.find_where(part => holds_piece(part, points, first)) else 0
+    top = parts.find_where(part => holds_piece(part, points, last - 1)) else 0
+    prove foot <= top
+    prove every k in foot + 1..top {
+      parts[k].is_ramp() or parts[k].span.to - parts[k].span.from < limits.min_landing
+    } by {
+      from = parts[k].span.from
+      prove points[first].station <= from and parts[k].span.to <= points[last].station
+      prove every i in first..last {
+        if is_sloped(points, i, layout.faces, layout.dips, limits) and not parts[k].is_ramp() {
+          points[i + 1].station <= from or parts[k].span.to <= points[i].station
+        }
+      }
+    }
+
+    prove is_one_climb(parts, foot, top, limits.min_landing)
+    prove reports_stretch(
+      findings,
+      profile,
+      parts[foot].span.from,
+      parts[top].span.to,
+      limits.max_rise,
+    )
+  }
+}
+
+spec fn holds_piece(part: Part, points: [Point], piece: Int) -> Bool {
+  0 <= piece < points.size - 1
+    and part.is_ramp()
+    and part.span.from <= points[piece].station
+    and points[piece + 1].station <= part.span.to
 }

@@ -59,7 +59,22 @@ pub spec fn is_plain_slope(
     and every face in faces { not reaches_between(face.span, points[first], points[last]) }
 }
 
-// Whether each piece of every plain slope that's clear of the dips is inside a ramp.
+// Whether a piece is part of a plain slope that's clear of the dips.
+pub spec fn is_sloped(
+  points: [Point],
+  piece: Int,
+  faces: [Face],
+  dips: [Span],
+  limits: Limits,
+) -> Bool {
+  0 <= piece and any last in piece + 1..points.size {
+    any first in 0..=piece {
+      is_plain_slope(points, first, last, faces, limits)
+        and every dip in dips { not reaches_between(dip, points[first], points[last]) }
+    }
+  }
+}
+
 pub spec fn finds_every_slope(
   parts: [Part],
   points: [Point],
@@ -67,13 +82,8 @@ pub spec fn finds_every_slope(
   dips: [Span],
   limits: Limits,
 ) -> Bool {
-  every last in 0..points.size {
-    every first in 0..last {
-      if is_plain_slope(points, first, last, faces, limits)
-          and every dip in dips { not reaches_between(dip, points[first], points[last]) } {
-        every i in first..last { is_in_ramp(parts, points[i], points[i + 1]) }
-      }
-    }
+  every i in 0..points.size - 1 {
+    if is_sloped(points, i, faces, dips, limits) { is_in_ramp(parts, points[i], points[i + 1]) }
   }
 }
 
