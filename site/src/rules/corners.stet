@@ -3,8 +3,9 @@
 // A ramp of 6.5% gains so slowly on a threshold of 5% that a little scatter gives its last five
 // inches to the flat. So a ramp goes on for as long as the ground, measured over a few inches, is
 // nearer to its slope than to the flat's.
-import ./geometry { Point, Span, foot, inch }
-import ./grades { Grade, has_no_face, is_run }
+import ./geometry { Span, foot, inch }
+import ./grade_rule { is_stretch, keeps_ramps, keeps_ramps_backward }
+import ./grades { Grade }
 import ./profile { Profile, chord }
 import ./scatter { exactly, is_straight, is_uneven_near, scatter }
 
@@ -30,74 +31,6 @@ const widest_guess = 3 * inch / 2
 // The ground between two changes of grade. A face is a stretch of its own, and has no grade.
 data Stretch { grade: Grade?, span: Span }
 
-// Whether every ramp that's 2 in long, with no face in it, still has all of its pieces.
-pub spec fn keeps_ramps(
-  grades: [Grade],
-  before: [Grade],
-  points: [Point],
-  is_face: [Bool],
-) -> Bool {
-  every last in 0..points.size {
-    every first in 0..last {
-      every grade: Grade {
-        if is_long_ramp(before, points, is_face, first, last, grade) {
-          is_run(grades, first, last, grade)
-        }
-      }
-    }
-  }
-}
-
-spec fn is_long_ramp(
-  grades: [Grade],
-  points: [Point],
-  is_face: [Bool],
-  first: Int,
-  last: Int,
-  grade: Grade,
-) -> Bool {
-  grade != :level
-    and is_run(grades, first, last, grade)
-    and has_no_face(is_face, first, last)
-    and last < points.size
-    and points[last].station - points[first].station >= 2 * inch
-}
-
-proof fn keeps_ramps_backward(
-  grades: [Grade],
-  before: [Grade],
-  points: [Point],
-  turned: [Point],
-  is_face: [Bool],
-) {
-  require grades.size == before.size == is_face.size == points.size - 1 == turned.size - 1
-  require every i, point in turned { point.station == -points[points.size - 1 - i].station }
-  require keeps_ramps(grades.reversed(), before.reversed(), turned, is_face.reversed())
-  claim keeps_ramps(grades, before, points, is_face)
-
-  size = grades.size
-  prove every last in 0..points.size {
-    every first in 0..last {
-      every grade: Grade {
-        if is_long_ramp(before, points, is_face, first, last, grade) {
-          is_run(grades, first, last, grade)
-        }
-      }
-    }
-  } by {
-    prove is_long_ramp(
-      before.reversed(),
-      turned,
-      is_face.reversed(),
-      size - last,
-      size - first,
-      grade,
-    )
-    prove is_run(grades.reversed(), size - last, size - first, grade)
-    prove every i in first..last { grades[i] == grades.reversed()[size - 1 - i] }
-  }
-}
-
 // The near end of a ramp is its far end when the route is taken backward.
 pub fn place_corners(profile: Profile, is_face: [Bool], edit grades: [Grade]) {
   require grades.size == profile.piece_count() and is_face.size == grades.size
@@ -120,8 +53,6 @@ fn place_far_corners(profile: Profile, is_face: [Bool], edit grades: [Grade]) {
 
   stretches = stretches_of(profile, is_face, grades)
   for i in 1..stretches.size {
-    invariant keeps_ramps(grades, old grades, profile.points, is_face)
-
     (ramp, flat) = (stretches[i - 1], stretches[i])
     grade = ramp.grade else continue
     if flat.grade != :level { continue }
@@ -133,36 +64,10 @@ fn place_far_corners(profile: Profile, is_face: [Bool], edit grades: [Grade]) {
   }
 }
 
-spec fn has_grade(i: Int, grade: Grade?, is_face: [Bool], grades: [Grade]) -> Bool {
-  0 <= i < grades.size
-    and i < is_face.size
-    and if is_face[i] { grade is none } else { grade == grades[i] }
-}
-
-// Whether it runs from sample to sample for as far as its grade does, among the first pieces.
-spec fn is_stretch(
-  stretch: Stretch,
-  points: [Point],
-  is_face: [Bool],
-  grades: [Grade],
-  count: Int,
-) -> Bool {
-  any end in 0..points.size {
-    any first in 0..end {
-      stretch.span.from == points[first].station
-        and stretch.span.to == points[end].station
-        and (every i in first..end { has_grade(i, stretch.grade, is_face, grades) })
-        and not has_grade(first - 1, stretch.grade, is_face, grades)
-        and end <= count
-        and (end == count or not has_grade(end, stretch.grade, is_face, grades))
-    }
-  }
-}
-
 fn stretches_of(profile: Profile, is_face: [Bool], grades: [Grade]) -> List<Stretch> {
   require grades.size == profile.piece_count() and is_face.size == grades.size
   claim every stretch in result {
-    is_stretch(stretch, profile.points, is_face, grades, grades.size)
+    is_stretch(stretch.span, stretch.grade, profile.points, is_face, grades, grades.size)
   }
 
   claim every i in 1..result.size { result[i - 1].span.to == result[i].span.from }
@@ -172,7 +77,6 @@ fn stretches_of(profile: Profile, is_face: [Bool], grades: [Grade]) -> List<Stre
 
   var stretches = List<Stretch>()
   for i, found in grades {
-    invariant every stretch in stretches { is_stretch(stretch, profile.points, is_face, grades, i) }
     invariant if stretches.last() is some(last) {
       last.span.to == profile.points[i].station
     } else {

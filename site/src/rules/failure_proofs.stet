@@ -57,23 +57,6 @@ pub proof fn joining_adds_nothing(
 
   require are_joined_from(failures, by_position)
   claim adds_nothing(evidence, failures)
-
-  prove every joined in failures {
-    every position in 0..by_position.size {
-      if is_joined_at(joined, by_position, position) {
-        evidence.gives_worst_of(joined) and evidence.gives_ground_of(joined)
-      }
-    }
-  } by {
-    if by_position[position] is some(own) {
-      prove evidence.has_failure(own)
-      if position > 0
-          and by_position[position - 1] is some(previous)
-          and previous.kind == own.kind {
-        prove evidence.has_failure(previous) and evidence.has_neighbors(previous, own)
-      }
-    }
-  }
 }
 
 pub proof fn follows_from_merging(evidence: Evidence, failures: [Finding], findings: [Finding]) {

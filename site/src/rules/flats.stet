@@ -4,10 +4,11 @@
 // to count. So whatever has been graded level is looked over once more, as a whole.
 import ./faces { Face }
 import ./geometry { Point, inch, one_in_one }
+import ./grade_rule { is_flat, only_adds_ramps }
 import ./grades { Grade, pieces_of }
 import ./limits { Limits }
 import ./profile { Profile }
-import ./slope_rule { gains_an_inch, is_climb, lead, reaches_between, is_rib }
+import ./slope_rule { gains_an_inch, is_climb, is_rib, lead, reaches_between }
 
 // A flat gains no more than this on the threshold slope, multiplied by `one_in_one`.
 const most_lead = inch * one_in_one
@@ -29,7 +30,6 @@ pub fn regrade_steep_flats(profile: Profile, faces: [Face], limits: Limits, edit
   (points, threshold) = (profile.points, limits.ramp_above)
   var is_lip = List.filled(profile.piece_count(), false)
   for face in faces {
-    invariant is_lip.size == profile.piece_count()
     invariant every i, is_left_out in is_lip {
       if is_left_out {
         any lip in faces {
@@ -46,19 +46,6 @@ pub fn regrade_steep_flats(profile: Profile, faces: [Face], limits: Limits, edit
 
   regrade_climbs(points, is_lip, Race { direction: 1, threshold }, edit grades)
   regrade_climbs(points, is_lip, Race { direction: -1, threshold }, edit grades)
-}
-
-pub spec fn only_adds_ramps(grades: [Grade], before: [Grade]) -> Bool {
-  grades.size == before.size and every i, grade in grades {
-    grade == before[i] or (before[i] == :level and grade is :up | :down)
-  }
-}
-
-spec fn is_flat(grades: [Grade], is_lip: [Bool], first: Int, last: Int) -> Bool {
-  0 <= first
-    and last <= grades.size
-    and last <= is_lip.size
-    and every i in first..last { grades[i] == :level and not is_lip[i] }
 }
 
 // The ground races the threshold slope, either up or down.
@@ -84,8 +71,7 @@ fn regrade_climbs(points: [Point], is_lip: [Bool], race: Race, edit grades: [Gra
 
   var turn = 0, is_climbing = false
   for i in 0..grades.size {
-    invariant 0 <= turn <= i and only_adds_ramps(grades, old grades)
-    invariant if is_climbing { turn > 0 and grades[turn - 1] != :level }
+    // No sample of this flat is far enough behind the turn for a climb to have been missed.
     invariant every first in 0..=i {
       if is_flat(grades, is_lip, first, i) {
         behind = lead(points[first], points[turn], race.direction, race.threshold)

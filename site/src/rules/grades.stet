@@ -1,7 +1,8 @@
 import ./corners { place_corners }
 import ./faces { Face }
 import ./flats { regrade_steep_flats }
-import ./geometry { Point, inch, millimeter, one_in_one }
+import ./geometry { inch, millimeter, one_in_one }
+import ./grade_rule { has_no_face, is_run }
 import ./limits { Limits }
 import ./profile { Profile }
 import ./slope_rule { is_climb, is_plain_slope, is_slope, is_steep, lead, reaches_between }
@@ -160,19 +161,13 @@ fn Climb.is_ramp(self) -> Bool {
 spec fn Climb.covers(self, first: Int, end: Int) -> Bool { @first <= first and end <= @end }
 spec fn Climb.avoids(self, first: Int, end: Int) -> Bool { @end <= first or end <= @first }
 
-pub spec fn is_run(grades: [Grade], first: Int, end: Int, grade: Grade) -> Bool {
-  0 <= first < end <= grades.size and every i in first..end { grades[i] == grade }
-}
-
-pub spec fn has_no_face(is_face: [Bool], first: Int, end: Int) -> Bool {
-  0 <= first and end <= is_face.size and every i in first..end { not is_face[i] }
-}
-
 // Races the ground against the threshold slope. A climb starts where the ground begins to gain, and
 // ends where its lead is greatest. On exact heights, that puts both ends right on the corners.
 fn find_climbs(profile: Profile, is_face: [Bool], direction: Int, threshold: Int) -> List<Climb> {
   require threshold >= 0 and (direction == 1 or direction == -1)
   spec points = profile.points
+
+  // A plain slope is all inside one climb, and one that goes the other way is in none.
   claim every last in 0..points.size {
     every first in 0..last {
       if has_no_face(is_face, first, last) and is_slope(points, first, last, direction, threshold) {
@@ -195,9 +190,9 @@ fn find_climbs(profile: Profile, is_face: [Bool], direction: Int, threshold: Int
   var best = current
   for i in 0..profile.piece_count() {
     invariant best.first == current.first and 0 <= best.first <= best.end <= current.end == i
-    invariant every climb in climbs { climb.end <= current.first }
-    invariant 0 <= current.lead <= best.lead <= current.lead + ramp_ends_after * one_in_one
     invariant 0 <= best.rise * one_in_one - best.lead <= current.rise * one_in_one - current.lead
+
+    // Along a slope, the climb makes up what it had lost before it could have ended.
     invariant every first in 0..=i {
       if has_no_face(is_face, first, i) and is_steep(points, first, i, direction, threshold) {
         gain = lead(points[first], points[i], direction, threshold)
@@ -208,6 +203,7 @@ fn find_climbs(profile: Profile, is_face: [Bool], direction: Int, threshold: Int
       }
     }
 
+    // Along a slope that goes the other way, it ends where that began.
     invariant every first in 0..=i {
       if has_no_face(is_face, first, i) and is_steep(points, first, i, -direction, threshold) {
         loss = lead(points[first], points[i], -direction, threshold)

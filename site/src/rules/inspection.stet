@@ -1,7 +1,7 @@
-import ./failure_proofs { are_joined_from, adds_nothing, has_all_joined }
+import ./failure_proofs { adds_nothing, are_joined_from, has_all_joined }
 import ./failure_rule {
-  is_short_landing, is_steep_along, is_steep_part, is_tall_face, is_tall_ramp, Evidence,
-  is_steep_reading, is_hollow_reading,
+  Evidence, is_hollow_reading, is_short_landing, is_steep_along, is_steep_part, is_steep_reading,
+  is_tall_face, is_tall_ramp,
 }
 import ./findings { Finding, Kind, are_apart, merge }
 import ./geometry { Span }

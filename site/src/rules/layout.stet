@@ -26,7 +26,7 @@ pub fn Layout.new(profile: Profile, limits: Limits) -> Layout {
   claim rise_rule.covers_every_climb(result.ramps, result.parts, limits.min_landing)
   claim every ramp in result.ramps { is_rise_of(ramp.rise, profile, ramp.span) }
 
-  // A climb is never taken for a flat, whatever its shape.
+  // The parts follow the heights: a plain slope is all ramp, and any climb has a ramp in it.
   claim slope_rule.finds_every_slope(
     result.parts, profile.points, result.faces, result.dips, limits,
   )

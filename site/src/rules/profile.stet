@@ -168,10 +168,6 @@ pub fn Profile.outline(self, span: Span) -> List<Point> {
   var corners: List<Point> = @points[first..last + 2]
   corners[0] = @piece(first).point_at(span.from)
   corners[last + 1 - first] = @piece(last).point_at(span.to)
-  prove every i, point in @points {
-    if span.has(point.station) { first <= i <= last + 1 and corners[i - first] == point }
-  }
-
   corners
 }
 

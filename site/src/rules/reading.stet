@@ -41,6 +41,8 @@ fn read_from(edge: Straightedge, ground: [Point]) -> Reading {
   var deepest = first, overhang = 0
   for i, gap in gaps {
     invariant first <= deepest <= last
+
+    // Each gap so far counts toward the deepest or toward the overhang.
     invariant every k in 0..i {
       gaps[k] <= if first <= k <= last { gaps[deepest] } else { overhang }
     }

@@ -44,7 +44,6 @@ pub fn Terrain.rims_along(self, spans: [Span], way: Way) -> List<Rim> {
 
   var rims = List<Rim>(), done = @profile.span().from
   for span in spans {
-    invariant are_rims_in_order(rims)
     invariant every rim in rims { rim.point.station <= done and @profile.points.has(rim.point) }
 
     if span.to <= done { continue }

@@ -174,12 +174,10 @@ pub proof fn follows_from_slopes(
       and is_in_ramp(parts, points[last - 1], points[last])
     foot = parts.find_where(part => holds_piece(part, points, first)) else 0
     top = parts.find_where(part => holds_piece(part, points, last - 1)) else 0
-    prove foot <= top
     prove every k in foot + 1..top {
       parts[k].is_ramp() or parts[k].span.to - parts[k].span.from < limits.min_landing
     } by {
       from = parts[k].span.from
-      prove points[first].station <= from and parts[k].span.to <= points[last].station
       prove every i in first..last {
         if is_sloped(points, i, layout.faces, layout.dips, limits) and not parts[k].is_ramp() {
           points[i + 1].station <= from or parts[k].span.to <= points[i].station

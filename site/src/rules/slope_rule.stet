@@ -166,20 +166,6 @@ pub proof fn filling_hides_no_climb(
 
   require finds_every_climb(parts, filled, outside, [], limits)
   claim finds_every_climb(parts, points, faces, dips, limits)
-
-  prove every face in outside {
-    if is_rib(face, points, limits) { is_rib(face, filled, limits) }
-  }
-
-  prove every last, top in points {
-    every first, foot in points {
-      if is_climb(points, first, last, faces, limits)
-          and not is_in_dip(foot.station, dips)
-          and not is_in_dip(top.station, dips) {
-        is_climb(filled, first, last, outside, limits)
-      }
-    }
-  }
 }
 
 pub proof fn filling_hides_no_slope(
@@ -203,7 +189,5 @@ pub proof fn filling_hides_no_slope(
         is_plain_slope(filled, first, last, outside, limits)
       }
     }
-  } by {
-    prove every i in first..=last { filled[i] == points[i] }
   }
 }

@@ -1,0 +1,119 @@
+// What each step of the grading leaves true for the next. None of this runs.
+import ./geometry { Point, Span, inch }
+import ./grades { Grade }
+
+// Whether all the pieces from `first` up to `end` have one grade.
+pub spec fn is_run(grades: [Grade], first: Int, end: Int, grade: Grade) -> Bool {
+  0 <= first < end <= grades.size and every i in first..end { grades[i] == grade }
+}
+
+pub spec fn has_no_face(is_face: [Bool], first: Int, end: Int) -> Bool {
+  0 <= first and end <= is_face.size and every i in first..end { not is_face[i] }
+}
+
+pub spec fn only_adds_ramps(grades: [Grade], before: [Grade]) -> Bool {
+  grades.size == before.size and every i, grade in grades {
+    grade == before[i] or (before[i] == :level and grade is :up | :down)
+  }
+}
+
+pub spec fn is_flat(grades: [Grade], is_lip: [Bool], first: Int, last: Int) -> Bool {
+  0 <= first
+    and last <= grades.size
+    and last <= is_lip.size
+    and every i in first..last { grades[i] == :level and not is_lip[i] }
+}
+
+spec fn has_grade(i: Int, grade: Grade?, is_face: [Bool], grades: [Grade]) -> Bool {
+  0 <= i < grades.size
+    and i < is_face.size
+    and if is_face[i] { grade is none } else { grade == grades[i] }
+}
+
+// Whether a span runs from sample to sample, for just as far as a grade does among the first
+// `count` pieces.
+pub spec fn is_stretch(
+  span: Span,
+  grade: Grade?,
+  points: [Point],
+  is_face: [Bool],
+  grades: [Grade],
+  count: Int,
+) -> Bool {
+  any end in 0..points.size {
+    any first in 0..end {
+      span.from == points[first].station
+        and span.to == points[end].station
+        and (every i in first..end { has_grade(i, grade, is_face, grades) })
+        and not has_grade(first - 1, grade, is_face, grades)
+        and end <= count
+        and (end == count or not has_grade(end, grade, is_face, grades))
+    }
+  }
+}
+
+// Whether every ramp that's 2 in long, with no face in it, still has all of its pieces.
+pub spec fn keeps_ramps(
+  grades: [Grade],
+  before: [Grade],
+  points: [Point],
+  is_face: [Bool],
+) -> Bool {
+  every last in 0..points.size {
+    every first in 0..last {
+      every grade: Grade {
+        if is_long_ramp(before, points, is_face, first, last, grade) {
+          is_run(grades, first, last, grade)
+        }
+      }
+    }
+  }
+}
+
+spec fn is_long_ramp(
+  grades: [Grade],
+  points: [Point],
+  is_face: [Bool],
+  first: Int,
+  last: Int,
+  grade: Grade,
+) -> Bool {
+  grade != :level
+    and is_run(grades, first, last, grade)
+    and has_no_face(is_face, first, last)
+    and last < points.size
+    and points[last].station - points[first].station >= 2 * inch
+}
+
+pub proof fn keeps_ramps_backward(
+  grades: [Grade],
+  before: [Grade],
+  points: [Point],
+  turned: [Point],
+  is_face: [Bool],
+) {
+  require grades.size == before.size == is_face.size == points.size - 1 == turned.size - 1
+  require every i, point in turned { point.station == -points[points.size - 1 - i].station }
+  require keeps_ramps(grades.reversed(), before.reversed(), turned, is_face.reversed())
+  claim keeps_ramps(grades, before, points, is_face)
+
+  size = grades.size
+  prove every last in 0..points.size {
+    every first in 0..last {
+      every grade: Grade {
+        if is_long_ramp(before, points, is_face, first, last, grade) {
+          is_run(grades, first, last, grade)
+        }
+      }
+    }
+  } by {
+    prove is_long_ramp(
+      before.reversed(),
+      turned,
+      is_face.reversed(),
+      size - last,
+      size - first,
+      grade,
+    )
+  }
+}
