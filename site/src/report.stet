@@ -12,6 +12,11 @@ pub data FindingRow { number: Int, finding: Text, from: Int, to: Int, worst: Tex
 pub FindingRow is fields.Fields
 
 pub fn finding_rows(findings: [Finding], limits: Limits, system: System) -> List<FindingRow> {
+  claim result.size == findings.size
+  claim every i, row in result {
+    row.number == i + 1 and row.from == findings[i].span.from and row.to == findings[i].span.to
+  }
+
   List.filled_by(findings.size, i => {
     finding = findings[i]
     limit = limit_for(finding.kind, limits)

@@ -18,6 +18,7 @@ pub data Inspection { layout: Layout, findings: List<Finding> }
 // `readings` has one for each sample, in order.
 pub fn inspect(profile: Profile, readings: [Reading], limits: Limits) -> Inspection {
   spec evidence = Evidence { profile, readings, layout: result.layout, limits }
+  claim result.layout == Layout(profile, limits)
 
   // Every failure is inside a finding, and those that touch or are neighbors are inside the same.
   claim evidence.is_all_listed(result.findings)

@@ -40,10 +40,25 @@ pub spec fn has_true_landings(parts: [Part], min_landing: Int) -> Bool {
   }
 }
 
+pub spec fn Part.is_flat(self) -> Bool { @kind is :walkway | :landing | :short_flat }
+
+// Whether a flat that meets a ramp or a step is a landing there, or else is a short flat as a
+// whole.
+pub spec fn has_whole_flats(parts: [Part]) -> Bool {
+  every i in 1..parts.size {
+    may_meet(parts[i - 1], parts[i]) and may_meet(parts[i], parts[i - 1])
+  }
+}
+
+spec fn may_meet(part: Part, other: Part) -> Bool {
+  (if part.kind == :walkway { other.kind == :landing })
+    and (if part.kind == :short_flat { not other.is_flat() })
+}
+
 pub fn divide(profile: Profile, faces: [Face], limits: Limits) -> List<Part> {
   require limits.min_landing > 0
   claim tiles(result, profile.span().from, profile.span().to)
-  claim has_true_landings(result, limits.min_landing)
+  claim has_true_landings(result, limits.min_landing) and has_whole_flats(result)
   claim finds_every_slope(result, profile.points, faces, [], limits)
   claim finds_every_climb(result, profile.points, faces, [], limits)
 
@@ -58,6 +73,13 @@ pub fn divide(profile: Profile, faces: [Face], limits: Limits) -> List<Part> {
     }
 
     invariant every k in first..=min(i, grades.size - 1) { grades[k] == grades[first] }
+    invariant if first > 0 and first < grades.size {
+      last = parts[parts.size - 1]
+      grades[first] != grades[first - 1]
+        and last.kind != :walkway
+        and last.is_flat() == (grades[first - 1] == :level)
+    }
+
     invariant every k in 0..first {
       if grades[k] is :up | :down {
         any part in parts {
@@ -77,6 +99,9 @@ pub fn divide(profile: Profile, faces: [Face], limits: Limits) -> List<Part> {
 fn parts_of(grade: Grade, span: Span, route: Span, min_landing: Int) -> List<Part> {
   require span.from < span.to and min_landing > 0
   claim tiles(result, span.from, span.to) and has_true_landings(result, min_landing)
+  claim has_whole_flats(result) and every part in result { part.is_flat() == (grade == :level) }
+  claim if result[0].kind == :walkway { span.from == route.from }
+  claim if result[result.size - 1].kind == :walkway { span.to == route.to }
   claim if grade is :up | :down { result.size == 1 and result[0].is_ramp() }
 
   match grade {
