@@ -1,4 +1,8 @@
-import ./geometry { Point, inch }
+import random { Rng }
+import ../report { part_rows }
+import ../settings { Field, value_of, with_value }
+import ./geometry { Point, inch, meter }
+import ./lots { one_of }
 import ./reading { read_all }
 import ./surfaces { inches, rough, span, surface }
 
@@ -103,4 +107,46 @@ test "the height of the benchmark makes no difference" (moves: [(u8, i8)], bench
 test "a short flat between a ramp and a step is a short landing" {
   corners = [(0.0, 0.0), (120.0, 9.0), (150.0, 9.0), (151.0, 15.0), (220.0, 15.0)]
   expect found(corners)[0] == (:short_landing, span(120.0, 150.0), inches(30.0))
+}
+
+fn any_length(edit rng: Rng, most_digits: Int) -> Int {
+  1 + rng.below(10.pow(rng.between(0, most_digits)))
+}
+
+// Samples that are a micrometer to 100 m apart, and up to 10 km high, as a file may have them.
+fn any_file(edit rng: Rng) -> Profile {
+  (run_digits, rise_digits) = (rng.between(3, 8), rng.between(2, 10))
+  var last = Point { station: one_of(edit rng, [0, -999_000, 999_000]) * meter, height: 0 }
+  var points: List<Point> = [last]
+  for _ in 0..rng.between(1, 60) {
+    rise = any_length(edit rng, rise_digits) * one_of(edit rng, [1, 0, -1])
+    last = Point {
+      station: last.station + any_length(edit rng, run_digits),
+      height: (last.height + rise).clamp(-10_000 * meter, 10_000 * meter),
+    }
+
+    points.push(last)
+  }
+
+  Profile.of(points) else panic("they're in order")
+}
+
+test "any heights that a file may have are inspected, with the limits at their extremes" (
+  seed: u32,
+) {
+  var rng = random.new(seed), entered = Limits {}
+  for field in Field.all {
+    entered = with_value(entered, field, one_of(edit rng, [
+      field.least,
+      value_of(entered, field),
+      field.most,
+    ]))
+  }
+
+  ground = any_file(edit rng)
+  report = inspected(ground, entered)
+  expect part_rows(ground, report.layout).sum(row => row.length) == ground.span().length()
+  for one in report.findings {
+    expect ground.span().covers(one.span) and ground.span().has(one.worst_at)
+  }
 }

@@ -2,7 +2,7 @@
 // None of this runs.
 import ./faces { Face }
 import ./findings { Finding }
-import ./geometry { Point, Span }
+import ./geometry { Point, Span, are_in_order }
 import ./layout { Layout }
 import ./limits { Limits }
 import ./parts { Part }
@@ -129,6 +129,38 @@ pub spec fn reports_every_rise(
         )
       }
     }
+  }
+}
+
+// The simplest case of that: two runs, and anything between them that's shorter than a landing.
+pub proof fn covers_two_runs(
+  points: [Point],
+  first: Int,
+  flat: (Int, Int),
+  last: Int,
+  faces: [Face],
+  dips: [Span],
+  limits: Limits,
+) {
+  require are_in_order(points) and limits.min_landing > 0
+  require 0 <= first < flat.0 <= flat.1 < last < points.size
+  require every i in first..last {
+    flat.0 <= i < flat.1 or is_sloped(points, i, faces, dips, limits)
+  }
+
+  require points[flat.1].station - points[flat.0].station < limits.min_landing
+  claim has_only_short_flats(points, first, last, faces, dips, limits)
+
+  prove every from in points[first].station..=points[last].station - limits.min_landing {
+    any i in first..last {
+      from < points[i + 1].station
+        and points[i].station < from + limits.min_landing
+        and is_sloped(points, i, faces, dips, limits)
+    }
+  } by {
+    i = points.partition_point(point => point.station <= from) - 1
+    prove first <= i < last and points[i].station <= from < points[i + 1].station
+    prove is_sloped(points, if flat.0 <= i < flat.1 { flat.1 } else { i }, faces, dips, limits)
   }
 }
 
