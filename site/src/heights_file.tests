@@ -46,3 +46,15 @@ test "the most extreme file that's accepted can be inspected" {
   expect inspect(ground, read_all(ground, entered.straightedge), entered).findings
     .any(one => one.kind == :step)
 }
+
+test "every name of a unit is read as that unit" {
+  for (names, unit) in [
+    ("ft feet foot", Unit.feet),
+    ("in inch inches", :inches),
+    ("m meters metres", :meters),
+    ("cm centimeters centimetres", :centimeters),
+    ("mm millimeters millimetres", :millimeters),
+  ] {
+    for name in names.words() { expect named_units("distance,height_{name}") == (none, unit) }
+  }
+}

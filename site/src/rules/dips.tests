@@ -308,3 +308,13 @@ test "on exact heights, the walkway may change its grade a few inches from a dip
   ground = surveyed(route_of(edit rng, [(100.0, 0.0)] + dip + onward), [1.0], :exact)
   expect Layout(one_of(edit rng, [ground, ground.reversed()]), Limits {}).parts.size == 1
 }
+
+test "a sag with a lip in both its sides isn't a dip, since neither gives a line" {
+  for (lip, count) in [(0.0, 1), (-0.5, 0)] {
+    ground = surface([
+      (0.0, lip), (92.0, lip), (93.0, 0.0), (100.0, 0.0), (110.0, -1.0), (120.0, 0.0), (127.0, 0.0),
+      (128.0, -0.5), (240.0, -0.5),
+    ])
+    expect find_dips(ground, find_faces(ground), Limits {}).size == count
+  }
+}

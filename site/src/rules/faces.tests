@@ -43,3 +43,23 @@ test "on uneven heights, a step beside a lip isn't taken for its grade" {
   found = find_faces(surveyed(corners, [1.0], :added([0.0, 0.0, -0.04])))
   expect found.map(face => face.height) == [inches(1.0), inches(3.0)]
 }
+
+test "a lip is found once it's over 0.08 in" {
+  for (height, count) in [(0.08, 0), (0.081, 1)] {
+    ground = surface([(0.0, 0.0), (10.0, 0.0), (11.0, height), (20.0, height)])
+    expect find_faces(ground).size == count
+  }
+}
+
+test "a lip is found with samples up to 4 in apart, and beyond that only a wall is" {
+  for (spacing, height, count) in [(4.0, 0.3, 1), (4.1, 0.3, 0), (12.0, 4.0, 1), (12.0, 3.9, 0)] {
+    corners = [(0.0, 0.0), (5.0 * spacing, 0.0), (6.0 * spacing, height), (11.0 * spacing, height)]
+    found = find_faces(surveyed(corners, [spacing], :exact))
+    expect found.map(face => face.height) == List.filled(count, inches(height))
+  }
+}
+
+test "a beveled lip is found even if no piece of it rises by as much as 0.08 in" {
+  ground = surveyed([(0.0, 0.0), (10.0, 0.0), (11.0, 0.5), (20.0, 0.5)], [0.1], :exact)
+  expect find_faces(ground) == [Face { span: span(10.0, 11.0), height: inches(0.5) }]
+}

@@ -17,6 +17,7 @@ pub data Inspection { layout: Layout, findings: List<Finding> }
 
 // `readings` has one for each sample, in order.
 pub fn inspect(profile: Profile, readings: [Reading], limits: Limits) -> Inspection {
+  require readings.size == profile.points.size
   spec evidence = Evidence { profile, readings, layout: result.layout, limits }
   claim result.layout == Layout(profile, limits)
 

@@ -47,3 +47,17 @@ test "a pothole is a hollow, whether its sides are sheer or sloped" {
   ]
   expect outcomes(corners, 80) == (:within, :over)
 }
+
+test "the sides of a sag that's too deep to be a dip don't excuse its gap" {
+  corners = [(0.0, 0.0), (80.0, 0.0), (120.0, -3.0), (160.0, 0.0), (240.0, 0.0)]
+  expect outcomes(corners, 120) == (:within, :over)
+}
+
+// The step explains 2.5 in of the gap, and the pothole's bottom is 3 in under the straightedge.
+test "a ramp that starts at a step has no foot to hide a pothole" {
+  corners = [
+    (0.0, 0.0), (80.0, 0.0), (81.0, -2.5), (86.0, -2.1), (87.0, -3.22), (90.0, -2.98), (91.0, -1.7),
+    (181.0, 5.5),
+  ]
+  expect outcomes(corners, 88).1 == :over
+}
