@@ -82,3 +82,9 @@ test "the foot of a ribbed ramp isn't a dip, with a rib for its rim" {
   expect Layout(ground, Limits {}).dips.is_empty()
   expect starts(ground) == "short_flat 0, ramp_up 57, short_flat 174"
 }
+
+test "a ribbed ramp goes on over a flat until it has lost an inch on the threshold slope" {
+  run = ribs(20, 3.0, 0.48, 3.0)
+  expect starts(ground_of(run + [(20.0, 0.0)] + run)) == "short_flat 0, ramp_up 30, short_flat 284"
+  expect starts(ground_of(run + [(21.0, 0.0)] + run)).contains("short_flat 147, ramp_up 168")
+}

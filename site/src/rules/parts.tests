@@ -63,3 +63,15 @@ test "the entered thresholds decide what's a ramp and what's a step" {
   expect described(ground, limits: Limits { ramp_above: 300, step_above: inch / 2 })
     == "ramp_up 50, step 1, ramp_up 50"
 }
+
+test "less than 2 ft between two landings is part of them" {
+  expect described(two_runs(143.0)) == "ramp_up 120, landing 143, ramp_up 120"
+  expect described(two_runs(144.0))
+    == "ramp_up 120, landing 60, walkway 24, landing 60, ramp_up 120"
+}
+
+test "a face is a step once it's over 2 in" {
+  for (height, wanted) in [(2.0, "walkway 61"), (2.01, "short_flat 30, step 1, short_flat 30")] {
+    expect described(surface([(0.0, 0.0), (30.0, 0.0), (31.0, height), (61.0, height)])) == wanted
+  }
+}

@@ -4,7 +4,7 @@ import ./reading_rule { gives_gap, gives_hollow, gives_overhang, gives_support, 
 import ./straightedge { Straightedge }
 
 // Samples of a straight slope miss its line by this many micrometers, just from being rounded.
-pub const contact_tolerance = 2
+const contact_tolerance = 2
 
 // What the straightedge shows in one position.
 pub data Reading {

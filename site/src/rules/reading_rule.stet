@@ -3,7 +3,7 @@
 import ./clearance { clears_surface, is_on_surface }
 import ./geometry { Line, Point, Span }
 import ./profile { Profile }
-import ./reading { Reading, contact_tolerance }
+import ./reading { Reading }
 import ./straightedge { Straightedge, is_centered }
 
 // The outline has every sample under the straightedge, and the surface at each of its ends.
@@ -31,7 +31,8 @@ spec fn lies_over(edge: Straightedge, profile: Profile, sample: Int, length: Int
     and line.left.station <= span.from + (span.to - span.from) / 2 <= line.right.station
 }
 
-spec fn touches(line: Line, point: Point) -> Bool { line.room_over(point) <= contact_tolerance }
+// It touches whatever is within two micrometers of it.
+spec fn touches(line: Line, point: Point) -> Bool { line.room_over(point) <= 2 }
 
 spec fn touches_both_ends(line: Line, ground: [Point], span: Span) -> Bool {
   (any point in ground { point.station == span.from and touches(line, point) })
