@@ -47,7 +47,9 @@ pub fn Layout.new(profile: Profile, limits: Limits) -> Layout {
   proof slope_rule.filling_hides_no_slope(
     parts, profile.points, filled.points, faces, faces_outside, dips, limits,
   )
-  Layout { faces, dips, parts, ramps: find_ramps(profile, parts) }
+  ramps = find_ramps(profile, parts)
+  proof rise_rule.follows_from_landings(ramps, parts, limits.min_landing)
+  Layout { faces, dips, parts, ramps }
 }
 
 // From one end of a part to the other. A landing can end in a dip, which mustn't tilt it.

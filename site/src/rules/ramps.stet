@@ -20,15 +20,19 @@ pub spec fn is_rise_of(rise: Int, profile: Profile, span: Span) -> Bool {
     })
 }
 
-pub fn find_ramps(profile: Profile, parts: [Part]) -> List<Ramp> {
-  // Only a landing ends a ramp.
-  claim every i in 0..parts.size {
+pub spec fn ends_only_at_landings(ramps: [Ramp], parts: [Part]) -> Bool {
+  every i in 0..parts.size {
     every j in i..parts.size {
       if parts[i].is_ramp() and parts[j].is_ramp() and has_no_landing(parts, i, j) {
-        any ramp in result { ramp.first <= i and j <= ramp.last }
+        any ramp in ramps { ramp.first <= i and j <= ramp.last }
       }
     }
   }
+}
+
+pub fn find_ramps(profile: Profile, parts: [Part]) -> List<Ramp> {
+  // Only a landing ends a ramp.
+  claim ends_only_at_landings(result, parts)
 
   // And a landing always does.
   claim every ramp in result { has_no_landing(parts, ramp.first, ramp.last) }

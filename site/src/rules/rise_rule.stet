@@ -5,9 +5,9 @@ import ./findings { Finding }
 import ./geometry { Point, Span, are_in_order }
 import ./layout { Layout }
 import ./limits { Limits }
-import ./parts { Part }
+import ./parts { Part, has_true_landings, tiles }
 import ./profile { Profile }
-import ./ramps { Ramp, is_rise_of }
+import ./ramps { Ramp, ends_only_at_landings, is_rise_of }
 import ./slope_rule { finds_every_slope, is_in_ramp, is_sloped }
 
 // Whether two sloped parts have no flat between them that's as long as a landing.
@@ -162,6 +162,18 @@ pub proof fn covers_two_runs(
     prove first <= i < last and points[i].station <= from < points[i + 1].station
     prove is_sloped(points, if flat.0 <= i < flat.1 { flat.1 } else { i }, faces, dips, limits)
   }
+}
+
+pub proof fn follows_from_landings(ramps: [Ramp], parts: [Part], min_landing: Int) {
+  require parts.size > 0 and tiles(parts, parts[0].span.from, parts[parts.size - 1].span.to)
+  require has_true_landings(parts, min_landing) and ends_only_at_landings(ramps, parts)
+  require every ramp in ramps {
+    0 <= ramp.first <= ramp.last < parts.size
+      and ramp.span.from == parts[ramp.first].span.from
+      and ramp.span.to == parts[ramp.last].span.to
+  }
+
+  claim covers_every_climb(ramps, parts, min_landing)
 }
 
 pub proof fn follows_from_ramps(
