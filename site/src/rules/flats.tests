@@ -88,3 +88,16 @@ test "a ribbed ramp goes on over a flat until it has lost an inch on the thresho
   expect starts(ground_of(run + [(20.0, 0.0)] + run)) == "short_flat 0, ramp_up 30, short_flat 284"
   expect starts(ground_of(run + [(21.0, 0.0)] + run)).contains("short_flat 147, ramp_up 168")
 }
+
+// Two feet of warning domes, which are 0.2 in tall, on a slope of 7.5%.
+const domes = List.filled_by(24, i => (1.0, if i % 2 == 0 { 0.275 } else { -0.125 }))
+
+test "domes at the end of a ramp don't make a landing of a short flat" {
+  (run, flat) = ([(216.0, 16.2)], [(40.0, 0.0)])
+  for middle in [domes + flat + [(24.0, 1.8)], [(24.0, 1.8)][..] + flat + domes] {
+    ground = ground_of(run[..] + middle + run)
+    found = inspect(ground, read_all(ground, 24 * inch), Limits {}).findings
+    expect found.any(one => one.kind == :tall_ramp and one.worst == 36 * inch)
+    expect found.any(one => one.kind == :short_landing and one.worst <= 43 * inch)
+  }
+}
