@@ -1,9 +1,9 @@
 // Ramps that are broken into rises, each too small to be a ramp by itself.
-import random
+import random { Rng }
 import ./findings { Kind }
 import ./inspection { inspect }
 import ./layout { Layout }
-import ./lots { between, one_of, route_of }
+import ./lots { any_spacings, any_survey, between, on_grade, one_of, route_of }
 import ./reading { read_all }
 import ./surfaces { inches, span, surface, surveyed }
 
@@ -100,4 +100,31 @@ test "domes at the end of a ramp don't make a landing of a short flat" {
     expect found.any(one => one.kind == :tall_ramp and one.worst == 36 * inch)
     expect found.any(one => one.kind == :short_landing and one.worst <= 43 * inch)
   }
+}
+
+// Up to 4 ft of domes or cleats on level ground.
+fn any_ribs(edit rng: Rng) -> List<(F64, F64)> {
+  height = one_of(edit rng, [0.2, between(edit rng, 0.1, 0.4)])
+  pitch = one_of(edit rng, [2.35, between(edit rng, 1.6, 6.0)])
+  rib = [(0.3, height), (0.6, 0.0), (0.3, -height), (pitch - 1.2, 0.0)]
+  count = (between(edit rng, 6.0, 48.0) / pitch).to_int() else panic("that's a small number")
+  List.filled_by(4 * count, i => rib[i % 4])
+}
+
+// In the rest, the samples miss the ribs' tops for a foot, or some sides are taken for lips.
+test "in 99 surveys of 100, ribs on a ramp don't let a flat that's a foot short reset the rise" {
+  var rng = random.new(1), misses = 0
+  for _ in 0..2000 {
+    slope = one_of(edit rng, [0.065, 0.075, 0.083, between(edit rng, 0.065, 0.12)])
+      * one_of(edit rng, [1.0, -1.0])
+    run = on_grade([(between(edit rng, 40.0, 41.0), 0.0)], slope)
+    corners = route_of(edit rng, run + on_grade(any_ribs(edit rng), slope) + [(48.0, 0.0)] + run)
+    exact = surveyed(corners, any_spacings(edit rng), :exact)
+    ground = one_of(edit rng, [exact, any_survey(edit rng, corners)])
+    if Layout(one_of(edit rng, [ground, ground.reversed()]), Limits {}).ramps.size > 1 {
+      misses += 1
+    }
+  }
+
+  expect misses <= 20
 }
