@@ -128,3 +128,23 @@ test "in 99 surveys of 100, ribs on a ramp don't let a flat that's a foot short 
 
   expect misses <= 20
 }
+
+test "domes in the middle of a ramp aren't a flat" {
+  expect starts(ground_of([(40.0, 3.0)][..] + domes + [(40.0, 3.0)]))
+    == "short_flat 0, ramp_up 30, short_flat 134"
+}
+
+// The threshold slope rises 0.2 in along each rib.
+test "two ribs go with the ramp before them, if they're steeper than the threshold" {
+  for (count, rise, corner) in [(2, 0.21, 78), (2, 0.2, 70), (1, 0.45, 70)] {
+    ground = ground_of([(40.0, 3.0), (3.0, 0.0)] + ribs(count, 1.0, rise, 3.0))
+    expect starts(ground) == "short_flat 0, ramp_up 30, short_flat {corner}"
+  }
+}
+
+test "ribs that are over a foot from a ramp don't go with it" {
+  for (flat, corner) in [(11.0, 86), (12.0, 70)] {
+    ground = ground_of([(40.0, 3.0), (flat, flat * 0.03)] + ribs(2, 1.0, 0.35, 3.0))
+    expect starts(ground) == "short_flat 0, ramp_up 30, short_flat {corner}"
+  }
+}
