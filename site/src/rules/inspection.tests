@@ -4,7 +4,7 @@ import ../settings { Field, value_of, with_value }
 import ./geometry { Point, inch, meter }
 import ./lots { one_of }
 import ./reading { read_all }
-import ./surfaces { inches, rough, span, surface }
+import ./surfaces { inches, rough, span, sparse, surface }
 
 fn inspected(ground: Profile, entered: Limits) -> Inspection {
   inspect(ground, read_all(ground, entered.straightedge), entered)
@@ -149,4 +149,10 @@ test "any heights that a file may have are inspected, with the limits at their e
   for one in report.findings {
     expect ground.span().covers(one.span) and ground.span().has(one.worst_at)
   }
+}
+
+test "a landing that's only measured at its corners is still judged" {
+  ground = sparse([(0.0, 0.0), (100.0, 7.0), (160.0, 9.4), (260.0, 16.4)])
+  expect inspected(ground, Limits {}).findings.map(one => (one.kind, one.span, one.worst))
+    == [(:sloped_landing, span(100.0, 160.0), 400)]
 }
