@@ -43,7 +43,14 @@ pub spec fn is_short_landing(failure: Finding, parts: [Part]) -> Bool {
   }
 }
 
-// A ramp or a landing that the straightedge can't lie on is measured from end to end.
+// Whether a straightedge with its middle over some sample lies on a part, with room to spare.
+pub spec fn has_position_on(part: Part, profile: Profile, length: Int) -> Bool {
+  any point in profile.points {
+    2 * (point.station - part.span.from) > length and 2 * (part.span.to - point.station) > length
+  }
+}
+
+// A ramp or a landing that the straightedge never lies on is measured from end to end.
 pub spec fn is_steep_along(
   failure: Finding,
   part: Part,
@@ -58,7 +65,7 @@ pub spec fn is_steep_along(
   }
 
   (part.is_ramp() or part.kind == :landing)
-    and part.span.to - part.span.from <= limits.straightedge
+    and not has_position_on(part, profile, limits.straightedge)
     and failure.worst > limit
     and lies_along(failure, part.span, kind, layout.line_of(part, profile).slope().abs())
 }

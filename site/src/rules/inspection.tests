@@ -4,7 +4,7 @@ import ../settings { Field, value_of, with_value }
 import ./geometry { Point, inch, meter }
 import ./lots { one_of }
 import ./reading { read_all }
-import ./surfaces { inches, rough, span, sparse, surface }
+import ./surfaces { inches, rough, span, sparse, surface, surveyed }
 
 fn inspected(ground: Profile, entered: Limits) -> Inspection {
   inspect(ground, read_all(ground, entered.straightedge), entered)
@@ -155,4 +155,17 @@ test "a landing that's only measured at its corners is still judged" {
   ground = sparse([(0.0, 0.0), (100.0, 7.0), (160.0, 9.4), (260.0, 16.4)])
   expect inspected(ground, Limits {}).findings.map(one => (one.kind, one.span, one.worst))
     == [(:sloped_landing, span(100.0, 160.0), 400)]
+}
+
+test "a steep ramp and a steep landing are found, with any spacing and any straightedge" (
+  seed: u32,
+) {
+  var rng = random.new(seed)
+  for _ in 0..10 {
+    corners = [(0.0, 0.0), (120.0, 0.0), (180.0, 6.0), (240.0, 8.4), (360.0, 17.4), (480.0, 17.4)]
+    ground = surveyed(corners, [one_of(edit rng, [1.0, 4.0, 12.0, 20.0, 30.0, 60.0])], :exact)
+    findings = inspected(ground, Limits { straightedge: rng.between(6, 120) * inch }).findings
+    expect findings.any(one => one.kind == :steep_slope and one.worst == 1000)
+    expect findings.any(one => one.kind == :sloped_landing and one.worst == 400)
+  }
 }
