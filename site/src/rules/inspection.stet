@@ -1,7 +1,7 @@
 import ./failure_proofs { adds_nothing, are_joined_from, has_all_joined }
 import ./failure_rule {
-  Evidence, is_hollow_reading, is_short_landing, is_steep_along, is_steep_part, is_steep_reading,
-  is_tall_face, is_tall_ramp,
+  Evidence, has_position_on, is_hollow_reading, is_short_landing, is_steep_along, is_steep_part,
+  is_steep_reading, is_tall_face, is_tall_ramp,
 }
 import ./findings { Finding, Kind, are_apart, merge }
 import ./geometry { Span }
@@ -67,7 +67,7 @@ fn all_failures(
   of_layout = rise_failures(layout, limits)
     + face_failures(layout, limits)
     + short_landings(layout.parts)
-    + short_part_failures(profile, layout, limits)
+    + end_to_end_failures(profile, layout, limits)
   prove every failure: Finding {
     of_layout.has(failure) == evidence.has_layout_failure(failure)
   }
@@ -112,9 +112,9 @@ fn short_landings(parts: [Part]) -> List<Finding> {
   failures
 }
 
-// The straightedge can't lie on a part that's shorter than itself, so those are measured from end
-// to end. Otherwise a longer straightedge would pass a short, steep ramp.
-fn short_part_failures(profile: Profile, layout: Layout, limits: Limits) -> List<Finding> {
+// The straightedge never lies on a part that's shorter than itself, or has no sample near its
+// middle, so those are measured from end to end. Otherwise they'd pass, however steep.
+fn end_to_end_failures(profile: Profile, layout: Layout, limits: Limits) -> List<Finding> {
   claim every failure: Finding {
     result.has(failure) == is_steep_part(failure, profile, layout, limits)
   }
@@ -129,7 +129,7 @@ fn short_part_failures(profile: Profile, layout: Layout, limits: Limits) -> List
 
     invariant every failure in failures { is_steep_part(failure, profile, layout, limits) }
 
-    if part.span.length() > limits.straightedge { continue }
+    if fits_on(part, profile, limits.straightedge) { continue }
     slope = layout.line_of(part, profile).slope().abs()
     if part.is_ramp() and slope > limits.max_ramp_slope {
       failures.push(failure_along(part.span, :steep_slope, slope))
@@ -139,6 +139,16 @@ fn short_part_failures(profile: Profile, layout: Layout, limits: Limits) -> List
   }
 
   failures
+}
+
+fn fits_on(part: Part, profile: Profile, length: Int) -> Bool {
+  claim result == has_position_on(part, profile, length)
+
+  points = profile.points
+  first = points.partition_point(point => 2 * (point.station - part.span.from) <= length)
+  if first == points.size { return false }
+  prove 2 * (points[first].station - part.span.from) > length
+  2 * (part.span.to - points[first].station) > length
 }
 
 fn reading_failures(
