@@ -2,7 +2,7 @@ import random { Rng }
 import ../report { part_rows }
 import ../settings { Field, value_of, with_value }
 import ./geometry { Point, inch, meter }
-import ./lots { one_of }
+import ./lots { one_of, route_of }
 import ./reading { read_all }
 import ./surfaces { inches, rough, span, sparse, surface, surveyed }
 
@@ -168,4 +168,20 @@ test "a steep ramp and a steep landing are found, with any spacing and any strai
     expect findings.any(one => one.kind == :steep_slope and one.worst == 1000)
     expect findings.any(one => one.kind == :sloped_landing and one.worst == 400)
   }
+}
+
+test "a lip that drops doesn't excuse a slope that climbs" {
+  corners = [(0.0, 0.0), (100.0, 0.0), (160.0, 7.2), (161.0, 6.82), (221.0, 14.02), (321.0, 14.02)]
+  steep = found(corners).filter(one => one.0 == :steep_slope)
+  expect steep == [(:steep_slope, span(93.0, 221.0), 1200)]
+}
+
+// Six slabs rise 10% each, and 8.75% together.
+test "a ramp of tilted slabs is too steep, even if the straightedge always spans a lip" {
+  var rng = random.new(1)
+  slabs = List.filled_by(12, i => if i % 2 == 0 { (47.0, 4.7) } else { (1.0, -0.5) })
+  corners = route_of(edit rng, [(100.0, 0.0)][..] + slabs + [(100.0, 0.0)])
+  steep = found(corners, entered: Limits { straightedge: 120 * inch })
+    .filter(one => one.0 == :steep_slope)
+  expect steep.size == 1 and steep[0].1.covers(span(100.0, 387.0))
 }
