@@ -26,6 +26,16 @@ spec fn propped_by(layout: Layout, span: Span, limits: Limits) -> Int {
   along.filter(face => face.height.abs() > limits.max_lip).sum(face => face.height).abs()
 }
 
+// How much the listed lips and steps add to a slope's rise or fall. One that the straightedge rests
+// partway down may take next to nothing away, so it isn't counted against the others.
+spec fn steepened_by(layout: Layout, reading: Reading, limits: Limits) -> Int {
+  along = layout.faces.filter(face => face.span.overlaps(reading.support))
+  along.filter(face => face.height.abs() > limits.max_lip).sum(face => {
+    added = if reading.slope < 0 { -face.height } else { face.height }
+    if added > 0 or reading.support.covers(face.span) { added } else { 0 }
+  })
+}
+
 // Whether the low end of a ramp is inside a span.
 spec fn has_foot(layout: Layout, span: Span) -> Bool {
   any part in layout.parts {
@@ -51,7 +61,7 @@ pub fn judge_slope(reading: Reading, layout: Layout, limits: Limits) -> Verdict 
   claim (result.outcome == :over)
     == (result.value > result.limit
       and (result.value - result.limit) * (reading.support.to - reading.support.from)
-        > propped_by(layout, reading.support, limits) * one_in_one)
+        > steepened_by(layout, reading, limits) * one_in_one)
 
   part = layout.part_at(reading.edge.span.from)
   verdict = if part.kind == :landing and part.span.covers(reading.edge.span) {

@@ -1,4 +1,7 @@
-import ./reading { read_at }
+import random
+import ./geometry { inch }
+import ./lots { between, on_grade, one_of, route_of }
+import ./reading { read_all, read_at }
 import ./surfaces { surface }
 
 // The outcomes for the slope and for the gap.
@@ -60,4 +63,23 @@ test "a ramp that starts at a step has no foot to hide a pothole" {
     (181.0, 5.5),
   ]
   expect outcomes(corners, 88).1 == :over
+}
+
+test "no lip or step excuses a slope that's too steep without it" (seed: u32) {
+  var rng = random.new(seed)
+  entered = Limits { straightedge: one_of(edit rng, [6, 12, 24, 48, 72, 120]) * inch }
+  way = one_of(edit rng, [1.0, -1.0])
+  slabs = List.filled_by(11, i => if i % 2 == 0 {
+    (F64(rng.between(8, 50)), 0.0)
+  } else {
+    (1.0, one_of(edit rng, [1.0, -1.0]) * between(edit rng, 0.3, 3.0))
+  })
+
+  grade = way * between(edit rng, 0.085, 0.15)
+  ground = surface(route_of(edit rng, on_grade(slabs, grade)))
+  divided = Layout(ground, entered)
+  for shown in read_all(ground, entered.straightedge) {
+    if F64(shown.slope) * way <= F64(entered.max_ramp_slope) { continue }
+    expect judge_slope(shown, divided, entered).outcome == :over
+  }
 }
