@@ -1,4 +1,4 @@
-import ./faces { faces_along }
+import ./faces { Face, faces_along }
 import ./findings { Kind }
 import ./geometry { Span, one_in_one }
 import ./layout { Layout }
@@ -73,8 +73,8 @@ pub fn judge_slope(reading: Reading, layout: Layout, limits: Limits) -> Verdict 
   excess = verdict.value - verdict.limit
   if excess <= 0 { return verdict }
 
-  propped = height_of_faces(reading.support, layout, limits)
-  is_explained = excess * reading.support.length() <= propped * one_in_one
+  is_explained =
+    excess * reading.support.length() <= tilt_of_faces(reading, layout, limits) * one_in_one
   Verdict { ..verdict, outcome: if is_explained { :across_face } else { :over } }
 }
 
@@ -102,13 +102,27 @@ pub fn judge_gap(reading: Reading, profile: Profile, layout: Layout, limits: Lim
   Verdict { ..verdict, outcome: if is_explained { :across_foot } else { :over } }
 }
 
+// How much of the straightedge's rise or fall comes from failing faces. It's negative if they run
+// against the slope.
+fn tilt_of_faces(reading: Reading, layout: Layout, limits: Limits) -> Int {
+  claim result == steepened_by(layout, reading, limits)
+
+  failing_faces(reading.support, layout, limits).sum(face => {
+    added = if reading.slope < 0 { -face.height } else { face.height }
+    if reading.support.covers(face.span) { added } else { max(added, 0) }
+  })
+}
+
 // The net height of the failing faces in a span. The two sides of a pothole cancel, so a pothole is
 // still a hollow.
 fn height_of_faces(span: Span, layout: Layout, limits: Limits) -> Int {
   claim result == propped_by(layout, span, limits)
 
-  failing = faces_along(layout.faces, span).filter(face => face.height.abs() > limits.max_lip)
-  failing.sum(face => face.height).abs()
+  failing_faces(span, layout, limits).sum(face => face.height).abs()
+}
+
+fn failing_faces(span: Span, layout: Layout, limits: Limits) -> List<Face> {
+  faces_along(layout.faces, span).filter(face => face.height.abs() > limits.max_lip)
 }
 
 // The gap that there would be across a span if each of its parts were perfectly straight.
