@@ -185,3 +185,22 @@ test "a ramp of tilted slabs is too steep, even if the straightedge always spans
     .filter(one => one.0 == :steep_slope)
   expect steep.size == 1 and steep[0].1.covers(span(100.0, 387.0))
 }
+
+fn kinds_under(straightedge: Int, corners: [(F64, F64)]) -> List<Kind> {
+  found(corners, entered: Limits { straightedge: straightedge * inch }).map(one => one.0)
+}
+
+test "a lip doesn't make a short, sound ramp too steep" {
+  expect kinds_under(24, [(0.0, 0.0), (100.0, 0.0), (101.0, 0.5), (119.0, 1.85), (219.0, 1.85)])
+    == [Kind.lip]
+}
+
+test "a lip doesn't tilt a level landing, or make a hollow of its ramp's foot" {
+  corners = [(0.0, 0.0), (100.0, 7.0), (130.0, 7.0), (131.0, 8.5), (161.0, 8.5), (261.0, 15.5)]
+  expect kinds_under(72, corners) == [Kind.lip]
+}
+
+test "a lip doesn't hide the slope of a heaved slab" {
+  corners = [(0.0, 0.0), (100.0, 0.0), (136.0, 3.96), (137.0, 2.96), (237.0, 2.96)]
+  expect kinds_under(120, corners) == [Kind.steep_slope, :lip]
+}
