@@ -2,7 +2,7 @@ import random { Rng }
 import ../report { part_rows }
 import ../settings { Field, value_of, with_value }
 import ./geometry { Point, inch, meter }
-import ./lots { one_of, route_of }
+import ./lots { between, on_grade, one_of, route_of }
 import ./reading { read_all }
 import ./surfaces { inches, rough, span, sparse, surface, surveyed }
 
@@ -203,4 +203,48 @@ test "a lip doesn't tilt a level landing, or make a hollow of its ramp's foot" {
 test "a lip doesn't hide the slope of a heaved slab" {
   corners = [(0.0, 0.0), (100.0, 0.0), (136.0, 3.96), (137.0, 2.96), (237.0, 2.96)]
   expect kinds_under(120, corners) == [Kind.steep_slope, :lip]
+}
+
+// Two runs with a landing between them, and a lip of either sign on one of the three. Two lips
+// could make a true hollow.
+fn any_lipped_route(edit rng: Rng, slope: F64) -> List<(F64, F64)> {
+  (grade, lipped) = (slope * one_of(edit rng, [1.0, -1.0]), rng.below(3))
+  var stretches: List<(F64, F64)> = [(150.0, 0.0)]
+  for i, (least, along) in [(20, grade), (60, 0.0), (20, grade)] {
+    length = rng.between(least, 100)
+    before = F64(rng.between(8, length - 9))
+    lip = if i == lipped {
+      one_of(edit rng, [1.0, -1.0]) * between(edit rng, 0.3, 1.9)
+    } else {
+      0.0
+    }
+
+    stretches.append(
+      on_grade([(before, 0.0), (1.0, lip), (F64(length) - before - 1.0, 0.0)], along)
+    )
+  }
+
+  route_of(edit rng, stretches + [(150.0, 0.0)])
+}
+
+test "with any straightedge, a lip neither adds a finding of another kind nor hides a slope" (
+  seed: u32,
+) {
+  var rng = random.new(seed)
+  entered = Limits { straightedge: one_of(edit rng, [24, 48, 72, 120]) * inch }
+  for (slope, is_steep) in [
+    (between(edit rng, 0.065, 0.083), false),
+    (between(edit rng, 0.085, 0.12), true),
+  ] {
+    corners = any_lipped_route(edit rng, slope)
+    report = inspected(surface(corners), entered)
+
+    // A run that only undoes the lip is the side of a dip, which has rules of its own.
+    if not report.layout.dips.is_empty() { continue }
+    expect report.findings.all(one => one.kind == :lip or (is_steep and one.kind == :steep_slope))
+    for run in [span(corners[1].0, corners[4].0), span(corners[7].0, corners[10].0)] {
+      expect report.findings.any(one => one.kind == :steep_slope and one.span.overlaps(run))
+        == is_steep
+    }
+  }
 }
