@@ -67,7 +67,7 @@ pub spec fn is_steep_along(
   (part.is_ramp() or part.kind == :landing)
     and not has_position_on(part, profile, limits.straightedge)
     and failure.worst > limit
-    and lies_along(failure, part.span, kind, layout.line_of(part, profile).slope().abs())
+    and lies_along(failure, part.span, kind, layout.slope_of(part, profile, limits).abs())
 }
 
 pub spec fn is_steep_part(

@@ -130,7 +130,7 @@ fn end_to_end_failures(profile: Profile, layout: Layout, limits: Limits) -> List
     invariant every failure in failures { is_steep_part(failure, profile, layout, limits) }
 
     if fits_on(part, profile, limits.straightedge) { continue }
-    slope = layout.line_of(part, profile).slope().abs()
+    slope = layout.slope_of(part, profile, limits).abs()
     if part.is_ramp() and slope > limits.max_ramp_slope {
       failures.push(failure_along(part.span, :steep_slope, slope))
     } else if part.kind == :landing and slope > limits.max_landing_slope {

@@ -1,6 +1,6 @@
 import ./dip_rule { are_separate, is_dip }
 import ./dips { dip_along, find_dips }
-import ./faces { Face, are_in_turn, find_faces }
+import ./faces { Face, are_in_turn, faces_along, find_faces }
 import ./geometry { Line, Point, Span }
 import ./limits { Limits }
 import ./parts { Part, divide, has_true_landings, has_whole_flats, tiles }
@@ -55,6 +55,20 @@ pub fn Layout.new(profile: Profile, limits: Limits) -> Layout {
 // From one end of a part to the other. A landing can end in a dip, which mustn't tilt it.
 pub fn Layout.line_of(self, part: Part, profile: Profile) -> Line {
   Line { left: @filled_at(part.span.from, profile), right: @filled_at(part.span.to, profile) }
+}
+
+// A part's own slope from end to end, without the lips that are listed on it. Those in a dip have
+// been filled in already, and one that's only partly on it counts for that share.
+pub fn Layout.slope_of(self, part: Part, profile: Profile, limits: Limits) -> Int {
+  lips = faces_along(@faces, part.span)
+    .filter(face => face.height.abs() > limits.max_lip and dip_along(@dips, face.span) is none)
+  lifted = lips.sum(face => {
+    shared = min(face.span.to, part.span.to) - max(face.span.from, part.span.from)
+    face.height * shared / face.span.length()
+  })
+
+  line = @line_of(part, profile)
+  Line { ..line, right: Point { ..line.right, height: line.right.height - lifted } }.slope()
 }
 
 fn Layout.filled_at(self, station: Int, profile: Profile) -> Point {

@@ -98,7 +98,7 @@ pub fn judge_gap(reading: Reading, profile: Profile, layout: Layout, limits: Lim
   propped = height_of_faces(reading.support, layout, limits)
   if excess <= propped { return Verdict { ..verdict, outcome: :across_face } }
 
-  is_explained = excess <= propped + gap_of_feet(reading.support, profile, layout)
+  is_explained = excess <= propped + gap_of_feet(reading.support, profile, layout, limits)
   Verdict { ..verdict, outcome: if is_explained { :across_foot } else { :over } }
 }
 
@@ -126,7 +126,7 @@ fn failing_faces(span: Span, layout: Layout, limits: Limits) -> List<Face> {
 }
 
 // The gap that there would be across a span if each of its parts were perfectly straight.
-fn gap_of_feet(span: Span, profile: Profile, layout: Layout) -> Int {
+fn gap_of_feet(span: Span, profile: Profile, layout: Layout, limits: Limits) -> Int {
   claim result == 0 or has_foot(layout, span)
 
   parts = layout.parts_along(span)
@@ -142,7 +142,7 @@ fn gap_of_feet(span: Span, profile: Profile, layout: Layout) -> Int {
     is_foot = before.kind == :ramp_down or after.kind == :ramp_up
     if not is_foot or before.kind == :step or after.kind == :step { continue }
 
-    bend = layout.line_of(after, profile).slope() - layout.line_of(before, profile).slope()
+    bend = layout.slope_of(after, profile, limits) - layout.slope_of(before, profile, limits)
     (behind, ahead) = (after.span.from - span.from, span.to - after.span.from)
     var explained = behind * ahead / span.length() * max(bend, 0)
 
@@ -155,7 +155,7 @@ fn gap_of_feet(span: Span, profile: Profile, layout: Layout) -> Int {
     }
 
     if ramp.span.length() <= span.length() and is_uneven_near(profile, after.span.from) {
-      tilt = chord(profile, span).slope() - layout.line_of(flat, profile).slope()
+      tilt = chord(profile, span).slope() - layout.slope_of(flat, profile, limits)
       explained = min(explained, along_flat * tilt.abs())
     }
 
