@@ -248,3 +248,19 @@ test "with any straightedge, a lip neither adds a finding of another kind nor hi
     }
   }
 }
+
+fn valley(landing: F64, dent: F64 = 0.0) -> List<(F64, F64)> {
+  [
+    (0.0, 7.0),
+    (100.0, 0.0),
+    (120.0, 0.0),
+    (130.0, -dent),
+    (140.0, 0.0),
+    (100.0 + landing, 0.0),
+    (200.0 + landing, 7.0),
+  ]
+}
+
+test "a landing between a ramp down and a ramp up is no hollow" {
+  expect kinds_under(each(72, 120), valley(62.0)).is_empty()
+}
