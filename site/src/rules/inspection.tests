@@ -264,3 +264,19 @@ fn valley(landing: F64, dent: F64 = 0.0) -> List<(F64, F64)> {
 test "a landing between a ramp down and a ramp up is no hollow" {
   expect kinds_under(each(72, 120), valley(62.0)).is_empty()
 }
+
+test "sound runs and landings have no findings, whichever way each run goes" (seed: u32) {
+  var rng = random.new(seed)
+  stretches = List.filled_by(7, i => {
+    if i % 2 == 0 { return (F64(rng.between(60, 160)), 0.0) }
+    length = F64(rng.between(20, 100))
+    (length, length * between(edit rng, 0.065, 0.083) * one_of(edit rng, [1.0, -1.0]))
+  })
+
+  expect kinds_under(rng.between(6, 240), route_of(edit rng, stretches)).is_empty()
+}
+
+test "the feet of two ramps excuse no more than their own gap" {
+  expect kinds_under(120, valley(62.0, dent: 0.25)).is_empty()
+  expect kinds_under(120, valley(62.0, dent: 0.3)) == [Kind.hollow]
+}
