@@ -3,6 +3,7 @@ import ./findings { Kind }
 import ./geometry { Span, one_in_one }
 import ./layout { Layout }
 import ./limits { Limits }
+import ./parts { Part, PartKind }
 import ./profile { Profile, chord }
 import ./reading { Reading }
 import ./scatter { is_uneven_near }
@@ -130,14 +131,12 @@ fn gap_of_feet(span: Span, profile: Profile, layout: Layout, limits: Limits) -> 
   claim result == 0 or has_foot(layout, span)
 
   parts = layout.parts_along(span)
+  if has_sag(parts) { return 0 }
 
-  // A sag that's too wide or too deep to be a dip has ramps for sides, and they don't excuse it.
-  if parts.any(part => part.kind == :ramp_down) and parts.any(part => part.kind == :ramp_up) {
-    return 0
-  }
-
-  var gap = 0
+  var feet = List<Foot>()
   for i in 1..parts.size {
+    invariant feet.is_empty() or has_foot(layout, span)
+
     (before, after) = (parts[i - 1], parts[i])
     is_foot = before.kind == :ramp_down or after.kind == :ramp_up
     if not is_foot or before.kind == :step or after.kind == :step { continue }
@@ -159,8 +158,36 @@ fn gap_of_feet(span: Span, profile: Profile, layout: Layout, limits: Limits) -> 
       explained = min(explained, along_flat * tilt.abs())
     }
 
-    gap += explained / one_in_one
+    feet.push(Foot { behind, ahead, gap: explained.ceil_div(one_in_one) })
   }
 
-  gap
+  feet.map(deepest => feet.sum(foot => foot.gap_at(deepest))).max() else 0
+}
+
+// How far the foot of a ramp is from each end of a span, and the gap that it makes there.
+data Foot { behind: Int, ahead: Int, gap: Int }
+
+// Its gap tapers to nothing at each end of the span.
+fn Foot.gap_at(self, other: Foot) -> Int {
+  (share, whole) = if other.behind < @behind {
+    (other.behind, @behind)
+  } else {
+    (other.ahead, @ahead)
+  }
+
+  (@gap * share).ceil_div(whole)
+}
+
+// A sag that's too wide or too deep to be a dip has ramps for sides, and they don't excuse it. With
+// a landing between them, they're two ramps like any others.
+fn has_sag(parts: [Part]) -> Bool {
+  var last_ramp: PartKind? = none
+  for part in parts {
+    if part.kind == :landing { last_ramp = none }
+    if not part.is_ramp() { continue }
+    if last_ramp is some(kind) and kind != part.kind { return true }
+    last_ramp = part.kind
+  }
+
+  false
 }
