@@ -148,3 +148,12 @@ test "ribs that are over a foot from a ramp don't go with it" {
     expect starts(ground) == "short_flat 0, ramp_up 30, short_flat {corner}"
   }
 }
+
+test "domes on a landing aren't more of the ramp" {
+  var rng = random.new(1)
+  dome = [(0.3, 0.2), (0.6, 0.0), (0.3, -0.2), (0.8, 0.0)]
+  pad = List.filled_by(48, i => dome[i % 4])
+  corners = route_of(edit rng, [(40.1, 3.0)][..] + pad + [(20.0, 0.0)] + pad + [(40.0, 3.0)])
+  parts = Layout(surveyed(corners, [0.75], :exact), Limits {}).parts
+  expect parts.map(part => part.kind.name) == ["ramp_up", "landing", "ramp_up"]
+}
