@@ -3,7 +3,7 @@ import random { Rng }
 import ./findings { Kind }
 import ./inspection { inspect }
 import ./layout { Layout }
-import ./lots { any_spacings, any_survey, between, on_grade, one_of, route_of }
+import ./lots { any_run, any_spacings, any_survey, between, on_grade, one_of, route_of }
 import ./reading { read_all }
 import ./surfaces { inches, span, surface, surveyed }
 
@@ -156,4 +156,30 @@ test "domes on a landing aren't more of the ramp" {
   corners = route_of(edit rng, [(40.1, 3.0)][..] + pad + [(20.0, 0.0)] + pad + [(40.0, 3.0)])
   parts = Layout(surveyed(corners, [0.75], :exact), Limits {}).parts
   expect parts.map(part => part.kind.name) == ["ramp_up", "landing", "ramp_up"]
+}
+
+test "in 96 surveys of 100, a landing with a foot to spare resets the rise, though it has ribs" {
+  var rng = random.new(1), misses = 0
+  for _ in 0..2000 {
+    (run, pad) = ([any_run(edit rng)], any_ribs(edit rng))
+    corners = route_of(edit rng, run[..] + pad + [(72.0 - pad.sum(side => side.0), 0.0)] + run)
+    exact = surveyed(corners, any_spacings(edit rng), :exact)
+    ground = one_of(edit rng, [exact, any_survey(edit rng, corners)])
+    if Layout(one_of(edit rng, [ground, ground.reversed()]), Limits {}).ramps.size < 2 {
+      misses += 1
+    }
+  }
+
+  expect misses <= 80
+}
+
+test "on exact heights, the gaps between its boards don't break up a short ramp" (seed: u32) {
+  var rng = random.new(seed)
+  (width, depth) = (one_of(edit rng, [3.5, 5.5]), between(edit rng, 0.15, 1.0))
+  board = [(width, 0.0), (0.01, -depth), (0.25, 0.0), (0.01, depth)]
+  slope = between(edit rng, 0.065, 0.083) * one_of(edit rng, [1.0, -1.0])
+  boards = on_grade(List.filled_by(4 * rng.between(5, 12), i => board[i % 4]), slope)
+  corners = route_of(edit rng, [(between(edit rng, 40.0, 41.0), 0.0)][..] + boards + [(40.0, 0.0)])
+  parts = Layout(surveyed(corners, any_spacings(edit rng), :exact), Limits {}).parts
+  expect parts.map(part => part.is_ramp()) == [false, true, false]
 }
