@@ -16,7 +16,7 @@ import ./slope_rule { gains_an_inch, is_climb, is_rib, lead, reaches_between }
 const most_lead = inch * one_in_one
 
 // A face that changes the level by more is left out of that, so that a lip doesn't become a ramp.
-const tallest_rib = inch / 2
+pub const tallest_rib = inch / 2
 
 // From the top of one rib to the top of the next.
 const widest_rib = foot

@@ -1,7 +1,7 @@
 import ./corners { place_corners }
-import ./faces { Face }
-import ./flats { regrade_steep_flats }
-import ./geometry { inch, millimeter, one_in_one }
+import ./faces { Face, faces_along }
+import ./flats { regrade_steep_flats, tallest_rib }
+import ./geometry { Span, inch, millimeter, one_in_one }
 import ./grade_rule { has_no_face, is_run }
 import ./limits { Limits }
 import ./profile { Profile }
@@ -36,7 +36,8 @@ pub fn grade_pieces(profile: Profile, faces: [Face], limits: Limits) -> List<Gra
     }
   }
 
-  is_face = face_pieces(profile, faces)
+  changes = faces.filter(face => not is_side_of_rib(face, faces, limits))
+  is_face = face_pieces(profile, changes)
   var grades = List.filled(profile.piece_count(), Grade.level)
   grade_climbs(profile, is_face, 1, limits.ramp_above, edit grades)
   grade_climbs(profile, is_face, -1, limits.ramp_above, edit grades)
@@ -51,9 +52,35 @@ pub fn grade_pieces(profile: Profile, faces: [Face], limits: Limits) -> List<Gra
     prove has_no_face(is_face, first, last)
   }
 
-  grade_faces(profile, faces, limits, edit grades)
+  grade_faces(profile, changes, limits, edit grades)
+  prove every i, grade in grades {
+    if grade == :step {
+      any face in faces {
+        face.height.abs() > limits.step_above
+          and reaches_between(face.span, profile.points[i], profile.points[i + 1])
+      }
+    }
+  }
+
   regrade_steep_flats(profile, faces, limits, edit grades)
   grades
+}
+
+// Samples catch some sides of a row of ribs as faces, and not others. Leaving only those out would
+// make a slope of level ground. The two sides of a crack cancel, so they can both be left out.
+fn is_side_of_rib(face: Face, faces: [Face], limits: Limits) -> Bool {
+  face.height.abs() <= min(tallest_rib, limits.step_above)
+    and faces_near(face, faces, 6 * inch).size >= 3
+    and not is_crack(faces_near(face, faces, inch / 2))
+}
+
+fn is_crack(sides: [Face]) -> Bool {
+  sides is [near, far] and near.height < 0 and (near.height + far.height).abs() < inch / 8
+}
+
+// This includes the face itself.
+fn faces_near(face: Face, faces: [Face], reach: Int) -> [Face] {
+  faces_along(faces, Span { from: face.span.from - reach, to: face.span.to + reach })
 }
 
 fn face_pieces(profile: Profile, faces: [Face]) -> List<Bool> {
