@@ -63,3 +63,8 @@ test "a beveled lip is found even if no piece of it rises by as much as 0.08 in"
   ground = surveyed([(0.0, 0.0), (10.0, 0.0), (11.0, 0.5), (20.0, 0.5)], [0.1], :exact)
   expect find_faces(ground) == [Face { span: span(10.0, 11.0), height: inches(0.5) }]
 }
+
+test "a beveled lip has its whole height, even if it begins and ends between samples" {
+  ground = surveyed([(0.0, 0.0), (10.25, 0.0), (11.25, 0.5), (20.0, 0.5)], [0.5], :exact)
+  expect find_faces(ground) == [Face { span: span(10.0, 11.5), height: inches(0.5) }]
+}
