@@ -1,3 +1,5 @@
+import random
+import ./lots { any_spacings, between, on_grade, one_of, route_of }
 import ./surfaces { inches, span, sparse, surface, surveyed }
 
 test "lips and steps are found, up and down" {
@@ -67,4 +69,19 @@ test "a beveled lip is found even if no piece of it rises by as much as 0.08 in"
 test "a beveled lip has its whole height, even if it begins and ends between samples" {
   ground = surveyed([(0.0, 0.0), (10.25, 0.0), (11.25, 0.5), (20.0, 0.5)], [0.5], :exact)
   expect find_faces(ground) == [Face { span: span(10.0, 11.5), height: inches(0.5) }]
+}
+
+// Each of its ends may leave a rise in the next piece that's too small to stand out.
+test "on exact heights, a lip that's 1 in 2 or steeper is measured wherever the samples fall" (
+  seed: u32,
+) {
+  var rng = random.new(seed)
+  for _ in 0..10 {
+    height = between(edit rng, 0.45, 2.0)
+    bevel = (height * between(edit rng, 0.01, 2.0), height * one_of(edit rng, [1.0, -1.0]))
+    stretches = [(between(edit rng, 20.0, 21.0), 0.0), bevel, (20.0, 0.0)]
+    corners = route_of(edit rng, on_grade(stretches, between(edit rng, -0.083, 0.083)))
+    found = find_faces(surveyed(corners, any_spacings(edit rng), :exact))
+    expect found.size == 1 and (found[0].height - inches(bevel.1)).abs() <= 2 * smallest_face
+  }
 }
