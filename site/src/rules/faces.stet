@@ -1,6 +1,6 @@
 import ./geometry { Line, Span, inch, millimeter }
 import ./profile { Profile, chord }
-import ./scatter { is_straight, is_uneven_near, scatter }
+import ./scatter { exactly, is_straight, is_uneven_near, scatter }
 
 // Between samples that are further apart than this, a lip can't be told from a slope.
 pub const close_spacing = 4 * inch
@@ -27,6 +27,7 @@ pub fn find_faces(profile: Profile) -> List<Face> {
   }
 
   pieces = List.filled_by(profile.piece_count(), i => profile.piece(i))
+  plain = plain_pieces(pieces)
   var faces = List<Face>()
   for i, piece in pieces {
     invariant are_in_turn(faces)
@@ -36,7 +37,7 @@ pub fn find_faces(profile: Profile) -> List<Face> {
         and profile.has_sample_at(face.span.to)
     }
 
-    height = jump(piece, typical_piece(pieces, i))
+    height = jump(piece, typical_piece(pieces, plain, i), around(pieces, i), profile)
     if height == 0 { continue }
 
     // Close samples spread one face over several pieces.
@@ -89,7 +90,7 @@ fn beyond_scatter(face: Face, profile: Profile) -> Face? {
 
 // How much of a piece's rise is abrupt. The grade around it is taken off, so that a lip measures
 // the same on a ramp as on the level.
-fn jump(piece: Line, typical: Line) -> Int {
+fn jump(piece: Line, typical: Line, nearest: [Line], profile: Profile) -> Int {
   if piece.run() > close_spacing {
     return if is_wall(piece) { piece.rise() } else { 0 }
   }
@@ -100,15 +101,32 @@ fn jump(piece: Line, typical: Line) -> Int {
   // A level spot on a ramp is unlike its neighbors too, but there's nothing there to catch a wheel.
   toward_jump = if extra > 0 { piece.rise() } else { -piece.rise() }
   stands_out = extra.abs() > smallest_face and toward_jump > smallest_face / 2
-  if stands_out or is_wall(piece) { extra } else { 0 }
+  if stands_out or is_wall(piece) { return extra }
+
+  // A bevel can end just inside this piece, but on uneven heights that can't be told from scatter.
+  ends_bevel = extra.abs() > exactly
+    and nearest.any(other => is_wall(other) and (other.rise() > 0) == (extra > 0))
+  if ends_bevel and not is_uneven_near(profile, piece.left.station) { extra } else { 0 }
 }
 
 fn is_wall(piece: Line) -> Bool { piece.rise().abs() * 3 >= piece.run() }
 
-// The median of the five nearest pieces by slope. That ignores a lip, but follows a change of
-// grade.
-fn typical_piece(pieces: [Line], index: Int) -> Line {
-  first = max(0, min(index - 2, pieces.size - 5))
-  nearby = pieces[first..min(first + 5, pieces.size)].sorted_by(piece => piece.slope())
+// A piece and its neighbors.
+fn around(pieces: [Line], i: Int) -> [Line] { pieces[max(i - 1, 0)..min(i + 2, pieces.size)] }
+
+// The positions of the pieces that can show the grade. One beside a wall may hold the end of it.
+fn plain_pieces(pieces: [Line]) -> List<Int> {
+  List.filled_by(pieces.size, i => i).filter(i => not around(pieces, i).any(is_wall))
+}
+
+// The median by slope of a piece and the four plain ones around it. That ignores a lip, but follows
+// a change of grade.
+fn typical_piece(pieces: [Line], plain: [Int], index: Int) -> Line {
+  at = plain.partition_point(other => other < index)
+  count = if plain.get(at) == index { 5 } else { 4 }
+  first = max(0, min(at - 2, plain.size - count))
+  var nearby = plain[first..min(first + count, plain.size)].map(other => pieces[other])
+  if count == 4 { nearby.push(pieces[index]) }
+  nearby.sort_by(piece => piece.slope())
   nearby[nearby.size / 2]
 }

@@ -71,7 +71,7 @@ test "a beveled lip has its whole height, even if it begins and ends between sam
   expect find_faces(ground) == [Face { span: span(10.0, 11.5), height: inches(0.5) }]
 }
 
-// Each of its ends may leave a rise in the next piece that's too small to stand out.
+// If no piece of it is a wall, one end may be too small to stand out.
 test "on exact heights, a lip that's 1 in 2 or steeper is measured wherever the samples fall" (
   seed: u32,
 ) {
@@ -82,6 +82,6 @@ test "on exact heights, a lip that's 1 in 2 or steeper is measured wherever the 
     stretches = [(between(edit rng, 20.0, 21.0), 0.0), bevel, (20.0, 0.0)]
     corners = route_of(edit rng, on_grade(stretches, between(edit rng, -0.083, 0.083)))
     found = find_faces(surveyed(corners, any_spacings(edit rng), :exact))
-    expect found.size == 1 and (found[0].height - inches(bevel.1)).abs() <= 2 * smallest_face
+    expect found.size == 1 and (found[0].height - inches(bevel.1)).abs() <= inch / 8
   }
 }
