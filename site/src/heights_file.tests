@@ -58,3 +58,11 @@ test "every name of a unit is read as that unit" {
     for name in names.words() { expect named_units("distance,height_{name}") == (none, unit) }
   }
 }
+
+test "the word “in” before another word isn't inches, and µm isn't meters" {
+  expect named_units("Station (ft),Elev (ft) in NAVD88") == (some(:feet), some(:feet))
+  expect named_units("Distance in meter,Height in millimeter")
+    == (some(:meters), some(:millimeters))
+  expect named_units("Distance in yards,Change in height") == (none, none)
+  expect named_units("x (mm),z (µm)") == (some(:millimeters), none)
+}
