@@ -66,3 +66,21 @@ test "the word “in” before another word isn't inches, and µm isn't meters" 
   expect named_units("Distance in yards,Change in height") == (none, none)
   expect named_units("x (mm),z (µm)") == (some(:millimeters), none)
 }
+
+test "whatever else a heading says, it gives the unit that it names, and no other" {
+  (name, unit) = each(
+    ("ft", some(Unit.feet)),
+    ("in", some(Unit.inches)),
+    ("mm", some(Unit.millimeters)),
+    ("centimetre", some(Unit.centimeters)),
+    ("yd", none),
+    ("µm", none),
+    ("mètres", none),
+  )
+  for heading in [
+    "height_{name}", "Height in {name}", "Height ({name})", "Change in height [{name}]",
+    "Height ({name}) in lane 2", "Höhe in {name}.", "Height ({name} above datum)",
+  ] {
+    expect named_units("x\t{heading}\n0\t0").1 == unit
+  }
+}
