@@ -42,19 +42,40 @@ pub fn named_units(text: Str) -> (Unit?, Unit?) {
   (unit_named_in(station), unit_named_in(height))
 }
 
-// It's the last that counts, since "distance in feet" also has "in".
+// It's the last that counts. "In" is a common word too, so it only means inches if it ends the
+// heading or follows a bracket.
 fn unit_named_in(heading: Str) -> Unit? {
-  letters = heading.lower_ascii().bytes.map(byte => if byte is 'a'..='z' { byte } else { ' ' })
-  letters.utf8_lossy().words().list().filter_map(word => unit_called(word)).last()
+  var spaced = List<u8>()
+  for byte in heading.lower_ascii().bytes {
+    if byte is '(' | '[' {
+      spaced.extend(" ( ")
+    } else {
+      spaced.push(if is_letter(byte) { byte } else { ' ' })
+    }
+  }
+
+  words = spaced.utf8_lossy().words().list()
+  for i, word in reverse words {
+    if word == "in" and i + 1 < words.size and words.get(i - 1) != "(" { continue }
+    if unit_called(word) is some(unit) { return unit }
+  }
+
+  none
 }
 
+// Any byte beyond ASCII counts, so that "µm" is one word.
+fn is_letter(byte: u8) -> Bool { byte is 'a'..='z' | 128..=255 }
+
 table unit_called(word: Str) -> Unit? {
-  "ft" or "feet" or "foot"               => :feet
-  "in" or "inch" or "inches"             => :inches
-  "m" or "meters" or "metres"            => :meters
-  "cm" or "centimeters" or "centimetres" => :centimeters
-  "mm" or "millimeters" or "millimetres" => :millimeters
-  else                                   => none
+  "ft" or "feet" or "foot"              => :feet
+  "in" or "inch" or "inches"            => :inches
+  "m" or "meter" or "meters"            => :meters
+  "metre" or "metres"                   => :meters
+  "cm" or "centimeter" or "centimeters" => :centimeters
+  "centimetre" or "centimetres"         => :centimeters
+  "mm" or "millimeter" or "millimeters" => :millimeters
+  "millimetre" or "millimetres"         => :millimeters
+  else                                  => none
 }
 
 data Row { line: Int, cells: List<Text> }
