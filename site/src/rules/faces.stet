@@ -119,14 +119,21 @@ fn plain_pieces(pieces: [Line]) -> List<Int> {
   List.filled_by(pieces.size, i => i).filter(i => not around(pieces, i).any(is_wall))
 }
 
-// The median by slope of a piece and the four plain ones around it. That ignores a lip, but follows
-// a change of grade.
+// The median of five nearby pieces by slope. That ignores a lip, but follows a change of grade. A
+// bevel could be three of the five, so a piece that isn't plain is compared with four that are.
 fn typical_piece(pieces: [Line], plain: [Int], index: Int) -> Line {
   at = plain.partition_point(other => other < index)
-  count = if plain.get(at) == index { 5 } else { 4 }
-  first = max(0, min(at - 2, plain.size - count))
-  var nearby = plain[first..min(first + count, plain.size)].map(other => pieces[other])
-  if count == 4 { nearby.push(pieces[index]) }
-  nearby.sort_by(piece => piece.slope())
-  nearby[nearby.size / 2]
+  nearby: List<Line> = if plain.get(at) == index {
+    window(pieces, index - 2, 5)
+  } else {
+    window(plain, at - 2, 4).map(other => pieces[other]) + [pieces[index]]
+  }
+
+  nearby.sorted_by(piece => piece.slope())[nearby.size / 2]
+}
+
+// Takes `count` items from `first` on, or the nearest ones to those if they run off an end.
+fn window<T>(items: [T], first: Int, count: Int) -> [T] {
+  from = max(0, min(first, items.size - count))
+  items[from..min(from + count, items.size)]
 }
