@@ -318,3 +318,11 @@ test "a sag with a lip in both its sides isn't a dip, since neither gives a line
     expect find_dips(ground, find_faces(ground), Limits {}).size == count
   }
 }
+
+// The walkway then rises about as steeply as the dip's long side.
+test "a dip is found though the grade beyond it lines up with its side" {
+  ground =
+    surface([(0.0, 0.0), (100.0, 0.0), (105.0, -0.55), (148.0, 0.0), (152.0, 0.0), (232.0, 1.4)])
+  expect kinds_of_parts(inspected(ground)) == "walkway"
+  expect kinds_of_parts(inspected(ground.reversed())) == "walkway"
+}
