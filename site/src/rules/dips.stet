@@ -140,7 +140,12 @@ fn sag_between(terrain: Terrain, start: Rim, end: Rim) -> Sag? {
   bottom = lowest(ground, line)
   (depth, error) = (line.clearance(bottom), max(start.error, end.error))
   if depth <= error or ground.any(point => line.clearance(point) < -rounding) { return none }
-  if not drops_from(start, bottom) or not drops_from(end, bottom) { return none }
+  for (rim, other) in [(start, end), (end, start)] {
+    if not drops_from(rim, bottom) and not is_true_crest(terrain.profile, rim, other) {
+      return none
+    }
+  }
+
   Sag { line, is_shallow: depth <= deepest_dip + error }
 }
 
@@ -170,6 +175,11 @@ fn may_lead_to(profile: Profile, rim: Rim, other: Point) -> Bool {
 // A flat that runs straight on to the foot of a ramp has no rim, even if scatter gives it crests.
 fn drops_from(rim: Rim, bottom: Point) -> Bool {
   rim.has_lip or -through(rim.far, bottom).clearance(rim.point) > min(rim.error, scatter)
+}
+
+// On exact heights scatter makes no crests, though a change of grade may hide the drop from one.
+fn is_true_crest(profile: Profile, rim: Rim, other: Rim) -> Bool {
+  other.error <= 2 * exactly and not is_uneven_near(profile, rim.point.station)
 }
 
 fn through(one: Point, other: Point) -> Line {
