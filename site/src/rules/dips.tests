@@ -326,3 +326,19 @@ test "a dip is found though the grade beyond it lines up with its side" {
   expect kinds_of_parts(inspected(ground)) == "walkway"
   expect kinds_of_parts(inspected(ground.reversed())) == "walkway"
 }
+
+// In these surveys, scatter gives a crest to the flat that runs on from the foot of the short ramp.
+test "a short ramp isn't a dip, though the flat below it rises again" {
+  var rng = random.new(each(618, 1483, 1641))
+  (rise, slope) = (between(edit rng, 0.6, 2.0), between(edit rng, 0.065, 0.2))
+  flats = List.filled_by(2, _ => {
+    length = between(edit rng, 12.0, 56.0)
+    (length, length * one_of(edit rng, [0.0, between(edit rng, -0.02, 0.02)]))
+  })
+
+  short = (rise / slope, rise * one_of(edit rng, [1.0, -1.0]))
+  corners = route_of(edit rng, [any_run(edit rng), flats[0], short, flats[1], any_run(edit rng)])
+  ground = any_survey(edit rng, corners)
+  expect Layout(ground, Limits {}).dips.is_empty()
+  expect Layout(ground.reversed(), Limits {}).dips.is_empty()
+}
