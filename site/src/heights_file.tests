@@ -84,3 +84,8 @@ test "whatever else a heading says, it gives the unit that it names, and no othe
     expect named_units("x\t{heading}\n0\t0").1 == unit
   }
 }
+
+test "numbers with decimal commas can be separated by spaces" {
+  expect read_heights("0 0\n0,5 -1,25", :feet, :inches).points
+    == [point(0.0, 0.0), point(6.0, -1.25)]
+}
