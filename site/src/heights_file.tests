@@ -89,3 +89,17 @@ test "numbers with decimal commas can be separated by spaces" {
   expect read_heights("0 0\n0,5 -1,25", :feet, :inches).points
     == [point(0.0, 0.0), point(6.0, -1.25)]
 }
+
+test "each separator goes with each decimal mark, with or without headings" {
+  (between, mark) = (each(",", ", ", "\t", ";", " ", "   "), each(".", ","))
+  if mark == "," and between.has(',') { return }
+  rows = [("distance_ft", "height_in"), ("0", "0"), ("0.5", "-1.25"), (each("1", "1.0"), "2")]
+  lines = rows[each(0, 1)..].map(row => "{row.0}{between}{row.1}".replace(".", mark))
+  expect read_heights(lines.join("\n"), :feet, :inches).points
+    == [point(0.0, 0.0), point(6.0, -1.25), point(12.0, 2.0)]
+}
+
+test "a third column isn't taken for decimals" {
+  expect problem_with(each("1, 0, 0\n2, 1, 1", "1, 0,0\n2, 1,1"))
+    == "Line 1 should have two columns, a distance and a height."
+}
