@@ -80,9 +80,19 @@ table unit_called(word: Str) -> Unit? {
 
 data Row { line: Int, cells: List<Text> }
 
+// A row that has no separator is split at its spaces. If the last row is two numbers that way, any
+// comma is a decimal mark.
+fn separator_in(text: Str) -> u8 {
+  if text.has(';') { return ';' }
+  (before, after) = text.trim().cut_last('\n')
+  words = (after else before).words().list()
+  is_spaced =
+    words.size == 2 and words.all(word => number_in(word) is not none and not word.ends_with(","))
+  if is_spaced or text.has('\t') { '\t' } else { ',' }
+}
+
 fn rows_of(text: Str) -> List<Row> {
-  var reader =
-    csv.reader(text, if text.has(';') { ';' } else if text.has('\t') { '\t' } else { ',' })
+  var reader = csv.reader(text, separator_in(text))
   var rows = List<Row>()
   loop {
     has_row = reader.next() catch e {
