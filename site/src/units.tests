@@ -17,3 +17,7 @@ test "an amount is read exactly" {
   expect Unit.inches.read(0.29) == 7366 and Unit.percent.read(8.33) == 833
   expect Unit.feet.read(1e300) is none
 }
+
+test "a reading that equals its limit doesn't look over it" {
+  expect System.metric.reading(:hollow, inch / 4, inch / 4) == "6.35 mm"
+}
