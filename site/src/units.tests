@@ -21,3 +21,12 @@ test "an amount is read exactly" {
 test "a reading that equals its limit doesn't look over it" {
   expect System.metric.reading(:hollow, inch / 4, inch / 4) == "6.35 mm"
 }
+
+test "a reading and its limit compare on the page as they do in fact" (limit: u16, excess: i8) {
+  system = each(System.customary, System.metric)
+  for value in [Int(limit), limit + Int(excess)] {
+    shown = system.reading_digits(:lip, value, limit).to_float() else panic("it's a number")
+    stated = system.short.brief_digits(limit).to_float() else panic("it's a number")
+    expect (shown > stated) == (value > limit) and (shown < stated) == (value < limit)
+  }
+}
