@@ -58,10 +58,15 @@ pub fn System.unit_for(self, kind: Kind) -> Unit {
   if kind is :steep_slope | :sloped_landing { :percent } else { @short }
 }
 
-// A reading that's very near its limit gets more digits, so that a failure never looks like a tie.
+// A reading that's very near its limit gets more digits, so that a failure never looks like a tie,
+// nor a tie like a failure.
 pub fn System.reading_digits(self, kind: Kind, value: Int, limit: Int) -> Text {
   unit = @unit_for(kind)
   var places = if unit == :percent { 2 } else { @short_places }
+  if value == limit {
+    places = max(places, unit.brief_digits(limit).cut('.').1?.size else 0)
+  }
+
   while value != limit
       and places < most_places
       and unit.digits(value, places) == unit.digits(limit, places) {
