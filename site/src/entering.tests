@@ -59,6 +59,15 @@ test "a reset can be undone" {
   expect kinds(tab) == ["Lip"]
 }
 
+test "undoing a reset keeps a limit that was entered since" {
+  tab = open_route(walkway)
+  enter(tab, "Deepest hollow", "0.5")
+  tab.click("Reset")
+  enter(tab, "Steepest slope", "7")
+  tab.click("Undo")
+  expect tab.value("Deepest hollow") == "0.5" and tab.value("Steepest slope") == "7"
+}
+
 test "limits that are entered in two tabs are both kept" {
   (first, second) = (open_tab("/"), open_tab("/"))
   first.type("Steepest slope", "9")
