@@ -1,4 +1,5 @@
 import test_tabs { BrowserTab, css, open_tab }
+import ./settings { Field }
 import ./steps { gauge, open_route, position, ramp, rows, walkway }
 
 with test_tabs
@@ -66,6 +67,15 @@ test "undoing a reset keeps a limit that was entered since" {
   enter(tab, "Steepest slope", "7")
   tab.click("Undo")
   expect tab.value("Deepest hollow") == "0.5" and tab.value("Steepest slope") == "7"
+}
+
+test "undoing a reset keeps any limit that another tab has entered since" {
+  (first, second) = (open_tab("/"), open_tab("/"))
+  enter(first, "Deepest hollow", "0.5")
+  first.click("Reset")
+  for field in Field.all { enter(second, field.label, "7") }
+  first.click("Undo")
+  for field in Field.all { expect second.value(field.label) == "7" }
 }
 
 test "limits that are entered in two tabs are both kept" {
