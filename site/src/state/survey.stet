@@ -4,7 +4,7 @@ import ../report { finding_rows }
 import ../rules/inspection { inspect }
 import ../rules/limits { Limits }
 import ../rules/reading { read_all }
-import ../settings { Field, Settings, with_value }
+import ../settings { Field, Settings, value_of, with_value }
 import ../source { Route, Source, example_route }
 import ../units { System }
 
@@ -40,5 +40,16 @@ pub fn set_limit(field: Field, value: Int) {
   @saved.change(it => it.limits = with_value(it.limits, field, value))
 }
 
-pub fn set_limits(chosen: Limits) { @saved.change(it => it.limits = chosen) }
+pub fn reset_limits() { @saved.change(it => it.limits = Limits {}) }
+
+// A limit that has been entered since the reset, here or in another tab, stays.
+pub fn undo_reset(before: Limits) {
+  @saved.change(it => {
+    for field in Field.all {
+      if value_of(it.limits, field) != value_of(Limits {}, field) { continue }
+      it.limits = with_value(it.limits, field, value_of(before, field))
+    }
+  })
+}
+
 pub fn set_system(chosen: System) { @saved.change(it => it.system = chosen) }

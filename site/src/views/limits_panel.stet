@@ -23,9 +23,9 @@ action reset() {
   restart if running
 
   before = copy survey.limits
-  survey.set_limits(Limits {})
+  survey.reset_limits()
   if await toasts.show_with_button("The limits are back to their defaults.", "Undo") {
-    survey.set_limits(before)
+    survey.undo_reset(before)
   }
 }
 
