@@ -11,6 +11,9 @@ pub const smallest_face = 2 * millimeter
 // On uneven heights, so is a change of this much, which is more than rounding to 1/8 in can make.
 const smallest_uneven_face = 3 * inch / 16
 
+// Plain ground that's further apart than this says little of the grade between.
+const longest_bevel = 8 * inch
+
 // An abrupt change of level, which is a lip or a step. Its height is negative if it drops.
 pub data Face { span: Span, height: Int }
 
@@ -120,13 +123,16 @@ fn plain_pieces(pieces: [Line]) -> List<Int> {
 }
 
 // The median of five nearby pieces by slope. That ignores a lip, but follows a change of grade. A
-// bevel could be three of the five, so a piece that isn't plain is compared with four that are.
+// bevel could be three of the five, so its pieces are compared with four plain ones around it.
 fn typical_piece(pieces: [Line], plain: [Int], index: Int) -> Line {
   at = plain.partition_point(other => other < index)
-  nearby: List<Line> = if plain.get(at) == index {
-    window(pieces, index - 2, 5)
-  } else {
+  is_on_bevel = 0 < at < plain.size
+    and plain[at] != index
+    and pieces[plain[at]].left.station - pieces[plain[at - 1]].right.station <= longest_bevel
+  nearby: List<Line> = if is_on_bevel {
     window(plain, at - 2, 4).map(other => pieces[other]) + [pieces[index]]
+  } else {
+    window(pieces, index - 2, 5)
   }
 
   nearby.sorted_by(piece => piece.slope())[nearby.size / 2]

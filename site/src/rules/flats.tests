@@ -173,7 +173,8 @@ test "in 96 surveys of 100, a landing with a foot to spare resets the rise, thou
   expect misses <= 80
 }
 
-test "on exact heights, the gaps between its boards don't break up a short ramp" (seed: u32) {
+// A sample on the side of a gap can leave a sliver that's truly not steep, but no more than that.
+fn expect_whole_boardwalk(seed: u32) {
   var rng = random.new(seed)
   (width, depth) = (one_of(edit rng, [3.5, 5.5]), between(edit rng, 0.15, 1.0))
   board = [(width, 0.0), (0.01, -depth), (0.25, 0.0), (0.01, depth)]
@@ -181,5 +182,15 @@ test "on exact heights, the gaps between its boards don't break up a short ramp"
   boards = on_grade(List.filled_by(4 * rng.between(5, 12), i => board[i % 4]), slope)
   corners = route_of(edit rng, [(between(edit rng, 40.0, 41.0), 0.0)][..] + boards + [(40.0, 0.0)])
   parts = Layout(surveyed(corners, any_spacings(edit rng), :exact), Limits {}).parts
-  expect parts.map(part => part.is_ramp()) == [false, true, false]
+  expect parts.size >= 3 and not parts[0].is_ramp() and not parts[parts.size - 1].is_ramp()
+  expect parts[1..parts.size - 1].all(part => part.is_ramp() or part.span.length() <= inch)
+}
+
+test "on exact heights, the gaps between its boards don't break up a short ramp" (seed: u32) {
+  expect_whole_boardwalk(seed)
+}
+
+// In the first, every fourth sample is in a gap, and the second has a sliver.
+test "a ramp of boards is whole in the surveys that were hardest to get right" {
+  expect_whole_boardwalk(each(28_624, 654_152_339))
 }
