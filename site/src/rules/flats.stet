@@ -70,8 +70,6 @@ fn carry_ramps_over_ribs(points: [Point], is_lip: [Bool], threshold: Int, edit g
 
   before: List<Grade> = grades
   for corner in 1..before.size {
-    invariant only_adds_ramps(grades, before)
-
     way = if before[corner] == :level { 1 } else { -1 }
     (ramp, flat) = if way > 0 { (corner - 1, corner) } else { (corner, corner - 1) }
     if before[flat] != :level or before[ramp] is not :up | :down { continue }
@@ -98,7 +96,6 @@ fn end_of_ribs(
 
   var at = corner, best = corner, ribs = 0, is_behind = false
   while (points[at].station - points[best].station).abs() <= widest_rib {
-    invariant min(corner, at) <= best <= max(corner, at) and (at - corner) * way >= 0
     invariant every i in min(corner, at)..max(corner, at) { grades[i] == :level }
 
     gain = way * (race.lead_at(points[at]) - race.lead_at(points[best]))

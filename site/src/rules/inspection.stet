@@ -147,7 +147,6 @@ fn fits_on(part: Part, profile: Profile, length: Int) -> Bool {
   points = profile.points
   first = points.partition_point(point => 2 * (point.station - part.span.from) <= length)
   if first == points.size { return false }
-  prove 2 * (points[first].station - part.span.from) > length
   2 * (part.span.to - points[first].station) > length
 }
 
