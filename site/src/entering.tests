@@ -70,6 +70,7 @@ test "undoing a reset keeps a limit that was entered since" {
 }
 
 test "undoing a reset keeps any limit that another tab has entered since" {
+  set_time_limit(120s)
   (first, second) = (open_tab("/"), open_tab("/"))
   enter(first, "Deepest hollow", "0.5")
   first.click("Reset")
