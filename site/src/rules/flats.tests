@@ -194,3 +194,31 @@ test "on exact heights, the gaps between its boards don't break up a short ramp"
 test "a ramp of boards is whole in the surveys that were hardest to get right" {
   expect_whole_boardwalk(each(28_624, 654_152_339))
 }
+
+// Two runs of 18 in, and 84 in between them. The middle 24 of those have domes, and rise by `rise`.
+fn domes_between_runs(rise: F64) -> Profile {
+  shape = surface([
+    (0.0, 0.0), (100.0, 0.0), (340.0, 18.0), (370.0, 18.0), (394.0, 18.0 + rise),
+    (424.0, 18.0 + rise), (664.0, 36.0 + rise), (764.0, 36.0 + rise),
+  ])
+  points = shape.points.map(point => {
+    is_dome = span(371.0, 393.0).has(point.station) and point.station / inch % 2 == 1
+    Point { ..point, height: point.height + if is_dome { inches(0.2) } else { 0 } }
+  })
+
+  Profile.of(points) else panic("the stations haven't changed")
+}
+
+test "2 ft of domed ramp doesn't join two short flats into a landing" {
+  ground = domes_between_runs(1.8)
+  found = inspect(ground, read_all(ground, 24 * inch), Limits {}).findings
+  expect found.filter(one => one.kind == :tall_ramp).map(one => (one.span, one.worst))
+    == [(span(100.0, 664.0), inches(37.8))]
+  expect found.filter(one => one.kind == :short_landing).map(one => one.span)
+    == [span(340.0, 370.0), span(393.0, 424.0)]
+}
+
+test "the same domes on level ground leave a landing, and no finding" {
+  ground = domes_between_runs(0.0)
+  expect inspect(ground, read_all(ground, 24 * inch), Limits {}).findings.is_empty()
+}
