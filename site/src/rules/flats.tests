@@ -3,7 +3,7 @@ import random { Rng }
 import ./findings { Kind }
 import ./inspection { inspect }
 import ./layout { Layout }
-import ./lots { any_run, any_spacings, any_survey, between, on_grade, one_of, route_of }
+import ./lots { any_dip, any_run, any_spacings, any_survey, between, on_grade, one_of, route_of }
 import ./reading { read_all }
 import ./surfaces { inches, span, surface, surveyed }
 
@@ -221,4 +221,67 @@ test "2 ft of domed ramp doesn't join two short flats into a landing" {
 test "the same domes on level ground leave a landing, and no finding" {
   ground = domes_between_runs(0.0)
   expect inspect(ground, read_all(ground, 24 * inch), Limits {}).findings.is_empty()
+}
+
+// Up to 3 ft of ribs on a slope, perhaps with a lip or a dip in the middle.
+fn any_short_climb(edit rng: Rng) -> List<(F64, F64)> {
+  slope = between(edit rng, 0.03, 0.16) * one_of(edit rng, [1.0, -1.0])
+  halves = List.filled_by(2, _ => {
+    (pad, most) = (any_ribs(edit rng), 4 * rng.between(1, 7))
+    on_grade(pad[..min(pad.size, most)], slope)
+  })
+
+  middle = match rng.below(4) {
+    0 => [(0.01, between(edit rng, -1.9, 1.9))]
+    1 => any_dip(edit rng, between(edit rng, 4.0, 20.0), between(edit rng, 0.2, 2.0))
+    else => List<(F64, F64)>()
+  }
+
+  halves[0] + middle + halves[1]
+}
+
+// Tries every pair of samples in a flat, as README.md words the rule.
+fn expect_no_sharp_rise(ground: Profile, entered: Limits) {
+  divided = Layout(ground, entered)
+  filled = ground.bridged(divided.dips)
+  lips = divided.faces.filter(face => {
+    (filled.point_at(face.span.to).height - filled.point_at(face.span.from).height).abs() > inch / 2
+      and not divided.dips.any(dip => dip.overlaps(face.span))
+  })
+
+  for first, start in filled.points {
+    var rise = 0
+    for i in first..filled.piece_count() {
+      piece = filled.between(i, i + 1)
+      kind = divided.part_at(piece.from).kind
+      if piece.to - start.station > 24 * inch or kind is :ramp_up | :ramp_down | :step { break }
+      if not lips.any(lip => lip.span.covers(piece)) { rise += filled.piece(i).rise() }
+      expect rise.abs() <= inch / 2 + 24 * inch * entered.ramp_above / 10_000
+    }
+  }
+}
+
+test "no flat rises in 2 ft by over 1/2 in more than the threshold slope does" (seed: u32) {
+  var rng = random.new(seed)
+  for _ in 0..10 {
+    middle = any_short_climb(edit rng)
+    corners = route_of(edit rng, [(30.0, 0.0)][..] + middle + [(30.0, 0.0)])
+    exact = surveyed(corners, any_spacings(edit rng), :exact)
+    ground = one_of(edit rng, [exact, any_survey(edit rng, corners)])
+    expect_no_sharp_rise(ground, Limits { ramp_above: one_of(edit rng, [500, 500, 300, 800]) })
+  }
+}
+
+test "ribs that rise 1.8 in along 2 ft never join two short flats into a landing" (seed: u32) {
+  var rng = random.new(seed)
+  for _ in 0..10 {
+    (count, way) = (one_of(edit rng, [4, 6, 8, 12]), one_of(edit rng, [1.0, -1.0]))
+    (pitch, dome) = (24.0 / F64(count), between(edit rng, 0.0, 0.2))
+    rib = [(1.0, way * (1.8 / F64(count)) + dome), (pitch - 1.0, -dome)]
+    flats = List.filled_by(2, _ => (F64(rng.between(18, 52)), 0.0))
+    run = (40.0, 3.0 * way)
+    stretches = [run, flats[0]][..] + List.filled_by(2 * count, i => rib[i % 2]) + [flats[1], run]
+    ground = surveyed(route_of(edit rng, stretches), [one_of(edit rng, [0.5, 1.0])], :exact)
+    expect Layout(one_of(edit rng, [ground, ground.reversed()]), Limits {}).ramps.size == 1
+  }
 }

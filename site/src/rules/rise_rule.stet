@@ -8,7 +8,7 @@ import ./limits { Limits }
 import ./parts { Part, has_true_landings, tiles }
 import ./profile { Profile }
 import ./ramps { Ramp, ends_only_at_landings, is_rise_of }
-import ./slope_rule { finds_every_slope, is_in_ramp, is_sloped }
+import ./slope_rule { finds_every_climb, finds_every_slope, holds_climb, is_in_ramp, is_sloped }
 
 // Whether two sloped parts have no flat between them that's as long as a landing.
 spec fn is_one_climb(parts: [Part], first: Int, last: Int, min_landing: Int) -> Bool {
@@ -88,7 +88,7 @@ pub spec fn reports_every_climb(
 }
 
 // Whether a stretch begins and ends on plain slopes, and has no break between them that's as long
-// as a landing.
+// as a landing and has no climb in it.
 spec fn has_only_short_flats(
   points: [Point],
   first: Int,
@@ -100,7 +100,7 @@ spec fn has_only_short_flats(
   is_sloped(points, first, faces, dips, limits)
     and is_sloped(points, last - 1, faces, dips, limits)
     and every from in points[first].station..=points[last].station - limits.min_landing {
-      any i in first..last {
+      holds_climb(from, from + limits.min_landing, points, faces, dips, limits) or any i in first..last {
         from < points[i + 1].station
           and points[i].station < from + limits.min_landing
           and is_sloped(points, i, faces, dips, limits)
@@ -197,6 +197,7 @@ pub proof fn follows_from_slopes(
 ) {
   require limits.min_landing > 0
   require finds_every_slope(layout.parts, profile.points, layout.faces, layout.dips, limits)
+  require finds_every_climb(layout.parts, profile.points, layout.faces, layout.dips, limits)
   require reports_every_climb(findings, profile, layout.parts, limits)
   claim reports_every_rise(findings, profile, layout.faces, layout.dips, limits)
 

@@ -17,6 +17,12 @@ pub spec fn gains_an_inch(from: Point, to: Point, direction: Int, threshold: Int
   lead(from, to, direction, threshold) > inch * one_in_one
 }
 
+// Whether two samples within 24 in differ by over 1/2 in more than the threshold rises in 24 in.
+pub spec fn rises_sharply(from: Point, to: Point, direction: Int, threshold: Int) -> Bool {
+  to.station - from.station <= 24 * inch
+    and lead(from, to, direction, 0) > inch / 2 * one_in_one + threshold * 24 * inch
+}
+
 // Whether every piece from one sample to another is steeper than the threshold, the same way.
 pub spec fn is_steep(
   points: [Point],
@@ -104,7 +110,8 @@ pub spec fn is_rib(face: Face, points: [Point], limits: Limits) -> Bool {
   }
 }
 
-// Ground of any shape that gains over an inch on the threshold slope, with no face but ribs.
+// Ground of any shape that gains over an inch on the threshold slope or rises sharply, with no face
+// but ribs.
 pub spec fn is_climb(
   points: [Point],
   first: Int,
@@ -114,7 +121,9 @@ pub spec fn is_climb(
 ) -> Bool {
   0 <= first < last < points.size
     and (gains_an_inch(points[first], points[last], 1, limits.ramp_above)
-      or gains_an_inch(points[first], points[last], -1, limits.ramp_above))
+      or gains_an_inch(points[first], points[last], -1, limits.ramp_above)
+      or rises_sharply(points[first], points[last], 1, limits.ramp_above)
+      or rises_sharply(points[first], points[last], -1, limits.ramp_above))
     and every face in faces {
       if reaches_between(face.span, points[first], points[last]) { is_rib(face, points, limits) }
     }
@@ -122,6 +131,26 @@ pub spec fn is_climb(
 
 pub spec fn has_ramp_between(parts: [Part], from: Point, to: Point) -> Bool {
   any part in parts { part.is_ramp() and reaches_between(part.span, from, to) }
+}
+
+// Whether a span holds the whole of a climb that has neither end inside a dip.
+pub spec fn holds_climb(
+  from: Int,
+  to: Int,
+  points: [Point],
+  faces: [Face],
+  dips: [Span],
+  limits: Limits,
+) -> Bool {
+  any last, top in points {
+    any first, foot in points {
+      from <= foot.station
+        and top.station <= to
+        and is_climb(points, first, last, faces, limits)
+        and not is_in_dip(foot.station, dips)
+        and not is_in_dip(top.station, dips)
+    }
+  }
 }
 
 // Whether there's a ramp in every climb that has neither end inside a dip.
