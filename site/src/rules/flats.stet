@@ -1,22 +1,25 @@
 // Keeps a climb from hiding in a flat.
 //
 // Ribs, a run of small lips or coarse rounding can break a ramp into rises that are each too small
-// to count. So whatever has been graded level is looked over once more, from each ramp's corners
-// and then as a whole.
+// to count. So whatever has been graded level is looked over once more: from each ramp's corners,
+// as a whole, and then 2 ft at a time.
 import ./faces { Face }
-import ./geometry { Point, foot, inch, one_in_one }
-import ./grade_rule { is_flat, only_adds_ramps }
+import ./geometry { Point, are_in_order, foot, inch, one_in_one }
+import ./grade_rule { has_no_face, is_flat, is_run, only_adds_ramps }
 import ./grades { Grade, pieces_of }
 import ./limits { Limits }
 import ./profile { Profile }
 import ./scatter { scatter }
-import ./slope_rule { gains_an_inch, is_climb, is_rib, lead, reaches_between }
+import ./slope_rule { gains_an_inch, is_climb, is_rib, lead, reaches_between, rises_sharply }
 
 // A flat gains no more than this on the threshold slope, multiplied by `one_in_one`.
 const most_lead = inch * one_in_one
 
 // A face that changes the level by more is left out of that, so that a lip doesn't become a ramp.
 pub const tallest_rib = inch / 2
+
+// Within this reach, a flat rises by no more than a rib and what the threshold slope rises in it.
+const sharp_reach = 2 * foot
 
 // From the top of one rib to the top of the next.
 const widest_rib = foot
@@ -52,15 +55,24 @@ pub fn regrade_steep_flats(profile: Profile, faces: [Face], limits: Limits, edit
   carry_ramps_over_ribs(points, is_lip, threshold, edit grades)
   regrade_climbs(points, is_lip, Race { direction: 1, threshold }, edit grades)
   regrade_climbs(points, is_lip, Race { direction: -1, threshold }, edit grades)
+
+  evened = without_lips(points, is_lip)
+  regrade_sharp_rises(evened, is_lip, Race { direction: 1, threshold }, edit grades)
+  regrade_sharp_rises(evened, is_lip, Race { direction: -1, threshold }, edit grades)
 }
 
 // The ground races the threshold slope, either up or down.
 data Race { direction: Int, threshold: Int }
 
-fn Race.lead_at(self, point: Point) -> Int {
-  (if @direction > 0 { point.height } else { -point.height }) * one_in_one
-    - @threshold * point.station
+fn Race.grade(self) -> Grade {
+  if @direction > 0 { :up } else { :down }
 }
+
+fn Race.height_at(self, point: Point) -> Int {
+  (if @direction > 0 { point.height } else { -point.height }) * one_in_one
+}
+
+fn Race.lead_at(self, point: Point) -> Int { @height_at(point) - @threshold * point.station }
 
 // Ribs that go on from a ramp needn't gain an inch to be more of it. Otherwise a few feet of them
 // would add to the flat beyond, and could make a landing of it.
@@ -92,6 +104,7 @@ fn end_of_ribs(
   way: Int,
 ) -> Int {
   require way == 1 or way == -1
+  claim if way == 1 { corner <= result } else { result <= corner }
   claim every i in min(corner, result)..max(corner, result) { grades[i] == :level }
 
   var at = corner, best = corner, ribs = 0, is_behind = false
@@ -152,10 +165,118 @@ fn regrade_climbs(points: [Point], is_lip: [Bool], race: Race, edit grades: [Gra
 
     gain = race.lead_at(points[i + 1]) - race.lead_at(points[turn])
     if gain > (if is_climbing { 0 } else { most_lead }) {
-      grades[turn..i + 1].fill(if race.direction > 0 { :up } else { :down })
+      grades[turn..i + 1].fill(race.grade())
       (turn, is_climbing) = (i + 1, true)
     } else if (if is_climbing { gain < -most_lead } else { gain <= 0 }) {
       (turn, is_climbing) = (i + 1, false)
     }
   }
+}
+
+// The ground as it would be if each lip were level.
+fn without_lips(points: [Point], is_lip: [Bool]) -> List<Point> {
+  require points.size == is_lip.size + 1
+  claim result.size == points.size
+    and every i, point in result { point.station == points[i].station }
+  claim every last in 0..points.size {
+    every first in 0..last {
+      if has_no_face(is_lip, first, last) {
+        result[last].height - result[first].height == points[last].height - points[first].height
+      }
+    }
+  }
+
+  var evened: List<Point> = [points[0]], lifted = 0
+  for i, is_left_out in is_lip {
+    invariant evened.size == i + 1 and evened[i].height == points[i].height - lifted
+    invariant every k, point in evened { point.station == points[k].station }
+    invariant every last in 0..=i {
+      every first in 0..last {
+        if has_no_face(is_lip, first, last) {
+          evened[last].height - evened[first].height == points[last].height - points[first].height
+        }
+      }
+    }
+
+    if is_left_out { lifted += points[i + 1].height - points[i].height }
+    evened.push(Point { ..points[i + 1], height: points[i + 1].height - lifted })
+  }
+
+  evened
+}
+
+// Puts a ramp between any two samples of a flat that are within `sharp_reach`, and rise too far.
+fn regrade_sharp_rises(points: [Point], is_lip: [Bool], race: Race, edit grades: [Grade]) {
+  require points.size == grades.size + 1 and is_lip.size == grades.size
+  proved require are_in_order(points)
+  claim only_adds_ramps(grades, old grades)
+  claim every last in 0..points.size {
+    every first in 0..last {
+      if is_run(grades, first, last, :level) {
+        not rises_sharply(points[first], points[last], race.direction, race.threshold)
+      }
+    }
+  }
+
+  most_rise = tallest_rib * one_in_one + race.threshold * sharp_reach
+  before: List<Grade> = grades
+
+  // No sample from `start` to `end` is below `floor`, so most of them needn't be looked at again.
+  var start = 0, floor = race.height_at(points[0])
+  for end in 1..points.size {
+    invariant only_adds_ramps(grades, before)
+    invariant 0 <= start < end and every i in start..end - 1 { before[i] == :level }
+    invariant every i in start..end { floor <= race.height_at(points[i]) }
+    invariant start == 0
+      or before[start - 1] != :level
+      or points[end - 1].station - points[start - 1].station > sharp_reach
+    invariant every last in 0..end {
+      every first in 0..last {
+        if is_run(grades, first, last, :level) {
+          not rises_sharply(points[first], points[last], race.direction, race.threshold)
+        }
+      }
+    }
+
+    height = race.height_at(points[end])
+    if before[end - 1] != :level { start = end }
+    while points[end].station - points[start].station > sharp_reach { start += 1 }
+    floor = min(floor, height)
+    if height - floor <= most_rise { continue }
+
+    heights = points[start..=end].map(point => race.height_at(point))
+    floor = heights.min() else panic("it has the one at `end`")
+    (bottom, top) = ramp_from_below(points, race, start, end, height - most_rise) else continue
+    from = end_of_ribs(points, is_lip, before, race, bottom, -1)
+    to = end_of_ribs(points, is_lip, before, race, top, 1)
+    grades[from..to].fill(race.grade())
+    prove grades[top - 1] != :level
+  }
+}
+
+// The first and last samples of the ramp that comes up to `end` from those since `start` that are
+// below a height, if any are. It leaves out gentler ground at each end.
+fn ramp_from_below(points: [Point], race: Race, start: Int, end: Int, height: Int) -> (Int, Int)? {
+  claim if result is some((bottom, top)) { start <= bottom < top <= end }
+  claim every i in start..end {
+    if race.height_at(points[i]) < height { result is some((_, top)) and i < top }
+  }
+
+  far = try points[start..end].find_where(point => race.height_at(point) < height)
+  near = try points[start..end].find_last_where(point => race.height_at(point) < height)
+  top = best_lead(points, race, start + near + 1, end + 1, 1)
+  (best_lead(points, race, start + far, top, -1), top)
+}
+
+// The sample from `first` up to `end` whose lead is greatest if `way` is 1, and least if it's -1.
+fn best_lead(points: [Point], race: Race, first: Int, end: Int, way: Int) -> Int {
+  require first < end
+  claim first <= result < end
+
+  var best = first
+  for i in first + 1..end {
+    if way * (race.lead_at(points[i]) - race.lead_at(points[best])) > 0 { best = i }
+  }
+
+  best
 }

@@ -53,10 +53,33 @@ test "a landing between two ribbed runs resets the rise, and a short flat doesn'
   expect starts(ground_of(run + [(flat, 0.0)] + run)).contains("ramp_up 30, {wanted},")
 }
 
-// Five ribs take 27 in, along which the threshold slope rises 1.35 in.
-test "ribs are a ramp only once they've gained over an inch on the threshold slope" {
-  expect starts(ground_of(ribs(5, 3.0, 0.47, 3.0))) == "walkway 0"
-  expect starts(ground_of(ribs(5, 3.0, 0.48, 3.0))) == "short_flat 0, ramp_up 30, short_flat 57"
+// Ten ribs take 57 in, along which the threshold slope rises 2.85 in.
+test "gentle ribs are a ramp only once they've gained over an inch on the threshold slope" {
+  expect starts(ground_of(ribs(10, 3.0, 0.385, 3.0))) == "walkway 0"
+  expect starts(ground_of(ribs(10, 3.0, 0.386, 3.0))) == "short_flat 0, ramp_up 30, short_flat 87"
+}
+
+test "steeper ribs are a ramp once they rise over 1.7 in within 2 ft" {
+  expect starts(ground_of(ribs(4, 3.0, 0.425, 4.0))) == "walkway 0"
+  expect starts(ground_of(ribs(4, 3.0, 0.426, 4.0))) == "short_flat 0, ramp_up 30, short_flat 54"
+  expect starts(ground_of(ribs(4, 3.0, -0.426, 4.0))) == "short_flat 0, ramp_down 30, short_flat 54"
+  expect starts(ground_of(ribs(4, 3.0, 0.426, 5.0))) == "walkway 0"
+  expect starts(ground_of(ribs(5, 3.0, 0.47, 3.0))) == "short_flat 0, ramp_up 30, short_flat 57"
+}
+
+test "a lip among such ribs neither adds to their rise nor takes from it" {
+  for (rise, wanted) in [(0.425, "walkway 0"), (0.426, "short_flat 0, ramp_up 30, short_flat 53")] {
+    pair = ribs(2, 3.0, rise, 3.0)
+    lip = [(2.0, 0.0), (1.0, each(0.6, -0.6)), (2.0, 0.0)]
+    expect starts(ground_of(pair + lip + pair)) == wanted
+  }
+}
+
+test "such a ramp takes nothing from the landings beside it, though they slope the same way" {
+  landing = [(60.0, 1.2)]
+  ground =
+    ground_of([(40.0, 3.0)][..] + landing + ribs(4, 3.0, 0.43, 3.0) + landing + [(40.0, 3.0)])
+  expect starts(ground).contains("landing 70, ramp_up 130, landing 151, ramp_up 211")
 }
 
 test "lips of over half an inch don't add up to a ramp" {
@@ -276,8 +299,11 @@ test "ribs that rise 1.8 in along 2 ft never join two short flats into a landing
   var rng = random.new(seed)
   for _ in 0..10 {
     (count, way) = (one_of(edit rng, [4, 6, 8, 12]), one_of(edit rng, [1.0, -1.0]))
-    (pitch, dome) = (24.0 / F64(count), between(edit rng, 0.0, 0.2))
-    rib = [(1.0, way * (1.8 / F64(count)) + dome), (pitch - 1.0, -dome)]
+    (pitch, rise) = (24.0 / F64(count), 1.8 / F64(count))
+
+    // A rib of over 1/2 in would be a lip, which is left out.
+    dome = between(edit rng, 0.0, min(0.2, 0.5 - rise))
+    rib = [(1.0, way * rise + dome), (pitch - 1.0, -dome)]
     flats = List.filled_by(2, _ => (F64(rng.between(18, 52)), 0.0))
     run = (40.0, 3.0 * way)
     stretches = [run, flats[0]][..] + List.filled_by(2 * count, i => rib[i % 2]) + [flats[1], run]

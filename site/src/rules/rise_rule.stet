@@ -100,11 +100,12 @@ spec fn has_only_short_flats(
   is_sloped(points, first, faces, dips, limits)
     and is_sloped(points, last - 1, faces, dips, limits)
     and every from in points[first].station..=points[last].station - limits.min_landing {
-      holds_climb(from, from + limits.min_landing, points, faces, dips, limits) or any i in first..last {
-        from < points[i + 1].station
-          and points[i].station < from + limits.min_landing
-          and is_sloped(points, i, faces, dips, limits)
-      }
+      holds_climb(from, from + limits.min_landing, points, faces, dips, limits)
+        or any i in first..last {
+          from < points[i + 1].station
+            and points[i].station < from + limits.min_landing
+            and is_sloped(points, i, faces, dips, limits)
+        }
     }
 }
 
@@ -223,6 +224,8 @@ pub proof fn follows_from_slopes(
       parts[k].is_ramp() or parts[k].span.to - parts[k].span.from < limits.min_landing
     } by {
       from = parts[k].span.from
+      prove parts[k].is_ramp()
+        or not holds_climb(from, parts[k].span.to, points, layout.faces, layout.dips, limits)
       prove every i in first..last {
         if is_sloped(points, i, layout.faces, layout.dips, limits) and not parts[k].is_ramp() {
           points[i + 1].station <= from or parts[k].span.to <= points[i].station
