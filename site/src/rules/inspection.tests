@@ -280,3 +280,32 @@ test "the feet of two ramps excuse no more than their own gap" {
   expect kinds_under(120, valley(62.0, dent: 0.25)).is_empty()
   expect kinds_under(120, valley(62.0, dent: 0.3)) == [Kind.hollow]
 }
+
+// Whether there's just one finding of a kind, along a span, that reads a slope to within 0.02%.
+fn lists_slope(findings: [(Kind, Span, Int)], kind: Kind, along: Span, slope: Int) -> Bool {
+  findings.filter(one => one.0 == kind) is [only]
+    and only.1 == along
+    and (only.2 - slope).abs() <= 2
+}
+
+test "a ramp's worst slope leaves out the step that it ends at" {
+  findings = found([(0.0, 0.0), (100.0, 0.0), (200.0, 9.0), (201.0, 15.09), (300.0, 15.09)])
+  expect lists_slope(findings, :steep_slope, span(99.0, 201.0), 900)
+  expect findings[1..] == [(:step, span(200.0, 201.0), 6 * inch)]
+}
+
+test "a ramp's worst slope leaves out a lip on it" {
+  findings =
+    found([(0.0, 0.0), (100.0, 0.0), (150.0, 4.5), (151.0, 5.09), (200.0, 9.5), (300.0, 9.5)])
+  expect lists_slope(findings, :steep_slope, span(99.0, 200.0), 900)
+  expect findings[1..] == [(:lip, span(150.0, 151.0), inch / 2)]
+}
+
+test "a landing's worst slope leaves out a lip on it" {
+  findings = found([
+    (0.0, 0.0), (100.0, 0.0), (200.0, 7.0), (230.0, 7.9), (231.0, 8.43), (266.0, 9.48),
+    (366.0, 16.48), (466.0, 16.48),
+  ])
+  expect lists_slope(findings, :sloped_landing, span(200.0, 266.0), 300)
+  expect findings[1..] == [(:lip, span(230.0, 231.0), inch / 2)]
+}
