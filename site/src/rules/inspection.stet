@@ -181,6 +181,11 @@ fn slope_failure(reading: Reading, layout: Layout, limits: Limits) -> Finding? {
     (result == failure) == is_steep_reading(failure, reading, layout, limits)
   }
 
+  // What's cited is still over the limit, and is never more than the level shows.
+  claim if result is some(failure) {
+    judge_slope(reading, layout, limits).limit < failure.worst <= reading.slope.abs()
+  }
+
   verdict = judge_slope(reading, layout, limits)
   if verdict.outcome != :over { return none }
   worst_at = reading.edge.span.middle()

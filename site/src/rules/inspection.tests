@@ -309,3 +309,22 @@ test "a landing's worst slope leaves out a lip on it" {
   expect lists_slope(findings, :sloped_landing, span(200.0, 266.0), 300)
   expect findings[1..] == [(:lip, span(230.0, 231.0), inch / 2)]
 }
+
+test "whatever lips and steps are on a slope or at its ends, it's cited at its own grade" (
+  seed: u32,
+) {
+  var rng = random.new(seed)
+  entered = Limits { straightedge: one_of(edit rng, [6, 12, 24, 48, 72]) * inch }
+  (slope, way) = (rng.between(850, 1500), one_of(edit rng, [1.0, -1.0]))
+  slabs = List.filled_by(9, i => if i % 2 == 1 {
+    (F64(rng.between(8, 80)), 0.0)
+  } else {
+    sign = if i == 0 or i == 8 { way } else { one_of(edit rng, [1.0, -1.0]) }
+    (1.0, sign * one_of(edit rng, [0.0, between(edit rng, 0.3, 1.9), 6.0]))
+  })
+
+  run = on_grade(slabs, way * F64(slope) / 10_000.0)
+  corners = route_of(edit rng, [(100.0, 0.0)][..] + run + [(100.0, 0.0)])
+  steep = found(corners, entered: entered).filter(one => one.0 == :steep_slope)
+  expect steep.map(one => one.2).max() is some(worst) and (worst - slope).abs() <= 2
+}

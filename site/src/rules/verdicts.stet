@@ -37,6 +37,13 @@ spec fn steepened_by(layout: Layout, reading: Reading, limits: Limits) -> Int {
   })
 }
 
+// Whether a slope is the one that was read, less what listed lips and steps add, rounded up.
+pub spec fn is_own_slope(slope: Int, reading: Reading, layout: Layout, limits: Limits) -> Bool {
+  (taken, run) = (reading.slope.abs() - slope, reading.support.to - reading.support.from)
+  added = steepened_by(layout, reading, limits) * one_in_one
+  if added <= 0 { taken == 0 } else { taken * run <= added < (taken + 1) * run }
+}
+
 // Whether the low end of a ramp is inside a span.
 spec fn has_foot(layout: Layout, span: Span) -> Bool {
   any part in layout.parts {
