@@ -11,7 +11,7 @@ import ./parts { Part }
 import ./profile { Profile }
 import ./reading { Reading }
 import ./rise_rule
-import ./verdicts { judge_gap, judge_slope }
+import ./verdicts { judge_gap, judge_slope, own_slope }
 
 pub data Inspection { layout: Layout, findings: List<Finding> }
 
@@ -188,8 +188,8 @@ fn slope_failure(reading: Reading, layout: Layout, limits: Limits) -> Finding? {
 
   verdict = judge_slope(reading, layout, limits)
   if verdict.outcome != :over { return none }
-  worst_at = reading.edge.span.middle()
-  Finding { kind: verdict.kind, span: reading.support, worst: reading.slope.abs(), worst_at }
+  (worst, worst_at) = (own_slope(reading, layout, limits), reading.edge.span.middle())
+  Finding { kind: verdict.kind, span: reading.support, worst, worst_at }
 }
 
 fn gap_failure(reading: Reading, profile: Profile, layout: Layout, limits: Limits) -> Finding? {

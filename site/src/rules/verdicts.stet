@@ -86,6 +86,15 @@ pub fn judge_slope(reading: Reading, layout: Layout, limits: Limits) -> Verdict 
   Verdict { ..verdict, outcome: if is_explained { :across_face } else { :over } }
 }
 
+// The slope to cite. Faces that run against it never make it steeper than the level shows.
+pub fn own_slope(reading: Reading, layout: Layout, limits: Limits) -> Int {
+  claim is_own_slope(result, reading, layout, limits)
+
+  tilt = tilt_of_faces(reading, layout, limits)
+  if tilt <= 0 { return reading.slope.abs() }
+  reading.slope.abs() - tilt * one_in_one / reading.support.length()
+}
+
 pub fn judge_gap(reading: Reading, profile: Profile, layout: Layout, limits: Limits) -> Verdict {
   // A gap fails if listed lips and steps leave it over the limit. Only a ramp's foot excuses more.
   spec is_unexplained = reading.gap - propped_by(layout, reading.support, limits) > limits.max_gap
