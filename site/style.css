@@ -102,6 +102,7 @@ html, body { background: var(--desk); color: var(--ink); }
 
 @media (width < 600px) {
   .app { padding-inline: 8px; }
+  .gauge { height: 7.25rem; }
   .masthead h1 { flex-basis: calc(100% - 100px); }
   .masthead .primary { margin-left: auto; }
   #results [role="tablist"] { flex-basis: 100%; }

@@ -90,3 +90,39 @@ test "a dip in a landing is listed as a hollow, and the landing is listed whole"
     "Ramp up | 26.00 ft | 46.00 ft | 240.00 in | 7.50% | 18.00 in | 18.00 in",
   ]
 }
+
+const ramp_to_a_step = [(0.0, 0.0), (100.0, 0.0), (200.0, 9.0), (201.0, 15.09), (300.0, 15.09)]
+
+test "a slope is listed, drawn and downloaded without the step that it ends at" {
+  tab = open_route(ramp_to_a_step)
+  expect rows(tab, "findings") == [
+    "1 | Slope too steep | 8.25 ft | 16.75 ft | 9.01% | at most 8.33%",
+    "2 | Step | 16.67 ft | 16.75 ft | 6.00 in | at most 0.25 in",
+  ]
+  tab.click("Show 1: Slope too steep")
+  expect tab.texts(css("#close-up .tag")).has("1 · Slope too steep 9.01%")
+  expect gauge(tab, "slope")[2] == "9.01% without the lip or step"
+  tab.click("Download findings")
+  expect tab.downloads()[0].text().lines()[1] == "1,Slope too steep,8.250,16.750,9.01,8.33,%"
+}
+
+test "across a step, the level shows its true tilt, and the gauge gives the slope that's cited too" {
+  tab = open_route(ramp_to_a_step)
+  tab.click("Show 2: Step")
+  tab.press_in("Straightedge", "shift+left")
+  tab.press_in("Straightedge", "left")
+  expect position(tab) == "14.75 ft to 16.75 ft" and tab.texts(css(".digits")) == ["34.00%"]
+  expect gauge(tab, "slope")
+    == ["34.00%", "Over the 8.33% limit", "9.00% without the lip or step", "Rising"]
+  tab.press_in("Straightedge", "left")
+  expect gauge(tab, "slope") == ["9.00%", "Over the 8.33% limit", "Rising"]
+}
+
+test "on a phone, the gauge has room for the slope that's cited" {
+  tab = open_route(ramp_to_a_step)
+  tab.resize(360, 760)
+  tab.click("Show 2: Step")
+  expect tab.is_visible(css("#slope p + p"))
+  (whole, last_line) = (tab.bounding_box(css("#slope")), tab.bounding_box(css("#slope p + p")))
+  expect last_line.y + last_line.height <= whole.y + whole.height
+}

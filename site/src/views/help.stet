@@ -12,6 +12,10 @@ pub view Help(on.close) {
       "kind into a single finding."
     </p>
     <p>
+      <strong>"A slope "</strong>
+      "is listed without what a listed lip or step adds to it. The level still shows its true tilt."
+    </p>
+    <p>
       <strong>"A hollow "</strong>
       "is a gap between the points that it rests on. The gap at the foot of a ramp, or beside a "
       "listed lip or step, only counts if it's deeper than that explains by more than your limit. "
