@@ -96,14 +96,14 @@ const ramp_to_a_step = [(0.0, 0.0), (100.0, 0.0), (200.0, 9.0), (201.0, 15.09), 
 test "a slope is listed, drawn and downloaded without the step that it ends at" {
   tab = open_route(ramp_to_a_step)
   expect rows(tab, "findings") == [
-    "1 | Slope too steep | 8.25 ft | 16.75 ft | 9.01% | at most 8.33%",
+    "1 | Slope too steep | 8.25 ft | 16.75 ft | 9.00% | at most 8.33%",
     "2 | Step | 16.67 ft | 16.75 ft | 6.00 in | at most 0.25 in",
   ]
   tab.click("Show 1: Slope too steep")
-  expect tab.texts(css("#close-up .tag")).has("1 · Slope too steep 9.01%")
-  expect gauge(tab, "slope")[2] == "9.01% without the lip or step"
+  expect tab.texts(css("#close-up .tag")).has("1 · Slope too steep 9.00%")
+  expect gauge(tab, "slope") == ["9.00%", "Over the 8.33% limit", "Rising"]
   tab.click("Download findings")
-  expect tab.downloads()[0].text().lines()[1] == "1,Slope too steep,8.250,16.750,9.01,8.33,%"
+  expect tab.downloads()[0].text().lines()[1] == "1,Slope too steep,8.250,16.750,9.00,8.33,%"
 }
 
 test "across a step, the level shows its true tilt, and the gauge gives the slope that's cited too" {

@@ -11,7 +11,7 @@ import ./parts { Part }
 import ./profile { Profile }
 import ./reading { Reading }
 import ./rise_rule
-import ./verdicts { judge_gap, judge_slope, own_slope }
+import ./verdicts { cited_slope, judge_gap, judge_slope }
 
 pub data Inspection { layout: Layout, findings: List<Finding> }
 
@@ -186,10 +186,9 @@ fn slope_failure(reading: Reading, layout: Layout, limits: Limits) -> Finding? {
     judge_slope(reading, layout, limits).limit < failure.worst <= reading.slope.abs()
   }
 
-  verdict = judge_slope(reading, layout, limits)
-  if verdict.outcome != :over { return none }
-  (worst, worst_at) = (own_slope(reading, layout, limits), reading.edge.span.middle())
-  Finding { kind: verdict.kind, span: reading.support, worst, worst_at }
+  worst = try cited_slope(reading, layout, limits)
+  (kind, worst_at) = (judge_slope(reading, layout, limits).kind, reading.edge.span.middle())
+  Finding { kind, span: reading.support, worst, worst_at }
 }
 
 fn gap_failure(reading: Reading, profile: Profile, layout: Layout, limits: Limits) -> Finding? {

@@ -328,3 +328,8 @@ test "whatever lips and steps are on a slope or at its ends, it's cited at its o
   steep = found(corners, entered: entered).filter(one => one.0 == :steep_slope)
   expect steep.map(one => one.2).max() is some(worst) and (worst - slope).abs() <= 2
 }
+
+test "a slope that only just fails across a lip isn't cited at its limit" {
+  corners = [(0.0, 0.0), (60.0, 5.0), (61.0, 5.5834), (121.0, 10.5834)]
+  expect found(corners).filter(one => one.0 == :steep_slope).map(one => one.2) == [834]
+}

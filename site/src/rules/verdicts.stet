@@ -37,11 +37,20 @@ spec fn steepened_by(layout: Layout, reading: Reading, limits: Limits) -> Int {
   })
 }
 
-// Whether a slope is the one that was read, less what listed lips and steps add, rounded up.
-pub spec fn is_own_slope(slope: Int, reading: Reading, layout: Layout, limits: Limits) -> Bool {
+// Whether a slope is the nearest one over `limit` to what was read, less what listed lips and steps
+// add to that.
+pub spec fn is_cited_slope(
+  slope: Int,
+  limit: Int,
+  reading: Reading,
+  layout: Layout,
+  limits: Limits,
+) -> Bool {
   (taken, run) = (reading.slope.abs() - slope, reading.support.to - reading.support.from)
   added = steepened_by(layout, reading, limits) * one_in_one
-  if added <= 0 { taken == 0 } else { taken * run <= added < (taken + 1) * run }
+  error = taken * run - added
+  slope > limit
+    and if added <= 0 { taken == 0 } else { 2 * error <= run and (2 * error > -run or slope == limit + 1) }
 }
 
 // Whether the low end of a ramp is inside a span.
@@ -86,13 +95,22 @@ pub fn judge_slope(reading: Reading, layout: Layout, limits: Limits) -> Verdict 
   Verdict { ..verdict, outcome: if is_explained { :across_face } else { :over } }
 }
 
-// The slope to cite. Faces that run against it never make it steeper than the level shows.
-pub fn own_slope(reading: Reading, layout: Layout, limits: Limits) -> Int {
-  claim is_own_slope(result, reading, layout, limits)
+// What a position's slope is cited at, if it fails. Faces that run against it never make it steeper
+// than the level shows, and rounding never makes it look like a tie.
+pub fn cited_slope(reading: Reading, layout: Layout, limits: Limits) -> Int? {
+  spec judged = judge_slope(reading, layout, limits)
+  claim (result is none) == (judged.outcome != :over)
+  claim if result is some(slope) {
+    every other: Int {
+      (other == slope) == is_cited_slope(other, judged.limit, reading, layout, limits)
+    }
+  }
 
-  tilt = tilt_of_faces(reading, layout, limits)
-  if tilt <= 0 { return reading.slope.abs() }
-  reading.slope.abs() - tilt * one_in_one / reading.support.length()
+  verdict = judge_slope(reading, layout, limits)
+  if verdict.outcome != :over { return none }
+  (tilt, run) = (tilt_of_faces(reading, layout, limits), reading.support.length())
+  if tilt <= 0 { return verdict.value }
+  max(verdict.value - (2 * tilt * one_in_one + run) / (2 * run), verdict.limit + 1)
 }
 
 pub fn judge_gap(reading: Reading, profile: Profile, layout: Layout, limits: Limits) -> Verdict {

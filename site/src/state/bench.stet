@@ -3,7 +3,7 @@ import ../drawing/scales { whole }
 import ../drawing/viewport
 import ../rules/findings { Finding }
 import ../rules/geometry { Span }
-import ../rules/verdicts { judge_gap, judge_slope, own_slope }
+import ../rules/verdicts { cited_slope, judge_gap, judge_slope }
 import ../source { Source }
 import ./survey
 
@@ -21,11 +21,7 @@ pub live reading = survey.readings[@sample]
 pub live middle = @reading.edge.span.middle()
 pub live slope_verdict = judge_slope(@reading, survey.layout, survey.limits)
 pub live gap_verdict = judge_gap(@reading, survey.profile, survey.layout, survey.limits)
-
-// What a slope that fails here is cited at, if that's less than the level shows.
-live own = own_slope(@reading, survey.layout, survey.limits)
-pub live cited_slope =
-  if @slope_verdict.outcome == :over and @own < @slope_verdict.value { some(@own) } else { none }
+pub live slope_cited = cited_slope(@reading, survey.layout, survey.limits)
 
 // Near each end of the route, many samples give the same position. Skipping those means that a key
 // always moves the straightedge if it can be moved.

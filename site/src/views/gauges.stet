@@ -10,7 +10,7 @@ pub view Gauges() {
     <p class="position">
       "{system.station(reading.edge.span.from)} to {system.station(reading.edge.span.to)}"
     </p>
-    <Gauge id="slope" title="Slope" verdict={bench.slope_verdict} cited={bench.cited_slope}>
+    <Gauge id="slope" title="Slope" verdict={bench.slope_verdict} cited={bench.slope_cited}>
       if reading.slope > 0 {
         "Rising"
       } else if reading.slope < 0 {
@@ -46,7 +46,7 @@ view RiseGauge() {
   }
 }
 
-// `cited` is the figure that the findings go by, if that's lower than the one that's read.
+// `cited` is the figure that the findings go by, which may be lower than the one that's read.
 view Gauge(title: Str, verdict: Verdict, cited: Int? = none, children: view(), ...div) {
   limit = survey.system.unit_for(verdict.kind).brief(verdict.limit)
   which = if verdict.kind == :sloped_landing { "landing limit" } else { "limit" }
@@ -63,7 +63,7 @@ view Gauge(title: Str, verdict: Verdict, cited: Int? = none, children: view(), .
         :overhanging => "Under a free end, not judged"
       }
     </p>
-    if cited is some(figure) {
+    if cited is some(figure) and figure < verdict.value {
       <p>"{survey.system.reading(verdict.kind, figure, verdict.limit)} without the lip or step"</p>
     }
     <small>children()</small>
