@@ -342,3 +342,19 @@ test "a short ramp isn't a dip, though the flat below it rises again" {
   expect Layout(ground, Limits {}).dips.is_empty()
   expect Layout(ground.reversed(), Limits {}).dips.is_empty()
 }
+
+test "a dip that ends near the route's end, or at it, is a hollow" {
+  dip = [(0.0, 0.0), (100.0, 0.0), (130.0, -0.6), (138.0, 0.0)]
+  ground = surface(each(dip[..] + [(144.0, 0.0)], dip[..] + []))
+  (forward, backward) = (inspected(ground), inspected(ground.reversed()))
+  for report in [forward, backward] {
+    expect kinds_of_parts(report) == "walkway" and listed(report) == [(:hollow, 51)]
+  }
+
+  expect forward.findings[0].span.to == 138 * inch
+}
+
+test "a route that ends on a short ramp doesn't end in a dip" {
+  report = inspected(surface([(0.0, 0.0), (100.0, 0.0), (118.0, 1.35)]))
+  expect kinds_of_parts(report) == "walkway landing ramp_up" and report.findings.is_empty()
+}
