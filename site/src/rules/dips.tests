@@ -358,3 +358,52 @@ test "a route that ends on a short ramp doesn't end in a dip" {
   report = inspected(surface([(0.0, 0.0), (100.0, 0.0), (118.0, 1.35)]))
   expect kinds_of_parts(report) == "walkway landing ramp_up" and report.findings.is_empty()
 }
+
+// Less than a foot of flat, at a grade of its own, or nothing at all.
+fn any_stub(edit rng: Rng) -> List<(F64, F64)> {
+  length = F64(one_of(edit rng, [0, rng.between(1, 11), rng.between(1, 11)]))
+  grade = one_of(edit rng, [0.0, between(edit rng, -0.04, 0.04)])
+  if length == 0.0 { [] } else { [(length, length * grade)] }
+}
+
+fn either_way(edit rng: Rng, ground: Profile) -> Profile {
+  one_of(edit rng, [ground, ground.reversed()])
+}
+
+test "on exact heights, a dip near either end is walkway, and its gaps are listed" (seed: u32) {
+  var rng = random.new(seed)
+  dip = any_dip(edit rng, any_width(edit rng), between(edit rng, 0.2, 1.7))
+  grade = one_of(edit rng, [0.0, between(edit rng, -0.04, 0.04)])
+  stretches = on_grade([(any_side(edit rng), 0.0)] + dip, grade) + any_stub(edit rng)
+  ground = either_way(edit rng, surveyed(route_of(edit rng, stretches), [0.5], :exact))
+  expect Layout(ground, Limits {}).parts.size == 1
+  expect_gaps_listed(ground)
+}
+
+test "in 99 surveys of 100, so is one on rounded or scattered heights" {
+  set_time_limit(120s)
+  var rng = random.new(1), misses = 0
+  for _ in 0..2000 {
+    dip = any_dip(edit rng, between(edit rng, 4.0, 48.0), between(edit rng, 0.2, surely_shallow))
+    stretches = [(any_side(edit rng) + 1.0, 0.0)] + dip + [(between(edit rng, 1.0, 12.0), 0.0)]
+    grade = one_of(edit rng, [0.0, between(edit rng, -0.03, 0.03)])
+    corners = route_of(edit rng, on_grade(stretches, grade))
+    ground = any_survey(edit rng, corners)
+    turned = either_way(edit rng, ground)
+    if Layout(turned, Limits {}).parts.size > 1 { misses += 1 } else { expect_gaps_listed(turned) }
+  }
+
+  expect misses <= 20
+}
+
+test "a ramp near either end stays a ramp, however its heights are measured" (seed: u32) {
+  var rng = random.new(seed)
+  for _ in 0..10 {
+    (rise, slope) = (between(edit rng, 1.5, 2.5), between(edit rng, 0.065, 0.2))
+    short = (rise / slope, rise * one_of(edit rng, [1.0, -1.0]))
+    stretches = [(any_side(edit rng), 0.0), short][..] + any_stub(edit rng)
+    corners = route_of(edit rng, stretches)
+    ground = any_survey(edit rng, corners)
+    expect Layout(either_way(edit rng, ground), Limits {}).ramps.size == 1
+  }
+}
