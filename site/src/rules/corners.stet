@@ -172,7 +172,7 @@ fn is_blunted(profile: Profile, approach: Span, flat: Span) -> Bool {
   false
 }
 
-fn bends_both_ways(profile: Profile, span: Span) -> Bool {
+pub fn bends_both_ways(profile: Profile, span: Span) -> Bool {
   bends = List.filled_by(max(span.length() / inch - 1, 0), i => {
     across = Span { from: span.from + i * inch, to: span.from + (i + 2) * inch }
     chord(profile, across).clearance(profile.point_at(across.middle()))

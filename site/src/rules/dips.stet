@@ -1,4 +1,5 @@
 // Finds the dips, which belong to the walkway or flat that they lie in, however steep their sides.
+import ./corners { bends_both_ways }
 import ./dip_rule { are_separate, is_dip, sags_below, stays_near }
 import ./faces { Face }
 import ./geometry { Line, Point, Span, foot, inch }
@@ -30,9 +31,11 @@ pub fn find_dips(profile: Profile, faces: [Face], limits: Limits) -> List<Span> 
     done = dips.last()?.to else profile.span().from
     if low <= done { continue }
     before = Span { from: max(behind(low).from, done), to: behind(low).to }
-    if dip_between(terrain, within(starts, before), within(ends, ahead_of(low))) is some(dip) {
-      dips.push(dip)
-    }
+    (near, far) = (within(starts, before), within(ends, ahead_of(low)))
+
+    // A dip that has a foot on each side isn't widened to the route's end.
+    dip = dip_between(terrain, near, far) else dip_between(terrain, near, far, is_near_end: true)
+    if dip is some(found) { dips.push(found) }
   }
 
   dips
@@ -53,8 +56,8 @@ fn within(rims: [Rim], span: Span) -> [Rim] {
 // On a steep walkway, even a dip that's too shallow to see can make a ramp. Steps count too.
 fn ramp_starts(profile: Profile, grades: [Grade]) -> List<Int> {
   var stations = List<Int>()
-  for i in 1..grades.size {
-    if grades[i] != :level and grades[i] != grades[i - 1] {
+  for i, grade in grades {
+    if grade != :level and grades.get(i - 1) != grade {
       stations.push(profile.between(i, i + 1).middle())
     }
   }
@@ -96,8 +99,8 @@ fn lowest(ground: [Point], line: Line) -> Point {
 data Sag { line: Line, is_shallow: Bool }
 
 // Points a little way down a side may pass for rims too, so the highest pair counts, and of those
-// the narrowest.
-fn dip_between(terrain: Terrain, starts: [Rim], ends: [Rim]) -> Span? {
+// the narrowest. `is_near_end` chooses the pairs that have a rim near the route's end, or the rest.
+fn dip_between(terrain: Terrain, starts: [Rim], ends: [Rim], is_near_end: Bool = false) -> Span? {
   proved require every rim in starts + ends { terrain.profile.points.has(rim.point) }
   claim if result is some(dip) {
     is_dip(dip, terrain.profile, terrain.ramp_above)
@@ -107,8 +110,9 @@ fn dip_between(terrain: Terrain, starts: [Rim], ends: [Rim]) -> Span? {
   var highest: Sag? = none
   for start in reverse starts {
     for end in ends {
+      if end.point.station - start.point.station > widest_dip { break }
+      if is_near_end != (start.is_near_end or end.is_near_end) { continue }
       line = Line { left: start.point, right: end.point }
-      if line.run() > widest_dip { break }
       if highest is some(sag) and not is_above(line, sag.line) { continue }
       if sag_between(terrain, start, end) is some(sag) { highest = sag }
     }
@@ -151,7 +155,9 @@ fn sag_between(terrain: Terrain, start: Rim, end: Rim) -> Sag? {
 
 // Whether the line of each side, carried across, meets the other rim.
 fn comes_back(profile: Profile, start: Rim, end: Rim) -> Bool {
-  if start.has_lip and end.has_lip { return false }
+  if not start.gives_line() and not end.gives_line() { return false }
+  if start.is_near_end { return leads_alone_to(profile, end, start.point) }
+  if end.is_near_end { return leads_alone_to(profile, start, end.point) }
 
   // On exact heights, a shoulder that bends gives no line, and the other one decides.
   by_side = [start.exact_line?.clearance(end.point), end.exact_line?.clearance(start.point)]
@@ -164,6 +170,18 @@ fn comes_back(profile: Profile, start: Rim, end: Rim) -> Bool {
   may_lead_to(profile, start, end.point) and may_lead_to(profile, end, start.point)
 }
 
+// With no other side to check it, a line has to meet its own rim too. On even heights, a side that
+// bends only one way may be the top of a hump, while errors that drift bend it both ways.
+fn leads_alone_to(profile: Profile, rim: Rim, other: Point) -> Bool {
+  inner = Span { from: rim.side.from + inch, to: rim.side.to - inch }
+  if is_uneven_near(profile, rim.point.station) or bends_both_ways(profile, inner) {
+    return may_lead_to(profile, rim, other)
+  }
+
+  line = rim.exact_line else return false
+  [rim.point, other].all(point => line.clearance(point).abs() <= back_within + exactly)
+}
+
 // Unless the heights are exact, a side's line is any that's as near to it as rounding allows.
 fn may_lead_to(profile: Profile, rim: Rim, other: Point) -> Bool {
   if rim.has_lip { return true }
@@ -174,12 +192,13 @@ fn may_lead_to(profile: Profile, rim: Rim, other: Point) -> Bool {
 
 // A flat that runs straight on to the foot of a ramp has no rim, even if scatter gives it crests.
 fn drops_from(rim: Rim, bottom: Point) -> Bool {
-  rim.has_lip or -through(rim.far, bottom).clearance(rim.point) > min(rim.error, scatter)
+  not rim.gives_line() or -through(rim.far, bottom).clearance(rim.point) > min(rim.error, scatter)
 }
 
 // On exact heights scatter makes no crests, though a change of grade may hide the drop from one.
 fn is_true_crest(profile: Profile, rim: Rim, other: Rim) -> Bool {
-  other.error <= 2 * exactly and not is_uneven_near(profile, rim.point.station)
+  error = if other.is_near_end { rim.error } else { other.error }
+  error <= 2 * exactly and not is_uneven_near(profile, rim.point.station)
 }
 
 fn through(one: Point, other: Point) -> Line {

@@ -1,11 +1,11 @@
 // Finds the places that could be the rim of a dip: the ground bends down there, beside a flat.
 import ./faces { Face, faces_along }
-import ./geometry { Line, Point, Span, are_in_order, foot, inch }
+import ./geometry { Line, Point, Span, are_in_order, foot, inch, one_in_one }
 import ./grades { Grade }
 import ./profile { Profile, chord }
-import ./scatter { exactly, is_straight, rounding, waviness }
+import ./scatter { exactly, is_straight, is_uneven_near, rounding, waviness }
 
-// A dip has this much walkway or flat on each side.
+// A dip has this much walkway or flat on each side, unless the route ends first on one of them.
 const shoulder = foot
 
 // A shoulder is a poor guide to the line of uneven heights, so more is used if it's as straight.
@@ -23,8 +23,11 @@ pub data Rim {
   far: Point,         // The other end of that side.
   error: Int,         // How far the heights there seem to be out from one another.
   exact_line: Line?,  // The shoulder's line, if it's perfectly straight.
-  has_lip: Bool,      // A side with a lip in it gives no line.
+  has_lip: Bool,
+  is_near_end: Bool,  // The route ends less than a shoulder away.
 } where 0 <= error <= rounding
+
+pub fn Rim.gives_line(self) -> Bool { not @has_lip and not @is_near_end }
 
 pub spec fn are_rims_in_order(rims: [Rim]) -> Bool {
   every later in 0..rims.size {
@@ -42,7 +45,7 @@ pub table Way | sign: Int {
 pub fn Terrain.rims_along(self, spans: [Span], way: Way) -> List<Rim> {
   claim are_rims_in_order(result) and every rim in result { @profile.points.has(rim.point) }
 
-  var rims = List<Rim>(), done = @profile.span().from
+  var rims = List<Rim>(), done = @profile.span().from - 1
   for span in spans {
     invariant every rim in rims { rim.point.station <= done and @profile.points.has(rim.point) }
 
@@ -65,14 +68,17 @@ fn Terrain.rims_within(self, span: Span, way: Way) -> List<Rim> {
 }
 
 // The samples where the ground bends downward, with just the sharpest of any that share an inch.
+// It may do so just beyond the route, so each end counts as one.
 fn crests(profile: Profile, span: Span) -> List<Point> {
   claim are_in_order(result)
     and every point in result { span.has(point.station) and profile.points.has(point) }
 
   var found = List<Point>()
   for point in profile.samples_along(span) {
-    if not span.has(point.station) or sag_at(profile, point, inch) >= -exactly { continue }
-    if found.last() is some(last) and last.station / inch == point.station / inch {
+    is_end = point.station == profile.span().from or point.station == profile.span().to
+    if not span.has(point.station) { continue }
+    if not is_end and sag_at(profile, point, inch) >= -exactly { continue }
+    if not is_end and found.last() is some(last) and last.station / inch == point.station / inch {
       if sag_at(profile, last, inch / 4) <= sag_at(profile, point, inch / 4) { continue }
       _ = found.pop()
     }
@@ -96,6 +102,7 @@ fn Terrain.rim_at(self, point: Point, way: Way) -> Rim? {
   route = @profile.span()
   room = if way == :ahead { route.to - point.station } else { point.station - route.from }
   beside = Beside { station: point.station, way, room }
+  if room < shoulder { return @rim_near_end(point, beside) }
   if not @has_shoulder(beside) { return none }
 
   error = min(2 * waviness(@profile.outline(beside.up_to(shoulder))) + exactly, rounding)
@@ -113,7 +120,24 @@ fn Terrain.rim_at(self, point: Point, way: Way) -> Rim? {
   core = beside.between(inch, shoulder - inch)
   is_exact = is_straight(@profile.outline(core), exactly)
   exact_line = if is_exact { some(chord(@profile, core)) } else { none }
-  Rim { point, side, far, error, exact_line, has_lip: @has_lip(beside) }
+  Rim { point, side, far, error, exact_line, has_lip: @has_lip(beside), is_near_end: false }
+}
+
+// Whatever ground there is between such a rim and the route's end has to be flat.
+fn Terrain.rim_near_end(self, point: Point, beside: Beside) -> Rim? {
+  claim if result is some(rim) { rim.point == point }
+
+  side = beside.up_to(shoulder)
+  error = if is_uneven_near(@profile, point.station) { rounding } else { exactly }
+  for i in @profile.nearest_sample(side.from)..@profile.nearest_sample(side.to) {
+    // The ramp that a dip's side makes can run on over ground that isn't steep.
+    outer = @profile.points[if beside.way == :ahead { i + 1 } else { i }]
+    (rise, run) = ((outer.height - point.height).abs(), (outer.station - point.station).abs())
+    if @grades[i] != :level and (rise - error) * one_in_one > @ramp_above * run { return none }
+  }
+
+  far = @profile.point_at(if beside.way == :ahead { side.to } else { side.from })
+  Rim { point, side, far, error, exact_line: none, has_lip: false, is_near_end: true }
 }
 
 // A face that's right at the rim, or on a ramp, is part of the way down and not of the shoulder.
@@ -127,13 +151,10 @@ fn Terrain.has_lip(self, beside: Beside) -> Bool {
 
 fn Terrain.has_shoulder(self, beside: Beside) -> Bool {
   least = shoulder - corner_doubt
-  if beside.room < least { return false }
   is_exact = is_straight(@profile.outline(beside.up_to(least)), exactly)
 
   // Even on exact heights, the shoulder may end between two samples.
   reach = if is_exact { shoulder - inch / 2 } else { least }
-  if beside.room < reach { return false }
-
   flat = beside.between(corner_doubt, reach)
   pieces = @grades[@profile.piece_at(flat.from)..@profile.piece_at(flat.to - 1) + 1]
   if pieces.all(grade => grade == :level) { return true }

@@ -236,10 +236,18 @@ test "the foot of a sound ramp is no hollow, however short the ramp" (seed: u32)
   expect inspected(any_survey(edit rng, corners)).findings.all(one => one.kind == :steep_slope)
 }
 
-// It's too near the route's end to be a dip, and scatter makes a ramp of just one side.
+// It's too near a step to be a dip, and scatter makes a ramp of just one side.
 test "on uneven heights, a short ramp's foot excuses no more than the tilt that it gives" {
   var rng = random.new(each(30, 186))
   (side, depth) = (between(edit rng, 5.0, 11.0), between(edit rng, 0.4, 0.8))
-  corners = route_of(edit rng, [(30.0, 0.0), (side, -depth), (1.0, 0.0), (side, depth), (6.0, 0.0)])
+  corners = route_of(edit rng, [
+    (30.0, 0.0),
+    (side, -depth),
+    (1.0, 0.0),
+    (side, depth),
+    (6.0, 0.0),
+    (0.0001, -6.0),
+    (12.0, 0.0),
+  ])
   expect inspected(any_survey(edit rng, corners)).findings.any(one => one.kind == :hollow)
 }

@@ -50,7 +50,11 @@ pub spec fn is_cited_slope(
   added = steepened_by(layout, reading, limits) * one_in_one
   error = taken * run - added
   slope > limit
-    and if added <= 0 { taken == 0 } else { 2 * error <= run and (2 * error > -run or slope == limit + 1) }
+    and if added <= 0 {
+      taken == 0
+    } else {
+      2 * error <= run and (2 * error > -run or slope == limit + 1)
+    }
 }
 
 // Whether the low end of a ramp is inside a span.
