@@ -3,21 +3,86 @@ import ./geometry { Span, inch }
 import ./limits { Limits }
 import ./parts { Part }
 import ./profile { Profile }
+import ./scatter { is_uneven_along }
+
+// On uneven heights, a flat can read too long by nearly this much.
+const uneven_margin = 4 * inch
 
 // The flats between two ramps that pass as landings, but may really be too short.
 pub fn close_landings(profile: Profile, parts: [Part], limits: Limits) -> List<Span> {
-  claim every last in 0..parts.size {
-    every first in 0..last {
-      flat = Span { from: parts[first + 1].span.from, to: parts[last - 1].span.to }
-      if is_landing_between(parts, first, last) and has_little_to_spare(flat, profile, limits) {
-        result.has(flat)
-      }
+  claim has_each_close_landing(result, profile, parts, parts.size, limits)
+  claim every flat in result { has_little_to_spare(flat, profile, limits) }
+
+  var close = List<Span>(), last_ramp: Int? = none
+  for i, part in parts {
+    invariant has_each_close_landing(close, profile, parts, i, limits)
+    invariant every flat in close { has_little_to_spare(flat, profile, limits) }
+    invariant if last_ramp is some(before) { 0 <= before < i and parts[before].is_ramp() }
+    invariant every k in (last_ramp else -1) + 1..i { not parts[k].is_ramp() }
+
+    if not part.is_ramp() { continue }
+    if last_ramp is some(before) {
+      // Steps can leave several. If one is surely long enough, the rise is reset whatever the rest
+      // are.
+      flats = long_flats(parts[before + 1..i])
+      if flats.all(flat => is_close(flat, profile, limits)) { close.append(flats) }
+    }
+
+    last_ramp = i
+  }
+
+  close
+}
+
+// Each flat that isn't too short, with any walkway that's between its landings.
+fn long_flats(parts: [Part]) -> List<Span> {
+  claim if parts.size > 0 and every part in parts { part.kind is :landing | :walkway } {
+    result == [Span { from: parts[0].span.from, to: parts[parts.size - 1].span.to }]
+  }
+
+  var flats = List<Span>()
+  for i, part in parts {
+    invariant if i == 0 {
+      flats.is_empty()
+    } else if every k in 0..i { parts[k].kind is :landing | :walkway } {
+      flats == [Span { from: parts[0].span.from, to: parts[i - 1].span.to }]
+    }
+
+    if part.kind is not :landing | :walkway { continue }
+    if i > 0 and parts[i - 1].kind is :landing | :walkway {
+      flats[flats.size - 1].to = part.span.to
+    } else {
+      flats.push(part.span)
     }
   }
 
-  claim every flat in result { has_little_to_spare(flat, profile, limits) }
+  flats
+}
 
-  []
+fn is_close(flat: Span, profile: Profile, limits: Limits) -> Bool {
+  claim result == has_little_to_spare(flat, profile, limits)
+
+  spare = flat.length() - limits.min_landing
+  spare < 2 * profile.widest_spacing(flat)
+    or (spare < uneven_margin and is_uneven_along(profile, flat))
+}
+
+// This only looks at the first `count` parts.
+spec fn has_each_close_landing(
+  flats: [Span],
+  profile: Profile,
+  parts: [Part],
+  count: Int,
+  limits: Limits,
+) -> Bool {
+  every last in 0..count {
+    every first in 0..last {
+      if is_landing_between(parts, first, last) {
+        flat = Span { from: parts[first + 1].span.from, to: parts[last - 1].span.to }
+        flats.has(flat) or not has_little_to_spare(flat, profile, limits)
+      }
+    }
+  }
 }
 
 // Whether two parts are ramps, and all that's between them is one flat that passes as a landing.
@@ -31,7 +96,7 @@ spec fn is_landing_between(parts: [Part], first: Int, last: Int) -> Bool {
 
 spec fn has_little_to_spare(flat: Span, profile: Profile, limits: Limits) -> Bool {
   (points, spare) = (profile.points, flat.to - flat.from - limits.min_landing)
-  any i in 1..points.size {
+  (spare < 4 * inch and is_uneven_along(profile, flat)) or spare < 0 or any i in 1..points.size {
     flat.from <= points[i - 1].station
       and points[i].station <= flat.to
       and spare < 2 * (points[i].station - points[i - 1].station)

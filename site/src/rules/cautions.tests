@@ -1,7 +1,7 @@
 import random { Rng }
 import ./layout { Layout }
 import ./lots { any_run, any_spacings, any_survey, between, one_of, route_of }
-import ./surfaces { surveyed }
+import ./surfaces { span, sparse, surface, surveyed }
 
 fn close_on(ground: Profile) -> List<Span> {
   close_landings(ground, Layout(ground, Limits {}).parts, Limits {})
@@ -37,4 +37,44 @@ test "nor does one on rounded or scattered heights, in 998 surveys of 1,000" {
   }
 
   expect misses <= 8
+}
+
+// Two runs, with these stretches between them. The first ends at 40 in.
+fn between_runs(stretches: [(F64, F64)]) -> List<(F64, F64)> {
+  var rng = random.new(1)
+  route_of(edit rng, [(40.0, 3.0)][..] + stretches + [(40.0, 3.0)])
+}
+
+test "on uneven heights, a landing needs 4 in to spare" {
+  for (flat, count) in [(63.0, 1), (64.0, 0)] {
+    ground = surveyed(between_runs([(flat, 0.0)]), [1.0], :added([0.0, 0.02]))
+    expect close_on(ground) == List.filled(count, span(40.0, 40.0 + flat))
+  }
+}
+
+test "it's the widest spacing in the flat that counts, and not one beside it" {
+  expect close_on(sparse(between_runs([(3.0, 0.0)][..] + List.filled(62, (1.0, 0.0)))))
+    == [span(40.0, 105.0)]
+  expect close_on(sparse(between_runs([(3.0, 0.0)][..] + List.filled(63, (1.0, 0.0))))).is_empty()
+}
+
+test "a flat with a walkway in it is taken as a whole" {
+  expect close_on(surface(between_runs([(150.0, 0.0)]))).is_empty()
+  expect close_on(sparse(between_runs([(150.0, 0.0)]))) == [span(40.0, 190.0)]
+}
+
+test "a flat that's too short, or that isn't between two ramps, gets no caution" {
+  expect close_on(surface(between_runs([(59.0, 0.0)]))).is_empty()
+  expect close_on(surface([(0.0, 0.0), (60.0, 0.0), (100.0, 3.0), (160.0, 3.0)])).is_empty()
+  expect close_on(surface([(0.0, 0.0), (40.0, 3.0), (100.0, 3.0), (101.0, 9.0), (161.0, 9.0)]))
+    .is_empty()
+}
+
+test "a step beside a landing doesn't hide it, unless a longer one resets the rise anyway" {
+  landing = (60.0, 0.0)
+  step = (1.0, 6.0)
+  expect close_on(surface(between_runs([landing, step]))) == [span(40.0, 100.0)]
+  expect close_on(surface(between_runs([landing, step, landing])))
+    == [span(40.0, 100.0), span(101.0, 161.0)]
+  expect close_on(surface(between_runs([landing, step, (70.0, 0.0)]))).is_empty()
 }

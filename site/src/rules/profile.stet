@@ -150,6 +150,27 @@ pub fn Profile.samples_along(self, span: Span) -> [Point] {
   @points[@nearest_sample(span.from)..@nearest_sample(span.to) + 1]
 }
 
+// The longest of the pieces that are wholly in a span, or 0 if none is.
+pub fn Profile.widest_spacing(self, span: Span) -> Int {
+  claim every i in 0..@piece_count() {
+    if span.covers(@between(i, i + 1)) { @between(i, i + 1).length() <= result }
+  }
+
+  claim result == 0 or any i in 0..@piece_count() {
+    span.covers(@between(i, i + 1)) and @between(i, i + 1).length() == result
+  }
+
+  claim result >= 0
+
+  var widest = 0
+  for i in @nearest_sample(span.from)..@nearest_sample(span.to) {
+    piece = @between(i, i + 1)
+    if span.covers(piece) { widest = max(widest, piece.length()) }
+  }
+
+  widest
+}
+
 // The corners of the surface along a span: its two ends, and every sample between them.
 pub fn Profile.outline(self, span: Span) -> List<Point> {
   require span.from < span.to and @span().covers(span)

@@ -20,16 +20,37 @@ const uneven_within = 18 * inch
 fn is_small(bend: Int) -> Bool { inch / 100 < bend.abs() <= inch / 8 }
 
 pub fn is_uneven_near(profile: Profile, station: Int) -> Bool {
-  near = profile.samples_along(Span { from: station - uneven_within, to: station + uneven_within })
+  near = samples_near(profile, Span { from: station, to: station })
   var turns = 0, was_dip: Bool? = none
   for i in 1..near.size - 1 {
-    bend = Line { left: near[i - 1], right: near[i + 1] }.clearance(near[i])
+    bend = bend_at(near, i)
     if not is_small(bend) or was_dip == (bend > 0) { continue }
     (turns, was_dip) = (turns + 1, bend > 0)
     if turns == uneven_turns { return true }
   }
 
   false
+}
+
+// Whether they're uneven near any station of a span. For each small bend, it's enough to try the
+// last station that has it within reach.
+pub fn is_uneven_along(profile: Profile, span: Span) -> Bool {
+  near = samples_near(profile, span)
+  for i in 1..near.size - 1 {
+    if not is_small(bend_at(near, i)) { continue }
+    last = Span { from: near[i - 1].station, to: near[i].station }.middle() + uneven_within
+    if is_uneven_near(profile, min(last, span.to)) { return true }
+  }
+
+  false
+}
+
+fn samples_near(profile: Profile, span: Span) -> [Point] {
+  profile.samples_along(Span { from: span.from - uneven_within, to: span.to + uneven_within })
+}
+
+fn bend_at(samples: [Point], i: Int) -> Int {
+  Line { left: samples[i - 1], right: samples[i + 1] }.clearance(samples[i])
 }
 
 // Whether every sample is within `slack` of the line from the first to the last.

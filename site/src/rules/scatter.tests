@@ -1,3 +1,4 @@
+import random
 import ./surfaces { Flaw, inches, surface, surveyed }
 
 test "rounded and scattered heights are uneven, and exact ones aren't" {
@@ -14,4 +15,14 @@ test "exact stairs aren't uneven, and nor is a hollow beside a ramp" {
   ]
   hollow = [(0.0, 0.0), (6.0, 0.0), (12.0, -0.4), (18.0, 0.0), (26.0, 0.0), (50.0, 2.0)]
   expect not is_uneven_near(surface(each(stairs, hollow)), inches(20.0))
+}
+
+test "a span is uneven just if the heights are near some station in it" (seed: u32) {
+  var rng = random.new(seed)
+  errors = List.filled_by(97, _ => if rng.below(20) == 0 { 0.03 } else { 0.0 })
+  ground = surveyed([(0.0, 0.0), (200.0, 2.0)], [1.0, 0.5, 2.0], :added(errors))
+  (from, quarters) = (rng.below(150) * inch, rng.below(160))
+  stations = List.filled_by(quarters + 1, i => from + i * inch / 4)
+  expect is_uneven_along(ground, Span { from, to: stations[quarters] })
+    == stations.any(station => is_uneven_near(ground, station))
 }

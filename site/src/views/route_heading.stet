@@ -1,8 +1,9 @@
+import ../rules/cautions { close_landings }
 import ../rules/faces { close_spacing }
 import ../state/survey
 
-live widest_spacing =
-  List.filled_by(survey.profile.piece_count(), i => survey.profile.piece(i).run()).max() else 0
+live widest_spacing = survey.profile.widest_spacing(survey.profile.span())
+live close = close_landings(survey.profile, survey.layout.parts, survey.limits)
 
 pub view RouteHeading() {
   length = survey.profile.span().length()
@@ -26,6 +27,17 @@ pub view RouteHeading() {
   if @widest_spacing > close_spacing {
     <p class="caution">
       "Some heights are {survey.system.length(@widest_spacing)} apart, so lips and hollows between them may be missed."
+    </p>
+  }
+  if not @close.is_empty() {
+    system = survey.system
+    places = @close.map(flat => "from {system.station(flat.from)} to {system.station(flat.to)}")
+    <p class="caution">
+      if places is [place] {
+        "These heights can't settle whether the landing {place} is long enough. Measure it on site."
+      } else {
+        "These heights can't settle whether the landings {places.join(", ")} are long enough. Measure each on site."
+      }
     </p>
   }
   if length < survey.limits.straightedge {
