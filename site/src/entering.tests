@@ -1,13 +1,8 @@
 import test_tabs { BrowserTab, css, open_tab }
 import ./settings { Field }
-import ./steps { gauge, open_route, position, ramp, rows, walkway }
+import ./steps { enter, gauge, open_route, position, ramp, rows, walkway }
 
 with test_tabs
-
-fn enter(tab: BrowserTab, label: Str, text: Str) {
-  tab.type(label, text)
-  tab.press("enter")
-}
 
 fn kinds(tab: BrowserTab) -> List<Text> { tab.texts(css("#findings .row-link")) }
 

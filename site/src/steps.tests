@@ -31,6 +31,11 @@ pub fn open_route(corners: [(F64, F64)]) -> BrowserTab {
   tab
 }
 
+pub fn enter(tab: BrowserTab, label: Str, text: Str) {
+  tab.type(label, text)
+  tab.press("enter")
+}
+
 pub fn route_heading(tab: BrowserTab) -> List<Text> { tab.texts(css(".route-heading hgroup > *")) }
 
 pub fn position(tab: BrowserTab) -> Text { tab.texts(css(".position")).join("") }
