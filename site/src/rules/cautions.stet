@@ -102,3 +102,8 @@ spec fn has_little_to_spare(flat: Span, profile: Profile, limits: Limits) -> Boo
       and spare < 2 * (points[i].station - points[i - 1].station)
   }
 }
+
+// What may hide a lip that's over the limit: the surface's texture, or uneven heights.
+pub type LipDoubt = texture | uneven
+
+pub fn lip_doubt(profile: Profile, max_lip: Int) -> LipDoubt? { none }

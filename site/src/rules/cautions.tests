@@ -1,7 +1,7 @@
 import random { Rng }
 import ./layout { Layout }
 import ./lots { any_run, any_spacings, any_survey, between, one_of, route_of }
-import ./surfaces { span, sparse, surface, surveyed }
+import ./surfaces { inches, span, sparse, surface, surveyed }
 
 fn close_on(ground: Profile) -> List<Span> {
   close_landings(ground, Layout(ground, Limits {}).parts, Limits {})
@@ -77,4 +77,24 @@ test "a step beside a landing doesn't hide it, unless a longer one resets the ri
   expect close_on(surface(between_runs([landing, step, landing])))
     == [span(40.0, 100.0), span(101.0, 161.0)]
   expect close_on(surface(between_runs([landing, step, (70.0, 0.0)]))).is_empty()
+}
+
+// Errors of 0.02 in can make a lip read 0.04 in low, and 2 mm is only 0.08 in to within 0.002 in.
+test "a lip that's over its limit is found, unless a caution says that it may be missed" (
+  seed: u32,
+) {
+  var rng = random.new(seed)
+  (height, limit) = (between(edit rng, 0.0, 0.3), between(edit rng, 0.0, 0.25))
+  corners = [(0.0, 0.0), (100.0, 0.0), (101.0, height), (200.0, height)]
+  for (error, slack) in [(0.0, 0.002), (0.02, 0.04)] {
+    ground = surveyed(corners, [1.0], :added([0.0, error]))
+    excused = match lip_doubt(ground, inches(limit)) {
+      some(:texture) => 2.0 / 25.4
+      some(:uneven) => 3.0 / 16.0
+      none => limit
+    }
+
+    expect height <= excused + slack
+      or Layout(ground, Limits {}).faces.any(face => face.height > inches(limit))
+  }
 }
