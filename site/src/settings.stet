@@ -1,23 +1,19 @@
 import json { Json }
-import ./rules/faces { smallest_face }
 import ./rules/geometry { foot, inch }
 import ./rules/limits { Limits }
 import ./units { System, Unit }
 
-pub table Field     | label: Str                   | is_slope: Bool | least: Int         | most: Int {
-  max_ramp_slope    | "Steepest slope"             | true           | 0                  | 10_000
-  max_rise          | "Most rise between landings" | false          | 0                  | 1000 * foot
-  min_landing       | "Shortest landing"           | false          | inch               | 1000 * foot
-  max_landing_slope | "Steepest landing"           | true           | 0                  | 10_000
-  max_lip           | "Tallest lip"                | false          | smallest_lip_limit | 10 * foot
-  max_gap           | "Deepest hollow"             | false          | inch / 100         | 10 * foot
-  straightedge      | "Straightedge length"        | false          | 6 * inch           | 20 * foot
-  ramp_above        | "A ramp is steeper than"     | true           | 100                | 3000
-  step_above        | "A step is taller than"      | false          | inch / 4           | 10 * foot
+pub table Field     | label: Str                   | is_slope: Bool | least: Int | most: Int {
+  max_ramp_slope    | "Steepest slope"             | true           | 0          | 10_000
+  max_rise          | "Most rise between landings" | false          | 0          | 1000 * foot
+  min_landing       | "Shortest landing"           | false          | inch       | 1000 * foot
+  max_landing_slope | "Steepest landing"           | true           | 0          | 10_000
+  max_lip           | "Tallest lip"                | false          | 0          | 10 * foot
+  max_gap           | "Deepest hollow"             | false          | inch / 100 | 10 * foot
+  straightedge      | "Straightedge length"        | false          | 6 * inch   | 20 * foot
+  ramp_above        | "A ramp is steeper than"     | true           | 100        | 3000
+  step_above        | "A step is taller than"      | false          | inch / 4   | 10 * foot
 }
-
-// A stricter limit would promise lips that the page can't find.
-const smallest_lip_limit = smallest_face.ceil_div(inch / 100) * (inch / 100)
 
 pub fn Field.allows(self, value: Int) -> Bool { @least <= value <= @most }
 

@@ -1,4 +1,5 @@
 // What the heights can't settle. None of this changes a finding.
+import ./faces { smallest_face, smallest_uneven_face }
 import ./geometry { Span, inch }
 import ./limits { Limits }
 import ./parts { Part }
@@ -106,4 +107,7 @@ spec fn has_little_to_spare(flat: Span, profile: Profile, limits: Limits) -> Boo
 // What may hide a lip that's over the limit: the surface's texture, or uneven heights.
 pub type LipDoubt = texture | uneven
 
-pub fn lip_doubt(profile: Profile, max_lip: Int) -> LipDoubt? { none }
+pub fn lip_doubt(profile: Profile, max_lip: Int) -> LipDoubt? {
+  if max_lip < smallest_uneven_face and is_uneven_along(profile, profile.span()) { return :uneven }
+  if max_lip < smallest_face { :texture } else { none }
+}

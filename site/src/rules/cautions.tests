@@ -98,3 +98,16 @@ test "a lip that's over its limit is found, unless a caution says that it may be
       or Layout(ground, Limits {}).faces.any(face => face.height > inches(limit))
   }
 }
+
+test "a lip limit gets a caution just below 2 mm, or below 3/16 in if any heights are uneven" {
+  level = [(0.0, 0.0), (500.0, 0.0)]
+  exact = surface(level)
+  patched = surveyed(level, [1.0], :added(List.filled_by(501, i => {
+    if i > 490 and i % 2 == 1 { 0.02 } else { 0.0 }
+  })))
+
+  expect [0, 1999, 2000].map(limit => lip_doubt(exact, limit))
+    == [some(:texture), some(:texture), none]
+  expect [0, inches(0.187), inches(0.1875)].map(limit => lip_doubt(patched, limit))
+    == [some(:uneven), some(:uneven), none]
+}

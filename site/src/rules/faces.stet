@@ -9,7 +9,7 @@ pub const close_spacing = 4 * inch
 pub const smallest_face = 2 * millimeter
 
 // On uneven heights, so is a change of this much, which is more than rounding to 1/8 in can make.
-const smallest_uneven_face = 3 * inch / 16
+pub const smallest_uneven_face = 3 * inch / 16
 
 // Plain ground that's further apart than this says little of the grade between.
 const longest_bevel = 8 * inch

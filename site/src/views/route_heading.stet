@@ -1,9 +1,10 @@
-import ../rules/cautions { close_landings }
+import ../rules/cautions { close_landings, lip_doubt }
 import ../rules/faces { close_spacing }
 import ../state/survey
 
 live widest_spacing = survey.profile.widest_spacing(survey.profile.span())
 live close = close_landings(survey.profile, survey.layout.parts, survey.limits)
+live doubt = lip_doubt(survey.profile, survey.limits.max_lip)
 
 pub view RouteHeading() {
   length = survey.profile.span().length()
@@ -37,6 +38,14 @@ pub view RouteHeading() {
         "These heights can't settle whether the landing {place} is long enough. Measure it on site."
       } else {
         "These heights can't settle whether the landings {places.join(", ")} are long enough. Measure each on site."
+      }
+    </p>
+  }
+  if @doubt is some(cause) {
+    <p class="caution">
+      match cause {
+        :texture => "Lips of up to 2 mm (0.08 in) may be missed, whatever your limit."
+        :uneven => "Some heights are uneven, so lips of up to 3/16 in (4.8 mm) may be missed."
       }
     </p>
   }
