@@ -103,3 +103,25 @@ test "a third column isn't taken for decimals" {
   expect problem_with(each("1, 0, 0\n2, 1, 1", "1, 0,0\n2, 1,1"))
     == "Line 1 should have two columns, a distance and a height."
 }
+
+fn problem_in(text: Str, station_unit: Unit, height_unit: Unit) -> Text {
+  _ = read_heights(text, station_unit, height_unit) catch problem { return problem.message }
+  "none"
+}
+
+test "commas that could mark thousands are refused, at the first line that has one" {
+  text = "distance_mm\theight_mm\n0\t998\n25\t999\n50\t1,000\n75\t1,002"
+  expect problem_in(text, :millimeters, :millimeters)
+    == "Line 4 has “1,000”, whose comma could mark thousands. "
+      + "Remove the commas, or use a decimal point."
+}
+
+test "they're decimal marks in meters, or if one of them can't mark thousands" {
+  for (text, unit) in [
+    ("distance_m;height_m\n0;1,000\n1;1,002", Unit.meters),
+    ("distance_mm;height_mm\n0;0,000\n1000;2,000", Unit.millimeters),
+  ] {
+    piece = read_heights(text, unit, unit).piece(0)
+    expect piece.run() == meter and piece.rise() == 2000
+  }
+}
