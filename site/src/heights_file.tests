@@ -125,3 +125,40 @@ test "they're decimal marks in meters, or if one of them can't mark thousands" {
     expect piece.run() == meter and piece.rise() == 2000
   }
 }
+
+test "whole numbers that are written with thousands marks are never read as other numbers" (
+  start: i32,
+  steps: [u8],
+  is_distance: Bool,
+) {
+  (unit, between) = (each(Unit.millimeters, :inches), each("\t", ";", " ", ","))
+  var numbers: List<Int> = [Int(start) % 3000]
+  for i, step in steps + [1] { numbers.push(numbers[i] + 1 + 15 * Int(step)) }
+  lines = List.filled_by(numbers.size, i => {
+    cell = if between == "," { "\"{numbers[i].with_commas()}\"" } else { numbers[i].with_commas() }
+    if is_distance { "{cell}{between}0" } else { "{i}{between}{cell}" }
+  })
+
+  text = lines.join("\n")
+  if numbers.find_where(number => number.abs() >= 1000) is some(first) {
+    expect problem_in(text, unit, unit)
+      .starts_with("Line {first + 1} has “{numbers[first].with_commas()}”, whose")
+  } else {
+    expect read_heights(text, unit, unit).points
+        .map(point => if is_distance { point.station } else { point.height })
+      == numbers.map(number => number * unit.size)
+  }
+}
+
+test "one comma that can't mark thousands makes decimal marks of those in its own column" {
+  other = each("0,002", "-0,002", "01,002", ",002", "1000,002", "1,02", "1,0020", "1,")
+  expect read_heights("0;1,002\n1;{other}", :feet, :millimeters).points[0].height == 1002
+  expect problem_in("1,002;{other}\n2;0", :feet, :millimeters).starts_with("Line 1 has “1,002”")
+}
+
+test "each column goes by its own unit, and a heading's comma counts for nothing" {
+  text = "distance, m;height, mm\n0,500;999\n1,000;+1,002.5\n2,000;1,234,567"
+  expect problem_in(text, :meters, :millimeters).starts_with("Line 3 has “+1,002.5”, whose")
+  expect problem_in("1,000;999\n2,000;1,002", :meters, :feet).starts_with("Line 2 has “1,002”")
+  expect problem_in("0;1,002\n1,000;1,003", :feet, :meters).starts_with("Line 2 has “1,000”")
+}
