@@ -9,14 +9,32 @@ const furthest_station = 1_000_000 * meter
 const furthest_height = 10_000 * meter
 const widest_spacing = 100 * meter
 
+const signs = ascii_set("+-")
+const digits = ascii_set("0123456789")
+
 pub data Problem { message: Text }
 
-pub fn read_heights(text: Str, station_unit: Unit, height_unit: Unit) -> Profile {
+// Unless it `checks_commas`, every comma in a number is taken for a decimal mark.
+pub fn read_heights(
+  text: Str,
+  station_unit: Unit,
+  height_unit: Unit,
+  checks_commas: Bool = true,
+) -> Profile {
+  all_rows = rows_of(text)
+  rows = all_rows[if all_rows.first()?.is_heading() == true { 1 } else { 0 }..]
+  is_doubtful = [(0, station_unit), (1, height_unit)].map(((column, unit)) => {
+    checks_commas and unit != :meters and has_only_thousands_marks(rows, column)
+  })
+
   var points = List<Point>()
-  for i, row in rows_of(text) {
-    if i == 0 and row.is_heading() { continue }
+  for row in rows {
     [station, height] =
       row.cells else fail row.problem("should have two columns, a distance and a height")
+    for column, cell in row.cells {
+      if is_doubtful[column] and cell.has(',') { fail row.doubtful_comma(cell) }
+    }
+
     point = Point {
       station: row.length(station, station_unit, furthest_station),
       height: row.length(height, height_unit, furthest_height),
@@ -81,13 +99,12 @@ table unit_called(word: Str) -> Unit? {
 data Row { line: Int, cells: List<Text> }
 
 // A row that has no separator is split at its spaces. If the last row is two numbers that way, any
-// comma is a decimal mark.
+// comma is part of a number.
 fn separator_in(text: Str) -> u8 {
   if text.has(';') { return ';' }
   (before, after) = text.trim().cut_last('\n')
   words = (after else before).words().list()
-  is_spaced =
-    words.size == 2 and words.all(word => number_in(word) is not none and not word.ends_with(","))
+  is_spaced = words.size == 2 and words.all(word => is_number(word) and not word.ends_with(","))
   if is_spaced or text.has('\t') { '\t' } else { ',' }
 }
 
@@ -112,13 +129,37 @@ fn rows_of(text: Str) -> List<Row> {
 // A comma that's still in a cell is a decimal mark.
 fn number_in(cell: Str) -> F64? { cell.replace(",", ".").to_float() }
 
-fn Row.is_heading(self) -> Bool { @cells.all(cell => number_in(cell) is none) }
+// This includes one that's refused for its thousands marks.
+fn is_number(cell: Str) -> Bool {
+  number_in(if could_mark_thousands(cell) { cell.replace(",", "") } else { Text(cell) }) is not none
+}
+
+fn has_only_thousands_marks(rows: [Row], column: Int) -> Bool {
+  rows.all(row => row.cells.get(column) is not some(cell) or could_mark_thousands(cell))
+}
+
+// Whether each comma in a number could, as in "-1,002" or "12,345,678.5".
+fn could_mark_thousands(cell: Str) -> Bool {
+  if not cell.has(',') { return true }
+  groups = cell[cell.bytes.skip(0, signs)..].split(',').list()
+  1 <= groups[0].size <= 3
+    and groups[0].bytes.all(byte => byte.is_digit())
+    and not groups[0].starts_with("0")
+    and groups[1..].all(group => group.bytes.skip(0, digits) == 3)
+}
+
+fn Row.is_heading(self) -> Bool { not @cells.any(cell => is_number(cell)) }
 
 fn Row.length(self, cell: Str, unit: Unit, most: Int) -> Int {
   amount =
     number_in(cell) else fail @problem("has “{cell.first_bytes(24)}” where a number should be")
   if unit.read(amount) is some(length) and -most <= length <= most { return length }
   fail @problem("has a number that's too large to be a measurement")
+}
+
+fn Row.doubtful_comma(self, cell: Str) -> Problem {
+  advice = "Remove the commas, or use a decimal point"
+  @problem("has “{cell.first_bytes(24)}”, whose comma could mark thousands. {advice}")
 }
 
 fn Row.problem(self, what: Str) -> Problem { Problem { message: "Line {@line} {what}." } }

@@ -162,3 +162,8 @@ test "each column goes by its own unit, and a heading's comma counts for nothing
   expect problem_in("1,000;999\n2,000;1,002", :meters, :feet).starts_with("Line 2 has “1,002”")
   expect problem_in("0;1,002\n1,000;1,003", :feet, :meters).starts_with("Line 2 has “1,000”")
 }
+
+test "numbers with several marks are refused for those, and not taken for columns or a heading" {
+  expect problem_with("999,990 0\n1,000,010 0").starts_with("Line 1 has “999,990”, whose")
+  expect problem_with("1,000.5;1,002.5\n2000;3\n2001;4").starts_with("Line 1 has “1,000.5”, whose")
+}

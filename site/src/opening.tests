@@ -1,4 +1,6 @@
+import json
 import test_tabs { css, open_tab, role }
+import ./source { Source, Upload }
 import ./steps { heights, open_route, paste_route, route_heading, walkway }
 
 with test_tabs
@@ -81,4 +83,31 @@ test "a mile of heights opens, and each of its lips is found" {
   tab.click("Inspect this route")
   expect route_heading(tab) == ["Mile", "63,360 heights along 5279.92 ft"]
   expect tab.is_visible("131 findings")
+}
+
+const thousands = "distance_mm;height_mm\n0;998\n25;999\n50;1,000\n75;1,002"
+
+const doubtful_comma =
+  "Line 4 has “1,000”, whose comma could mark thousands. Remove the commas, or use a decimal point."
+
+test "heights whose commas could mark thousands can't be opened" {
+  tab = open_tab("/")
+  tab.click("Open heights")
+  tab.paste("Or paste the heights", thousands)
+  expect tab.is_visible(doubtful_comma) and tab.is_disabled("Inspect this route")
+}
+
+test "such heights that were saved before still open, with a caution" {
+  upload = Upload {
+    name: "Old",
+    text: thousands,
+    station_unit: :millimeters,
+    height_unit: :millimeters,
+  }
+
+  tab = open_tab("/")
+  tab.store(:local, "route", json.encode(Source.upload(upload)))
+  tab.reload()
+  expect route_heading(tab) == ["Old", "4 heights along 0.25 ft"]
+  expect tab.texts(css(".caution"))[0] == "This saved route may have been misread. {doubtful_comma}"
 }

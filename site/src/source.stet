@@ -11,19 +11,25 @@ pub Upload is Json
 pub type Source = example(Example) | upload(Upload)
 pub Source is Json
 
-pub data Route { name: Text, profile: Profile, is_example: Bool }
+// `problem` is why a route that was saved would be refused today.
+pub data Route { name: Text, profile: Profile, is_example: Bool, problem: Text? = none }
 
 pub fn example_route(example: Example) -> Route {
   Route { name: example.title, profile: example.profile(), is_example: true }
 }
 
-pub fn Source.route(self) -> Route {
+pub fn Source.route(self, checks_commas: Bool = true) -> Route {
   match self {
     :example(example) => example_route(example)
     :upload(upload) => Route {
       name: if upload.name.is_blank() { "Unnamed route" } else { upload.name.trim() },
-      profile: read_heights(upload.text, upload.station_unit, upload.height_unit),
+      profile: read_heights(upload.text, upload.station_unit, upload.height_unit, checks_commas: checks_commas),
       is_example: false,
     }
   }
+}
+
+// A route that was saved before commas were checked still opens, and is read as it was then.
+pub fn Source.reopened(self) -> Route {
+  @route() catch problem { Route { ..@route(checks_commas: false), problem: problem.message } }
 }

@@ -28,7 +28,7 @@ pub live rows = finding_rows(@findings, @limits, @system)
 
 // An upload is checked before it's opened, so this only fails if the saved one has been damaged.
 fn route_from(source: Source) -> Route {
-  source.route() catch _ { example_route(:library) }
+  source.reopened() catch _ { example_route(:library) }
 }
 
 pub fn open(source: Source) {

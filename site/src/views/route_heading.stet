@@ -25,6 +25,9 @@ pub view RouteHeading() {
       </a>
     }
   </header>
+  if survey.route.problem is some(problem) {
+    <p class="caution">"This saved route may have been misread. {problem}"</p>
+  }
   if @widest_spacing > close_spacing {
     <p class="caution">
       "Some heights are {survey.system.length(@widest_spacing)} apart, so lips and hollows between them may be missed."
