@@ -23,7 +23,12 @@ pub fn Source.route(self, checks_commas: Bool = true) -> Route {
     :example(example) => example_route(example)
     :upload(upload) => Route {
       name: if upload.name.is_blank() { "Unnamed route" } else { upload.name.trim() },
-      profile: read_heights(upload.text, upload.station_unit, upload.height_unit, checks_commas: checks_commas),
+      profile: read_heights(
+        upload.text,
+        upload.station_unit,
+        upload.height_unit,
+        checks_commas: checks_commas,
+      ),
       is_example: false,
     }
   }
@@ -31,5 +36,7 @@ pub fn Source.route(self, checks_commas: Bool = true) -> Route {
 
 // A route that was saved before commas were checked still opens, and is read as it was then.
 pub fn Source.reopened(self) -> Route {
-  @route() catch problem { Route { ..@route(checks_commas: false), problem: problem.message } }
+  @route() catch problem {
+    Route { ..@route(checks_commas: false), problem: problem.message }
+  }
 }

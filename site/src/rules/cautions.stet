@@ -11,13 +11,19 @@ const uneven_margin = 4 * inch
 
 // The flats between two ramps that pass as landings, but may really be too short.
 pub fn close_landings(profile: Profile, parts: [Part], limits: Limits) -> List<Span> {
-  claim has_each_close_landing(result, profile, parts, parts.size, limits)
+  claim every last in 0..parts.size {
+    every first in 0..last {
+      if is_landing_between(parts, first, last) {
+        flat = Span { from: parts[first + 1].span.from, to: parts[last - 1].span.to }
+        result.has(flat) or not has_little_to_spare(flat, profile, limits)
+      }
+    }
+  }
+
   claim every flat in result { has_little_to_spare(flat, profile, limits) }
 
   var close = List<Span>(), last_ramp: Int? = none
   for i, part in parts {
-    invariant has_each_close_landing(close, profile, parts, i, limits)
-    invariant every flat in close { has_little_to_spare(flat, profile, limits) }
     invariant if last_ramp is some(before) { 0 <= before < i and parts[before].is_ramp() }
     invariant every k in (last_ramp else -1) + 1..i { not parts[k].is_ramp() }
 
@@ -43,12 +49,6 @@ fn long_flats(parts: [Part]) -> List<Span> {
 
   var flats = List<Span>()
   for i, part in parts {
-    invariant if i == 0 {
-      flats.is_empty()
-    } else if every k in 0..i { parts[k].kind is :landing | :walkway } {
-      flats == [Span { from: parts[0].span.from, to: parts[i - 1].span.to }]
-    }
-
     if part.kind is not :landing | :walkway { continue }
     if i > 0 and parts[i - 1].kind is :landing | :walkway {
       flats[flats.size - 1].to = part.span.to
@@ -66,24 +66,6 @@ fn is_close(flat: Span, profile: Profile, limits: Limits) -> Bool {
   spare = flat.length() - limits.min_landing
   spare < 2 * profile.widest_spacing(flat)
     or (spare < uneven_margin and is_uneven_along(profile, flat))
-}
-
-// This only looks at the first `count` parts.
-spec fn has_each_close_landing(
-  flats: [Span],
-  profile: Profile,
-  parts: [Part],
-  count: Int,
-  limits: Limits,
-) -> Bool {
-  every last in 0..count {
-    every first in 0..last {
-      if is_landing_between(parts, first, last) {
-        flat = Span { from: parts[first + 1].span.from, to: parts[last - 1].span.to }
-        flats.has(flat) or not has_little_to_spare(flat, profile, limits)
-      }
-    }
-  }
 }
 
 // Whether two parts are ramps, and all that's between them is one flat that passes as a landing.

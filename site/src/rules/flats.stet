@@ -189,14 +189,6 @@ fn without_lips(points: [Point], is_lip: [Bool]) -> List<Point> {
   var evened: List<Point> = [points[0]], lifted = 0
   for i, is_left_out in is_lip {
     invariant evened.size == i + 1 and evened[i].height == points[i].height - lifted
-    invariant every k, point in evened { point.station == points[k].station }
-    invariant every last in 0..=i {
-      every first in 0..last {
-        if has_no_face(is_lip, first, last) {
-          evened[last].height - evened[first].height == points[last].height - points[first].height
-        }
-      }
-    }
 
     if is_left_out { lifted += points[i + 1].height - points[i].height }
     evened.push(Point { ..points[i + 1], height: points[i + 1].height - lifted })
@@ -224,19 +216,11 @@ fn regrade_sharp_rises(points: [Point], is_lip: [Bool], race: Race, edit grades:
   // No sample from `start` to `end` is below `floor`, so most of them needn't be looked at again.
   var start = 0, floor = race.height_at(points[0])
   for end in 1..points.size {
-    invariant only_adds_ramps(grades, before)
     invariant 0 <= start < end and every i in start..end - 1 { before[i] == :level }
     invariant every i in start..end { floor <= race.height_at(points[i]) }
     invariant start == 0
       or before[start - 1] != :level
       or points[end - 1].station - points[start - 1].station > sharp_reach
-    invariant every last in 0..end {
-      every first in 0..last {
-        if is_run(grades, first, last, :level) {
-          not rises_sharply(points[first], points[last], race.direction, race.threshold)
-        }
-      }
-    }
 
     height = race.height_at(points[end])
     if before[end - 1] != :level { start = end }

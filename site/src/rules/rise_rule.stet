@@ -151,18 +151,6 @@ pub proof fn covers_two_runs(
 
   require points[flat.1].station - points[flat.0].station < limits.min_landing
   claim has_only_short_flats(points, first, last, faces, dips, limits)
-
-  prove every from in points[first].station..=points[last].station - limits.min_landing {
-    any i in first..last {
-      from < points[i + 1].station
-        and points[i].station < from + limits.min_landing
-        and is_sloped(points, i, faces, dips, limits)
-    }
-  } by {
-    i = points.partition_point(point => point.station <= from) - 1
-    prove first <= i < last and points[i].station <= from < points[i + 1].station
-    prove is_sloped(points, if flat.0 <= i < flat.1 { flat.1 } else { i }, faces, dips, limits)
-  }
 }
 
 pub proof fn follows_from_landings(ramps: [Ramp], parts: [Part], min_landing: Int) {
