@@ -29,8 +29,7 @@ pub fn close_landings(profile: Profile, parts: [Part], limits: Limits) -> List<S
 
     if not part.is_ramp() { continue }
     if last_ramp is some(before) {
-      // Steps can leave several. If one is surely long enough, the rise is reset whatever the rest
-      // are.
+      // Steps can leave several, and one that's surely long enough resets the rise by itself.
       flats = long_flats(parts[before + 1..i])
       if flats.all(flat => is_close(flat, profile, limits)) { close.append(flats) }
     }
