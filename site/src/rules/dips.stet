@@ -175,7 +175,7 @@ fn comes_back(profile: Profile, start: Rim, end: Rim) -> Bool {
 fn leads_alone_to(profile: Profile, rim: Rim, other: Point) -> Bool {
   inner = Span { from: rim.side.from + inch, to: rim.side.to - inch }
   if is_uneven_near(profile, rim.point.station) or bends_both_ways(profile, inner) {
-    return may_lead_to(profile, rim, other)
+    return may_lead_to(profile, rim, other) and may_lead_to(profile, rim.lengthened(profile), other)
   }
 
   line = rim.exact_line else return false

@@ -29,6 +29,18 @@ pub data Rim {
 
 pub fn Rim.gives_line(self) -> Bool { not @has_lip and not @is_near_end }
 
+// A point a little way down a ramp can pass for a rim, and tilts a short side. So this gives it a
+// side of 2 ft, if the ground past that doubt is straight so far.
+pub fn Rim.lengthened(self, profile: Profile) -> Rim {
+  way = if @far.station > @point.station { Way.ahead } else { :behind }
+  beside = beside_of(@point, way, profile.span())
+  onward = profile.outline(beside.between(2 * corner_doubt, 2 * shoulder))
+  if @side.length() > 2 * shoulder or not is_straight(onward, rounding) { return self }
+
+  side = beside.up_to(2 * shoulder)
+  Rim { ..self, side, far: profile.point_at(way.far_end(side)) }
+}
+
 pub spec fn are_rims_in_order(rims: [Rim]) -> Bool {
   every later in 0..rims.size {
     every earlier in 0..later { rims[earlier].point.station < rims[later].point.station }
@@ -40,6 +52,8 @@ pub table Way | sign: Int {
   behind      | -1
   ahead       | 1
 }
+
+fn Way.far_end(self, side: Span) -> Int { if self == :ahead { side.to } else { side.from } }
 
 // The spans have to be in order. They may overlap, and each rim is returned once.
 pub fn Terrain.rims_along(self, spans: [Span], way: Way) -> List<Rim> {
@@ -99,10 +113,8 @@ fn sag_at(profile: Profile, point: Point, reach: Int) -> Int {
 fn Terrain.rim_at(self, point: Point, way: Way) -> Rim? {
   claim if result is some(rim) { rim.point == point }
 
-  route = @profile.span()
-  room = if way == :ahead { route.to - point.station } else { point.station - route.from }
-  beside = Beside { station: point.station, way, room }
-  if room < shoulder { return @rim_near_end(point, beside) }
+  beside = beside_of(point, way, @profile.span())
+  if beside.room < shoulder { return @rim_near_end(point, beside) }
   if not @has_shoulder(beside) { return none }
 
   error = min(2 * waviness(@profile.outline(beside.up_to(shoulder))) + exactly, rounding)
@@ -110,11 +122,11 @@ fn Terrain.rim_at(self, point: Point, way: Way) -> Rim? {
   // It has to stay straight a little further, or the side could end just past a corner.
   length = longer_sides.first_where(length => {
     further = length + 2 * corner_doubt
-    further <= room and is_straight(@profile.outline(beside.up_to(further)), error)
+    further <= beside.room and is_straight(@profile.outline(beside.up_to(further)), error)
   })
 
   side = beside.up_to(length else shoulder)
-  far = @profile.point_at(if way == :ahead { side.to } else { side.from })
+  far = @profile.point_at(way.far_end(side))
 
   // A corner that falls between two samples bends the very end of a shoulder.
   core = beside.between(inch, shoulder - inch)
@@ -136,7 +148,7 @@ fn Terrain.rim_near_end(self, point: Point, beside: Beside) -> Rim? {
     if @grades[i] != :level and (rise - error) * one_in_one > @ramp_above * run { return none }
   }
 
-  far = @profile.point_at(if beside.way == :ahead { side.to } else { side.from })
+  far = @profile.point_at(beside.way.far_end(side))
   Rim { point, side, far, error, exact_line: none, has_lip: false, is_near_end: true }
 }
 
@@ -167,6 +179,10 @@ fn Terrain.has_shoulder(self, beside: Beside) -> Bool {
 
 // The ground on one side of a station. The route ends after `room`, and so do these spans.
 data Beside { station: Int, way: Way, room: Int }
+
+fn beside_of(point: Point, way: Way, route: Span) -> Beside {
+  Beside { station: point.station, way, room: (way.far_end(route) - point.station).abs() }
+}
 
 fn Beside.between(self, nearest: Int, furthest: Int) -> Span {
   (near, far) = (@station + @way.sign * nearest, @station + @way.sign * min(furthest, @room))

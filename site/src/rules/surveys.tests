@@ -228,12 +228,21 @@ test "on uneven heights, 99 hollows of 100 are found, though their sides are nea
   expect misses <= 5
 }
 
-test "the foot of a sound ramp is no hollow, however short the ramp" (seed: u32) {
+fn expect_sound_foot(seed: u32) {
   var rng = random.new(seed)
   slope = between(edit rng, 0.065, 0.083) * one_of(edit rng, [1.0, -1.0])
   length = one_of(edit rng, [between(edit rng, 16.0, 24.0), 60.0])
   corners = route_of(edit rng, [(30.0, 0.0), (length, length * slope), (30.0, 0.0)])
   expect inspected(any_survey(edit rng, corners)).findings.all(one => one.kind == :steep_slope)
+}
+
+test "the foot of a sound ramp is no hollow, however short the ramp" (seed: u32) {
+  expect_sound_foot(seed)
+}
+
+// In these, a point just below the ramp's top passes for a rim, whose line meets the route's end.
+test "a short ramp and the flat from there to the route's end aren't a dip" {
+  expect_sound_foot(each(806, 2050, 2612, 181_569_396, 2_956_289_203))
 }
 
 // It's too near a step to be a dip, and scatter makes a ramp of just one side.
