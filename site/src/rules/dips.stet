@@ -32,9 +32,13 @@ pub fn find_dips(profile: Profile, faces: [Face], limits: Limits) -> List<Span> 
     if low <= done { continue }
     before = Span { from: max(behind(low).from, done), to: behind(low).to }
     (near, far) = (within(starts, before), within(ends, ahead_of(low)))
+    var dip = dip_between(terrain, near, far)
 
-    // A dip that has a foot on each side isn't widened to the route's end.
-    dip = dip_between(terrain, near, far) else dip_between(terrain, near, far, is_near_end: true)
+    // A dip that has a foot on each side is still one, though it's too deep from the route's end.
+    if dip is none and (near.any(rim => rim.is_near_end) or far.any(rim => rim.is_near_end)) {
+      dip = dip_between(terrain, away_from_ends(near), away_from_ends(far))
+    }
+
     if dip is some(found) { dips.push(found) }
   }
 
@@ -52,6 +56,8 @@ fn within(rims: [Rim], span: Span) -> [Rim] {
   first = rims.partition_point(rim => rim.point.station < span.from)
   rims[first..rims.partition_point(rim => rim.point.station <= span.to)]
 }
+
+fn away_from_ends(rims: [Rim]) -> List<Rim> { rims.filter(rim => not rim.is_near_end) }
 
 // On a steep walkway, even a dip that's too shallow to see can make a ramp. Steps count too.
 fn ramp_starts(profile: Profile, grades: [Grade]) -> List<Int> {
@@ -99,8 +105,8 @@ fn lowest(ground: [Point], line: Line) -> Point {
 data Sag { line: Line, is_shallow: Bool }
 
 // Points a little way down a side may pass for rims too, so the highest pair counts, and of those
-// the narrowest. `is_near_end` chooses the pairs that have a rim near the route's end, or the rest.
-fn dip_between(terrain: Terrain, starts: [Rim], ends: [Rim], is_near_end: Bool = false) -> Span? {
+// the narrowest.
+fn dip_between(terrain: Terrain, starts: [Rim], ends: [Rim]) -> Span? {
   proved require every rim in starts + ends { terrain.profile.points.has(rim.point) }
   claim if result is some(dip) {
     is_dip(dip, terrain.profile, terrain.ramp_above)
@@ -110,9 +116,8 @@ fn dip_between(terrain: Terrain, starts: [Rim], ends: [Rim], is_near_end: Bool =
   var highest: Sag? = none
   for start in reverse starts {
     for end in ends {
-      if end.point.station - start.point.station > widest_dip { break }
-      if is_near_end != (start.is_near_end or end.is_near_end) { continue }
       line = Line { left: start.point, right: end.point }
+      if line.run() > widest_dip { break }
       if highest is some(sag) and not is_above(line, sag.line) { continue }
       if sag_between(terrain, start, end) is some(sag) { highest = sag }
     }

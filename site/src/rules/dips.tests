@@ -455,3 +455,8 @@ test "the ground between a hump and the route's end isn't a dip" {
   crown = List.filled_by(49, i => (12.0 + F64(i), 1.8 * F64(i * (48 - i)) / 576.0))
   expect dips_of([(0.0, 0.0)][..] + crown + [(160.0, 0.0)]).is_empty()
 }
+
+test "a dip near the route's end is taken whole, though its middle nearly comes back" {
+  corners = [(0.0, 0.0), (100.0, 0.0), (121.0, -0.57), (124.0, -0.19), (144.0, -0.51), (148.0, 0.0)]
+  expect dips_of(corners) == [span(100.0, 148.0)]
+}
