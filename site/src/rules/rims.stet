@@ -53,7 +53,9 @@ pub table Way | sign: Int {
   ahead       | 1
 }
 
-fn Way.far_end(self, side: Span) -> Int { if self == :ahead { side.to } else { side.from } }
+fn Way.far_end(self, side: Span) -> Int {
+  if self == :ahead { side.to } else { side.from }
+}
 
 // The spans have to be in order. They may overlap, and each rim is returned once.
 pub fn Terrain.rims_along(self, spans: [Span], way: Way) -> List<Rim> {
