@@ -6,7 +6,7 @@ import ./limits { Limits }
 import ./parts { Part }
 import ./profile { Profile }
 import ./reading { Reading }
-import ./verdicts { is_cited_slope, judge_gap, judge_slope }
+import ./verdicts { is_own_slope, judge_gap, judge_slope }
 
 // All that an inspection has to go on.
 pub spec data Evidence { profile: Profile, readings: [Reading], layout: Layout, limits: Limits }
@@ -89,7 +89,7 @@ pub spec fn is_steep_reading(
   verdict.outcome == :over
     and failure.kind == verdict.kind
     and failure.span == reading.support
-    and is_cited_slope(failure.worst, verdict.limit, reading, layout, limits)
+    and is_own_slope(failure.worst, reading, layout, limits)
     and failure.worst_at == middle_of(reading.edge.span)
 }
 

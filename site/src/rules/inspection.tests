@@ -329,7 +329,27 @@ test "whatever lips and steps are on a slope or at its ends, it's cited at its o
   expect steep.map(one => one.2).max() is some(worst) and (worst - slope).abs() <= 2
 }
 
-test "a slope that only just fails across a lip isn't cited at its limit" {
-  corners = [(0.0, 0.0), (60.0, 5.0), (61.0, 5.5834), (121.0, 10.5834)]
-  expect found(corners).filter(one => one.0 == :steep_slope).map(one => one.2) == [834]
+// A ramp of 8 ft between level ground, with a lip on it.
+fn lipped_ramp(slope: F64, lip: F64 = 0.5, at: F64 = 48.0) -> List<(F64, F64)> {
+  var rng = random.new(1)
+  run = on_grade([(at, 0.0), (1.0, lip), (95.0 - at, 0.0)], slope)
+  route_of(edit rng, [(120.0, 0.0)][..] + run + [(120.0, 0.0)])
+}
+
+test "1 in 12 passes with a listed lip" {
+  expect found(lipped_ramp(1.0 / 12.0)).map(one => (one.0, one.1)) == [(:lip, span(168.0, 169.0))]
+  expect kinds_under(24, [(0.0, 0.0), (60.0, 5.0), (61.0, 5.5834), (121.0, 10.5834)]) == [Kind.lip]
+}
+
+test "a slope that only just fails across a lip is cited at its own grade" {
+  slope = each(834, 835)
+  steep = found(lipped_ramp(F64(slope) / 10_000.0)).filter(one => one.0 == :steep_slope)
+  expect steep.map(one => one.2) == [slope]
+}
+
+test "1 in 12 passes with any lip and any straightedge, up or down" (seed: u32) {
+  var rng = random.new(seed)
+  (lip, at) = (between(edit rng, 0.3, 1.9) * one_of(edit rng, [1.0, -1.0]), rng.between(30, 65))
+  corners = lipped_ramp(one_of(edit rng, [1.0, -1.0]) / 12.0, lip: lip, at: F64(at))
+  expect not kinds_under(one_of(edit rng, [6, 12, 24, 48, 120]), corners).has(:steep_slope)
 }

@@ -15,7 +15,7 @@ pub data Reading {
   deepest: Point,  // The ground under that gap.
   hollow: Span,    // Between the nearest points that it touches on each side of that gap.
   overhang: Int,   // The most room beneath an end that sticks out past its support.
-} where support.from <= support.to and hollow.from <= hollow.to
+} where support.from < support.to and hollow.from <= hollow.to and slope == edge.underside.slope()
 
 pub fn read_at(profile: Profile, sample: Int, length: Int) -> Reading {
   require 0 <= sample < profile.points.size

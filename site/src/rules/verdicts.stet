@@ -37,24 +37,15 @@ spec fn steepened_by(layout: Layout, reading: Reading, limits: Limits) -> Int {
   })
 }
 
-// Whether a slope is the nearest one over `limit` to what was read, less what listed lips and steps
-// add to that.
-pub spec fn is_cited_slope(
-  slope: Int,
-  limit: Int,
-  reading: Reading,
-  layout: Layout,
-  limits: Limits,
-) -> Bool {
-  (taken, run) = (reading.slope.abs() - slope, reading.support.to - reading.support.from)
-  added = steepened_by(layout, reading, limits) * one_in_one
-  error = taken * run - added
-  slope > limit
-    and if added <= 0 {
-      taken == 0
-    } else {
-      2 * error <= run and (2 * error > -run or slope == limit + 1)
-    }
+// Whether a slope is the nearest one to the underside's, less what listed lips and steps add to
+// that. A half goes to the steeper.
+pub spec fn is_own_slope(slope: Int, reading: Reading, layout: Layout, limits: Limits) -> Bool {
+  (left, right) = (reading.edge.underside.left, reading.edge.underside.right)
+  (rise, run) = ((right.height - left.height).abs(), right.station - left.station)
+  (added, apart) =
+    (steepened_by(layout, reading, limits), reading.support.to - reading.support.from)
+  error = slope * run * apart - (rise * apart - added * run) * one_in_one
+  if added <= 0 { slope == reading.slope.abs() } else { -run * apart < 2 * error <= run * apart }
 }
 
 // Whether the low end of a ramp is inside a span.
@@ -78,11 +69,8 @@ pub fn judge_slope(reading: Reading, layout: Layout, limits: Limits) -> Verdict 
       (Kind.steep_slope, limits.max_ramp_slope)
     }
 
-  // A slope that's over its limit fails, unless listed lips and steps prop it up by that much.
-  claim (result.outcome == :over)
-    == (result.value > result.limit
-      and (result.value - result.limit) * (reading.support.to - reading.support.from)
-        > steepened_by(layout, reading, limits) * one_in_one)
+  // A slope fails just if it's over its limit without the listed lips and steps that prop it up.
+  claim (result.outcome == :over) == (own_slope(reading, layout, limits) > result.limit)
 
   part = layout.part_at(reading.edge.span.from)
   verdict = if part.kind == :landing and part.span.covers(reading.edge.span) {
@@ -91,30 +79,35 @@ pub fn judge_slope(reading: Reading, layout: Layout, limits: Limits) -> Verdict 
     Verdict(:steep_slope, reading.slope.abs(), limits.max_ramp_slope)
   }
 
-  excess = verdict.value - verdict.limit
-  if excess <= 0 { return verdict }
-
-  is_explained =
-    excess * reading.support.length() <= tilt_of_faces(reading, layout, limits) * one_in_one
-  Verdict { ..verdict, outcome: if is_explained { :across_face } else { :over } }
+  is_explained = verdict.outcome == :over and own_slope(reading, layout, limits) <= verdict.limit
+  if is_explained { Verdict { ..verdict, outcome: :across_face } } else { verdict }
 }
 
-// What a position's slope is cited at, if it fails. Faces that run against it never make it steeper
-// than the level shows, and rounding never makes it look like a tie.
+// What a position's slope is cited at, if it fails.
 pub fn cited_slope(reading: Reading, layout: Layout, limits: Limits) -> Int? {
-  spec judged = judge_slope(reading, layout, limits)
-  claim (result is none) == (judged.outcome != :over)
-  claim if result is some(slope) {
-    every other: Int {
-      (other == slope) == is_cited_slope(other, judged.limit, reading, layout, limits)
-    }
+  claim (result is none) == (judge_slope(reading, layout, limits).outcome != :over)
+  claim if result is some(slope) { slope == own_slope(reading, layout, limits) }
+
+  if judge_slope(reading, layout, limits).outcome != :over { return none }
+  own_slope(reading, layout, limits)
+}
+
+// A position's slope without its listed lips and steps. It's rounded only once, or 1 in 12 could
+// fail across a lip. Faces that run against it never make it steeper than the level shows.
+pub fn own_slope(reading: Reading, layout: Layout, limits: Limits) -> Int {
+  claim every slope: Int {
+    (slope == result) == is_own_slope(slope, reading, layout, limits)
   }
 
-  verdict = judge_slope(reading, layout, limits)
-  if verdict.outcome != :over { return none }
-  (tilt, run) = (tilt_of_faces(reading, layout, limits), reading.support.length())
-  if tilt <= 0 { return verdict.value }
-  max(verdict.value - (2 * tilt * one_in_one + run) / (2 * run), verdict.limit + 1)
+  claim result <= reading.slope.abs()
+
+  tilt = tilt_of_faces(reading, layout, limits)
+  if tilt <= 0 { return reading.slope.abs() }
+
+  (line, apart) = (reading.edge.underside, i128(reading.support.length()))
+  rise = i128(line.rise().abs()) * apart - i128(tilt) * i128(line.run())
+  run = i128(line.run()) * apart
+  Int((2 * rise * one_in_one + run).floor_div(2 * run))
 }
 
 pub fn judge_gap(reading: Reading, profile: Profile, layout: Layout, limits: Limits) -> Verdict {
