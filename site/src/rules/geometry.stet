@@ -1,3 +1,5 @@
+import json { Json }
+
 // Every length is a whole number of micrometers. Inches and millimeters are both exact in those, so
 // no rounding error can decide whether a reading is over its limit.
 pub const millimeter = 1000
@@ -19,6 +21,7 @@ pub spec fn are_in_order(points: [Point]) -> Bool {
 
 // A stretch of the route between two stations, which includes both.
 pub data Span { from: Int, to: Int }
+pub Span is Json
 
 pub fn Span.length(self) -> Int { @to - @from }
 pub fn Span.middle(self) -> Int { @from + @length() / 2 }

@@ -1,0 +1,39 @@
+// Routes and marks that the tests of marks share. Lengths are in feet, and slopes in percent.
+import ./geometry { Span }
+import ./marks { Mark, Marks, StreetGrade }
+import ./surfaces { inches }
+
+pub fn feet(count: F64) -> Int { inches(12.0 * count) }
+
+pub fn stretch(from: F64, to: F64) -> Span { Span { from: feet(from), to: feet(to) } }
+
+// The corners, in inches, of a route that's made of these lengths and slopes.
+pub fn graded(stretches: [(F64, F64)]) -> List<(F64, F64)> {
+  var corners: List<(F64, F64)> = [(0.0, 0.0)]
+  for i, (length, slope) in stretches {
+    corners.push((corners[i].0 + 12.0 * length, corners[i].1 + 0.12 * length * slope))
+  }
+
+  corners
+}
+
+// A street and its gutter, a curb ramp, a flat, a hill, and level ground.
+pub fn block(gutter: F64 = -4.0, flat: F64 = 6.0, hill: F64 = 7.0) -> List<(F64, F64)> {
+  graded([(15.0, -2.0), (2.0, gutter), (7.0, 7.5), (flat, 1.0), (100.0, hill), (10.0, 0.0)])
+}
+
+pub fn crossing(from: F64, to: F64) -> Mark { Mark { kind: :crossing, span: stretch(from, to) } }
+
+pub fn street(from: F64, to: F64, percent: F64) -> Mark {
+  hundredths = (percent * 100.0).round().to_int() else panic("that's a small number")
+  grade = StreetGrade.of(hundredths) else panic("a street may have that grade")
+  Mark { kind: :street(grade), span: stretch(from, to) }
+}
+
+pub fn marks_of(all: [Mark]) -> Marks {
+  var made = Marks()
+  for mark in all { made = made.with_mark(mark) catch _ { panic("they don't overlap") } }
+  made
+}
+
+pub fn block_marks(grade: F64 = 7.0) -> List<Mark> { [crossing(0.0, 17.0), street(30.0, 130.0, grade)] }
