@@ -19,7 +19,7 @@ pub fn finding_rows(findings: [Finding], limits: Limits, system: System) -> List
 
   List.filled_by(findings.size, i => {
     finding = findings[i]
-    limit = limit_for(finding.kind, limits)
+    limit = limit_for(finding, limits)
     FindingRow {
       number: i + 1,
       finding: finding.kind.title,
@@ -31,9 +31,11 @@ pub fn finding_rows(findings: [Finding], limits: Limits, system: System) -> List
   })
 }
 
-fn limit_for(kind: Kind, limits: Limits) -> Int {
-  match kind {
+fn limit_for(finding: Finding, limits: Limits) -> Int {
+  match finding.kind {
     :steep_slope => limits.max_ramp_slope
+    :steep_crossing => limits.max_crossing_slope
+    :steep_street => finding.street_limit
     :tall_ramp => limits.max_rise
     :short_landing => limits.min_landing
     :sloped_landing => limits.max_landing_slope
@@ -88,7 +90,7 @@ pub fn findings_csv(findings: [Finding], limits: Limits, system: System) -> Text
     "Unit",
   ])
   for i, finding in findings {
-    (unit, limit) = (system.unit_for(finding.kind), limit_for(finding.kind, limits))
+    (unit, limit) = (system.unit_for(finding.kind), limit_for(finding, limits))
     out.write_row([
       "{i + 1}",
       finding.kind.title,

@@ -1,16 +1,22 @@
 import ./rules/geometry { Span, foot, inch }
 
 // No two limits are alike, so that one can't be shown for another.
-const entered = Limits { max_lip: inch / 8, max_gap: 3 * inch / 8 }
+const entered = Limits { max_lip: inch / 8, max_gap: 3 * inch / 8, max_crossing_slope: 450 }
 
 fn finding(kind: Kind, worst: Int) -> Finding {
   Finding { kind, span: Span { from: foot, to: 3 * foot }, worst, worst_at: 2 * foot }
 }
 
 const one_of_each: List<Finding> = [
-  finding(:steep_slope, 900), finding(:tall_ramp, 31 * inch), finding(:short_landing, 48 * inch),
-  finding(:sloped_landing, 250), finding(:step, 6 * inch), finding(:lip, inch / 2),
+  finding(:steep_slope, 900),
+  finding(:tall_ramp, 31 * inch),
+  finding(:short_landing, 48 * inch),
+  finding(:sloped_landing, 250),
+  finding(:step, 6 * inch),
+  finding(:lip, inch / 2),
   finding(:hollow, 3 * inch / 4),
+  finding(:steep_crossing, 600),
+  Finding { ..finding(:steep_street, 750), street_limit: 700 },
 ]
 
 test "each kind of finding is listed with its own limit and unit" {
@@ -23,6 +29,8 @@ test "each kind of finding is listed with its own limit and unit" {
     "Step: 6.00 in, at most 0.125 in",
     "Lip: 0.50 in, at most 0.125 in",
     "Hollow: 0.75 in, at most 0.375 in",
+    "Crossing too steep: 6.00%, at most 4.5%",
+    "Steeper than the street: 7.50%, at most 7%",
   ]
 }
 
@@ -36,5 +44,7 @@ test "so is each in a metric download" {
     "5,Step,0.305,0.914,152.4,3.175,mm",
     "6,Lip,0.305,0.914,12.7,3.175,mm",
     "7,Hollow,0.305,0.914,19.1,9.525,mm",
+    "8,Crossing too steep,0.305,0.914,6.00,4.5,%",
+    "9,Steeper than the street,0.305,0.914,7.50,7,%",
   ]
 }

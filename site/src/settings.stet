@@ -3,16 +3,17 @@ import ./rules/geometry { foot, inch }
 import ./rules/limits { Limits }
 import ./units { System, Unit }
 
-pub table Field     | label: Str                   | is_slope: Bool | least: Int | most: Int {
-  max_ramp_slope    | "Steepest slope"             | true           | 0          | 10_000
-  max_rise          | "Most rise between landings" | false          | 0          | 1000 * foot
-  min_landing       | "Shortest landing"           | false          | inch       | 1000 * foot
-  max_landing_slope | "Steepest landing"           | true           | 0          | 10_000
-  max_lip           | "Tallest lip"                | false          | 0          | 10 * foot
-  max_gap           | "Deepest hollow"             | false          | inch / 100 | 10 * foot
-  straightedge      | "Straightedge length"        | false          | 6 * inch   | 20 * foot
-  ramp_above        | "A ramp is steeper than"     | true           | 100        | 3000
-  step_above        | "A step is taller than"      | false          | inch / 4   | 10 * foot
+pub table Field      | label: Str                   | is_slope: Bool | least: Int | most: Int {
+  max_ramp_slope     | "Steepest slope"             | true           | 0          | 10_000
+  max_rise           | "Most rise between landings" | false          | 0          | 1000 * foot
+  min_landing        | "Shortest landing"           | false          | inch       | 1000 * foot
+  max_landing_slope  | "Steepest landing"           | true           | 0          | 10_000
+  max_crossing_slope | "Steepest crossing"          | true           | 0          | 10_000
+  max_lip            | "Tallest lip"                | false          | 0          | 10 * foot
+  max_gap            | "Deepest hollow"             | false          | inch / 100 | 10 * foot
+  straightedge       | "Straightedge length"        | false          | 6 * inch   | 20 * foot
+  ramp_above         | "A ramp is steeper than"     | true           | 100        | 3000
+  step_above         | "A step is taller than"      | false          | inch / 4   | 10 * foot
 }
 
 pub fn Field.allows(self, value: Int) -> Bool { @least <= value <= @most }
@@ -32,6 +33,7 @@ pub fn value_of(limits: Limits, field: Field) -> Int {
     :max_rise => limits.max_rise
     :min_landing => limits.min_landing
     :max_landing_slope => limits.max_landing_slope
+    :max_crossing_slope => limits.max_crossing_slope
     :max_lip => limits.max_lip
     :max_gap => limits.max_gap
     :straightedge => limits.straightedge
@@ -51,6 +53,7 @@ pub fn with_value(limits: Limits, field: Field, value: Int) -> Limits {
     :max_rise => Limits { ..limits, max_rise: value }
     :min_landing => Limits { ..limits, min_landing: value }
     :max_landing_slope => Limits { ..limits, max_landing_slope: value }
+    :max_crossing_slope => Limits { ..limits, max_crossing_slope: value }
     :max_lip => Limits { ..limits, max_lip: value }
     :max_gap => Limits { ..limits, max_gap: value }
     :straightedge => Limits { ..limits, straightedge: value }

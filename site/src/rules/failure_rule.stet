@@ -3,18 +3,35 @@ import ./findings { Finding, Kind }
 import ./geometry { Span }
 import ./layout { Layout }
 import ./limits { Limits }
+import ./marks { Marks }
 import ./parts { Part }
 import ./profile { Profile }
 import ./reading { Reading }
-import ./verdicts { is_own_slope, judge_gap, judge_slope }
+import ./verdicts { is_own_slope, judge_gap, judge_slope, steep_rule }
 
 // All that an inspection has to go on.
-pub spec data Evidence { profile: Profile, readings: [Reading], layout: Layout, limits: Limits }
+pub spec data Evidence {
+  profile: Profile,
+  readings: [Reading],
+  layout: Layout,
+  marks: Marks,
+  limits: Limits,
+}
 
 spec fn middle_of(span: Span) -> Int { span.from + (span.to - span.from) / 2 }
 
+// The limit of the street that a failure is steeper than.
+spec fn street_limit_of(failure: Finding, marks: Marks, limits: Limits) -> Int {
+  if failure.kind == :steep_street and marks.at(failure.worst_at)?.kind is some(:street(grade)) {
+    max(grade, limits.ramp_above)
+  } else {
+    0
+  }
+}
+
 spec fn lies_along(failure: Finding, span: Span, kind: Kind, worst: Int) -> Bool {
   failure.kind == kind
+    and (kind == :steep_street or failure.street_limit == 0)
     and failure.span == span
     and failure.worst == worst
     and failure.worst_at == middle_of(span)
@@ -56,10 +73,11 @@ pub spec fn is_steep_along(
   part: Part,
   profile: Profile,
   layout: Layout,
+  marks: Marks,
   limits: Limits,
 ) -> Bool {
   (kind, limit) = if part.is_ramp() {
-    (Kind.steep_slope, limits.max_ramp_slope)
+    steep_rule(part.span, marks, limits)
   } else {
     (Kind.sloped_landing, limits.max_landing_slope)
   }
@@ -68,28 +86,34 @@ pub spec fn is_steep_along(
     and not has_position_on(part, profile, limits.straightedge)
     and failure.worst > limit
     and lies_along(failure, part.span, kind, layout.slope_of(part, profile, limits).abs())
+    and failure.street_limit == street_limit_of(failure, marks, limits)
 }
 
 pub spec fn is_steep_part(
   failure: Finding,
   profile: Profile,
   layout: Layout,
+  marks: Marks,
   limits: Limits,
 ) -> Bool {
-  any part in layout.parts { is_steep_along(failure, part, profile, layout, limits) }
+  any part in layout.parts {
+    is_steep_along(failure, part, profile, layout, marks, limits)
+  }
 }
 
 pub spec fn is_steep_reading(
   failure: Finding,
   reading: Reading,
   layout: Layout,
+  marks: Marks,
   limits: Limits,
 ) -> Bool {
-  verdict = judge_slope(reading, layout, limits)
+  verdict = judge_slope(reading, layout, marks, limits)
   verdict.outcome == :over
     and failure.kind == verdict.kind
     and failure.span == reading.support
     and is_own_slope(failure.worst, reading, layout, limits)
+    and failure.street_limit == street_limit_of(failure, marks, limits)
     and failure.worst_at == middle_of(reading.edge.span)
 }
 
@@ -104,12 +128,13 @@ pub spec fn is_hollow_reading(
     and failure.kind == :hollow
     and failure.span == reading.hollow
     and failure.worst == reading.gap
+    and failure.street_limit == 0
     and failure.worst_at == middle_of(reading.edge.span)
 }
 
 pub spec fn Evidence.fails_at(self, position: Int, failure: Finding) -> Bool {
   0 <= position < @readings.size
-    and (is_steep_reading(failure, @readings[position], @layout, @limits)
+    and (is_steep_reading(failure, @readings[position], @layout, @marks, @limits)
       or is_hollow_reading(failure, @readings[position], @profile, @layout, @limits))
 }
 
@@ -117,7 +142,7 @@ pub spec fn Evidence.has_layout_failure(self, failure: Finding) -> Bool {
   is_tall_ramp(failure, @layout, @limits)
     or is_tall_face(failure, @layout, @limits)
     or is_short_landing(failure, @layout.parts)
-    or is_steep_part(failure, @profile, @layout, @limits)
+    or is_steep_part(failure, @profile, @layout, @marks, @limits)
 }
 
 pub spec fn Evidence.has_failure(self, failure: Finding) -> Bool {
@@ -149,13 +174,14 @@ pub spec fn Evidence.has_neighbors_joined(self, findings: [Finding]) -> Bool {
   }
 }
 
-// Whether a finding's worst reading, and the place of it, are those of a failure inside it.
+// Whether a finding's worst reading, and its place and limit, are those of a failure inside it.
 pub spec fn Evidence.gives_worst_of(self, finding: Finding) -> Bool {
   any failure: Finding {
     @has_failure(failure)
       and finding.accounts_for(failure)
       and failure.worst == finding.worst
       and failure.worst_at == finding.worst_at
+      and failure.street_limit == finding.street_limit
   }
 }
 

@@ -2,6 +2,8 @@ import ./geometry { Span }
 
 pub table Kind   | title: Str {
   steep_slope    | "Slope too steep"
+  steep_crossing | "Crossing too steep"
+  steep_street   | "Steeper than the street"
   tall_ramp      | "Ramp rises too far"
   short_landing  | "Landing too short"
   sloped_landing | "Landing not level"
@@ -16,12 +18,21 @@ pub fn Kind.is_worse(self, reading: Int, than: Int) -> Bool {
 }
 
 // One failure, or several that have been merged. `worst_at` is the station to set the straightedge
-// down at to see the worst of them.
-pub data Finding { kind: Kind, span: Span, worst: Int, worst_at: Int }
+// down at to see the worst of them. Each street has a limit of its own, so one that's steeper than
+// the street has the limit there. For any other kind, that's 0.
+pub data Finding { kind: Kind, span: Span, worst: Int, worst_at: Int, street_limit: Int = 0 }
+
+// Of two readings that tie, the one with the lower limit is worse.
+fn Finding.is_worse(self, than: Finding) -> Bool {
+  @kind.is_worse(@worst, than.worst) or (@worst == than.worst and @street_limit < than.street_limit)
+}
 
 // Whether a finding is of a failure's kind, covers its ground, and reads at least as badly.
 pub spec fn Finding.accounts_for(self, failure: Finding) -> Bool {
-  @kind == failure.kind and @span.covers(failure.span) and not @kind.is_worse(failure.worst, @worst)
+  @kind == failure.kind
+    and @span.covers(failure.span)
+    and not @kind.is_worse(failure.worst, @worst)
+    and (failure.worst != @worst or @street_limit <= failure.street_limit)
 }
 
 // Whether a finding's worst reading, and all of its ground, come from failures of its kind.
@@ -31,6 +42,7 @@ pub spec fn Finding.is_made_of(self, failures: [Finding]) -> Bool {
       and @span.covers(failure.span)
       and failure.worst == @worst
       and failure.worst_at == @worst_at
+      and failure.street_limit == @street_limit
   }
 
   has_real_worst and every station in @span.from..=@span.to {
@@ -84,6 +96,6 @@ pub fn merge(failures: [Finding]) -> List<Finding> {
 }
 
 fn Finding.extended_by(self, next: Finding) -> Finding {
-  worse = if @kind.is_worse(next.worst, @worst) { next } else { self }
+  worse = if next.is_worse(self) { next } else { self }
   Finding { ..worse, span: Span { from: @span.from, to: max(@span.to, next.span.to) } }
 }

@@ -7,18 +7,24 @@ import ./findings { Finding, Kind, are_apart, merge }
 import ./geometry { Span }
 import ./layout { Layout }
 import ./limits { Limits }
+import ./marks { Marks }
 import ./parts { Part }
 import ./profile { Profile }
 import ./reading { Reading }
 import ./rise_rule
-import ./verdicts { cited_slope, judge_gap, judge_slope }
+import ./verdicts { cited_slope, judge_gap, judge_ground, judge_slope }
 
 pub data Inspection { layout: Layout, findings: List<Finding> }
 
 // `readings` has one for each sample, in order.
-pub fn inspect(profile: Profile, readings: [Reading], limits: Limits) -> Inspection {
+pub fn inspect(
+  profile: Profile,
+  readings: [Reading],
+  limits: Limits,
+  marks: Marks = Marks(),
+) -> Inspection {
   require readings.size == profile.points.size
-  spec evidence = Evidence { profile, readings, layout: result.layout, limits }
+  spec evidence = Evidence { profile, readings, layout: result.layout, marks, limits }
   claim result.layout == Layout(profile, limits)
 
   // Every failure is inside a finding, and those that touch or are neighbors are inside the same.
@@ -39,9 +45,9 @@ pub fn inspect(profile: Profile, readings: [Reading], limits: Limits) -> Inspect
   )
 
   layout = Layout(profile, limits)
-  failures = all_failures(profile, readings, layout, limits)
+  failures = all_failures(profile, readings, layout, marks, limits)
   findings = merge(failures)
-  spec found = Evidence { profile, readings, layout, limits }
+  spec found = Evidence { profile, readings, layout, marks, limits }
   proof failure_proofs.follows_from_merging(found, failures, findings)
   prove every finding in findings { found.gives_ends_of(finding) } by {
     failure_proofs.ends_follow(found, findings, finding)
@@ -56,9 +62,10 @@ fn all_failures(
   profile: Profile,
   readings: [Reading],
   layout: Layout,
+  marks: Marks,
   limits: Limits,
 ) -> List<Finding> {
-  spec evidence = Evidence { profile, readings, layout, limits }
+  spec evidence = Evidence { profile, readings, layout, marks, limits }
   claim evidence.is_all_listed(result)
   claim has_all_joined(evidence, result)
   claim adds_nothing(evidence, result)
@@ -67,14 +74,14 @@ fn all_failures(
   of_layout = rise_failures(layout, limits)
     + face_failures(layout, limits)
     + short_landings(layout.parts)
-    + end_to_end_failures(profile, layout, limits)
+    + end_to_end_failures(profile, layout, marks, limits)
   prove every failure: Finding {
     of_layout.has(failure) == evidence.has_layout_failure(failure)
   }
 
   prove every failure in of_layout { evidence.has_failure(failure) }
   prove adds_nothing(evidence, of_layout)
-  of_layout + reading_failures(profile, readings, layout, limits)
+  of_layout + reading_failures(profile, readings, layout, marks, limits)
 }
 
 fn failure_along(span: Span, kind: Kind, reading: Int) -> Finding {
@@ -114,25 +121,34 @@ fn short_landings(parts: [Part]) -> List<Finding> {
 
 // The straightedge never lies on a part that's shorter than itself, or has no sample near its
 // middle, so those are measured from end to end. Otherwise they'd pass, however steep.
-fn end_to_end_failures(profile: Profile, layout: Layout, limits: Limits) -> List<Finding> {
+fn end_to_end_failures(
+  profile: Profile,
+  layout: Layout,
+  marks: Marks,
+  limits: Limits,
+) -> List<Finding> {
   claim every failure: Finding {
-    result.has(failure) == is_steep_part(failure, profile, layout, limits)
+    result.has(failure) == is_steep_part(failure, profile, layout, marks, limits)
   }
 
   var failures = List<Finding>()
   for at, part in layout.parts {
     invariant every earlier in layout.parts[..at] {
       every failure: Finding {
-        if is_steep_along(failure, earlier, profile, layout, limits) { failures.has(failure) }
+        if is_steep_along(failure, earlier, profile, layout, marks, limits) {
+          failures.has(failure)
+        }
       }
     }
 
-    invariant every failure in failures { is_steep_part(failure, profile, layout, limits) }
+    invariant every failure in failures { is_steep_part(failure, profile, layout, marks, limits) }
 
     if fits_on(part, profile, limits.straightedge) { continue }
     slope = layout.slope_of(part, profile, limits).abs()
-    if part.is_ramp() and slope > limits.max_ramp_slope {
-      failures.push(failure_along(part.span, :steep_slope, slope))
+    if part.is_ramp() {
+      verdict = judge_ground(part.span, slope, marks, limits)
+      if verdict.outcome != :over { continue }
+      failures.push(with_street_limit(failure_along(part.span, verdict.kind, slope), marks, limits))
     } else if part.kind == :landing and slope > limits.max_landing_slope {
       failures.push(failure_along(part.span, :sloped_landing, slope))
     }
@@ -154,9 +170,10 @@ fn reading_failures(
   profile: Profile,
   readings: [Reading],
   layout: Layout,
+  marks: Marks,
   limits: Limits,
 ) -> List<Finding> {
-  spec evidence = Evidence { profile, readings, layout, limits }
+  spec evidence = Evidence { profile, readings, layout, marks, limits }
   claim every position in 0..readings.size {
     every failure: Finding {
       if evidence.fails_at(position, failure) {
@@ -168,7 +185,7 @@ fn reading_failures(
   claim has_all_joined(evidence, result)
   claim adds_nothing(evidence, result)
 
-  slopes = readings.map(reading => slope_failure(reading, layout, limits))
+  slopes = readings.map(reading => slope_failure(reading, layout, marks, limits))
   gaps = readings.map(reading => gap_failure(reading, profile, layout, limits))
   (steep, hollow) = (joined_to_neighbors(slopes), joined_to_neighbors(gaps))
   proof failure_proofs.joining_adds_nothing(evidence, slopes, steep)
@@ -176,19 +193,25 @@ fn reading_failures(
   steep + hollow
 }
 
-fn slope_failure(reading: Reading, layout: Layout, limits: Limits) -> Finding? {
+fn slope_failure(reading: Reading, layout: Layout, marks: Marks, limits: Limits) -> Finding? {
   claim every failure: Finding {
-    (result == failure) == is_steep_reading(failure, reading, layout, limits)
+    (result == failure) == is_steep_reading(failure, reading, layout, marks, limits)
   }
 
   // What's cited is still over the limit, and is never more than the level shows.
   claim if result is some(failure) {
-    judge_slope(reading, layout, limits).limit < failure.worst <= reading.slope.abs()
+    judge_slope(reading, layout, marks, limits).limit < failure.worst <= reading.slope.abs()
   }
 
-  worst = try cited_slope(reading, layout, limits)
-  (kind, worst_at) = (judge_slope(reading, layout, limits).kind, reading.edge.span.middle())
-  Finding { kind, span: reading.support, worst, worst_at }
+  worst = try cited_slope(reading, layout, marks, limits)
+  (kind, worst_at) = (judge_slope(reading, layout, marks, limits).kind, reading.edge.span.middle())
+  with_street_limit(Finding { kind, span: reading.support, worst, worst_at }, marks, limits)
+}
+
+fn with_street_limit(failure: Finding, marks: Marks, limits: Limits) -> Finding {
+  if failure.kind != :steep_street { return failure }
+  street = marks.at(failure.worst_at) else panic("its middle is along a street")
+  Finding { ..failure, street_limit: street.limit(limits) }
 }
 
 fn gap_failure(reading: Reading, profile: Profile, layout: Layout, limits: Limits) -> Finding? {

@@ -8,6 +8,7 @@ pub data Limits {
   max_rise: Int = 30 * inch,
   min_landing: Int = 60 * inch,
   max_landing_slope: Int = 208,
+  max_crossing_slope: Int = 500,
   max_lip: Int = inch / 4,
   max_gap: Int = inch / 4,
   // Ground that's steeper than this is a ramp.

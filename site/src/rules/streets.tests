@@ -1,7 +1,12 @@
 // Routes and marks that the tests of marks share. Lengths are in feet, and slopes in percent.
+import ../report { finding_rows }
+import ../units { Unit }
 import ./geometry { Span }
+import ./inspection { inspect }
+import ./limits { Limits }
 import ./marks { Mark, Marks, StreetGrade }
-import ./surfaces { inches }
+import ./reading { read_all }
+import ./surfaces { inches, surface }
 
 pub fn feet(count: F64) -> Int { inches(12.0 * count) }
 
@@ -32,8 +37,23 @@ pub fn street(from: F64, to: F64, percent: F64) -> Mark {
 
 pub fn marks_of(all: [Mark]) -> Marks {
   var made = Marks()
-  for mark in all { made = made.with_mark(mark) catch _ { panic("they don't overlap") } }
+  for mark in all {
+    made = made.with_mark(mark) catch _ { panic("they don't overlap") }
+  }
+
   made
 }
 
-pub fn block_marks(grade: F64 = 7.0) -> List<Mark> { [crossing(0.0, 17.0), street(30.0, 130.0, grade)] }
+pub fn block_marks(grade: F64 = 7.0) -> List<Mark> {
+  [crossing(0.0, 17.0), street(30.0, 130.0, grade)]
+}
+
+// The findings, in the order and the words of the page's list.
+pub fn listed(corners: [(F64, F64)], all: [Mark], entered: Limits = Limits {}) -> List<Text> {
+  ground = surface(corners)
+  report = inspect(ground, read_all(ground, entered.straightedge), entered, marks: marks_of(all))
+  finding_rows(report.findings.sorted_by(one => one.span.from), entered, :customary).map(row => {
+    (from, to) = (Unit.feet.digits(row.from, 2), Unit.feet.digits(row.to, 2))
+    "{row.finding}, {from} to {to}, {row.worst}, {row.limit}"
+  })
+}

@@ -3,6 +3,7 @@ import ./findings { Kind }
 import ./geometry { Span, one_in_one }
 import ./layout { Layout }
 import ./limits { Limits }
+import ./marks { Marks }
 import ./parts { Part, PartKind }
 import ./profile { Profile, chord }
 import ./reading { Reading }
@@ -48,6 +49,13 @@ pub spec fn is_own_slope(slope: Int, reading: Reading, layout: Layout, limits: L
   if added <= 0 { slope == reading.slope.abs() } else { -run * apart < 2 * error <= run * apart }
 }
 
+// The kind of failure that too steep a span is, and the slope that it's allowed.
+pub spec fn steep_rule(span: Span, marks: Marks, limits: Limits) -> (Kind, Int) {
+  limit = marks.steepest_along(span, limits)
+  mark = marks.at(span.middle()) else return (Kind.steep_slope, limit)
+  (if mark.kind == :crossing { Kind.steep_crossing } else { Kind.steep_street }, limit)
+}
+
 // Whether the low end of a ramp is inside a span.
 spec fn has_foot(layout: Layout, span: Span) -> Bool {
   any part in layout.parts {
@@ -56,7 +64,18 @@ spec fn has_foot(layout: Layout, span: Span) -> Bool {
   }
 }
 
-pub fn judge_slope(reading: Reading, layout: Layout, limits: Limits) -> Verdict {
+// Judges the slope of a position or a ramp that isn't on a landing.
+pub fn judge_ground(span: Span, slope: Int, marks: Marks, limits: Limits) -> Verdict {
+  kind = match marks.at(span.middle())?.kind {
+    some(:crossing) => Kind.steep_crossing
+    some(:street(_)) => Kind.steep_street
+    none => Kind.steep_slope
+  }
+
+  Verdict(kind, slope, marks.steepest_along(span, limits))
+}
+
+pub fn judge_slope(reading: Reading, layout: Layout, marks: Marks, limits: Limits) -> Verdict {
   spec is_on_landing = any part in layout.parts {
     part.kind == :landing and part.span.covers(reading.edge.span)
   }
@@ -66,7 +85,7 @@ pub fn judge_slope(reading: Reading, layout: Layout, limits: Limits) -> Verdict 
     == if is_on_landing {
       (Kind.sloped_landing, limits.max_landing_slope)
     } else {
-      (Kind.steep_slope, limits.max_ramp_slope)
+      steep_rule(reading.edge.span, marks, limits)
     }
 
   // A slope fails just if it's over its limit without the listed lips and steps that prop it up.
@@ -76,7 +95,7 @@ pub fn judge_slope(reading: Reading, layout: Layout, limits: Limits) -> Verdict 
   verdict = if part.kind == :landing and part.span.covers(reading.edge.span) {
     Verdict(:sloped_landing, reading.slope.abs(), limits.max_landing_slope)
   } else {
-    Verdict(:steep_slope, reading.slope.abs(), limits.max_ramp_slope)
+    judge_ground(reading.edge.span, reading.slope.abs(), marks, limits)
   }
 
   is_explained = verdict.outcome == :over and own_slope(reading, layout, limits) <= verdict.limit
@@ -84,11 +103,11 @@ pub fn judge_slope(reading: Reading, layout: Layout, limits: Limits) -> Verdict 
 }
 
 // What a position's slope is cited at, if it fails.
-pub fn cited_slope(reading: Reading, layout: Layout, limits: Limits) -> Int? {
-  claim (result is none) == (judge_slope(reading, layout, limits).outcome != :over)
+pub fn cited_slope(reading: Reading, layout: Layout, marks: Marks, limits: Limits) -> Int? {
+  claim (result is none) == (judge_slope(reading, layout, marks, limits).outcome != :over)
   claim if result is some(slope) { slope == own_slope(reading, layout, limits) }
 
-  if judge_slope(reading, layout, limits).outcome != :over { return none }
+  if judge_slope(reading, layout, marks, limits).outcome != :over { return none }
   own_slope(reading, layout, limits)
 }
 

@@ -3,6 +3,7 @@ import storage
 import ../report { finding_rows }
 import ../rules/inspection { inspect }
 import ../rules/limits { Limits }
+import ../rules/marks { Marks }
 import ../rules/reading { read_all }
 import ../settings { Field, Settings, value_of, with_value }
 import ../source { Route, Source, example_route }
@@ -13,6 +14,7 @@ live last_opened = storage.slot("route", Source.example(:library))
 // This doesn't follow the slot, so two tabs can each have a route of their own.
 pub var route = route_from(@last_opened.value)
 pub live profile = @route.profile
+pub live marks = Marks()
 
 live saved = storage.slot("settings", Settings {})
 pub live limits = @saved.value.limits
@@ -21,7 +23,7 @@ pub live system = @saved.value.system
 // Resting the straightedge is the slow part, and no other limit makes it start again.
 live length = @limits.straightedge
 pub live readings = read_all(@profile, @length)
-live inspected = inspect(@profile, @readings, @limits)
+live inspected = inspect(@profile, @readings, @limits, marks: @marks)
 pub live layout = @inspected.layout
 pub live findings = @inspected.findings.sorted_by(finding => finding.span.from)
 pub live rows = finding_rows(@findings, @limits, @system)

@@ -9,6 +9,7 @@ import ./scenery { letter_width }
 table lane_of(kind: Kind) -> Int {
   :tall_ramp                                        => 0
   :steep_slope or :short_landing or :sloped_landing => 1
+  :steep_crossing or :steep_street                  => 1
   :step or :lip or :hollow                          => 2
 }
 

@@ -20,8 +20,11 @@ data Series {
 
 live slopes = series(
   survey.readings,
-  survey.limits.max_ramp_slope * 3 / 2,
-  reading => judge_slope(reading, survey.layout, survey.limits),
+  max(
+    survey.marks.steepest_along(survey.profile.span(), survey.limits),
+    survey.limits.max_ramp_slope,
+  ) * 3 / 2,
+  reading => judge_slope(reading, survey.layout, survey.marks, survey.limits),
 )
 
 live gaps = series(
