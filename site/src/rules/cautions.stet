@@ -1,7 +1,9 @@
 // What the heights can't settle. None of this changes a finding.
 import ./faces { smallest_face, smallest_uneven_face }
 import ./geometry { Span, inch }
+import ./landings { needed_landings, needed_on }
 import ./limits { Limits }
+import ./marks { Marks }
 import ./parts { Part }
 import ./profile { Profile }
 import ./scatter { is_uneven_along }
@@ -9,8 +11,27 @@ import ./scatter { is_uneven_along }
 // On uneven heights, a flat can read too long by nearly this much.
 const uneven_margin = 4 * inch
 
+// The close landings that are needed, even if they're inside a mark.
+pub fn cautioned_landings(
+  profile: Profile,
+  parts: [Part],
+  marks: Marks,
+  limits: Limits,
+) -> List<Span> {
+  claim every flat: Span {
+    result.has(flat)
+      == (close_landings(profile, parts, limits).has(flat) and any i in 0..parts.size {
+        needed_on(parts, i, marks, limits) is some(landing) and flat.covers(landing.span)
+      })
+  }
+
+  needed = needed_landings(parts, marks, limits)
+  close_landings(profile, parts, limits)
+    .filter(flat => needed.any(landing => flat.covers(landing.span)))
+}
+
 // The flats between two ramps that pass as landings, but may really be too short.
-pub fn close_landings(profile: Profile, parts: [Part], limits: Limits) -> List<Span> {
+fn close_landings(profile: Profile, parts: [Part], limits: Limits) -> List<Span> {
   claim every last in 0..parts.size {
     every first in 0..last {
       if is_landing_between(parts, first, last) {

@@ -1,10 +1,11 @@
 import random { Rng }
 import ./layout { Layout }
 import ./lots { any_run, any_spacings, any_survey, between, one_of, route_of }
+import ./streets { crossing, graded, marks_of, street, stretch }
 import ./surfaces { inches, span, sparse, surface, surveyed }
 
 fn close_on(ground: Profile) -> List<Span> {
-  close_landings(ground, Layout(ground, Limits {}).parts, Limits {})
+  cautioned_landings(ground, Layout(ground, Limits {}).parts, Marks(), Limits {})
 }
 
 // Level ground, a run, a flat, another run, and level ground again.
@@ -110,4 +111,16 @@ test "a lip limit gets a caution just below 2 mm, or below 3/16 in if any height
     == [some(:texture), some(:texture), none]
   expect [0, inches(0.187), inches(0.1875)].map(limit => lip_doubt(patched, limit))
     == [some(:uneven), some(:uneven), none]
+}
+
+test "a close landing is cautioned only if it's needed, and then even inside a mark" {
+  ground = surface(graded([(10.0, 7.5), (5.0, 0.0), (10.0, 7.5)]))
+  for (all, is_cautioned) in [
+    (marks_of([street(10.0, 25.0, 7.5)]), true),
+    (marks_of([street(0.0, 25.0, 7.5)]), false),
+    (marks_of([crossing(11.0, 14.0)]), false),
+  ] {
+    close = cautioned_landings(ground, Layout(ground, Limits {}).parts, all, Limits {})
+    expect close == if is_cautioned { [stretch(10.0, 15.0)] } else { [] }
+  }
 }

@@ -1,6 +1,7 @@
 // What a failure is, and how the findings have to follow from the failures. None of this runs.
 import ./findings { Finding, Kind }
 import ./geometry { Span }
+import ./landings { needed_on }
 import ./layout { Layout }
 import ./limits { Limits }
 import ./marks { Marks }
@@ -51,11 +52,17 @@ pub spec fn is_tall_face(failure: Finding, layout: Layout, limits: Limits) -> Bo
   }
 }
 
-pub spec fn is_short_landing(failure: Finding, parts: [Part]) -> Bool {
+pub spec fn is_short_landing(
+  failure: Finding,
+  parts: [Part],
+  marks: Marks,
+  limits: Limits,
+) -> Bool {
   any i in 1..parts.size - 1 {
     span = parts[i].span
     parts[i].kind == :short_flat
       and (parts[i - 1].is_ramp() or parts[i + 1].is_ramp())
+      and needed_on(parts, i, marks, limits) is not none
       and lies_along(failure, span, :short_landing, span.to - span.from)
   }
 }
@@ -67,7 +74,7 @@ pub spec fn has_position_on(part: Part, profile: Profile, length: Int) -> Bool {
   }
 }
 
-// A ramp or a landing that the straightedge never lies on is measured from end to end.
+// A ramp or a needed landing that the straightedge never lies on is measured from end to end.
 pub spec fn is_steep_along(
   failure: Finding,
   part: Part,
@@ -96,8 +103,10 @@ pub spec fn is_steep_part(
   marks: Marks,
   limits: Limits,
 ) -> Bool {
-  any part in layout.parts {
-    is_steep_along(failure, part, profile, layout, marks, limits)
+  any i, part in layout.parts {
+    (if part.is_ramp() { some(part) } else { needed_on(layout.parts, i, marks, limits) })
+        is some(judged)
+      and is_steep_along(failure, judged, profile, layout, marks, limits)
   }
 }
 
@@ -141,7 +150,7 @@ pub spec fn Evidence.fails_at(self, position: Int, failure: Finding) -> Bool {
 pub spec fn Evidence.has_layout_failure(self, failure: Finding) -> Bool {
   is_tall_ramp(failure, @layout, @limits)
     or is_tall_face(failure, @layout, @limits)
-    or is_short_landing(failure, @layout.parts)
+    or is_short_landing(failure, @layout.parts, @marks, @limits)
     or is_steep_part(failure, @profile, @layout, @marks, @limits)
 }
 

@@ -276,7 +276,7 @@ fn expect_no_sharp_rise(ground: Profile, entered: Limits) {
     var rise = 0
     for i in first..filled.piece_count() {
       piece = filled.between(i, i + 1)
-      kind = divided.part_at(piece.from).kind
+      kind = divided.parts[divided.index_at(piece.from)].kind
       if piece.to - start.station > 24 * inch or kind is :ramp_up | :ramp_down | :step { break }
       if not lips.any(lip => lip.span.covers(piece)) { rise += filled.piece(i).rise() }
       expect rise.abs() <= inch / 2 + 24 * inch * entered.ramp_above / 10_000

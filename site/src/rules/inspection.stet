@@ -5,6 +5,7 @@ import ./failure_rule {
 }
 import ./findings { Finding, Kind, are_apart, merge }
 import ./geometry { Span }
+import ./landings { needed_landings, needed_on }
 import ./layout { Layout }
 import ./limits { Limits }
 import ./marks { Marks }
@@ -73,7 +74,7 @@ fn all_failures(
 
   of_layout = rise_failures(layout, limits)
     + face_failures(layout, limits)
-    + short_landings(layout.parts)
+    + short_landings(layout.parts, marks, limits)
     + end_to_end_failures(profile, layout, marks, limits)
   prove every failure: Finding {
     of_layout.has(failure) == evidence.has_layout_failure(failure)
@@ -106,11 +107,14 @@ fn face_failures(layout: Layout, limits: Limits) -> List<Finding> {
 }
 
 // A flat at either end of the route is left out, since it may go on beyond the measurements.
-fn short_landings(parts: [Part]) -> List<Finding> {
-  claim every failure: Finding { result.has(failure) == is_short_landing(failure, parts) }
+fn short_landings(parts: [Part], marks: Marks, limits: Limits) -> List<Finding> {
+  claim every failure: Finding {
+    result.has(failure) == is_short_landing(failure, parts, marks, limits)
+  }
 
   var failures = List<Finding>()
   for i in 1..parts.size - 1 {
+    if needed_on(parts, i, marks, limits) is none { continue }
     if parts[i].kind == :short_flat and (parts[i - 1].is_ramp() or parts[i + 1].is_ramp()) {
       failures.push(failure_along(parts[i].span, :short_landing, parts[i].span.length()))
     }
@@ -131,9 +135,11 @@ fn end_to_end_failures(
     result.has(failure) == is_steep_part(failure, profile, layout, marks, limits)
   }
 
+  judged =
+    layout.parts.filter(part => part.is_ramp()) + needed_landings(layout.parts, marks, limits)
   var failures = List<Finding>()
-  for at, part in layout.parts {
-    invariant every earlier in layout.parts[..at] {
+  for at, part in judged {
+    invariant every earlier in judged[..at] {
       every failure: Finding {
         if is_steep_along(failure, earlier, profile, layout, marks, limits) {
           failures.has(failure)

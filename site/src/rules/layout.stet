@@ -77,13 +77,12 @@ fn Layout.filled_at(self, station: Int, profile: Profile) -> Point {
 }
 
 // Where two parts meet, this is the later one.
-pub fn Layout.part_at(self, station: Int) -> Part {
-  claim @parts.has(result)
-  claim every part in @parts {
-    if part.span.from <= station < part.span.to { result == part }
+pub fn Layout.index_at(self, station: Int) -> Int {
+  claim every i, part in @parts {
+    if part.span.from <= station < part.span.to { result == i }
   }
 
-  @parts[@parts.partition_point(part => part.span.from <= station) - 1]
+  @parts.partition_point(part => part.span.from <= station) - 1
 }
 
 pub fn Layout.parts_along(self, span: Span) -> [Part] {

@@ -201,7 +201,8 @@ test "on exact heights, a piece is part of a ramp just if it's steeper than the 
   for i in 0..ground.piece_count() {
     steepness = ground.piece(i).slope().abs()
     if steepness == Limits {}.ramp_above { continue }
-    expect divided.part_at(ground.points[i].station).is_ramp() == (steepness > Limits {}.ramp_above)
+    expect divided.parts[divided.index_at(ground.points[i].station)].is_ramp()
+      == (steepness > Limits {}.ramp_above)
   }
 }
 

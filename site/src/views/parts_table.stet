@@ -1,5 +1,6 @@
 import extra/data_table
 import ../report { PartRow, part_rows }
+import ../rules/geometry { Span }
 import ../state/bench
 import ../state/survey
 import ../units { Unit }
@@ -20,7 +21,7 @@ pub view PartsTable() {
     data_table.table(@rows, row => "{row.from}", @columns, default_sort: "from", is_paged: false)
 
   fn show(row: PartRow) {
-    bench.show_span(survey.layout.part_at(row.from).span)
+    bench.show_span(Span { from: row.from, to: row.to })
     return_to_stage()
   }
 

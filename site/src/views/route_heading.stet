@@ -1,9 +1,9 @@
-import ../rules/cautions { close_landings, lip_doubt }
+import ../rules/cautions { cautioned_landings, lip_doubt }
 import ../rules/faces { close_spacing }
 import ../state/survey
 
 live widest_spacing = survey.profile.widest_spacing(survey.profile.span())
-live close = close_landings(survey.profile, survey.layout.parts, survey.limits)
+live close = cautioned_landings(survey.profile, survey.layout.parts, survey.marks, survey.limits)
 live doubt = lip_doubt(survey.profile, survey.limits.max_lip)
 
 pub view RouteHeading() {
