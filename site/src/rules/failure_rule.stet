@@ -7,6 +7,7 @@ import ./limits { Limits }
 import ./marks { Marks }
 import ./parts { Part }
 import ./profile { Profile }
+import ./ramps { Ramp }
 import ./reading { Reading }
 import ./verdicts { is_own_slope, judge_gap, judge_slope, steep_rule }
 
@@ -15,6 +16,7 @@ pub spec data Evidence {
   profile: Profile,
   readings: [Reading],
   layout: Layout,
+  ramps: [Ramp],
   marks: Marks,
   limits: Limits,
 }
@@ -38,8 +40,8 @@ spec fn lies_along(failure: Finding, span: Span, kind: Kind, worst: Int) -> Bool
     and failure.worst_at == middle_of(span)
 }
 
-pub spec fn is_tall_ramp(failure: Finding, layout: Layout, limits: Limits) -> Bool {
-  any ramp in layout.ramps {
+pub spec fn is_tall_ramp(failure: Finding, ramps: [Ramp], limits: Limits) -> Bool {
+  any ramp in ramps {
     ramp.rise > limits.max_rise and lies_along(failure, ramp.span, :tall_ramp, ramp.rise)
   }
 }
@@ -148,7 +150,7 @@ pub spec fn Evidence.fails_at(self, position: Int, failure: Finding) -> Bool {
 }
 
 pub spec fn Evidence.has_layout_failure(self, failure: Finding) -> Bool {
-  is_tall_ramp(failure, @layout, @limits)
+  is_tall_ramp(failure, @ramps, @limits)
     or is_tall_face(failure, @layout, @limits)
     or is_short_landing(failure, @layout.parts, @marks, @limits)
     or is_steep_part(failure, @profile, @layout, @marks, @limits)

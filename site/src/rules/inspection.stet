@@ -11,11 +11,14 @@ import ./limits { Limits }
 import ./marks { Marks }
 import ./parts { Part }
 import ./profile { Profile }
+import ./ramps { Ramp }
 import ./reading { Reading }
 import ./rise_rule
+import ./rises { counted_ramps, leveled }
 import ./verdicts { cited_slope, judge_gap, judge_ground, judge_slope }
 
-pub data Inspection { layout: Layout, findings: List<Finding> }
+// `ramps` are the layout's, with marked ground counted as level.
+pub data Inspection { layout: Layout, ramps: List<Ramp>, findings: List<Finding> }
 
 // `readings` has one for each sample, in order.
 pub fn inspect(
@@ -25,8 +28,18 @@ pub fn inspect(
   marks: Marks = Marks(),
 ) -> Inspection {
   require readings.size == profile.points.size
-  spec evidence = Evidence { profile, readings, layout: result.layout, marks, limits }
+  spec evidence = Evidence {
+    profile,
+    readings,
+    layout: result.layout,
+    ramps: result.ramps,
+    marks,
+    limits,
+  }
+
+  spec counted = leveled(profile, marks)
   claim result.layout == Layout(profile, limits)
+  claim result.ramps == counted_ramps(result.layout.ramps, counted, marks)
 
   // Every failure is inside a finding, and those that touch or are neighbors are inside the same.
   claim evidence.is_all_listed(result.findings)
@@ -39,40 +52,44 @@ pub fn inspect(
       and evidence.gives_ground_of(finding)
   }
 
-  // However many short flats break up a climb, it's reported if it rises too far.
-  claim rise_rule.reports_every_climb(result.findings, profile, result.layout.parts, limits)
+  // However many short flats and marks break up a climb, it's reported if it rises too far.
+  claim rise_rule.reports_every_climb(result.findings, counted, marks, result.layout.parts, limits)
   claim rise_rule.reports_every_rise(
-    result.findings, profile, result.layout.faces, result.layout.dips, limits,
+    result.findings, profile, counted, marks, result.layout.faces, result.layout.dips, limits,
   )
 
   layout = Layout(profile, limits)
-  failures = all_failures(profile, readings, layout, marks, limits)
+  ramps = counted_ramps(layout.ramps, leveled(profile, marks), marks)
+  failures = all_failures(profile, readings, layout, ramps, marks, limits)
   findings = merge(failures)
-  spec found = Evidence { profile, readings, layout, marks, limits }
+  spec found = Evidence { profile, readings, layout, ramps, marks, limits }
   proof failure_proofs.follows_from_merging(found, failures, findings)
   prove every finding in findings { found.gives_ends_of(finding) } by {
     failure_proofs.ends_follow(found, findings, finding)
   }
 
-  proof rise_rule.follows_from_ramps(findings, profile, layout.parts, layout.ramps, limits)
-  proof rise_rule.follows_from_slopes(findings, profile, layout, limits)
-  Inspection { layout, findings }
+  proof rise_rule.follows_from_ramps(
+    findings, profile, counted, marks, layout.parts, layout.ramps, ramps, limits,
+  )
+  proof rise_rule.follows_from_slopes(findings, profile, counted, marks, layout, limits)
+  Inspection { layout, ramps, findings }
 }
 
 fn all_failures(
   profile: Profile,
   readings: [Reading],
   layout: Layout,
+  ramps: [Ramp],
   marks: Marks,
   limits: Limits,
 ) -> List<Finding> {
-  spec evidence = Evidence { profile, readings, layout, marks, limits }
+  spec evidence = Evidence { profile, readings, layout, ramps, marks, limits }
   claim evidence.is_all_listed(result)
   claim has_all_joined(evidence, result)
   claim adds_nothing(evidence, result)
-  claim rise_rule.reports_tall_ramps(result, layout.ramps, limits.max_rise)
+  claim rise_rule.reports_tall_ramps(result, ramps, limits.max_rise)
 
-  of_layout = rise_failures(layout, limits)
+  of_layout = rise_failures(ramps, limits)
     + face_failures(layout, limits)
     + short_landings(layout.parts, marks, limits)
     + end_to_end_failures(profile, layout, marks, limits)
@@ -82,18 +99,18 @@ fn all_failures(
 
   prove every failure in of_layout { evidence.has_failure(failure) }
   prove adds_nothing(evidence, of_layout)
-  of_layout + reading_failures(profile, readings, layout, marks, limits)
+  of_layout + reading_failures(profile, readings, layout, ramps, marks, limits)
 }
 
 fn failure_along(span: Span, kind: Kind, reading: Int) -> Finding {
   Finding { kind, span, worst: reading, worst_at: span.middle() }
 }
 
-fn rise_failures(layout: Layout, limits: Limits) -> List<Finding> {
-  claim every failure: Finding { result.has(failure) == is_tall_ramp(failure, layout, limits) }
-  claim rise_rule.reports_tall_ramps(result, layout.ramps, limits.max_rise)
+fn rise_failures(ramps: [Ramp], limits: Limits) -> List<Finding> {
+  claim every failure: Finding { result.has(failure) == is_tall_ramp(failure, ramps, limits) }
+  claim rise_rule.reports_tall_ramps(result, ramps, limits.max_rise)
 
-  tall = layout.ramps.filter(ramp => ramp.rise > limits.max_rise)
+  tall = ramps.filter(ramp => ramp.rise > limits.max_rise)
   tall.map(ramp => failure_along(ramp.span, :tall_ramp, ramp.rise))
 }
 
@@ -176,10 +193,11 @@ fn reading_failures(
   profile: Profile,
   readings: [Reading],
   layout: Layout,
+  ramps: [Ramp],
   marks: Marks,
   limits: Limits,
 ) -> List<Finding> {
-  spec evidence = Evidence { profile, readings, layout, marks, limits }
+  spec evidence = Evidence { profile, readings, layout, ramps, marks, limits }
   claim every position in 0..readings.size {
     every failure: Finding {
       if evidence.fails_at(position, failure) {

@@ -83,10 +83,10 @@ fn last_slope_before_landing(parts: [Part], first: Int) -> Int {
 }
 
 // From the lowest sample to the highest.
-fn rise_within(profile: Profile, span: Span) -> Int {
+pub fn rise_within(profile: Profile, span: Span) -> Int {
   claim is_rise_of(result, profile, span)
 
-  samples = profile.points.filter(point => span.has(point.station))
+  samples = profile.samples_along(span).filter(point => span.has(point.station))
   lowest = samples.min_by(point => point.height) else panic("a ramp starts at a sample")
   highest = samples.max_by(point => point.height) else panic("a ramp starts at a sample")
   highest.height - lowest.height

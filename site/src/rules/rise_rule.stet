@@ -1,13 +1,15 @@
-// The rule that a short flat never resets a ramp's rise, stated of the samples and the findings.
-// None of this runs.
+// The rule that neither a short flat nor a mark resets a ramp's rise, stated of the samples and the
+// findings. `counted` is the surface with its marked ground made level. None of this runs.
 import ./faces { Face }
 import ./findings { Finding }
 import ./geometry { Point, Span, are_in_order }
 import ./layout { Layout }
 import ./limits { Limits }
+import ./marks { Marks }
 import ./parts { Part, has_true_landings, tiles }
 import ./profile { Profile }
-import ./ramps { Ramp, ends_only_at_landings, is_rise_of }
+import ./ramps { Ramp, ends_only_at_landings }
+import ./rises { is_counted, is_leveled }
 import ./slope_rule { finds_every_climb, finds_every_slope, holds_climb, is_in_ramp, is_sloped }
 
 // Whether two sloped parts have no flat between them that's as long as a landing.
@@ -48,19 +50,29 @@ pub spec fn reports_tall_ramps(findings: [Finding], ramps: [Ramp], max_rise: Int
   }
 }
 
-// Any two samples of a stretch whose heights differ by more than the limit are in one finding.
+// Whether one finding has all of a stretch's unmarked ground, and reports at least this rise.
+spec fn reports_unmarked(findings: [Finding], marks: Marks, from: Int, to: Int, rise: Int) -> Bool {
+  any finding in findings {
+    finding.kind == :tall_ramp and finding.worst >= rise and every station in from..to {
+      marks.has_ground(station) or finding.span.from <= station < finding.span.to
+    }
+  }
+}
+
+// If any two samples of a stretch differ in height by more than the limit, it's in one finding.
 spec fn reports_stretch(
   findings: [Finding],
-  profile: Profile,
+  counted: Profile,
+  marks: Marks,
   from: Int,
   to: Int,
   max_rise: Int,
 ) -> Bool {
-  every high in profile.points {
-    every low in profile.points {
+  every high in counted.points {
+    every low in counted.points {
       rise = high.height - low.height
       if from <= high.station <= to and from <= low.station <= to and rise > max_rise {
-        reports_rise(findings, from, to, rise)
+        reports_unmarked(findings, marks, from, to, rise)
       }
     }
   }
@@ -68,7 +80,8 @@ spec fn reports_stretch(
 
 pub spec fn reports_every_climb(
   findings: [Finding],
-  profile: Profile,
+  counted: Profile,
+  marks: Marks,
   parts: [Part],
   limits: Limits,
 ) -> Bool {
@@ -77,7 +90,8 @@ pub spec fn reports_every_climb(
       if is_one_climb(parts, first, last, limits.min_landing) {
         reports_stretch(
           findings,
-          profile,
+          counted,
+          marks,
           parts[first].span.from,
           parts[last].span.to,
           limits.max_rise,
@@ -113,6 +127,8 @@ spec fn has_only_short_flats(
 pub spec fn reports_every_rise(
   findings: [Finding],
   profile: Profile,
+  counted: Profile,
+  marks: Marks,
   faces: [Face],
   dips: [Span],
   limits: Limits,
@@ -123,7 +139,8 @@ pub spec fn reports_every_rise(
       if has_only_short_flats(points, first, last, faces, dips, limits) {
         reports_stretch(
           findings,
-          profile,
+          counted,
+          marks,
           points[first].station,
           points[last].station,
           limits.max_rise,
@@ -168,27 +185,37 @@ pub proof fn follows_from_landings(ramps: [Ramp], parts: [Part], min_landing: In
 pub proof fn follows_from_ramps(
   findings: [Finding],
   profile: Profile,
+  counted: Profile,
+  marks: Marks,
   parts: [Part],
   ramps: [Ramp],
+  kept_ramps: [Ramp],
   limits: Limits,
 ) {
   require covers_every_climb(ramps, parts, limits.min_landing)
-  require every ramp in ramps { is_rise_of(ramp.rise, profile, ramp.span) }
-  require reports_tall_ramps(findings, ramps, limits.max_rise)
-  claim reports_every_climb(findings, profile, parts, limits)
+  require is_leveled(counted, profile, marks) and limits.max_rise >= 0
+  require every ramp in ramps {
+    marks.unmarked(ramp.span) is none
+      or any kept in kept_ramps { is_counted(kept, ramp, counted, marks) }
+  }
+
+  require reports_tall_ramps(findings, kept_ramps, limits.max_rise)
+  claim reports_every_climb(findings, counted, marks, parts, limits)
 }
 
 pub proof fn follows_from_slopes(
   findings: [Finding],
   profile: Profile,
+  counted: Profile,
+  marks: Marks,
   layout: Layout,
   limits: Limits,
 ) {
   require limits.min_landing > 0
   require finds_every_slope(layout.parts, profile.points, layout.faces, layout.dips, limits)
   require finds_every_climb(layout.parts, profile.points, layout.faces, layout.dips, limits)
-  require reports_every_climb(findings, profile, layout.parts, limits)
-  claim reports_every_rise(findings, profile, layout.faces, layout.dips, limits)
+  require reports_every_climb(findings, counted, marks, layout.parts, limits)
+  claim reports_every_rise(findings, profile, counted, marks, layout.faces, layout.dips, limits)
 
   (points, parts) = (profile.points, layout.parts)
   prove every last in 0..points.size {
@@ -196,7 +223,8 @@ pub proof fn follows_from_slopes(
       if has_only_short_flats(points, first, last, layout.faces, layout.dips, limits) {
         reports_stretch(
           findings,
-          profile,
+          counted,
+          marks,
           points[first].station,
           points[last].station,
           limits.max_rise,
@@ -224,7 +252,8 @@ pub proof fn follows_from_slopes(
     prove is_one_climb(parts, foot, top, limits.min_landing)
     prove reports_stretch(
       findings,
-      profile,
+      counted,
+      marks,
       parts[foot].span.from,
       parts[top].span.to,
       limits.max_rise,

@@ -5,6 +5,7 @@ import ../rules/inspection { inspect }
 import ../rules/limits { Limits }
 import ../rules/marks { Marks }
 import ../rules/reading { read_all }
+import ../rules/rises
 import ../settings { Field, Settings, value_of, with_value }
 import ../source { Route, Source, example_route }
 import ../units { System }
@@ -25,6 +26,8 @@ live length = @limits.straightedge
 pub live readings = read_all(@profile, @length)
 live inspected = inspect(@profile, @readings, @limits, marks: @marks)
 pub live layout = @inspected.layout
+pub live ramps = @inspected.ramps
+pub live leveled = rises.leveled(@profile, @marks)
 pub live findings = @inspected.findings.sorted_by(finding => finding.span.from)
 pub live rows = finding_rows(@findings, @limits, @system)
 

@@ -31,10 +31,10 @@ pub view Gauges() {
 }
 
 view RiseGauge() {
-  if survey.layout.ramps.first_where(ramp => ramp.span.has(bench.middle)) is some(ramp) {
+  if survey.ramps.first_where(ramp => ramp.span.has(bench.middle)) is some(ramp) {
     verdict = Verdict(:tall_ramp, ramp.rise, survey.limits.max_rise)
     so_far =
-      survey.profile.point_at(bench.middle).height - survey.profile.point_at(ramp.span.from).height
+      survey.leveled.point_at(bench.middle).height - survey.leveled.point_at(ramp.span.from).height
 
     <Gauge id="rise" title="Ramp's total rise" verdict={verdict}>
       "{survey.system.length(so_far.abs())} to this point"
