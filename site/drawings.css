@@ -11,6 +11,8 @@
 .part-short_flat { --tint: #ee8a1d; }
 .part-ramp_up, .part-ramp_down { --tint: #4285dd; }
 .part-step { --tint: #9a55d6; }
+.part-crossing { --tint: #e26fb0; }
+.part-street { --tint: #1b7f86; }
 .part { --text: var(--ink); fill: var(--tint); font-weight: 600; text-anchor: middle; }
 .part .wash { opacity: 0.07; }
 .part .band { opacity: 0.24; }

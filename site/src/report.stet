@@ -4,8 +4,9 @@ import fields
 import ./rules/findings { Finding, Kind }
 import ./rules/layout { Layout }
 import ./rules/limits { Limits }
-import ./rules/parts { PartKind }
+import ./rules/parts { Part, PartKind }
 import ./rules/profile { Profile }
+import ./rules/ramps { Ramp }
 import ./units { System }
 
 pub data FindingRow { number: Int, finding: Text, from: Int, to: Int, worst: Text, limit: Text }
@@ -61,8 +62,8 @@ pub data PartRow {
 
 pub PartRow is fields.Fields
 
-pub fn part_rows(profile: Profile, layout: Layout) -> List<PartRow> {
-  layout.parts.map(part => {
+pub fn part_rows(profile: Profile, layout: Layout, parts: [Part], ramps: [Ramp]) -> List<PartRow> {
+  parts.map(part => {
     line = layout.line_of(part, profile)
     PartRow {
       kind: part.kind,
@@ -71,7 +72,7 @@ pub fn part_rows(profile: Profile, layout: Layout) -> List<PartRow> {
       length: line.run(),
       slope: if part.kind == :step { none } else { line.slope().abs() },
       rise: line.rise(),
-      ramp_rise: layout.ramps.first_where(ramp => ramp.span.covers(part.span))?.rise,
+      ramp_rise: ramps.first_where(ramp => ramp.span.covers(part.span))?.rise,
     }
   })
 }

@@ -295,7 +295,8 @@ test "wherever a dip is, it changes no part's row in the list of parts" (seed: u
   rows = [any_dip(edit rng, width, between(edit rng, 0.25, 2.0)), [(width, 0.0)]].map(middle => {
     stretches = on_grade([(130.0, 0.0)] + middle + [(after, 0.0)], grade) + [(40.0, 3.0)]
     ground = surveyed(route_of(edit rng, stretches), [1.0], :exact)
-    part_rows(ground, Layout(ground, Limits {}))
+    divided = Layout(ground, Limits {})
+    part_rows(ground, divided, divided.parts, divided.ramps)
   })
 
   expect rows[0].size == rows[1].size

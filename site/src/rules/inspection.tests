@@ -145,7 +145,8 @@ test "any heights that a file may have are inspected, with the limits at their e
 
   ground = any_file(edit rng)
   report = inspected(ground, entered)
-  expect part_rows(ground, report.layout).sum(row => row.length) == ground.span().length()
+  expect part_rows(ground, report.layout, report.layout.parts, report.ramps).sum(row => row.length)
+    == ground.span().length()
   for one in report.findings {
     expect ground.span().covers(one.span) and ground.span().has(one.worst_at)
   }

@@ -2,6 +2,7 @@
 import json { Json }
 import ./geometry { Span }
 import ./limits { Limits }
+import ./parts { PartKind }
 
 pub const steepest_street = 3000
 
@@ -11,6 +12,10 @@ pub MarkKind is Json
 
 pub data Mark { kind: MarkKind, span: Span } where span.from < span.to
 pub Mark is Json
+
+pub fn Mark.part_kind(self) -> PartKind {
+  if @kind == :crossing { :crossing } else { :street }
+}
 
 // The steepest that a mark's ground may be.
 pub fn Mark.limit(self, limits: Limits) -> Int {

@@ -8,6 +8,7 @@ import ./slope_rule { finds_every_climb, finds_every_slope }
 // If less than this is left over beside a landing, it's part of that landing.
 const shortest_walkway = 2 * foot
 
+// The last two come from the inspector's marks, and never from the heights.
 pub table PartKind | title: Str {
   walkway          | "Walkway"
   landing          | "Landing"
@@ -15,6 +16,8 @@ pub table PartKind | title: Str {
   ramp_up          | "Ramp up"
   ramp_down        | "Ramp down"
   step             | "Step"
+  crossing         | "Crossing"
+  street           | "Along a street"
 }
 
 pub data Part { kind: PartKind, span: Span }

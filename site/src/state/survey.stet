@@ -4,6 +4,7 @@ import ../report { finding_rows }
 import ../rules/inspection { inspect }
 import ../rules/limits { Limits }
 import ../rules/marks { Marks }
+import ../rules/naming { named_parts }
 import ../rules/reading { read_all }
 import ../rules/rises
 import ../settings { Field, Settings, value_of, with_value }
@@ -26,6 +27,7 @@ live length = @limits.straightedge
 pub live readings = read_all(@profile, @length)
 live inspected = inspect(@profile, @readings, @limits, marks: @marks)
 pub live layout = @inspected.layout
+pub live parts = named_parts(@layout.parts, @marks, @limits)
 pub live ramps = @inspected.ramps
 pub live leveled = rises.leveled(@profile, @marks)
 pub live findings = @inspected.findings.sorted_by(finding => finding.span.from)

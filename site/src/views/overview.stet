@@ -35,7 +35,7 @@ pub view Overview(width: F64) {
     <path class="ground" d={@plot.area(survey.profile.points, floor)}/>
     <path class="surface" d={@plot.line(survey.profile.points)}/>
     <FailingGround plot={@plot}/>
-    for part in survey.layout.parts key part.span.from {
+    for part in survey.parts key part.span.from {
       <rect
         class="part part-{part.kind.name}"
         x={@across.x(part.span.from)}

@@ -7,14 +7,14 @@ import ../units { Unit }
 import ./stage { return_to_stage }
 
 pub view PartsTable() {
-  live rows = part_rows(survey.profile, survey.layout)
+  live rows = part_rows(survey.profile, survey.layout, survey.parts, survey.ramps)
   live columns = [
-    data_table.column("kind", "Part", width: 124, cell_class: "card-top"),
-    data_table.column("from", "Start", width: 104),
-    data_table.column("to", "End", width: 104),
+    data_table.column("kind", "Part", width: 144, cell_class: "card-top"),
+    data_table.column("from", "Start", width: 100),
+    data_table.column("to", "End", width: 100),
     data_table.column("length", "Length", width: 120),
     data_table.column("slope", "Mean slope", width: 124),
-    data_table.column("rise", "Rise", width: 112),
+    data_table.column("rise", "Rise", width: 108),
     data_table.column("ramp_rise", "Ramp total", width: 120),
   ]
   live table =

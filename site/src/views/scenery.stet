@@ -23,7 +23,7 @@ pub view Ground(plot: Plot, floor: F64) {
 
 // A band of color for each part, with its name along the top.
 pub view PartBands(across: Across, floor: F64) {
-  for part in survey.layout.parts_along(across.span) key part.span.from {
+  for part in survey.parts.filter(part => part.span.overlaps(across.span)) key part.span.from {
     (left, right) = across.edges(part.span)
     labels: List<Text> = ["{part.kind.title} · {size_of(part)}", part.kind.title]
 
@@ -43,7 +43,7 @@ fn size_of(part: Part) -> Text {
     :step => survey.system.length(line.rise().abs())
     :landing | :short_flat =>
       survey.system.reading(:short_landing, line.run(), survey.limits.min_landing)
-    :walkway | :ramp_up | :ramp_down =>
+    :walkway | :ramp_up | :ramp_down | :crossing | :street =>
       "{survey.system.station(line.run())} at {Unit.percent.text(line.slope().abs(), 2)}"
   }
 }
