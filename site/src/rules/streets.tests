@@ -1,7 +1,7 @@
 // Routes and marks that the tests of marks share. Lengths are in feet, and slopes in percent.
 import ../report { finding_rows }
 import ../units { Unit }
-import ./geometry { Span }
+import ./geometry { Span, inch }
 import ./inspection { inspect }
 import ./limits { Limits }
 import ./marks { Mark, Marks, StreetGrade }
@@ -25,6 +25,14 @@ pub fn graded(stretches: [(F64, F64)]) -> List<(F64, F64)> {
 // A street and its gutter, a curb ramp, a flat, a hill, and level ground.
 pub fn block(gutter: F64 = -4.0, flat: F64 = 6.0, hill: F64 = 7.0) -> List<(F64, F64)> {
   graded([(15.0, -2.0), (2.0, gutter), (7.0, 7.5), (flat, 1.0), (100.0, hill), (10.0, 0.0)])
+}
+
+// The same route, with a lip of so many inches just after each of these stations.
+pub fn with_lips(corners: [(F64, F64)], lips: [(F64, F64)]) -> List<(F64, F64)> {
+  surface(corners).points.map(point => {
+    lifted = lips.filter(lip => feet(lip.0) < point.station).sum(lip => lip.1)
+    (F64(point.station) / F64(inch), F64(point.height) / F64(inch) + lifted)
+  })
 }
 
 pub fn crossing(from: F64, to: F64) -> Mark { Mark { kind: :crossing, span: stretch(from, to) } }
