@@ -62,15 +62,27 @@ html, body { background: var(--desk); color: var(--ink); }
   display: inline-block; min-width: 20px; padding-inline: 5px; border-radius: 10px;
   background: var(--fail); color: var(--paper); font-size: 12px; font-weight: 700; line-height: 20px; text-align: center;
 }
-#results .row-link { font-weight: 600; }
+.lists .row-link { font-weight: 600; }
 
 .desk { display: grid; grid-template-columns: minmax(0, 1fr) 360px; align-items: start; gap: 16px; }
-.desk > .panel { padding: 12px 16px 16px; }
-@media screen { #findings, #parts { max-height: 85vh; } }
+.desk .panel { padding: 12px 16px 16px; }
+.lists { display: grid; grid-template-columns: minmax(0, 1fr); gap: 16px; }
+@media screen { #findings, #parts { max-height: 85vh; } #marks { max-height: 50vh; } }
 #results > header { display: flex; flex-wrap: wrap; align-items: center; gap: 4px; }
 #results [role="tablist"] { margin-right: auto; }
 .swatch::before { content: ""; display: inline-block; width: 10px; height: 10px; margin-right: 8px; border-radius: 3px; background: var(--tint); }
 .footnote { margin: 12px 0 0; color: var(--faint); font-size: 0.8125rem; }
+
+#marking { display: grid; grid-template-columns: minmax(0, 1fr); gap: 12px; }
+#marking > header { display: flex; align-items: center; gap: 12px; }
+#marking h2 { margin: 0; font-size: 1rem; }
+#marking > header p { flex: 1; margin: 0; color: var(--faint); font-size: 0.8125rem; }
+.mark-form { display: flex; flex-wrap: wrap; align-items: end; gap: 12px 16px; max-width: none; }
+.mark-form .input { width: 7rem; }
+.mark-form input { min-width: 0; text-align: right; font-variant-numeric: tabular-nums; }
+.mark-form footer { flex-basis: 100%; align-items: center; margin: 0; }
+.mark-form footer p { flex: 1 1 16rem; margin: 0; font-size: 0.8125rem; }
+.mark-end { display: flex; align-items: end; gap: 4px; }
 
 .limits { display: grid; gap: 6px; }
 .limits header { display: flex; align-items: center; justify-content: space-between; }

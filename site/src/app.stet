@@ -4,6 +4,7 @@ import ./state/commands
 import ./views/gauges { Gauges }
 import ./views/help { Help }
 import ./views/limits_panel { LimitsPanel }
+import ./views/marks_panel { MarksPanel }
 import ./views/masthead { Masthead }
 import ./views/results { Results }
 import ./views/route_heading { RouteHeading }
@@ -18,7 +19,7 @@ view Page() {
         <div class="bench"><Stage/><Gauges/></div>
       </div>
       <div class="desk">
-        <Results/>
+        <div class="lists"><MarksPanel/><Results/></div>
         <LimitsPanel/>
       </div>
     </main>

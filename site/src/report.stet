@@ -1,9 +1,10 @@
-// The findings and the parts, as they're listed.
+// The findings, the parts and the marks, as they're listed.
 import csv
 import fields
 import ./rules/findings { Finding, Kind }
 import ./rules/layout { Layout }
 import ./rules/limits { Limits }
+import ./rules/marks { Marks }
 import ./rules/parts { Part, PartKind }
 import ./rules/profile { Profile }
 import ./rules/ramps { Ramp }
@@ -74,6 +75,25 @@ pub fn part_rows(profile: Profile, layout: Layout, parts: [Part], ramps: [Ramp])
       rise: line.rise(),
       ramp_rise: ramps.first_where(ramp => ramp.span.covers(part.span))?.rise,
     }
+  })
+}
+
+pub data MarkRow { kind: PartKind, from: Int, to: Int, grade: Int?, limit: Int }
+pub MarkRow is fields.Fields
+
+pub fn mark_rows(marks: Marks, limits: Limits) -> List<MarkRow> {
+  claim result.size == marks.all.size
+  claim every i, row in result {
+    mark = marks.all[i]
+    row.from == mark.span.from and row.to == mark.span.to and row.limit == mark.limit(limits)
+  }
+
+  marks.all.map(mark => MarkRow {
+    kind: mark.part_kind(),
+    from: mark.span.from,
+    to: mark.span.to,
+    grade: mark.grade(),
+    limit: mark.limit(limits),
   })
 }
 

@@ -1,6 +1,7 @@
 // Steps and routes that the page tests share.
 import test_tabs { BrowserTab, css, open_tab }
 import ./rules/profile { Profile }
+import ./rules/streets { block }
 import ./rules/surfaces { surface }
 import ./units { Unit }
 
@@ -34,6 +35,26 @@ pub fn open_route(corners: [(F64, F64)]) -> BrowserTab {
 pub fn enter(tab: BrowserTab, label: Str, text: Str) {
   tab.type(label, text)
   tab.press("enter")
+}
+
+// With a grade it's along a street, and otherwise a crossing.
+pub fn add_mark(tab: BrowserTab, from: Str, to: Str, grade: Str? = none) {
+  tab.click("Add a mark")
+  tab.type("Start of the mark", from)
+  tab.type("End of the mark", to)
+  if grade is some(percent) {
+    tab.type("Kind", "Along a street")
+    tab.type("Grade of the street", percent)
+  }
+
+  tab.click("Save the mark")
+}
+
+pub fn marked_block(grade: Str = "7") -> BrowserTab {
+  tab = open_route(block())
+  add_mark(tab, "0", "17")
+  add_mark(tab, "30", "130", grade: grade)
+  tab
 }
 
 pub fn route_heading(tab: BrowserTab) -> List<Text> { tab.texts(css(".route-heading hgroup > *")) }

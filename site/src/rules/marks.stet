@@ -17,6 +17,10 @@ pub fn Mark.part_kind(self) -> PartKind {
   if @kind == :crossing { :crossing } else { :street }
 }
 
+pub fn Mark.grade(self) -> Int? {
+  if @kind is :street(grade) { grade } else { none }
+}
+
 // The steepest that a mark's ground may be.
 pub fn Mark.limit(self, limits: Limits) -> Int {
   match @kind {

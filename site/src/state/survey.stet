@@ -16,7 +16,7 @@ live last_opened = storage.slot("route", Source.example(:library))
 // This doesn't follow the slot, so two tabs can each have a route of their own.
 pub var route = route_from(@last_opened.value)
 pub live profile = @route.profile
-pub live marks = Marks()
+pub var marks = Marks()
 
 live saved = storage.slot("settings", Settings {})
 pub live limits = @saved.value.limits
@@ -40,8 +40,11 @@ fn route_from(source: Source) -> Route {
 
 pub fn open(source: Source) {
   @route = route_from(source)
+  @marks = Marks()
   @last_opened.set(source)
 }
+
+pub fn set_marks(changed: Marks) { @marks = changed }
 
 pub fn set_limit(field: Field, value: Int) {
   @saved.change(it => it.limits = with_value(it.limits, field, value))
