@@ -12,16 +12,28 @@ pub type Source = example(Example) | upload(Upload)
 pub Source is Json
 
 // `problem` is why a route that was saved would be refused today.
-pub data Route { name: Text, profile: Profile, is_example: Bool, problem: Text? = none }
+pub data Route {
+  source: Source,
+  name: Text,
+  profile: Profile,
+  is_example: Bool,
+  problem: Text? = none,
+}
 
 pub fn example_route(example: Example) -> Route {
-  Route { name: example.title, profile: example.profile(), is_example: true }
+  Route {
+    source: :example(example),
+    name: example.title,
+    profile: example.profile(),
+    is_example: true,
+  }
 }
 
 pub fn Source.route(self, checks_commas: Bool = true) -> Route {
   match self {
     :example(example) => example_route(example)
     :upload(upload) => Route {
+      source: self,
       name: if upload.name.is_blank() { "Unnamed route" } else { upload.name.trim() },
       profile: read_heights(
         upload.text,

@@ -7,6 +7,7 @@ import ../rules/marks { Marks }
 import ../rules/naming { named_parts }
 import ../rules/reading { read_all }
 import ../rules/rises
+import ../saved_marks { SavedMarks, id_of, with_marks }
 import ../settings { Field, Settings, value_of, with_value }
 import ../source { Route, Source, example_route }
 import ../units { System }
@@ -16,7 +17,11 @@ live last_opened = storage.slot("route", Source.example(:library))
 // This doesn't follow the slot, so two tabs can each have a route of their own.
 pub var route = route_from(@last_opened.value)
 pub live profile = @route.profile
-pub var marks = Marks()
+
+live kept = storage.slot("marks", SavedMarks {}, on.outside_change: follow_other_tab())
+
+// Nor do these, so they stay with this tab's route when another tab opens a new one.
+pub var marks = @kept.value.marks_for(@route) else Marks()
 
 live saved = storage.slot("settings", Settings {})
 pub live limits = @saved.value.limits
@@ -39,12 +44,24 @@ fn route_from(source: Source) -> Route {
 }
 
 pub fn open(source: Source) {
-  @route = route_from(source)
-  @marks = Marks()
+  next = route_from(source)
+  id = id_of(next)
+  if id != id_of(@route) { @marks = @kept.value.marks_for(next) else Marks() }
+  @route = next
+  @kept.change(it => it.routes.retain(other => other.id == id))
   @last_opened.set(source)
 }
 
-pub fn set_marks(changed: Marks) { @marks = changed }
+// Another tab may have saved a different route since, and these marks need theirs on the next
+// visit.
+pub fn set_marks(changed: Marks) {
+  @marks = changed
+  marked = with_marks(@route, changed)
+  @kept.change(it => it.keep(marked))
+  if @last_opened.value != @route.source { @last_opened.set(@route.source) }
+}
+
+fn follow_other_tab() { @marks = @kept.value.marks_for(@route) else return }
 
 pub fn set_limit(field: Field, value: Int) {
   @saved.change(it => it.limits = with_value(it.limits, field, value))

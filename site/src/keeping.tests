@@ -1,0 +1,61 @@
+import test_tabs { BrowserTab, css, open_tab }
+import ./rules/streets { block }
+import ./steps { add_mark, enter, marked_block, open_route, route_heading, rows }
+
+with test_tabs
+
+fn ends(tab: BrowserTab) -> List<Text> {
+  tab.texts(css("#marks td:is(:nth-child(2), :nth-child(3))"))
+}
+
+test "marks outlast a reload, a switch of units and a reset of the limits" {
+  tab = marked_block(grade: "6")
+  before = rows(tab, "marks") + rows(tab, "findings")
+  tab.reload()
+  tab.click("m, mm")
+  expect ends(tab) == ["0.00 m", "5.18 m", "9.14 m", "39.62 m"]
+  tab.click("ft, in")
+  enter(tab, "A ramp is steeper than", "8")
+  tab.click("Reset")
+  expect before.size == 3 and rows(tab, "marks") + rows(tab, "findings") == before
+}
+
+test "two tabs with the same route share its marks" {
+  first = open_route(block())
+  second = open_tab("/")
+  first.click("Add a mark")
+  first.type("Start of the mark", "0")
+  add_mark(second, "30", "130", grade: "7")
+  enter(first, "End of the mark", "17")
+  for tab in [first, second] {
+    expect ends(tab) == ["0.00 ft", "17.00 ft", "30.00 ft", "130.00 ft"]
+  }
+}
+
+test "two tabs with different routes each keep their own marks" {
+  first = open_tab("/")
+  second = open_route(block())
+  add_mark(second, "0", "17")
+  add_mark(first, "1", "2")
+  expect ends(first) == ["1.00 ft", "2.00 ft"] and ends(second) == ["0.00 ft", "17.00 ft"]
+
+  third = open_tab("/")
+  expect route_heading(third)[0] == "Library entrance" and ends(third) == ends(first)
+}
+
+test "marks still work if they can't be saved" {
+  tab = open_route(block())
+  tab.set_storage_full(true)
+  add_mark(tab, "0", "17")
+  add_mark(tab, "30", "130", grade: "7")
+  expect tab.is_visible("No findings")
+}
+
+test "saved marks that overlap or leave their route are ignored" {
+  tab = marked_block()
+  saved = tab.stored(:local, "marks") else panic("they were saved")
+  (good, bad) = each(("5181600", "9999999"), ("39624000", "99999999"))
+  tab.store(:local, "marks", saved.replace(good, bad))
+  tab.reload()
+  expect ends(tab).is_empty() and tab.is_visible("2 findings")
+}
