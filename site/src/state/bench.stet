@@ -4,7 +4,7 @@ import ../drawing/viewport
 import ../rules/findings { Finding }
 import ../rules/geometry { Span }
 import ../rules/verdicts { cited_slope, judge_gap, judge_slope }
-import ../source { Source }
+import ../source { Route }
 import ./survey
 
 var station = opening_station()
@@ -49,8 +49,8 @@ fn close_view() -> Int {
   survey.limits.straightedge * (if Window.size().0 < 600 { 2 } else { 4 })
 }
 
-pub fn open(source: Source) {
-  survey.open(source)
+pub fn open(route: Route) {
+  survey.open(route)
   set_down_at(opening_station())
   @wanted_view = view_around(@station)
 }

@@ -39,17 +39,25 @@ pub live findings = @inspected.findings.sorted_by(finding => finding.span.from)
 pub live rows = finding_rows(@findings, @limits, @system)
 
 // An upload is checked before it's opened, so this only fails if the saved one has been damaged.
-fn route_from(source: Source) -> Route {
+pub fn route_from(source: Source) -> Route {
   source.reopened() catch _ { example_route(:library) }
 }
 
-pub fn open(source: Source) {
-  next = route_from(source)
+// The names of the routes whose entered marks would go if this one were opened. Another tab may
+// have saved some of them.
+pub fn losing_marks_to(next: Route) -> List<Text> {
+  var all = copy @kept.value
+  all.keep(with_marks(@route, @marks))
+  id = id_of(next)
+  all.routes.filter(other => other.has_entered and other.id != id).map(other => other.id.name)
+}
+
+pub fn open(next: Route) {
   id = id_of(next)
   if id != id_of(@route) { @marks = @kept.value.marks_for(next) else Marks() }
   @route = next
   @kept.change(it => it.routes.retain(other => other.id == id))
-  @last_opened.set(source)
+  @last_opened.set(next.source)
 }
 
 // Another tab may have saved a different route since, and these marks need theirs on the next

@@ -1,8 +1,8 @@
 import icons { Icon }
 import widgets/menus
 import ../examples { Example }
-import ../state/bench
 import ../state/commands
+import ../state/opening
 import ../state/survey
 import ../units { System }
 import ./open_dialog { OpenDialog }
@@ -29,7 +29,7 @@ pub view Masthead() {
     <menus.Menu class="ghost">
       view label() { "Examples" <Icon name={icons.chevron_down}/> }
       for example in Example.all {
-        <menus.MenuItem on.click={bench.open(:example(example))}>{example.title}</menus.MenuItem>
+        <menus.MenuItem on.click={open_example(example)}>{example.title}</menus.MenuItem>
       }
     </menus.Menu>
     <button class="primary" on.click={@is_opening = true}>
@@ -37,4 +37,10 @@ pub view Masthead() {
     </button>
   </header>
   if @is_opening { <OpenDialog on.close={@is_opening = false}/> }
+}
+
+action open_example(example: Example) {
+  skip if running
+
+  _ = await opening.open(:example(example))
 }

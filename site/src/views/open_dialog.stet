@@ -3,7 +3,7 @@ import uploads
 import widgets/dialog
 import ../heights_file { named_units }
 import ../source { Source, Upload }
-import ../state/bench
+import ../state/opening
 import ../state/survey
 import ../units { Unit, length_units }
 
@@ -49,10 +49,11 @@ pub view OpenDialog(on.close) {
     @draft.name = Files.name(file).cut_last('.').0
   }
 
-  fn submit() {
+  action submit() {
+    skip if running
+
     if @preview is not :good(_) { return }
-    bench.open(:upload(@draft))
-    on.close()
+    if await opening.open(:upload(@draft)) { await on.close() }
   }
 
   <dialog.Dialog aria-label="Open a route" class="open-route" on.close={on.close()}>
