@@ -2,13 +2,15 @@
 import json { Json }
 import math { pi }
 import random
-import ./rules/geometry { Point, inch }
+import ./rules/geometry { Point, Span, inch }
+import ./rules/marks { Mark, MarkKind, Marks }
 import ./rules/profile { Profile }
 
 pub table Example | title: Str {
   library         | "Library entrance"
   sidewalk        | "Elm Street sidewalk"
   rebuilt         | "Clinic ramp, rebuilt"
+  block           | "Hill Street block, marked"
 }
 
 pub Example is Json
@@ -37,7 +39,33 @@ fn Example.stretches(self) -> List<Stretch> {
       :straight(120, 1.0), :straight(288, 7.5), :straight(66, 1.0), :straight(240, 7.5),
       :straight(120, 1.0),
     ]
+    :block => [
+      :straight(180, -1.8), :straight(24, -3.8), :straight(72, 7.5), :straight(96, 1.0),
+      :straight(300, 6.8), :face(0.45), :straight(252, 6.8), :straight(72, 8.1),
+      :straight(276, 6.8), :straight(96, 1.0), :straight(72, -7.5), :straight(24, 3.8),
+      :straight(180, 1.8),
+    ]
   }
+}
+
+pub fn Example.marks(self) -> Marks {
+  if self != :block { return Marks() }
+
+  var marks = Marks()
+  for (kind, from, to) in [
+    (MarkKind.crossing, 0.0, 204.0),
+    (:street(700), 372.0, 1272.5),
+    (:crossing, 1440.5, 1644.5),
+  ] {
+    span = Span { from: micrometers(from), to: micrometers(to) }
+    marks = marks.with_mark(Mark { kind, span }) catch _ { panic("they don't overlap") }
+  }
+
+  marks
+}
+
+fn micrometers(inches: F64) -> Int {
+  (inches * F64(inch)).round().to_int() else panic("the examples are small")
 }
 
 const samples_per_inch = 2
@@ -54,10 +82,9 @@ pub fn Example.profile(self) -> Profile {
 
   var finish = random.new(7), points = List<Point>()
   for i, height in heights {
-    smooth = (height * F64(inch)).round().to_int() else panic("the examples are small")
     points.push(Point {
       station: i * inch / samples_per_inch,
-      height: smooth + finish.below(roughness),
+      height: micrometers(height) + finish.below(roughness),
     })
   }
 

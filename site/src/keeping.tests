@@ -124,3 +124,20 @@ test "a mark that's half entered doesn't carry over to another route" {
   choose(tab, "Clinic ramp, rebuilt")
   expect not tab.is_visible("Save the mark")
 }
+
+test "an example's own marks go without a question, until one is edited" {
+  set_time_limit(120s)
+  tab = open_tab("/")
+  choose(tab, "Hill Street block, marked")
+  tab.click("Remove the mark at 0.00 ft")
+  tab.reload()
+  expect ends(tab) == ["31.00 ft", "106.04 ft", "120.04 ft", "137.04 ft"]
+  choose(tab, "Library entrance")
+  expect tab.is_visible("7 findings") and ends(tab).is_empty()
+
+  choose(tab, "Hill Street block, marked")
+  tab.click("Edit the mark at 0.00 ft")
+  enter(tab, "End of the mark", "15")
+  choose(tab, "Library entrance")
+  expect tab.is_visible("Keep them")
+}

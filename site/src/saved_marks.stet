@@ -23,7 +23,8 @@ pub data MarkedRoute { id: RouteId, marks: Marks, has_entered: Bool }
 pub MarkedRoute is Json
 
 pub fn with_marks(route: Route, marks: Marks) -> MarkedRoute {
-  MarkedRoute { id: id_of(route), marks, has_entered: not marks.all.is_empty() }
+  own = route.own_marks()
+  MarkedRoute { id: id_of(route), marks, has_entered: marks.all.any(mark => not own.all.has(mark)) }
 }
 
 pub data SavedMarks { routes: List<MarkedRoute> = [] }

@@ -1,6 +1,7 @@
 import json { Json }
 import ./examples { Example }
 import ./heights_file { read_heights }
+import ./rules/marks { Marks }
 import ./rules/profile { Profile }
 import ./units { Unit }
 
@@ -18,6 +19,11 @@ pub data Route {
   profile: Profile,
   is_example: Bool,
   problem: Text? = none,
+}
+
+// The marks that a route comes with.
+pub fn Route.own_marks(self) -> Marks {
+  if @source is :example(example) { example.marks() } else { Marks() }
 }
 
 pub fn example_route(example: Example) -> Route {

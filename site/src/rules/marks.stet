@@ -52,7 +52,7 @@ pub fn Marks.with_mark(self, mark: Mark) -> Marks {
     fail Overlap { other }
   }
 
-  var all = @all
+  var all = copy @all
   all.insert(all.partition_point(other => other.span.from < mark.span.from), mark)
   Marks { all }
 }

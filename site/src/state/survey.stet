@@ -21,7 +21,7 @@ pub live profile = @route.profile
 live kept = storage.slot("marks", SavedMarks {}, on.outside_change: follow_other_tab())
 
 // Nor do these, so they stay with this tab's route when another tab opens a new one.
-pub var marks = @kept.value.marks_for(@route) else Marks()
+pub var marks = @kept.value.marks_for(@route) else @route.own_marks()
 
 live saved = storage.slot("settings", Settings {})
 pub live limits = @saved.value.limits
@@ -54,7 +54,7 @@ pub fn losing_marks_to(next: Route) -> List<Text> {
 
 pub fn open(next: Route) {
   id = id_of(next)
-  if id != id_of(@route) { @marks = @kept.value.marks_for(next) else Marks() }
+  if id != id_of(@route) { @marks = @kept.value.marks_for(next) else next.own_marks() }
   @route = next
   @kept.change(it => it.routes.retain(other => other.id == id))
   @last_opened.set(next.source)
