@@ -17,6 +17,9 @@
 .part .wash { opacity: 0.07; }
 .part .band { opacity: 0.24; }
 
+.mark { --text: var(--ink); fill: var(--tint); text-anchor: middle; }
+.mark path { stroke: var(--tint); stroke-width: 2; }
+
 .ruler rect { fill: var(--paper); }
 .ruler path { stroke: var(--ink); opacity: 0.09; }
 

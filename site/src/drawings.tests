@@ -1,6 +1,7 @@
 // Reads the drawings back, and checks them against the heights that were opened.
 import test_tabs { BrowserTab, css }
-import ./steps { open_route, ramp, stage_width, walkway }
+import ./rules/streets { graded }
+import ./steps { add_mark, open_route, ramp, stage_width, walkway }
 
 with test_tabs
 
@@ -84,4 +85,29 @@ test "the overview frames the close-up, and marks the straightedge" {
   inch = stage_width(tab) / 240.0
   expect drawn.map(((shape, name)) => (numbers(tab, shape, name)[0] / inch).round())
     == [144.0, 96.0, 228.0]
+}
+
+test "both drawings show each mark from end to end, even over a landing that keeps its name" {
+  tab = open_route(ramp)
+  add_mark(tab, "20", "30", grade: "12")
+  add_mark(tab, "38", "42")
+  tab.click("Whole route")
+  inch = stage_width(tab) / 510.0
+  for drawing in ["#overview", "#close-up"] {
+    drawn = [("street", "x"), ("street", "width"), ("crossing", "x"), ("crossing", "width")].map(
+      ((kind, name)) => (numbers(tab, "{drawing} .mark.part-{kind} rect", name)[0] / inch).round()
+    )
+    expect drawn == [240.0, 120.0, 456.0, 48.0]
+    expect tab.texts(css("{drawing} .mark text")) == ["Along a street · at most 12%", "Crossing"]
+  }
+
+  expect tab.is_visible("Short flat")
+}
+
+test "the chart's dashed line is a mark's limit, and is in view however steep the street is" {
+  tab = open_route(graded([(20.0, 25.0)]))
+  add_mark(tab, "0", "20", grade: "25")
+  limit_y = corners(tab, "#slope-trace .limit")[0].1
+  expect limit_y > 22.0 and (numbers(tab, "#slope-trace .here", "cy")[0] - limit_y).abs() < 0.1
+  expect raised(tab, "#slope-trace .failures").is_empty()
 }

@@ -5,8 +5,9 @@ import ../state/bench
 import ../state/hand
 import ../state/survey
 import ../units { Unit }
+import ./finding_tags { Brackets, FailingGround }
 import ./level { Level }
-import ./marks { Brackets, FailingGround }
+import ./mark_bars { MarkBars }
 import ./scenery { Ground, PartBands, Ruler }
 
 const height = 372.0
@@ -67,9 +68,12 @@ pub view CloseUp(across: Across) {
     <PartBands across={across} floor={floor}/>
     <Ground plot={@plot} floor={floor}/>
     <Ruler across={across} floor={floor}/>
+    <MarkBars across={across} y={26.0}/>
     <FailingGround plot={@plot}/>
     <Brackets plot={@plot} floor={floor}/>
-    <text class="stretch" x="10" y="44">"Heights ×{@plot.stretch().to_fixed(1)}"</text>
+    <text class="stretch" x="10" y={if survey.marks.all.is_empty() { 44 } else { 62 }}>
+      "Heights ×{@plot.stretch().to_fixed(1)}"
+    </text>
     <Level
       reading={bench.reading}
       profile={survey.profile}

@@ -2,7 +2,8 @@ import ../drawing/scales { Across, Plot }
 import ../drawing/viewport
 import ../state/bench
 import ../state/survey
-import ./marks { FailingGround, Flags }
+import ./finding_tags { FailingGround, Flags }
+import ./mark_bars { MarkBars }
 import ./strip { Strip }
 
 const height = 96.0
@@ -44,6 +45,7 @@ pub view Overview(width: F64) {
         height={height - floor}
       />
     }
+    <MarkBars across={@across} y={0.0}/>
     <rect
       class="frame"
       x={@frame.0}

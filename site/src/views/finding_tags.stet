@@ -1,4 +1,4 @@
-// The findings, as they're marked on the drawings.
+// The findings, as they're tagged on the drawings.
 import ../drawing/pins { place_pins }
 import ../drawing/scales { Plot }
 import ../rules/findings { Kind }
