@@ -82,6 +82,8 @@ html, body { background: var(--desk); color: var(--ink); }
 .mark-form input { min-width: 0; text-align: right; font-variant-numeric: tabular-nums; }
 .mark-form footer { flex-basis: 100%; align-items: center; margin: 0; }
 .mark-form footer p { flex: 1 1 16rem; margin: 0; font-size: 0.8125rem; }
+.mark-actions { display: inline-flex; gap: 4px; }
+#marks .mark-actions > button { margin-inline: 0; }
 .mark-end { display: flex; align-items: end; gap: 4px; }
 
 .limits { display: grid; gap: 6px; }

@@ -113,3 +113,12 @@ test "a close landing loses its caution once it isn't needed" {
   add_mark(tab, "24", "29")
   expect tab.count(css(".caution")) == 0
 }
+
+test "on a phone, the form fits, and a mark's two buttons don't cover each other" {
+  tab = marked_block()
+  tab.resize(360, 760)
+  tab.click("Edit the mark at 30.00 ft")
+  expect tab.is_visible("Save the mark") and not tab.overflows_horizontally(css("html"))
+  pencil = tab.bounding_box("Edit the mark at 0.00 ft")
+  expect pencil.x + pencil.width <= tab.bounding_box("Remove the mark at 0.00 ft").x
+}

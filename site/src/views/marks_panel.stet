@@ -90,10 +90,10 @@ view MarksTable(on.edit: Mark, on.remove: Mark) {
         "grade" if row.grade is some(grade) => "{Unit.percent.brief(grade)}"
         "grade" => "–"
         "limit" => "at most {Unit.percent.brief(row.limit)}"
-        else => {
+        else => <span class="mark-actions">
           <IconButton label="Edit {which}" icon={icons.pencil} on.click={on.edit(mark)}/>
           <IconButton label="Remove {which}" icon={icons.trash_2} on.click={on.remove(mark)}/>
-        }
+        </span>
       }
     }
   </data_table.Table>
