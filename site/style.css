@@ -75,13 +75,13 @@ html, body { background: var(--desk); color: var(--ink); }
 
 #marking { display: grid; grid-template-columns: minmax(0, 1fr); gap: 12px; }
 #marking > header { display: flex; align-items: center; gap: 12px; }
-#marking h2 { margin: 0; font-size: 1rem; }
+.lists h2 { margin: 0; font-size: 1rem; }
 #marking > header p { flex: 1; margin: 0; color: var(--faint); font-size: 0.8125rem; }
 .mark-form { display: flex; flex-wrap: wrap; align-items: end; gap: 12px 16px; max-width: none; }
 .mark-form .input { width: 7rem; }
 .mark-form input { min-width: 0; text-align: right; font-variant-numeric: tabular-nums; }
 .mark-form footer { flex-basis: 100%; align-items: center; margin: 0; }
-.mark-form footer p { flex: 1 1 16rem; margin: 0; font-size: 0.8125rem; }
+.mark-form footer p { flex-basis: 100%; margin: 0; font-size: 0.8125rem; }
 .mark-actions { display: inline-flex; gap: 4px; }
 #marks .mark-actions > button { margin-inline: 0; }
 .mark-end { display: flex; align-items: end; gap: 4px; }
@@ -124,11 +124,18 @@ html, body { background: var(--desk); color: var(--ink); }
   .toolbar p { flex-basis: 100%; margin-bottom: 4px; }
 }
 
-/* A printout has the whole route, the list and the limits that it was judged by. */
+.color-key { display: flex; flex-wrap: wrap; gap: 2px 16px; margin: 0; padding: 8px 16px; list-style: none; font-size: 0.8125rem; }
+.color-key li { margin: 0; }
+.key-finding { --tint: var(--fail); }
+.key-level { --tint: var(--yellow); }
+@media screen { .print-only { display: none; } }
+
+/* A printout has the whole route, the list, and the marks and the limits that it was judged by. */
 @media print {
   html, body { background: none; }
   .app { padding: 0; print-color-adjust: exact; }
   .masthead, .toolbar, .gauges, #stage > :is(#close-up, .trace), .desk header > button { display: none; }
+  .frame, #results [role="tablist"], #marking.unmarked, #marking > header p, .mark-form, #marks tr > :last-child { display: none; }
   .limits { grid-template-columns: 1fr 1fr; column-gap: 24px; break-inside: avoid; }
   .limits > :not(label) { grid-column: 1 / -1; }
 }

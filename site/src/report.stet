@@ -8,7 +8,7 @@ import ./rules/marks { Marks }
 import ./rules/parts { Part, PartKind }
 import ./rules/profile { Profile }
 import ./rules/ramps { Ramp }
-import ./units { System }
+import ./units { System, Unit }
 
 pub data FindingRow { number: Int, finding: Text, from: Int, to: Int, worst: Text, limit: Text }
 pub FindingRow is fields.Fields
@@ -98,7 +98,7 @@ pub fn mark_rows(marks: Marks, limits: Limits) -> List<MarkRow> {
 }
 
 // Units have a column of their own, so that a spreadsheet takes the readings for numbers.
-pub fn findings_csv(findings: [Finding], limits: Limits, system: System) -> Text {
+pub fn findings_csv(findings: [Finding], marks: Marks, limits: Limits, system: System) -> Text {
   var out = csv.Writer.for_programs(',')
   along = system.long.suffix.trim()
   out.write_row([
@@ -120,6 +120,18 @@ pub fn findings_csv(findings: [Finding], limits: Limits, system: System) -> Text
       system.reading_digits(finding.kind, finding.worst, limit),
       unit.brief_digits(limit),
       unit.suffix.trim(),
+    ])
+  }
+
+  for row in mark_rows(marks, limits) {
+    out.write_row([
+      "",
+      "Marked: {row.kind.title.lower_ascii()}",
+      system.long.digits(row.from, 3),
+      system.long.digits(row.to, 3),
+      "",
+      Unit.percent.brief_digits(row.limit),
+      Unit.percent.suffix,
     ])
   }
 

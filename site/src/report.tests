@@ -1,4 +1,5 @@
 import ./rules/geometry { Span, foot, inch }
+import ./rules/streets { crossing, marks_of, street }
 
 // No two limits are alike, so that one can't be shown for another.
 const entered = Limits { max_lip: inch / 8, max_gap: 3 * inch / 8, max_crossing_slope: 450 }
@@ -35,7 +36,7 @@ test "each kind of finding is listed with its own limit and unit" {
 }
 
 test "so is each in a metric download" {
-  expect findings_csv(one_of_each, entered, :metric).lines() == [
+  expect findings_csv(one_of_each, Marks(), entered, :metric).lines() == [
     "No.,Finding,Start (m),End (m),Worst reading,Limit,Unit",
     "1,Slope too steep,0.305,0.914,9.00,8.33,%",
     "2,Ramp rises too far,0.305,0.914,787.4,762,mm",
@@ -47,4 +48,10 @@ test "so is each in a metric download" {
     "8,Crossing too steep,0.305,0.914,6.00,4.5,%",
     "9,Steeper than the street,0.305,0.914,7.50,7,%",
   ]
+}
+
+test "a download with no findings still has the marks, each with its limit" {
+  all = marks_of([street(10.0, 20.0, 3.0), crossing(0.0, 10.0)])
+  expect findings_csv([], all, entered, :metric).lines()[1..]
+    == [",Marked: crossing,0.000,3.048,,4.5,%", ",Marked: along a street,3.048,6.096,,5,%"]
 }

@@ -31,6 +31,12 @@ pub view Help(on.close) {
       "is counted from one landing to the next. A flat that's shorter than your shortest landing "
       "doesn't start it again."
     </p>
+    <p>
+      <strong>"A mark "</strong>
+      "says that a stretch is a crossing, or is along a street. Its slope then has a limit of its "
+      "own, and it counts as level in a ramp's rise. A ramp needs no landing at a marked end, or "
+      "right beside a crossing. No mark changes a lip, a step or a hollow."
+    </p>
     <h3>"Keys"</h3>
     <p>"Click the close-up, and the arrow keys move the straightedge. Shift makes that faster."</p>
     <shortcuts.Sheet commands={commands.all}/>

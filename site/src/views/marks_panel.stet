@@ -61,8 +61,8 @@ view MarksTable(on.edit: Mark, on.remove: Mark) {
     data_table.column("kind", "Mark", width: 160, cell_class: "card-top"),
     data_table.column("from", "Start", width: 104),
     data_table.column("to", "End", width: 104),
-    data_table.column("grade", "Street's grade", width: 140),
-    data_table.column("limit", "Limit", width: 132),
+    data_table.column("grade", "Street's grade", sortable: false, width: 140),
+    data_table.column("limit", "Limit", sortable: false, width: 132),
     data_table.actions_column("Edit or remove", width: 96),
   ]
   live table =

@@ -16,6 +16,7 @@ pub view Results() {
 
   <section id="results" class="panel" aria-label="Results">
     <header>
+      <h2 class="print-only">{@listing.title}</h2>
       <tabs.Tabs
         id="listings"
         aria-label="Lists"
@@ -45,6 +46,6 @@ pub view Results() {
 }
 
 fn download() {
-  text = findings_csv(survey.findings, survey.limits, survey.system)
+  text = findings_csv(survey.findings, survey.marks, survey.limits, survey.system)
   Files.download(File([text], "{survey.route.name} findings.csv"))
 }

@@ -2,6 +2,7 @@ import page
 import ../drawing/scales { Across }
 import ../state/bench
 import ./close_up { CloseUp }
+import ./color_key { ColorKey }
 import ./overview { Overview }
 import ./toolbar { Toolbar }
 import ./traces { Traces }
@@ -19,6 +20,7 @@ pub view Stage() {
 
   <section id="stage" aria-label="The route">
     <Overview width={@width}/>
+    <ColorKey/>
     <Toolbar/>
     <CloseUp across={@across}/>
     <Traces across={@across}/>
