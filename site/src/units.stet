@@ -55,11 +55,7 @@ pub fn System.station(self, value: Int) -> Text { @long.text(value, 2) }
 pub fn System.length(self, value: Int) -> Text { @short.text(value, @short_places) }
 
 pub fn System.unit_for(self, kind: Kind) -> Unit {
-  if kind is :steep_slope | :steep_crossing | :steep_street | :sloped_landing {
-    :percent
-  } else {
-    @short
-  }
+  if kind.is_slope() { :percent } else { @short }
 }
 
 // A reading that's very near its limit gets more digits, so that a failure never looks like a tie,

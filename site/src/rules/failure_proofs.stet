@@ -2,6 +2,8 @@
 import ./failure_rule { Evidence }
 import ./findings { Finding, are_apart }
 import ./geometry { Span }
+import ./marks { Marks }
+import ./ramps { Ramp }
 
 // Whether `joined` is the failure in a position, stretched to meet the one before it if need be.
 pub spec fn is_joined_at(joined: Finding, by_position: [Finding?], position: Int) -> Bool {
@@ -80,4 +82,22 @@ pub proof fn ends_follow(evidence: Evidence, findings: [Finding], finding: Findi
   require are_apart(findings) and findings.has(finding)
   require evidence.gives_ground_of(finding) and finding.span.from <= finding.span.to
   claim evidence.gives_ends_of(finding)
+}
+
+// No mark adds, hides or changes a lip, a step or a hollow, or changes which of them are neighbors.
+pub proof fn marks_leave_defects(one: Evidence, marks: Marks, ramps: [Ramp], failure: Finding) {
+  spec other = Evidence { ..one, marks, ramps }
+
+  require failure.kind is :lip | :step | :hollow
+
+  claim one.has_failure(failure) == other.has_failure(failure)
+  claim every position: Int {
+    one.fails_at(position, failure) == other.fails_at(position, failure)
+  }
+
+  prove every position: Int {
+    one.fails_at(position, failure) == other.fails_at(position, failure)
+  }
+
+  prove one.has_layout_failure(failure) == other.has_layout_failure(failure)
 }

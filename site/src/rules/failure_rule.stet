@@ -19,7 +19,7 @@ pub spec data Evidence {
   ramps: [Ramp],
   marks: Marks,
   limits: Limits,
-}
+} where limits.min_landing > 0
 
 spec fn middle_of(span: Span) -> Int { span.from + (span.to - span.from) / 2 }
 
@@ -77,7 +77,7 @@ pub spec fn has_position_on(part: Part, profile: Profile, length: Int) -> Bool {
 }
 
 // A ramp or a needed landing that the straightedge never lies on is measured from end to end.
-pub spec fn is_steep_along(
+spec fn is_steep_along(
   failure: Finding,
   part: Part,
   profile: Profile,
@@ -98,6 +98,24 @@ pub spec fn is_steep_along(
     and failure.street_limit == street_limit_of(failure, marks, limits)
 }
 
+pub spec fn is_steep_at(
+  failure: Finding,
+  index: Int,
+  profile: Profile,
+  layout: Layout,
+  marks: Marks,
+  limits: Limits,
+) -> Bool {
+  if not (0 <= index < layout.parts.size and failure.kind.is_slope()) { return false }
+  found = layout.parts[index]
+  if found.is_ramp() {
+    return is_steep_along(failure, found, profile, layout, marks, limits)
+  }
+
+  part = needed_on(layout.parts, index, marks, limits) else return false
+  is_steep_along(failure, part, profile, layout, marks, limits)
+}
+
 pub spec fn is_steep_part(
   failure: Finding,
   profile: Profile,
@@ -105,11 +123,7 @@ pub spec fn is_steep_part(
   marks: Marks,
   limits: Limits,
 ) -> Bool {
-  any i, part in layout.parts {
-    (if part.is_ramp() { some(part) } else { needed_on(layout.parts, i, marks, limits) })
-        is some(judged)
-      and is_steep_along(failure, judged, profile, layout, marks, limits)
-  }
+  any i in 0..layout.parts.size { is_steep_at(failure, i, profile, layout, marks, limits) }
 }
 
 pub spec fn is_steep_reading(
@@ -119,6 +133,7 @@ pub spec fn is_steep_reading(
   marks: Marks,
   limits: Limits,
 ) -> Bool {
+  if not failure.kind.is_slope() { return false }
   verdict = judge_slope(reading, layout, marks, limits)
   verdict.outcome == :over
     and failure.kind == verdict.kind

@@ -12,6 +12,10 @@ pub table Kind   | title: Str {
   hollow         | "Hollow"
 }
 
+pub fn Kind.is_slope(self) -> Bool {
+  self is :steep_slope | :steep_crossing | :steep_street | :sloped_landing
+}
+
 // A landing's length has a minimum, and everything else has a maximum.
 pub fn Kind.is_worse(self, reading: Int, than: Int) -> Bool {
   if self == :short_landing { reading < than } else { reading > than }

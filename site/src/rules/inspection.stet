@@ -1,11 +1,11 @@
 import ./failure_proofs { adds_nothing, are_joined_from, has_all_joined }
 import ./failure_rule {
-  Evidence, has_position_on, is_hollow_reading, is_short_landing, is_steep_along, is_steep_part,
+  Evidence, has_position_on, is_hollow_reading, is_short_landing, is_steep_at, is_steep_part,
   is_steep_reading, is_tall_face, is_tall_ramp,
 }
 import ./findings { Finding, Kind, are_apart, merge }
 import ./geometry { Span }
-import ./landings { needed_landings, needed_on }
+import ./landings { needed_on }
 import ./layout { Layout }
 import ./limits { Limits }
 import ./marks { Marks }
@@ -28,6 +28,7 @@ pub fn inspect(
   marks: Marks = Marks(),
 ) -> Inspection {
   require readings.size == profile.points.size
+  require limits.min_landing > 0 and limits.max_rise >= 0
   spec evidence = Evidence {
     profile,
     readings,
@@ -83,6 +84,7 @@ fn all_failures(
   marks: Marks,
   limits: Limits,
 ) -> List<Finding> {
+  require limits.min_landing > 0
   spec evidence = Evidence { profile, readings, layout, ramps, marks, limits }
   claim evidence.is_all_listed(result)
   claim has_all_joined(evidence, result)
@@ -148,23 +150,26 @@ fn end_to_end_failures(
   marks: Marks,
   limits: Limits,
 ) -> List<Finding> {
+  require limits.min_landing > 0
   claim every failure: Finding {
     result.has(failure) == is_steep_part(failure, profile, layout, marks, limits)
   }
 
-  judged =
-    layout.parts.filter(part => part.is_ramp()) + needed_landings(layout.parts, marks, limits)
   var failures = List<Finding>()
-  for at, part in judged {
-    invariant every earlier in judged[..at] {
+  for at, found in layout.parts {
+    invariant every earlier in 0..at {
       every failure: Finding {
-        if is_steep_along(failure, earlier, profile, layout, marks, limits) {
-          failures.has(failure)
-        }
+        if is_steep_at(failure, earlier, profile, layout, marks, limits) { failures.has(failure) }
       }
     }
 
     invariant every failure in failures { is_steep_part(failure, profile, layout, marks, limits) }
+
+    part = if found.is_ramp() {
+      found
+    } else {
+      needed_on(layout.parts, at, marks, limits) else continue
+    }
 
     if fits_on(part, profile, limits.straightedge) { continue }
     slope = layout.slope_of(part, profile, limits).abs()
@@ -197,6 +202,7 @@ fn reading_failures(
   marks: Marks,
   limits: Limits,
 ) -> List<Finding> {
+  require limits.min_landing > 0
   spec evidence = Evidence { profile, readings, layout, ramps, marks, limits }
   claim every position in 0..readings.size {
     every failure: Finding {

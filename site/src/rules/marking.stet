@@ -15,8 +15,7 @@ pub data Entry { from: Int, to: Int, grade: Int? = none }
 
 pub type Refusal = bad_grade | outside | backward | overlaps(Mark)
 
-// `replacing` is the mark that's being edited. An end of it that wasn't changed stays where it is,
-// even if a new limit has put the end of a ramp near it.
+// `replacing` is the mark that's being edited.
 pub fn enter(
   marks: Marks,
   entry: Entry,
@@ -25,13 +24,21 @@ pub fn enter(
   replacing: Mark? = none,
 ) -> Marks {
   spec route = profile.span()
+  spec wanted = placed(entry, profile, parts, replacing)
+  claim succeeds
+    == (0 <= (entry.grade else 0) <= 3000
+      and (every end in [entry.from, entry.to] { route.from - inch <= end <= route.to + inch })
+      and wanted.from < wanted.to
+      and every other in marks.all { replacing == other or not other.span.overlaps(wanted) })
   claim if succeeds {
-    every end in [entry.from, entry.to] { route.from - inch <= end <= route.to + inch }
+    any mark in result.all { mark.span == wanted and mark.grade() == entry.grade }
   }
 
-  // No other mark is lost.
+  // No other mark is lost or made up.
   claim if succeeds {
-    every other in marks.all { replacing == other or result.all.has(other) }
+    every other: Mark {
+      other.span == wanted or result.all.has(other) == (marks.all.has(other) and replacing != other)
+    }
   }
 
   kind = match entry.grade {
@@ -42,19 +49,19 @@ pub fn enter(
   bounds = Span { from: profile.span().from - leeway, to: profile.span().to + leeway }
   if not bounds.has(entry.from) or not bounds.has(entry.to) { fail Refusal.outside }
 
-  from = if replacing?.span.from == entry.from {
-    entry.from
-  } else {
-    moved(entry.from, profile, parts)
-  }
-
-  to = if replacing?.span.to == entry.to { entry.to } else { moved(entry.to, profile, parts) }
-  if to <= from { fail Refusal.backward }
+  span = placed(entry, profile, parts, replacing)
+  if span.to <= span.from { fail Refusal.backward }
 
   others = if replacing is some(edited) { marks.without(edited) } else { marks }
-  others.with_mark(Mark { kind, span: Span { from, to } }) catch overlap {
-    fail Refusal.overlaps(overlap.other)
-  }
+  others.with_mark(Mark { kind, span }) catch overlap { fail Refusal.overlaps(overlap.other) }
+}
+
+// An end that wasn't changed stays where it is, even if a new limit has put a ramp's end near it.
+fn placed(entry: Entry, profile: Profile, parts: [Part], replacing: Mark?) -> Span {
+  var span = Span { from: entry.from, to: entry.to }
+  if replacing?.span.from != entry.from { span.from = moved(entry.from, profile, parts) }
+  if replacing?.span.to != entry.to { span.to = moved(entry.to, profile, parts) }
+  span
 }
 
 // Where an end goes when it's entered.

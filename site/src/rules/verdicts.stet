@@ -1,6 +1,6 @@
 import ./faces { Face, faces_along }
 import ./findings { Kind }
-import ./geometry { Span, one_in_one }
+import ./geometry { Line, Span, one_in_one }
 import ./landings { needed_on }
 import ./layout { Layout }
 import ./limits { Limits }
@@ -39,15 +39,19 @@ spec fn steepened_by(layout: Layout, reading: Reading, limits: Limits) -> Int {
   })
 }
 
-// Whether a slope is the nearest one to the underside's, less what listed lips and steps add to
-// that. A half goes to the steeper.
+// Whether a slope is the underside's, less what listed lips and steps add to that.
 pub spec fn is_own_slope(slope: Int, reading: Reading, layout: Layout, limits: Limits) -> Bool {
-  (left, right) = (reading.edge.underside.left, reading.edge.underside.right)
-  (rise, run) = ((right.height - left.height).abs(), right.station - left.station)
-  (added, apart) =
-    (steepened_by(layout, reading, limits), reading.support.to - reading.support.from)
-  error = slope * run * apart - (rise * apart - added * run) * one_in_one
-  if added <= 0 { slope == reading.slope.abs() } else { -run * apart < 2 * error <= run * apart }
+  added = steepened_by(layout, reading, limits)
+  if added <= 0 { return slope == reading.slope.abs() }
+  is_steepness_less(slope, reading.edge.underside, added, reading.support.to - reading.support.from)
+}
+
+// It's the nearest slope to the exact difference, and a half goes to the steeper.
+spec fn is_steepness_less(slope: Int, line: Line, tilt: Int, apart: Int) -> Bool {
+  (rise, run) =
+    ((line.right.height - line.left.height).abs(), line.right.station - line.left.station)
+  error = slope * run * apart - (rise * apart - tilt * run) * one_in_one
+  -run * apart < 2 * error <= run * apart
 }
 
 // The kind of failure that too steep a span is, and the slope that it's allowed.
@@ -125,12 +129,38 @@ pub fn own_slope(reading: Reading, layout: Layout, limits: Limits) -> Int {
 
   claim result <= reading.slope.abs()
 
-  tilt = tilt_of_faces(reading, layout, limits)
-  if tilt <= 0 { return reading.slope.abs() }
+  (line, tilt) = (reading.edge.underside, tilt_of_faces(reading, layout, limits))
+  read = line.slope()
+  if tilt <= 0 { return read.abs() }
 
-  (line, apart) = (reading.edge.underside, i128(reading.support.length()))
-  rise = i128(line.rise().abs()) * apart - i128(tilt) * i128(line.run())
-  run = i128(line.run()) * apart
+  slope = steepness_less(line, tilt, reading.support.length())
+  proof taking_off_never_steepens(slope, read, line, tilt, reading.support.length())
+  slope
+}
+
+proof fn taking_off_never_steepens(slope: Int, read: Int, line: Line, tilt: Int, apart: Int) {
+  require tilt > 0
+    and apart > 0
+    and line.reads(read)
+    and is_steepness_less(slope, line, tilt, apart)
+  claim slope <= read.abs()
+
+  (rise, run) =
+    ((line.right.height - line.left.height).abs(), line.right.station - line.left.station)
+  prove 2 * rise * one_in_one < (2 * read.abs() + 1) * run
+  prove (2 * slope - 1) * run * apart < 2 * rise * one_in_one * apart
+  prove (2 * slope - 1) * run < 2 * rise * one_in_one
+}
+
+// A line's steepness, less that of a `tilt` between two points that are `apart`.
+fn steepness_less(line: Line, tilt: Int, apart: Int) -> Int {
+  require tilt > 0 and apart > 0
+  claim every slope: Int {
+    (slope == result) == is_steepness_less(slope, line, tilt, apart)
+  }
+
+  rise = i128(line.rise().abs()) * i128(apart) - i128(tilt) * i128(line.run())
+  run = i128(line.run()) * i128(apart)
   Int((2 * rise * one_in_one + run).floor_div(2 * run))
 }
 
