@@ -94,10 +94,4 @@ pub proof fn marks_leave_defects(one: Evidence, marks: Marks, ramps: [Ramp], fai
   claim every position: Int {
     one.fails_at(position, failure) == other.fails_at(position, failure)
   }
-
-  prove every position: Int {
-    one.fails_at(position, failure) == other.fails_at(position, failure)
-  }
-
-  prove one.has_layout_failure(failure) == other.has_layout_failure(failure)
 }

@@ -147,9 +147,7 @@ proof fn taking_off_never_steepens(slope: Int, read: Int, line: Line, tilt: Int,
 
   (rise, run) =
     ((line.right.height - line.left.height).abs(), line.right.station - line.left.station)
-  prove 2 * rise * one_in_one < (2 * read.abs() + 1) * run
   prove (2 * slope - 1) * run * apart < 2 * rise * one_in_one * apart
-  prove (2 * slope - 1) * run < 2 * rise * one_in_one
 }
 
 // A line's steepness, less that of a `tilt` between two points that are `apart`.
