@@ -90,6 +90,13 @@ test "damaged storage gives the defaults" {
   expect tab.value("Straightedge length") == "24" and tab.is_visible("7 findings")
 }
 
+test "limits that were saved before crossings had one are kept" {
+  tab = open_tab("/")
+  tab.store(:local, "settings", `{"limits":{"max_ramp_slope":900},"system":"customary"}`)
+  tab.reload()
+  expect tab.value("Steepest slope") == "9" and tab.value("Steepest crossing") == "5"
+}
+
 test "a hollow and a lip each have their own limit" {
   tab = open_route(walkway)
   enter(tab, "Deepest hollow", "0.3")

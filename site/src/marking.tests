@@ -122,3 +122,17 @@ test "on a phone, the form fits, and a mark's two buttons don't cover each other
   pencil = tab.bounding_box("Edit the mark at 0.00 ft")
   expect pencil.x + pencil.width <= tab.bounding_box("Remove the mark at 0.00 ft").x
 }
+
+test "an edit that's refused at Enter says why, and one that isn't a number changes nothing" {
+  tab = marked_block()
+  tab.click("Edit the mark at 0.00 ft")
+  enter(tab, "End of the mark", "40")
+  expect tab.texts(css(".mark-form [role=alert]"))
+    == ["That wasn't saved. It would overlap the mark from 30.00 ft to 130.00 ft."]
+  enter(tab, "End of the mark", "99999999999999999999")
+  expect tab.count(css(".mark-form [role=alert]")) == 1
+  tab.type("End of the mark", "10")
+  tab.type("Start of the mark", "near")
+  tab.click("Save the mark")
+  expect tab.is_visible("Save the mark") and rows(tab, "marks") == block_marks
+}

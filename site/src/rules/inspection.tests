@@ -3,7 +3,10 @@ import ../report { part_rows }
 import ../settings { Field, value_of, with_value }
 import ./geometry { Point, inch, meter }
 import ./lots { between, on_grade, one_of, route_of }
+import ./marks { Mark, MarkKind }
+import ./naming { named_parts }
 import ./reading { read_all }
+import ./streets { marks_of }
 import ./surfaces { inches, rough, span, sparse, surface, surveyed }
 
 fn inspected(ground: Profile, entered: Limits) -> Inspection {
@@ -148,6 +151,22 @@ test "any heights that a file may have are inspected, with the limits at their e
   expect part_rows(ground, report.layout, report.layout.parts, report.ramps).sum(row => row.length)
     == ground.span().length()
   for one in report.findings {
+    expect ground.span().covers(one.span) and ground.span().has(one.worst_at)
+  }
+
+  // The same goes with a mark between any two samples.
+  first = rng.below(ground.piece_count())
+  mark = Mark {
+    kind: one_of(edit rng, [MarkKind.crossing, :street(0), :street(3000)]),
+    span: ground.between(first, rng.between(first + 1, ground.piece_count())),
+  }
+
+  all = marks_of([mark])
+  marked = inspect(ground, read_all(ground, entered.straightedge), entered, marks: all)
+  named = named_parts(marked.layout.parts, all, entered)
+  expect part_rows(ground, marked.layout, named, marked.ramps).sum(row => row.length)
+    == ground.span().length()
+  for one in marked.findings {
     expect ground.span().covers(one.span) and ground.span().has(one.worst_at)
   }
 }
