@@ -97,6 +97,21 @@ test "limits that were saved before crossings had one are kept" {
   expect tab.value("Steepest slope") == "9" and tab.value("Steepest crossing") == "5"
 }
 
+test "so are those from before curb ramps had one" {
+  tab = open_tab("/")
+  tab.store(:local, "settings", `{"limits":{"min_landing":914400},"system":"customary"}`)
+  tab.reload()
+  expect tab.value("Shortest landing") == "36" and tab.value("Shortest curb-ramp landing") == "48"
+}
+
+test "a curb ramp's landing takes the same lengths as any other" {
+  tab = open_tab("/")
+  enter(tab, "Shortest curb-ramp landing", "0.9")
+  expect tab.is_visible("That wasn't changed. Enter 1 in to 12000 in.")
+  enter(tab, "Shortest curb-ramp landing", "72")
+  expect tab.value("Shortest landing") == "60" and tab.value("Shortest curb-ramp landing") == "72"
+}
+
 test "a hollow and a lip each have their own limit" {
   tab = open_route(walkway)
   enter(tab, "Deepest hollow", "0.3")

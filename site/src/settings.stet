@@ -7,6 +7,7 @@ pub table Field      | label: Str                   | is_slope: Bool | least: In
   max_ramp_slope     | "Steepest slope"             | true           | 0          | 10_000
   max_rise           | "Most rise between landings" | false          | 0          | 1000 * foot
   min_landing        | "Shortest landing"           | false          | inch       | 1000 * foot
+  min_curb_landing   | "Shortest curb-ramp landing" | false          | inch       | 1000 * foot
   max_landing_slope  | "Steepest landing"           | true           | 0          | 10_000
   max_crossing_slope | "Steepest crossing"          | true           | 0          | 10_000
   max_lip            | "Tallest lip"                | false          | 0          | 10 * foot
@@ -32,6 +33,7 @@ pub fn value_of(limits: Limits, field: Field) -> Int {
     :max_ramp_slope => limits.max_ramp_slope
     :max_rise => limits.max_rise
     :min_landing => limits.min_landing
+    :min_curb_landing => limits.min_curb_landing
     :max_landing_slope => limits.max_landing_slope
     :max_crossing_slope => limits.max_crossing_slope
     :max_lip => limits.max_lip
@@ -52,6 +54,7 @@ pub fn with_value(limits: Limits, field: Field, value: Int) -> Limits {
     :max_ramp_slope => Limits { ..limits, max_ramp_slope: value }
     :max_rise => Limits { ..limits, max_rise: value }
     :min_landing => Limits { ..limits, min_landing: value }
+    :min_curb_landing => Limits { ..limits, min_curb_landing: value }
     :max_landing_slope => Limits { ..limits, max_landing_slope: value }
     :max_crossing_slope => Limits { ..limits, max_crossing_slope: value }
     :max_lip => Limits { ..limits, max_lip: value }

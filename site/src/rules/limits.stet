@@ -7,6 +7,7 @@ pub data Limits {
   max_ramp_slope: Int = 833,
   max_rise: Int = 30 * inch,
   min_landing: Int = 60 * inch,
+  min_curb_landing: Int = 48 * inch,
   max_landing_slope: Int = 208,
   max_crossing_slope: Int = 500,
   max_lip: Int = inch / 4,
