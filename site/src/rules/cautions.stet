@@ -1,7 +1,8 @@
 // What the heights can't settle. None of this changes a finding.
 import ./faces { smallest_face, smallest_uneven_face }
 import ./geometry { Span, inch }
-import ./landings { needed_landings, needed_on }
+import ./landing_rule { is_needed }
+import ./landings { needed_landings }
 import ./limits { Limits }
 import ./marks { Marks }
 import ./parts { Part }
@@ -20,8 +21,8 @@ pub fn cautioned_landings(
 ) -> List<Span> {
   claim every flat: Span {
     result.has(flat)
-      == (close_landings(profile, parts, limits).has(flat) and any i in 0..parts.size {
-        needed_on(parts, i, marks, limits) is some(landing) and flat.covers(landing.span)
+      == (close_landings(profile, parts, limits).has(flat) and any landing: Part {
+        is_needed(landing, parts, marks, limits) and flat.covers(landing.span)
       })
   }
 

@@ -1,7 +1,8 @@
 // What a failure is, and how the findings have to follow from the failures. None of this runs.
 import ./findings { Finding, Kind }
 import ./geometry { Span }
-import ./landings { needed_on }
+import ./landing_rule { is_flat_of, is_needed }
+import ./landings { Flat }
 import ./layout { Layout }
 import ./limits { Limits }
 import ./marks { Marks }
@@ -60,12 +61,14 @@ pub spec fn is_short_landing(
   marks: Marks,
   limits: Limits,
 ) -> Bool {
-  any i in 1..parts.size - 1 {
-    span = parts[i].span
-    parts[i].kind == :short_flat
-      and (parts[i - 1].is_ramp() or parts[i + 1].is_ramp())
-      and needed_on(parts, i, marks, limits) is not none
-      and lies_along(failure, span, :short_landing, span.to - span.from)
+  any flat: Flat {
+    length = flat.span.to - flat.span.from
+    is_flat_of(flat, parts, marks, limits)
+      and (length < flat.at_start or length < flat.at_end)
+      and flat.first > 0
+      and flat.last < parts.size - 1
+      and (parts[flat.first - 1].is_ramp() or parts[flat.last + 1].is_ramp())
+      and lies_along(failure, flat.span, :short_landing, length)
   }
 }
 
@@ -77,7 +80,7 @@ pub spec fn has_position_on(part: Part, profile: Profile, length: Int) -> Bool {
 }
 
 // A ramp or a needed landing that the straightedge never lies on is measured from end to end.
-spec fn is_steep_along(
+pub spec fn is_steep_along(
   failure: Finding,
   part: Part,
   profile: Profile,
@@ -98,24 +101,6 @@ spec fn is_steep_along(
     and failure.street_limit == street_limit_of(failure, marks, limits)
 }
 
-pub spec fn is_steep_at(
-  failure: Finding,
-  index: Int,
-  profile: Profile,
-  layout: Layout,
-  marks: Marks,
-  limits: Limits,
-) -> Bool {
-  if not (0 <= index < layout.parts.size and failure.kind.is_slope()) { return false }
-  found = layout.parts[index]
-  if found.is_ramp() {
-    return is_steep_along(failure, found, profile, layout, marks, limits)
-  }
-
-  part = needed_on(layout.parts, index, marks, limits) else return false
-  is_steep_along(failure, part, profile, layout, marks, limits)
-}
-
 pub spec fn is_steep_part(
   failure: Finding,
   profile: Profile,
@@ -123,7 +108,10 @@ pub spec fn is_steep_part(
   marks: Marks,
   limits: Limits,
 ) -> Bool {
-  any i in 0..layout.parts.size { is_steep_at(failure, i, profile, layout, marks, limits) }
+  failure.kind.is_slope() and any part: Part {
+    ((part.is_ramp() and layout.parts.has(part)) or is_needed(part, layout.parts, marks, limits))
+      and is_steep_along(failure, part, profile, layout, marks, limits)
+  }
 }
 
 pub spec fn is_steep_reading(

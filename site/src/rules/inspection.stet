@@ -1,11 +1,11 @@
 import ./failure_proofs { adds_nothing, are_joined_from, has_all_joined }
 import ./failure_rule {
-  Evidence, has_position_on, is_hollow_reading, is_short_landing, is_steep_at, is_steep_part,
+  Evidence, has_position_on, is_hollow_reading, is_short_landing, is_steep_along, is_steep_part,
   is_steep_reading, is_tall_face, is_tall_ramp,
 }
 import ./findings { Finding, Kind, are_apart, merge }
 import ./geometry { Span }
-import ./landings { needed_on }
+import ./landings { all_flats, needed_landings }
 import ./layout { Layout }
 import ./limits { Limits }
 import ./marks { Marks }
@@ -131,15 +131,11 @@ fn short_landings(parts: [Part], marks: Marks, limits: Limits) -> List<Finding> 
     result.has(failure) == is_short_landing(failure, parts, marks, limits)
   }
 
-  var failures = List<Finding>()
-  for i in 1..parts.size - 1 {
-    if needed_on(parts, i, marks, limits) is none { continue }
-    if parts[i].kind == :short_flat and (parts[i - 1].is_ramp() or parts[i + 1].is_ramp()) {
-      failures.push(failure_along(parts[i].span, :short_landing, parts[i].span.length()))
-    }
-  }
-
-  failures
+  all_flats(parts, marks, limits).filter_map(flat => {
+    (before, after) = (try parts.get(flat.first - 1), try parts.get(flat.last + 1))
+    if not flat.is_short() or not (before.is_ramp() or after.is_ramp()) { return none }
+    failure_along(flat.span, :short_landing, flat.span.length())
+  })
 }
 
 // The straightedge never lies on a part that's shorter than itself, or has no sample near its
@@ -155,20 +151,14 @@ fn end_to_end_failures(
     result.has(failure) == is_steep_part(failure, profile, layout, marks, limits)
   }
 
+  judged =
+    layout.parts.filter(part => part.is_ramp()) + needed_landings(layout.parts, marks, limits)
   var failures = List<Finding>()
-  for at, found in layout.parts {
-    invariant every earlier in 0..at {
-      every failure: Finding {
-        if is_steep_at(failure, earlier, profile, layout, marks, limits) { failures.has(failure) }
+  for at, part in judged {
+    invariant every failure: Finding {
+      failures.has(failure) == any earlier in 0..at {
+        is_steep_along(failure, judged[earlier], profile, layout, marks, limits)
       }
-    }
-
-    invariant every failure in failures { is_steep_part(failure, profile, layout, marks, limits) }
-
-    part = if found.is_ramp() {
-      found
-    } else {
-      needed_on(layout.parts, at, marks, limits) else continue
     }
 
     if fits_on(part, profile, limits.straightedge) { continue }

@@ -1,23 +1,28 @@
 // The parts of a route as they're listed and drawn, once it has marks.
 import ./geometry { Span }
-import ./landings { needed_on }
+import ./landings { needed_near }
 import ./limits { Limits }
 import ./marks { Marks }
 import ./parts { Part, PartKind }
 
 // Marked ground goes by its mark's name, except for steps and needed landings. Whatever else was a
-// landing is walkway.
+// landing, or is beside one on its flat, is walkway.
 pub fn named_parts(parts: [Part], marks: Marks, limits: Limits) -> List<Part> {
   var named = List<Part>()
   for i, part in parts {
-    kept: Part? = if part.kind == :step { part } else { needed_on(parts, i, marks, limits) }
-    var rest = part.span
+    kept: List<Part> = if part.kind == :step {
+      [part]
+    } else {
+      needed_near(parts, i, marks, limits)
+    }
+
+    kind = if part.kind == :landing or not kept.is_empty() { PartKind.walkway } else { part.kind }
+    var rest = Span { ..part.span, from: named.last()?.span.to else part.span.from }
     while rest.from < rest.to {
-      next = match kept {
+      next = match kept.first_where(own => rest.from <= own.span.from < rest.to) {
         some(own) if own.span.from == rest.from => own
-        some(own) if own.span.from > rest.from =>
-          first_of(Span { ..rest, to: own.span.from }, part.kind, marks)
-        else => first_of(rest, part.kind, marks)
+        some(own) => first_of(Span { ..rest, to: own.span.from }, kind, marks)
+        none => first_of(rest, kind, marks)
       }
 
       if edit named.last() is some(last) and goes_on(last, next, marks) {
@@ -34,8 +39,7 @@ pub fn named_parts(parts: [Part], marks: Marks, limits: Limits) -> List<Part> {
 }
 
 // A span's ground, up to where a mark first begins or ends in it.
-fn first_of(span: Span, kind: PartKind, marks: Marks) -> Part {
-  unmarked = if kind == :landing { PartKind.walkway } else { kind }
+fn first_of(span: Span, unmarked: PartKind, marks: Marks) -> Part {
   mark = marks.along(span).first() else return Part { kind: unmarked, span }
   if mark.span.from > span.from {
     Part { kind: unmarked, span: Span { ..span, to: mark.span.from } }

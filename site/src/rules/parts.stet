@@ -23,6 +23,7 @@ pub table PartKind | title: Str {
 pub data Part { kind: PartKind, span: Span }
 
 pub fn Part.is_ramp(self) -> Bool { @kind is :ramp_up | :ramp_down }
+pub fn Part.is_flat(self) -> Bool { @kind is :walkway | :landing | :short_flat }
 
 // Whether the parts follow one another along the whole span, with no hole and no overlap.
 pub spec fn tiles(parts: [Part], from: Int, to: Int) -> Bool {
@@ -42,8 +43,6 @@ pub spec fn has_true_landings(parts: [Part], min_landing: Int) -> Bool {
       and (if part.kind == :short_flat { part.span.to - part.span.from < min_landing })
   }
 }
-
-pub spec fn Part.is_flat(self) -> Bool { @kind is :walkway | :landing | :short_flat }
 
 // Whether a flat that meets a ramp or a step is a landing there, or else is a short flat as a
 // whole.
@@ -113,17 +112,17 @@ fn parts_of(grade: Grade, span: Span, route: Span, min_landing: Int) -> List<Par
     :step => [Part { kind: :step, span }]
     :level if span == route => [Part { kind: :walkway, span }]
     :level if span.length() < min_landing => [Part { kind: :short_flat, span }]
-    :level => with_landings(span, route, min_landing)
+    :level => with_landings(
+      span,
+      if span.from == route.from { 0 } else { min_landing },
+      if span.to == route.to { 0 } else { min_landing },
+    )
   }
 }
 
-// A long level stretch is a walkway, with a landing wherever it meets a ramp or a step.
-fn with_landings(span: Span, route: Span, min_landing: Int) -> List<Part> {
-  walkway = Span {
-    from: if span.from == route.from { span.from } else { span.from + min_landing },
-    to: if span.to == route.to { span.to } else { span.to - min_landing },
-  }
-
+// A long level stretch is a walkway, with a landing of the given length, if any, at each end.
+pub fn with_landings(span: Span, at_start: Int, at_end: Int) -> List<Part> {
+  walkway = Span { from: span.from + at_start, to: span.to - at_end }
   if walkway.length() < shortest_walkway { return [Part { kind: :landing, span }] }
 
   var parts = List<Part>()

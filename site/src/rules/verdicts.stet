@@ -1,7 +1,8 @@
 import ./faces { Face, faces_along }
 import ./findings { Kind }
 import ./geometry { Line, Span, one_in_one }
-import ./landings { needed_on }
+import ./landing_rule { is_needed }
+import ./landings { needed_near }
 import ./layout { Layout }
 import ./limits { Limits }
 import ./marks { Marks }
@@ -81,8 +82,8 @@ pub fn judge_ground(span: Span, slope: Int, marks: Marks, limits: Limits) -> Ver
 }
 
 pub fn judge_slope(reading: Reading, layout: Layout, marks: Marks, limits: Limits) -> Verdict {
-  spec is_on_landing = any i in 0..layout.parts.size {
-    needed_on(layout.parts, i, marks, limits) is some(part)
+  spec is_on_landing = any part: Part {
+    is_needed(part, layout.parts, marks, limits)
       and part.kind == :landing
       and part.span.covers(reading.edge.span)
   }
@@ -98,10 +99,8 @@ pub fn judge_slope(reading: Reading, layout: Layout, marks: Marks, limits: Limit
   // A slope fails just if it's over its limit without the listed lips and steps that prop it up.
   claim (result.outcome == :over) == (own_slope(reading, layout, limits) > result.limit)
 
-  needed = needed_on(layout.parts, layout.index_at(reading.edge.span.from), marks, limits)
-  verdict = if needed is some(part)
-      and part.kind == :landing
-      and part.span.covers(reading.edge.span) {
+  needed = needed_near(layout.parts, layout.index_at(reading.edge.span.from), marks, limits)
+  verdict = if needed.any(part => part.kind == :landing and part.span.covers(reading.edge.span)) {
     Verdict(:sloped_landing, reading.slope.abs(), limits.max_landing_slope)
   } else {
     judge_ground(reading.edge.span, reading.slope.abs(), marks, limits)

@@ -1,0 +1,74 @@
+// Which ends of a flat need a landing, and where that lies. None of this runs.
+import ./geometry { Span, foot }
+import ./landings { Flat }
+import ./limits { Limits }
+import ./marks { Marks }
+import ./parts { Part }
+
+// Whether a flat is one of the route's, from end to end, and has the needs that the marks leave it.
+pub spec fn is_flat_of(flat: Flat, parts: [Part], marks: Marks, limits: Limits) -> Bool {
+  (before, after) = (flat.first - 1, flat.last + 1)
+  at_start = needs_at_start(flat.span, parts, before, marks, limits)
+  at_end = needs_at_end(flat.span, parts, after, marks, limits)
+  0 <= flat.first <= flat.last < parts.size
+    and (every i in flat.first..after { parts[i].is_flat() })
+    and not has_flat(parts, before)
+    and not has_flat(parts, after)
+    and flat.span.from == parts[flat.first].span.from
+    and flat.span.to == parts[flat.last].span.to
+    and flat.at_start == (if at_start { limits.min_landing } else { 0 })
+    and flat.at_end == (if at_end { limits.min_landing } else { 0 })
+    and flat.is_excused
+      == ((has_rise(parts, before) and not at_start) or (has_rise(parts, after) and not at_end))
+}
+
+spec fn has_flat(parts: [Part], index: Int) -> Bool {
+  0 <= index < parts.size and parts[index].is_flat()
+}
+
+spec fn has_rise(parts: [Part], index: Int) -> Bool {
+  0 <= index < parts.size and parts[index].kind is :ramp_up | :ramp_down | :step
+}
+
+// Whether a flat starts at a step or a ramp's unmarked ground, and no crossing begins after less
+// than a landing's length of it.
+spec fn needs_at_start(flat: Span, parts: [Part], before: Int, marks: Marks, limits: Limits) -> Bool {
+  has_rise(parts, before) and every mark in marks.all {
+    (parts[before].kind == :step or not (mark.span.from < flat.from <= mark.span.to))
+      and not (mark.kind == :crossing
+        and mark.span.to > flat.from
+        and mark.span.from <= flat.to
+        and mark.span.from - flat.from < limits.min_landing)
+  }
+}
+
+spec fn needs_at_end(flat: Span, parts: [Part], after: Int, marks: Marks, limits: Limits) -> Bool {
+  has_rise(parts, after) and every mark in marks.all {
+    (parts[after].kind == :step or not (mark.span.from <= flat.to < mark.span.to))
+      and not (mark.kind == :crossing
+        and mark.span.from < flat.to
+        and mark.span.to >= flat.from
+        and flat.to - mark.span.to < limits.min_landing)
+  }
+}
+
+// Whether a part is a landing that a flat needs, or is all of a flat that's too short for one.
+pub spec fn is_needed_on(part: Part, flat: Flat) -> Bool {
+  (from, to) = (flat.span.from, flat.span.to)
+  if flat.at_start == 0 and flat.at_end == 0 { return false }
+  if to - from < flat.at_start or to - from < flat.at_end {
+    return part.kind == :short_flat and part.span == flat.span
+  }
+
+  if part.kind != :landing { return false }
+  if not flat.is_excused and to - from - flat.at_start - flat.at_end < 2 * foot {
+    return part.span == flat.span
+  }
+
+  (flat.at_start > 0 and part.span.from == from and part.span.to == from + flat.at_start)
+    or (flat.at_end > 0 and part.span.to == to and part.span.from == to - flat.at_end)
+}
+
+pub spec fn is_needed(part: Part, parts: [Part], marks: Marks, limits: Limits) -> Bool {
+  any flat: Flat { is_flat_of(flat, parts, marks, limits) and is_needed_on(part, flat) }
+}
