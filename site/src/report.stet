@@ -37,9 +37,8 @@ fn limit_for(finding: Finding, limits: Limits) -> Int {
   match finding.kind {
     :steep_slope => limits.max_ramp_slope
     :steep_crossing => limits.max_crossing_slope
-    :steep_street => finding.street_limit
+    :steep_street | :short_landing => finding.own_limit
     :tall_ramp => limits.max_rise
-    :short_landing => limits.min_landing
     :sloped_landing => limits.max_landing_slope
     :step | :lip => limits.max_lip
     :hollow => limits.max_gap

@@ -11,13 +11,13 @@ fn finding(kind: Kind, worst: Int) -> Finding {
 const one_of_each: List<Finding> = [
   finding(:steep_slope, 900),
   finding(:tall_ramp, 31 * inch),
-  finding(:short_landing, 48 * inch),
+  Finding { ..finding(:short_landing, 48 * inch), own_limit: 54 * inch },
   finding(:sloped_landing, 250),
   finding(:step, 6 * inch),
   finding(:lip, inch / 2),
   finding(:hollow, 3 * inch / 4),
   finding(:steep_crossing, 600),
-  Finding { ..finding(:steep_street, 750), street_limit: 700 },
+  Finding { ..finding(:steep_street, 750), own_limit: 700 },
 ]
 
 test "each kind of finding is listed with its own limit and unit" {
@@ -25,7 +25,7 @@ test "each kind of finding is listed with its own limit and unit" {
   expect rows.map(row => "{row.finding}: {row.worst}, {row.limit}") == [
     "Slope too steep: 9.00%, at most 8.33%",
     "Ramp rises too far: 31.00 in, at most 30 in",
-    "Landing too short: 48.00 in, at least 60 in",
+    "Landing too short: 48.00 in, at least 54 in",
     "Landing not level: 2.50%, at most 2.08%",
     "Step: 6.00 in, at most 0.125 in",
     "Lip: 0.50 in, at most 0.125 in",
@@ -40,7 +40,7 @@ test "so is each in a metric download" {
     "No.,Finding,Start (m),End (m),Worst reading,Limit,Unit",
     "1,Slope too steep,0.305,0.914,9.00,8.33,%",
     "2,Ramp rises too far,0.305,0.914,787.4,762,mm",
-    "3,Landing too short,0.305,0.914,1219.2,1524,mm",
+    "3,Landing too short,0.305,0.914,1219.2,1371.6,mm",
     "4,Landing not level,0.305,0.914,2.50,2.08,%",
     "5,Step,0.305,0.914,152.4,3.175,mm",
     "6,Lip,0.305,0.914,12.7,3.175,mm",

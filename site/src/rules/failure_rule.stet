@@ -35,7 +35,7 @@ spec fn street_limit_of(failure: Finding, marks: Marks, limits: Limits) -> Int {
 
 spec fn lies_along(failure: Finding, span: Span, kind: Kind, worst: Int) -> Bool {
   failure.kind == kind
-    and (kind == :steep_street or failure.street_limit == 0)
+    and (kind is :steep_street | :short_landing or failure.own_limit == 0)
     and failure.span == span
     and failure.worst == worst
     and failure.worst_at == middle_of(span)
@@ -69,6 +69,17 @@ pub spec fn is_short_landing(
       and flat.last < parts.size - 1
       and (parts[flat.first - 1].is_ramp() or parts[flat.last + 1].is_ramp())
       and lies_along(failure, flat.span, :short_landing, length)
+      and failure.own_limit == max(flat.at_start, flat.at_end)
+  }
+}
+
+pub spec fn gives_limit_missed(finding: Finding, parts: [Part], marks: Marks, limits: Limits) -> Bool {
+  any flat: Flat {
+    is_flat_of(flat, parts, marks, limits)
+      and finding.span.covers(flat.span)
+      and finding.worst == flat.span.to - flat.span.from
+      and finding.worst < finding.own_limit
+      and finding.own_limit == max(flat.at_start, flat.at_end)
   }
 }
 
@@ -98,7 +109,7 @@ pub spec fn is_steep_along(
     and not has_position_on(part, profile, limits.straightedge)
     and failure.worst > limit
     and lies_along(failure, part.span, kind, layout.slope_of(part, profile, limits).abs())
-    and failure.street_limit == street_limit_of(failure, marks, limits)
+    and failure.own_limit == street_limit_of(failure, marks, limits)
 }
 
 pub spec fn is_steep_part(
@@ -127,7 +138,7 @@ pub spec fn is_steep_reading(
     and failure.kind == verdict.kind
     and failure.span == reading.support
     and is_own_slope(failure.worst, reading, layout, limits)
-    and failure.street_limit == street_limit_of(failure, marks, limits)
+    and failure.own_limit == street_limit_of(failure, marks, limits)
     and failure.worst_at == middle_of(reading.edge.span)
 }
 
@@ -142,7 +153,7 @@ pub spec fn is_hollow_reading(
     and failure.kind == :hollow
     and failure.span == reading.hollow
     and failure.worst == reading.gap
-    and failure.street_limit == 0
+    and failure.own_limit == 0
     and failure.worst_at == middle_of(reading.edge.span)
 }
 
@@ -195,7 +206,7 @@ pub spec fn Evidence.gives_worst_of(self, finding: Finding) -> Bool {
       and finding.accounts_for(failure)
       and failure.worst == finding.worst
       and failure.worst_at == finding.worst_at
-      and failure.street_limit == finding.street_limit
+      and failure.own_limit == finding.own_limit
   }
 }
 

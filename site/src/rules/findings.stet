@@ -22,13 +22,13 @@ pub fn Kind.is_worse(self, reading: Int, than: Int) -> Bool {
 }
 
 // One failure, or several that have been merged. `worst_at` is the station to set the straightedge
-// down at to see the worst of them. Each street has a limit of its own, so one that's steeper than
-// the street has the limit there. For any other kind, that's 0.
-pub data Finding { kind: Kind, span: Span, worst: Int, worst_at: Int, street_limit: Int = 0 }
+// down at to see the worst of them. Each street and each flat has a limit of its own, so one that's
+// steeper than the street or too short has the limit there. For any other kind, that's 0.
+pub data Finding { kind: Kind, span: Span, worst: Int, worst_at: Int, own_limit: Int = 0 }
 
 // Of two readings that tie, the one with the lower limit is worse.
 fn Finding.is_worse(self, than: Finding) -> Bool {
-  @kind.is_worse(@worst, than.worst) or (@worst == than.worst and @street_limit < than.street_limit)
+  @kind.is_worse(@worst, than.worst) or (@worst == than.worst and @own_limit < than.own_limit)
 }
 
 // Whether a finding is of a failure's kind, covers its ground, and reads at least as badly.
@@ -36,7 +36,7 @@ pub spec fn Finding.accounts_for(self, failure: Finding) -> Bool {
   @kind == failure.kind
     and @span.covers(failure.span)
     and not @kind.is_worse(failure.worst, @worst)
-    and (failure.worst != @worst or @street_limit <= failure.street_limit)
+    and (failure.worst != @worst or @own_limit <= failure.own_limit)
 }
 
 // Whether a finding's worst reading, and all of its ground, come from failures of its kind.
@@ -46,7 +46,7 @@ pub spec fn Finding.is_made_of(self, failures: [Finding]) -> Bool {
       and @span.covers(failure.span)
       and failure.worst == @worst
       and failure.worst_at == @worst_at
-      and failure.street_limit == @street_limit
+      and failure.own_limit == @own_limit
   }
 
   has_real_worst and every station in @span.from..=@span.to {

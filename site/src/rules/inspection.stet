@@ -1,7 +1,7 @@
 import ./failure_proofs { adds_nothing, are_joined_from, has_all_joined }
 import ./failure_rule {
-  Evidence, has_position_on, is_hollow_reading, is_short_landing, is_steep_along, is_steep_part,
-  is_steep_reading, is_tall_face, is_tall_ramp,
+  Evidence, gives_limit_missed, has_position_on, is_hollow_reading, is_short_landing,
+  is_steep_along, is_steep_part, is_steep_reading, is_tall_face, is_tall_ramp,
 }
 import ./findings { Finding, Kind, are_apart, merge }
 import ./geometry { Span }
@@ -51,6 +51,12 @@ pub fn inspect(
     evidence.gives_ends_of(finding)
       and evidence.gives_worst_of(finding)
       and evidence.gives_ground_of(finding)
+  }
+
+  // A landing that's too short gives the limit of its flat, and falls short of that.
+  claim every finding in result.findings {
+    finding.kind != :short_landing
+      or gives_limit_missed(finding, result.layout.parts, marks, limits)
   }
 
   // However many short flats and marks break up a climb, it's reported if it rises too far.
@@ -134,7 +140,8 @@ fn short_landings(parts: [Part], marks: Marks, limits: Limits) -> List<Finding> 
   all_flats(parts, marks, limits).filter_map(flat => {
     (before, after) = (try parts.get(flat.first - 1), try parts.get(flat.last + 1))
     if not flat.is_short() or not (before.is_ramp() or after.is_ramp()) { return none }
-    failure_along(flat.span, :short_landing, flat.span.length())
+    failure = failure_along(flat.span, :short_landing, flat.span.length())
+    Finding { ..failure, own_limit: flat.limit() }
   })
 }
 
@@ -231,7 +238,7 @@ fn slope_failure(reading: Reading, layout: Layout, marks: Marks, limits: Limits)
 fn with_street_limit(failure: Finding, marks: Marks, limits: Limits) -> Finding {
   if failure.kind != :steep_street { return failure }
   street = marks.at(failure.worst_at) else panic("its middle is along a street")
-  Finding { ..failure, street_limit: street.limit(limits) }
+  Finding { ..failure, own_limit: street.limit(limits) }
 }
 
 fn gap_failure(reading: Reading, profile: Profile, layout: Layout, limits: Limits) -> Finding? {
