@@ -18,8 +18,8 @@ test "marks clear a sound block and rename its parts, and removing them brings i
   expect rows(tab, "parts") == [
     "Crossing | 0.00 ft | 17.00 ft | 204.00 in | 2.24% | -4.56 in | –",
     "Ramp up | 17.00 ft | 24.00 ft | 84.00 in | 7.50% | 6.30 in | 6.30 in",
-    "Landing | 24.00 ft | 29.00 ft | 60.00 in | 1.00% | 0.60 in | –",
-    "Walkway | 29.00 ft | 30.00 ft | 12.00 in | 1.00% | 0.12 in | –",
+    "Landing | 24.00 ft | 28.00 ft | 48.00 in | 1.00% | 0.48 in | –",
+    "Walkway | 28.00 ft | 30.00 ft | 24.00 in | 1.00% | 0.24 in | –",
     "Along a street | 30.00 ft | 130.00 ft | 1200.00 in | 7.00% | 84.00 in | –",
     "Walkway | 130.00 ft | 140.00 ft | 120.00 in | 0.00% | 0.00 in | –",
   ]

@@ -28,7 +28,7 @@ pub fn inspect(
   marks: Marks = Marks(),
 ) -> Inspection {
   require readings.size == profile.points.size
-  require limits.min_landing > 0 and limits.max_rise >= 0
+  require limits.min_landing > 0 and limits.min_curb_landing > 0 and limits.max_rise >= 0
   spec evidence = Evidence {
     profile,
     readings,

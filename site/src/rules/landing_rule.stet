@@ -1,4 +1,4 @@
-// Which ends of a flat need a landing, and where that lies. None of this runs.
+// Which ends of a flat need a landing, how long that is and where it lies. None of this runs.
 import ./geometry { Span, foot }
 import ./landings { Flat }
 import ./limits { Limits }
@@ -16,8 +16,8 @@ pub spec fn is_flat_of(flat: Flat, parts: [Part], marks: Marks, limits: Limits) 
     and not has_flat(parts, after)
     and flat.span.from == parts[flat.first].span.from
     and flat.span.to == parts[flat.last].span.to
-    and flat.at_start == (if at_start { limits.min_landing } else { 0 })
-    and flat.at_end == (if at_end { limits.min_landing } else { 0 })
+    and flat.at_start == (if at_start { limit_beside(parts, before, before - 1, marks, limits) } else { 0 })
+    and flat.at_end == (if at_end { limit_beside(parts, after, after + 1, marks, limits) } else { 0 })
     and flat.is_excused
       == ((has_rise(parts, before) and not at_start) or (has_rise(parts, after) and not at_end))
 }
@@ -49,6 +49,27 @@ spec fn needs_at_end(flat: Span, parts: [Part], after: Int, marks: Marks, limits
         and mark.span.from < flat.to
         and mark.span.to >= flat.from
         and flat.to - mark.span.to < limits.min_landing)
+  }
+}
+
+// The limit for a landing beside a part, whose other end is toward `beyond`.
+pub spec fn limit_beside(parts: [Part], index: Int, beyond: Int, marks: Marks, limits: Limits) -> Int {
+  if is_curb_ramp(parts, index, beyond, marks, limits) { limits.min_curb_landing } else { limits.min_landing }
+}
+
+// Whether a part is a ramp of at most 15 ft, and a crossing covers or touches its end toward
+// `beyond`, or lies beyond that after less than a landing's length of flat.
+spec fn is_curb_ramp(parts: [Part], index: Int, beyond: Int, marks: Marks, limits: Limits) -> Bool {
+  if not (0 <= index < parts.size and parts[index].is_ramp()) { return false }
+  ramp = parts[index].span
+  end = if beyond < index { ramp.from } else { ramp.to }
+  ramp.to - ramp.from <= 15 * foot and any mark in marks.all {
+    between = if beyond < index { end - mark.span.to } else { mark.span.from - end }
+    mark.kind == :crossing
+      and (mark.span.has(end)
+        or (0 < between < limits.min_landing
+          and has_flat(parts, beyond)
+          and between <= parts[beyond].span.to - parts[beyond].span.from))
   }
 }
 

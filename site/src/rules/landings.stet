@@ -1,9 +1,11 @@
 // Which of a route's landings are needed once it has marks, and how long each has to be.
-import ./geometry { Span }
-import ./landing_rule { is_flat_of, is_needed, is_needed_on }
+import ./geometry { Span, foot }
+import ./landing_rule { is_flat_of, is_needed, is_needed_on, limit_beside }
 import ./limits { Limits }
 import ./marks { Marks }
 import ./parts { Part, with_landings }
+
+const longest_curb_ramp = 15 * foot
 
 // A whole flat, which is the parts from `first` to `last`. `at_start` and `at_end` are how long a
 // landing each end needs, or 0 for none. `is_excused` is whether a mark lets off a ramp or a step
@@ -60,8 +62,12 @@ pub fn flat_at(parts: [Part], index: Int, marks: Marks, limits: Limits) -> Flat?
     first,
     last,
     span: Span { from, to },
-    at_start: if before == :needs { limits.min_landing } else { 0 },
-    at_end: if after == :needs { limits.min_landing } else { 0 },
+    at_start: if before == :needs {
+      landing_for(parts, first - 1, first - 2, marks, limits)
+    } else {
+      0
+    },
+    at_end: if after == :needs { landing_for(parts, last + 1, last + 2, marks, limits) } else { 0 },
     is_excused: before == :excused or after == :excused,
   }
 }
@@ -71,7 +77,30 @@ fn side(neighbor: Part?, ground: Int, near: Span, marks: Marks) -> Side {
   part = neighbor else return :open
   if not part.is_ramp() and part.kind != :step { return :open }
   if part.is_ramp() and marks.has_ground(ground) { return :excused }
-  if marks.along(near).any(mark => mark.kind == :crossing) { :excused } else { :needs }
+  if has_crossing(near, marks) { :excused } else { :needs }
+}
+
+// How long a landing has to be beside a ramp or a step. `beyond` is the part at its other end.
+fn landing_for(parts: [Part], index: Int, beyond: Int, marks: Marks, limits: Limits) -> Int {
+  require 0 <= index < parts.size and (beyond - index).abs() == 1 and limits.min_landing > 0
+  claim result == limit_beside(parts, index, beyond, marks, limits)
+
+  part = parts[index]
+  if not part.is_ramp() or part.span.length() > longest_curb_ramp { return limits.min_landing }
+
+  flat = if parts.get(beyond) is some(next) and next.is_flat() { next.span.length() } else { 0 }
+  sight = min(limits.min_landing, flat + 1)
+  near = if beyond < index {
+    Span { from: part.span.from - sight, to: part.span.from + 1 }
+  } else {
+    Span { from: part.span.to - 1, to: part.span.to + sight }
+  }
+
+  if has_crossing(near, marks) { limits.min_curb_landing } else { limits.min_landing }
+}
+
+fn has_crossing(span: Span, marks: Marks) -> Bool {
+  marks.along(span).any(mark => mark.kind == :crossing)
 }
 
 pub fn all_flats(parts: [Part], marks: Marks, limits: Limits) -> List<Flat> {

@@ -24,8 +24,8 @@ test "nor does one that goes down to the crossing" {
 
 test "a needed landing is judged even inside a mark" {
   expect of_landings(block(), [street(0.0, 17.0, 7.0)]) == [sloped_gutter]
-  expect of_landings(block(flat: 4.0), [crossing(0.0, 17.0), street(each(28.0, 24.0), 128.0, 7.0)])
-    == ["Landing too short, 24.00 to 28.00, 48.00 in, at least 60 in"]
+  expect of_landings(block(flat: 3.0), [crossing(0.0, 17.0), street(each(27.0, 24.0), 127.0, 7.0)])
+    == ["Landing too short, 24.00 to 27.00, 36.00 in, at least 48 in"]
 }
 
 test "a ramp needs no landing at an end that's marked, but still does at the other" {

@@ -1,23 +1,11 @@
 import ./geometry { inch }
 import ./layout { Layout }
-import ./marks { Mark }
-import ./streets { block, block_marks, crossing, graded, marks_of, street }
-import ./surfaces { rough, surface }
-
-// Each part's kind, and where it ends, in feet and inches.
-fn described(corners: [(F64, F64)], all: [Mark]) -> Text {
-  named = named_parts(Layout(surface(corners), Limits {}).parts, marks_of(all), Limits {})
-  named
-    .map(part => {
-      (whole, left) = (part.span.to / inch / 12, part.span.to / inch % 12)
-      if left == 0 { "{part.kind.name} {whole}" } else { "{part.kind.name} {whole}'{left}" }
-    })
-    .join(", ")
-}
+import ./streets { block, block_marks, crossing, described, graded, street }
+import ./surfaces { rough }
 
 test "marked ground goes by its mark's name, and a landing that isn't needed is walkway" {
   expect described(block(), block_marks())
-    == "crossing 17, ramp_up 24, landing 29, walkway 30, street 130, walkway 140"
+    == "crossing 17, ramp_up 24, landing 28, walkway 30, street 130, walkway 140"
   expect described(block(), [crossing(0.0, 16.0), street(40.0, 90.0, 7.0)])
     == "crossing 16, walkway 17, ramp_up 24, landing 30, ramp_up 40, street 90, ramp_up 130, "
       + "landing 135, walkway 140"
@@ -31,8 +19,8 @@ test "marks that touch are two parts" {
 test "a needed landing keeps its name inside a mark, even if it's too short" {
   expect described(block(), [street(24.0, 140.0, 7.0)])
     == "walkway 12, landing 17, ramp_up 24, landing 29, street 140"
-  expect described(block(flat: 4.0), [crossing(0.0, 17.0), street(24.0, 128.0, 7.0)])
-    == "crossing 17, ramp_up 24, short_flat 28, street 128, walkway 138"
+  expect described(block(flat: 3.0), [crossing(0.0, 17.0), street(24.0, 127.0, 7.0)])
+    == "crossing 17, ramp_up 24, short_flat 27, street 127, walkway 137"
 }
 
 test "so does a step" {

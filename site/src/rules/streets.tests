@@ -3,8 +3,10 @@ import ../report { finding_rows }
 import ../units { Unit }
 import ./geometry { Span, inch }
 import ./inspection { inspect }
+import ./layout { Layout }
 import ./limits { Limits }
 import ./marks { Mark, Marks, StreetGrade }
+import ./naming { named_parts }
 import ./reading { read_all }
 import ./surfaces { inches, surface }
 
@@ -25,6 +27,16 @@ pub fn graded(stretches: [(F64, F64)]) -> List<(F64, F64)> {
 // A street and its gutter, a curb ramp, a flat, a hill, and level ground.
 pub fn block(gutter: F64 = -4.0, flat: F64 = 6.0, hill: F64 = 7.0) -> List<(F64, F64)> {
   graded([(15.0, -2.0), (2.0, gutter), (7.0, 7.5), (flat, 1.0), (100.0, hill), (10.0, 0.0)])
+}
+
+// A block with a tighter corner. Its flat is in inches.
+pub fn corner(ramp: F64 = 7.0, flat: F64 = 54.0, tilt: F64 = 1.0) -> List<(F64, F64)> {
+  graded([(15.0, -2.0), (2.0, -4.0), (ramp, 7.5), (flat / 12.0, tilt), (100.0, 7.0), (10.0, 0.0)])
+}
+
+pub fn corner_marks(ramp: F64 = 7.0, flat: F64 = 54.0, crossed: F64 = 17.0) -> List<Mark> {
+  hill = 17.0 + ramp + flat / 12.0
+  [crossing(0.0, crossed), street(hill, hill + 100.0, 7.0)]
 }
 
 // The same route, with a lip of so many inches just after each of these stations.
@@ -64,4 +76,15 @@ pub fn listed(corners: [(F64, F64)], all: [Mark], entered: Limits = Limits {}) -
     (from, to) = (Unit.feet.digits(row.from, 2), Unit.feet.digits(row.to, 2))
     "{row.finding}, {from} to {to}, {row.worst}, {row.limit}"
   })
+}
+
+// Each part's kind, and where it ends, in feet and inches.
+pub fn described(corners: [(F64, F64)], all: [Mark], entered: Limits = Limits {}) -> Text {
+  named = named_parts(Layout(surface(corners), entered).parts, marks_of(all), entered)
+  named
+    .map(part => {
+      (whole, left) = (part.span.to / inch / 12, part.span.to / inch % 12)
+      if left == 0 { "{part.kind.name} {whole}" } else { "{part.kind.name} {whole}'{left}" }
+    })
+    .join(", ")
 }
