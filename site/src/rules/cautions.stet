@@ -1,8 +1,8 @@
 // What the heights can't settle. None of this changes a finding.
 import ./faces { smallest_face, smallest_uneven_face }
 import ./geometry { Span, inch }
-import ./landing_rule { is_needed }
-import ./landings { needed_landings }
+import ./landing_rule { is_flat_of }
+import ./landings { Flat, flats_along }
 import ./limits { Limits }
 import ./marks { Marks }
 import ./parts { Part }
@@ -12,37 +12,25 @@ import ./scatter { is_uneven_along }
 // On uneven heights, a flat can read too long by nearly this much.
 const uneven_margin = 4 * inch
 
-// The close landings that are needed, even if they're inside a mark.
+// The flats between two ramps that pass as needed landings, even inside a mark, but may really be
+// too short.
 pub fn cautioned_landings(
   profile: Profile,
   parts: [Part],
   marks: Marks,
   limits: Limits,
 ) -> List<Span> {
-  claim every flat: Span {
-    result.has(flat)
-      == (close_landings(profile, parts, limits).has(flat) and any landing: Part {
-        is_needed(landing, parts, marks, limits) and flat.covers(landing.span)
-      })
-  }
-
-  needed = needed_landings(parts, marks, limits)
-  close_landings(profile, parts, limits)
-    .filter(flat => needed.any(landing => flat.covers(landing.span)))
-}
-
-// The flats between two ramps that pass as landings, but may really be too short.
-fn close_landings(profile: Profile, parts: [Part], limits: Limits) -> List<Span> {
-  claim every last in 0..parts.size {
-    every first in 0..last {
-      if is_landing_between(parts, first, last) {
-        flat = Span { from: parts[first + 1].span.from, to: parts[last - 1].span.to }
-        result.has(flat) or not has_little_to_spare(flat, profile, limits)
-      }
+  claim every flat: Flat {
+    if is_flat_of(flat, parts, marks, limits) and is_between_ramps(flat, parts) {
+      result.has(flat.span) or not barely_passes(flat, profile)
     }
   }
 
-  claim every flat in result { has_little_to_spare(flat, profile, limits) }
+  claim every span in result {
+    any flat: Flat {
+      is_flat_of(flat, parts, marks, limits) and flat.span == span and barely_passes(flat, profile)
+    }
+  }
 
   var close = List<Span>(), last_ramp: Int? = none
   for i, part in parts {
@@ -51,9 +39,7 @@ fn close_landings(profile: Profile, parts: [Part], limits: Limits) -> List<Span>
 
     if not part.is_ramp() { continue }
     if last_ramp is some(before) {
-      // Steps can leave several, and one that's surely long enough resets the rise by itself.
-      flats = long_flats(parts[before + 1..i])
-      if flats.all(flat => is_close(flat, profile, limits)) { close.append(flats) }
+      close.append(close_among(flats_along(parts, before + 1, i, marks, limits), profile, limits))
     }
 
     last_ramp = i
@@ -62,44 +48,39 @@ fn close_landings(profile: Profile, parts: [Part], limits: Limits) -> List<Span>
   close
 }
 
-// Each flat that isn't too short, with any walkway that's between its landings.
-fn long_flats(parts: [Part]) -> List<Span> {
-  claim if parts.size > 0 and every part in parts { part.kind is :landing | :walkway } {
-    result == [Span { from: parts[0].span.from, to: parts[parts.size - 1].span.to }]
+// Steps can leave several flats between two ramps, and none is in doubt if one surely resets the
+// rise by itself. Meeting just a curb ramp's limit doesn't do that.
+fn close_among(flats: [Flat], profile: Profile, limits: Limits) -> List<Span> {
+  if flats.any(flat => not is_close(flat.span, max(flat.limit(), limits.min_landing), profile)) {
+    return []
   }
 
-  var flats = List<Span>()
-  for i, part in parts {
-    if part.kind is not :landing | :walkway { continue }
-    if i > 0 and parts[i - 1].kind is :landing | :walkway {
-      flats[flats.size - 1].to = part.span.to
-    } else {
-      flats.push(part.span)
-    }
-  }
-
-  flats
+  passing = flats.filter(flat => flat.limit() > 0 and not flat.is_short())
+  passing.filter(flat => is_close(flat.span, flat.limit(), profile)).map(flat => flat.span)
 }
 
-fn is_close(flat: Span, profile: Profile, limits: Limits) -> Bool {
-  claim result == has_little_to_spare(flat, profile, limits)
+fn is_close(flat: Span, limit: Int, profile: Profile) -> Bool {
+  claim result == has_little_to_spare(flat, limit, profile)
 
-  spare = flat.length() - limits.min_landing
+  spare = flat.length() - limit
   spare < 2 * profile.widest_spacing(flat)
     or (spare < uneven_margin and is_uneven_along(profile, flat))
 }
 
-// Whether two parts are ramps, and all that's between them is one flat that passes as a landing.
-spec fn is_landing_between(parts: [Part], first: Int, last: Int) -> Bool {
-  0 <= first
-    and first + 1 < last < parts.size
-    and parts[first].is_ramp()
-    and parts[last].is_ramp()
-    and every i in first + 1..last { parts[i].kind is :landing | :walkway }
+spec fn is_between_ramps(flat: Flat, parts: [Part]) -> Bool {
+  0 < flat.first <= flat.last < parts.size - 1
+    and parts[flat.first - 1].is_ramp()
+    and parts[flat.last + 1].is_ramp()
 }
 
-spec fn has_little_to_spare(flat: Span, profile: Profile, limits: Limits) -> Bool {
-  (points, spare) = (profile.points, flat.to - flat.from - limits.min_landing)
+// Whether a flat needs a landing, and only just meets the limit that it's held to.
+spec fn barely_passes(flat: Flat, profile: Profile) -> Bool {
+  limit = max(flat.at_start, flat.at_end)
+  0 < limit <= flat.span.to - flat.span.from and has_little_to_spare(flat.span, limit, profile)
+}
+
+spec fn has_little_to_spare(flat: Span, limit: Int, profile: Profile) -> Bool {
+  (points, spare) = (profile.points, flat.to - flat.from - limit)
   (spare < 4 * inch and is_uneven_along(profile, flat)) or spare < 0 or any i in 1..points.size {
     flat.from <= points[i - 1].station
       and points[i].station <= flat.to

@@ -1,7 +1,8 @@
 import random { Rng }
 import ./layout { Layout }
 import ./lots { any_run, any_spacings, any_survey, between, one_of, route_of }
-import ./streets { crossing, graded, marks_of, street, stretch }
+import ./marks { Mark }
+import ./streets { corner, corner_marks, crossing, graded, marks_of, street, stretch }
 import ./surfaces { inches, span, sparse, surface, surveyed }
 
 fn close_on(ground: Profile) -> List<Span> {
@@ -122,5 +123,44 @@ test "a close landing is cautioned only if it's needed, and then even inside a m
   ] {
     close = cautioned_landings(ground, Layout(ground, Limits {}).parts, all, Limits {})
     expect close == if is_cautioned { [stretch(10.0, 15.0)] } else { [] }
+  }
+}
+
+fn close_with(ground: Profile, all: [Mark], entered: Limits = Limits {}) -> List<Span> {
+  cautioned_landings(ground, Layout(ground, entered).parts, marks_of(all), entered)
+}
+
+test "a curb ramp's landing is cautioned by its own limit" {
+  for (limit, flat, count) in [
+    (48, 47.0, 0), (48, 48.0, 1), (48, 49.0, 1), (48, 50.0, 0), (48, 54.0, 0), (48, 60.0, 0),
+    (72, 60.0, 0), (72, 72.0, 1), (72, 74.0, 0),
+  ] {
+    entered = Limits { min_curb_landing: limit * inch }
+    expect close_with(surface(corner(flat: flat)), corner_marks(flat: flat), entered: entered)
+      == List.filled(count, span(288.0, 288.0 + flat))
+  }
+}
+
+test "on uneven heights, it needs 4 in to spare over that" {
+  for (flat, count) in [(51.0, 1), (52.0, 0)] {
+    ground = surveyed(corner(flat: flat), [1.0], :added([0.0, 0.02]))
+    expect close_with(ground, corner_marks(flat: flat)).size == count
+  }
+}
+
+test "a flat that needs a landing at both ends is cautioned by the greater limit" {
+  for (flat, count) in [(48.0, 0), (60.0, 1)] {
+    expect close_with(surface(between_runs([(flat, 0.0)])), [crossing(0.0, 1.0)]).size == count
+  }
+}
+
+test "a curb ramp's landing beyond a step hides a close one only if it surely resets the rise" {
+  for (flat, count) in [(61.0, 1), (62.0, 0)] {
+    ground = surface(between_runs([(60.0, 0.0), (1.0, 6.0), (flat, 0.0)]))
+    end = (141.0 + flat) / 12.0
+
+    // The first excuses the step, so the second flat is only held to 48 in.
+    all = [crossing(101.0 / 12.0, 102.0 / 12.0), crossing(end - 1.0, end)]
+    expect close_with(ground, all) == List.filled(count, span(40.0, 100.0))
   }
 }

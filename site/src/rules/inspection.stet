@@ -5,7 +5,7 @@ import ./failure_rule {
 }
 import ./findings { Finding, Kind, are_apart, merge }
 import ./geometry { Span }
-import ./landings { all_flats, needed_landings }
+import ./landings { flats_along, needed_landings }
 import ./layout { Layout }
 import ./limits { Limits }
 import ./marks { Marks }
@@ -137,7 +137,7 @@ fn short_landings(parts: [Part], marks: Marks, limits: Limits) -> List<Finding> 
     result.has(failure) == is_short_landing(failure, parts, marks, limits)
   }
 
-  all_flats(parts, marks, limits).filter_map(flat => {
+  flats_along(parts, 0, parts.size, marks, limits).filter_map(flat => {
     (before, after) = (try parts.get(flat.first - 1), try parts.get(flat.last + 1))
     if not flat.is_short() or not (before.is_ramp() or after.is_ramp()) { return none }
     failure = failure_along(flat.span, :short_landing, flat.span.length())

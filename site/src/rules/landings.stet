@@ -103,12 +103,15 @@ fn has_crossing(span: Span, marks: Marks) -> Bool {
   marks.along(span).any(mark => mark.kind == :crossing)
 }
 
-pub fn all_flats(parts: [Part], marks: Marks, limits: Limits) -> List<Flat> {
-  require limits.min_landing > 0
-  claim every flat: Flat { result.has(flat) == is_flat_of(flat, parts, marks, limits) }
+// The flats that begin at any of the parts in `from..to`.
+pub fn flats_along(parts: [Part], from: Int, to: Int, marks: Marks, limits: Limits) -> List<Flat> {
+  require 0 <= from <= to <= parts.size and limits.min_landing > 0
+  claim every flat: Flat {
+    result.has(flat) == (is_flat_of(flat, parts, marks, limits) and from <= flat.first < to)
+  }
 
   var flats = List<Flat>()
-  for i in 0..parts.size {
+  for i in from..to {
     if flat_at(parts, i, marks, limits) is some(flat) and flat.first == i { flats.push(flat) }
   }
 
@@ -125,5 +128,5 @@ pub fn needed_landings(parts: [Part], marks: Marks, limits: Limits) -> List<Part
   require limits.min_landing > 0
   claim every part: Part { result.has(part) == is_needed(part, parts, marks, limits) }
 
-  all_flats(parts, marks, limits).flat_map(flat => flat.needed())
+  flats_along(parts, 0, parts.size, marks, limits).flat_map(flat => flat.needed())
 }
