@@ -125,3 +125,26 @@ test "a curb ramp is held to its own limit even if that's the greater" {
   expect described(island(240.0), [first], entered: curb_limit(96))
     .contains("16, landing 24, walkway 31, landing 36, ramp")
 }
+
+// A curb ramp that rises 9 in, a flat of so many inches, and a ramp that rises 27 in.
+fn climb(flat: F64) -> List<(F64, F64)> {
+  graded([(10.0, 0.0), (10.0, 7.5), (flat / 12.0, 0.0), (30.0, 7.5), (10.0, 0.0)])
+}
+
+test "a landing that only meets a curb ramp's limit doesn't reset the rise" {
+  all = [crossing(0.0, 10.0), street(24.5, 25.5, 7.5)]
+  expect described(climb(54.0), all).contains("ramp_up 20, landing 24, walkway 24'6")
+  expect listed(climb(54.0), all) == ["Ramp rises too far, 10.00 to 54.50, 35.10 in, at most 30 in"]
+  expect listed(climb(60.0), [all[0], street(25.0, 26.0, 7.5)]).is_empty()
+}
+
+test "nor does a flat that misses a curb ramp's limit, however long it is" {
+  all = [crossing(0.0, 10.0)]
+  expect listed(climb(72.0), all, entered: curb_limit(72)).is_empty()
+  expect listed(climb(66.0), all, entered: curb_limit(72)) == [
+    "Ramp rises too far, 10.00 to 55.50, 36.00 in, at most 30 in",
+    "Landing too short, 20.00 to 25.50, 66.00 in, at least 72 in",
+  ]
+  expect listed(climb(150.0), all, entered: curb_limit(151))[0]
+    == "Ramp rises too far, 10.00 to 62.50, 36.00 in, at most 30 in"
+}

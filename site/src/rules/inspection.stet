@@ -5,19 +5,20 @@ import ./failure_rule {
 }
 import ./findings { Finding, Kind, are_apart, merge }
 import ./geometry { Span }
-import ./landings { flats_along, needed_landings }
+import ./landings { flats_along, held_parts, needed_landings }
 import ./layout { Layout }
 import ./limits { Limits }
 import ./marks { Marks }
 import ./parts { Part }
 import ./profile { Profile }
-import ./ramps { Ramp }
+import ./ramps { Ramp, find_ramps }
 import ./reading { Reading }
 import ./rise_rule
 import ./rises { counted_ramps, leveled }
 import ./verdicts { cited_slope, judge_gap, judge_ground, judge_slope }
 
-// `ramps` are the layout's, with marked ground counted as level.
+// `ramps` are the layout's, with marked ground counted as level, and joined across any flat that
+// misses a curb ramp's limit.
 pub data Inspection { layout: Layout, ramps: List<Ramp>, findings: List<Finding> }
 
 // `readings` has one for each sample, in order.
@@ -39,8 +40,10 @@ pub fn inspect(
   }
 
   spec counted = leveled(profile, marks)
+  spec held = held_parts(result.layout.parts, marks, limits)
   claim result.layout == Layout(profile, limits)
-  claim result.ramps == counted_ramps(result.layout.ramps, counted, marks)
+  claim result.ramps
+    == counted_ramps(held_ramps(profile, result.layout, marks, limits), counted, marks)
 
   // Every failure is inside a finding, and those that touch or are neighbors are inside the same.
   claim evidence.is_all_listed(result.findings)
@@ -61,12 +64,14 @@ pub fn inspect(
 
   // However many short flats and marks break up a climb, it's reported if it rises too far.
   claim rise_rule.reports_every_climb(result.findings, counted, marks, result.layout.parts, limits)
+  claim rise_rule.reports_every_climb(result.findings, counted, marks, held, limits)
   claim rise_rule.reports_every_rise(
     result.findings, profile, counted, marks, result.layout.faces, result.layout.dips, limits,
   )
 
   layout = Layout(profile, limits)
-  ramps = counted_ramps(layout.ramps, leveled(profile, marks), marks)
+  uncounted = held_ramps(profile, layout, marks, limits)
+  ramps = counted_ramps(uncounted, leveled(profile, marks), marks)
   failures = all_failures(profile, readings, layout, ramps, marks, limits)
   findings = merge(failures)
   spec found = Evidence { profile, readings, layout, ramps, marks, limits }
@@ -76,10 +81,26 @@ pub fn inspect(
   }
 
   proof rise_rule.follows_from_ramps(
-    findings, profile, counted, marks, layout.parts, layout.ramps, ramps, limits,
+    findings, profile, counted, marks, layout.parts, uncounted, ramps, limits,
+  )
+  proof rise_rule.follows_from_ramps(
+    findings,
+    profile,
+    counted,
+    marks,
+    held_parts(layout.parts, marks, limits),
+    uncounted,
+    ramps,
+    limits,
   )
   proof rise_rule.follows_from_slopes(findings, profile, counted, marks, layout, limits)
   Inspection { layout, ramps, findings }
+}
+
+// A flat that's too short to be a landing never resets a rise, whichever limit it misses.
+fn held_ramps(profile: Profile, layout: Layout, marks: Marks, limits: Limits) -> List<Ramp> {
+  held = held_parts(layout.parts, marks, limits)
+  if held == layout.parts { layout.ramps } else { find_ramps(profile, held) }
 }
 
 fn all_failures(

@@ -3,7 +3,7 @@ import ./geometry { Span, foot }
 import ./landings { Flat }
 import ./limits { Limits }
 import ./marks { Marks }
-import ./parts { Part }
+import ./parts { Part, PartKind }
 
 // Whether a flat is one of the route's, from end to end, and has the needs that the marks leave it.
 pub spec fn is_flat_of(flat: Flat, parts: [Part], marks: Marks, limits: Limits) -> Bool {
@@ -92,4 +92,18 @@ pub spec fn is_needed_on(part: Part, flat: Flat) -> Bool {
 
 pub spec fn is_needed(part: Part, parts: [Part], marks: Marks, limits: Limits) -> Bool {
   any flat: Flat { is_flat_of(flat, parts, marks, limits) and is_needed_on(part, flat) }
+}
+
+// Whether some parts are others, except that each flat that misses its limit is all short flat.
+pub spec fn are_held(held: [Part], parts: [Part], marks: Marks, limits: Limits) -> Bool {
+  held.size == parts.size and every i in 0..parts.size {
+    is_short = any flat: Flat {
+      is_flat_of(flat, parts, marks, limits)
+        and flat.first <= i <= flat.last
+        and flat.span.to - flat.span.from < max(flat.at_start, flat.at_end)
+    }
+
+    held[i].span == parts[i].span
+      and held[i].kind == if is_short { PartKind.short_flat } else { parts[i].kind }
+  }
 }

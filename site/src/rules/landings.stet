@@ -1,6 +1,6 @@
 // Which of a route's landings are needed once it has marks, and how long each has to be.
 import ./geometry { Span, foot }
-import ./landing_rule { is_flat_of, is_needed, is_needed_on, limit_beside }
+import ./landing_rule { are_held, is_flat_of, is_needed, is_needed_on, limit_beside }
 import ./limits { Limits }
 import ./marks { Marks }
 import ./parts { Part, with_landings }
@@ -129,4 +129,16 @@ pub fn needed_landings(parts: [Part], marks: Marks, limits: Limits) -> List<Part
   claim every part: Part { result.has(part) == is_needed(part, parts, marks, limits) }
 
   flats_along(parts, 0, parts.size, marks, limits).flat_map(flat => flat.needed())
+}
+
+// The parts that rises are reset by. A curb ramp's limit can make a short flat of what the heights
+// made a landing, but never the reverse, or a mark would reset a rise.
+pub fn held_parts(parts: [Part], marks: Marks, limits: Limits) -> List<Part> {
+  require limits.min_landing > 0
+  claim are_held(result, parts, marks, limits)
+
+  List.filled_by(parts.size, i => {
+    is_short = flat_at(parts, i, marks, limits) is some(flat) and flat.is_short()
+    if is_short { Part { ..parts[i], kind: :short_flat } } else { parts[i] }
+  })
 }

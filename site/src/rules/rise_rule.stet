@@ -6,17 +6,17 @@ import ./geometry { Point, Span, are_in_order }
 import ./layout { Layout }
 import ./limits { Limits }
 import ./marks { Marks }
-import ./parts { Part, has_true_landings, tiles }
+import ./parts { Part, tiles }
 import ./profile { Profile }
 import ./ramps { Ramp, ends_only_at_landings }
 import ./rises { is_counted, is_leveled }
 import ./slope_rule { finds_every_climb, finds_every_slope, holds_climb, is_in_ramp, is_sloped }
 
-// Whether two sloped parts have no flat between them that's as long as a landing.
+// Whether two sloped parts have no flat between them that's long enough for a landing.
 spec fn is_one_climb(parts: [Part], first: Int, last: Int, min_landing: Int) -> Bool {
   parts[first].is_ramp() and parts[last].is_ramp() and every i in first..=last {
     parts[i].is_ramp()
-      or parts[i].kind == :step
+      or parts[i].kind is :step | :short_flat
       or parts[i].span.to - parts[i].span.from < min_landing
   }
 }
@@ -172,7 +172,8 @@ pub proof fn covers_two_runs(
 
 pub proof fn follows_from_landings(ramps: [Ramp], parts: [Part], min_landing: Int) {
   require parts.size > 0 and tiles(parts, parts[0].span.from, parts[parts.size - 1].span.to)
-  require has_true_landings(parts, min_landing) and ends_only_at_landings(ramps, parts)
+  require every part in parts { part.kind != :landing or part.span.to - part.span.from >= min_landing }
+  require ends_only_at_landings(ramps, parts)
   require every ramp in ramps {
     0 <= ramp.first <= ramp.last < parts.size
       and ramp.span.from == parts[ramp.first].span.from
