@@ -2,6 +2,7 @@
 import csv
 import fields
 import ./rules/findings { Finding, Kind }
+import ./rules/landings { flat_at }
 import ./rules/layout { Layout }
 import ./rules/limits { Limits }
 import ./rules/marks { Marks }
@@ -75,6 +76,17 @@ pub fn part_rows(profile: Profile, layout: Layout, parts: [Part], ramps: [Ramp])
       ramp_rise: ramps.first_where(ramp => ramp.span.covers(part.span))?.rise,
     }
   })
+}
+
+// The limit that a part's length must never be rounded across. Of two landings on one flat, each is
+// just as long as its own.
+pub fn length_limit(part: Part, layout: Layout, marks: Marks, limits: Limits) -> Int {
+  index = layout.index_at(part.span.from)
+  if flat_at(layout.parts, index, marks, limits) is some(flat) and flat.needed().has(part) {
+    if flat.is_short() { flat.limit() } else { min(flat.limit(), part.span.length()) }
+  } else {
+    limits.min_landing
+  }
 }
 
 pub data MarkRow { kind: PartKind, from: Int, to: Int, grade: Int?, limit: Int }

@@ -1,10 +1,11 @@
 // The route that's open, and all that has been worked out about it.
 import storage
-import ../report { finding_rows }
+import ../report { finding_rows, length_limit }
 import ../rules/inspection { inspect }
 import ../rules/limits { Limits }
 import ../rules/marks { Marks }
 import ../rules/naming { named_parts }
+import ../rules/parts { Part }
 import ../rules/reading { read_all }
 import ../rules/rises
 import ../saved_marks { SavedMarks, id_of, with_marks }
@@ -37,6 +38,10 @@ pub live ramps = @inspected.ramps
 pub live leveled = rises.leveled(@profile, @marks)
 pub live findings = @inspected.findings.sorted_by(finding => finding.span.from)
 pub live rows = finding_rows(@findings, @limits, @system)
+
+pub fn length_of(part: Part) -> Text {
+  @system.reading(:short_landing, part.span.length(), length_limit(part, @layout, @marks, @limits))
+}
 
 // An upload is checked before it's opened, so this only fails if the saved one has been damaged.
 pub fn route_from(source: Source) -> Route {

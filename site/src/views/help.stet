@@ -37,6 +37,11 @@ pub view Help(on.close) {
       "own, and it counts as level in a ramp's rise. A ramp needs no landing at a marked end, or "
       "right beside a crossing. No mark changes a lip, a step or a hollow."
     </p>
+    <p>
+      <strong>"A curb ramp "</strong>
+      "is a slope of up to 15 ft with a crossing at one end. The landing at its other end has a "
+      "limit of its own, but only starts the rise again if it meets your shortest landing too."
+    </p>
     <h3>"Keys"</h3>
     <p>"Click the close-up, and the arrow keys move the straightedge. Shift makes that faster."</p>
     <shortcuts.Sheet commands={commands.all}/>

@@ -1,6 +1,7 @@
 import extra/data_table
 import ../report { PartRow, part_rows }
 import ../rules/geometry { Span }
+import ../rules/parts { Part }
 import ../state/bench
 import ../state/survey
 import ../units { Unit }
@@ -38,7 +39,7 @@ pub view PartsTable() {
         </button>
         "from" => "{system.station(row.from)}"
         "to" => "{system.station(row.to)}"
-        "length" => "{system.reading(:short_landing, row.length, limits.min_landing)}"
+        "length" => "{survey.length_of(Part { kind: row.kind, span: Span { from: row.from, to: row.to } })}"
         "rise" => "{system.length(row.rise)}"
         "slope" if row.slope is some(slope) => "{Unit.percent.text(slope, 2)}"
         "ramp_rise"

@@ -41,8 +41,7 @@ fn size_of(part: Part) -> Text {
   line = survey.layout.line_of(part, survey.profile)
   match part.kind {
     :step => survey.system.length(line.rise().abs())
-    :landing | :short_flat =>
-      survey.system.reading(:short_landing, line.run(), survey.limits.min_landing)
+    :landing | :short_flat => survey.length_of(part)
     :walkway | :ramp_up | :ramp_down | :crossing | :street =>
       "{survey.system.station(line.run())} at {Unit.percent.text(line.slope().abs(), 2)}"
   }
