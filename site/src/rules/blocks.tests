@@ -1,8 +1,10 @@
 // Whole inspections of marked routes.
 import random { Rng }
+import ./cautions { cautioned_landings }
 import ./findings { Finding }
 import ./geometry { Span, inch }
 import ./inspection { Inspection, inspect }
+import ./layout { Layout }
 import ./limits { Limits }
 import ./lots { any_dip, any_run, any_survey, between, on_grade, one_of, route_of }
 import ./marking { Entry, enter }
@@ -10,7 +12,7 @@ import ./marks { Marks }
 import ./naming { named_parts }
 import ./profile { Profile }
 import ./reading { read_all }
-import ./streets { block, block_marks, crossing, graded, listed, street, with_lips }
+import ./streets { block, block_marks, crossing, graded, listed, marks_of, street, with_lips }
 import ./surfaces { surface }
 
 test "a hill that's steeper than its street is one finding" {
@@ -48,6 +50,24 @@ test "sound blocks have no findings once they're marked" (seed: u32) {
   expect listed(route, [crossing(0.0, road + 2.0), street(foot, foot + hill, grade)]).is_empty()
 }
 
+test "nor have those with a tight corner at each end, and they get no caution" (seed: u32) {
+  var rng = random.new(seed)
+  (near, far) = (F64(rng.between(50, 56)) / 12.0, F64(rng.between(50, 56)) / 12.0)
+  (grade, way) = (F64(rng.between(55, 200)) / 10.0, one_of(edit rng, [1.0, -1.0]))
+  route = graded([
+    (10.0, -2.0), (6.0, between(edit rng, 6.5, 8.3)), (near, between(edit rng, -2.0, 2.0)),
+    (40.0, way * grade), (far, between(edit rng, -2.0, 2.0)), (6.0, -between(edit rng, 6.5, 8.3)),
+    (10.0, 2.0),
+  ])
+  (foot, road) = (16.0 + near, 62.0 + near + far)
+  all = [crossing(0.0, 10.0), street(foot, foot + 40.0, grade), crossing(road, road + 10.0)]
+  expect listed(route, all).is_empty()
+
+  ground = surface(route)
+  expect cautioned_landings(ground, Layout(ground, Limits {}).parts, marks_of(all), Limits {})
+    .is_empty()
+}
+
 // Ramps, flats, lips, steps and dips, in any order.
 fn any_route(edit rng: Rng) -> Profile {
   var stretches: List<(F64, F64)> = [(30.0, 0.0)]
@@ -82,10 +102,15 @@ fn any_marks(edit rng: Rng, ground: Profile, plain: Inspection) -> Marks {
 
 data Drawn { ground: Profile, entered: Limits, all: Marks, plain: Inspection, marked: Inspection }
 
-fn drawn(seed: u32) -> Drawn {
+fn drawn(seed: u32, curb_limits: [Int] = [12, 48, 60, 100, 200]) -> Drawn {
   var rng = random.new(seed)
   ground = any_route(edit rng)
-  entered = Limits { straightedge: one_of(edit rng, [12, 24, 72]) * inch, max_rise: 4 * inch }
+  entered = Limits {
+    straightedge: one_of(edit rng, [12, 24, 72]) * inch,
+    max_rise: 4 * inch,
+    min_curb_landing: one_of(edit rng, curb_limits) * inch,
+  }
+
   readings = read_all(ground, entered.straightedge)
   plain = inspect(ground, readings, entered)
   all = any_marks(edit rng, ground, plain)
@@ -104,7 +129,7 @@ test "no mark adds, hides or changes a lip, a step or a hollow" (seed: u32) {
 test "each ramp's rise is what its unmarked pieces add up to, with no mark resetting it" (
   seed: u32,
 ) {
-  route = drawn(seed)
+  route = drawn(seed, curb_limits: [12, 48, 60])
   var wanted = List<(Span, Int)>()
   for ramp in route.plain.layout.ramps {
     var heights: List<Int> = [0], unmarked = List<Span>()
@@ -147,4 +172,31 @@ test "the named parts cover the route, and only steps and landings keep their na
   }
 
   expect reached == route.ground.span().to
+}
+
+test "with no crossing, the curb ramp's limit changes no finding, part or caution" (seed: u32) {
+  route = drawn(seed)
+  (ground, parts) = (route.ground, route.plain.layout.parts)
+  streets = marks_of(route.all.all.filter(mark => mark.kind != :crossing))
+  alike = Limits { ..route.entered, min_curb_landing: route.entered.min_landing }
+  readings = read_all(ground, alike.straightedge)
+  expect inspect(ground, readings, route.entered, marks: streets).findings
+    == inspect(ground, readings, alike, marks: streets).findings
+  expect named_parts(parts, streets, route.entered) == named_parts(parts, streets, alike)
+  expect cautioned_landings(ground, parts, streets, route.entered)
+    == cautioned_landings(ground, parts, streets, alike)
+}
+
+test "a landing that's cited as too short misses its limit, is listed so, and resets no rise" (
+  seed: u32,
+) {
+  route = drawn(seed)
+  named = named_parts(route.marked.layout.parts, route.all, route.entered)
+  for short in route.marked.findings.filter(one => one.kind == :short_landing) {
+    expect short.worst == short.span.length() and short.worst < short.own_limit
+    expect [route.entered.min_landing, route.entered.min_curb_landing].has(short.own_limit)
+    expect named.any(part => part.kind == :short_flat and part.span == short.span)
+    expect not (route.marked.ramps.any(ramp => ramp.span.to == short.span.from)
+      and route.marked.ramps.any(ramp => ramp.span.from == short.span.to))
+  }
 }
