@@ -2,6 +2,7 @@
 import ./failure_rule { Evidence }
 import ./findings { Finding, are_apart }
 import ./geometry { Span }
+import ./landings { Landings }
 import ./marks { Marks }
 import ./ramps { Ramp }
 
@@ -85,8 +86,14 @@ pub proof fn ends_follow(evidence: Evidence, findings: [Finding], finding: Findi
 }
 
 // No mark adds, hides or changes a lip, a step or a hollow, or changes which of them are neighbors.
-pub proof fn marks_leave_defects(one: Evidence, marks: Marks, ramps: [Ramp], failure: Finding) {
-  spec other = Evidence { ..one, marks, ramps }
+pub proof fn marks_leave_defects(
+  one: Evidence,
+  marks: Marks,
+  landings: Landings,
+  ramps: [Ramp],
+  failure: Finding,
+) {
+  spec other = Evidence { ..one, marks, landings, ramps }
 
   require failure.kind is :lip | :step | :hollow
 

@@ -1,8 +1,8 @@
 // What a failure is, and how the findings have to follow from the failures. None of this runs.
 import ./findings { Finding, Kind }
 import ./geometry { Span }
-import ./landing_rule { is_flat_of, is_needed }
-import ./landings { Flat }
+import ./landing_rule { is_flat_of }
+import ./landings { Flat, Landings }
 import ./layout { Layout }
 import ./limits { Limits }
 import ./marks { Marks }
@@ -17,6 +17,7 @@ pub spec data Evidence {
   profile: Profile,
   readings: [Reading],
   layout: Layout,
+  landings: Landings,
   ramps: [Ramp],
   marks: Marks,
   limits: Limits,
@@ -73,7 +74,12 @@ pub spec fn is_short_landing(
   }
 }
 
-pub spec fn gives_limit_missed(finding: Finding, parts: [Part], marks: Marks, limits: Limits) -> Bool {
+pub spec fn gives_limit_missed(
+  finding: Finding,
+  parts: [Part],
+  marks: Marks,
+  limits: Limits,
+) -> Bool {
   any flat: Flat {
     is_flat_of(flat, parts, marks, limits)
       and finding.span.covers(flat.span)
@@ -116,11 +122,12 @@ pub spec fn is_steep_part(
   failure: Finding,
   profile: Profile,
   layout: Layout,
+  landings: Landings,
   marks: Marks,
   limits: Limits,
 ) -> Bool {
   failure.kind.is_slope() and any part: Part {
-    ((part.is_ramp() and layout.parts.has(part)) or is_needed(part, layout.parts, marks, limits))
+    ((part.is_ramp() and layout.parts.has(part)) or landings.all.has(part))
       and is_steep_along(failure, part, profile, layout, marks, limits)
   }
 }
@@ -129,11 +136,12 @@ pub spec fn is_steep_reading(
   failure: Finding,
   reading: Reading,
   layout: Layout,
+  landings: Landings,
   marks: Marks,
   limits: Limits,
 ) -> Bool {
   if not failure.kind.is_slope() { return false }
-  verdict = judge_slope(reading, layout, marks, limits)
+  verdict = judge_slope(reading, layout, landings, marks, limits)
   verdict.outcome == :over
     and failure.kind == verdict.kind
     and failure.span == reading.support
@@ -159,7 +167,7 @@ pub spec fn is_hollow_reading(
 
 pub spec fn Evidence.fails_at(self, position: Int, failure: Finding) -> Bool {
   0 <= position < @readings.size
-    and (is_steep_reading(failure, @readings[position], @layout, @marks, @limits)
+    and (is_steep_reading(failure, @readings[position], @layout, @landings, @marks, @limits)
       or is_hollow_reading(failure, @readings[position], @profile, @layout, @limits))
 }
 
@@ -167,7 +175,7 @@ pub spec fn Evidence.has_layout_failure(self, failure: Finding) -> Bool {
   is_tall_ramp(failure, @ramps, @limits)
     or is_tall_face(failure, @layout, @limits)
     or is_short_landing(failure, @layout.parts, @marks, @limits)
-    or is_steep_part(failure, @profile, @layout, @marks, @limits)
+    or is_steep_part(failure, @profile, @layout, @landings, @marks, @limits)
 }
 
 pub spec fn Evidence.has_failure(self, failure: Finding) -> Bool {

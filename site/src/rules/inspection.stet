@@ -5,7 +5,7 @@ import ./failure_rule {
 }
 import ./findings { Finding, Kind, are_apart, merge }
 import ./geometry { Span }
-import ./landings { flats_along, held_parts, needed_landings }
+import ./landings { Landings, flats_along, held_parts }
 import ./layout { Layout }
 import ./limits { Limits }
 import ./marks { Marks }
@@ -19,7 +19,12 @@ import ./verdicts { cited_slope, judge_gap, judge_ground, judge_slope }
 
 // `ramps` are the layout's, with marked ground counted as level, and joined across any flat that
 // misses a curb ramp's limit.
-pub data Inspection { layout: Layout, ramps: List<Ramp>, findings: List<Finding> }
+pub data Inspection {
+  layout: Layout,
+  landings: Landings,
+  ramps: List<Ramp>,
+  findings: List<Finding>,
+}
 
 // `readings` has one for each sample, in order.
 pub fn inspect(
@@ -34,6 +39,7 @@ pub fn inspect(
     profile,
     readings,
     layout: result.layout,
+    landings: result.landings,
     ramps: result.ramps,
     marks,
     limits,
@@ -42,6 +48,7 @@ pub fn inspect(
   spec counted = leveled(profile, marks)
   spec held = held_parts(result.layout.parts, marks, limits)
   claim result.layout == Layout(profile, limits)
+  claim result.landings == Landings(result.layout, marks, limits)
   claim result.ramps
     == counted_ramps(held_ramps(profile, result.layout, marks, limits), counted, marks)
 
@@ -70,11 +77,12 @@ pub fn inspect(
   )
 
   layout = Layout(profile, limits)
+  landings = Landings(layout, marks, limits)
   uncounted = held_ramps(profile, layout, marks, limits)
   ramps = counted_ramps(uncounted, leveled(profile, marks), marks)
-  failures = all_failures(profile, readings, layout, ramps, marks, limits)
+  failures = all_failures(profile, readings, layout, landings, ramps, marks, limits)
   findings = merge(failures)
-  spec found = Evidence { profile, readings, layout, ramps, marks, limits }
+  spec found = Evidence { profile, readings, layout, landings, ramps, marks, limits }
   proof failure_proofs.follows_from_merging(found, failures, findings)
   prove every finding in findings { found.gives_ends_of(finding) } by {
     failure_proofs.ends_follow(found, findings, finding)
@@ -94,7 +102,7 @@ pub fn inspect(
     limits,
   )
   proof rise_rule.follows_from_slopes(findings, profile, counted, marks, layout, limits)
-  Inspection { layout, ramps, findings }
+  Inspection { layout, landings, ramps, findings }
 }
 
 // A flat that's too short to be a landing never resets a rise, whichever limit it misses.
@@ -107,12 +115,13 @@ fn all_failures(
   profile: Profile,
   readings: [Reading],
   layout: Layout,
+  landings: Landings,
   ramps: [Ramp],
   marks: Marks,
   limits: Limits,
 ) -> List<Finding> {
   require limits.min_landing > 0
-  spec evidence = Evidence { profile, readings, layout, ramps, marks, limits }
+  spec evidence = Evidence { profile, readings, layout, landings, ramps, marks, limits }
   claim evidence.is_all_listed(result)
   claim has_all_joined(evidence, result)
   claim adds_nothing(evidence, result)
@@ -121,14 +130,14 @@ fn all_failures(
   of_layout = rise_failures(ramps, limits)
     + face_failures(layout, limits)
     + short_landings(layout.parts, marks, limits)
-    + end_to_end_failures(profile, layout, marks, limits)
+    + end_to_end_failures(profile, layout, landings, marks, limits)
   prove every failure: Finding {
     of_layout.has(failure) == evidence.has_layout_failure(failure)
   }
 
   prove every failure in of_layout { evidence.has_failure(failure) }
   prove adds_nothing(evidence, of_layout)
-  of_layout + reading_failures(profile, readings, layout, ramps, marks, limits)
+  of_layout + reading_failures(profile, readings, layout, landings, ramps, marks, limits)
 }
 
 fn failure_along(span: Span, kind: Kind, reading: Int) -> Finding {
@@ -171,16 +180,16 @@ fn short_landings(parts: [Part], marks: Marks, limits: Limits) -> List<Finding> 
 fn end_to_end_failures(
   profile: Profile,
   layout: Layout,
+  landings: Landings,
   marks: Marks,
   limits: Limits,
 ) -> List<Finding> {
   require limits.min_landing > 0
   claim every failure: Finding {
-    result.has(failure) == is_steep_part(failure, profile, layout, marks, limits)
+    result.has(failure) == is_steep_part(failure, profile, layout, landings, marks, limits)
   }
 
-  judged =
-    layout.parts.filter(part => part.is_ramp()) + needed_landings(layout.parts, marks, limits)
+  judged = layout.parts.filter(part => part.is_ramp()) + landings.all
   var failures = List<Finding>()
   for at, part in judged {
     invariant every failure: Finding {
@@ -216,12 +225,13 @@ fn reading_failures(
   profile: Profile,
   readings: [Reading],
   layout: Layout,
+  landings: Landings,
   ramps: [Ramp],
   marks: Marks,
   limits: Limits,
 ) -> List<Finding> {
   require limits.min_landing > 0
-  spec evidence = Evidence { profile, readings, layout, ramps, marks, limits }
+  spec evidence = Evidence { profile, readings, layout, landings, ramps, marks, limits }
   claim every position in 0..readings.size {
     every failure: Finding {
       if evidence.fails_at(position, failure) {
@@ -233,7 +243,7 @@ fn reading_failures(
   claim has_all_joined(evidence, result)
   claim adds_nothing(evidence, result)
 
-  slopes = readings.map(reading => slope_failure(reading, layout, marks, limits))
+  slopes = readings.map(reading => slope_failure(reading, layout, landings, marks, limits))
   gaps = readings.map(reading => gap_failure(reading, profile, layout, limits))
   (steep, hollow) = (joined_to_neighbors(slopes), joined_to_neighbors(gaps))
   proof failure_proofs.joining_adds_nothing(evidence, slopes, steep)
@@ -241,18 +251,27 @@ fn reading_failures(
   steep + hollow
 }
 
-fn slope_failure(reading: Reading, layout: Layout, marks: Marks, limits: Limits) -> Finding? {
+fn slope_failure(
+  reading: Reading,
+  layout: Layout,
+  landings: Landings,
+  marks: Marks,
+  limits: Limits,
+) -> Finding? {
   claim every failure: Finding {
-    (result == failure) == is_steep_reading(failure, reading, layout, marks, limits)
+    (result == failure) == is_steep_reading(failure, reading, layout, landings, marks, limits)
   }
 
   // What's cited is still over the limit, and is never more than the level shows.
   claim if result is some(failure) {
-    judge_slope(reading, layout, marks, limits).limit < failure.worst <= reading.slope.abs()
+    judge_slope(reading, layout, landings, marks, limits).limit
+      < failure.worst
+      <= reading.slope.abs()
   }
 
-  worst = try cited_slope(reading, layout, marks, limits)
-  (kind, worst_at) = (judge_slope(reading, layout, marks, limits).kind, reading.edge.span.middle())
+  worst = try cited_slope(reading, layout, landings, marks, limits)
+  (kind, worst_at) =
+    (judge_slope(reading, layout, landings, marks, limits).kind, reading.edge.span.middle())
   with_street_limit(Finding { kind, span: reading.support, worst, worst_at }, marks, limits)
 }
 

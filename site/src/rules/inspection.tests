@@ -84,7 +84,7 @@ test "on rough ground, every position that fails is in a finding" (moves: [(u8, 
   report = inspected(ground, entered)
   for shown in read_all(ground, entered.straightedge) {
     for failed in [
-      slope_failure(shown, report.layout, Marks(), entered),
+      slope_failure(shown, report.layout, report.landings, Marks(), entered),
       gap_failure(shown, ground, report.layout, entered),
     ] {
       failure = failed else continue

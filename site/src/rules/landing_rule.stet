@@ -16,8 +16,10 @@ pub spec fn is_flat_of(flat: Flat, parts: [Part], marks: Marks, limits: Limits) 
     and not has_flat(parts, after)
     and flat.span.from == parts[flat.first].span.from
     and flat.span.to == parts[flat.last].span.to
-    and flat.at_start == (if at_start { limit_beside(parts, before, before - 1, marks, limits) } else { 0 })
-    and flat.at_end == (if at_end { limit_beside(parts, after, after + 1, marks, limits) } else { 0 })
+    and flat.at_start
+      == (if at_start { limit_beside(parts, before, before - 1, marks, limits) } else { 0 })
+    and flat.at_end
+      == (if at_end { limit_beside(parts, after, after + 1, marks, limits) } else { 0 })
     and flat.is_excused
       == ((has_rise(parts, before) and not at_start) or (has_rise(parts, after) and not at_end))
 }
@@ -32,7 +34,13 @@ spec fn has_rise(parts: [Part], index: Int) -> Bool {
 
 // Whether a flat starts at a step or a ramp's unmarked ground, and no crossing begins after less
 // than a landing's length of it.
-spec fn needs_at_start(flat: Span, parts: [Part], before: Int, marks: Marks, limits: Limits) -> Bool {
+spec fn needs_at_start(
+  flat: Span,
+  parts: [Part],
+  before: Int,
+  marks: Marks,
+  limits: Limits,
+) -> Bool {
   has_rise(parts, before) and every mark in marks.all {
     (parts[before].kind == :step or not (mark.span.from < flat.from <= mark.span.to))
       and not (mark.kind == :crossing
@@ -53,8 +61,18 @@ spec fn needs_at_end(flat: Span, parts: [Part], after: Int, marks: Marks, limits
 }
 
 // The limit for a landing beside a part, whose other end is toward `beyond`.
-pub spec fn limit_beside(parts: [Part], index: Int, beyond: Int, marks: Marks, limits: Limits) -> Int {
-  if is_curb_ramp(parts, index, beyond, marks, limits) { limits.min_curb_landing } else { limits.min_landing }
+pub spec fn limit_beside(
+  parts: [Part],
+  index: Int,
+  beyond: Int,
+  marks: Marks,
+  limits: Limits,
+) -> Int {
+  if is_curb_ramp(parts, index, beyond, marks, limits) {
+    limits.min_curb_landing
+  } else {
+    limits.min_landing
+  }
 }
 
 // Whether a part is a ramp of at most 15 ft, and a crossing covers or touches its end toward
@@ -91,7 +109,9 @@ pub spec fn is_needed_on(part: Part, flat: Flat) -> Bool {
 }
 
 pub spec fn is_needed(part: Part, parts: [Part], marks: Marks, limits: Limits) -> Bool {
-  any flat: Flat { is_flat_of(flat, parts, marks, limits) and is_needed_on(part, flat) }
+  any flat: Flat {
+    is_flat_of(flat, parts, marks, limits) and is_needed_on(part, flat)
+  }
 }
 
 // Whether some parts are others, except that each flat that misses its limit is all short flat.

@@ -1,9 +1,10 @@
 // Which of a route's landings are needed once it has marks, and how long each has to be.
 import ./geometry { Span, foot }
 import ./landing_rule { are_held, is_flat_of, is_needed, is_needed_on, limit_beside }
+import ./layout { Layout }
 import ./limits { Limits }
 import ./marks { Marks }
-import ./parts { Part, with_landings }
+import ./parts { Part, shortest_walkway }
 
 const longest_curb_ramp = 15 * foot
 
@@ -26,12 +27,14 @@ pub fn Flat.needed(self) -> List<Part> {
 
   if @limit() == 0 { return [] }
   if @is_short() { return [Part { kind: :short_flat, span: @span }] }
-  if not @is_excused {
-    return with_landings(@span, @at_start, @at_end).filter(part => part.kind == :landing)
+
+  // Where a mark excuses one end, what's left is walkway, however little that is.
+  if not @is_excused and @span.length() - @at_start - @at_end < shortest_walkway {
+    return [Part { kind: :landing, span: @span }]
   }
 
-  from = if @at_start > 0 { @span.from } else { @span.to - @at_end }
-  [Part { kind: :landing, span: Span { from, to: from + @limit() } }]
+  ends = [Span { ..@span, to: @span.from + @at_start }, Span { ..@span, from: @span.to - @at_end }]
+  ends.filter(span => span.length() > 0).map(span => Part { kind: :landing, span })
 }
 
 // What's beside one end of a flat: a ramp or a step that needs a landing there, one that a mark
@@ -118,17 +121,29 @@ pub fn flats_along(parts: [Part], from: Int, to: Int, marks: Marks, limits: Limi
   flats
 }
 
-// The landings that are needed on the flat that one of the parts is in.
-pub fn needed_near(parts: [Part], index: Int, marks: Marks, limits: Limits) -> List<Part> {
-  flat = flat_at(parts, index, marks, limits) else return []
-  flat.needed()
+// All that a route's flats need, in order. Every position is looked up in it.
+pub type Landings { pub readonly all: List<Part> }
+  claim every part in @all { part.span.from < part.span.to }
+  claim every later in 0..@all.size {
+    every earlier in 0..later { @all[earlier].span.to <= @all[later].span.from }
+  }
+
+pub fn Landings.new(layout: Layout, marks: Marks, limits: Limits) -> Landings {
+  require limits.min_landing > 0
+  claim every part: Part {
+    result.all.has(part) == is_needed(part, layout.parts, marks, limits)
+  }
+
+  flats = flats_along(layout.parts, 0, layout.parts.size, marks, limits)
+  Landings { all: flats.flat_map(flat => flat.needed()) }
 }
 
-pub fn needed_landings(parts: [Part], marks: Marks, limits: Limits) -> List<Part> {
-  require limits.min_landing > 0
-  claim every part: Part { result.has(part) == is_needed(part, parts, marks, limits) }
+pub fn Landings.has_under(self, span: Span) -> Bool {
+  require span.from < span.to
+  claim result == any part in @all { part.kind == :landing and part.span.covers(span) }
 
-  flats_along(parts, 0, parts.size, marks, limits).flat_map(flat => flat.needed())
+  last = @all[..@all.partition_point(part => part.span.from <= span.from)].last() else return false
+  last.kind == :landing and last.span.covers(span)
 }
 
 // The parts that rises are reset by. A curb ramp's limit can make a short flat of what the heights

@@ -1,6 +1,6 @@
 // The parts of a route as they're listed and drawn, once it has marks.
 import ./geometry { Span }
-import ./landings { needed_near }
+import ./landings { flat_at }
 import ./limits { Limits }
 import ./marks { Marks }
 import ./parts { Part, PartKind }
@@ -10,12 +10,8 @@ import ./parts { Part, PartKind }
 pub fn named_parts(parts: [Part], marks: Marks, limits: Limits) -> List<Part> {
   var named = List<Part>()
   for i, part in parts {
-    kept: List<Part> = if part.kind == :step {
-      [part]
-    } else {
-      needed_near(parts, i, marks, limits)
-    }
-
+    var kept: List<Part> = flat_at(parts, i, marks, limits)?.needed() else []
+    if part.kind == :step { kept.push(part) }
     kind = if part.kind == :landing or not kept.is_empty() { PartKind.walkway } else { part.kind }
     var rest = Span { ..part.span, from: named.last()?.span.to else part.span.from }
     while rest.from < rest.to {

@@ -6,7 +6,7 @@ import ./profile { Profile }
 import ./slope_rule { finds_every_climb, finds_every_slope }
 
 // If less than this is left over beside a landing, it's part of that landing.
-const shortest_walkway = 2 * foot
+pub const shortest_walkway = 2 * foot
 
 // The last two come from the inspector's marks, and never from the heights.
 pub table PartKind | title: Str {
@@ -112,17 +112,17 @@ fn parts_of(grade: Grade, span: Span, route: Span, min_landing: Int) -> List<Par
     :step => [Part { kind: :step, span }]
     :level if span == route => [Part { kind: :walkway, span }]
     :level if span.length() < min_landing => [Part { kind: :short_flat, span }]
-    :level => with_landings(
-      span,
-      if span.from == route.from { 0 } else { min_landing },
-      if span.to == route.to { 0 } else { min_landing },
-    )
+    :level => with_landings(span, route, min_landing)
   }
 }
 
-// A long level stretch is a walkway, with a landing of the given length, if any, at each end.
-pub fn with_landings(span: Span, at_start: Int, at_end: Int) -> List<Part> {
-  walkway = Span { from: span.from + at_start, to: span.to - at_end }
+// A long level stretch is a walkway, with a landing wherever it meets a ramp or a step.
+fn with_landings(span: Span, route: Span, min_landing: Int) -> List<Part> {
+  walkway = Span {
+    from: if span.from == route.from { span.from } else { span.from + min_landing },
+    to: if span.to == route.to { span.to } else { span.to - min_landing },
+  }
+
   if walkway.length() < shortest_walkway { return [Part { kind: :landing, span }] }
 
   var parts = List<Part>()

@@ -172,7 +172,10 @@ pub proof fn covers_two_runs(
 
 pub proof fn follows_from_landings(ramps: [Ramp], parts: [Part], min_landing: Int) {
   require parts.size > 0 and tiles(parts, parts[0].span.from, parts[parts.size - 1].span.to)
-  require every part in parts { part.kind != :landing or part.span.to - part.span.from >= min_landing }
+  require every part in parts {
+    part.kind != :landing or part.span.to - part.span.from >= min_landing
+  }
+
   require ends_only_at_landings(ramps, parts)
   require every ramp in ramps {
     0 <= ramp.first <= ramp.last < parts.size

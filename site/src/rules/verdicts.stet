@@ -1,8 +1,7 @@
 import ./faces { Face, faces_along }
 import ./findings { Kind }
 import ./geometry { Line, Span, one_in_one }
-import ./landing_rule { is_needed }
-import ./landings { needed_near }
+import ./landings { Landings }
 import ./layout { Layout }
 import ./limits { Limits }
 import ./marks { Marks }
@@ -81,11 +80,15 @@ pub fn judge_ground(span: Span, slope: Int, marks: Marks, limits: Limits) -> Ver
   Verdict(kind, slope, marks.steepest_along(span, limits))
 }
 
-pub fn judge_slope(reading: Reading, layout: Layout, marks: Marks, limits: Limits) -> Verdict {
-  spec is_on_landing = any part: Part {
-    is_needed(part, layout.parts, marks, limits)
-      and part.kind == :landing
-      and part.span.covers(reading.edge.span)
+pub fn judge_slope(
+  reading: Reading,
+  layout: Layout,
+  landings: Landings,
+  marks: Marks,
+  limits: Limits,
+) -> Verdict {
+  spec is_on_landing = any part in landings.all {
+    part.kind == :landing and part.span.covers(reading.edge.span)
   }
 
   claim result.value == reading.slope.abs()
@@ -99,8 +102,7 @@ pub fn judge_slope(reading: Reading, layout: Layout, marks: Marks, limits: Limit
   // A slope fails just if it's over its limit without the listed lips and steps that prop it up.
   claim (result.outcome == :over) == (own_slope(reading, layout, limits) > result.limit)
 
-  needed = needed_near(layout.parts, layout.index_at(reading.edge.span.from), marks, limits)
-  verdict = if needed.any(part => part.kind == :landing and part.span.covers(reading.edge.span)) {
+  verdict = if landings.has_under(reading.edge.span) {
     Verdict(:sloped_landing, reading.slope.abs(), limits.max_landing_slope)
   } else {
     judge_ground(reading.edge.span, reading.slope.abs(), marks, limits)
@@ -111,11 +113,17 @@ pub fn judge_slope(reading: Reading, layout: Layout, marks: Marks, limits: Limit
 }
 
 // What a position's slope is cited at, if it fails.
-pub fn cited_slope(reading: Reading, layout: Layout, marks: Marks, limits: Limits) -> Int? {
-  claim (result is none) == (judge_slope(reading, layout, marks, limits).outcome != :over)
+pub fn cited_slope(
+  reading: Reading,
+  layout: Layout,
+  landings: Landings,
+  marks: Marks,
+  limits: Limits,
+) -> Int? {
+  claim (result is none) == (judge_slope(reading, layout, landings, marks, limits).outcome != :over)
   claim if result is some(slope) { slope == own_slope(reading, layout, limits) }
 
-  if judge_slope(reading, layout, marks, limits).outcome != :over { return none }
+  if judge_slope(reading, layout, landings, marks, limits).outcome != :over { return none }
   own_slope(reading, layout, limits)
 }
 

@@ -9,7 +9,7 @@ fn outcomes(corners: [(F64, F64)], sample: Int) -> (Outcome, Outcome) {
   (ground, entered) = (surface(corners), Limits {})
   (shown, divided) = (read_at(ground, sample, entered.straightedge), Layout(ground, entered))
   (
-    judge_slope(shown, divided, Marks(), entered).outcome,
+    judge_slope(shown, divided, Landings(divided, Marks(), entered), Marks(), entered).outcome,
     judge_gap(shown, ground, divided, entered).outcome,
   )
 }
@@ -83,6 +83,12 @@ test "no lip or step excuses a slope that's too steep without it" (seed: u32) {
   divided = Layout(ground, entered)
   for shown in read_all(ground, entered.straightedge) {
     if F64(shown.slope) * way <= F64(entered.max_ramp_slope) { continue }
-    expect judge_slope(shown, divided, Marks(), entered).outcome == :over
+    expect judge_slope(
+      shown,
+      divided,
+      Landings(divided, Marks(), entered),
+      Marks(),
+      entered,
+    ).outcome == :over
   }
 }

@@ -19,9 +19,14 @@ pub live shown = viewport.fit(@wanted_view, survey.profile.span())
 pub live sample = sample_for(@station)
 pub live reading = survey.readings[@sample]
 pub live middle = @reading.edge.span.middle()
-pub live slope_verdict = judge_slope(@reading, survey.layout, survey.marks, survey.limits)
+
+pub live slope_verdict =
+  judge_slope(@reading, survey.layout, survey.landings, survey.marks, survey.limits)
+
 pub live gap_verdict = judge_gap(@reading, survey.profile, survey.layout, survey.limits)
-pub live slope_cited = cited_slope(@reading, survey.layout, survey.marks, survey.limits)
+
+pub live slope_cited =
+  cited_slope(@reading, survey.layout, survey.landings, survey.marks, survey.limits)
 
 // Near each end of the route, many samples give the same position. Skipping those means that a key
 // always moves the straightedge if it can be moved.

@@ -33,6 +33,7 @@ live length = @limits.straightedge
 pub live readings = read_all(@profile, @length)
 live inspected = inspect(@profile, @readings, @limits, marks: @marks)
 pub live layout = @inspected.layout
+pub live landings = @inspected.landings
 pub live parts = named_parts(@layout.parts, @marks, @limits)
 pub live ramps = @inspected.ramps
 pub live leveled = rises.leveled(@profile, @marks)

@@ -24,7 +24,7 @@ live slopes = series(
     survey.marks.steepest_along(survey.profile.span(), survey.limits),
     survey.limits.max_ramp_slope,
   ) * 3 / 2,
-  reading => judge_slope(reading, survey.layout, survey.marks, survey.limits),
+  reading => judge_slope(reading, survey.layout, survey.landings, survey.marks, survey.limits),
 )
 
 live gaps = series(
