@@ -9,7 +9,7 @@ import ./landings { Landings, flats_along, held_parts }
 import ./layout { Layout }
 import ./limits { Limits }
 import ./marks { Marks }
-import ./parts { Part }
+import ./parts { Part, has_true_landings, has_whole_flats }
 import ./profile { Profile }
 import ./ramps { Ramp, find_ramps }
 import ./reading { Reading }
@@ -107,8 +107,23 @@ pub fn inspect(
 
 // A flat that's too short to be a landing never resets a rise, whichever limit it misses.
 fn held_ramps(profile: Profile, layout: Layout, marks: Marks, limits: Limits) -> List<Ramp> {
+  proved require has_true_landings(layout.parts, limits.min_landing)
+    and has_whole_flats(layout.parts)
+  proved require rise_rule.covers_every_climb(layout.ramps, layout.parts, limits.min_landing)
+  claim if limits.min_curb_landing <= limits.min_landing { result == layout.ramps }
+  claim rise_rule.covers_every_climb(result, layout.parts, limits.min_landing)
+  claim rise_rule.covers_every_climb(
+    result,
+    held_parts(layout.parts, marks, limits),
+    limits.min_landing,
+  )
+
   held = held_parts(layout.parts, marks, limits)
-  if held == layout.parts { layout.ramps } else { find_ramps(profile, held) }
+  if held == layout.parts { return layout.ramps }
+
+  ramps = find_ramps(profile, held)
+  proof rise_rule.follows_from_landings(ramps, held, limits.min_landing)
+  ramps
 }
 
 fn all_failures(
@@ -192,10 +207,17 @@ fn end_to_end_failures(
   judged = layout.parts.filter(part => part.is_ramp()) + landings.all
   var failures = List<Finding>()
   for at, part in judged {
-    invariant every failure: Finding {
-      failures.has(failure) == any earlier in 0..at {
-        is_steep_along(failure, judged[earlier], profile, layout, marks, limits)
+    invariant every earlier in 0..at {
+      every failure: Finding {
+        if failure.kind.is_slope()
+            and is_steep_along(failure, judged[earlier], profile, layout, marks, limits) {
+          failures.has(failure)
+        }
       }
+    }
+
+    invariant every failure in failures {
+      is_steep_part(failure, profile, layout, landings, marks, limits)
     }
 
     if fits_on(part, profile, limits.straightedge) { continue }

@@ -127,3 +127,33 @@ pub spec fn are_held(held: [Part], parts: [Part], marks: Marks, limits: Limits) 
       and held[i].kind == if is_short { PartKind.short_flat } else { parts[i].kind }
   }
 }
+
+// With no crossing, a landing is held to "Shortest landing", whatever a curb ramp's limit is.
+pub proof fn only_a_crossing_changes_a_limit(
+  flat: Flat,
+  parts: [Part],
+  marks: Marks,
+  limits: Limits,
+) {
+  require is_flat_of(flat, parts, marks, limits)
+  require every mark in marks.all { mark.kind != :crossing }
+  claim every length in [flat.at_start, flat.at_end] { length == 0 or length == limits.min_landing }
+}
+
+// No crossing lets a step or a long ramp off with a landing that's under "Shortest landing".
+pub proof fn keeps_full_landings(
+  part: Part,
+  flat: Flat,
+  parts: [Part],
+  marks: Marks,
+  limits: Limits,
+) {
+  require is_flat_of(flat, parts, marks, limits) and is_needed_on(part, flat)
+  require part.kind == :landing
+  require any (index, length) in [(flat.first - 1, flat.at_start), (flat.last + 1, flat.at_end)] {
+    length > 0
+      and (parts[index].kind == :step or parts[index].span.to - parts[index].span.from > 15 * foot)
+  }
+
+  claim flat.span.to - flat.span.from >= limits.min_landing
+}

@@ -24,6 +24,7 @@ pub fn Flat.is_short(self) -> Bool { @span.length() < @limit() }
 // Its needed landings in order, or the short flat that's in their place.
 pub fn Flat.needed(self) -> List<Part> {
   claim every part: Part { result.has(part) == is_needed_on(part, self) }
+  claim are_in_turn(result) and every part in result { @span.covers(part.span) }
 
   if @limit() == 0 { return [] }
   if @is_short() { return [Part { kind: :short_flat, span: @span }] }
@@ -53,8 +54,18 @@ pub fn flat_at(parts: [Part], index: Int, marks: Marks, limits: Limits) -> Flat?
   if not parts[index].is_flat() { return none }
 
   var first = index, last = index
-  while first > 0 and parts[first - 1].is_flat() { first -= 1 }
-  while last + 1 < parts.size and parts[last + 1].is_flat() { last += 1 }
+  while first > 0 and parts[first - 1].is_flat() {
+    invariant 0 <= first <= index and every i in first..=index { parts[i].is_flat() }
+
+    first -= 1
+  }
+
+  while last + 1 < parts.size and parts[last + 1].is_flat() {
+    invariant index <= last < parts.size and every i in index..=last { parts[i].is_flat() }
+
+    last += 1
+  }
+
   (from, to) = (parts[first].span.from, parts[last].span.to)
 
   // A crossing counts if it begins right at the far end of a short flat, but not of a landing.
@@ -86,6 +97,7 @@ fn side(neighbor: Part?, ground: Int, near: Span, marks: Marks) -> Side {
 // How long a landing has to be beside a ramp or a step. `beyond` is the part at its other end.
 fn landing_for(parts: [Part], index: Int, beyond: Int, marks: Marks, limits: Limits) -> Int {
   require 0 <= index < parts.size and (beyond - index).abs() == 1 and limits.min_landing > 0
+  require if parts.get(beyond) is some(other) { other.span.from < other.span.to }
   claim result == limit_beside(parts, index, beyond, marks, limits)
 
   part = parts[index]
@@ -113,6 +125,10 @@ pub fn flats_along(parts: [Part], from: Int, to: Int, marks: Marks, limits: Limi
     result.has(flat) == (is_flat_of(flat, parts, marks, limits) and from <= flat.first < to)
   }
 
+  claim every later in 0..result.size {
+    every earlier in 0..later { result[earlier].last < result[later].first }
+  }
+
   var flats = List<Flat>()
   for i in from..to {
     if flat_at(parts, i, marks, limits) is some(flat) and flat.first == i { flats.push(flat) }
@@ -123,10 +139,14 @@ pub fn flats_along(parts: [Part], from: Int, to: Int, marks: Marks, limits: Limi
 
 // All that a route's flats need, in order. Every position is looked up in it.
 pub type Landings { pub readonly all: List<Part> }
-  claim every part in @all { part.span.from < part.span.to }
-  claim every later in 0..@all.size {
-    every earlier in 0..later { @all[earlier].span.to <= @all[later].span.from }
+  claim are_in_turn(@all)
+
+spec fn are_in_turn(parts: [Part]) -> Bool {
+  every later in 0..parts.size {
+    parts[later].span.from < parts[later].span.to
+      and every earlier in 0..later { parts[earlier].span.to <= parts[later].span.from }
   }
+}
 
 pub fn Landings.new(layout: Layout, marks: Marks, limits: Limits) -> Landings {
   require limits.min_landing > 0
@@ -135,7 +155,18 @@ pub fn Landings.new(layout: Layout, marks: Marks, limits: Limits) -> Landings {
   }
 
   flats = flats_along(layout.parts, 0, layout.parts.size, marks, limits)
-  Landings { all: flats.flat_map(flat => flat.needed()) }
+  var all = List<Part>()
+  for at, flat in flats {
+    invariant are_in_turn(all)
+    invariant every part in all { at > 0 and part.span.to <= flats[at - 1].span.to }
+    invariant every part: Part {
+      all.has(part) == any earlier in 0..at { is_needed_on(part, flats[earlier]) }
+    }
+
+    all.append(flat.needed())
+  }
+
+  Landings { all }
 }
 
 pub fn Landings.has_under(self, span: Span) -> Bool {
