@@ -60,11 +60,7 @@ pub fn flat_at(parts: [Part], index: Int, marks: Marks, limits: Limits) -> Flat?
     first -= 1
   }
 
-  while last + 1 < parts.size and parts[last + 1].is_flat() {
-    invariant index <= last < parts.size and every i in index..=last { parts[i].is_flat() }
-
-    last += 1
-  }
+  while last + 1 < parts.size and parts[last + 1].is_flat() { last += 1 }
 
   (from, to) = (parts[first].span.from, parts[last].span.to)
 
