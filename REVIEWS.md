@@ -48,3 +48,50 @@ These follow README.md, but could hurt an inspector.
 - **A curb ramp that runs on from a sloping street is one part with it.** So 2 ft of crossing at 5.5% and a ramp of 170 in at 8% make over 15 ft, and its 54 in landing is held to 60 in.
 - **A route of over about 5 MB isn't kept,** such as a mile at every 1/4 in. The page says that changes couldn't be saved, and the next visit opens the route before it, whose marks have been discarded.
 - **A long straightedge is slow on close heights.** With 100 m at every millimeter, entering one of 10 ft held the page for 19 seconds, and one of 20 ft for 38.
+
+## 2027-01-09, second review, of 00b87ca
+
+I drove the built page in Chromium with nearly 3,000 made-up routes, and looked where the first review hadn't: hollows in slopes and at their ends, lips and steps at corners and on uneven heights, readings that equal their limits, spacings from 1 mm to 2 ft, and about 40 more headings and encodings. I also tried entries that aren't numbers, metric units and the download, random drags, pinches and keys, a phone's width, printing in dark mode, and a mile with 8,101 findings. Nothing panicked or was slow. I didn't try the first review's bugs again.
+
+Below, heights are exact and 1 in apart, and the limits are the defaults, unless it says otherwise.
+
+### Bugs, worst first
+
+**1. A hollow in a slope isn't listed, and along a street the route then passes.**
+
+- Input: 10 ft level, 20 ft at 7%, and 10 ft level. The slope has a V-shaped hollow, 12 in wide and 0.75 in deep, from 19.5 to 20.5 ft. Mark 10 to 30 ft as along a street of 7%.
+- Right: "Hollow", 0.75 in, from 19.5 to 20.5 ft. That's three times the limit, and the same hollow is listed on level ground and at 4%. The slope's foot is 10 ft away, and the ground comes back to the same line.
+- Seen: "No findings", and no caution. With the level on it, the gauge shows a gap of 0.75 in, "Due to the foot of a ramp". A hollow of 1 in passes the same way on a street of 10%.
+- Without the mark, there's still no "Hollow". The one finding is "Landing too short", 6 in, from 19.5 to 20 ft. A hollow of 0.25 in, which is within the limit, gets that finding too.
+- I drew 50 such hollows, 8 to 12 in wide and 0.4 to 0.75 in deep, on slopes of 6% to 10% that were marked 1% steeper. Of those, 47 got "No findings". So did 25 of 50 with heights out by up to 0.04 in.
+
+**2. A heading that names its unit is read in another, if a later word looks like one.**
+
+- Input A: 10 ft level, 10 ft at 12% and 10 ft level, in meters, under `Distance (m),Height (m ±1 mm)`. Or the same in feet, under `Station (ft),Elevation (ft ±0.04 in)`.
+- Right: "Slope too steep", about 12%, as under plain headings, or else a refusal. README.md says that headings set the units.
+- Seen: the heights are taken for millimeters, or inches, and the route gets "No findings" and no caution. The only signs are the dialog's unit and its totals.
+- Input B: the same route at 7%, in feet, under `Station (ft),Elevation (ft) above M.S.L.` or `Station (ft),Elevation (ft a.m.s.l.)`. It should have no finding. The heights are taken for meters, and it gets "Slope too steep", 22.97%.
+- `Distance (in) from foot of ramp` is taken for feet. And with an empty row (`,`) above `distance_ft,height_ft`, the heading is skipped but its units are lost, so the 12% ramp passes.
+
+**3. Level ground beside a step is cited as too steep, on rounded or scattered heights.**
+
+- Input: 121 in at 1%, a step up of 6 in, and 10 ft at 1%. There's a height every 1/2 in, rounded to 1/16 in, and the one at 121 in is below the step.
+- Right: the step alone. README.md says that the page copes with such heights, and that the straightedge can read up to 1% high on them.
+- Seen: the step, and "Slope too steep", 12.50%, from 10.13 to 10.17 ft.
+- Of 100 steps of 6 in on dead level ground, with heights 1/4 in apart and out by up to 0.04 in, 29 got such a finding, of up to 24.57%. I saw none with heights 1 in apart.
+
+**4. A lip or a hollow that just equals its limit can fail on sloping ground.**
+
+- Input A: `distance_in,height_in`, with heights of 0.012 in times the distance, from 0 to 241 in, and 0.25 in more from 122 in on.
+- Input B: 250 in at 1.2%, with a V-shaped hollow that's 0.25 in deep, from 120 to 130 in.
+- Right: no finding, as on level ground. README.md says that a reading that equals its limit passes, and every height here is exact to three places.
+- Seen: "Lip" for A and "Hollow" for B, each "0.25004 in", against "at most 0.25 in". The lip passes if it's moved an inch either way.
+
+### For the owner to decide
+
+These follow README.md, but could hurt an inspector.
+
+- **A lip at a ramp's foot can pass with no caution.** Take 123.5 in level, a lip up of 0.5 in, 6 ft at 7.5% and 10 ft level, with a height every 4 in. It gets "No findings". So does a lip of 3/8 in at 121.9 in, with a height every 2 in. The caution that lips may be missed only starts at over 4 in apart.
+- **Two ramps that meet with no landing at all can pass.** Take 10 ft level, 25 ft at 8%, 25 ft at −8% and 10 ft level. It gets "No findings", though a flat of 12 in at the top is "Landing too short". With the peak midway between two samples, it's cited for a landing of 1 in.
+- **A lip that's within its limit can fail as something else.** One of 0.2 in on a 7% ramp is "Slope too steep", 8.67%. With "Tallest lip" at 0.5 in, one of 0.4 in on level ground is a "Hollow" of 0.38 in.
+- **A sound walkway of 4.8% is cited for landings on scattered heights.** With 100 ft of it, and heights out by up to 0.04 in, 21 of 30 surveys got findings such as "Landing not level", and no caution. None of the few that I tried at 4.5% did.
