@@ -1,5 +1,13 @@
 // Flats that are only just gentler than a ramp.
+import random { Rng }
+import ../units { Unit }
+import ./geometry { Point, inch }
+import ./layout { Layout }
+import ./limits { Limits }
+import ./lots { between, on_grade, one_of, route_of }
+import ./profile { Profile }
 import ./streets { corner, corner_marks, described, graded, listed }
+import ./surfaces { inches, span, surveyed }
 
 test "a curb ramp's landing is judged for level, right up to the ramp threshold" {
   for tilt in [4.7, 4.8, 5.0] {
@@ -23,4 +31,46 @@ test "a steep landing resets the rise, and a steep flat that's too short doesn't
     "Ramp rises too far, 10.00 to 72.00, 58.70 in, at most 30 in",
     "Landing too short, 40.00 to 42.00, 24.00 in, at least 60 in",
   ]
+}
+
+// A ramp that's plain, or is made of ribs that are each too small to be one.
+fn any_ramp(edit rng: Rng, threshold: F64) -> List<(F64, F64)> {
+  ribs = List.filled_by(41, i => (3.0, if i % 2 == 0 { 0.48 } else { 0.0 }))
+  plain = on_grade([(F64(rng.between(30, 90)), 0.0)], threshold + between(edit rng, 0.01, 0.1))
+  if threshold <= 0.05 and rng.below(3) == 0 { ribs } else { plain }
+}
+
+fn any_gentle_grade(edit rng: Rng, threshold: F64) -> F64 {
+  threshold - one_of(edit rng, [0.0, between(edit rng, 0.0, 0.005), between(edit rng, 0.0, 0.02)])
+}
+
+fn to_three_places(ground: Profile) -> Profile {
+  points =
+    ground.points.map(point => Point { ..point, height: inches(Unit.inches.amount(point.height)) })
+  Profile.of(points) else panic("the stations haven't changed")
+}
+
+test "on exact heights, 2 ft or more between two ramps that's nowhere steeper is a flat" (
+  seed: u32,
+) {
+  var rng = random.new(seed)
+  for _ in 0..20 {
+    percent = one_of(edit rng, [5, 5, 3, 8])
+    (threshold, length) = (F64(percent) / 100.0, F64(one_of(edit rng, [24, rng.between(24, 240)])))
+    (before, after) = (any_ramp(edit rng, threshold), any_ramp(edit rng, threshold))
+    flat = [0.25, 0.75].map(share => {
+      (share * length, share * length * any_gentle_grade(edit rng, threshold))
+    })
+
+    way = one_of(edit rng, [1.0, -1.0])
+    corners = route_of(edit rng, (before + flat + after).map(((run, rise)) => (run, way * rise)))
+    exact = surveyed(corners, [one_of(edit rng, [0.25, 0.5, 1.0])], :exact)
+    ground = one_of(edit rng, [exact, to_three_places(exact)])
+    parts = Layout(ground, Limits { ramp_above: 100 * percent, min_landing: 240 * inch }).parts
+    expect parts.map(part => part.is_ramp()) == [true, false, true]
+
+    // The last digit of a height can make a piece at either end just steep enough.
+    (from, to) = (corners[before.size].0, corners[before.size + 2].0)
+    expect span(from, to).covers(parts[1].span) and parts[1].span.covers(span(from + 1.0, to - 1.0))
+  }
 }
