@@ -9,8 +9,10 @@ import ./grade_rule { has_no_face, is_flat, is_run, only_adds_ramps }
 import ./grades { Grade, pieces_of }
 import ./limits { Limits }
 import ./profile { Profile }
-import ./scatter { scatter }
-import ./slope_rule { gains_an_inch, is_climb, is_rib, lead, reaches_between, rises_sharply }
+import ./scatter { exactly, scatter }
+import ./slope_rule {
+  gains_an_inch, is_climb, is_gentle, is_rib, lead, reaches_between, rises_sharply,
+}
 
 // A flat gains no more than this on the threshold slope, multiplied by `one_in_one`.
 const most_lead = inch * one_in_one
@@ -24,6 +26,37 @@ const sharp_reach = 2 * foot
 // From the top of one rib to the top of the next.
 const widest_rib = foot
 
+// Gentle ground that goes on for this long ends a ramp, however near to the threshold it is.
+const sure_flat = 2 * foot
+
+// Which pieces are in such a stretch. The last digit of a height can tilt one just over the
+// threshold, so that one is left out, but doesn't end the stretch.
+pub fn sure_flats(profile: Profile, threshold: Int) -> List<Bool> {
+  spec points = profile.points
+  claim result.size == profile.piece_count()
+  claim every i, is_sure in result {
+    if is_sure { is_gentle(points[i], points[i + 1], threshold) }
+  }
+
+  gains = List.filled_by(profile.piece_count(), i => {
+    piece = profile.piece(i)
+    piece.rise().abs() * one_in_one - threshold * piece.run()
+  })
+
+  var is_long = List.filled(gains.size, false), first = 0, done = 0, gained = 0
+  for i, gain in gains {
+    gained = max(gained + gain, 0)
+    if gained > exactly * one_in_one {
+      (first, done, gained) = (i + 1, i + 1, 0)
+    } else if profile.between(first, i + 1).length() >= sure_flat {
+      is_long[done..i + 1].fill(true)
+      done = i + 1
+    }
+  }
+
+  List.filled_by(gains.size, i => is_long[i] and gains[i] <= 0)
+}
+
 pub fn regrade_steep_flats(profile: Profile, faces: [Face], limits: Limits, edit grades: [Grade]) {
   require grades.size == profile.piece_count()
   claim only_adds_ramps(grades, old grades)
@@ -36,6 +69,7 @@ pub fn regrade_steep_flats(profile: Profile, faces: [Face], limits: Limits, edit
   }
 
   (points, threshold) = (profile.points, limits.ramp_above)
+  (up, down) = (Race { direction: 1, threshold }, Race { direction: -1, threshold })
   var is_lip = List.filled(profile.piece_count(), false)
   for face in faces {
     invariant every i, is_left_out in is_lip {
@@ -53,12 +87,18 @@ pub fn regrade_steep_flats(profile: Profile, faces: [Face], limits: Limits, edit
   }
 
   carry_ramps_over_ribs(points, is_lip, threshold, edit grades)
-  regrade_climbs(points, is_lip, Race { direction: 1, threshold }, edit grades)
-  regrade_climbs(points, is_lip, Race { direction: -1, threshold }, edit grades)
+
+  // Ribs are first tried without the sure flats, so that one stays flat between two ribbed ramps.
+  is_sure = sure_flats(profile, threshold)
+  is_break = List.filled_by(grades.size, i => is_lip[i] or is_sure[i])
+  regrade_climbs(points, is_break, up, edit grades)
+  regrade_climbs(points, is_break, down, edit grades)
 
   evened = without_lips(points, is_lip)
-  regrade_sharp_rises(evened, is_lip, Race { direction: 1, threshold }, edit grades)
-  regrade_sharp_rises(evened, is_lip, Race { direction: -1, threshold }, edit grades)
+  regrade_sharp_rises(evened, is_lip, up, edit grades)
+  regrade_sharp_rises(evened, is_lip, down, edit grades)
+  regrade_climbs(points, is_lip, up, edit grades)
+  regrade_climbs(points, is_lip, down, edit grades)
 }
 
 // The ground races the threshold slope, either up or down.

@@ -1,6 +1,6 @@
 import ./corners { place_corners }
 import ./faces { Face, faces_along }
-import ./flats { regrade_steep_flats, tallest_rib }
+import ./flats { regrade_steep_flats, sure_flats, tallest_rib }
 import ./geometry { Span, inch, millimeter, one_in_one }
 import ./grade_rule { has_no_face, is_run }
 import ./limits { Limits }
@@ -11,7 +11,7 @@ import ./slope_rule { is_climb, is_plain_slope, is_slope, is_steep, lead, reache
 const smallest_ramp = inch / 2
 
 // A ramp has to gain this much on the threshold slope to count, and has ended once it has lost
-// `ramp_ends_after`. With no such margins, noise would cut the route into slivers.
+// `ramp_ends_after` or meets a sure flat. With no margins, noise would cut the route into slivers.
 const ramp_counts_after = 1 * millimeter
 const ramp_ends_after = 3 * millimeter
 
@@ -212,6 +212,7 @@ fn find_climbs(profile: Profile, is_face: [Bool], direction: Int, threshold: Int
     }
   }
 
+  is_sure_flat = sure_flats(profile, threshold)
   var climbs = List<Climb>()
   var current = Climb { first: 0, end: 0 }
   var best = current
@@ -267,7 +268,8 @@ fn find_climbs(profile: Profile, is_face: [Bool], direction: Int, threshold: Int
     }
 
     if current.lead > best.lead { best = current }
-    if current.lead <= 0 or best.lead - current.lead > ramp_ends_after * one_in_one {
+    has_lost = current.lead <= 0 or best.lead - current.lead > ramp_ends_after * one_in_one
+    if has_lost or is_sure_flat[i] {
       if best.is_ramp() { climbs.push(best) }
       current = Climb { first: i + 1, end: i + 1 }
       best = current

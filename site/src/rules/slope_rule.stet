@@ -17,6 +17,10 @@ pub spec fn gains_an_inch(from: Point, to: Point, direction: Int, threshold: Int
   lead(from, to, direction, threshold) > inch * one_in_one
 }
 
+pub spec fn is_gentle(from: Point, to: Point, threshold: Int) -> Bool {
+  lead(from, to, 1, threshold) <= 0 and lead(from, to, -1, threshold) <= 0
+}
+
 // Whether two samples within 24 in differ by over 1/2 in more than the threshold rises in 24 in.
 pub spec fn rises_sharply(from: Point, to: Point, direction: Int, threshold: Int) -> Bool {
   to.station - from.station <= 24 * inch

@@ -58,10 +58,8 @@ test "on exact heights, 2 ft or more between two ramps that's nowhere steeper is
     percent = one_of(edit rng, [5, 5, 3, 8])
     (threshold, length) = (F64(percent) / 100.0, F64(one_of(edit rng, [24, rng.between(24, 240)])))
     (before, after) = (any_ramp(edit rng, threshold), any_ramp(edit rng, threshold))
-    flat = [0.25, 0.75].map(share => {
-      (share * length, share * length * any_gentle_grade(edit rng, threshold))
-    })
-
+    grades = List.filled_by(rng.between(1, 2), _ => any_gentle_grade(edit rng, threshold))
+    flat = grades.map(grade => (length / F64(grades.size), grade * length / F64(grades.size)))
     way = one_of(edit rng, [1.0, -1.0])
     corners = route_of(edit rng, (before + flat + after).map(((run, rise)) => (run, way * rise)))
     exact = surveyed(corners, [one_of(edit rng, [0.25, 0.5, 1.0])], :exact)
@@ -69,8 +67,11 @@ test "on exact heights, 2 ft or more between two ramps that's nowhere steeper is
     parts = Layout(ground, Limits { ramp_above: 100 * percent, min_landing: 240 * inch }).parts
     expect parts.map(part => part.is_ramp()) == [true, false, true]
 
-    // The last digit of a height can make a piece at either end just steep enough.
-    (from, to) = (corners[before.size].0, corners[before.size + 2].0)
-    expect span(from, to).covers(parts[1].span) and parts[1].span.covers(span(from + 1.0, to - 1.0))
+    // A height's last digit can tilt the piece at either end. Ribs look like uneven heights, and a
+    // bend like a blunt corner, which is then only right to 3 in.
+    slack = if before.size + flat.size + after.size > 3 { 3.0 } else { 1.0 }
+    (from, to) = (corners[before.size].0, corners[before.size + flat.size].0)
+    expect span(from, to).covers(parts[1].span)
+    expect parts[1].span.covers(span(from + slack, to - slack))
   }
 }
