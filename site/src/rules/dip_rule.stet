@@ -1,21 +1,48 @@
 // What may be taken for a dip, in README.md's figures. None of this runs.
 import ./geometry { Line, Point, Span, inch }
-import ./profile { Profile }
+import ./grades { Grade }
+import ./profile { Profile, chord }
 
 // Rounding can put a height out by this much from a rim's.
 const doubt = inch / 8 + 4
 
-// It runs from one sample to another, along a line that's no steeper than a flat.
+// It runs from one sample to another, along a line that's no steeper than a flat, or else with the
+// same slope on each side.
 pub spec fn is_dip(span: Span, profile: Profile, ramp_above: Int) -> Bool {
   any left in profile.points {
     any right in profile.points {
       left.station == span.from
         and right.station == span.to
         and 0 < span.to - span.from <= 48 * inch
-        and Line { left, right }.slope().abs() <= ramp_above
+        and is_in_flat_or_slope(Line { left, right }, profile, ramp_above)
         and sags_below(Line { left, right }, profile)
         and stays_near(Line { left, right }, profile)
     }
+  }
+}
+
+pub spec fn is_in_flat_or_slope(line: Line, profile: Profile, ramp_above: Int) -> Bool {
+  line.slope().abs() <= ramp_above or any grade: Grade {
+    is_sloped_beside(line.left, -1, grade, profile, ramp_above)
+      and is_sloped_beside(line.right, 1, grade, profile, ramp_above)
+  }
+}
+
+// Whether a foot or more of ground goes up, or down, by more than the threshold from end to end.
+// It's ahead of the rim if `way` is 1, and behind it if that's -1.
+pub spec fn is_sloped_beside(
+  rim: Point,
+  way: Int,
+  grade: Grade,
+  profile: Profile,
+  ramp_above: Int,
+) -> Bool {
+  any side: Span {
+    (if way > 0 { side.from } else { side.to }) == rim.station
+      and side.to - side.from >= 12 * inch
+      and profile.span().covers(side)
+      and ((grade == :up and chord(profile, side).slope() > ramp_above)
+        or (grade == :down and chord(profile, side).slope() < -ramp_above))
   }
 }
 

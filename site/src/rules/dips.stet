@@ -1,6 +1,6 @@
-// Finds the dips, which belong to the walkway or flat that they lie in, however steep their sides.
+// Finds the dips, which belong to the flat or the slope that they lie in, whatever their sides do.
 import ./corners { bends_both_ways }
-import ./dip_rule { are_separate, is_dip, sags_below, stays_near }
+import ./dip_rule { are_separate, is_dip, is_in_flat_or_slope, sags_below, stays_near }
 import ./faces { Face }
 import ./geometry { Line, Point, Span, foot, inch }
 import ./grades { Grade, grade_pieces }
@@ -22,7 +22,7 @@ pub fn find_dips(profile: Profile, faces: [Face], limits: Limits) -> List<Span> 
 
   grades = grade_pieces(profile, faces, limits)
   terrain = Terrain { profile, faces, grades, ramp_above: limits.ramp_above }
-  lows = (ramp_starts(profile, grades) + sagging_places(profile)).sorted()
+  lows = (grade_changes(profile, grades) + sagging_places(profile)).sorted()
   starts = terrain.rims_along(lows.map(behind), :behind)
   ends = terrain.rims_along(lows.map(ahead_of), :ahead)
 
@@ -32,17 +32,38 @@ pub fn find_dips(profile: Profile, faces: [Face], limits: Limits) -> List<Span> 
     if low <= done { continue }
     before = Span { from: max(behind(low).from, done), to: behind(low).to }
     (near, far) = (within(starts, before), within(ends, ahead_of(low)))
-    var dip = dip_between(terrain, near, far)
-
-    // A dip that has a foot on each side is still one, though it's too deep from the route's end.
-    if dip is none and (near.any(rim => rim.is_near_end) or far.any(rim => rim.is_near_end)) {
-      dip = dip_between(terrain, away_from_ends(near), away_from_ends(far))
-    }
-
-    if dip is some(found) { dips.push(found) }
+    if dip_among(terrain, near, far) is some(dip) { dips.push(dip) }
   }
 
   dips
+}
+
+// Both rims of a dip are beside a slope that goes the same way, or else beside a flat.
+fn dip_among(terrain: Terrain, starts: [Rim], ends: [Rim]) -> Span? {
+  proved require are_rims(terrain, starts, ends)
+  claim if result is some(dip) { is_dip_from(dip, terrain, starts) }
+
+  for grade in [Grade.up, :down, :level] {
+    (near, far) = (starts.filter(rim => rim.grade == grade), ends.filter(rim => rim.grade == grade))
+    if dip_between(terrain, near, far) is some(dip) { return dip }
+
+    // A dip that has a foot on each side is still one, though it's too deep from the route's end.
+    if near.any(rim => rim.is_near_end) or far.any(rim => rim.is_near_end) {
+      if dip_between(terrain, away_from_ends(near), away_from_ends(far)) is some(dip) { return dip }
+    }
+  }
+
+  none
+}
+
+spec fn are_rims(terrain: Terrain, starts: [Rim], ends: [Rim]) -> Bool {
+  (every rim in starts { terrain.has_rim(rim, :behind) })
+    and every rim in ends { terrain.has_rim(rim, :ahead) }
+}
+
+spec fn is_dip_from(dip: Span, terrain: Terrain, starts: [Rim]) -> Bool {
+  is_dip(dip, terrain.profile, terrain.ramp_above)
+    and any start in starts { start.point.station == dip.from }
 }
 
 // Where the rims of a dip around a station could be.
@@ -59,11 +80,11 @@ fn within(rims: [Rim], span: Span) -> [Rim] {
 
 fn away_from_ends(rims: [Rim]) -> List<Rim> { rims.filter(rim => not rim.is_near_end) }
 
-// On a steep walkway, even a dip that's too shallow to see can make a ramp. Steps count too.
-fn ramp_starts(profile: Profile, grades: [Grade]) -> List<Int> {
+// Near the threshold, even a dip that's too shallow to see can make a ramp or a flat.
+fn grade_changes(profile: Profile, grades: [Grade]) -> List<Int> {
   var stations = List<Int>()
   for i, grade in grades {
-    if grade != :level and grades.get(i - 1) != grade {
+    if grade != (grades.get(i - 1) else :level) {
       stations.push(profile.between(i, i + 1).middle())
     }
   }
@@ -107,11 +128,12 @@ data Sag { line: Line, is_shallow: Bool }
 // Points a little way down a side may pass for rims too, so the highest pair counts, and of those
 // the narrowest.
 fn dip_between(terrain: Terrain, starts: [Rim], ends: [Rim]) -> Span? {
-  proved require every rim in starts + ends { terrain.profile.points.has(rim.point) }
-  claim if result is some(dip) {
-    is_dip(dip, terrain.profile, terrain.ramp_above)
-      and any start in starts { start.point.station == dip.from }
+  proved require are_rims(terrain, starts, ends)
+  proved require every start in starts {
+    every end in ends { start.grade == end.grade }
   }
+
+  claim if result is some(dip) { is_dip_from(dip, terrain, starts) }
 
   var highest: Sag? = none
   for start in reverse starts {
@@ -132,24 +154,26 @@ fn is_above(line: Line, other: Line) -> Bool {
 }
 
 fn sag_between(terrain: Terrain, start: Rim, end: Rim) -> Sag? {
-  proved require terrain.profile.points.has(start.point) and terrain.profile.points.has(end.point)
+  proved require terrain.has_rim(start, :behind) and terrain.has_rim(end, :ahead)
+  proved require start.grade == end.grade
   claim if result is some(sag) {
     sag.line.left == start.point
       and sag.line.right == end.point
-      and sag.line.slope().abs() <= terrain.ramp_above
+      and is_in_flat_or_slope(sag.line, terrain.profile, terrain.ramp_above)
       and sags_below(sag.line, terrain.profile)
       and (if sag.is_shallow { stays_near(sag.line, terrain.profile) })
   }
 
   line = Line { left: start.point, right: end.point }
   if not comes_back(terrain.profile, start, end) { return none }
-  if line.slope().abs() > terrain.ramp_above { return none }
+  if start.grade == :level and line.slope().abs() > terrain.ramp_above { return none }
 
   ground = terrain.profile.samples_along(Span { from: start.point.station, to: end.point.station })
   bottom = lowest(ground, line)
   (depth, error) = (line.clearance(bottom), max(start.error, end.error))
   if depth <= error or ground.any(point => line.clearance(point) < -rounding) { return none }
   for (rim, other) in [(start, end), (end, start)] {
+    if rim.grade != :level and not stands_out(terrain.profile, rim, bottom, depth) { return none }
     if not drops_from(rim, bottom) and not is_true_crest(terrain.profile, rim, other) {
       return none
     }
@@ -165,14 +189,23 @@ fn comes_back(profile: Profile, start: Rim, end: Rim) -> Bool {
   if end.is_near_end { return leads_alone_to(profile, start, end.point) }
 
   // On exact heights, a shoulder that bends gives no line, and the other one decides.
-  by_side = [start.exact_line?.clearance(end.point), end.exact_line?.clearance(start.point)]
-  misses = by_side.filter_map(miss => miss)
-  if not misses.is_empty() and not is_uneven_near(profile, start.point.station) {
-    if misses.all(miss => miss.abs() <= back_within + exactly) { return true }
-    if misses.size == 2 { return false }
+  by_side = [leads_exactly_to(profile, start, end), leads_exactly_to(profile, end, start)]
+  verdicts = by_side.filter_map(verdict => verdict)
+  if not verdicts.is_empty() and not is_uneven_near(profile, start.point.station) {
+    if verdicts.all(verdict => verdict) { return true }
+    if verdicts.size == 2 or start.grade != :level { return false }
   }
 
   may_lead_to(profile, start, end.point) and may_lead_to(profile, end, start.point)
+}
+
+// This is none if the rim has no exact line. In a slope, a shoulder that bends has to keep near
+// that line too, or it could be a different ramp.
+fn leads_exactly_to(profile: Profile, rim: Rim, other: Rim) -> Bool? {
+  line = try rim.exact_line
+  may_stray = other.grade == :level or other.has_lip or other.exact_line is not none
+  points = [other.point, if may_stray { other.point } else { other.outer(profile) }]
+  points.all(point => line.clearance(point).abs() <= back_within + exactly)
 }
 
 // With no other side to check it, a line has to meet its own rim too. On even heights, a side that
@@ -198,6 +231,15 @@ fn may_lead_to(profile: Profile, rim: Rim, other: Point) -> Bool {
 // A flat that runs straight on to the foot of a ramp has no rim, even if scatter gives it crests.
 fn drops_from(rim: Rim, bottom: Point) -> Bool {
   not rim.gives_line() or -through(rim.far, bottom).clearance(rim.point) > min(rim.error, scatter)
+}
+
+// A ribbed slope sags between every two ribs, and rounding gives crests to one that runs straight
+// on from a short flat.
+fn stands_out(profile: Profile, rim: Rim, bottom: Point, depth: Int) -> Bool {
+  if rim.has_lip { return true }
+  is_exact = rim.exact_line is not none and not is_uneven_near(profile, rim.point.station)
+  depth > 2 * rim.texture
+    and (is_exact or -through(rim.far, bottom).clearance(rim.point) > rounding)
 }
 
 // On exact heights scatter makes no crests, though a change of grade may hide the drop from one.

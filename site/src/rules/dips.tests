@@ -230,19 +230,21 @@ test "a dip is found on a walkway that's nearly a ramp, however shallow it is" {
   expect kinds_of_parts(report) == "walkway"
 }
 
-test "wider and deeper sags, humps, dips in a ramp and changes of level aren't dips" (seed: u32) {
+test "wider and deeper sags, humps and changes of level aren't dips, in a flat or a slope" (
+  seed: u32,
+) {
   var rng = random.new(seed)
   (width, depth) = (between(edit rng, 8.0, 48.0), between(edit rng, 0.6, 2.0))
   (share, way) = (between(edit rng, 0.1, 0.9), one_of(edit rng, [1.0, -1.0]))
   (wider, change) = (between(edit rng, 51.0, 90.0), way * between(edit rng, 0.5, 2.0))
-  walk = between(edit rng, -0.04, 0.04)
-  for (middle, grade) in [
-    (v_of(wider, share, depth, depth), walk),
-    (v_of(width, share, depth + 2.0, depth + 2.0), walk),
-    (any_dip(edit rng, width, -depth), walk),
-    (any_dip(edit rng, width, depth), way * between(edit rng, 0.055, 0.1)),
-    (v_of(width, share, depth, depth + change), walk),
-    (on_grade([(width / 4.0, change)], 0.0), walk),
+  (walk, slope) = (between(edit rng, -0.04, 0.04), between(edit rng, 0.055, 0.1))
+  grade = each(walk, slope, -slope)
+  for middle in [
+    v_of(wider, share, depth, depth),
+    v_of(width, share, depth + 2.0, depth + 2.0),
+    any_dip(edit rng, width, -depth),
+    v_of(width, share, depth, depth + change),
+    on_grade([(width / 4.0, change)], 0.0),
   ] {
     // At the route's end, one slope's line alone could make a dip of the ground beyond it.
     riser = [(1.0, 6.0), (12.0, 0.0)]

@@ -2,7 +2,7 @@ import ./corners { place_corners }
 import ./faces { Face, faces_along }
 import ./flats { regrade_steep_flats, sure_flats, tallest_rib }
 import ./geometry { Span, inch, millimeter, one_in_one }
-import ./grade_rule { has_no_face, is_run }
+import ./grade_rule { has_no_face, is_run, only_adds_ramps }
 import ./limits { Limits }
 import ./profile { Profile }
 import ./slope_rule { is_climb, is_plain_slope, is_slope, is_steep, lead, reaches_between }
@@ -64,6 +64,22 @@ pub fn grade_pieces(profile: Profile, faces: [Face], limits: Limits) -> List<Gra
 
   regrade_steep_flats(profile, faces, limits, edit grades)
   grades
+}
+
+// A dip may come back a little short of its slope's line, so that it's gentle once it's filled in.
+// It still makes no flat.
+pub fn carry_ramps_over_dips(profile: Profile, dips: [Span], edit grades: [Grade]) {
+  require grades.size == profile.piece_count()
+  claim only_adds_ramps(grades, old grades)
+
+  for dip in dips {
+    (first, end) = (profile.nearest_sample(dip.from), profile.nearest_sample(dip.to))
+    ramp = grades.get(first - 1) else continue
+    if ramp is not :up | :down or grades.get(end) != ramp { continue }
+    for i in first..end {
+      if grades[i] == :level { grades[i] = ramp }
+    }
+  }
 }
 
 // Samples catch some sides of a row of ribs as faces, and not others. Leaving only those out would

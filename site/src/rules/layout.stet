@@ -40,7 +40,7 @@ pub fn Layout.new(profile: Profile, limits: Limits) -> Layout {
   // The route is divided as it would be if its dips were filled in.
   faces_outside = faces.filter(face => dip_along(dips, face.span) is none)
   filled = profile.bridged(dips)
-  parts = divide(filled, faces_outside, limits)
+  parts = divide(filled, faces_outside, limits, dips: dips)
   proof slope_rule.filling_hides_no_climb(
     parts, profile.points, filled.points, faces, faces_outside, dips, limits,
   )

@@ -1,6 +1,6 @@
 import ./faces { Face }
 import ./geometry { Span, foot }
-import ./grades { Grade, grade_pieces }
+import ./grades { Grade, carry_ramps_over_dips, grade_pieces }
 import ./limits { Limits }
 import ./profile { Profile }
 import ./slope_rule { finds_every_climb, finds_every_slope }
@@ -57,14 +57,16 @@ spec fn may_meet(part: Part, other: Part) -> Bool {
     and (if part.kind == :short_flat { not other.is_flat() })
 }
 
-pub fn divide(profile: Profile, faces: [Face], limits: Limits) -> List<Part> {
+// The `dips` have been filled in.
+pub fn divide(profile: Profile, faces: [Face], limits: Limits, dips: [Span] = []) -> List<Part> {
   require limits.min_landing > 0
   claim tiles(result, profile.span().from, profile.span().to)
   claim has_true_landings(result, limits.min_landing) and has_whole_flats(result)
   claim finds_every_slope(result, profile.points, faces, [], limits)
   claim finds_every_climb(result, profile.points, faces, [], limits)
 
-  grades = grade_pieces(profile, faces, limits)
+  var grades = grade_pieces(profile, faces, limits)
+  carry_ramps_over_dips(profile, dips, edit grades)
   var parts = List<Part>(), first = 0
   for i, grade in grades {
     invariant 0 <= first <= i and (i < grades.size or first == i)

@@ -1,11 +1,13 @@
-// Finds the places that could be the rim of a dip: the ground bends down there, beside a flat.
+// Finds the places that could be the rim of a dip: the ground bends down there, beside a flat or
+// a slope.
+import ./dip_rule { is_sloped_beside }
 import ./faces { Face, faces_along }
 import ./geometry { Line, Point, Span, are_in_order, foot, inch, one_in_one }
 import ./grades { Grade }
 import ./profile { Profile, chord }
 import ./scatter { exactly, is_straight, is_uneven_near, rounding, waviness }
 
-// A dip has this much walkway or flat on each side, unless the route ends first on one of them.
+// A dip has this much of its flat or its slope on each side, unless the route ends first on a flat.
 const shoulder = foot
 
 // A shoulder is a poor guide to the line of uneven heights, so more is used if it's as straight.
@@ -19,8 +21,10 @@ pub data Terrain { profile: read Profile, faces: [Face], grades: [Grade], ramp_a
 
 pub data Rim {
   point: Point,
-  side: Span,         // The flat ground beside it, which gives the dip its line.
+  side: Span,         // The ground beside it, which gives the dip its line.
+  grade: Grade,       // Whether that's level, or slopes up or down.
   far: Point,         // The other end of that side.
+  texture: Int,       // How far its shoulder is from straight.
   error: Int,         // How far the heights there seem to be out from one another.
   exact_line: Line?,  // The shoulder's line, if it's perfectly straight.
   has_lip: Bool,
@@ -28,6 +32,11 @@ pub data Rim {
 } where 0 <= error <= rounding
 
 pub fn Rim.gives_line(self) -> Bool { not @has_lip and not @is_near_end }
+
+// The other end of its shoulder.
+pub fn Rim.outer(self, profile: Profile) -> Point {
+  profile.point_at(@far.station.clamp(@point.station - shoulder, @point.station + shoulder))
+}
 
 // A point a little way down a ramp can pass for a rim, and tilts a short side. So this gives it a
 // side of 2 ft, if the ground past that doubt is straight so far.
@@ -39,6 +48,13 @@ pub fn Rim.lengthened(self, profile: Profile) -> Rim {
 
   side = beside.up_to(2 * shoulder)
   Rim { ..self, side, far: profile.point_at(way.far_end(side)) }
+}
+
+// Whether it's a sample, and any slope that it's said to have is in the heights on that side.
+pub spec fn Terrain.has_rim(self, rim: Rim, way: Way) -> Bool {
+  @profile.points.has(rim.point)
+    and (rim.grade == :level
+      or is_sloped_beside(rim.point, way.sign, rim.grade, @profile, @ramp_above))
 }
 
 pub spec fn are_rims_in_order(rims: [Rim]) -> Bool {
@@ -59,11 +75,11 @@ fn Way.far_end(self, side: Span) -> Int {
 
 // The spans have to be in order. They may overlap, and each rim is returned once.
 pub fn Terrain.rims_along(self, spans: [Span], way: Way) -> List<Rim> {
-  claim are_rims_in_order(result) and every rim in result { @profile.points.has(rim.point) }
+  claim are_rims_in_order(result) and every rim in result { @has_rim(rim, way) }
 
   var rims = List<Rim>(), done = @profile.span().from - 1
   for span in spans {
-    invariant every rim in rims { rim.point.station <= done and @profile.points.has(rim.point) }
+    invariant every rim in rims { rim.point.station <= done and @has_rim(rim, way) }
 
     if span.to <= done { continue }
     fresh = Span { ..span, from: max(span.from, done + 1) }
@@ -76,14 +92,12 @@ pub fn Terrain.rims_along(self, spans: [Span], way: Way) -> List<Rim> {
 
 fn Terrain.rims_within(self, span: Span, way: Way) -> List<Rim> {
   claim are_rims_in_order(result)
-  claim every rim in result {
-    span.has(rim.point.station) and @profile.points.has(rim.point)
-  }
+  claim every rim in result { span.has(rim.point.station) and @has_rim(rim, way) }
 
   crests(@profile, span).filter_map(crest => @rim_at(crest, way))
 }
 
-// The samples where the ground bends downward, with just the sharpest of any that share an inch.
+// The samples where the ground bends downward, with just the sharpest of any that are one crest.
 // It may do so just beyond the route, so each end counts as one.
 fn crests(profile: Profile, span: Span) -> List<Point> {
   claim are_in_order(result)
@@ -93,8 +107,8 @@ fn crests(profile: Profile, span: Span) -> List<Point> {
   for point in profile.samples_along(span) {
     is_end = point.station == profile.span().from or point.station == profile.span().to
     if not span.has(point.station) { continue }
-    if not is_end and sag_at(profile, point, inch) >= -exactly { continue }
-    if not is_end and found.last() is some(last) and last.station / inch == point.station / inch {
+    if not is_end and not bends_down(profile, point) { continue }
+    if not is_end and found.last() is some(last) and are_one_crest(last, point) {
       if sag_at(profile, last, inch / 4) <= sag_at(profile, point, inch / 4) { continue }
       _ = found.pop()
     }
@@ -105,6 +119,16 @@ fn crests(profile: Profile, span: Span) -> List<Point> {
   found
 }
 
+fn are_one_crest(one: Point, other: Point) -> Bool {
+  one.station / inch == other.station / inch and (one.height - other.height).abs() <= rounding
+}
+
+// Where the ground eases into a wide and shallow dip, it bends too little to show within an inch.
+fn bends_down(profile: Profile, point: Point) -> Bool {
+  sag = sag_at(profile, point, inch)
+  sag < -exactly or (sag < 0 and -9 * exactly <= sag_at(profile, point, 3 * inch) < -exactly)
+}
+
 // How far a point is below the ground that's `reach` away on each side, or 0 if the route ends
 // first.
 fn sag_at(profile: Profile, point: Point, reach: Int) -> Int {
@@ -113,13 +137,15 @@ fn sag_at(profile: Profile, point: Point, reach: Int) -> Int {
 }
 
 fn Terrain.rim_at(self, point: Point, way: Way) -> Rim? {
-  claim if result is some(rim) { rim.point == point }
+  proved require @profile.points.has(point)
+  claim if result is some(rim) { rim.point == point and @has_rim(rim, way) }
 
   beside = beside_of(point, way, @profile.span())
   if beside.room < shoulder { return @rim_near_end(point, beside) }
-  if not @has_shoulder(beside) { return none }
+  grade = try @grade_of_shoulder(beside)
 
-  error = min(2 * waviness(@profile.outline(beside.up_to(shoulder))) + exactly, rounding)
+  texture = waviness(@profile.outline(beside.up_to(shoulder)))
+  error = min(2 * texture + exactly, rounding)
 
   // It has to stay straight a little further, or the side could end just past a corner.
   length = longer_sides.first_where(length => {
@@ -129,17 +155,19 @@ fn Terrain.rim_at(self, point: Point, way: Way) -> Rim? {
 
   side = beside.up_to(length else shoulder)
   far = @profile.point_at(way.far_end(side))
+  if grade != :level and @grade_along(side) != grade { return none }
 
   // A corner that falls between two samples bends the very end of a shoulder.
   core = beside.between(inch, shoulder - inch)
   is_exact = is_straight(@profile.outline(core), exactly)
   exact_line = if is_exact { some(chord(@profile, core)) } else { none }
-  Rim { point, side, far, error, exact_line, has_lip: @has_lip(beside), is_near_end: false }
+  has_lip = @has_lip(beside, grade)
+  Rim { point, side, grade, far, texture, error, exact_line, has_lip, is_near_end: false }
 }
 
 // Whatever ground there is between such a rim and the route's end has to be flat.
 fn Terrain.rim_near_end(self, point: Point, beside: Beside) -> Rim? {
-  claim if result is some(rim) { rim.point == point }
+  claim if result is some(rim) { rim.point == point and rim.grade == :level }
 
   side = beside.up_to(shoulder)
   error = if is_uneven_near(@profile, point.station) { rounding } else { exactly }
@@ -151,32 +179,54 @@ fn Terrain.rim_near_end(self, point: Point, beside: Beside) -> Rim? {
   }
 
   far = @profile.point_at(beside.way.far_end(side))
-  Rim { point, side, far, error, exact_line: none, has_lip: false, is_near_end: true }
+  Rim {
+    point,
+    side,
+    grade: :level,
+    far,
+    texture: 0,
+    error,
+    exact_line: none,
+    has_lip: false,
+    is_near_end: true,
+  }
 }
 
-// A face that's right at the rim, or on a ramp, is part of the way down and not of the shoulder.
-fn Terrain.has_lip(self, beside: Beside) -> Bool {
+// A face that's right at the rim, or on another grade, is part of the way down and not of the
+// shoulder.
+fn Terrain.has_lip(self, beside: Beside, grade: Grade) -> Bool {
   faces_along(@faces, beside.up_to(shoulder)).any(face => {
     face.height.abs() > rounding
       and not face.span.overlaps(beside.up_to(inch))
-      and @grades[@profile.piece_at(face.span.from)] == :level
+      and @grades[@profile.piece_at(face.span.from)] == grade
   })
 }
 
-fn Terrain.has_shoulder(self, beside: Beside) -> Bool {
+// This is none unless the shoulder is all flat, or all slopes one way.
+fn Terrain.grade_of_shoulder(self, beside: Beside) -> Grade? {
   least = shoulder - corner_doubt
   is_exact = is_straight(@profile.outline(beside.up_to(least)), exactly)
 
   // Even on exact heights, the shoulder may end between two samples.
   reach = if is_exact { shoulder - inch / 2 } else { least }
-  flat = beside.between(corner_doubt, reach)
-  pieces = @grades[@profile.piece_at(flat.from)..@profile.piece_at(flat.to - 1) + 1]
-  if pieces.all(grade => grade == :level) { return true }
+  sure = beside.between(corner_doubt, reach)
 
-  // On a walkway that's nearly steep enough, the ramp that a dip's side makes can run on over it.
-  is_exact
-    and is_straight(@profile.outline(flat), exactly)
-    and chord(@profile, flat).slope().abs() <= @ramp_above
+  // Near the threshold, the ramp or the flat that a dip's side makes can run on over a shoulder.
+  if is_exact and is_straight(@profile.outline(sure), exactly) { return @grade_along(sure) }
+
+  // A slope needs its whole foot, since the flat beyond a shorter one would tilt its line.
+  grade = try @only_grade(sure)
+  if grade == :level { grade } else { @only_grade(beside.between(corner_doubt, shoulder)) }
+}
+
+fn Terrain.only_grade(self, span: Span) -> Grade? {
+  pieces = @grades[@profile.piece_at(span.from)..@profile.piece_at(span.to - 1) + 1]
+  if pieces[0] != :step and pieces.all(grade => grade == pieces[0]) { pieces[0] } else { none }
+}
+
+fn Terrain.grade_along(self, span: Span) -> Grade {
+  slope = chord(@profile, span).slope()
+  if slope > @ramp_above { :up } else if slope < -@ramp_above { :down } else { :level }
 }
 
 // The ground on one side of a station. The route ends after `room`, and so do these spans.

@@ -23,8 +23,8 @@ pub view Help(on.close) {
     </p>
     <p>
       <strong>"A dip "</strong>
-      "of up to 48 in long and 2 in deep is part of the walkway or flat that it lies in. Its sides "
-      "aren't ramps, so only the straightedge judges it."
+      "of up to 48 in long and 2 in deep is part of the flat or the slope that it lies in. Its "
+      "sides aren't ramps or flats, so only the straightedge judges it."
     </p>
     <p>
       <strong>"A ramp's rise "</strong>
