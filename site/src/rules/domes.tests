@@ -1,9 +1,12 @@
 // Warning domes. Lengths are in inches.
+import random { Rng }
+import ./faces { find_faces }
 import ./findings { Kind }
 import ./geometry { Point, Span, inch }
 import ./inspection { inspect }
+import ./layout { Layout }
 import ./limits { Limits }
-import ./marks { Marks }
+import ./lots { between, on_grade, one_of, route_of }
 import ./naming { named_parts }
 import ./profile { Profile }
 import ./reading { read_all }
@@ -55,4 +58,97 @@ test "a sound curb ramp with domes has no finding, and keeps its parts" {
   expect report.findings.is_empty()
   expect named_parts(report.layout.parts, all, entered)[1..3].map(part => (part.kind, part.span))
     == [(:ramp_up, span(204.0, 288.0)), (:landing, span(288.0, 336.0))]
+}
+
+// A row of domes with flat tops, which have any size and spacing that the ADA Standards allow.
+fn with_domes(edit rng: Rng, ground: Profile, from: F64, to: F64, height: F64) -> Profile {
+  pitch = between(edit rng, 1.6, 2.4)
+  base = between(edit rng, 0.9, min(1.4, pitch - 0.65))
+  side = base * between(edit rng, 0.175, 0.25)
+  points = ground.points.map(point => {
+    along = F64(point.station) / F64(inch) - from
+    start = (along / pitch).floor() * pitch
+    if along < 0.0 or from + start + base > to { return point }
+    inside = min(along - start, start + base - along)
+    Point { ..point, height: point.height + inches(height * (inside / side).clamp(0.0, 1.0)) }
+  })
+
+  Profile.of(points) else panic("the stations haven't changed")
+}
+
+fn any_spacing(edit rng: Rng) -> F64 { one_of(edit rng, [0.125, 0.25, 0.5, 1.0]) }
+
+fn any_slope(edit rng: Rng) -> F64 {
+  between(edit rng, 0.065, 0.1) * one_of(edit rng, [1.0, -1.0])
+}
+
+fn any_flat(edit rng: Rng, length: F64) -> (F64, F64) {
+  (length, length * one_of(edit rng, [0.0, between(edit rng, -0.02, 0.02)]))
+}
+
+// A ramp from 80 to 152 in, between two flats.
+fn any_curb_ramp(edit rng: Rng) -> Profile {
+  stretches = [
+    any_flat(edit rng, 80.0),
+    (72.0, 72.0 * any_slope(edit rng)),
+    any_flat(edit rng, 80.0),
+  ]
+  surveyed(route_of(edit rng, stretches), [any_spacing(edit rng)], :exact)
+}
+
+// Where 2 ft of domes begin, which is often at a corner of that ramp or across one.
+fn any_start(edit rng: Rng) -> F64 {
+  one_of(edit rng, [56.0, 80.0, 128.0, 152.0, between(edit rng, 50.0, 160.0)])
+}
+
+test "wherever domes are, none is measured as taller than it is" (seed: u32) {
+  var rng = random.new(seed)
+  for _ in 0..5 {
+    (plain, from) = (any_curb_ramp(edit rng), any_start(edit rng))
+    height = one_of(edit rng, [0.2, 0.25, between(edit rng, 0.15, 0.5)])
+    ground = with_domes(edit rng, plain, from, from + 24.0, height)
+    expect find_faces(ground).all(face => face.height.abs() <= inches(height))
+  }
+}
+
+test "domes don't cut a ramp in two, or move its ends by over 3 in" (seed: u32) {
+  var rng = random.new(seed)
+  for _ in 0..5 {
+    (plain, from) = (any_curb_ramp(edit rng), any_start(edit rng))
+    ground = with_domes(edit rng, plain, from, from + 24.0, between(edit rng, 0.15, 0.25))
+    ramps = Layout(ground, Limits {}).parts.filter(part => part.is_ramp())
+    expect ramps.size == 1
+    expect span(77.0, 155.0).covers(ramps[0].span) and ramps[0].span.covers(span(83.0, 149.0))
+  }
+}
+
+test "a lip beside domes is cited at its own height, and makes no ramp" (seed: u32) {
+  var rng = random.new(seed)
+  for _ in 0..5 {
+    (grade, spacing) = (one_of(edit rng, [0.0, 0.02, 0.075]), any_spacing(edit rng))
+    plain = surveyed([(0.0, 0.0), (200.0, 200.0 * grade)], [spacing], :exact)
+    at = one_of(edit rng, [F64(rng.between(68, 78)), F64(rng.between(105, 116))])
+    lip = between(edit rng, 0.3, 1.5) * one_of(edit rng, [1.0, -1.0])
+    domed = with_domes(edit rng, plain, 80.0, 104.0, 0.2)
+    ground = raised(domed, span(at + spacing, 200.0), [lip])
+    lips = found(ground).filter(one => one.0 == :lip)
+    expect lips.size == 1 and lips[0].1.covers(span(at, at + spacing))
+    expect (lips[0].2 - inches(lip.abs())).abs() <= inches(0.02)
+    expect Layout(ground, Limits {}).parts.size == 1
+  }
+}
+
+test "wherever domes are, a flat that's too short never resets the rise" (seed: u32) {
+  var rng = random.new(seed)
+  for _ in 0..5 {
+    runs = List.filled_by(2, _ => (48.0, 48.0 * any_slope(edit rng)))
+    corners = route_of(edit rng, [runs[0], any_flat(edit rng, 59.0), runs[1]])
+    var ground = surveyed(corners, [any_spacing(edit rng)], :exact)
+    for corner in [48.0, 107.0] {
+      from = corner - one_of(edit rng, [0.0, 24.0, between(edit rng, -4.0, 36.0)])
+      ground = with_domes(edit rng, ground, from, from + 24.0, 0.2)
+    }
+
+    expect Layout(ground, Limits {}).ramps.size == 1
+  }
 }
