@@ -3,8 +3,9 @@
 // A ramp of 6.5% gains so slowly on a threshold of 5% that a little scatter gives its last five
 // inches to the flat. So a ramp goes on for as long as the ground, measured over a few inches, is
 // nearer to its slope than to the flat's.
+import ./faces { Face, faces_along }
 import ./geometry { Span, foot, inch }
-import ./grade_rule { is_stretch, keeps_ramps, keeps_ramps_backward }
+import ./grade_rule { is_stretch, keeps_ramps, keeps_ramps_backward, only_adds_ramps }
 import ./grades { Grade }
 import ./profile { Profile, chord }
 import ./scatter { exactly, is_straight, is_uneven_near, scatter }
@@ -27,6 +28,9 @@ const sharp_bend = 400
 
 // A blunt corner is left as it is if the samples are further apart than this.
 const widest_guess = 3 * inch / 2
+
+// Samples that miss the ground between domes can hide this much of a ramp.
+const under_dome = 2 * inch
 
 // The ground between two changes of grade. A face is a stretch of its own, and has no grade.
 data Stretch { grade: Grade?, span: Span }
@@ -62,6 +66,34 @@ fn place_far_corners(profile: Profile, is_face: [Bool], edit grades: [Grade]) {
     grades[profile.nearest_sample(ramp.span.from)..corner].fill(grade)
     grades[corner..profile.nearest_sample(flat.span.to)].fill(:level)
   }
+}
+
+// A corner that isn't plain to see among domes gives the doubt to the ramp, so that they can't make
+// a landing of a short flat. The `ground` has had them taken off.
+pub fn widen_ramps_at_domes(ground: Profile, faces: [Face], edit grades: [Grade]) {
+  require grades.size == ground.piece_count()
+  claim only_adds_ramps(grades, old grades)
+
+  before: List<Grade> = grades
+  for corner in 1..before.size {
+    way = if before[corner] == :level { 1 } else { -1 }
+    (ramp, flat) = if way > 0 { (corner - 1, corner) } else { (corner, corner - 1) }
+    if before[flat] != :level or before[ramp] is not :up | :down { continue }
+
+    at = ground.points[corner].station
+    if not is_hidden(ground, faces, at) { continue }
+    end = ground.nearest_sample(at + way * under_dome)
+    for i in min(corner, end)..max(corner, end) {
+      if grades[i] == :level { grades[i] = before[ramp] }
+    }
+  }
+}
+
+fn is_hidden(ground: Profile, faces: [Face], corner: Int) -> Bool {
+  around = Span { from: corner - ground_base, to: corner + ground_base }
+  sides = [Span { ..around, to: corner }, Span { ..around, from: corner }]
+  faces_along(faces, around).any(face => face.is_dome)
+    and not sides.all(side => is_straight(ground.samples_along(side), 2 * exactly))
 }
 
 fn stretches_of(profile: Profile, is_face: [Bool], grades: [Grade]) -> List<Stretch> {

@@ -1,3 +1,4 @@
+import ./domes { dome_heights }
 import ./geometry { Line, Span, inch, millimeter }
 import ./profile { Profile, chord }
 import ./scatter { exactly, is_straight, is_uneven_near, scatter }
@@ -14,8 +15,9 @@ pub const smallest_uneven_face = 3 * inch / 16
 // Plain ground that's further apart than this says little of the grade between.
 const longest_bevel = 8 * inch
 
-// An abrupt change of level, which is a lip or a step. Its height is negative if it drops.
-pub data Face { span: Span, height: Int }
+// An abrupt change of level, which is a lip or a step. Its height is negative if it drops. The side
+// of a dome is one too, but leaves the ground under it as it was.
+pub data Face { span: Span, height: Int, is_dome: Bool = false }
 
 pub spec fn are_in_turn(faces: [Face]) -> Bool {
   (every face in faces { face.span.from < face.span.to }) and every later in 0..faces.size {
@@ -23,11 +25,57 @@ pub spec fn are_in_turn(faces: [Face]) -> Bool {
   }
 }
 
-pub fn find_faces(profile: Profile) -> List<Face> {
-  claim are_in_turn(result)
-  claim every face in result {
+spec fn are_faces_of(faces: [Face], profile: Profile) -> Bool {
+  are_in_turn(faces) and every face in faces {
     profile.has_sample_at(face.span.from) and profile.has_sample_at(face.span.to)
   }
+}
+
+// Lips are measured on the ground under the domes, or one dome's side would be the next one's
+// grade.
+pub fn find_faces(profile: Profile) -> List<Face> {
+  claim are_faces_of(result, profile)
+
+  domes = dome_heights(profile)
+  if domes.all(height => height == 0) { return find_lips(profile) }
+
+  lips = find_lips(profile.moved_by(domes.map(height => -height)))
+  var faces = List<Face>()
+  for i in 0..profile.piece_count() {
+    span = profile.between(i, i + 1)
+    if faces_along(lips, span) is [lip, ..] {
+      if lip.span.from == span.from { faces.push(with_dome(lip, profile, domes)) }
+    } else if domes[i + 1] != domes[i] {
+      add_face(edit faces, Face { span, height: domes[i + 1] - domes[i], is_dome: true })
+    }
+  }
+
+  faces
+}
+
+// The top of a lip can pass for a dome, as on tilted pavers. So one that adds to it is counted in.
+fn with_dome(lip: Face, profile: Profile, domes: [Int]) -> Face {
+  (first, end) = (profile.nearest_sample(lip.span.from), profile.nearest_sample(lip.span.to))
+  added = domes[end] - domes[first]
+  if (added > 0) == (lip.height > 0) { Face { ..lip, height: lip.height + added } } else { lip }
+}
+
+// Close samples spread one face over several pieces.
+fn add_face(edit faces: List<Face>, face: Face) {
+  if edit faces.last() is some(last)
+      and last.span.to == face.span.from
+      and last.is_dome == face.is_dome
+      and (last.height > 0) == (face.height > 0) {
+    last.span.to = face.span.to
+    last.height += face.height
+  } else {
+    faces.push(face)
+  }
+}
+
+// The lips and steps of ground that has no domes.
+fn find_lips(profile: Profile) -> List<Face> {
+  claim are_faces_of(result, profile)
 
   pieces = List.filled_by(profile.piece_count(), i => profile.piece(i))
   plain = plain_pieces(pieces)
@@ -41,19 +89,8 @@ pub fn find_faces(profile: Profile) -> List<Face> {
     }
 
     height = jump(piece, typical_piece(pieces, plain, i), around(pieces, i), profile)
-    if height == 0 { continue }
-
-    // Close samples spread one face over several pieces.
-    span = profile.between(i, i + 1)
-    if faces.last() is some(last)
-        and last.span.to == span.from
-        and (last.height > 0) == (height > 0) {
-      faces[faces.size - 1] = Face {
-        span: Span { ..last.span, to: span.to },
-        height: last.height + height,
-      }
-    } else {
-      faces.push(Face { span, height })
+    if height != 0 {
+      add_face(edit faces, Face { span: profile.between(i, i + 1), height })
     }
   }
 

@@ -134,8 +134,7 @@ fn any_ribs(edit rng: Rng) -> List<(F64, F64)> {
   List.filled_by(4 * count, i => rib[i % 4])
 }
 
-// In the rest, the samples miss the ribs' tops for a foot, or some sides are taken for lips.
-test "in 99 surveys of 100, ribs on a ramp don't let a flat that's a foot short reset the rise" {
+test "in 2,000 surveys, ribs on a ramp never let a flat that's a foot short reset the rise" {
   var rng = random.new(1), misses = 0
   for _ in 0..2000 {
     slope = one_of(edit rng, [0.065, 0.075, 0.083, between(edit rng, 0.065, 0.12)])
@@ -149,7 +148,7 @@ test "in 99 surveys of 100, ribs on a ramp don't let a flat that's a foot short 
     }
   }
 
-  expect misses <= 20
+  expect misses == 0
 }
 
 test "domes in the middle of a ramp aren't a flat" {
@@ -181,7 +180,7 @@ test "domes on a landing aren't more of the ramp" {
   expect parts.map(part => part.kind.name) == ["ramp_up", "landing", "ramp_up"]
 }
 
-test "in 96 surveys of 100, a landing with a foot to spare resets the rise, though it has ribs" {
+test "in 2,000 surveys, a landing with a foot to spare always resets the rise, though it has ribs" {
   var rng = random.new(1), misses = 0
   for _ in 0..2000 {
     (run, pad) = ([any_run(edit rng)], any_ribs(edit rng))
@@ -193,7 +192,7 @@ test "in 96 surveys of 100, a landing with a foot to spare resets the rise, thou
     }
   }
 
-  expect misses <= 80
+  expect misses == 0
 }
 
 // A sample on the side of a gap can leave a sliver that's truly not steep, but no more than that.
@@ -213,9 +212,10 @@ test "on exact heights, the gaps between its boards don't break up a short ramp"
   expect_whole_boardwalk(seed)
 }
 
-// In the first, every fourth sample is in a gap, and the second has a sliver.
+// In the first, every fourth sample is in a gap, and the second has a sliver. In the last two, some
+// boards are nearly narrow enough to be domes.
 test "a ramp of boards is whole in the surveys that were hardest to get right" {
-  expect_whole_boardwalk(each(28_624, 654_152_339))
+  expect_whole_boardwalk(each(28_624, 654_152_339, 427, 9540))
 }
 
 // Two runs of 18 in, and 84 in between them. The middle 24 of those have domes, and rise by `rise`.
@@ -238,7 +238,7 @@ test "2 ft of domed ramp doesn't join two short flats into a landing" {
   expect found.filter(one => one.kind == :tall_ramp).map(one => (one.span, one.worst))
     == [(span(100.0, 664.0), inches(37.8))]
   expect found.filter(one => one.kind == :short_landing).map(one => one.span)
-    == [span(340.0, 370.0), span(393.0, 424.0)]
+    == [span(340.0, 370.0), span(394.0, 424.0)]
 }
 
 test "the same domes on level ground leave a landing, and no finding" {

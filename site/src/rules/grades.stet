@@ -1,7 +1,7 @@
-import ./corners { place_corners }
+import ./corners { place_corners, widen_ramps_at_domes }
 import ./faces { Face, faces_along }
 import ./flats { regrade_steep_flats, sure_flats, tallest_rib }
-import ./geometry { Span, inch, millimeter, one_in_one }
+import ./geometry { Line, Point, Span, inch, millimeter, one_in_one }
 import ./grade_rule { has_no_face, is_run, only_adds_ramps }
 import ./limits { Limits }
 import ./profile { Profile }
@@ -36,12 +36,15 @@ pub fn grade_pieces(profile: Profile, faces: [Face], limits: Limits) -> List<Gra
     }
   }
 
-  changes = faces.filter(face => not is_side_of_rib(face, faces, limits))
+  lips = faces.filter(face => not face.is_dome or face.height.abs() > limits.step_above)
+  changes = lips.filter(face => not is_side_of_rib(face, lips, limits))
   is_face = face_pieces(profile, changes)
+  ground = without_domes(profile, faces)
   var grades = List.filled(profile.piece_count(), Grade.level)
-  grade_climbs(profile, is_face, 1, limits.ramp_above, edit grades)
-  grade_climbs(profile, is_face, -1, limits.ramp_above, edit grades)
-  place_corners(profile, is_face, edit grades)
+  grade_climbs(ground, is_face, 1, limits.ramp_above, edit grades)
+  grade_climbs(ground, is_face, -1, limits.ramp_above, edit grades)
+  place_corners(ground, is_face, edit grades)
+  widen_ramps_at_domes(ground, faces, edit grades)
   prove every last in 0..profile.points.size {
     every first in 0..last {
       if is_plain_slope(profile.points, first, last, faces, limits) {
@@ -80,6 +83,23 @@ pub fn carry_ramps_over_dips(profile: Profile, dips: [Span], edit grades: [Grade
       if grades[i] == :level { grades[i] = ramp }
     }
   }
+}
+
+// The ground as it would be with each dome's sides taken off.
+fn without_domes(profile: Profile, faces: [Face]) -> Profile {
+  var moves = List.filled(profile.points.size, 0), moved = 0, done = 0
+  for face in faces {
+    if not face.is_dome { continue }
+    (first, end) = pieces_of(face, profile)
+    moves[done..first + 1].fill(moved)
+    (left, right) = (profile.points[first], profile.points[end])
+    base = Line { left, right: Point { ..right, height: right.height - face.height } }
+    for i in first + 1..=end { moves[i] = moved + base.clearance(profile.points[i]) }
+    (moved, done) = (moved - face.height, end)
+  }
+
+  moves[done..].fill(moved)
+  profile.moved_by(moves)
 }
 
 // Samples catch some sides of a row of ribs as faces, and not others. Leaving only those out would

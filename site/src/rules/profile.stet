@@ -29,6 +29,22 @@ pub fn Profile.reversed(self) -> Profile {
   Profile { points: @points.reversed().map(point => Point { ..point, station: -point.station }) }
 }
 
+// The same stations, with each height moved by so much.
+pub fn Profile.moved_by(self, moves: [Int]) -> Profile {
+  require moves.size == @points.size
+  claim result.points.size == @points.size
+  claim every i, point in result.points {
+    point.station == @points[i].station and point.height == @points[i].height + moves[i]
+  }
+
+  Profile {
+    points: List.filled_by(moves.size, i => Point {
+      ..@points[i],
+      height: @points[i].height + moves[i],
+    }),
+  }
+}
+
 // The same surface, but running straight across each of the spans.
 pub fn Profile.bridged(self, spans: [Span]) -> Profile {
   proved require every span in spans { @has_sample_at(span.from) and @has_sample_at(span.to) }

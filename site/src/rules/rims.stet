@@ -140,6 +140,9 @@ fn Terrain.rim_at(self, point: Point, way: Way) -> Rim? {
   proved require @profile.points.has(point)
   claim if result is some(rim) { rim.point == point and @has_rim(rim, way) }
 
+  near = Span { from: point.station - inch, to: point.station + inch }
+  if faces_along(@faces, near).any(face => face.is_dome) { return none }
+
   beside = beside_of(point, way, @profile.span())
   if beside.room < shoulder { return @rim_near_end(point, beside) }
   grade = try @grade_of_shoulder(beside)

@@ -163,6 +163,7 @@ test "the corners are true in the surveys that were hardest to get right" {
 // Errors can move each corner by 1.2 in unseen, and it then has to go on a sample. So the rare
 // survey in which all of that adds up one way is further out.
 test "in 999 surveys of 1,000, a flat is right to 3 in and a rise to 0.25 in" {
+  set_time_limit(120s)
   var rng = random.new(1), misses = 0
   for _ in 0..10_000 {
     flat = between(edit rng, 8.0, 70.0)

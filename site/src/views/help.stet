@@ -27,6 +27,11 @@ pub view Help(on.close) {
       "sides aren't ramps or flats, so only the straightedge judges it."
     </p>
     <p>
+      <strong>"Warning domes "</strong>
+      "are measured from the ground that they stand on, and are only listed as lips if they're "
+      "taller than your limit."
+    </p>
+    <p>
       <strong>"A ramp's rise "</strong>
       "is counted from one landing to the next. A flat that's shorter than your shortest landing "
       "doesn't start it again."
