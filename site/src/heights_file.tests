@@ -167,3 +167,42 @@ test "numbers with several marks are refused for those, and not taken for column
   expect problem_with("999,990 0\n1,000,010 0").starts_with("Line 1 has “999,990”, whose")
   expect problem_with("1,000.5;1,002.5\n2000;3\n2001;4").starts_with("Line 1 has “1,000.5”, whose")
 }
+
+const unit_words = [("ft", Unit.feet), ("m", :meters), ("mm", :millimeters), ("inches", :inches)]
+
+test "a heading gives its unit just if it names no other" {
+  (word, unit) = unit_words[each(0..4)]
+  for other in ["ft", "m", "mm", "inches", "µm", "km", "yd"] {
+    for heading in [
+      "Height ({word} ±1 {other})",
+      "Height ({word}±1{other})",
+      "height_{word}_or_{other}",
+      "Height [{other}], 3\u{a0}{word} off center",
+      "Height in {word} ({other})",
+    ] {
+      expect named_units("x\t{heading}\n0\t0").1 == if other == word { some(unit) } else { none }
+    }
+  }
+}
+
+test "no letter of an abbreviation names a unit, or hides one" {
+  (word, unit) = unit_words[each(0..4)]
+  for short in ["M.S.L.", "a.m.s.l.", "m.s.l", "T.B.M", "M. S. L.", "B.M."] {
+    expect named_units("x\tHeight ({word}) above {short}\n0\t0").1 == some(unit)
+    expect named_units("x\tHeight ({word} {short})\n0\t0").1 == some(unit)
+    expect named_units("x\tHeight above {short}\n0\t0").1 is none
+  }
+
+  expect named_units("Dist.{word}\tElev. {word}.\n0\t0") == (some(unit), some(unit))
+}
+
+test "empty rows above the headings change nothing" {
+  between = each(",", ";", "\t", " ")
+  text = "distance_ft{between}height_in\n0{between}0\n0.5{between}-1.25"
+  for empty in ["\n", ",\n", ";;\r\n", "\t\n", " , \n\n", "\"\",\"\"\n", "\u{feff},\n"] {
+    expect named_units(empty + text) == (some(:feet), some(:inches))
+    expect read_heights(empty + text, :feet, :inches) == read_heights(text, :feet, :inches)
+  }
+
+  expect problem_with(",\n\n{text}\n1").starts_with("Line 6 should have")
+}
