@@ -1,8 +1,10 @@
 // The units that a file is opened in.
+import json
 import test_tabs { BrowserTab, css, open_tab }
 import ./rules/streets { graded }
 import ./rules/surfaces { surface }
-import ./steps { rows }
+import ./source { Source, Upload }
+import ./steps { route_heading, rows }
 import ./units { Unit }
 
 with test_tabs
@@ -22,7 +24,7 @@ fn pasted(text: Str) -> BrowserTab {
 }
 
 fn expect_steep_ramp(tab: BrowserTab) {
-  steep: List<Text> = ["1 | Slope too steep | 9.92 ft | 20.00 ft | 12.00% | at most 8.33%"]
+  steep: List<Text> = ["1 | Slope too steep | 9.42 ft | 20.00 ft | 12.00% | at most 8.33%"]
   tab.click("Inspect this route")
   expect rows(tab, "findings") == steep
   tab.reload()
@@ -70,7 +72,59 @@ test "under one that names none or several, the route can't be opened until the 
   tab = pasted(steep_ramp(heading, unit))
   expect tab.is_disabled("Inspect this route")
   expect tab.texts(css(".open-route [role=alert]"))
-    == ["{question} Choose the one that they're in."]
+    == ["{question} Choose the unit that they're in."]
   tab.type(field, unit.name)
   expect_steep_ramp(tab)
+}
+
+fn units_shown(tab: BrowserTab) -> List<Text> {
+  ["Distances are in", "Heights are in"].map(field => tab.value(field))
+}
+
+fn replace_text(tab: BrowserTab, text: Str) {
+  tab.press_in("Or paste the heights", "ctrl+a")
+  tab.paste("Or paste the heights", text)
+}
+
+test "the page's own unit can be the one that's chosen, and it outlasts more typing" {
+  tab = pasted("x,z\n0,0\n1,1")
+  expect units_shown(tab) == ["", ""] and tab.count(css(".open-route [role=alert]")) == 2
+  tab.type("Distances are in", "feet")
+  expect tab.is_disabled("Inspect this route")
+  tab.type("Heights are in", "inches")
+  tab.press_in("Or paste the heights", "0")
+  expect tab.texts(css(".open-route .alert"))
+    == ["2 heights along 1.00 ft, with 10.00 in from lowest to highest."]
+}
+
+test "no unit is carried over from another file to a heading that doesn't name one" {
+  tab = pasted(each("x_m,z_mm\n0,0\n1,1", "x_m,z\n0,0\n1,1", "0,0\n1,1"))
+  tab.type("Heights are in", "centimeters")
+  replace_text(tab, "Station,Elevation\n0,0\n1,1")
+  expect units_shown(tab) == ["", ""] and tab.is_disabled("Inspect this route")
+}
+
+test "one that's chosen before there's any file stays" {
+  tab = open_tab("/")
+  tab.click("Open heights")
+  tab.type("Heights are in", "centimeters")
+  tab.paste("Or paste the heights", "x_m,z\n0,0\n1,1")
+  expect units_shown(tab) == ["meters", "centimeters"] and tab.is_enabled("Inspect this route")
+}
+
+test "a file with no headings opens in the units that are showing" {
+  tab = pasted("0,0\n1,1")
+  expect units_shown(tab) == ["feet", "inches"] and tab.is_enabled("Inspect this route")
+  replace_text(tab, "x_m,z_mm\n0,0\n1,1")
+  replace_text(tab, "0,0\n1,1")
+  expect units_shown(tab) == ["meters", "millimeters"] and tab.is_enabled("Inspect this route")
+}
+
+test "a saved route opens in its saved units, whatever its headings say" {
+  text = "Station,Height (m ±1 mm)\n0,0\n3,1"
+  upload = Upload { name: "Old", text, station_unit: :feet, height_unit: :millimeters }
+  tab = open_tab("/")
+  tab.store(:local, "route", json.encode(Source.upload(upload)))
+  tab.reload()
+  expect route_heading(tab) == ["Old", "2 heights along 3.00 ft"]
 }

@@ -1,5 +1,6 @@
 // Reads a table of distances and heights, as a profiler or a spreadsheet writes it.
 import csv
+import unicode
 import ./rules/geometry { Point, meter }
 import ./rules/profile { Profile }
 import ./units { Unit }
@@ -11,6 +12,7 @@ const widest_spacing = 100 * meter
 
 const signs = ascii_set("+-")
 const digits = ascii_set("0123456789")
+const empty_cells = ascii_set(" \t\r\n,;\"")
 
 pub data Problem { message: Text }
 
@@ -52,37 +54,82 @@ pub fn read_heights(
   Profile.of(points) else fail Problem { message: "A route needs at least two heights." }
 }
 
-// The units that the headings name, as in "distance_ft" or "Height (mm)".
-pub fn named_units(text: Str) -> (Unit?, Unit?) {
-  rows = rows_of(text.trim().cut('\n').0) catch _ { return (none, none) }
-  heading = rows.first() else return (none, none)
-  [station, height] = heading.cells else return (none, none)
-  (unit_named_in(station), unit_named_in(height))
-}
+// What a heading says of its column's unit. It's `unmatched` if there are more headings than
+// columns.
+pub type Naming = one(Unit) | no_unit | several | unmatched
 
-// It's the last that counts. "In" is a common word too, so it only means inches if it ends the
-// heading or follows a bracket.
-fn unit_named_in(heading: Str) -> Unit? {
-  var spaced = List<u8>()
-  for byte in heading.lower_ascii().bytes {
-    if byte is '(' | '[' {
-      spaced.extend(" ( ")
-    } else {
-      spaced.push(if is_letter(byte) { byte } else { ' ' })
+pub data Heading { text: Text, names: Naming }
+
+// The headings of the distances and the heights, if the file has any.
+pub fn headings_of(text: Str) -> (Heading, Heading)? {
+  first = try (rows_of(text, most: 1) catch _ { return none }).first()
+  if not first.is_heading() { return none }
+
+  // A heading may have a separator of its own, unless it's quoted over several lines.
+  alone = rows_of(text[start_of_rows(text)..].cut('\n').0, most: 1) catch _ { [first] }
+  match (alone.first() else first).cells {
+    [station] => (heading_of(station), heading_of(""))
+    [station, height] => (heading_of(station), heading_of(height))
+    cells => {
+      both = Heading { text: cells.join(" "), names: :unmatched }
+      (both, both)
     }
   }
-
-  words = spaced.utf8_lossy().words().list()
-  for i, word in reverse words {
-    if word == "in" and i + 1 < words.size and words.get(i - 1) != "(" { continue }
-    if unit_called(word) is some(unit) { return unit }
-  }
-
-  none
 }
 
-// Any byte beyond ASCII counts, so that "µm" is one word.
-fn is_letter(byte: u8) -> Bool { byte is 'a'..='z' | 128..=255 }
+// A heading names a unit as "distance_ft" or "Height (mm)" does.
+fn heading_of(text: Str) -> Heading {
+  words = words_of(text)
+  var named = List<Unit?>()
+  for i, dotted in words {
+    word = dotted.strip_suffix(".") else dotted
+
+    // "In" is a common word too, so it only means inches if it ends the heading or follows a
+    // bracket.
+    if word == "in" and i + 1 < words.size and words.get(i - 1) != "(" { continue }
+    if are_initials(words, i - 1) or are_initials(words, i) { continue }
+
+    unit = unit_called(word)
+    if (unit is not none or other_units.has(word)) and not named.has(unit) { named.push(unit) }
+  }
+
+  names = match named {
+    [some(unit)] => Naming.one(unit)
+    [] | [none] => :no_unit
+    else => :several
+  }
+
+  Heading { text, names }
+}
+
+// Each word keeps a dot that follows it. An opening bracket is a word, and so is a sign such as ±.
+fn words_of(heading: Str) -> List<Text> {
+  var spaced = "", is_in_word = false
+  for char in heading.lower_ascii().chars {
+    is_sign = char.utf8_size() > 1 and unicode.is_punctuation_or_symbol(char)
+    is_letter = char is 'a'..='z' or (char.utf8_size() > 1 and not is_sign and not char.is_space())
+    spaced.add(match char {
+      '(' | '[' => " ( "
+      '.' if is_in_word => ". "
+      _ if is_sign => " {char} "
+      _ if is_letter => "{char}"
+      else => " "
+    })
+
+    is_in_word = is_letter
+  }
+
+  spaced.words().list().map(word => Text(word))
+}
+
+// Whether a word and the next are single letters with a dot between them, as in "M.S.L.".
+fn are_initials(words: [Text], first: Int) -> Bool {
+  (one, next) = (words.get(first) else return false, words.get(first + 1) else return false)
+  one.strip_suffix(".")?.char_count() == 1 and (next.strip_suffix(".") else next).char_count() == 1
+}
+
+// No column can be read in these, but with another unit they still make several.
+const other_units: List<Text> = ["km", "dm", "µm", "μm", "yd", "yard", "yards"]
 
 table unit_called(word: Str) -> Unit? {
   "ft" or "feet" or "foot"              => :feet
@@ -108,22 +155,33 @@ fn separator_in(text: Str) -> u8 {
   if is_spaced or text.has('\t') { '\t' } else { ',' }
 }
 
-fn rows_of(text: Str) -> List<Row> {
-  var reader = csv.reader(text, separator_in(text))
+// Where the first line that isn't empty begins. Those above it say nothing of the separator.
+fn start_of_rows(text: Str) -> Int {
+  start = text.size - (text.strip_prefix("\u{feff}") else text).size
+  line_break = text.bytes[..text.bytes.skip(start, empty_cells)].find_last('\n') else return 0
+  line_break + 1
+}
+
+fn rows_of(text: Str, most: Int = Int.max_value()) -> List<Row> {
+  start = start_of_rows(text)
+  skipped = text.bytes[..start].count(byte => byte == '\n')
+  var reader = csv.reader(text[start..], separator_in(text[start..]))
   var rows = List<Row>()
-  loop {
+  while rows.size < most {
     has_row = reader.next() catch e {
-      fail Problem { message: "Line {e.line} can't be read as CSV." }
+      fail Problem { message: "Line {skipped + e.line} can't be read as CSV." }
     }
 
-    if not has_row { return rows }
+    if not has_row { break }
 
     var cells = List<Text>()
     for cell in reader.row { cells.push(cell.trim()) }
     if reader.row is [only] { cells = only.words().list().map(word => Text(word)) }
     while cells.last() == "" { _ = cells.pop() }
-    if not cells.is_empty() { rows.push(Row { line: reader.line, cells }) }
+    if not cells.is_empty() { rows.push(Row { line: skipped + reader.line, cells }) }
   }
+
+  rows
 }
 
 // A comma that's still in a cell is a decimal mark.

@@ -32,6 +32,13 @@ test "a mistake is refused, with its line" {
   expect problem_with("0,0\n1,NaN") != "none"
 }
 
+fn named_units(text: Str) -> (Unit?, Unit?) {
+  (station, height) = headings_of(text) else return (none, none)
+  units =
+    [station, height].map(heading => if heading.names is :one(unit) { some(unit) } else { none })
+  (units[0], units[1])
+}
+
 test "units are taken from the headings" {
   expect named_units("Distance in feet,Height (mm)\n0,0") == (some(:feet), some(:millimeters))
   expect named_units("station_m\theight\n") == (some(:meters), none)
@@ -205,4 +212,19 @@ test "empty rows above the headings change nothing" {
   }
 
   expect problem_with(",\n\n{text}\n1").starts_with("Line 6 should have")
+}
+
+test "every row that's skipped as a heading gives both columns one" {
+  for (heading, wanted) in [
+    ("Station (ft),", (Naming.one(:feet), Naming.no_unit)),
+    (",Height (ft ±1 in)", (:no_unit, :several)),
+    ("DistanceMm,HeightMm", (:no_unit, :no_unit)),
+    ("Distance (mm) Height (mm)", (:unmatched, :unmatched)),
+    ("\"Distance\n(m)\",\"Height\n(mm)\"", (:one(:meters), :one(:millimeters))),
+  ] {
+    expect headings_of("{heading}\n0,0\n1,1").map(pair => (pair.0.names, pair.1.names)) == wanted
+  }
+
+  expect headings_of(each("", ",\n", "0,0\n1,1", ",\n0,0\n1,1")) is none
+  expect named_units("Distance (ft),Height\n0 0\n1 1") == (some(:feet), none)
 }
