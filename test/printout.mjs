@@ -60,20 +60,44 @@ function expectInTurn(sheets, texts, name) {
   }
 }
 
-async function check(tab, { lips, marks = 0 }) {
-  const name = `${lips} lips and ${marks} marks`;
+// The pairs of texts that are printed over each other.
+function overlapsOn(runs) {
+  const isOver = (one, other) =>
+    one.x < other.right && other.x < one.right && Math.abs(one.y - other.y) < 0.7 * Math.min(one.size, other.size);
+  return runs.flatMap((one, i) => runs.slice(0, i).filter(other => isOver(one, other)).map(other => [other.text, one.text]));
+}
+
+async function check(tab, { lips, marks = 0, showsParts = false }) {
+  const name = `${lips} lips and ${marks} marks${showsParts ? ", with the parts showing" : ""}`;
   await open(tab, lips, marks);
+  if (showsParts) {
+    await tab.run(`${button("Parts of the route")}.click()`);
+    await tab.until(`document.querySelector("#parts")`);
+  }
+
   const sheets = sheetsOf(Buffer.from((await tab.send("Page.printToPDF", {})).data, "base64"));
+  const crossings = upTo(marks).map(i => `Crossing ${feet(12 * i)} ${feet(12 * i + 12)}`);
+  const findings = upTo(lips).map(i => `${i + 1} Lip ${feet(60 * i + 60)} ${feet(60 * i + 61)} 0.50 in at most 0.25 in`);
   expectInTurn(sheets, [
-    ...upTo(marks).map(i => `Crossing ${feet(12 * i)} ${feet(12 * i + 12)} – at most 5%`),
-    ...upTo(lips).map(i => `${i + 1} Lip ${feet(60 * i + 60)} ${feet(60 * i + 61)} 0.50 in at most 0.25 in`),
+    ...crossings.map(row => `${row} – at most 5%`),
+    ...showsParts ? ["Parts of the route", ...crossings] : findings,
     "One line of heights says nothing of cross slope, width or handrails. Check those on site.",
     "Your limits",
     ...limits,
   ], name);
-  sheets.forEach((runs, i) => assert(runs.length > 0, `${name}: sheet ${i + 1} is blank`));
+  sheets.forEach((runs, i) => {
+    assert(runs.length > 0, `${name}: sheet ${i + 1} is blank`);
+    assert.deepEqual(overlapsOn(runs), [], `${name}: sheet ${i + 1} has text over text`);
+  });
 }
 
+const routes = [
+  { lips: 100 }, { lips: 40 }, { lips: 300 }, { lips: 8, marks: 80 },
+  // A sheet holds fewer than 26 rows, so each list ends at every place on one.
+  ...upTo(26).flatMap(i => [{ lips: 30 + i }, { lips: i, marks: 30 + i, showsParts: i % 2 === 1 }]),
+  { lips: 0 }, { lips: 0, marks: 200, showsParts: true },
+];
+
 await withTab(process.env.SITE, async tab => {
-  for (const route of [{ lips: 100 }, { lips: 40 }, { lips: 300 }, { lips: 8, marks: 80 }]) await check(tab, route);
+  for (const route of routes) await check(tab, route);
 });
