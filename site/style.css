@@ -136,6 +136,12 @@ html, body { background: var(--desk); color: var(--ink); }
   .app { padding: 0; print-color-adjust: exact; }
   .masthead, .toolbar, .gauges, #stage > :is(#close-up, .trace), .desk header > button { display: none; }
   .frame, #results [role="tablist"], #marking.unmarked, #marking > header p, .mark-form, #marks tr > :last-child { display: none; }
+
+  /* A grid's rows don't grow for the headings that a table repeats on each sheet. */
+  .app > main, .desk, .lists, #marking { display: block; }
+  .desk .panel { margin-top: 16px; }
+  #marking > header { margin-bottom: 12px; }
+  .lists header { break-after: avoid; }
   .limits { grid-template-columns: 1fr 1fr; column-gap: 24px; break-inside: avoid; }
   .limits > :not(label) { grid-column: 1 / -1; }
 }
