@@ -1,6 +1,7 @@
 import extra/data_table
 import ../state/bench
 import ../state/survey
+import ./long_table { LongTable }
 import ./stage { return_to_stage }
 
 pub view FindingsTable() {
@@ -20,7 +21,7 @@ pub view FindingsTable() {
     is_paged: false,
   )
 
-  <data_table.Table
+  <LongTable
     table={@table}
     label="Findings"
     id="findings"
@@ -43,7 +44,7 @@ pub view FindingsTable() {
         else => "{row.limit}"
       }
     }
-  </data_table.Table>
+  </LongTable>
 }
 
 fn show(index: Int) {

@@ -5,6 +5,7 @@ import ../rules/marks { Mark }
 import ../state/bench
 import ../state/survey
 import ../units { Unit }
+import ./long_table { LongTable }
 import ./mark_form { MarkForm }
 import ./stage { return_to_stage }
 import ./toolbar { IconButton }
@@ -73,7 +74,7 @@ view MarksTable(on.edit: Mark, on.remove: Mark) {
     return_to_stage()
   }
 
-  <data_table.Table table={@table} label="Marks" id="marks" class="in-pane">
+  <LongTable table={@table} label="Marks" id="marks" class="in-pane">
     view cell(row, field) {
       mark = survey.marks.at(row.from) else return
       which = "the mark at {survey.system.station(row.from)}"
@@ -96,5 +97,5 @@ view MarksTable(on.edit: Mark, on.remove: Mark) {
         </span>
       }
     }
-  </data_table.Table>
+  </LongTable>
 }

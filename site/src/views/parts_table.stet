@@ -5,6 +5,7 @@ import ../rules/parts { Part }
 import ../state/bench
 import ../state/survey
 import ../units { Unit }
+import ./long_table { LongTable }
 import ./stage { return_to_stage }
 
 pub view PartsTable() {
@@ -26,7 +27,7 @@ pub view PartsTable() {
     return_to_stage()
   }
 
-  <data_table.Table table={@table} label="Parts of the route" id="parts" class="in-pane">
+  <LongTable table={@table} label="Parts of the route" id="parts" class="in-pane">
     view cell(row, field) {
       (system, limits) = (survey.system, survey.limits)
       match field {
@@ -47,5 +48,5 @@ pub view PartsTable() {
         else => "–"
       }
     }
-  </data_table.Table>
+  </LongTable>
 }
