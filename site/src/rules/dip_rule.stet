@@ -1,7 +1,9 @@
 // What may be taken for a dip, in README.md's figures. None of this runs.
+import ./clearance { is_on_surface }
 import ./geometry { Line, Point, Span, inch }
 import ./grades { Grade }
-import ./profile { Profile, chord }
+import ./profile { Profile }
+import ./slope_rule { lead }
 
 // Rounding can put a height out by this much from a rim's.
 const doubt = inch / 8 + 4
@@ -28,22 +30,31 @@ pub spec fn is_in_flat_or_slope(line: Line, profile: Profile, ramp_above: Int) -
   }
 }
 
-// Whether a foot or more of ground goes up, or down, by more than the threshold from end to end.
 // It's ahead of the rim if `way` is 1, and behind it if that's -1.
-pub spec fn is_sloped_beside(
+spec fn is_sloped_beside(
   rim: Point,
   way: Int,
   grade: Grade,
   profile: Profile,
   ramp_above: Int,
 ) -> Bool {
-  any side: Span {
-    (if way > 0 { side.from } else { side.to }) == rim.station
-      and side.to - side.from >= 12 * inch
-      and profile.span().covers(side)
-      and ((grade == :up and chord(profile, side).slope() > ramp_above)
-        or (grade == :down and chord(profile, side).slope() < -ramp_above))
-  }
+  any far: Point { is_sloped_to(far, rim, way, grade, profile, ramp_above) }
+}
+
+// Whether a foot or more of ground goes up, or down, by more than the threshold from end to end.
+pub spec fn is_sloped_to(
+  far: Point,
+  rim: Point,
+  way: Int,
+  grade: Grade,
+  profile: Profile,
+  ramp_above: Int,
+) -> Bool {
+  (left, right) = if way > 0 { (rim, far) } else { (far, rim) }
+  is_on_surface(far, profile)
+    and right.station - left.station >= 12 * inch
+    and grade is :up | :down
+    and lead(left, right, if grade == :up { 1 } else { -1 }, ramp_above) > 0
 }
 
 pub spec fn sags_below(line: Line, profile: Profile) -> Bool {

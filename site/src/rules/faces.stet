@@ -42,6 +42,13 @@ pub fn find_faces(profile: Profile) -> List<Face> {
   lips = find_lips(profile.moved_by(domes.map(height => -height)))
   var faces = List<Face>()
   for i in 0..profile.piece_count() {
+    invariant are_faces_of(faces, profile)
+    invariant every face in faces {
+      face.span.to <= profile.points[i].station or any lip in lips {
+        lip.span == face.span and lip.span.from < profile.points[i].station
+      }
+    }
+
     span = profile.between(i, i + 1)
     if faces_along(lips, span) is [lip, ..] {
       if lip.span.from == span.from { faces.push(with_dome(lip, profile, domes)) }
@@ -55,6 +62,8 @@ pub fn find_faces(profile: Profile) -> List<Face> {
 
 // The top of a lip can pass for a dome, as on tilted pavers. So one that adds to it is counted in.
 fn with_dome(lip: Face, profile: Profile, domes: [Int]) -> Face {
+  claim result.span == lip.span
+
   (first, end) = (profile.nearest_sample(lip.span.from), profile.nearest_sample(lip.span.to))
   added = domes[end] - domes[first]
   if (added > 0) == (lip.height > 0) { Face { ..lip, height: lip.height + added } } else { lip }

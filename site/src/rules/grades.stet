@@ -53,6 +53,13 @@ pub fn grade_pieces(profile: Profile, faces: [Face], limits: Limits) -> List<Gra
     }
   } by {
     prove has_no_face(is_face, first, last)
+    prove every i in first..last {
+      ground.points[i + 1].height - ground.points[i].height
+        == profile.points[i + 1].height - profile.points[i].height
+    }
+
+    prove is_slope(ground.points, first, last, 1, limits.ramp_above)
+      or is_slope(ground.points, first, last, -1, limits.ramp_above)
   }
 
   grade_faces(profile, changes, limits, edit grades)
@@ -87,18 +94,43 @@ pub fn carry_ramps_over_dips(profile: Profile, dips: [Span], edit grades: [Grade
 
 // The ground as it would be with each dome's sides taken off.
 fn without_domes(profile: Profile, faces: [Face]) -> Profile {
-  var moves = List.filled(profile.points.size, 0), moved = 0, done = 0
-  for face in faces {
-    if not face.is_dome { continue }
-    (first, end) = pieces_of(face, profile)
-    moves[done..first + 1].fill(moved)
-    (left, right) = (profile.points[first], profile.points[end])
-    base = Line { left, right: Point { ..right, height: right.height - face.height } }
-    for i in first + 1..=end { moves[i] = moved + base.clearance(profile.points[i]) }
-    (moved, done) = (moved - face.height, end)
+  spec points = profile.points
+  claim result.points.size == points.size
+  claim every i, point in result.points { point.station == points[i].station }
+  claim every last in 0..points.size {
+    every first in 0..last {
+      (any face in faces { reaches_between(face.span, points[first], points[last]) })
+        or result.points[last].height - result.points[first].height
+          == points[last].height - points[first].height
+    }
   }
 
-  moves[done..].fill(moved)
+  var lifts = List.filled(profile.piece_count(), 0)
+  for face in faces {
+    invariant every i, lift in lifts {
+      lift == 0 or any side in faces { reaches_between(side.span, points[i], points[i + 1]) }
+    }
+
+    if not face.is_dome { continue }
+    (first, end) = pieces_of(face, profile)
+    (left, right) = (profile.points[first], profile.points[end])
+    base = Line { left, right: Point { ..right, height: right.height - face.height } }
+    for i in first..end {
+      lifts[i] = base.clearance(profile.points[i + 1]) - base.clearance(profile.points[i])
+    }
+  }
+
+  var moves: List<Int> = [0]
+  for i, lift in lifts {
+    invariant moves.size == i + 1 and every last in 0..=i {
+      every first in 0..last {
+        moves[last] == moves[first] or any k in first..last { lifts[k] != 0 }
+      }
+    }
+
+    moves.push(moves[i] + lift)
+  }
+
   profile.moved_by(moves)
 }
 

@@ -129,7 +129,7 @@ pub fn Profile.piece_at(self, station: Int) -> Int {
 }
 
 pub fn Profile.point_at(self, station: Int) -> Point {
-  claim result.station == station
+  claim result.station == station and clearance.is_on_surface(result, self)
   claim every point in @points {
     if point.station == station { result == point }
   }

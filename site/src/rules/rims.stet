@@ -1,11 +1,12 @@
 // Finds the places that could be the rim of a dip: the ground bends down there, beside a flat or
 // a slope.
-import ./dip_rule { is_sloped_beside }
+import ./dip_rule { is_sloped_to }
 import ./faces { Face, faces_along }
 import ./geometry { Line, Point, Span, are_in_order, foot, inch, one_in_one }
 import ./grades { Grade }
 import ./profile { Profile, chord }
 import ./scatter { exactly, is_straight, is_uneven_near, rounding, waviness }
+import ./slope_rule { lead }
 
 // A dip has this much of its flat or its slope on each side, unless the route ends first on a flat.
 const shoulder = foot
@@ -54,7 +55,7 @@ pub fn Rim.lengthened(self, profile: Profile) -> Rim {
 pub spec fn Terrain.has_rim(self, rim: Rim, way: Way) -> Bool {
   @profile.points.has(rim.point)
     and (rim.grade == :level
-      or is_sloped_beside(rim.point, way.sign, rim.grade, @profile, @ramp_above))
+      or is_sloped_to(rim.far, rim.point, way.sign, rim.grade, @profile, @ramp_above))
 }
 
 pub spec fn are_rims_in_order(rims: [Rim]) -> Bool {
@@ -94,7 +95,17 @@ fn Terrain.rims_within(self, span: Span, way: Way) -> List<Rim> {
   claim are_rims_in_order(result)
   claim every rim in result { span.has(rim.point.station) and @has_rim(rim, way) }
 
-  crests(@profile, span).filter_map(crest => @rim_at(crest, way))
+  var rims = List<Rim>()
+  points = crests(@profile, span)
+  for i, crest in points {
+    invariant every rim in rims {
+      i > 0 and @has_rim(rim, way) and span.from <= rim.point.station <= points[i - 1].station
+    }
+
+    if @rim_at(crest, way) is some(rim) { rims.push(rim) }
+  }
+
+  rims
 }
 
 // The samples where the ground bends downward, with just the sharpest of any that are one crest.
@@ -158,7 +169,8 @@ fn Terrain.rim_at(self, point: Point, way: Way) -> Rim? {
 
   side = beside.up_to(length else shoulder)
   far = @profile.point_at(way.far_end(side))
-  if grade != :level and @grade_along(side) != grade { return none }
+  (left, right) = if way == :ahead { (point, far) } else { (far, point) }
+  if grade != :level and @grade_of(Line { left, right }) != grade { return none }
 
   // A corner that falls between two samples bends the very end of a shoulder.
   core = beside.between(inch, shoulder - inch)
@@ -215,7 +227,9 @@ fn Terrain.grade_of_shoulder(self, beside: Beside) -> Grade? {
   sure = beside.between(corner_doubt, reach)
 
   // Near the threshold, the ramp or the flat that a dip's side makes can run on over a shoulder.
-  if is_exact and is_straight(@profile.outline(sure), exactly) { return @grade_along(sure) }
+  if is_exact and is_straight(@profile.outline(sure), exactly) {
+    return @grade_of(chord(@profile, sure))
+  }
 
   // A slope needs its whole foot, since the flat beyond a shorter one would tilt its line.
   grade = try @only_grade(sure)
@@ -227,8 +241,13 @@ fn Terrain.only_grade(self, span: Span) -> Grade? {
   if pieces[0] != :step and pieces.all(grade => grade == pieces[0]) { pieces[0] } else { none }
 }
 
-fn Terrain.grade_along(self, span: Span) -> Grade {
-  slope = chord(@profile, span).slope()
+fn Terrain.grade_of(self, line: Line) -> Grade {
+  claim result != :step
+  claim if result != :level {
+    lead(line.left, line.right, if result == :up { 1 } else { -1 }, @ramp_above) > 0
+  }
+
+  slope = line.slope()
   if slope > @ramp_above { :up } else if slope < -@ramp_above { :down } else { :level }
 }
 
