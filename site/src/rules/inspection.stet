@@ -5,6 +5,7 @@ import ./failure_rule {
 }
 import ./findings { Finding, Kind, are_apart, merge }
 import ./geometry { Span }
+import ./landing_rule
 import ./landings { Landings, flats_along, held_parts }
 import ./layout { Layout }
 import ./limits { Limits }
@@ -69,6 +70,11 @@ pub fn inspect(
       or gives_limit_missed(finding, result.layout.parts, marks, limits)
   }
 
+  // Where no mark bears on a flat, its landings are the ones that the heights gave it.
+  claim landing_rule.keeps_unmarked_landings(
+    result.landings.all, result.layout.parts, marks, limits,
+  )
+
   // However many short flats and marks break up a climb, it's reported if it rises too far.
   claim rise_rule.reports_every_climb(result.findings, counted, marks, result.layout.parts, limits)
   claim rise_rule.reports_every_climb(result.findings, counted, marks, held, limits)
@@ -78,6 +84,13 @@ pub fn inspect(
 
   layout = Layout(profile, limits)
   landings = Landings(layout, marks, limits)
+  proof landing_rule.needs_the_unmarked_landings(
+    landings.all,
+    layout.parts,
+    profile.span(),
+    marks,
+    limits,
+  )
   uncounted = held_ramps(profile, layout, marks, limits)
   ramps = counted_ramps(uncounted, leveled(profile, marks), marks)
   failures = all_failures(profile, readings, layout, landings, ramps, marks, limits)

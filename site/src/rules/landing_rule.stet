@@ -3,7 +3,7 @@ import ./geometry { Span, foot }
 import ./landings { Flat }
 import ./limits { Limits }
 import ./marks { Marks }
-import ./parts { Part, PartKind }
+import ./parts { Part, PartKind, has_trim_landings, has_true_landings, has_whole_flats, tiles }
 
 // Whether a flat is one of the route's, from end to end, and has the needs that the marks leave it.
 pub spec fn is_flat_of(flat: Flat, parts: [Part], marks: Marks, limits: Limits) -> Bool {
@@ -125,6 +125,83 @@ pub spec fn are_held(held: [Part], parts: [Part], marks: Marks, limits: Limits) 
 
     held[i].span == parts[i].span
       and held[i].kind == if is_short { PartKind.short_flat } else { parts[i].kind }
+  }
+}
+
+// Whether the judged landings and short flats are just those among the parts, on each flat that no
+// mark excuses or puts beside a curb ramp.
+pub spec fn keeps_unmarked_landings(
+  judged: [Part],
+  parts: [Part],
+  marks: Marks,
+  limits: Limits,
+) -> Bool {
+  every flat: Flat {
+    if is_flat_of(flat, parts, marks, limits) and is_left_alone(flat, parts, marks, limits) {
+      every part: Part {
+        if part.span.overlaps(flat.span) {
+          judged.has(part) == (parts.has(part) and part.kind is :landing | :short_flat)
+        }
+      }
+    }
+  }
+}
+
+spec fn is_left_alone(flat: Flat, parts: [Part], marks: Marks, limits: Limits) -> Bool {
+  not flat.is_excused
+    and not is_curb_ramp(parts, flat.first - 1, flat.first - 2, marks, limits)
+    and not is_curb_ramp(parts, flat.last + 1, flat.last + 2, marks, limits)
+}
+
+// The heights and the marks each have their own rule for where a landing lies, and the two agree.
+pub proof fn needs_the_unmarked_landings(
+  judged: [Part],
+  parts: [Part],
+  route: Span,
+  marks: Marks,
+  limits: Limits,
+) {
+  require limits.min_landing > 0 and tiles(parts, route.from, route.to) and has_whole_flats(parts)
+  require has_true_landings(parts, limits.min_landing)
+  require has_trim_landings(parts, route, limits.min_landing)
+  require every part: Part { judged.has(part) == is_needed(part, parts, marks, limits) }
+  claim keeps_unmarked_landings(judged, parts, marks, limits)
+
+  prove every flat: Flat {
+    if is_flat_of(flat, parts, marks, limits) and is_left_alone(flat, parts, marks, limits) {
+      every part: Part {
+        if part.span.overlaps(flat.span) {
+          judged.has(part) == (parts.has(part) and part.kind is :landing | :short_flat)
+        }
+      }
+    }
+  } by {
+    proof needs_its_own_parts(flat, parts, route, marks, limits)
+    proof shares_no_landing(flat, parts, route, marks, limits)
+  }
+}
+
+proof fn needs_its_own_parts(flat: Flat, parts: [Part], route: Span, marks: Marks, limits: Limits) {
+  require limits.min_landing > 0 and tiles(parts, route.from, route.to) and has_whole_flats(parts)
+  require has_true_landings(parts, limits.min_landing)
+  require has_trim_landings(parts, route, limits.min_landing)
+  require is_flat_of(flat, parts, marks, limits) and is_left_alone(flat, parts, marks, limits)
+  claim every part: Part {
+    is_needed_on(part, flat)
+      == (part.kind != :walkway and any i in flat.first..=flat.last { parts[i] == part })
+  }
+
+  prove flat.at_start == if flat.first == 0 { 0 } else { limits.min_landing }
+  prove flat.at_end == if flat.last == parts.size - 1 { 0 } else { limits.min_landing }
+  prove flat.last - flat.first <= 2
+}
+
+proof fn shares_no_landing(flat: Flat, parts: [Part], route: Span, marks: Marks, limits: Limits) {
+  require tiles(parts, route.from, route.to) and is_flat_of(flat, parts, marks, limits)
+  claim every part: Part {
+    if part.span.overlaps(flat.span) {
+      is_needed(part, parts, marks, limits) == is_needed_on(part, flat)
+    }
   }
 }
 

@@ -3,7 +3,7 @@ import ./dips { dip_along, find_dips }
 import ./faces { Face, are_in_turn, faces_along, find_faces }
 import ./geometry { Line, Point, Span }
 import ./limits { Limits }
-import ./parts { Part, divide, has_true_landings, has_whole_flats, tiles }
+import ./parts { Part, divide, has_trim_landings, has_true_landings, has_whole_flats, tiles }
 import ./profile { Profile, chord }
 import ./ramps { Ramp, find_ramps, is_rise_of }
 import ./rise_rule
@@ -22,6 +22,7 @@ pub type Layout {
 pub fn Layout.new(profile: Profile, limits: Limits) -> Layout {
   claim tiles(result.parts, profile.span().from, profile.span().to)
   claim has_true_landings(result.parts, limits.min_landing) and has_whole_flats(result.parts)
+  claim has_trim_landings(result.parts, profile.span(), limits.min_landing)
   claim every dip in result.dips { is_dip(dip, profile, limits.ramp_above) }
   claim rise_rule.covers_every_climb(result.ramps, result.parts, limits.min_landing)
   claim every ramp in result.ramps { is_rise_of(ramp.rise, profile, ramp.span) }

@@ -57,11 +57,38 @@ spec fn may_meet(part: Part, other: Part) -> Bool {
     and (if part.kind == :short_flat { not other.is_flat() })
 }
 
+// Whether a flat has a walkway just if 2 ft is left beside its landings, which are then no longer
+// than they have to be. A route that's all flat has no landing.
+pub spec fn has_trim_landings(parts: [Part], route: Span, min_landing: Int) -> Bool {
+  every i in 0..parts.size { is_trim(parts, i, route, min_landing) }
+}
+
+spec fn is_trim(parts: [Part], index: Int, route: Span, min_landing: Int) -> Bool {
+  span = parts[index].span
+  length = span.to - span.from
+  at_start = if span.from == route.from { 0 } else { min_landing }
+  at_end = if span.to == route.to { 0 } else { min_landing }
+  flat_before = index > 0 and parts[index - 1].is_flat()
+  flat_after = index + 1 < parts.size and parts[index + 1].is_flat()
+  match parts[index].kind {
+    :walkway => span == route or length >= 2 * foot
+    :short_flat => span != route
+    :landing if flat_before => {
+      parts[index - 1].kind == :walkway and not flat_after and length == at_end
+    }
+    :landing if flat_after => parts[index + 1].kind == :walkway and length == at_start
+    :landing => span != route and length - at_start - at_end < 2 * foot
+    :ramp_up | :ramp_down | :step => true
+    :crossing | :street => false
+  }
+}
+
 // The `dips` have been filled in.
 pub fn divide(profile: Profile, faces: [Face], limits: Limits, dips: [Span] = []) -> List<Part> {
   require limits.min_landing > 0
   claim tiles(result, profile.span().from, profile.span().to)
   claim has_true_landings(result, limits.min_landing) and has_whole_flats(result)
+  claim has_trim_landings(result, profile.span(), limits.min_landing)
   claim finds_every_slope(result, profile.points, faces, [], limits)
   claim finds_every_climb(result, profile.points, faces, [], limits)
 
@@ -76,6 +103,7 @@ pub fn divide(profile: Profile, faces: [Face], limits: Limits, dips: [Span] = []
       tiles(parts, profile.points[0].station, profile.points[first].station)
     }
 
+    invariant has_trim_landings(parts, profile.span(), limits.min_landing)
     invariant every k in first..=min(i, grades.size - 1) { grades[k] == grades[first] }
     invariant if first > 0 and first < grades.size {
       last = parts[parts.size - 1]
@@ -104,6 +132,7 @@ fn parts_of(grade: Grade, span: Span, route: Span, min_landing: Int) -> List<Par
   require span.from < span.to and min_landing > 0
   claim tiles(result, span.from, span.to) and has_true_landings(result, min_landing)
   claim has_whole_flats(result) and every part in result { part.is_flat() == (grade == :level) }
+  claim has_trim_landings(result, route, min_landing)
   claim if result[0].kind == :walkway { span.from == route.from }
   claim if result[result.size - 1].kind == :walkway { span.to == route.to }
   claim if grade is :up | :down { result.size == 1 and result[0].is_ramp() }
