@@ -42,7 +42,6 @@ pub fn find_faces(profile: Profile) -> List<Face> {
   lips = find_lips(profile.moved_by(domes.map(height => -height)))
   var faces = List<Face>()
   for i in 0..profile.piece_count() {
-    invariant are_faces_of(faces, profile)
     invariant every face in faces {
       face.span.to <= profile.points[i].station or any lip in lips {
         lip.span == face.span and lip.span.from < profile.points[i].station

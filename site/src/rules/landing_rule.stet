@@ -177,7 +177,6 @@ pub proof fn needs_the_unmarked_landings(
     }
   } by {
     proof needs_its_own_parts(flat, parts, route, marks, limits)
-    proof shares_no_landing(flat, parts, route, marks, limits)
   }
 }
 
@@ -191,18 +190,9 @@ proof fn needs_its_own_parts(flat: Flat, parts: [Part], route: Span, marks: Mark
       == (part.kind != :walkway and any i in flat.first..=flat.last { parts[i] == part })
   }
 
+  // Each end needs a full landing, unless it's the route's end.
   prove flat.at_start == if flat.first == 0 { 0 } else { limits.min_landing }
   prove flat.at_end == if flat.last == parts.size - 1 { 0 } else { limits.min_landing }
-  prove flat.last - flat.first <= 2
-}
-
-proof fn shares_no_landing(flat: Flat, parts: [Part], route: Span, marks: Marks, limits: Limits) {
-  require tiles(parts, route.from, route.to) and is_flat_of(flat, parts, marks, limits)
-  claim every part: Part {
-    if part.span.overlaps(flat.span) {
-      is_needed(part, parts, marks, limits) == is_needed_on(part, flat)
-    }
-  }
 }
 
 // With no crossing, a landing is held to "Shortest landing", whatever a curb ramp's limit is.

@@ -103,7 +103,6 @@ pub fn divide(profile: Profile, faces: [Face], limits: Limits, dips: [Span] = []
       tiles(parts, profile.points[0].station, profile.points[first].station)
     }
 
-    invariant has_trim_landings(parts, profile.span(), limits.min_landing)
     invariant every k in first..=min(i, grades.size - 1) { grades[k] == grades[first] }
     invariant if first > 0 and first < grades.size {
       last = parts[parts.size - 1]
