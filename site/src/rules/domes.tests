@@ -13,19 +13,7 @@ import ./naming { named_parts }
 import ./profile { Profile }
 import ./reading { read_all }
 import ./streets { corner, corner_marks, marks_of }
-import ./surfaces { inches, span, surface, surveyed }
-
-// Adds some heights, in turn and over again, to the samples along a span.
-fn raised(ground: Profile, along: Span, in_turn: [F64]) -> Profile {
-  var points = copy ground.points, count = 0
-  for edit point in points {
-    if not along.has(point.station) { continue }
-    point.height += inches(in_turn[count % in_turn.size])
-    count += 1
-  }
-
-  Profile.of(points) else panic("the stations haven't changed")
-}
+import ./surfaces { inches, raised, span, surface, surveyed }
 
 fn found(ground: Profile, entered: Limits = Limits {}) -> List<(Kind, Span, Int)> {
   inspect(ground, read_all(ground, entered.straightedge), entered).findings

@@ -40,6 +40,18 @@ pub fn rough(moves: [(u8, i8)]) -> Profile {
   Profile.of(points) else panic("they're in order")
 }
 
+// Adds some heights, in turn and over again, to the samples along a span.
+pub fn raised(ground: Profile, along: Span, in_turn: [F64]) -> Profile {
+  var points = copy ground.points, count = 0
+  for edit point in points {
+    if not along.has(point.station) { continue }
+    point.height += inches(in_turn[count % in_turn.size])
+    count += 1
+  }
+
+  Profile.of(points) else panic("the stations haven't changed")
+}
+
 // How a survey's heights differ from the ground's. Lengths are in inches.
 pub type Flaw = exact | rounded(to: F64) | added(in_turn: List<F64>)
 
@@ -57,6 +69,13 @@ pub fn surveyed(corners: [(F64, F64)], spacings: [F64], flaw: Flaw) -> Profile {
   }
 
   Profile.of(points) else panic("they're in order")
+}
+
+// The same heights, as a survey with that flaw writes them down.
+pub fn flawed(ground: Profile, flaw: Flaw) -> Profile {
+  ground.moved_by(List.filled_by(ground.points.size, i => {
+    flaw.written(ground.points[i].height, i) - ground.points[i].height
+  }))
 }
 
 fn Flaw.written(self, height: Int, sample: Int) -> Int {
