@@ -1,7 +1,9 @@
 // The gap at the foot of a ramp that has warning domes. Lengths are in inches.
+import random { Rng }
 import ./findings { Finding, Kind }
 import ./inspection { inspect }
 import ./limits { Limits }
+import ./lots { any_spacings, between, one_of, route_of, with_domes }
 import ./marks { Mark }
 import ./profile { Profile }
 import ./reading { read_all }
@@ -76,4 +78,75 @@ test "a short flat below domes still doesn't reset the rise, and a long one does
   expect findings.map(one => one.kind) == [Kind.tall_ramp, :short_landing]
   expect inches(42.55) <= findings[0].worst < inches(42.65)
   expect found(two_ramps(66.0)) == []
+}
+
+// A street, a gutter, a ramp with its foot at 96 in, and a landing.
+fn any_curb_ramp(edit rng: Rng, spacings: [F64]) -> Profile {
+  (gutter, ramp) = (between(edit rng, 24.0, 36.0), between(edit rng, 36.0, 84.0))
+  stretches = [
+    (96.0 - gutter, -0.02 * (96.0 - gutter)),
+    (gutter, gutter * between(edit rng, -0.045, -0.02)),
+    (ramp, ramp * between(edit rng, 0.065, 0.12)),
+    (66.0, 0.66),
+  ]
+
+  surveyed(route_of(edit rng, stretches), spacings, :exact)
+}
+
+// Errors that put two heights out from each other by up to `spread`.
+fn any_errors(edit rng: Rng, spread: F64) -> Flaw {
+  most = spread / 2.0
+  match rng.below(4) {
+    0 => :rounded(spread)
+    1 => :added(List.filled_by(997, _ => between(edit rng, -most, most)))
+    2 => :added(List.filled_by(997, _ => one_of(edit rng, [-most, most])))
+    else => :added(List.filled_by(rng.between(2, 7), _ => one_of(edit rng, [-most, 0.0, most])))
+  }
+}
+
+// Adds 2 ft of domes, and errors. Together they're under the `deepest` hollow.
+fn any_domed_survey(edit rng: Rng, plain: Profile, from: F64, deepest: F64 = 0.25) -> Profile {
+  spread = one_of(edit rng, [0.04, between(edit rng, 0.001, 0.08)])
+  tallest = deepest - 0.001 - spread
+  height = one_of(edit rng, [min(0.2, tallest), between(edit rng, 0.15, tallest)])
+  flawed(with_domes(edit rng, plain, from, from + 24.0, height), any_errors(edit rng, spread))
+}
+
+fn hollows(ground: Profile, entered: Limits = Limits {}) -> List<Finding> {
+  found(ground, entered: entered).filter(one => one.kind == :hollow)
+}
+
+test "no sound ramp has a hollow, if its domes and errors are within the limit" (seed: u32) {
+  var rng = random.new(seed)
+  deepest = one_of(edit rng, [0.25, 0.25, between(edit rng, 0.25, 0.5)])
+  entered = Limits { max_gap: inches(deepest) }
+  plain = any_curb_ramp(edit rng, [one_of(edit rng, [0.25, 0.5, between(edit rng, 0.25, 0.5)])])
+  from = one_of(edit rng, [96.0, between(edit rng, 96.0, 104.0), between(edit rng, 96.0, 120.0)])
+  ground = any_domed_survey(edit rng, plain, from, deepest: deepest)
+  expect hollows(ground, entered: entered) == []
+  expect hollows(from_other_end(ground), entered: entered) == []
+}
+
+// In the rest, the heights miss nearly all of the domes, or domes make a ramp of the gutter.
+test "nor do 998 of 1,000 with heights up to 1 in apart, and domes that may be in the gutter" {
+  set_time_limit(120s)
+  var rng = random.new(1), misses = 0
+  for _ in 0..1000 {
+    spacings: List<F64> = if rng.below(2) == 0 { [1.0] } else { any_spacings(edit rng) }
+    plain = any_curb_ramp(edit rng, spacings)
+    from = one_of(edit rng, [96.0, between(edit rng, 76.0, 120.0)])
+    if not hollows(any_domed_survey(edit rng, plain, from)).is_empty() { misses += 1 }
+  }
+
+  expect misses <= 2
+}
+
+// A narrower one can be listed as a lip instead.
+test "a real hollow is cited, anywhere from the gutter to the foot itself" (seed: u32) {
+  var rng = random.new(seed)
+  (bottom, half) = (between(edit rng, 80.0, 96.0), between(edit rng, 7.0, 12.0))
+  plain = any_curb_ramp(edit rng, any_spacings(edit rng))
+  cut = hollowed(plain, bottom - half, bottom + half, between(edit rng, 0.5, 0.65))
+  ground = any_domed_survey(edit rng, cut, one_of(edit rng, [96.0, between(edit rng, 96.0, 104.0)]))
+  expect hollows(ground).any(one => one.span.has(inches(bottom)))
 }

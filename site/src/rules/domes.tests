@@ -3,11 +3,11 @@ import random { Rng }
 import ./cautions { cautioned_landings }
 import ./faces { find_faces }
 import ./findings { Kind }
-import ./geometry { Point, Span, inch }
+import ./geometry { Span, inch }
 import ./inspection { inspect }
 import ./layout { Layout }
 import ./limits { Limits }
-import ./lots { any_survey, between, on_grade, one_of, route_of }
+import ./lots { any_survey, between, on_grade, one_of, route_of, with_domes }
 import ./marks { Marks }
 import ./naming { named_parts }
 import ./profile { Profile }
@@ -48,22 +48,6 @@ test "a sound curb ramp with domes has no finding, and keeps its parts" {
   expect report.findings.is_empty()
   expect named_parts(report.layout.parts, all, entered)[1..3].map(part => (part.kind, part.span))
     == [(:ramp_up, span(204.0, 288.0)), (:landing, span(288.0, 336.0))]
-}
-
-// A row of domes with flat tops, which have any size and spacing that the ADA Standards allow.
-fn with_domes(edit rng: Rng, ground: Profile, from: F64, to: F64, height: F64) -> Profile {
-  pitch = between(edit rng, 1.6, 2.4)
-  base = between(edit rng, 0.9, min(1.4, pitch - 0.65))
-  side = base * between(edit rng, 0.175, 0.25)
-  points = ground.points.map(point => {
-    along = F64(point.station) / F64(inch) - from
-    start = (along / pitch).floor() * pitch
-    if along < 0.0 or from + start + base > to { return point }
-    inside = min(along - start, start + base - along)
-    Point { ..point, height: point.height + inches(height * (inside / side).clamp(0.0, 1.0)) }
-  })
-
-  Profile.of(points) else panic("the stations haven't changed")
 }
 
 fn any_spacing(edit rng: Rng) -> F64 { one_of(edit rng, [0.125, 0.25, 0.5, 1.0]) }

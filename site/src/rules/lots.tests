@@ -1,8 +1,9 @@
 // Routes and surveys that are drawn by lot, from the range that README.md says the page copes with.
 import math { pi }
 import random { Rng }
+import ./geometry { Point, inch }
 import ./profile { Profile }
-import ./surfaces { Flaw, surveyed }
+import ./surfaces { Flaw, inches, surveyed }
 
 pub fn one_of<T: Copy>(edit rng: Rng, choices: [T]) -> T { choices[rng.below(choices.size)] }
 
@@ -77,4 +78,20 @@ pub fn any_dip(edit rng: Rng, width: F64, depth: F64) -> List<(F64, F64)> {
 
 pub fn on_grade(stretches: [(F64, F64)], grade: F64) -> List<(F64, F64)> {
   stretches.map(((length, rise)) => (length, rise + length * grade))
+}
+
+// A row of domes with flat tops, which have any size and spacing that the ADA Standards allow.
+pub fn with_domes(edit rng: Rng, ground: Profile, from: F64, to: F64, height: F64) -> Profile {
+  pitch = between(edit rng, 1.6, 2.4)
+  base = between(edit rng, 0.9, min(1.4, pitch - 0.65))
+  side = base * between(edit rng, 0.175, 0.25)
+  points = ground.points.map(point => {
+    along = F64(point.station) / F64(inch) - from
+    start = (along / pitch).floor() * pitch
+    if along < 0.0 or from + start + base > to { return point }
+    inside = min(along - start, start + base - along)
+    Point { ..point, height: point.height + inches(height * (inside / side).clamp(0.0, 1.0)) }
+  })
+
+  Profile.of(points) else panic("the stations haven't changed")
 }
