@@ -1,5 +1,5 @@
 import test_tabs { css, open_tab }
-import ./rules/surfaces { surveyed }
+import ./rules/surfaces { flawed, raised, span, surveyed }
 import ./steps { file_of, gauge, open_route, paste_route, position, ramp, rows, walkway }
 
 with test_tabs
@@ -75,6 +75,16 @@ test "heights that are rounded to 0.1 in are divided as the ground is" {
   ]
   tab.click("Show 2: Landing too short")
   expect gauge(tab, "rise")[..2] == ["36.00 in", "Over the 30 in limit"]
+}
+
+test "the gap at a domed ramp's foot is put down to the foot, on heights to the millimeter" {
+  plain = surveyed([(0.0, 0.96), (24.0, 0.0), (108.0, 6.3), (180.0, 7.02)], [0.5], :exact)
+  domed = raised(plain, span(24.0, 48.0), [0.0, 0.0, 0.2, 0.2])
+  tab = open_tab("/")
+  paste_route(tab, file_of(flawed(domed, :rounded(1.0 / 25.4))))
+  expect rows(tab, "findings").is_empty()
+  for key in ["home", "shift+right"] { tab.press_in("Straightedge", key) }
+  expect gauge(tab, "gap")[..2] == ["0.62 in", "Due to the foot of a ramp"]
 }
 
 test "a dip in a landing is listed as a hollow, and the landing is listed whole" {

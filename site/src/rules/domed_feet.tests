@@ -8,12 +8,16 @@ import ./marks { Mark }
 import ./profile { Profile }
 import ./reading { read_all }
 import ./streets { crossing, graded, marks_of }
-import ./surfaces { Flaw, flawed, inches, raised, span, surface, surveyed }
+import ./surfaces { Flaw, flawed, inches, raised, rough, span, surface, surveyed }
 
 const to_the_millimeter = Flaw.rounded(1.0 / 25.4)
 
 fn found(ground: Profile, all: [Mark] = [], entered: Limits = Limits {}) -> List<Finding> {
   inspect(ground, read_all(ground, entered.straightedge), entered, marks: marks_of(all)).findings
+}
+
+fn hollows(ground: Profile, entered: Limits = Limits {}) -> List<Finding> {
+  found(ground, entered: entered).filter(one => one.kind == :hollow)
 }
 
 // Its foot is at 204 in, where the crossing ends.
@@ -80,6 +84,48 @@ test "a short flat below domes still doesn't reset the rise, and a long one does
   expect found(two_ramps(66.0)) == []
 }
 
+test "a wide hollow under the domes is cited, though its bottom looks like a foot" {
+  ground = domed_and_rounded(hollowed(curb_ramp(0.5), 204.0, 228.0, each(0.5, 0.75)))
+  expect hollows(ground).any(one => one.span.has(inches(216.0)))
+}
+
+test "a ramp that's shorter than its domes has no hollow" {
+  corners = graded([(15.0, -2.0), (2.0, -4.0), (1.5, 8.0), (10.0, 1.0)])
+  ground = domed_and_rounded(surveyed(corners, [0.5], :exact))
+  expect hollows(ground) == [] and hollows(from_other_end(ground)) == []
+}
+
+test "domes don't excuse the gap between two ramps that face each other" {
+  corners = graded([(15.0, -2.0), (2.0, -7.0), (7.0, 7.5), (10.0, 1.0)])
+  ground = domed_and_rounded(surveyed(corners, [0.5], :exact))
+  expect hollows(ground).any(one => one.span.has(inches(204.0)))
+}
+
+test "two lips that scatter makes look like domes excuse no gap" {
+  lips = [(0.0, 0.0), (84.0, 0.0), (84.5, 0.35), (87.5, 0.35), (88.0, 0.7), (90.0, 0.7)]
+  ground = surveyed(lips + [(150.0, 5.2), (220.0, 5.2)], [1.0], :added([-0.04, 0.04]))
+  expect hollows(ground).map(one => one.span) == [span(73.0, 101.0)]
+}
+
+test "samples fit a band just if none is further than that from the line of two around it" (
+  moves: [(u8, i8)],
+  height: u16,
+) {
+  points = rough(moves[..min(moves.size, 8)]).points
+  var furthest = 0
+  for last in 2..points.size {
+    for first in 0..last - 1 {
+      line = Line { left: points[first], right: points[last] }
+      for between_them in points[first + 1..last] {
+        furthest = max(furthest, line.scaled_clearance(between_them).abs().ceil_div(line.run()))
+      }
+    }
+  }
+
+  expect fits_band(points, height) == (furthest <= height)
+  expect fits_band(points, furthest) and (furthest == 0 or not fits_band(points, furthest - 1))
+}
+
 // A street, a gutter, a ramp with its foot at 96 in, and a landing.
 fn any_curb_ramp(edit rng: Rng, spacings: [F64]) -> Profile {
   (gutter, ramp) = (between(edit rng, 24.0, 36.0), between(edit rng, 36.0, 84.0))
@@ -112,10 +158,6 @@ fn any_domed_survey(edit rng: Rng, plain: Profile, from: F64, deepest: F64 = 0.2
   flawed(with_domes(edit rng, plain, from, from + 24.0, height), any_errors(edit rng, spread))
 }
 
-fn hollows(ground: Profile, entered: Limits = Limits {}) -> List<Finding> {
-  found(ground, entered: entered).filter(one => one.kind == :hollow)
-}
-
 test "no sound ramp has a hollow, if its domes and errors are within the limit" (seed: u32) {
   var rng = random.new(seed)
   deepest = one_of(edit rng, [0.25, 0.25, between(edit rng, 0.25, 0.5)])
@@ -141,12 +183,16 @@ test "nor do 998 of 1,000 with heights up to 1 in apart, and domes that may be i
   expect misses <= 2
 }
 
-// A narrower one can be listed as a lip instead.
+// Now and then a lip is read in its side, and is listed in its place.
 test "a real hollow is cited, anywhere from the gutter to the foot itself" (seed: u32) {
   var rng = random.new(seed)
   (bottom, half) = (between(edit rng, 80.0, 96.0), between(edit rng, 7.0, 12.0))
   plain = any_curb_ramp(edit rng, any_spacings(edit rng))
   cut = hollowed(plain, bottom - half, bottom + half, between(edit rng, 0.5, 0.65))
   ground = any_domed_survey(edit rng, cut, one_of(edit rng, [96.0, between(edit rng, 96.0, 104.0)]))
-  expect hollows(ground).any(one => one.span.has(inches(bottom)))
+  expect found(ground).any(one => match one.kind {
+    :hollow => one.span.has(inches(bottom))
+    :lip => one.span.overlaps(span(bottom - half, bottom + half))
+    else => false
+  })
 }

@@ -25,6 +25,13 @@ pub data Part { kind: PartKind, span: Span }
 pub fn Part.is_ramp(self) -> Bool { @kind is :ramp_up | :ramp_down }
 pub fn Part.is_flat(self) -> Bool { @kind is :walkway | :landing | :short_flat }
 
+// Whether two parts meet at the low end of a ramp. One that starts at a step has no foot.
+pub fn meet_at_foot(before: Part, after: Part) -> Bool {
+  (before.kind == :ramp_down or after.kind == :ramp_up)
+    and before.kind != :step
+    and after.kind != :step
+}
+
 // Whether the parts follow one another along the whole span, with no hole and no overlap.
 pub spec fn tiles(parts: [Part], from: Int, to: Int) -> Bool {
   parts.size > 0

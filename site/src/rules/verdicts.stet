@@ -1,3 +1,4 @@
+import ./domed_feet { has_sound_domed_foot }
 import ./faces { Face, faces_along }
 import ./findings { Kind }
 import ./geometry { Line, Span, one_in_one }
@@ -5,7 +6,7 @@ import ./landings { Landings }
 import ./layout { Layout }
 import ./limits { Limits }
 import ./marks { Marks }
-import ./parts { Part, PartKind }
+import ./parts { Part, PartKind, meet_at_foot }
 import ./profile { Profile, chord }
 import ./reading { Reading }
 import ./scatter { is_uneven_near }
@@ -188,8 +189,10 @@ pub fn judge_gap(reading: Reading, profile: Profile, layout: Layout, limits: Lim
   verdict = Verdict(:hollow, reading.gap, limits.max_gap)
   propped = height_of_faces(reading.support, layout, limits)
   if excess <= propped { return Verdict { ..verdict, outcome: :across_face } }
+  if has_sag(layout.parts_along(reading.support)) { return verdict }
 
   is_explained = excess <= propped + gap_of_feet(reading.support, profile, layout, limits)
+    or has_sound_domed_foot(reading.support, profile, layout, limits.max_gap)
   Verdict { ..verdict, outcome: if is_explained { :across_foot } else { :over } }
 }
 
@@ -221,15 +224,12 @@ fn gap_of_feet(span: Span, profile: Profile, layout: Layout, limits: Limits) -> 
   claim result == 0 or has_foot(layout, span)
 
   parts = layout.parts_along(span)
-  if has_sag(parts) { return 0 }
-
   var feet = List<Foot>()
   for i in 1..parts.size {
     invariant feet.is_empty() or has_foot(layout, span)
 
     (before, after) = (parts[i - 1], parts[i])
-    is_foot = before.kind == :ramp_down or after.kind == :ramp_up
-    if not is_foot or before.kind == :step or after.kind == :step { continue }
+    if not meet_at_foot(before, after) { continue }
 
     bend = layout.slope_of(after, profile, limits) - layout.slope_of(before, profile, limits)
     (behind, ahead) = (after.span.from - span.from, span.to - after.span.from)

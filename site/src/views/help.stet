@@ -29,7 +29,8 @@ pub view Help(on.close) {
     <p>
       <strong>"Warning domes "</strong>
       "are measured from the ground that they stand on, and are only listed as lips if they're "
-      "taller than your limit."
+      "taller than your limit. A ramp's foot that has them explains its whole gap, if the heights on "
+      "each side are straight to within your deepest hollow."
     </p>
     <p>
       <strong>"A ramp's rise "</strong>
