@@ -1,7 +1,7 @@
-import ./domed_feet { has_sound_domed_foot }
+import ./domed_feet { has_sound_domed_foot, is_in_two_bands }
 import ./faces { Face, faces_along }
 import ./findings { Kind }
-import ./geometry { Line, Span, one_in_one }
+import ./geometry { Line, Span, inch, one_in_one }
 import ./landings { Landings }
 import ./layout { Layout }
 import ./limits { Limits }
@@ -9,7 +9,7 @@ import ./marks { Marks }
 import ./parts { Part, PartKind, meet_at_foot }
 import ./profile { Profile, chord }
 import ./reading { Reading }
-import ./scatter { is_uneven_near }
+import ./scatter { exactly, is_uneven_near }
 
 // A reading can be over its limit for a reason that isn't a new failure. The straightedge may be
 // propped on a lip or a step that has a finding of its own, span the foot of a ramp, or stick out
@@ -67,6 +67,14 @@ spec fn has_foot(layout: Layout, span: Span) -> Bool {
   any part in layout.parts {
     (part.kind == :ramp_up and span.from < part.span.from < span.to)
       or (part.kind == :ramp_down and span.from < part.span.to < span.to)
+  }
+}
+
+// Whether there's one within 6 in of it, on a route that has domes.
+spec fn has_domed_foot_beside(layout: Layout, span: Span) -> Bool {
+  (any face in layout.faces { face.is_dome }) and any part in layout.parts {
+    low_end = if part.kind == :ramp_up { part.span.from } else { part.span.to }
+    part.is_ramp() and span.from - 6 * inch < low_end < span.to + 6 * inch
   }
 }
 
@@ -174,7 +182,11 @@ pub fn judge_gap(reading: Reading, profile: Profile, layout: Layout, limits: Lim
   // A gap fails if listed lips and steps leave it over the limit. Only a ramp's foot excuses more.
   spec is_unexplained = reading.gap - propped_by(layout, reading.support, limits) > limits.max_gap
   claim if result.outcome == :over { is_unexplained and result.value == reading.gap }
-  claim if is_unexplained and not has_foot(layout, reading.support) { result.outcome == :over }
+  claim if is_unexplained and not has_foot(layout, reading.support) {
+    result.outcome == :over
+      or (has_domed_foot_beside(layout, reading.support)
+        and is_in_two_bands(profile, reading.support, limits.max_gap + exactly))
+  }
 
   excess = reading.gap - limits.max_gap
   if excess <= 0 {
