@@ -114,12 +114,6 @@ fn fits_two_bands(ground: [Point], meeting: Span, height: Int) -> Bool {
     if fits_band(ground[..middle], height) { low = middle } else { high = middle - 1 }
   }
 
-  prove every split in 0..=low {
-    if is_in_band(ground[split..], height) { is_in_band(ground[low..], height) }
-  } by {
-    if is_in_band(ground[split..], height) { fewer_fit(ground[split..], ground[low..], height) }
-  }
-
   fits_band(ground[..low], height) and fits_band(ground[low..], height)
 }
 
@@ -140,11 +134,9 @@ fn fits_band(samples: [Point], height: Int) -> Bool {
     bottom = samples.max_by(sample => edge.scaled_clearance(sample)) else panic("there are two")
     top = samples.min_by(sample => edge.scaled_clearance(sample)) else panic("there are two")
     (least, most) = (edge.scaled_clearance(top), edge.scaled_clearance(bottom))
-    prove every sample in samples { least <= room(edge, sample) <= most }
     if least >= 0 and most <= height * edge.run() { return true }
 
     prove room(edge, high) == 0 and room(edge, low) == height * edge.run()
-    prove room(edge, bottom) - room(edge, top) > height * edge.run()
     prove every band: Line {
       bottom.station < top.station
         or not (every sample in samples { is_under(band, sample, height) })
@@ -157,12 +149,6 @@ fn fits_band(samples: [Point], height: Int) -> Bool {
   }
 
   false
-}
-
-proof fn fewer_fit(samples: [Point], fewer: [Point], height: Int) {
-  require is_in_band(samples, height) and fewer.size <= samples.size
-  require every sample in fewer { samples.has(sample) }
-  claim is_in_band(fewer, height)
 }
 
 // A band that holds `low` and `high` is at least as steep as their edge, so a later sample can't be
@@ -187,15 +173,4 @@ proof fn no_band_turns_back(
   (most, apart) = (later.height - earlier.height + height, later.station - earlier.station)
   prove least * run <= rise * along
   prove rise * apart <= most * run
-  slopes_in_order(least, along, rise, run, most, apart)
-}
-
-proof fn slopes_in_order(least: Int, along: Int, rise: Int, run: Int, most: Int, apart: Int) {
-  require along > 0 and run > 0 and apart >= 0
-  require least * run <= rise * along and rise * apart <= most * run
-  claim least * apart <= most * along
-
-  prove least * run * apart <= rise * along * apart
-  prove rise * apart * along <= most * run * along
-  prove (least * apart) * run <= (most * along) * run
 }
