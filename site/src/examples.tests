@@ -1,18 +1,11 @@
-import ./rules/inspection { inspect }
+import ./rules/answers { found }
 import ./rules/layout { Layout }
 import ./rules/limits { Limits }
 import ./rules/marking { Entry, enter }
-import ./rules/reading { read_all }
 
 fn faults(example: Example) -> Text {
-  (ground, entered) = (example.profile(), Limits {})
-  found = inspect(
-    ground,
-    read_all(ground, entered.straightedge),
-    entered,
-    marks: example.marks(),
-  ).findings
-  found.sorted_by(finding => finding.span.from).map(finding => finding.kind.name).join(" ")
+  findings = found(example.profile(), all: example.marks().all)
+  findings.sorted_by(finding => finding.span.from).map(finding => finding.kind.name).join(" ")
 }
 
 test "each example has the faults that were built into it, and no others" {

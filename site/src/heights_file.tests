@@ -1,6 +1,5 @@
-import ./rules/inspection { inspect }
+import ./rules/answers { found }
 import ./rules/limits { Limits }
-import ./rules/reading { read_all }
 import ./rules/surfaces { point }
 
 test "commas, tabs, semicolons and spaces all separate columns" {
@@ -50,8 +49,7 @@ test "the most extreme file that's accepted can be inspected" {
     "999699,-10000\n999699.000001,10000\n999699.1,-10000\n999799,10000\n999899,-10000\n999999,-9990"
   ground = read_heights(text, :meters, :meters)
   entered = Limits { straightedge: 6 * meter }
-  expect inspect(ground, read_all(ground, entered.straightedge), entered).findings
-    .any(one => one.kind == :step)
+  expect found(ground, entered: entered).any(one => one.kind == :step)
 }
 
 test "every name of a unit is read as that unit" {

@@ -1,5 +1,6 @@
 // Whole inspections of marked routes.
 import random { Rng }
+import ./answers { listed }
 import ./cautions { cautioned_landings }
 import ./findings { Finding }
 import ./geometry { Span, inch }
@@ -12,7 +13,7 @@ import ./marks { Marks }
 import ./naming { named_parts }
 import ./profile { Profile }
 import ./reading { read_all }
-import ./streets { block, block_marks, crossing, graded, listed, marks_of, street, with_lips }
+import ./streets { block, block_marks, crossing, graded, marks_of, street, with_lips }
 import ./surfaces { surface }
 
 test "a hill that's steeper than its street is one finding" {

@@ -1,9 +1,9 @@
 // A route, and the same route walked from its other end.
 import random { Rng }
 import ../examples { Example }
-import ./findings { Finding, Kind }
+import ./answers { citation, cited, found }
+import ./findings { Finding }
 import ./geometry { Span, inch }
-import ./inspection { inspect }
 import ./limits { Limits }
 import ./lots { any_dip, any_run, any_spacings, any_survey, between, on_grade, one_of, route_of }
 import ./profile { Profile }
@@ -13,23 +13,15 @@ import ./surfaces { rough, surveyed }
 
 fn turned(stretch: Span) -> Span { Span { from: -stretch.to, to: -stretch.from } }
 
-fn found(ground: Profile, entered: Limits) -> List<Finding> {
-  inspect(ground, read_all(ground, entered.straightedge), entered).findings
-}
-
 // What's found from the other end, put back at the route's own stations.
 fn found_backward(ground: Profile, entered: Limits) -> List<Finding> {
-  found(ground.reversed(), entered)
+  found(ground.reversed(), entered: entered)
     .map(one => Finding { ..one, span: turned(one.span), worst_at: -one.worst_at })
     .sorted_by(one => (Int(one.kind), one.span.from))
 }
 
-fn listed(findings: [Finding]) -> List<(Kind, Span, Int)> {
-  findings.map(one => (one.kind, one.span, one.worst))
-}
-
 fn expect_same_findings(ground: Profile, entered: Limits = Limits {}) {
-  expect listed(found(ground, entered)) == listed(found_backward(ground, entered))
+  expect cited(ground, entered: entered) == found_backward(ground, entered).map(citation)
 }
 
 // Flats of any length and grade, with ramps, lips, steps and perhaps dips between them.
@@ -100,9 +92,9 @@ test "on exact heights, 999 of 1,000 routes with dips have the same findings fro
   for _ in 0..1000 {
     corners = any_route(edit rng, true)
     (ground, entered) = (surveyed(corners, any_spacings(edit rng), :exact), any_limits(edit rng))
-    (forward, backward) = (found(ground, entered), found_backward(ground, entered))
+    (forward, backward) = (found(ground, entered: entered), found_backward(ground, entered))
     expect are_alike(forward, backward, 0)
-    if listed(forward) != listed(backward) { misses += 1 }
+    if forward.map(citation) != backward.map(citation) { misses += 1 }
   }
 
   expect misses <= 1
@@ -116,7 +108,7 @@ test "on rounded or scattered heights, 99 routes of 100 have the same findings, 
   for _ in 0..1000 {
     corners = any_route(edit rng, true)
     ground = any_survey(edit rng, corners)
-    if not are_alike(found(ground, entered), found_backward(ground, entered), 3 * inch) {
+    if not are_alike(found(ground, entered: entered), found_backward(ground, entered), 3 * inch) {
       misses += 1
     }
   }

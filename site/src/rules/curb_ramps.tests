@@ -1,7 +1,8 @@
 // The landings of curb ramps.
+import ./answers { described, listed }
 import ./geometry { inch }
 import ./limits { Limits }
-import ./streets { corner, corner_marks, crossing, described, graded, listed, street }
+import ./streets { corner, corner_marks, crossing, graded, street }
 
 fn curb_limit(length: Int) -> Limits { Limits { min_curb_landing: length * inch } }
 

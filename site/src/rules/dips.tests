@@ -1,10 +1,11 @@
 // Whole routes that have a dip in them.
 import random { Rng }
 import ../report { part_rows }
+import ./answers { found, inspected, kinds_of_parts }
 import ./faces { find_faces }
 import ./findings { Kind }
 import ./geometry { Span, inch }
-import ./inspection { Inspection, inspect }
+import ./inspection { Inspection }
 import ./layout { Layout }
 import ./limits { Limits }
 import ./lots { any_dip, any_run, any_survey, between, on_grade, one_of, route_of }
@@ -12,17 +13,9 @@ import ./profile { Profile }
 import ./reading { read_all }
 import ./surfaces { inches, span, surface, surveyed }
 
-fn inspected(ground: Profile, entered: Limits = Limits {}) -> Inspection {
-  inspect(ground, read_all(ground, entered.straightedge), entered)
-}
-
 // Each finding, with its worst reading in hundredths of an inch.
-fn listed(report: Inspection) -> List<(Kind, Int)> {
+fn in_hundredths(report: Inspection) -> List<(Kind, Int)> {
   report.findings.map(one => (one.kind, (100 * one.worst + inch / 2) / inch))
-}
-
-fn kinds_of_parts(report: Inspection) -> Text {
-  report.layout.parts.map(part => part.kind.name).join(" ")
 }
 
 // A walkway of 240 in, with a dip that begins at 100 in.
@@ -42,32 +35,32 @@ fn two_runs(flat: F64, dip_at: F64) -> Profile {
 test "a dip in a level walkway is one hollow, from rim to rim" {
   (depth, fall, climb) = each((60, 8.0, 12.0), (75, 4.0, 16.0), (75, 16.0, 4.0))
   report = inspected(surface(walkway(0.0, F64(depth) / 100.0, fall, climb)))
-  expect kinds_of_parts(report) == "walkway" and listed(report) == [(:hollow, depth)]
+  expect kinds_of_parts(report) == "walkway" and in_hundredths(report) == [(:hollow, depth)]
   expect report.findings[0].span == span(100.0, 120.0)
 }
 
 test "the steep side of a dip doesn't excuse its gap" {
   report = inspected(surface(walkway(0.02, 0.48, 27.0, 9.0)))
-  expect kinds_of_parts(report) == "walkway" and listed(report) == [(:hollow, 40)]
+  expect kinds_of_parts(report) == "walkway" and in_hundredths(report) == [(:hollow, 40)]
 }
 
 test "a dip on a grade calls for no landing, on exact heights or rounded ones" {
   corners = walkway(0.03, 0.5, 8.0, 4.0)
   (ground, gap) = each((surface(corners), 50), (surveyed(corners, [0.5], :rounded(0.1)), 59))
   report = inspected(ground)
-  expect kinds_of_parts(report) == "walkway" and listed(report) == [(:hollow, gap)]
+  expect kinds_of_parts(report) == "walkway" and in_hundredths(report) == [(:hollow, gap)]
 }
 
 test "a dip doesn't cut a landing in two" {
   report = inspected(two_runs(72.0, 370.0))
   expect kinds_of_parts(report) == "walkway landing ramp_up landing ramp_up landing walkway"
   expect report.layout.ramps.size == 2 and report.layout.parts[3].span == span(340.0, 412.0)
-  expect listed(report) == [(:hollow, 60)] and report.findings[0].span == span(370.0, 382.0)
+  expect in_hundredths(report) == [(:hollow, 60)] and report.findings[0].span == span(370.0, 382.0)
 }
 
 test "a short flat with a dip in it is one short flat, and doesn't reset the rise" {
   report = inspected(two_runs(48.0, 358.0))
-  expect listed(report) == [(:tall_ramp, 3600), (:short_landing, 4800), (:hollow, 60)]
+  expect in_hundredths(report) == [(:tall_ramp, 3600), (:short_landing, 4800), (:hollow, 60)]
   expect report.findings[2].span == span(358.0, 370.0)
 }
 
@@ -78,7 +71,7 @@ test "a short ramp to a new level is still a ramp" {
 }
 
 test "a lip at one side of a dip explains its gap" {
-  expect listed(inspected(surface(walkway(0.0, 0.75, 1.0, 40.0)))) == [(:lip, 75)]
+  expect in_hundredths(inspected(surface(walkway(0.0, 0.75, 1.0, 40.0)))) == [(:lip, 75)]
 }
 
 fn any_width(edit rng: Rng) -> F64 { F64(one_of(edit rng, [48, rng.between(4, 48)])) }
@@ -111,9 +104,9 @@ test "on exact heights, a route has the same parts with a dip as without it" (se
 }
 
 fn expect_gaps_listed(ground: Profile) {
-  found = inspected(ground).findings
+  findings = found(ground)
   for shown in read_all(ground, Limits {}.straightedge) {
-    expect shown.gap <= Limits {}.max_gap or found.any(one => match one.kind {
+    expect shown.gap <= Limits {}.max_gap or findings.any(one => match one.kind {
       :hollow => one.span.covers(shown.hollow) and one.worst >= shown.gap
       :lip | :step => one.span.overlaps(shown.support)
       else => false
@@ -179,7 +172,7 @@ test "in 998 surveys of 1,000, a landing with a dip is one landing, and resets t
 }
 
 fn parts_with(middle: [(F64, F64)], entered: Limits = Limits {}) -> Text {
-  kinds_of_parts(inspected(surface([(0.0, 0.0), (100.0, 0.0)] + middle), entered))
+  kinds_of_parts(inspected(surface([(0.0, 0.0), (100.0, 0.0)] + middle), entered: entered))
 }
 
 const ramps_down_and_up = "walkway landing ramp_down ramp_up landing walkway"
@@ -222,7 +215,7 @@ test "a lip beside a dip doesn't stop it from being one" {
 
 test "a step in a dip is listed, but doesn't cut the flat that it's in" {
   report = inspected(surface(walkway(0.0, 1.5, 1.0, 20.0)), entered: Limits { step_above: inch })
-  expect kinds_of_parts(report) == "walkway" and listed(report) == [(:step, 150)]
+  expect kinds_of_parts(report) == "walkway" and in_hundredths(report) == [(:step, 150)]
 }
 
 test "a dip is found on a walkway that's nearly a ramp, however shallow it is" {
@@ -354,7 +347,7 @@ test "a dip that ends near the route's end, or at it, is a hollow" {
   ground = surface(each(dip[..] + [(144.0, 0.0)], dip[..] + []))
   (forward, backward) = (inspected(ground), inspected(ground.reversed()))
   for report in [forward, backward] {
-    expect kinds_of_parts(report) == "walkway" and listed(report) == [(:hollow, 51)]
+    expect kinds_of_parts(report) == "walkway" and in_hundredths(report) == [(:hollow, 51)]
   }
 
   expect forward.findings[0].span.to == 138 * inch

@@ -1,20 +1,14 @@
 // The gap at the foot of a ramp that has warning domes. Lengths are in inches.
 import random { Rng }
+import ./answers { found }
 import ./findings { Finding, Kind }
-import ./inspection { inspect }
 import ./limits { Limits }
 import ./lots { any_spacings, between, one_of, route_of, with_domes }
-import ./marks { Mark }
 import ./profile { Profile }
-import ./reading { read_all }
-import ./streets { crossing, graded, marks_of }
-import ./surfaces { Flaw, flawed, inches, raised, rough, span, surface, surveyed }
+import ./streets { crossing, graded }
+import ./surfaces { Flaw, flawed, inches, raised, rough, span, surveyed }
 
 const to_the_millimeter = Flaw.rounded(1.0 / 25.4)
-
-fn found(ground: Profile, all: [Mark] = [], entered: Limits = Limits {}) -> List<Finding> {
-  inspect(ground, read_all(ground, entered.straightedge), entered, marks: marks_of(all)).findings
-}
 
 fn hollows(ground: Profile, entered: Limits = Limits {}) -> List<Finding> {
   found(ground, entered: entered).filter(one => one.kind == :hollow)

@@ -1,24 +1,17 @@
 // Warning domes. Lengths are in inches.
 import random { Rng }
+import ./answers { cited, inspected }
 import ./cautions { cautioned_landings }
 import ./faces { find_faces }
-import ./findings { Kind }
-import ./geometry { Span, inch }
-import ./inspection { inspect }
+import ./geometry { inch }
 import ./layout { Layout }
 import ./limits { Limits }
-import ./lots { any_survey, between, on_grade, one_of, route_of, with_domes }
+import ./lots { any_survey, between, one_of, route_of, with_domes }
 import ./marks { Marks }
 import ./naming { named_parts }
 import ./profile { Profile }
-import ./reading { read_all }
 import ./streets { corner, corner_marks, marks_of }
 import ./surfaces { inches, raised, span, surface, surveyed }
-
-fn found(ground: Profile, entered: Limits = Limits {}) -> List<(Kind, Span, Int)> {
-  inspect(ground, read_all(ground, entered.straightedge), entered).findings
-    .map(one => (one.kind, one.span, one.worst))
-}
 
 fn level_with_domes() -> Profile {
   level = surveyed([(0.0, 0.0), (264.0, 0.0)], [0.5], :exact)
@@ -26,27 +19,27 @@ fn level_with_domes() -> Profile {
 }
 
 test "domes that are no taller than the lip limit have no finding" {
-  expect found(level_with_domes()).is_empty()
-  expect found(level_with_domes(), entered: Limits { max_lip: inches(0.2) }).is_empty()
+  expect cited(level_with_domes()).is_empty()
+  expect cited(level_with_domes(), entered: Limits { max_lip: inches(0.2) }).is_empty()
 }
 
 test "taller ones are cited at their height" {
-  lips = found(level_with_domes(), entered: Limits { max_lip: inches(0.125) })
+  lips = cited(level_with_domes(), entered: Limits { max_lip: inches(0.125) })
   expect not lips.is_empty()
   expect lips.all(one => one.0 == :lip and inches(0.198) < one.2 <= inches(0.2))
 }
 
 test "a lip beside them is still cited" {
-  expect found(raised(level_with_domes(), span(114.5, 264.0), [0.5]))
+  expect cited(raised(level_with_domes(), span(114.5, 264.0), [0.5]))
     == [(:lip, span(114.0, 114.5), inches(0.5))]
 }
 
 test "a sound curb ramp with domes has no finding, and keeps its parts" {
   ground = raised(surface(corner()), span(204.0, 228.0), [0.0, 0.1, 0.2, 0.0, 0.2])
-  (all, entered) = (marks_of(corner_marks()), Limits {})
-  report = inspect(ground, read_all(ground, entered.straightedge), entered, marks: all)
+  report = inspected(ground, all: corner_marks())
   expect report.findings.is_empty()
-  expect named_parts(report.layout.parts, all, entered)[1..3].map(part => (part.kind, part.span))
+  named = named_parts(report.layout.parts, marks_of(corner_marks()), Limits {})
+  expect named[1..3].map(part => (part.kind, part.span))
     == [(:ramp_up, span(204.0, 288.0)), (:landing, span(288.0, 336.0))]
 }
 
@@ -127,7 +120,7 @@ test "a lip beside domes is cited at its own height, and makes no ramp" (seed: u
     lip = between(edit rng, 0.3, 1.5) * one_of(edit rng, [1.0, -1.0])
     domed = with_domes(edit rng, plain, 80.0, 104.0, 0.2)
     ground = raised(domed, span(at + spacing, 200.0), [lip])
-    lips = found(ground).filter(one => one.0 == :lip)
+    lips = cited(ground).filter(one => one.0 == :lip)
     expect lips.size == 1 and lips[0].1.covers(span(at, at + spacing))
     expect (lips[0].2 - inches(lip.abs())).abs() <= inches(0.02 + doubt(ground, 0.1))
     expect Layout(ground, Limits {}).parts.size == 1

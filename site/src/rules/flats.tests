@@ -1,16 +1,10 @@
 // Ramps that are broken into rises, each too small to be a ramp by itself.
 import random { Rng }
+import ./answers { found, starts }
 import ./findings { Kind }
-import ./inspection { inspect }
 import ./layout { Layout }
 import ./lots { any_dip, any_run, any_spacings, any_survey, between, on_grade, one_of, route_of }
-import ./reading { read_all }
 import ./surfaces { inches, span, surface, surveyed }
-
-fn starts(ground: Profile) -> Text {
-  parts = Layout(ground, Limits {}).parts
-  parts.map(part => "{part.kind.name} {part.span.from / inch}").join(", ")
-}
 
 // Each rib is a rise and then a level tread.
 fn ribs(count: Int, run: F64, rise: F64, tread: F64) -> List<(F64, F64)> {
@@ -26,9 +20,9 @@ test "a ramp of 7% that's measured to 1/4 in is still a ramp, and rises too far"
   (rise, (spacing, rounding)) = (each(42.0, -42.0), each((1.0, 0.25), (0.5, 0.2)))
   corners = [(0.0, 0.0), (100.0, 0.0), (700.0, rise), (800.0, rise)]
   ground = surveyed(corners, [spacing], :rounded(rounding))
-  found = inspect(ground, read_all(ground, 24 * inch), Limits {}).findings
-  expect found.map(one => (one.kind, one.worst)) == [(Kind.tall_ramp, 42 * inch)]
-  expect span(97.0, 703.0).covers(found[0].span)
+  findings = found(ground)
+  expect findings.map(one => (one.kind, one.worst)) == [(Kind.tall_ramp, 42 * inch)]
+  expect span(97.0, 703.0).covers(findings[0].span)
 }
 
 test "a ribbed ramp is one ramp, from its first rib to its last" {
@@ -119,9 +113,9 @@ test "domes at the end of a ramp don't make a landing of a short flat" {
   (run, flat) = ([(216.0, 16.2)], [(40.0, 0.0)])
   for middle in [domes + flat + [(24.0, 1.8)], [(24.0, 1.8)][..] + flat + domes] {
     ground = ground_of(run[..] + middle + run)
-    found = inspect(ground, read_all(ground, 24 * inch), Limits {}).findings
-    expect found.any(one => one.kind == :tall_ramp and one.worst == 36 * inch)
-    expect found.any(one => one.kind == :short_landing and one.worst <= 43 * inch)
+    findings = found(ground)
+    expect findings.any(one => one.kind == :tall_ramp and one.worst == 36 * inch)
+    expect findings.any(one => one.kind == :short_landing and one.worst <= 43 * inch)
   }
 }
 
@@ -234,16 +228,16 @@ fn domes_between_runs(rise: F64) -> Profile {
 
 test "2 ft of domed ramp doesn't join two short flats into a landing" {
   ground = domes_between_runs(1.8)
-  found = inspect(ground, read_all(ground, 24 * inch), Limits {}).findings
-  expect found.filter(one => one.kind == :tall_ramp).map(one => (one.span, one.worst))
+  findings = found(ground)
+  expect findings.filter(one => one.kind == :tall_ramp).map(one => (one.span, one.worst))
     == [(span(100.0, 664.0), inches(37.8))]
-  expect found.filter(one => one.kind == :short_landing).map(one => one.span)
+  expect findings.filter(one => one.kind == :short_landing).map(one => one.span)
     == [span(340.0, 370.0), span(394.0, 424.0)]
 }
 
 test "the same domes on level ground leave a landing, and no finding" {
   ground = domes_between_runs(0.0)
-  expect inspect(ground, read_all(ground, 24 * inch), Limits {}).findings.is_empty()
+  expect found(ground).is_empty()
 }
 
 // Up to 3 ft of ribs on a slope, perhaps with a lip or a dip in the middle.

@@ -1,6 +1,7 @@
 import random { Rng }
 import ../report { part_rows }
 import ../settings { Field, value_of, with_value }
+import ./answers { cited, found, inspected }
 import ./geometry { Point, inch, meter }
 import ./lots { between, on_grade, one_of, route_of }
 import ./marks { Mark, MarkKind }
@@ -9,45 +10,39 @@ import ./reading { read_all }
 import ./streets { marks_of }
 import ./surfaces { inches, rough, span, sparse, surface, surveyed }
 
-fn inspected(ground: Profile, entered: Limits) -> Inspection {
-  inspect(ground, read_all(ground, entered.straightedge), entered)
-}
-
-fn found(corners: [(F64, F64)], entered: Limits = Limits {}) -> List<(Kind, Span, Int)> {
-  inspected(surface(corners), entered).findings.map(one => (one.kind, one.span, one.worst))
-}
-
 test "a ramp that's built right to the limits has no findings, with any straightedge" {
   corners = [(0.0, 0.0), (100.0, 0.0), (460.0, 30.0), (520.0, 30.0), (880.0, 60.0), (980.0, 60.0)]
-  expect found(corners, entered: Limits { straightedge: each(12, 24, 48, 120) * inch }).is_empty()
+  expect cited(surface(corners), entered: Limits { straightedge: each(12, 24, 48, 120) * inch })
+    .is_empty()
 }
 
 test "a steep ramp is one finding, with its worst slope" {
   corners = [(0.0, 0.0), (100.0, 0.0), (150.0, 4.5), (200.0, 10.0), (300.0, 10.0)]
-  expect found(corners) == [(:steep_slope, span(99.0, 200.0), 1100)]
+  expect cited(surface(corners)) == [(:steep_slope, span(99.0, 200.0), 1100)]
 }
 
 test "a short flat is reported, and so is the rise that it fails to reset" {
   corners = [(0.0, 0.0), (20.0, 0.0), (260.0, 20.0), (319.0, 20.0), (499.0, 35.0), (520.0, 35.0)]
-  expect found(corners) == [
+  expect cited(surface(corners)) == [
     (:tall_ramp, span(20.0, 499.0), inches(35.0)),
     (:short_landing, span(260.0, 319.0), inches(59.0)),
   ]
 }
 
 test "a lip is reported once, and only if it's over the limit" {
-  expect found([(0.0, 0.0), (50.0, 0.0), (51.0, 0.25), (99.0, 0.25)]).is_empty()
-  expect found([(0.0, 0.0), (50.0, 0.0), (51.0, -1.5), (99.0, -1.5)])
+  expect cited(surface([(0.0, 0.0), (50.0, 0.0), (51.0, 0.25), (99.0, 0.25)])).is_empty()
+  expect cited(surface([(0.0, 0.0), (50.0, 0.0), (51.0, -1.5), (99.0, -1.5)]))
     == [(:lip, span(50.0, 51.0), inches(1.5))]
 }
 
 test "each riser of a stair is a step, and a tread isn't a short landing" {
-  expect found([(0.0, 0.0), (80.0, 0.0), (81.0, 7.0), (92.0, 7.0), (93.0, 13.0), (180.0, 13.0)])
-    == [(:step, span(80.0, 81.0), inches(7.0)), (:step, span(92.0, 93.0), inches(6.0))]
+  expect cited(surface([
+    (0.0, 0.0), (80.0, 0.0), (81.0, 7.0), (92.0, 7.0), (93.0, 13.0), (180.0, 13.0),
+  ])) == [(:step, span(80.0, 81.0), inches(7.0)), (:step, span(92.0, 93.0), inches(6.0))]
 }
 
 test "a hollow is reported from rim to rim" {
-  expect found([(0.0, 0.0), (50.0, 0.0), (55.0, -0.4), (62.0, 0.0), (120.0, 0.0)])
+  expect cited(surface([(0.0, 0.0), (50.0, 0.0), (55.0, -0.4), (62.0, 0.0), (120.0, 0.0)]))
     == [(:hollow, span(50.0, 62.0), inches(0.4))]
 }
 
@@ -63,7 +58,7 @@ test "two hollows are one finding only if no position between them passes" {
     (70.0 + apart, 0.0),
     (200.0, 0.0),
   ]
-  spans = found(corners).map(one => one.1)
+  spans = cited(surface(corners)).map(one => one.1)
   if apart == 4.0 {
     expect spans == [span(50.0, 74.0)]
   } else {
@@ -73,15 +68,15 @@ test "two hollows are one finding only if no position between them passes" {
 
 test "a long straightedge doesn't hide a short ramp's slope, or a landing's" {
   long = Limits { straightedge: 120 * inch }
-  expect found([(0.0, 0.0), (200.0, 0.0), (220.0, 2.0), (420.0, 2.0)], entered: long)
+  expect cited(surface([(0.0, 0.0), (200.0, 0.0), (220.0, 2.0), (420.0, 2.0)]), entered: long)
     == [(:steep_slope, span(200.0, 220.0), 1000)]
-  expect found([(0.0, 0.0), (200.0, 14.0), (270.0, 16.1), (470.0, 30.1)], entered: long)
+  expect cited(surface([(0.0, 0.0), (200.0, 14.0), (270.0, 16.1), (470.0, 30.1)]), entered: long)
     == [(:sloped_landing, span(200.0, 270.0), 300)]
 }
 
 test "on rough ground, every position that fails is in a finding" (moves: [(u8, i8)]) {
   (ground, entered) = (rough(moves), Limits {})
-  report = inspected(ground, entered)
+  report = inspected(ground, entered: entered)
   for shown in read_all(ground, entered.straightedge) {
     for failed in [
       slope_failure(shown, report.layout, report.landings, Marks(), entered),
@@ -104,12 +99,12 @@ test "the height of the benchmark makes no difference" (moves: [(u8, i8)], bench
     height: point.height + benchmark,
   })) else panic("the stations haven't changed")
 
-  expect inspected(raised, Limits {}) == inspected(ground, Limits {})
+  expect inspected(raised) == inspected(ground)
 }
 
 test "a short flat between a ramp and a step is a short landing" {
   corners = [(0.0, 0.0), (120.0, 9.0), (150.0, 9.0), (151.0, 15.0), (220.0, 15.0)]
-  expect found(corners)[0] == (:short_landing, span(120.0, 150.0), inches(30.0))
+  expect cited(surface(corners))[0] == (:short_landing, span(120.0, 150.0), inches(30.0))
 }
 
 fn any_length(edit rng: Rng, most_digits: Int) -> Int {
@@ -147,7 +142,7 @@ test "any heights that a file may have are inspected, with the limits at their e
   }
 
   ground = any_file(edit rng)
-  report = inspected(ground, entered)
+  report = inspected(ground, entered: entered)
   expect part_rows(ground, report.layout, report.layout.parts, report.ramps).sum(row => row.length)
     == ground.span().length()
   for one in report.findings {
@@ -161,9 +156,8 @@ test "any heights that a file may have are inspected, with the limits at their e
     span: ground.between(first, rng.between(first + 1, ground.piece_count())),
   }
 
-  all = marks_of([mark])
-  marked = inspect(ground, read_all(ground, entered.straightedge), entered, marks: all)
-  named = named_parts(marked.layout.parts, all, entered)
+  marked = inspected(ground, all: [mark], entered: entered)
+  named = named_parts(marked.layout.parts, marks_of([mark]), entered)
   expect part_rows(ground, marked.layout, named, marked.ramps).sum(row => row.length)
     == ground.span().length()
   for one in marked.findings {
@@ -173,8 +167,7 @@ test "any heights that a file may have are inspected, with the limits at their e
 
 test "a landing that's only measured at its corners is still judged" {
   ground = sparse([(0.0, 0.0), (100.0, 7.0), (160.0, 9.4), (260.0, 16.4)])
-  expect inspected(ground, Limits {}).findings.map(one => (one.kind, one.span, one.worst))
-    == [(:sloped_landing, span(100.0, 160.0), 400)]
+  expect cited(ground) == [(:sloped_landing, span(100.0, 160.0), 400)]
 }
 
 test "a steep ramp and a steep landing are found, with any spacing and any straightedge" (
@@ -184,7 +177,7 @@ test "a steep ramp and a steep landing are found, with any spacing and any strai
   for _ in 0..10 {
     corners = [(0.0, 0.0), (120.0, 0.0), (180.0, 6.0), (240.0, 8.4), (360.0, 17.4), (480.0, 17.4)]
     ground = surveyed(corners, [one_of(edit rng, [1.0, 4.0, 12.0, 20.0, 30.0, 60.0])], :exact)
-    findings = inspected(ground, Limits { straightedge: rng.between(6, 120) * inch }).findings
+    findings = found(ground, entered: Limits { straightedge: rng.between(6, 120) * inch })
     expect findings.any(one => one.kind == :steep_slope and one.worst == 1000)
     expect findings.any(one => one.kind == :sloped_landing and one.worst == 400)
   }
@@ -192,7 +185,7 @@ test "a steep ramp and a steep landing are found, with any spacing and any strai
 
 test "a lip that drops doesn't excuse a slope that climbs" {
   corners = [(0.0, 0.0), (100.0, 0.0), (160.0, 7.2), (161.0, 6.82), (221.0, 14.02), (321.0, 14.02)]
-  steep = found(corners).filter(one => one.0 == :steep_slope)
+  steep = cited(surface(corners)).filter(one => one.0 == :steep_slope)
   expect steep == [(:steep_slope, span(93.0, 221.0), 1200)]
 }
 
@@ -201,13 +194,13 @@ test "a ramp of tilted slabs is too steep, even if the straightedge always spans
   var rng = random.new(1)
   slabs = List.filled_by(12, i => if i % 2 == 0 { (47.0, 4.7) } else { (1.0, -0.5) })
   corners = route_of(edit rng, [(100.0, 0.0)][..] + slabs + [(100.0, 0.0)])
-  steep = found(corners, entered: Limits { straightedge: 120 * inch })
+  steep = cited(surface(corners), entered: Limits { straightedge: 120 * inch })
     .filter(one => one.0 == :steep_slope)
   expect steep.size == 1 and steep[0].1.covers(span(100.0, 387.0))
 }
 
 fn kinds_under(straightedge: Int, corners: [(F64, F64)]) -> List<Kind> {
-  found(corners, entered: Limits { straightedge: straightedge * inch }).map(one => one.0)
+  cited(surface(corners), entered: Limits { straightedge: straightedge * inch }).map(one => one.0)
 }
 
 test "a lip doesn't make a short, sound ramp too steep" {
@@ -257,7 +250,7 @@ test "with any straightedge, a lip neither adds a finding of another kind nor hi
     (between(edit rng, 0.085, 0.12), true),
   ] {
     corners = any_lipped_route(edit rng, slope)
-    report = inspected(surface(corners), entered)
+    report = inspected(surface(corners), entered: entered)
 
     // A run that only undoes the lip is the side of a dip, which has rules of its own.
     if not report.layout.dips.is_empty() { continue }
@@ -309,23 +302,25 @@ fn lists_slope(findings: [(Kind, Span, Int)], kind: Kind, along: Span, slope: In
 }
 
 test "a ramp's worst slope leaves out the step that it ends at" {
-  findings = found([(0.0, 0.0), (100.0, 0.0), (200.0, 9.0), (201.0, 15.09), (300.0, 15.09)])
+  findings =
+    cited(surface([(0.0, 0.0), (100.0, 0.0), (200.0, 9.0), (201.0, 15.09), (300.0, 15.09)]))
   expect lists_slope(findings, :steep_slope, span(99.0, 201.0), 900)
   expect findings[1..] == [(:step, span(200.0, 201.0), 6 * inch)]
 }
 
 test "a ramp's worst slope leaves out a lip on it" {
-  findings =
-    found([(0.0, 0.0), (100.0, 0.0), (150.0, 4.5), (151.0, 5.09), (200.0, 9.5), (300.0, 9.5)])
+  findings = cited(surface([
+    (0.0, 0.0), (100.0, 0.0), (150.0, 4.5), (151.0, 5.09), (200.0, 9.5), (300.0, 9.5),
+  ]))
   expect lists_slope(findings, :steep_slope, span(99.0, 200.0), 900)
   expect findings[1..] == [(:lip, span(150.0, 151.0), inch / 2)]
 }
 
 test "a landing's worst slope leaves out a lip on it" {
-  findings = found([
+  findings = cited(surface([
     (0.0, 0.0), (100.0, 0.0), (200.0, 7.0), (230.0, 7.9), (231.0, 8.43), (266.0, 9.48),
     (366.0, 16.48), (466.0, 16.48),
-  ])
+  ]))
   expect lists_slope(findings, :sloped_landing, span(200.0, 266.0), 300)
   expect findings[1..] == [(:lip, span(230.0, 231.0), inch / 2)]
 }
@@ -345,7 +340,7 @@ test "whatever lips and steps are on a slope or at its ends, it's cited at its o
 
   run = on_grade(slabs, way * F64(slope) / 10_000.0)
   corners = route_of(edit rng, [(100.0, 0.0)][..] + run + [(100.0, 0.0)])
-  steep = found(corners, entered: entered).filter(one => one.0 == :steep_slope)
+  steep = cited(surface(corners), entered: entered).filter(one => one.0 == :steep_slope)
   expect steep.map(one => one.2).max() is some(worst) and (worst - slope).abs() <= 2
 }
 
@@ -357,13 +352,14 @@ fn lipped_ramp(slope: F64, lip: F64 = 0.5, at: F64 = 48.0) -> List<(F64, F64)> {
 }
 
 test "1 in 12 passes with a listed lip" {
-  expect found(lipped_ramp(1.0 / 12.0)).map(one => (one.0, one.1)) == [(:lip, span(168.0, 169.0))]
+  expect cited(surface(lipped_ramp(1.0 / 12.0))).map(one => (one.0, one.1))
+    == [(:lip, span(168.0, 169.0))]
   expect kinds_under(24, [(0.0, 0.0), (60.0, 5.0), (61.0, 5.5834), (121.0, 10.5834)]) == [Kind.lip]
 }
 
 test "a slope that only just fails across a lip is cited at its own grade" {
   slope = each(834, 835)
-  steep = found(lipped_ramp(F64(slope) / 10_000.0)).filter(one => one.0 == :steep_slope)
+  steep = cited(surface(lipped_ramp(F64(slope) / 10_000.0))).filter(one => one.0 == :steep_slope)
   expect steep.map(one => one.2) == [slope]
 }
 

@@ -1,6 +1,7 @@
+import ./answers { listed }
 import ./geometry { inch }
 import ./marks { Mark }
-import ./streets { block, crossing, graded, listed, street }
+import ./streets { block, crossing, graded, street }
 
 // The findings on the block's landings.
 fn of_landings(corners: [(F64, F64)], all: [Mark], entered: Limits = Limits {}) -> List<Text> {

@@ -1,29 +1,25 @@
 import random
-import ./findings { Kind }
+import ./answers { cited }
 import ./geometry { inch }
-import ./inspection { inspect }
 import ./lots { between, on_grade, one_of, route_of }
-import ./reading { read_all }
 import ./surfaces { inches, span, surface }
 
-// The straightedge is too long to lie on any of these ramps or landings.
-fn found(stretches: [(F64, F64)]) -> List<(Kind, Span, Int)> {
-  var rng = random.new(1)
-  (ground, entered) = (surface(route_of(edit rng, stretches)), Limits { straightedge: 72 * inch })
-  inspect(ground, read_all(ground, entered.straightedge), entered).findings
-    .map(one => (one.kind, one.span, one.worst))
-}
+// This straightedge is too long to lie on any of these ramps or landings.
+const six_feet = Limits { straightedge: 72 * inch }
 
 test "a lip that isn't listed counts toward a short ramp's slope" {
-  expect found([(100.0, 0.0), (15.0, 1.2), (1.0, 0.28), (14.0, 1.12), (100.0, 0.0)])
-    == [(:steep_slope, span(100.0, 130.0), 867)]
+  var rng = random.new(1)
+  corners = route_of(edit rng, [(100.0, 0.0), (15.0, 1.2), (1.0, 0.28), (14.0, 1.12), (100.0, 0.0)])
+  expect cited(surface(corners), entered: six_feet) == [(:steep_slope, span(100.0, 130.0), 867)]
 }
 
 test "a lip in a dip doesn't tilt a level landing" {
-  expect found([
+  var rng = random.new(1)
+  corners = route_of(edit rng, [
     (100.0, 0.0), (100.0, 7.0), (14.0, 0.0), (1.0, -1.5), (36.0, 1.5), (15.0, 0.0), (100.0, 7.0),
     (100.0, 0.0),
-  ]) == [(:lip, span(214.0, 215.0), inches(1.5))]
+  ])
+  expect cited(surface(corners), entered: six_feet) == [(:lip, span(214.0, 215.0), inches(1.5))]
 }
 
 test "a part's slope from end to end leaves out just its listed lips, each once" (seed: u32) {

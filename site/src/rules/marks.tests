@@ -1,5 +1,6 @@
+import ./answers { listed }
 import ./geometry { inch }
-import ./streets { crossing, feet, graded, listed, marks_of, street, stretch }
+import ./streets { crossing, feet, graded, marks_of, street, stretch }
 
 test "a station belongs to the mark that it's in, ends included, and to the later of two" {
   (first, second) = (crossing(2.0, 4.0), street(4.0, 6.0, 7.0))

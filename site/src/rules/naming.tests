@@ -1,6 +1,7 @@
+import ./answers { described }
 import ./geometry { inch }
 import ./layout { Layout }
-import ./streets { block, block_marks, crossing, described, graded, street }
+import ./streets { block, block_marks, crossing, graded, street }
 import ./surfaces { rough }
 
 test "marked ground goes by its mark's name, and a landing that isn't needed is walkway" {

@@ -1,4 +1,5 @@
-import ./streets { block, block_marks, crossing, graded, listed, street }
+import ./answers { listed }
+import ./streets { block, block_marks, crossing, graded, street }
 
 const two_runs = graded([(10.0, 0.0), (20.0, 7.5), (4.0, 0.0), (20.0, 7.5), (10.0, 0.0)])
 

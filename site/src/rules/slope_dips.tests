@@ -1,11 +1,11 @@
 // Dips in ramps and hills.
 import random { Rng }
-import ./inspection { inspect }
+import ./answers { described, listed }
 import ./layout { Layout }
 import ./limits { Limits }
 import ./lots { any_dip, any_survey, between, on_grade, one_of, route_of }
 import ./reading { read_all }
-import ./streets { described, graded, listed, street }
+import ./streets { graded, street }
 import ./surfaces { span, surface, surveyed }
 import ./verdicts { judge_gap }
 

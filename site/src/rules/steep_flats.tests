@@ -1,12 +1,13 @@
 // Flats that are only just gentler than a ramp.
 import random { Rng }
 import ../units { Unit }
+import ./answers { described, listed }
 import ./geometry { Point, inch }
 import ./layout { Layout }
 import ./limits { Limits }
 import ./lots { between, on_grade, one_of, route_of }
 import ./profile { Profile }
-import ./streets { corner, corner_marks, described, graded, listed }
+import ./streets { corner, corner_marks, graded }
 import ./surfaces { inches, span, surveyed }
 
 test "a curb ramp's landing is judged for level, right up to the ramp threshold" {

@@ -1,13 +1,6 @@
 // Routes and marks that the tests of marks share. Lengths are in feet, and slopes in percent.
-import ../report { finding_rows }
-import ../units { Unit }
 import ./geometry { Span, inch }
-import ./inspection { inspect }
-import ./layout { Layout }
-import ./limits { Limits }
 import ./marks { Mark, Marks, StreetGrade }
-import ./naming { named_parts }
-import ./reading { read_all }
 import ./surfaces { inches, surface }
 
 pub fn feet(count: F64) -> Int { inches(12.0 * count) }
@@ -66,25 +59,4 @@ pub fn marks_of(all: [Mark]) -> Marks {
 
 pub fn block_marks(grade: F64 = 7.0) -> List<Mark> {
   [crossing(0.0, 17.0), street(30.0, 130.0, grade)]
-}
-
-// The findings, in the order and the words of the page's list.
-pub fn listed(corners: [(F64, F64)], all: [Mark], entered: Limits = Limits {}) -> List<Text> {
-  ground = surface(corners)
-  report = inspect(ground, read_all(ground, entered.straightedge), entered, marks: marks_of(all))
-  finding_rows(report.findings.sorted_by(one => one.span.from), entered, :customary).map(row => {
-    (from, to) = (Unit.feet.digits(row.from, 2), Unit.feet.digits(row.to, 2))
-    "{row.finding}, {from} to {to}, {row.worst}, {row.limit}"
-  })
-}
-
-// Each part's kind, and where it ends, in feet and inches.
-pub fn described(corners: [(F64, F64)], all: [Mark], entered: Limits = Limits {}) -> Text {
-  named = named_parts(Layout(surface(corners), entered).parts, marks_of(all), entered)
-  named
-    .map(part => {
-      (whole, left) = (part.span.to / inch / 12, part.span.to / inch % 12)
-      if left == 0 { "{part.kind.name} {whole}" } else { "{part.kind.name} {whole}'{left}" }
-    })
-    .join(", ")
 }

@@ -1,20 +1,15 @@
 // Whole routes, inspected from heights that are rounded or scattered.
 import random { Rng }
+import ./answers { found, inspected, kinds_of_parts }
 import ./findings { Kind }
 import ./geometry { Span, inch }
-import ./inspection { Inspection, inspect }
+import ./inspection { Inspection }
 import ./layout { Layout }
 import ./limits { Limits }
 import ./lots { any_flaw, any_run, any_spacings, any_survey, between, one_of, route_of }
 import ./parts { PartKind }
-import ./profile { Profile }
-import ./reading { read_all }
 import ./scatter { is_uneven_near }
 import ./surfaces { Flaw, inches, span, surveyed }
-
-fn inspected(ground: Profile) -> Inspection {
-  inspect(ground, read_all(ground, Limits {}.straightedge), Limits {})
-}
 
 fn two_runs(flat: F64) -> List<(F64, F64)> {
   [
@@ -36,9 +31,9 @@ fn spans_of(report: Inspection, kind: PartKind) -> List<Span> {
 }
 
 fn expect_short_landing(flat: F64, spacing: F64, flaw: Flaw) {
-  found = inspected(surveyed(two_runs(flat), [spacing], flaw)).findings
-  expect found.map(finding => finding.kind) == [Kind.tall_ramp, :short_landing]
-  expect is_near(found[0].worst, 36.0, 0.25) and is_near(found[1].worst, flat, 3.0)
+  findings = found(surveyed(two_runs(flat), [spacing], flaw))
+  expect findings.map(finding => finding.kind) == [Kind.tall_ramp, :short_landing]
+  expect is_near(findings[0].worst, 36.0, 0.25) and is_near(findings[1].worst, flat, 3.0)
 }
 
 test "rounding doesn't hide two runs and the short flat between them" {
@@ -60,8 +55,7 @@ test "scatter doesn't make ramps of the level ground beside a sound run" {
 test "on rounded heights, a landing resets the rise" {
   report = inspected(surveyed(two_runs(72.0), [0.5], :rounded(0.1)))
   expect report.findings.is_empty()
-  expect report.layout.parts.map(part => part.kind.name).join(" ")
-    == "walkway landing ramp_up landing ramp_up landing walkway"
+  expect kinds_of_parts(report) == "walkway landing ramp_up landing ramp_up landing walkway"
   expect report.layout.ramps.map(ramp => is_near(ramp.rise, 18.0, 0.25)) == [true, true]
 }
 
@@ -82,22 +76,22 @@ test "scatter doesn't make a landing of a flat that's 4 in too short" {
 }
 
 test "on exact heights, a flat is measured to the inch" {
-  expect inspected(surveyed(two_runs(60.0), [1.0], :exact)).findings.is_empty()
-  found = inspected(surveyed(two_runs(59.0), [1.0], :exact)).findings
-  expect found.map(one => (one.kind, one.worst))
+  expect found(surveyed(two_runs(60.0), [1.0], :exact)).is_empty()
+  findings = found(surveyed(two_runs(59.0), [1.0], :exact))
+  expect findings.map(one => (one.kind, one.worst))
     == [(:tall_ramp, 36 * inch), (:short_landing, 59 * inch)]
 }
 
 test "scatter doesn't carry a ramp on past the step at its top" {
   corners = [(0.0, 0.0), (360.0, 27.0), (361.0, 33.0), (440.0, 33.0)]
-  found = inspected(surveyed(corners, [1.0], :added([0.0, -0.04, 0.04]))).findings
-  expect found.map(finding => finding.kind) == [Kind.step]
+  findings = found(surveyed(corners, [1.0], :added([0.0, -0.04, 0.04])))
+  expect findings.map(finding => finding.kind) == [Kind.step]
 }
 
 test "scatter doesn't pass off a hollow as the foot of a ramp" {
   corners = [(0.0, 0.0), (60.0, 0.0), (67.0, -0.5), (74.0, 0.0), (140.0, 0.0)]
-  found = inspected(surveyed(corners, [1.0], :added([0.04, 0.0, 0.0]))).findings
-  expect found.any(one => one.kind == :hollow and one.span.has(67 * inch))
+  findings = found(surveyed(corners, [1.0], :added([0.04, 0.0, 0.0])))
+  expect findings.any(one => one.kind == :hollow and one.span.has(67 * inch))
 }
 
 // Level ground, a run, a flat, another run, and level ground again.
@@ -124,9 +118,11 @@ test "rounding and scatter don't hide a lip, a step or a hollow" (seed: u32) {
     (30.0, 0.0), (sheer, 0.5 * way), (30.0, 0.0), (6.5, -0.4), (1.0, 0.0), (6.5, 0.4), (30.0, 0.0),
     (sheer, 6.0 * way), (70.0, 0.0), (30.0, 2.1), (sheer, -0.5 * way), (30.0, 2.1),
   ])
-  found = inspected(any_survey(edit rng, corners)).findings
+  findings = found(any_survey(edit rng, corners))
   for (kind, station) in [(Kind.lip, 30.0), (:hollow, 67.0), (:step, 104.0), (:lip, 204.0)] {
-    expect found.any(one => one.kind == kind and one.span.overlaps(span(station, station + 0.01)))
+    expect findings.any(
+      one => one.kind == kind and one.span.overlaps(span(station, station + 0.01))
+    )
   }
 }
 
@@ -224,7 +220,7 @@ test "on uneven heights, 99 hollows of 100 are found, though their sides are nea
       route_of(edit rng, [(30.0, 0.0), (side, -depth), (1.0, 0.0), (side, depth), (30.0, 0.0)])
     ground = surveyed(corners, any_spacings(edit rng), any_flaw(edit rng))
     if not is_uneven_near(ground, inches(corners[2].0)) { continue }
-    if not inspected(ground).findings.any(one => one.kind == :hollow) { misses += 1 }
+    if not found(ground).any(one => one.kind == :hollow) { misses += 1 }
   }
 
   expect misses <= 5
@@ -235,7 +231,7 @@ fn expect_sound_foot(seed: u32) {
   slope = between(edit rng, 0.065, 0.083) * one_of(edit rng, [1.0, -1.0])
   length = one_of(edit rng, [between(edit rng, 16.0, 24.0), 60.0])
   corners = route_of(edit rng, [(30.0, 0.0), (length, length * slope), (30.0, 0.0)])
-  expect inspected(any_survey(edit rng, corners)).findings.all(one => one.kind == :steep_slope)
+  expect found(any_survey(edit rng, corners)).all(one => one.kind == :steep_slope)
 }
 
 test "the foot of a sound ramp is no hollow, however short the ramp" (seed: u32) {
@@ -260,5 +256,5 @@ test "on uneven heights, a short ramp's foot excuses no more than the tilt that 
     (0.0001, -6.0),
     (12.0, 0.0),
   ])
-  expect inspected(any_survey(edit rng, corners)).findings.any(one => one.kind == :hollow)
+  expect found(any_survey(edit rng, corners)).any(one => one.kind == :hollow)
 }
