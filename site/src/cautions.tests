@@ -1,6 +1,6 @@
 import test_tabs { BrowserTab, css, open_tab }
 import ./rules/profile { Profile }
-import ./rules/surfaces { surface, surveyed }
+import ./rules/surfaces { surface, surveyed, two_runs }
 import ./steps { enter, file_of, paste_route, rows }
 
 with test_tabs
@@ -13,20 +13,9 @@ fn open_survey(ground: Profile) -> BrowserTab {
 
 fn cautions(tab: BrowserTab) -> List<Text> { tab.texts(css(".caution")) }
 
-fn two_runs(flat: F64, spacing: F64) -> Profile {
-  corners = [
-    (0.0, 0.0),
-    (100.0, 0.0),
-    (340.0, 18.0),
-    (340.0 + flat, 18.0),
-    (580.0 + flat, 36.0),
-    (680.0 + flat, 36.0),
-  ]
-  surveyed(corners, [spacing], :exact)
-}
-
 test "a landing that's too close to call gets a caution, and no finding" {
-  tab = open_survey(each(two_runs(58.0, 4.0), two_runs(60.0, 1.0)))
+  (flat, spacing) = each((58.0, 4.0), (60.0, 1.0))
+  tab = open_survey(surveyed(two_runs(flat), [spacing], :exact))
   expect tab.is_visible("No findings")
   expect cautions(tab) == [
     "These heights can't settle whether the landing from 28.33 ft to 33.33 ft is long enough. "
@@ -35,7 +24,8 @@ test "a landing that's too close to call gets a caution, and no finding" {
 }
 
 test "a landing with two spacings to spare gets none" {
-  tab = open_survey(each(two_runs(68.0, 4.0), two_runs(62.0, 1.0)))
+  (flat, spacing) = each((68.0, 4.0), (62.0, 1.0))
+  tab = open_survey(surveyed(two_runs(flat), [spacing], :exact))
   expect tab.is_visible("No findings") and cautions(tab).is_empty()
 }
 

@@ -1,10 +1,8 @@
-import test_tabs { BrowserTab, css, open_tab }
+import test_tabs { css, open_tab }
 import ./settings { Field }
-import ./steps { enter, gauge, open_route, position, ramp, rows, walkway }
+import ./steps { enter, gauge, kinds, open_route, position, ramp, rows, walkway }
 
 with test_tabs
-
-fn kinds(tab: BrowserTab) -> List<Text> { tab.texts(css("#findings .row-link")) }
 
 test "once the flat is long enough to be a landing, it resets the rise" {
   tab = open_route(ramp)

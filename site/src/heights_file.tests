@@ -13,10 +13,12 @@ test "commas, tabs, semicolons and spaces all separate columns" {
   expect read_heights(text, :feet, :inches).points == [point(0.0, 0.0), point(6.0, -1.25)]
 }
 
-fn problem_with(text: Str) -> Text {
-  _ = read_heights(text, :feet, :inches) catch problem { return problem.message }
+fn problem_in(text: Str, station_unit: Unit, height_unit: Unit) -> Text {
+  _ = read_heights(text, station_unit, height_unit) catch problem { return problem.message }
   "none"
 }
+
+fn problem_with(text: Str) -> Text { problem_in(text, :feet, :inches) }
 
 test "a mistake is refused, with its line" {
   expect problem_with("x,z\n0,0\n\n1,abc") == "Line 4 has “abc” where a number should be."
@@ -107,11 +109,6 @@ test "each separator goes with each decimal mark, with or without headings" {
 test "a third column isn't taken for decimals" {
   expect problem_with(each("1, 0, 0\n2, 1, 1", "1, 0,0\n2, 1,1"))
     == "Line 1 should have two columns, a distance and a height."
-}
-
-fn problem_in(text: Str, station_unit: Unit, height_unit: Unit) -> Text {
-  _ = read_heights(text, station_unit, height_unit) catch problem { return problem.message }
-  "none"
 }
 
 test "commas that could mark thousands are refused, at the first line that has one" {

@@ -1,19 +1,17 @@
-import test_tabs { BrowserTab, css }
+import test_tabs { css }
 import ./rules/streets { block }
-import ./steps { add_mark, enter, gauge, marked_block, open_route, rows }
+import ./steps { add_mark, enter, gauge, kinds, marked_block, open_route, rows }
 
 with test_tabs
 
-const block_marks: List<Text> = [
+const rows_of_block: List<Text> = [
   "Crossing | 0.00 ft | 17.00 ft | – | at most 5% | ",
   "Along a street | 30.00 ft | 130.00 ft | 7% | at most 7% | ",
 ]
 
-fn kinds(tab: BrowserTab) -> List<Text> { tab.texts(css("#findings .row-link")) }
-
 test "marks clear a sound block and rename its parts, and removing them brings its findings back" {
   tab = marked_block()
-  expect tab.is_visible("No findings") and rows(tab, "marks") == block_marks
+  expect tab.is_visible("No findings") and rows(tab, "marks") == rows_of_block
   tab.click("Parts of the route")
   expect rows(tab, "parts") == [
     "Crossing | 0.00 ft | 17.00 ft | 204.00 in | 2.24% | -4.56 in | –",
@@ -49,7 +47,7 @@ test "typed ends move to the ramps', and a mark that's refused says why and chan
   ] {
     add_mark(tab, from, to, grade: grade)
     expect tab.texts(css(".mark-form [role=alert]")) == ["That wasn't saved. {reason}"]
-    expect rows(tab, "marks") == block_marks
+    expect rows(tab, "marks") == rows_of_block
     tab.click("Cancel")
   }
 
@@ -134,5 +132,5 @@ test "an edit that's refused at Enter says why, and one that isn't a number chan
   tab.type("End of the mark", "10")
   tab.type("Start of the mark", "near")
   tab.click("Save the mark")
-  expect tab.is_visible("Save the mark") and rows(tab, "marks") == block_marks
+  expect tab.is_visible("Save the mark") and rows(tab, "marks") == rows_of_block
 }

@@ -83,6 +83,9 @@ pub fn ruler(tab: BrowserTab) -> Text {
 // Two runs with a flat of 48 in between them. The second rises 15 in along 150, which is 10%.
 pub const ramp = [(0.0, 0.0), (240.0, 18.0), (288.0, 18.0), (438.0, 33.0), (510.0, 33.0)]
 
+// The kind of each finding in the list.
+pub fn kinds(tab: BrowserTab) -> List<Text> { tab.texts(css("#findings .row-link")) }
+
 // Each row of a table, with bars between its cells.
 pub fn rows(tab: BrowserTab, id: Str) -> List<Text> {
   columns = tab.count(css("#{id} thead th"))

@@ -7,7 +7,7 @@ import ./geometry { Span, inch }
 import ./inspection { Inspection, inspect }
 import ./layout { Layout }
 import ./limits { Limits }
-import ./lots { any_dip, any_run, any_survey, between, on_grade, one_of, route_of }
+import ./lots { any_dip, any_route_of, any_run, any_survey, between, on_grade, one_of }
 import ./marking { Entry, enter }
 import ./marks { Marks }
 import ./naming { named_parts }
@@ -70,7 +70,7 @@ test "nor have those with a tight corner at each end, and they get no caution" (
 }
 
 // Ramps, flats, lips, steps and dips, in any order.
-fn any_route(edit rng: Rng) -> Profile {
+fn any_jumble(edit rng: Rng) -> Profile {
   var stretches: List<(F64, F64)> = [(30.0, 0.0)]
   for _ in 0..12 {
     stretches.append(match rng.below(6) {
@@ -81,7 +81,7 @@ fn any_route(edit rng: Rng) -> Profile {
     })
   }
 
-  corners = route_of(edit rng, stretches)
+  corners = any_route_of(edit rng, stretches)
   if rng.below(2) == 0 { surface(corners) } else { any_survey(edit rng, corners) }
 }
 
@@ -105,7 +105,7 @@ data Drawn { ground: Profile, entered: Limits, all: Marks, plain: Inspection, ma
 
 fn drawn(seed: u32, curb_limits: [Int] = [12, 48, 60, 100, 200]) -> Drawn {
   var rng = random.new(seed)
-  ground = any_route(edit rng)
+  ground = any_jumble(edit rng)
   entered = Limits {
     straightedge: one_of(edit rng, [12, 24, 72]) * inch,
     max_rise: 4 * inch,

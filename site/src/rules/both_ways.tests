@@ -5,7 +5,9 @@ import ./answers { citation, cited, found }
 import ./findings { Finding }
 import ./geometry { Span, inch }
 import ./limits { Limits }
-import ./lots { any_dip, any_run, any_spacings, any_survey, between, on_grade, one_of, route_of }
+import ./lots {
+  any_dip, any_route_of, any_run, any_spacings, any_survey, between, on_grade, one_of,
+}
 import ./profile { Profile }
 import ./reading { read_all }
 import ./straightedge { Straightedge }
@@ -25,7 +27,7 @@ fn expect_same_findings(ground: Profile, entered: Limits = Limits {}) {
 }
 
 // Flats of any length and grade, with ramps, lips, steps and perhaps dips between them.
-fn any_route(edit rng: Rng, has_dips: Bool) -> List<(F64, F64)> {
+fn any_flats_and_runs(edit rng: Rng, has_dips: Bool) -> List<(F64, F64)> {
   var stretches = List<(F64, F64)>()
   for _ in 0..rng.between(2, 6) {
     grade = one_of(edit rng, [0.0, between(edit rng, -0.04, 0.04)])
@@ -40,7 +42,7 @@ fn any_route(edit rng: Rng, has_dips: Bool) -> List<(F64, F64)> {
     })
   }
 
-  route_of(edit rng, stretches + [(30.0, 0.0)])
+  any_route_of(edit rng, stretches + [(30.0, 0.0)])
 }
 
 fn any_limits(edit rng: Rng) -> Limits {
@@ -78,7 +80,7 @@ test "on exact heights, ramps, flats, lips and steps have the same findings from
   seed: u32,
 ) {
   var rng = random.new(seed)
-  corners = any_route(edit rng, false)
+  corners = any_flats_and_runs(edit rng, false)
   expect_same_findings(
     surveyed(corners, any_spacings(edit rng), :exact),
     entered: any_limits(edit rng),
@@ -90,7 +92,7 @@ test "on exact heights, 999 of 1,000 routes with dips have the same findings fro
   set_time_limit(120s)
   var rng = random.new(1), misses = 0
   for _ in 0..1000 {
-    corners = any_route(edit rng, true)
+    corners = any_flats_and_runs(edit rng, true)
     (ground, entered) = (surveyed(corners, any_spacings(edit rng), :exact), any_limits(edit rng))
     (forward, backward) = (found(ground, entered: entered), found_backward(ground, entered))
     expect are_alike(forward, backward, 0)
@@ -106,7 +108,7 @@ test "on rounded or scattered heights, 99 routes of 100 have the same findings, 
   var rng = random.new(1), misses = 0
   entered = Limits { max_rise: 6 * inch }
   for _ in 0..1000 {
-    corners = any_route(edit rng, true)
+    corners = any_flats_and_runs(edit rng, true)
     ground = any_survey(edit rng, corners)
     if not are_alike(found(ground, entered: entered), found_backward(ground, entered), 3 * inch) {
       misses += 1

@@ -1,18 +1,12 @@
-import random { Rng }
+import random
 import ./layout { Layout }
-import ./lots { any_run, any_spacings, any_survey, between, one_of, route_of }
+import ./lots { any_spacings, any_survey, any_two_runs, between, one_of }
 import ./marks { Mark }
 import ./streets { corner, corner_marks, crossing, graded, marks_of, street, stretch }
-import ./surfaces { inches, span, sparse, surface, surveyed }
+import ./surfaces { inches, route_of, span, sparse, surface, surveyed }
 
-fn close_on(ground: Profile) -> List<Span> {
-  cautioned_landings(ground, Layout(ground, Limits {}).parts, Marks(), Limits {})
-}
-
-// Level ground, a run, a flat, another run, and level ground again.
-fn any_two_runs(edit rng: Rng, flat: F64) -> List<(F64, F64)> {
-  (first, second) = (any_run(edit rng), any_run(edit rng))
-  route_of(edit rng, [(30.0, 0.0), first, (flat, 0.0), second, (30.0, 0.0)])
+fn close_on(ground: Profile, all: [Mark] = [], entered: Limits = Limits {}) -> List<Span> {
+  cautioned_landings(ground, Layout(ground, entered).parts, marks_of(all), entered)
 }
 
 fn passes_silently(ground: Profile) -> Bool {
@@ -43,8 +37,7 @@ test "nor does one on rounded or scattered heights, in 998 surveys of 1,000" {
 
 // Two runs, with these stretches between them. The first ends at 40 in.
 fn between_runs(stretches: [(F64, F64)]) -> List<(F64, F64)> {
-  var rng = random.new(1)
-  route_of(edit rng, [(40.0, 3.0)][..] + stretches + [(40.0, 3.0)])
+  route_of([(40.0, 3.0)][..] + stretches + [(40.0, 3.0)])
 }
 
 test "on uneven heights, a landing needs 4 in to spare" {
@@ -126,17 +119,13 @@ test "a close landing is cautioned only if it's needed, and then even inside a m
   }
 }
 
-fn close_with(ground: Profile, all: [Mark], entered: Limits = Limits {}) -> List<Span> {
-  cautioned_landings(ground, Layout(ground, entered).parts, marks_of(all), entered)
-}
-
 test "a curb ramp's landing is cautioned by its own limit" {
   for (limit, flat, count) in [
     (48, 47.0, 0), (48, 48.0, 1), (48, 49.0, 1), (48, 50.0, 0), (48, 54.0, 0), (48, 60.0, 0),
     (72, 60.0, 0), (72, 72.0, 1), (72, 74.0, 0),
   ] {
     entered = Limits { min_curb_landing: limit * inch }
-    expect close_with(surface(corner(flat: flat)), corner_marks(flat: flat), entered: entered)
+    expect close_on(surface(corner(flat: flat)), all: corner_marks(flat: flat), entered: entered)
       == List.filled(count, span(288.0, 288.0 + flat))
   }
 }
@@ -144,13 +133,13 @@ test "a curb ramp's landing is cautioned by its own limit" {
 test "on uneven heights, it needs 4 in to spare over that" {
   for (flat, count) in [(51.0, 1), (52.0, 0)] {
     ground = surveyed(corner(flat: flat), [1.0], :added([0.0, 0.02]))
-    expect close_with(ground, corner_marks(flat: flat)).size == count
+    expect close_on(ground, all: corner_marks(flat: flat)).size == count
   }
 }
 
 test "a flat that needs a landing at both ends is cautioned by the greater limit" {
   for (flat, count) in [(48.0, 0), (60.0, 1)] {
-    expect close_with(surface(between_runs([(flat, 0.0)])), [crossing(0.0, 1.0)]).size == count
+    expect close_on(surface(between_runs([(flat, 0.0)])), all: [crossing(0.0, 1.0)]).size == count
   }
 }
 
@@ -161,6 +150,6 @@ test "a curb ramp's landing beyond a step hides a close one only if it surely re
 
     // The first excuses the step, so the second flat is only held to 48 in.
     all = [crossing(101.0 / 12.0, 102.0 / 12.0), crossing(end - 1.0, end)]
-    expect close_with(ground, all) == List.filled(count, span(40.0, 100.0))
+    expect close_on(ground, all: all) == List.filled(count, span(40.0, 100.0))
   }
 }

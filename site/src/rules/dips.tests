@@ -8,7 +8,7 @@ import ./geometry { Span, inch }
 import ./inspection { Inspection }
 import ./layout { Layout }
 import ./limits { Limits }
-import ./lots { any_dip, any_run, any_survey, between, on_grade, one_of, route_of }
+import ./lots { any_dip, any_route_of, any_run, any_survey, between, either_way, on_grade, one_of }
 import ./profile { Profile }
 import ./reading { read_all }
 import ./surfaces { inches, span, surface, surveyed }
@@ -25,7 +25,7 @@ fn walkway(grade: F64, depth: F64, fall: F64, climb: F64) -> List<(F64, F64)> {
 }
 
 // Two runs of 18 in, with a dip of 0.6 in on the flat between them.
-fn two_runs(flat: F64, dip_at: F64) -> Profile {
+fn dip_between_runs(flat: F64, dip_at: F64) -> Profile {
   surface([
     (0.0, 0.0), (100.0, 0.0), (340.0, 18.0), (dip_at, 18.0), (dip_at + 4.0, 17.4),
     (dip_at + 12.0, 18.0), (340.0 + flat, 18.0), (580.0 + flat, 36.0), (680.0 + flat, 36.0),
@@ -52,14 +52,14 @@ test "a dip on a grade calls for no landing, on exact heights or rounded ones" {
 }
 
 test "a dip doesn't cut a landing in two" {
-  report = inspected(two_runs(72.0, 370.0))
+  report = inspected(dip_between_runs(72.0, 370.0))
   expect kinds_of_parts(report) == "walkway landing ramp_up landing ramp_up landing walkway"
   expect report.layout.ramps.size == 2 and report.layout.parts[3].span == span(340.0, 412.0)
   expect in_hundredths(report) == [(:hollow, 60)] and report.findings[0].span == span(370.0, 382.0)
 }
 
 test "a short flat with a dip in it is one short flat, and doesn't reset the rise" {
-  report = inspected(two_runs(48.0, 358.0))
+  report = inspected(dip_between_runs(48.0, 358.0))
   expect in_hundredths(report) == [(:tall_ramp, 3600), (:short_landing, 4800), (:hollow, 60)]
   expect report.findings[2].span == span(358.0, 370.0)
 }
@@ -79,7 +79,7 @@ fn any_width(edit rng: Rng) -> F64 { F64(one_of(edit rng, [48, rng.between(4, 48
 fn any_side(edit rng: Rng) -> F64 { F64(one_of(edit rng, [12, rng.between(12, 40), 130])) }
 
 // What a flat may end at: the route's end, a step, or a ramp that goes up or down.
-fn any_end(edit rng: Rng) -> List<(F64, F64)> {
+fn any_end_of_flat(edit rng: Rng) -> List<(F64, F64)> {
   match rng.below(4) {
     0 => []
     1 => [(1.0, one_of(edit rng, [6.0, -6.0]))]
@@ -91,11 +91,11 @@ test "on exact heights, a route has the same parts with a dip as without it" (se
   var rng = random.new(seed)
   for _ in 0..20 {
     (width, grade) = (any_width(edit rng), one_of(edit rng, [0.0, between(edit rng, -0.04, 0.04)]))
-    before = any_end(edit rng) + on_grade([(any_side(edit rng), 0.0)], grade)
-    after = on_grade([(any_side(edit rng), 0.0)], grade) + any_end(edit rng)
+    before = any_end_of_flat(edit rng) + on_grade([(any_side(edit rng), 0.0)], grade)
+    after = on_grade([(any_side(edit rng), 0.0)], grade) + any_end_of_flat(edit rng)
     dip = any_dip(edit rng, width, one_of(edit rng, [2.0, between(edit rng, 0.05, 2.0)]))
     parts = [dip, [(width, 0.0)]].map(middle => {
-      corners = route_of(edit rng, before + on_grade(middle, grade) + after)
+      corners = any_route_of(edit rng, before + on_grade(middle, grade) + after)
       Layout(surveyed(corners, [0.5], :exact), Limits {}).parts
     })
 
@@ -120,7 +120,7 @@ test "a gap over the limit in a dip is a hollow, unless a lip or a step is liste
   var rng = random.new(seed)
   dip = any_dip(edit rng, any_width(edit rng), between(edit rng, 0.2, 2.0))
   stretches = [(any_side(edit rng), 0.0)] + dip + [(any_side(edit rng), 0.0)]
-  corners = route_of(edit rng, on_grade(stretches, between(edit rng, -0.04, 0.04)))
+  corners = any_route_of(edit rng, on_grade(stretches, between(edit rng, -0.04, 0.04)))
   expect_gaps_listed(surveyed(corners, [1.0], :exact))
 }
 
@@ -135,7 +135,7 @@ test "in 998 surveys of 1,000, a walkway with a dip is one walkway, and its gaps
     dip = any_dip(edit rng, between(edit rng, 4.0, 48.0), between(edit rng, 0.2, surely_shallow))
     stretches = [(any_side(edit rng) + 1.0, 0.0)] + dip + [(any_side(edit rng) + 1.0, 0.0)]
     grade = one_of(edit rng, [0.0, between(edit rng, -0.03, 0.03)])
-    ground = any_survey(edit rng, route_of(edit rng, on_grade(stretches, grade)))
+    ground = any_survey(edit rng, any_route_of(edit rng, on_grade(stretches, grade)))
     if Layout(ground, Limits {}).parts.size > 1 { misses += 1 } else { expect_gaps_listed(ground) }
   }
 
@@ -149,7 +149,7 @@ fn any_dipped_flat(edit rng: Rng, flat: F64, deepest: F64) -> Layout {
   stretches = [(30.0, 0.0), any_run(edit rng), (before, 0.0)]
     + any_dip(edit rng, width, between(edit rng, 0.2, deepest))
     + [(flat - width - before, 0.0), any_run(edit rng), (30.0, 0.0)]
-  Layout(any_survey(edit rng, route_of(edit rng, stretches)), Limits {})
+  Layout(any_survey(edit rng, any_route_of(edit rng, stretches)), Limits {})
 }
 
 test "with a dip in it, a flat that's 4 in too short never resets the rise" (seed: u32) {
@@ -243,7 +243,7 @@ test "wider and deeper sags, humps and changes of level aren't dips, in a flat o
     riser = [(1.0, 6.0), (12.0, 0.0)]
     stretches =
       riser.reversed() + [(any_side(edit rng), 0.0)] + middle + [(any_side(edit rng), 0.0)] + riser
-    ground = surveyed(route_of(edit rng, on_grade(stretches, grade)), [1.0], :exact)
+    ground = surveyed(any_route_of(edit rng, on_grade(stretches, grade)), [1.0], :exact)
     expect find_dips(ground, find_faces(ground), Limits {}).is_empty()
   }
 }
@@ -259,7 +259,8 @@ test "scatter doesn't make a dip of a short ramp, so two short flats don't add u
     (rise, slope) = (between(edit rng, 1.5, 2.0), between(edit rng, 0.065, 0.2))
     flats = List.filled_by(2, _ => (between(edit rng, 12.0, 56.0), 0.0))
     short = (rise / slope, rise * one_of(edit rng, [1.0, -1.0]))
-    corners = route_of(edit rng, [any_run(edit rng), flats[0], short, flats[1], any_run(edit rng)])
+    corners =
+      any_route_of(edit rng, [any_run(edit rng), flats[0], short, flats[1], any_run(edit rng)])
     expect Layout(any_survey(edit rng, corners), Limits {}).ramps.size == 1
   }
 }
@@ -289,7 +290,7 @@ test "wherever a dip is, it changes no part's row in the list of parts" (seed: u
   after = F64(rng.between(12, 80))
   rows = [any_dip(edit rng, width, between(edit rng, 0.25, 2.0)), [(width, 0.0)]].map(middle => {
     stretches = on_grade([(130.0, 0.0)] + middle + [(after, 0.0)], grade) + [(40.0, 3.0)]
-    ground = surveyed(route_of(edit rng, stretches), [1.0], :exact)
+    ground = surveyed(any_route_of(edit rng, stretches), [1.0], :exact)
     divided = Layout(ground, Limits {})
     part_rows(ground, divided, divided.parts, divided.ramps)
   })
@@ -304,8 +305,8 @@ test "on exact heights, the walkway may change its grade a few inches from a dip
   var rng = random.new(seed)
   dip = any_dip(edit rng, any_width(edit rng), between(edit rng, 0.3, 2.0))
   onward = [(F64(rng.between(2, 20)), 0.0), (80.0, 80.0 * between(edit rng, -0.02, 0.02))]
-  ground = surveyed(route_of(edit rng, [(100.0, 0.0)] + dip + onward), [1.0], :exact)
-  expect Layout(one_of(edit rng, [ground, ground.reversed()]), Limits {}).parts.size == 1
+  ground = surveyed(any_route_of(edit rng, [(100.0, 0.0)] + dip + onward), [1.0], :exact)
+  expect Layout(either_way(edit rng, ground), Limits {}).parts.size == 1
 }
 
 test "a sag with a lip in both its sides isn't a dip, since neither gives a line" {
@@ -336,7 +337,8 @@ test "a short ramp isn't a dip, though the flat below it rises again" {
   })
 
   short = (rise / slope, rise * one_of(edit rng, [1.0, -1.0]))
-  corners = route_of(edit rng, [any_run(edit rng), flats[0], short, flats[1], any_run(edit rng)])
+  corners =
+    any_route_of(edit rng, [any_run(edit rng), flats[0], short, flats[1], any_run(edit rng)])
   ground = any_survey(edit rng, corners)
   expect Layout(ground, Limits {}).dips.is_empty()
   expect Layout(ground.reversed(), Limits {}).dips.is_empty()
@@ -365,16 +367,12 @@ fn any_stub(edit rng: Rng, most: F64) -> List<(F64, F64)> {
   if length == 0.0 { [] } else { [(length, length * grade)] }
 }
 
-fn either_way(edit rng: Rng, ground: Profile) -> Profile {
-  one_of(edit rng, [ground, ground.reversed()])
-}
-
 test "on exact heights, a dip near either end is walkway, and its gaps are listed" (seed: u32) {
   var rng = random.new(seed)
   dip = any_dip(edit rng, any_width(edit rng), between(edit rng, 0.2, 2.0))
   grade = one_of(edit rng, [0.0, between(edit rng, -0.04, 0.04)])
   stretches = on_grade([(any_side(edit rng), 0.0)] + dip, grade) + any_stub(edit rng, grade)
-  ground = either_way(edit rng, surveyed(route_of(edit rng, stretches), [0.5], :exact))
+  ground = either_way(edit rng, surveyed(any_route_of(edit rng, stretches), [0.5], :exact))
   expect Layout(ground, Limits {}).parts.size == 1
   expect_gaps_listed(ground)
 }
@@ -387,7 +385,7 @@ test "in 97 surveys of 100, so is one on rounded or scattered heights" {
     dip = any_dip(edit rng, between(edit rng, 4.0, 48.0), between(edit rng, 0.2, surely_shallow))
     stretches = [(any_side(edit rng) + 1.0, 0.0)] + dip + [(between(edit rng, 1.0, 12.0), 0.0)]
     grade = one_of(edit rng, [0.0, between(edit rng, -0.03, 0.03)])
-    corners = route_of(edit rng, on_grade(stretches, grade))
+    corners = any_route_of(edit rng, on_grade(stretches, grade))
     ground = any_survey(edit rng, corners)
     turned = either_way(edit rng, ground)
     if Layout(turned, Limits {}).parts.size > 1 { misses += 1 } else { expect_gaps_listed(turned) }
@@ -402,7 +400,7 @@ test "a ramp near either end stays a ramp, however its heights are measured" (se
     (rise, slope) = (between(edit rng, 1.5, 2.5), between(edit rng, 0.065, 0.2))
     short = (rise / slope, rise * one_of(edit rng, [1.0, -1.0]))
     stretches = [(any_side(edit rng), 0.0), short][..] + any_stub(edit rng, 0.0)
-    corners = route_of(edit rng, stretches)
+    corners = any_route_of(edit rng, stretches)
     ground = any_survey(edit rng, corners)
     expect Layout(either_way(edit rng, ground), Limits {}).ramps.size == 1
   }

@@ -3,7 +3,7 @@ import random { Rng }
 import ./answers { found }
 import ./findings { Finding, Kind }
 import ./limits { Limits }
-import ./lots { any_spacings, between, one_of, route_of, with_domes }
+import ./lots { any_route_of, any_spacings, between, one_of, with_domes }
 import ./profile { Profile }
 import ./streets { crossing, graded }
 import ./surfaces { Flaw, flawed, inches, raised, rough, span, surveyed }
@@ -121,7 +121,7 @@ test "samples fit a band just if none is further than that from the line of two 
 }
 
 // A street, a gutter, a ramp with its foot at 96 in, and a landing.
-fn any_curb_ramp(edit rng: Rng, spacings: [F64]) -> Profile {
+fn any_ramp_from_gutter(edit rng: Rng, spacings: [F64]) -> Profile {
   (gutter, ramp) = (between(edit rng, 24.0, 36.0), between(edit rng, 36.0, 84.0))
   stretches = [
     (96.0 - gutter, -0.02 * (96.0 - gutter)),
@@ -130,7 +130,7 @@ fn any_curb_ramp(edit rng: Rng, spacings: [F64]) -> Profile {
     (66.0, 0.66),
   ]
 
-  surveyed(route_of(edit rng, stretches), spacings, :exact)
+  surveyed(any_route_of(edit rng, stretches), spacings, :exact)
 }
 
 // Errors that put two heights out from each other by up to `spread`.
@@ -156,7 +156,8 @@ test "no sound ramp has a hollow, if its domes and errors are within the limit" 
   var rng = random.new(seed)
   deepest = one_of(edit rng, [0.25, 0.25, between(edit rng, 0.25, 0.5)])
   entered = Limits { max_gap: inches(deepest) }
-  plain = any_curb_ramp(edit rng, [one_of(edit rng, [0.25, 0.5, between(edit rng, 0.25, 0.5)])])
+  plain =
+    any_ramp_from_gutter(edit rng, [one_of(edit rng, [0.25, 0.5, between(edit rng, 0.25, 0.5)])])
   from = one_of(edit rng, [96.0, between(edit rng, 96.0, 104.0), between(edit rng, 96.0, 120.0)])
   ground = any_domed_survey(edit rng, plain, from, deepest: deepest)
   expect hollows(ground, entered: entered) == []
@@ -169,7 +170,7 @@ test "nor do 998 of 1,000 with heights up to 1 in apart, and domes that may be i
   var rng = random.new(1), misses = 0
   for _ in 0..1000 {
     spacings: List<F64> = if rng.below(2) == 0 { [1.0] } else { any_spacings(edit rng) }
-    plain = any_curb_ramp(edit rng, spacings)
+    plain = any_ramp_from_gutter(edit rng, spacings)
     from = one_of(edit rng, [96.0, between(edit rng, 76.0, 120.0)])
     if not hollows(any_domed_survey(edit rng, plain, from)).is_empty() { misses += 1 }
   }
@@ -181,7 +182,7 @@ test "nor do 998 of 1,000 with heights up to 1 in apart, and domes that may be i
 test "a real hollow is cited, anywhere from the gutter to the foot itself" (seed: u32) {
   var rng = random.new(seed)
   (bottom, half) = (between(edit rng, 80.0, 96.0), between(edit rng, 7.0, 12.0))
-  plain = any_curb_ramp(edit rng, any_spacings(edit rng))
+  plain = any_ramp_from_gutter(edit rng, any_spacings(edit rng))
   cut = hollowed(plain, bottom - half, bottom + half, between(edit rng, 0.5, 0.65))
   ground = any_domed_survey(edit rng, cut, one_of(edit rng, [96.0, between(edit rng, 96.0, 104.0)]))
   expect found(ground).any(one => match one.kind {

@@ -6,12 +6,12 @@ import ./faces { find_faces }
 import ./geometry { inch }
 import ./layout { Layout }
 import ./limits { Limits }
-import ./lots { any_survey, between, one_of, route_of, with_domes }
+import ./lots { any_route_of, any_survey, between, one_of, with_domes }
 import ./marks { Marks }
 import ./naming { named_parts }
 import ./profile { Profile }
 import ./streets { corner, corner_marks, marks_of }
-import ./surfaces { inches, raised, span, surface, surveyed }
+import ./surfaces { inches, raised, route_of, span, surface, surveyed }
 
 fn level_with_domes() -> Profile {
   level = surveyed([(0.0, 0.0), (264.0, 0.0)], [0.5], :exact)
@@ -50,7 +50,7 @@ fn doubt(ground: Profile, most: F64) -> F64 {
   if ground.piece(0).run() > inch / 2 { most } else { 0.0 }
 }
 
-fn any_slope(edit rng: Rng) -> F64 {
+fn any_ramp_slope(edit rng: Rng) -> F64 {
   between(edit rng, 0.065, 0.1) * one_of(edit rng, [1.0, -1.0])
 }
 
@@ -62,10 +62,10 @@ fn any_flat(edit rng: Rng, length: F64) -> (F64, F64) {
 fn any_curb_ramp(edit rng: Rng, spacing: F64) -> Profile {
   stretches = [
     any_flat(edit rng, 80.0),
-    (72.0, 72.0 * any_slope(edit rng)),
+    (72.0, 72.0 * any_ramp_slope(edit rng)),
     any_flat(edit rng, 80.0),
   ]
-  surveyed(route_of(edit rng, stretches), [spacing], :exact)
+  surveyed(any_route_of(edit rng, stretches), [spacing], :exact)
 }
 
 // Where 2 ft of domes begin, which is often at a corner of that ramp or across one.
@@ -130,8 +130,8 @@ test "a lip beside domes is cited at its own height, and makes no ramp" (seed: u
 test "wherever domes are, a flat that's too short never resets the rise" (seed: u32) {
   var rng = random.new(seed)
   for _ in 0..5 {
-    runs = List.filled_by(2, _ => (48.0, 48.0 * any_slope(edit rng)))
-    corners = route_of(edit rng, [runs[0], any_flat(edit rng, 59.0), runs[1]])
+    runs = List.filled_by(2, _ => (48.0, 48.0 * any_ramp_slope(edit rng)))
+    corners = any_route_of(edit rng, [runs[0], any_flat(edit rng, 59.0), runs[1]])
     var ground = surveyed(corners, [any_spacing(edit rng)], :exact)
     for corner in [48.0, 107.0] {
       from = corner - one_of(edit rng, [0.0, 24.0, between(edit rng, -4.0, 36.0)])
@@ -149,8 +149,8 @@ test "wherever domes are, a flat that's too short never resets the rise" (seed: 
 test "nor does one that's 4 in too short, on any heights" (seed: u32) {
   var rng = random.new(seed)
   for _ in 0..5 {
-    runs = List.filled_by(2, _ => (48.0, 48.0 * any_slope(edit rng)))
-    corners = route_of(edit rng, [runs[0], any_flat(edit rng, 56.0), runs[1]])
+    runs = List.filled_by(2, _ => (48.0, 48.0 * any_ramp_slope(edit rng)))
+    corners = any_route_of(edit rng, [runs[0], any_flat(edit rng, 56.0), runs[1]])
     (exact, from) = (surveyed(corners, [1.0], :exact), between(edit rng, 12.0, 116.0))
     plain = one_of(edit rng, [exact, any_survey(edit rng, corners)])
     expect Layout(with_domes(edit rng, plain, from, from + 24.0, 0.2), Limits {}).ramps.size == 1
@@ -161,7 +161,7 @@ test "a gentle ramp under domes doesn't join two short flats into a landing" (se
   var rng = random.new(seed)
   gentle = (24.0, 24.0 * between(edit rng, 0.06, 0.07))
   stretches = [(40.0, 3.0), (30.0, 0.0), gentle, (30.0, 0.0), (40.0, 3.0)]
-  plain = surveyed(route_of(edit rng, stretches), [any_spacing(edit rng)], :exact)
+  plain = surveyed(any_route_of(edit rng, stretches), [any_spacing(edit rng)], :exact)
   expect Layout(with_domes(edit rng, plain, 70.0, 94.0, 0.2), Limits {}).ramps.size == 1
 }
 
@@ -173,17 +173,15 @@ test "a landing of just 60 in resets the rise, with domes on it or right beside 
 }
 
 test "a run of lips up a slope isn't taken for domes, since the ground never falls" {
-  var rng = random.new(1)
   lips = List.filled_by(12, i => if i % 2 == 0 { (1.0, 0.3) } else { (3.0, 0.0) })
-  ground = surface(route_of(edit rng, [(30.0, 0.0)][..] + lips + [(30.0, 0.0)]))
+  ground = surface(route_of([(30.0, 0.0)][..] + lips + [(30.0, 0.0)]))
   expect find_faces(ground).map(face => face.height) == List.filled(6, inches(0.3))
 }
 
 test "the lips between tilted pavers are all cited, at no less than they rise" {
-  var rng = random.new(1)
   (paver, way) = (each(3.0, 5.0, 6.0, 7.0, 11.0), each(1.0, -1.0))
   pavers = List.filled_by(12, i => if i % 2 == 0 { (1.0, 0.4 * way) } else { (paver, -0.4 * way) })
-  ground = surface(route_of(edit rng, [(30.0, 0.0)][..] + pavers + [(30.0, 0.0)]))
+  ground = surface(route_of([(30.0, 0.0)][..] + pavers + [(30.0, 0.0)]))
   lips = find_faces(ground).filter(face => F64(face.height) * way > F64(inches(0.39)))
   expect lips.size == 6
 }

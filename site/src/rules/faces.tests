@@ -1,5 +1,5 @@
 import random
-import ./lots { any_spacings, between, on_grade, one_of, route_of }
+import ./lots { any_route_of, any_spacings, between, on_grade, one_of }
 import ./surfaces { inches, span, sparse, surface, surveyed }
 
 test "lips and steps are found, up and down" {
@@ -80,7 +80,7 @@ test "on exact heights, a lip that's 1 in 2 or steeper is measured wherever the 
     height = between(edit rng, 0.45, 2.0)
     bevel = (height * between(edit rng, 0.01, 2.0), height * one_of(edit rng, [1.0, -1.0]))
     stretches = [(between(edit rng, 20.0, 21.0), 0.0), bevel, (20.0, 0.0)]
-    corners = route_of(edit rng, on_grade(stretches, between(edit rng, -0.083, 0.083)))
+    corners = any_route_of(edit rng, on_grade(stretches, between(edit rng, -0.083, 0.083)))
     found = find_faces(surveyed(corners, any_spacings(edit rng), :exact))
     expect found.size == 1 and (found[0].height - inches(bevel.1)).abs() <= inch / 8
   }

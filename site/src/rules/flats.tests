@@ -3,8 +3,10 @@ import random { Rng }
 import ./answers { found, starts }
 import ./findings { Kind }
 import ./layout { Layout }
-import ./lots { any_dip, any_run, any_spacings, any_survey, between, on_grade, one_of, route_of }
-import ./surfaces { inches, span, surface, surveyed }
+import ./lots {
+  any_dip, any_route_of, any_run, any_spacings, any_survey, between, either_way, on_grade, one_of,
+}
+import ./surfaces { inches, route_of, span, surface, surveyed }
 
 // Each rib is a rise and then a level tread.
 fn ribs(count: Int, run: F64, rise: F64, tread: F64) -> List<(F64, F64)> {
@@ -12,8 +14,7 @@ fn ribs(count: Int, run: F64, rise: F64, tread: F64) -> List<(F64, F64)> {
 }
 
 fn ground_of(stretches: [(F64, F64)]) -> Profile {
-  var rng = random.new(1)
-  surface(route_of(edit rng, [(30.0, 0.0)] + stretches + [(30.0, 0.0)]))
+  surface(route_of([(30.0, 0.0)] + stretches + [(30.0, 0.0)]))
 }
 
 test "a ramp of 7% that's measured to 1/4 in is still a ramp, and rises too far" {
@@ -86,7 +87,7 @@ test "however coarsely it's rounded, a ramp that's too tall is found, and no mor
 ) {
   var rng = random.new(seed)
   (slope, rise) = (between(edit rng, 0.07, 0.12), one_of(edit rng, [42.0, -42.0]))
-  corners = route_of(edit rng, [(100.0, 0.0), (42.0 / slope, rise), (100.0, 0.0)])
+  corners = any_route_of(edit rng, [(100.0, 0.0), (42.0 / slope, rise), (100.0, 0.0)])
   rounding = between(edit rng, 0.125, 0.5)
   ground = surveyed(corners, [between(edit rng, 0.25, 2.0)], :rounded(rounding))
   ramps = Layout(ground, Limits {}).ramps
@@ -134,12 +135,11 @@ test "in 2,000 surveys, ribs on a ramp never let a flat that's a foot short rese
     slope = one_of(edit rng, [0.065, 0.075, 0.083, between(edit rng, 0.065, 0.12)])
       * one_of(edit rng, [1.0, -1.0])
     run = on_grade([(between(edit rng, 40.0, 41.0), 0.0)], slope)
-    corners = route_of(edit rng, run + on_grade(any_ribs(edit rng), slope) + [(48.0, 0.0)] + run)
+    corners =
+      any_route_of(edit rng, run + on_grade(any_ribs(edit rng), slope) + [(48.0, 0.0)] + run)
     exact = surveyed(corners, any_spacings(edit rng), :exact)
     ground = one_of(edit rng, [exact, any_survey(edit rng, corners)])
-    if Layout(one_of(edit rng, [ground, ground.reversed()]), Limits {}).ramps.size > 1 {
-      misses += 1
-    }
+    if Layout(either_way(edit rng, ground), Limits {}).ramps.size > 1 { misses += 1 }
   }
 
   expect misses == 0
@@ -166,10 +166,9 @@ test "ribs that are over a foot from a ramp don't go with it" {
 }
 
 test "domes on a landing aren't more of the ramp" {
-  var rng = random.new(1)
   dome = [(0.3, 0.2), (0.6, 0.0), (0.3, -0.2), (0.8, 0.0)]
   pad = List.filled_by(48, i => dome[i % 4])
-  corners = route_of(edit rng, [(40.1, 3.0)][..] + pad + [(20.0, 0.0)] + pad + [(40.0, 3.0)])
+  corners = route_of([(40.1, 3.0)][..] + pad + [(20.0, 0.0)] + pad + [(40.0, 3.0)])
   parts = Layout(surveyed(corners, [0.75], :exact), Limits {}).parts
   expect parts.map(part => part.kind.name) == ["ramp_up", "landing", "ramp_up"]
 }
@@ -178,12 +177,10 @@ test "in 2,000 surveys, a landing with a foot to spare always resets the rise, t
   var rng = random.new(1), misses = 0
   for _ in 0..2000 {
     (run, pad) = ([any_run(edit rng)], any_ribs(edit rng))
-    corners = route_of(edit rng, run[..] + pad + [(72.0 - pad.sum(side => side.0), 0.0)] + run)
+    corners = any_route_of(edit rng, run[..] + pad + [(72.0 - pad.sum(side => side.0), 0.0)] + run)
     exact = surveyed(corners, any_spacings(edit rng), :exact)
     ground = one_of(edit rng, [exact, any_survey(edit rng, corners)])
-    if Layout(one_of(edit rng, [ground, ground.reversed()]), Limits {}).ramps.size < 2 {
-      misses += 1
-    }
+    if Layout(either_way(edit rng, ground), Limits {}).ramps.size < 2 { misses += 1 }
   }
 
   expect misses == 0
@@ -196,7 +193,8 @@ fn expect_whole_boardwalk(seed: u32) {
   board = [(width, 0.0), (0.01, -depth), (0.25, 0.0), (0.01, depth)]
   slope = between(edit rng, 0.065, 0.083) * one_of(edit rng, [1.0, -1.0])
   boards = on_grade(List.filled_by(4 * rng.between(5, 12), i => board[i % 4]), slope)
-  corners = route_of(edit rng, [(between(edit rng, 40.0, 41.0), 0.0)][..] + boards + [(40.0, 0.0)])
+  corners =
+    any_route_of(edit rng, [(between(edit rng, 40.0, 41.0), 0.0)][..] + boards + [(40.0, 0.0)])
   parts = Layout(surveyed(corners, any_spacings(edit rng), :exact), Limits {}).parts
   expect parts.size >= 3 and not parts[0].is_ramp() and not parts[parts.size - 1].is_ramp()
   expect parts[1..parts.size - 1].all(part => part.is_ramp() or part.span.length() <= inch)
@@ -282,7 +280,7 @@ test "no flat rises in 2 ft by over 1/2 in more than the threshold slope does" (
   var rng = random.new(seed)
   for _ in 0..10 {
     middle = any_short_climb(edit rng)
-    corners = route_of(edit rng, [(30.0, 0.0)][..] + middle + [(30.0, 0.0)])
+    corners = any_route_of(edit rng, [(30.0, 0.0)][..] + middle + [(30.0, 0.0)])
     exact = surveyed(corners, any_spacings(edit rng), :exact)
     ground = one_of(edit rng, [exact, any_survey(edit rng, corners)])
     expect_no_sharp_rise(ground, Limits { ramp_above: one_of(edit rng, [500, 500, 300, 800]) })
@@ -301,7 +299,7 @@ test "ribs that rise 1.8 in along 2 ft never join two short flats into a landing
     flats = List.filled_by(2, _ => (F64(rng.between(18, 52)), 0.0))
     run = (40.0, 3.0 * way)
     stretches = [run, flats[0]][..] + List.filled_by(2 * count, i => rib[i % 2]) + [flats[1], run]
-    ground = surveyed(route_of(edit rng, stretches), [one_of(edit rng, [0.5, 1.0])], :exact)
-    expect Layout(one_of(edit rng, [ground, ground.reversed()]), Limits {}).ramps.size == 1
+    ground = surveyed(any_route_of(edit rng, stretches), [one_of(edit rng, [0.5, 1.0])], :exact)
+    expect Layout(either_way(edit rng, ground), Limits {}).ramps.size == 1
   }
 }

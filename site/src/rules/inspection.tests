@@ -3,12 +3,12 @@ import ../report { part_rows }
 import ../settings { Field, value_of, with_value }
 import ./answers { cited, found, inspected }
 import ./geometry { Point, inch, meter }
-import ./lots { between, on_grade, one_of, route_of }
+import ./lots { any_route_of, between, on_grade, one_of }
 import ./marks { Mark, MarkKind }
 import ./naming { named_parts }
 import ./reading { read_all }
 import ./streets { marks_of }
-import ./surfaces { inches, rough, span, sparse, surface, surveyed }
+import ./surfaces { inches, rough, route_of, span, sparse, surface, surveyed }
 
 test "a ramp that's built right to the limits has no findings, with any straightedge" {
   corners = [(0.0, 0.0), (100.0, 0.0), (460.0, 30.0), (520.0, 30.0), (880.0, 60.0), (980.0, 60.0)]
@@ -191,9 +191,8 @@ test "a lip that drops doesn't excuse a slope that climbs" {
 
 // Six slabs rise 10% each, and 8.75% together.
 test "a ramp of tilted slabs is too steep, even if the straightedge always spans a lip" {
-  var rng = random.new(1)
   slabs = List.filled_by(12, i => if i % 2 == 0 { (47.0, 4.7) } else { (1.0, -0.5) })
-  corners = route_of(edit rng, [(100.0, 0.0)][..] + slabs + [(100.0, 0.0)])
+  corners = route_of([(100.0, 0.0)][..] + slabs + [(100.0, 0.0)])
   steep = cited(surface(corners), entered: Limits { straightedge: 120 * inch })
     .filter(one => one.0 == :steep_slope)
   expect steep.size == 1 and steep[0].1.covers(span(100.0, 387.0))
@@ -237,7 +236,7 @@ fn any_lipped_route(edit rng: Rng, slope: F64) -> List<(F64, F64)> {
     )
   }
 
-  route_of(edit rng, stretches + [(150.0, 0.0)])
+  any_route_of(edit rng, stretches + [(150.0, 0.0)])
 }
 
 test "with any straightedge, a lip neither adds a finding of another kind nor hides a slope" (
@@ -286,7 +285,7 @@ test "sound runs and landings have no findings, whichever way each run goes" (se
     (length, length * between(edit rng, 0.065, 0.083) * one_of(edit rng, [1.0, -1.0]))
   })
 
-  expect kinds_under(rng.between(6, 240), route_of(edit rng, stretches)).is_empty()
+  expect kinds_under(rng.between(6, 240), any_route_of(edit rng, stretches)).is_empty()
 }
 
 test "the feet of two ramps excuse no more than their own gap" {
@@ -339,16 +338,15 @@ test "whatever lips and steps are on a slope or at its ends, it's cited at its o
   })
 
   run = on_grade(slabs, way * F64(slope) / 10_000.0)
-  corners = route_of(edit rng, [(100.0, 0.0)][..] + run + [(100.0, 0.0)])
+  corners = any_route_of(edit rng, [(100.0, 0.0)][..] + run + [(100.0, 0.0)])
   steep = cited(surface(corners), entered: entered).filter(one => one.0 == :steep_slope)
   expect steep.map(one => one.2).max() is some(worst) and (worst - slope).abs() <= 2
 }
 
 // A ramp of 8 ft between level ground, with a lip on it.
 fn lipped_ramp(slope: F64, lip: F64 = 0.5, at: F64 = 48.0) -> List<(F64, F64)> {
-  var rng = random.new(1)
   run = on_grade([(at, 0.0), (1.0, lip), (95.0 - at, 0.0)], slope)
-  route_of(edit rng, [(120.0, 0.0)][..] + run + [(120.0, 0.0)])
+  route_of([(120.0, 0.0)][..] + run + [(120.0, 0.0)])
 }
 
 test "1 in 12 passes with a listed lip" {

@@ -1,21 +1,19 @@
 import random
 import ./answers { cited }
 import ./geometry { inch }
-import ./lots { between, on_grade, one_of, route_of }
-import ./surfaces { inches, span, surface }
+import ./lots { any_route_of, between, on_grade, one_of }
+import ./surfaces { inches, route_of, span, surface }
 
 // This straightedge is too long to lie on any of these ramps or landings.
 const six_feet = Limits { straightedge: 72 * inch }
 
 test "a lip that isn't listed counts toward a short ramp's slope" {
-  var rng = random.new(1)
-  corners = route_of(edit rng, [(100.0, 0.0), (15.0, 1.2), (1.0, 0.28), (14.0, 1.12), (100.0, 0.0)])
+  corners = route_of([(100.0, 0.0), (15.0, 1.2), (1.0, 0.28), (14.0, 1.12), (100.0, 0.0)])
   expect cited(surface(corners), entered: six_feet) == [(:steep_slope, span(100.0, 130.0), 867)]
 }
 
 test "a lip in a dip doesn't tilt a level landing" {
-  var rng = random.new(1)
-  corners = route_of(edit rng, [
+  corners = route_of([
     (100.0, 0.0), (100.0, 7.0), (14.0, 0.0), (1.0, -1.5), (36.0, 1.5), (15.0, 0.0), (100.0, 7.0),
     (100.0, 0.0),
   ])
@@ -33,7 +31,8 @@ test "a part's slope from end to end leaves out just its listed lips, each once"
   dip = one_of(edit rng, [[(1.0, -depth), (19.0, depth)], [(19.0, -depth), (1.0, depth)]])
   flat =
     [(9.0, 0.0), (1.0, lips[0]), (50.0, 0.0)][..] + dip + [(50.0, 0.0), (1.0, lips[1]), (9.0, 0.0)]
-  ground = surface(route_of(edit rng, [(40.0, 3.0)][..] + on_grade(flat, grade) + [(40.0, 3.0)]))
+  ground =
+    surface(any_route_of(edit rng, [(40.0, 3.0)][..] + on_grade(flat, grade) + [(40.0, 3.0)]))
   divided = Layout(ground, entered)
   expect divided.parts[1].span == span(40.0, 180.0)
 

@@ -3,7 +3,7 @@ import math { pi }
 import random { Rng }
 import ./geometry { Point, inch }
 import ./profile { Profile }
-import ./surfaces { Flaw, inches, surveyed }
+import ./surfaces { Flaw, inches, route_of, surveyed }
 
 pub fn one_of<T: Copy>(edit rng: Rng, choices: [T]) -> T { choices[rng.below(choices.size)] }
 
@@ -17,10 +17,18 @@ pub fn any_run(edit rng: Rng) -> (F64, F64) {
 }
 
 // The corners of a route that's made of these lengths and rises, starting at any height.
-pub fn route_of(edit rng: Rng, stretches: [(F64, F64)]) -> List<(F64, F64)> {
-  var corners: List<(F64, F64)> = [(0.0, rng.float())]
-  for i, (length, rise) in stretches { corners.push((corners[i].0 + length, corners[i].1 + rise)) }
-  corners
+pub fn any_route_of(edit rng: Rng, stretches: [(F64, F64)]) -> List<(F64, F64)> {
+  route_of(stretches, start: rng.float())
+}
+
+// Level ground, a run, a flat, another run, and level ground again.
+pub fn any_two_runs(edit rng: Rng, flat: F64) -> List<(F64, F64)> {
+  (first, second) = (any_run(edit rng), any_run(edit rng))
+  any_route_of(edit rng, [(30.0, 0.0), first, (flat, 0.0), second, (30.0, 0.0)])
+}
+
+pub fn either_way(edit rng: Rng, ground: Profile) -> Profile {
+  one_of(edit rng, [ground, ground.reversed()])
 }
 
 pub fn any_spacings(edit rng: Rng) -> List<F64> {

@@ -9,7 +9,7 @@ fn lengths(ground: Profile, limits: Limits = Limits {}) -> Text {
   parts.map(part => "{part.kind.name} {part.span.length() / inch}").join(", ")
 }
 
-fn two_runs(flat: F64) -> Profile {
+fn runs_of_1_in_12(flat: F64) -> Profile {
   surface([(0.0, 0.0), (120.0, 10.0), (120.0 + flat, 10.0), (240.0 + flat, 20.0)])
 }
 
@@ -24,9 +24,9 @@ test "a route is divided at its corners" {
 }
 
 test "a flat is a landing from exactly the entered length" {
-  expect lengths(two_runs(60.0)) == "ramp_up 120, landing 60, ramp_up 120"
-  expect lengths(two_runs(59.0)) == "ramp_up 120, short_flat 59, ramp_up 120"
-  expect lengths(two_runs(59.0), limits: Limits { min_landing: 48 * inch })
+  expect lengths(runs_of_1_in_12(60.0)) == "ramp_up 120, landing 60, ramp_up 120"
+  expect lengths(runs_of_1_in_12(59.0)) == "ramp_up 120, short_flat 59, ramp_up 120"
+  expect lengths(runs_of_1_in_12(59.0), limits: Limits { min_landing: 48 * inch })
     == "ramp_up 120, landing 59, ramp_up 120"
 }
 
@@ -47,7 +47,7 @@ test "a lip doesn't cut a ramp in two" {
 
 test "noise of a fifth of a millimeter doesn't move a corner" (seed: u32) {
   var noise = random.new(seed)
-  points = two_runs(59.0).points
+  points = runs_of_1_in_12(59.0).points
     .map(point => Point { ..point, height: point.height + noise.below(401) - 200 })
   ground = Profile.of(points) else panic("the stations haven't changed")
   expect lengths(ground) == "ramp_up 120, short_flat 59, ramp_up 120"
@@ -66,8 +66,9 @@ test "the entered thresholds decide what's a ramp and what's a step" {
 }
 
 test "less than 2 ft between two landings is part of them" {
-  expect lengths(two_runs(143.0)) == "ramp_up 120, landing 143, ramp_up 120"
-  expect lengths(two_runs(144.0)) == "ramp_up 120, landing 60, walkway 24, landing 60, ramp_up 120"
+  expect lengths(runs_of_1_in_12(143.0)) == "ramp_up 120, landing 143, ramp_up 120"
+  expect lengths(runs_of_1_in_12(144.0))
+    == "ramp_up 120, landing 60, walkway 24, landing 60, ramp_up 120"
 }
 
 test "a face is a step once it's over 2 in" {

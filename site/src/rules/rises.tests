@@ -1,7 +1,7 @@
 import ./answers { listed }
 import ./streets { block, block_marks, crossing, graded, street }
 
-const two_runs = graded([(10.0, 0.0), (20.0, 7.5), (4.0, 0.0), (20.0, 7.5), (10.0, 0.0)])
+const runs_4_ft_apart = graded([(10.0, 0.0), (20.0, 7.5), (4.0, 0.0), (20.0, 7.5), (10.0, 0.0)])
 
 test "the block is cited without its marks, and passes with them" {
   expect listed(block(), []) == [
@@ -20,14 +20,14 @@ test "a rise is listed from the ramp's first unmarked ground to its last" {
 }
 
 test "a mark doesn't reset the rise, however long it is" {
-  expect listed(two_runs, [crossing(30.0, 34.0)])
+  expect listed(runs_4_ft_apart, [crossing(30.0, 34.0)])
     == ["Ramp rises too far, 10.00 to 54.00, 36.00 in, at most 30 in"]
   expect listed(block(), [crossing(0.0, 17.0), street(50.0, 110.0, 7.0)])
     == ["Ramp rises too far, 30.00 to 130.00, 33.60 in, at most 30 in"]
 }
 
 test "marked ground counts as level" {
-  expect listed(two_runs, [street(30.0, 36.0, 7.5)]) == [
+  expect listed(runs_4_ft_apart, [street(30.0, 36.0, 7.5)]) == [
     "Ramp rises too far, 10.00 to 54.00, 34.20 in, at most 30 in",
     "Landing too short, 30.00 to 34.00, 48.00 in, at least 60 in",
   ]

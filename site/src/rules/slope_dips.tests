@@ -3,14 +3,14 @@ import random { Rng }
 import ./answers { described, listed }
 import ./layout { Layout }
 import ./limits { Limits }
-import ./lots { any_dip, any_survey, between, on_grade, one_of, route_of }
+import ./lots { any_dip, any_route_of, any_survey, between, on_grade, one_of }
 import ./reading { read_all }
 import ./streets { graded, street }
 import ./surfaces { span, surface, surveyed }
 import ./verdicts { judge_gap }
 
 // A slope from 10 to 30 ft, with a V-shaped hollow from 19.5 to 20.5 ft.
-fn hollowed(percent: F64, depth: F64) -> List<(F64, F64)> {
+fn hollowed_slope(percent: F64, depth: F64) -> List<(F64, F64)> {
   side = 100.0 * depth / 6.0
   graded([
     (10.0, 0.0),
@@ -23,18 +23,18 @@ fn hollowed(percent: F64, depth: F64) -> List<(F64, F64)> {
 }
 
 test "a hollow in a slope is a hollow, marked or not, and from either end" {
-  route = hollowed(each(7.0, -7.0), 0.75)
+  route = hollowed_slope(each(7.0, -7.0), 0.75)
   expect listed(route, [street(10.0, 30.0, 7.0)])
     == ["Hollow, 19.50 to 20.50, 0.75 in, at most 0.25 in"]
   expect listed(route, []) == ["Hollow, 19.50 to 20.50, 0.75 in, at most 0.25 in"]
-  expect described(hollowed(7.0, 0.75), [])
+  expect described(hollowed_slope(7.0, 0.75), [])
     == "walkway 5, landing 10, ramp_up 30, landing 35, walkway 40"
-  expect listed(hollowed(10.0, 1.0), [street(10.0, 30.0, 10.0)])
+  expect listed(hollowed_slope(10.0, 1.0), [street(10.0, 30.0, 10.0)])
     == ["Hollow, 19.50 to 20.50, 1.00 in, at most 0.25 in"]
 }
 
 test "one that's within the limit has no finding" {
-  expect listed(hollowed(7.0, each(0.2, 0.25)), []).is_empty()
+  expect listed(hollowed_slope(7.0, each(0.2, 0.25)), []).is_empty()
 }
 
 test "a level spot that doesn't come back to the slope's line is still a short landing" {
@@ -49,7 +49,7 @@ fn any_slope(edit rng: Rng) -> F64 {
 
 // What a slope may end at: the route's end, a step, or a flat that leads on to a ramp. A shorter
 // flat could itself be in a dip that ends in the one that's drawn.
-fn any_end(edit rng: Rng) -> List<(F64, F64)> {
+fn any_end_of_slope(edit rng: Rng) -> List<(F64, F64)> {
   match rng.below(4) {
     0 => []
     1 => [(1.0, one_of(edit rng, [6.0, -6.0])), (20.0, 0.0)]
@@ -62,12 +62,12 @@ test "on exact heights, a dip in a slope changes no part, and its sides excuse n
   for _ in 0..10 {
     (slope, spacing) = (any_slope(edit rng), one_of(edit rng, [0.25, 0.5, 1.0]))
     sides = List.filled_by(2, _ => (F64(one_of(edit rng, [12, rng.between(12, 130)])), 0.0))
-    (before, after) = (any_end(edit rng).reversed(), any_end(edit rng))
+    (before, after) = (any_end_of_slope(edit rng).reversed(), any_end_of_slope(edit rng))
     width = F64(one_of(edit rng, [48, rng.between(4, 48)]))
     dip = any_dip(edit rng, width, one_of(edit rng, [2.0, between(edit rng, 0.05, 2.0)]))
     grounds = [dip, [(width, 0.0)]].map(middle => {
       stretches = before + on_grade([sides[0]] + middle + [sides[1]], slope) + after
-      surveyed(route_of(edit rng, stretches), [spacing], :exact)
+      surveyed(any_route_of(edit rng, stretches), [spacing], :exact)
     })
 
     divided = Layout(grounds[0], Limits {})
@@ -133,7 +133,7 @@ test "in 98 surveys of 100, a dip in a slope is found on rounded or scattered he
     sides = List.filled_by(2, _ => (F64(one_of(edit rng, [13, 60, rng.between(13, 130)])), 0.0))
     dip = any_dip(edit rng, between(edit rng, 4.0, 48.0), between(edit rng, 0.2, 1.875))
     hill = on_grade([sides[0]] + dip + [sides[1]], slope)
-    corners = route_of(edit rng, [(30.0, 0.0)][..] + hill + [(30.0, 0.0)])
+    corners = any_route_of(edit rng, [(30.0, 0.0)][..] + hill + [(30.0, 0.0)])
     if Layout(any_survey(edit rng, corners), Limits {}).parts.size != 3 { misses += 1 }
   }
 
@@ -149,7 +149,7 @@ test "dips in the ramps beside it never let a flat that's too short reset the ri
       on_grade(side[..] + dip + side, any_slope(edit rng))
     })
 
-    corners = route_of(edit rng, runs[0] + [(59.0, 0.0)] + runs[1])
+    corners = any_route_of(edit rng, runs[0] + [(59.0, 0.0)] + runs[1])
     expect Layout(surveyed(corners, [one_of(edit rng, [0.5, 1.0])], :exact), Limits {}).ramps.size
       == 1
   }

@@ -5,7 +5,7 @@ import ./answers { described, listed }
 import ./geometry { Point, inch }
 import ./layout { Layout }
 import ./limits { Limits }
-import ./lots { between, on_grade, one_of, route_of }
+import ./lots { any_route_of, between, on_grade, one_of }
 import ./profile { Profile }
 import ./streets { corner, corner_marks, graded }
 import ./surfaces { inches, span, surveyed }
@@ -62,7 +62,8 @@ test "on exact heights, 2 ft or more between two ramps that's nowhere steeper is
     grades = List.filled_by(rng.between(1, 2), _ => any_gentle_grade(edit rng, threshold))
     flat = grades.map(grade => (length / F64(grades.size), grade * length / F64(grades.size)))
     way = one_of(edit rng, [1.0, -1.0])
-    corners = route_of(edit rng, (before + flat + after).map(((run, rise)) => (run, way * rise)))
+    corners =
+      any_route_of(edit rng, (before + flat + after).map(((run, rise)) => (run, way * rise)))
     exact = surveyed(corners, [one_of(edit rng, [0.25, 0.5, 1.0])], :exact)
     ground = one_of(edit rng, [exact, to_three_places(exact)])
     parts = Layout(ground, Limits { ramp_above: 100 * percent, min_landing: 240 * inch }).parts

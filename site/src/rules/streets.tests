@@ -1,7 +1,7 @@
 // Routes and marks that the tests of marks share. Lengths are in feet, and slopes in percent.
 import ./geometry { Span, inch }
 import ./marks { Mark, Marks, StreetGrade }
-import ./surfaces { inches, surface }
+import ./surfaces { inches, route_of, surface }
 
 pub fn feet(count: F64) -> Int { inches(12.0 * count) }
 
@@ -9,12 +9,7 @@ pub fn stretch(from: F64, to: F64) -> Span { Span { from: feet(from), to: feet(t
 
 // The corners, in inches, of a route that's made of these lengths and slopes.
 pub fn graded(stretches: [(F64, F64)]) -> List<(F64, F64)> {
-  var corners: List<(F64, F64)> = [(0.0, 0.0)]
-  for i, (length, slope) in stretches {
-    corners.push((corners[i].0 + 12.0 * length, corners[i].1 + 0.12 * length * slope))
-  }
-
-  corners
+  route_of(stretches.map(((length, slope)) => (12.0 * length, 0.12 * length * slope)))
 }
 
 // A street and its gutter, a curb ramp, a flat, a hill, and level ground.

@@ -12,6 +12,18 @@ pub fn point(station: F64, height: F64) -> Point {
   Point { station: inches(station), height: inches(height) }
 }
 
+// The corners of a route that's made of these lengths and rises, from a height of `start`.
+pub fn route_of(stretches: [(F64, F64)], start: F64 = 0.0) -> List<(F64, F64)> {
+  var corners: List<(F64, F64)> = [(0.0, start)]
+  for i, (length, rise) in stretches { corners.push((corners[i].0 + length, corners[i].1 + rise)) }
+  corners
+}
+
+// The corners of two runs that rise 18 in each, with a flat between them that starts at 340 in.
+pub fn two_runs(flat: F64) -> List<(F64, F64)> {
+  route_of([(100.0, 0.0), (240.0, 18.0), (flat, 0.0), (240.0, 18.0), (100.0, 0.0)])
+}
+
 // A surface with a sample at each corner, which is a station and a height in inches.
 pub fn sparse(corners: [(F64, F64)]) -> Profile {
   Profile.of(corners.map(corner => point(corner.0, corner.1))) else panic("they're in order")

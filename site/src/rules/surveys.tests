@@ -1,26 +1,17 @@
 // Whole routes, inspected from heights that are rounded or scattered.
-import random { Rng }
+import random
 import ./answers { found, inspected, kinds_of_parts }
 import ./findings { Kind }
 import ./geometry { Span, inch }
 import ./inspection { Inspection }
 import ./layout { Layout }
 import ./limits { Limits }
-import ./lots { any_flaw, any_run, any_spacings, any_survey, between, one_of, route_of }
+import ./lots {
+  any_flaw, any_route_of, any_run, any_spacings, any_survey, any_two_runs, between, one_of,
+}
 import ./parts { PartKind }
 import ./scatter { is_uneven_near }
-import ./surfaces { Flaw, inches, span, surveyed }
-
-fn two_runs(flat: F64) -> List<(F64, F64)> {
-  [
-    (0.0, 0.0),
-    (100.0, 0.0),
-    (340.0, 18.0),
-    (340.0 + flat, 18.0),
-    (580.0 + flat, 36.0),
-    (680.0 + flat, 36.0),
-  ]
-}
+import ./surfaces { Flaw, inches, span, surveyed, two_runs }
 
 fn is_near(length: Int, wanted: F64, within: F64) -> Bool {
   (length - inches(wanted)).abs() <= inches(within)
@@ -94,12 +85,6 @@ test "scatter doesn't pass off a hollow as the foot of a ramp" {
   expect findings.any(one => one.kind == :hollow and one.span.has(67 * inch))
 }
 
-// Level ground, a run, a flat, another run, and level ground again.
-fn any_two_runs(edit rng: Rng, flat: F64) -> List<(F64, F64)> {
-  (first, second) = (any_run(edit rng), any_run(edit rng))
-  route_of(edit rng, [(30.0, 0.0), first, (flat, 0.0), second, (30.0, 0.0)])
-}
-
 test "rounding and scatter neither lose a ramp, nor make up a ramp or a lip" (seed: u32) {
   var rng = random.new(seed)
   flat = between(edit rng, 8.0, 70.0)
@@ -114,7 +99,7 @@ test "rounding and scatter neither lose a ramp, nor make up a ramp or a lip" (se
 test "rounding and scatter don't hide a lip, a step or a hollow" (seed: u32) {
   var rng = random.new(seed)
   (sheer, way) = (0.0001, one_of(edit rng, [1.0, -1.0]))
-  corners = route_of(edit rng, [
+  corners = any_route_of(edit rng, [
     (30.0, 0.0), (sheer, 0.5 * way), (30.0, 0.0), (6.5, -0.4), (1.0, 0.0), (6.5, 0.4), (30.0, 0.0),
     (sheer, 6.0 * way), (70.0, 0.0), (30.0, 2.1), (sheer, -0.5 * way), (30.0, 2.1),
   ])
@@ -176,7 +161,7 @@ test "in 999 surveys of 1,000, a flat is right to 3 in and a rise to 0.25 in" {
 test "uneven heights leave no sliver where a ramp meets a step or the route's end" (seed: u32) {
   var rng = random.new(seed)
   for _ in 0..20 {
-    corners = route_of(edit rng, [any_run(edit rng), (0.0001, 6.0), (30.0, 0.0)])
+    corners = any_route_of(edit rng, [any_run(edit rng), (0.0001, 6.0), (30.0, 0.0)])
     ground = surveyed(corners, any_spacings(edit rng), any_flaw(edit rng))
     if not corners[..2].all(corner => is_uneven_near(ground, inches(corner.0))) { continue }
     expect Layout(ground, Limits {}).parts.map(part => part.is_ramp()) == [true, false, false]
@@ -187,7 +172,7 @@ test "on exact heights, a piece is part of a ramp just if it's steeper than the 
   seed: u32,
 ) {
   var rng = random.new(seed)
-  corners = route_of(edit rng, List.filled_by(5, _ => {
+  corners = any_route_of(edit rng, List.filled_by(5, _ => {
     slope = one_of(edit rng, [0.0, 0.02, 0.035, 0.052, 0.065, 0.075, -0.03, -0.06, -0.075])
     length = between(edit rng, 30.0, 70.0)
     (length, length * slope)
@@ -217,7 +202,7 @@ test "on uneven heights, 99 hollows of 100 are found, though their sides are nea
   for _ in 0..1000 {
     (side, depth) = (between(edit rng, 5.0, 11.0), between(edit rng, 0.4, 0.8))
     corners =
-      route_of(edit rng, [(30.0, 0.0), (side, -depth), (1.0, 0.0), (side, depth), (30.0, 0.0)])
+      any_route_of(edit rng, [(30.0, 0.0), (side, -depth), (1.0, 0.0), (side, depth), (30.0, 0.0)])
     ground = surveyed(corners, any_spacings(edit rng), any_flaw(edit rng))
     if not is_uneven_near(ground, inches(corners[2].0)) { continue }
     if not found(ground).any(one => one.kind == :hollow) { misses += 1 }
@@ -230,7 +215,7 @@ fn expect_sound_foot(seed: u32) {
   var rng = random.new(seed)
   slope = between(edit rng, 0.065, 0.083) * one_of(edit rng, [1.0, -1.0])
   length = one_of(edit rng, [between(edit rng, 16.0, 24.0), 60.0])
-  corners = route_of(edit rng, [(30.0, 0.0), (length, length * slope), (30.0, 0.0)])
+  corners = any_route_of(edit rng, [(30.0, 0.0), (length, length * slope), (30.0, 0.0)])
   expect found(any_survey(edit rng, corners)).all(one => one.kind == :steep_slope)
 }
 
@@ -247,7 +232,7 @@ test "a short ramp and the flat from there to the route's end aren't a dip" {
 test "on uneven heights, a short ramp's foot excuses no more than the tilt that it gives" {
   var rng = random.new(each(30, 186))
   (side, depth) = (between(edit rng, 5.0, 11.0), between(edit rng, 0.4, 0.8))
-  corners = route_of(edit rng, [
+  corners = any_route_of(edit rng, [
     (30.0, 0.0),
     (side, -depth),
     (1.0, 0.0),

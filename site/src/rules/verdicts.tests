@@ -1,6 +1,6 @@
 import random
 import ./geometry { inch }
-import ./lots { between, on_grade, one_of, route_of }
+import ./lots { any_route_of, between, on_grade, one_of }
 import ./reading { read_all, read_at }
 import ./surfaces { surface }
 
@@ -79,7 +79,7 @@ test "no lip or step excuses a slope that's too steep without it" (seed: u32) {
   })
 
   grade = way * between(edit rng, 0.085, 0.15)
-  ground = surface(route_of(edit rng, on_grade(slabs, grade)))
+  ground = surface(any_route_of(edit rng, on_grade(slabs, grade)))
   divided = Layout(ground, entered)
   for shown in read_all(ground, entered.straightedge) {
     if F64(shown.slope) * way <= F64(entered.max_ramp_slope) { continue }
