@@ -128,3 +128,16 @@ test "a saved route opens in its saved units, whatever its headings say" {
   tab.reload()
   expect route_heading(tab) == ["Old", "2 heights along 3.00 ft"]
 }
+
+test "headings with only spaces between them settle neither unit, and Escape discards the paste" {
+  tab = pasted("Distance (mm) Height (mm)\n0 0\n3000 0\n6000 360\n9000 360")
+  expect tab.texts(css(".open-route [role=alert]")) == [
+    "It isn't clear which heading the distances have. Choose the unit that they're in.",
+    "It isn't clear which heading the heights have. Choose the unit that they're in.",
+  ]
+  expect tab.is_disabled("Inspect this route")
+  tab.press("escape")
+  expect route_heading(tab)[0] == "Library entrance"
+  tab.click("Open heights")
+  expect tab.value("Or paste the heights") == ""
+}

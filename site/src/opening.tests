@@ -1,7 +1,7 @@
 import json
 import test_tabs { css, open_tab, role }
 import ./source { Source, Upload }
-import ./steps { heights, open_route, paste_route, route_heading, walkway }
+import ./steps { heights, open_route, paste_route, route_heading, rows, walkway }
 
 with test_tabs
 
@@ -110,4 +110,15 @@ test "such heights that were saved before still open, with a caution" {
   tab.reload()
   expect route_heading(tab) == ["Old", "4 heights along 0.25 ft"]
   expect tab.texts(css(".caution"))[0] == "This saved route may have been misread. {doubtful_comma}"
+}
+
+test "the example in README.md has the findings and the caution that it says" {
+  tab = open_tab("/")
+  paste_route(tab, "distance_ft,height_in\n0,0\n10,0\n30,18\n34,18\n54,36\n64,36")
+  expect rows(tab, "findings") == [
+    "1 | Ramp rises too far | 10.00 ft | 54.00 ft | 36.00 in | at most 30 in",
+    "2 | Landing too short | 30.00 ft | 34.00 ft | 48.00 in | at least 60 in",
+  ]
+  expect tab.texts(css(".caution"))
+    == ["Some heights are 240.00 in apart, so lips and hollows between them may be missed."]
 }

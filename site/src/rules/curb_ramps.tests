@@ -55,6 +55,18 @@ test "a curb ramp is at most 15 ft long" {
     == ["Landing too short, 33.00 to 37.50, 54.00 in, at least 60 in"]
 }
 
+test "a steep street that it runs on from counts toward those 15 ft" {
+  rows = [13.0, 13.5].map(ramp => {
+    route = graded([(10.0, 0.0), (2.0, 5.5), (ramp, 8.0), (4.5, 1.0), (10.0, 7.0), (10.0, 0.0)])
+    listed(route, [crossing(0.0, 12.0), street(16.5 + ramp, 26.5 + ramp, 7.0)])
+  })
+
+  // The straightedge already reads 5.04% with 2 in of it on the level.
+  steep = "Crossing too steep, 9.83 to 12.00, 5.50%, at most 5%"
+  expect rows[0] == [steep]
+  expect rows[1] == [steep, "Landing too short, 25.50 to 30.00, 54.00 in, at least 60 in"]
+}
+
 test "its crossing covers or touches its end, or is less than 60 in of flat away" {
   hill = street(28.5, 128.5, 7.0)
   near = each(crossing(0.0, 13.0), crossing(0.0, 20.0), crossing(17.0, 20.0))

@@ -51,6 +51,15 @@ test "nor on scattered heights, with the domes at its foot or just above" {
   expect found(flawed(domed, :added([-0.02, 0.0, 0.02])), all: [crossing(0.0, 17.0)]) == []
 }
 
+test "nor under a longer straightedge, but its domes and errors are a hollow under a lower limit" {
+  (ground, all) = (domed_and_rounded(curb_ramp(0.5)), [crossing(0.0, 17.0)])
+  expect found(ground, all: all, entered: Limits { straightedge: 48 * inch }) == []
+
+  findings = found(ground, all: all, entered: Limits { max_gap: inches(0.2) })
+  expect findings.map(one => one.kind) == [Kind.hollow]
+  expect findings[0].span.has(inches(204.0)) and inches(0.795) <= findings[0].worst < inches(0.805)
+}
+
 test "a hollow in its gutter is still cited" {
   ground = domed_and_rounded(hollowed(curb_ramp(0.5), 192.0, 202.0, 0.6))
   findings = found(ground, all: [crossing(0.0, 17.0)]).sorted_by(one => one.kind.name)

@@ -7,8 +7,8 @@ import ./lots { any_route_of, between, on_grade, one_of }
 import ./marks { Mark, MarkKind }
 import ./naming { named_parts }
 import ./reading { read_all }
-import ./streets { marks_of }
-import ./surfaces { inches, rough, route_of, span, sparse, surface, surveyed }
+import ./streets { graded, marks_of }
+import ./surfaces { inches, raised, rough, route_of, span, sparse, surface, surveyed }
 
 test "a ramp that's built right to the limits has no findings, with any straightedge" {
   corners = [(0.0, 0.0), (100.0, 0.0), (460.0, 30.0), (520.0, 30.0), (880.0, 60.0), (980.0, 60.0)]
@@ -94,12 +94,12 @@ test "on rough ground, every position that fails is in a finding" (moves: [(u8, 
 
 test "the height of the benchmark makes no difference" (moves: [(u8, i8)], benchmark: i32) {
   ground = rough(moves)
-  raised = Profile.of(ground.points.map(point => Point {
+  lifted = Profile.of(ground.points.map(point => Point {
     ..point,
     height: point.height + benchmark,
   })) else panic("the stations haven't changed")
 
-  expect inspected(raised) == inspected(ground)
+  expect inspected(lifted) == inspected(ground)
 }
 
 test "a short flat between a ramp and a step is a short landing" {
@@ -366,4 +366,12 @@ test "1 in 12 passes with any lip and any straightedge, up or down" (seed: u32) 
   (lip, at) = (between(edit rng, 0.3, 1.9) * one_of(edit rng, [1.0, -1.0]), rng.between(30, 65))
   corners = lipped_ramp(one_of(edit rng, [1.0, -1.0]) / 12.0, lip: lip, at: F64(at))
   expect not kinds_under(one_of(edit rng, [6, 12, 24, 48, 120]), corners).has(:steep_slope)
+}
+
+test "a lip that's within its limit isn't allowed for, so it can make a ramp too steep" {
+  ramp = surface(graded([(10.0, 0.0), (20.0, 7.0), (10.0, 0.0)]))
+  ground = raised(ramp, span(241.0, 480.0), [0.2])
+  expect found(ground).map(one => (one.kind, one.worst)) == [(:steep_slope, 867)]
+  expect cited(ground, entered: Limits { max_lip: inch / 8 })
+    == [(:lip, span(240.0, 241.0), inches(0.2))]
 }

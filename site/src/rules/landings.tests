@@ -64,3 +64,15 @@ test "a short flat between a step and a marked hill is too short for the step" {
   expect of_landings(route, [street(0.0, 10.0, 7.5)])
     == ["Landing too short, 10.00 to 13.00, 36.00 in, at least 60 in"]
 }
+
+test "a flat at the route's end is judged for level only if it's long enough to be a landing" {
+  expect listed(graded([(10.0, 0.0), (20.0, 8.0), (50.0 / 12.0, 4.5)]), []).is_empty()
+  expect listed(graded([(10.0, 0.0), (20.0, 8.0), (5.0, 4.5)]), [])
+    == ["Landing not level, 30.00 to 35.00, 4.50%, at most 2.08%"]
+}
+
+test "a ramp up that meets a ramp down is cited for a landing only if there's a flat between" {
+  expect listed(graded([(10.0, 0.0), (25.0, 8.0), (25.0, -8.0), (10.0, 0.0)]), []).is_empty()
+  expect listed(graded([(10.0, 0.0), (25.0, 8.0), (1.0, 0.0), (25.0, -8.0), (10.0, 0.0)]), [])
+    == ["Landing too short, 35.00 to 36.00, 12.00 in, at least 60 in"]
+}
