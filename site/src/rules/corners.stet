@@ -4,7 +4,7 @@
 // inches to the flat. So a ramp goes on for as long as the ground, measured over a few inches, is
 // nearer to its slope than to the flat's.
 import ./faces { Face, faces_along }
-import ./geometry { Span, foot, inch }
+import ./geometry { Span, Way, foot, inch }
 import ./grade_rule { is_stretch, keeps_ramps, keeps_ramps_backward, only_adds_ramps }
 import ./grades { Grade }
 import ./profile { Profile, chord }
@@ -34,6 +34,23 @@ const under_dome = 2 * inch
 
 // The ground between two changes of grade. A face is a stretch of its own, and has no grade.
 data Stretch { grade: Grade?, span: Span }
+
+// The sample where a ramp meets level ground, and which way that ground lies from it.
+pub data RampEnd { grade: Grade, corner: Int, way: Way } where grade is :up | :down
+
+pub fn ramp_ends(grades: [Grade]) -> List<RampEnd> {
+  var ends = List<RampEnd>()
+  for corner in 1..grades.size {
+    (before, after) = (grades[corner - 1], grades[corner])
+    if before is :up | :down and after == :level {
+      ends.push(RampEnd { grade: before, corner, way: :ahead })
+    } else if before == :level and after is :up | :down {
+      ends.push(RampEnd { grade: after, corner, way: :behind })
+    }
+  }
+
+  ends
+}
 
 // The near end of a ramp is its far end when the route is taken backward.
 pub fn place_corners(profile: Profile, is_face: [Bool], edit grades: [Grade]) {
@@ -74,17 +91,12 @@ pub fn widen_ramps_at_domes(ground: Profile, faces: [Face], edit grades: [Grade]
   require grades.size == ground.piece_count()
   claim only_adds_ramps(grades, old grades)
 
-  before: List<Grade> = grades
-  for corner in 1..before.size {
-    way = if before[corner] == :level { 1 } else { -1 }
-    (ramp, flat) = if way > 0 { (corner - 1, corner) } else { (corner, corner - 1) }
-    if before[flat] != :level or before[ramp] is not :up | :down { continue }
-
-    at = ground.points[corner].station
+  for ramp in ramp_ends(grades) {
+    at = ground.points[ramp.corner].station
     if not is_hidden(ground, faces, at) { continue }
-    end = ground.nearest_sample(at + way * under_dome)
-    for i in min(corner, end)..max(corner, end) {
-      if grades[i] == :level { grades[i] = before[ramp] }
+    end = ground.nearest_sample(at + ramp.way.sign * under_dome)
+    for i in min(ramp.corner, end)..max(ramp.corner, end) {
+      if grades[i] == :level { grades[i] = ramp.grade }
     }
   }
 }

@@ -1,6 +1,6 @@
 // What may be taken for a dip, in README.md's figures. None of this runs.
 import ./clearance { is_on_surface }
-import ./geometry { Line, Point, Span, inch }
+import ./geometry { Line, Point, Span, Way, inch }
 import ./grades { Grade }
 import ./profile { Profile }
 import ./slope_rule { lead }
@@ -25,15 +25,14 @@ pub spec fn is_dip(span: Span, profile: Profile, ramp_above: Int) -> Bool {
 
 pub spec fn is_in_flat_or_slope(line: Line, profile: Profile, ramp_above: Int) -> Bool {
   line.slope().abs() <= ramp_above or any grade: Grade {
-    is_sloped_beside(line.left, -1, grade, profile, ramp_above)
-      and is_sloped_beside(line.right, 1, grade, profile, ramp_above)
+    is_sloped_beside(line.left, :behind, grade, profile, ramp_above)
+      and is_sloped_beside(line.right, :ahead, grade, profile, ramp_above)
   }
 }
 
-// It's ahead of the rim if `way` is 1, and behind it if that's -1.
 spec fn is_sloped_beside(
   rim: Point,
-  way: Int,
+  way: Way,
   grade: Grade,
   profile: Profile,
   ramp_above: Int,
@@ -45,16 +44,16 @@ spec fn is_sloped_beside(
 pub spec fn is_sloped_to(
   far: Point,
   rim: Point,
-  way: Int,
+  way: Way,
   grade: Grade,
   profile: Profile,
   ramp_above: Int,
 ) -> Bool {
-  (left, right) = if way > 0 { (rim, far) } else { (far, rim) }
+  (left, right) = if way == :ahead { (rim, far) } else { (far, rim) }
   is_on_surface(far, profile)
     and right.station - left.station >= 12 * inch
     and grade is :up | :down
-    and lead(left, right, if grade == :up { 1 } else { -1 }, ramp_above) > 0
+    and lead(left, right, grade, ramp_above) > 0
 }
 
 pub spec fn sags_below(line: Line, profile: Profile) -> Bool {

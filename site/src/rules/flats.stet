@@ -3,16 +3,16 @@
 // Ribs, a run of small lips or coarse rounding can break a ramp into rises that are each too small
 // to count. So whatever has been graded level is looked over once more: from each ramp's corners,
 // as a whole, and then 2 ft at a time.
+import ./corners { ramp_ends }
 import ./faces { Face }
-import ./geometry { Point, are_in_order, foot, inch, one_in_one }
+import ./geometry { Point, Way, are_in_order, foot, inch, one_in_one }
 import ./grade_rule { has_no_face, is_flat, is_run, only_adds_ramps }
 import ./grades { Grade, pieces_of }
 import ./limits { Limits }
 import ./profile { Profile }
-import ./scatter { exactly, scatter }
-import ./slope_rule {
-  gains_an_inch, is_climb, is_gentle, is_rib, lead, reaches_between, rises_sharply,
-}
+import ./race { Race, sure_flats }
+import ./scatter { scatter }
+import ./slope_rule { gains_an_inch, is_climb, is_rib, lead, reaches_between, rises_sharply }
 
 // A flat gains no more than this on the threshold slope, multiplied by `one_in_one`.
 const most_lead = inch * one_in_one
@@ -26,37 +26,6 @@ const sharp_reach = 2 * foot
 // From the top of one rib to the top of the next.
 const widest_rib = foot
 
-// Gentle ground that goes on for this long ends a ramp, however near to the threshold it is.
-const sure_flat = 2 * foot
-
-// Which pieces are in such a stretch. The last digit of a height can tilt one just over the
-// threshold, so that one is left out, but doesn't end the stretch.
-pub fn sure_flats(profile: Profile, threshold: Int) -> List<Bool> {
-  spec points = profile.points
-  claim result.size == profile.piece_count()
-  claim every i, is_sure in result {
-    if is_sure { is_gentle(points[i], points[i + 1], threshold) }
-  }
-
-  gains = List.filled_by(profile.piece_count(), i => {
-    piece = profile.piece(i)
-    piece.rise().abs() * one_in_one - threshold * piece.run()
-  })
-
-  var is_long = List.filled(gains.size, false), first = 0, done = 0, gained = 0
-  for i, gain in gains {
-    gained = max(gained + gain, 0)
-    if gained > exactly * one_in_one {
-      (first, done, gained) = (i + 1, i + 1, 0)
-    } else if profile.between(first, i + 1).length() >= sure_flat {
-      is_long[done..i + 1].fill(true)
-      done = i + 1
-    }
-  }
-
-  List.filled_by(gains.size, i => is_long[i] and gains[i] <= 0)
-}
-
 pub fn regrade_steep_flats(profile: Profile, faces: [Face], limits: Limits, edit grades: [Grade]) {
   require grades.size == profile.piece_count()
   claim only_adds_ramps(grades, old grades)
@@ -69,7 +38,7 @@ pub fn regrade_steep_flats(profile: Profile, faces: [Face], limits: Limits, edit
   }
 
   (points, threshold) = (profile.points, limits.ramp_above)
-  (up, down) = (Race { direction: 1, threshold }, Race { direction: -1, threshold })
+  (up, down) = (Race { grade: :up, threshold }, Race { grade: :down, threshold })
   var is_lip = List.filled(profile.piece_count(), false)
   for face in faces {
     invariant every i, is_left_out in is_lip {
@@ -101,19 +70,6 @@ pub fn regrade_steep_flats(profile: Profile, faces: [Face], limits: Limits, edit
   regrade_climbs(points, is_lip, down, edit grades)
 }
 
-// The ground races the threshold slope, either up or down.
-data Race { direction: Int, threshold: Int }
-
-fn Race.grade(self) -> Grade {
-  if @direction > 0 { :up } else { :down }
-}
-
-fn Race.height_at(self, point: Point) -> Int {
-  (if @direction > 0 { point.height } else { -point.height }) * one_in_one
-}
-
-fn Race.lead_at(self, point: Point) -> Int { @height_at(point) - @threshold * point.station }
-
 // Ribs that go on from a ramp needn't gain an inch to be more of it. Otherwise a few feet of them
 // would add to the flat beyond, and could make a landing of it.
 fn carry_ramps_over_ribs(points: [Point], is_lip: [Bool], threshold: Int, edit grades: [Grade]) {
@@ -121,37 +77,31 @@ fn carry_ramps_over_ribs(points: [Point], is_lip: [Bool], threshold: Int, edit g
   claim only_adds_ramps(grades, old grades)
 
   before: List<Grade> = grades
-  for corner in 1..before.size {
-    way = if before[corner] == :level { 1 } else { -1 }
-    (ramp, flat) = if way > 0 { (corner - 1, corner) } else { (corner, corner - 1) }
-    if before[flat] != :level or before[ramp] is not :up | :down { continue }
-
-    race = Race { direction: if before[ramp] == :up { 1 } else { -1 }, threshold }
-    end = end_of_ribs(points, is_lip, before, race, corner, way)
-    grades[min(corner, end)..max(corner, end)].fill(before[ramp])
+  for ramp in ramp_ends(before) {
+    race = Race { grade: ramp.grade, threshold }
+    end = end_of_ribs(points, is_lip, before, race, ramp.corner, ramp.way)
+    grades[min(ramp.corner, end)..max(ramp.corner, end)].fill(ramp.grade)
   }
 }
 
-// Follows the ground from a ramp's corner, forward if `way` is 1 and back if it's -1. A rib is
-// where it falls behind the threshold slope and soon makes that up. One alone is only a lip near
-// the ramp.
+// Follows the ground one way from a ramp's corner. A rib is where it falls behind the threshold
+// slope and soon makes that up. One alone is only a lip near the ramp.
 fn end_of_ribs(
   points: [Point],
   is_lip: [Bool],
   grades: [Grade],
   race: Race,
   corner: Int,
-  way: Int,
+  way: Way,
 ) -> Int {
-  require way == 1 or way == -1
-  claim if way == 1 { corner <= result } else { result <= corner }
+  claim if way == :ahead { corner <= result } else { result <= corner }
   claim every i in min(corner, result)..max(corner, result) { grades[i] == :level }
 
   var at = corner, best = corner, ribs = 0, is_behind = false
   while (points[at].station - points[best].station).abs() <= widest_rib {
     invariant every i in min(corner, at)..max(corner, at) { grades[i] == :level }
 
-    gain = way * (race.lead_at(points[at]) - race.lead_at(points[best]))
+    gain = race.gain(way, points[best], points[at])
     if gain > 0 {
       if is_behind { ribs += 1 }
       (best, is_behind) = (at, false)
@@ -159,9 +109,9 @@ fn end_of_ribs(
       is_behind = true
     }
 
-    piece = min(at, at + way)
+    piece = min(at, at + way.sign)
     if grades.get(piece) != :level or is_lip[piece] { break }
-    at += way
+    at += way.sign
   }
 
   if ribs >= 2 { best } else { corner }
@@ -175,7 +125,7 @@ fn regrade_climbs(points: [Point], is_lip: [Bool], race: Race, edit grades: [Gra
   claim every last in 0..points.size {
     every first in 0..last {
       if is_flat(grades, is_lip, first, last) {
-        not gains_an_inch(points[first], points[last], race.direction, race.threshold)
+        not gains_an_inch(points[first], points[last], race.grade, race.threshold)
       }
     }
   }
@@ -185,7 +135,7 @@ fn regrade_climbs(points: [Point], is_lip: [Bool], race: Race, edit grades: [Gra
     // No sample of this flat is far enough behind the turn for a climb to have been missed.
     invariant every first in 0..=i {
       if is_flat(grades, is_lip, first, i) {
-        behind = lead(points[first], points[turn], race.direction, race.threshold)
+        behind = lead(points[first], points[turn], race.grade, race.threshold)
         if is_climbing { 0 <= behind <= most_lead } else { behind <= 0 }
       }
     }
@@ -193,7 +143,7 @@ fn regrade_climbs(points: [Point], is_lip: [Bool], race: Race, edit grades: [Gra
     invariant every last in 0..=i {
       every first in 0..last {
         if is_flat(grades, is_lip, first, last) {
-          not gains_an_inch(points[first], points[last], race.direction, race.threshold)
+          not gains_an_inch(points[first], points[last], race.grade, race.threshold)
         }
       }
     }
@@ -203,9 +153,9 @@ fn regrade_climbs(points: [Point], is_lip: [Bool], race: Race, edit grades: [Gra
       continue
     }
 
-    gain = race.lead_at(points[i + 1]) - race.lead_at(points[turn])
+    gain = race.gain(:ahead, points[turn], points[i + 1])
     if gain > (if is_climbing { 0 } else { most_lead }) {
-      grades[turn..i + 1].fill(race.grade())
+      grades[turn..i + 1].fill(race.grade)
       (turn, is_climbing) = (i + 1, true)
     } else if (if is_climbing { gain < -most_lead } else { gain <= 0 }) {
       (turn, is_climbing) = (i + 1, false)
@@ -245,7 +195,7 @@ fn regrade_sharp_rises(points: [Point], is_lip: [Bool], race: Race, edit grades:
   claim every last in 0..points.size {
     every first in 0..last {
       if is_run(grades, first, last, :level) {
-        not rises_sharply(points[first], points[last], race.direction, race.threshold)
+        not rises_sharply(points[first], points[last], race.grade, race.threshold)
       }
     }
   }
@@ -271,9 +221,9 @@ fn regrade_sharp_rises(points: [Point], is_lip: [Bool], race: Race, edit grades:
     heights = points[start..=end].map(point => race.height_at(point))
     floor = heights.min() else panic("it has the one at `end`")
     (bottom, top) = ramp_from_below(points, race, start, end, height - most_rise) else continue
-    from = end_of_ribs(points, is_lip, before, race, bottom, -1)
-    to = end_of_ribs(points, is_lip, before, race, top, 1)
-    grades[from..to].fill(race.grade())
+    from = end_of_ribs(points, is_lip, before, race, bottom, :behind)
+    to = end_of_ribs(points, is_lip, before, race, top, :ahead)
+    grades[from..to].fill(race.grade)
     prove grades[top - 1] != :level
   }
 }
@@ -288,18 +238,18 @@ fn ramp_from_below(points: [Point], race: Race, start: Int, end: Int, height: In
 
   far = try points[start..end].find_where(point => race.height_at(point) < height)
   near = try points[start..end].find_last_where(point => race.height_at(point) < height)
-  top = best_lead(points, race, start + near + 1, end + 1, 1)
-  (best_lead(points, race, start + far, top, -1), top)
+  top = best_end(points, race, start + near + 1, end + 1, :ahead)
+  (best_end(points, race, start + far, top, :behind), top)
 }
 
-// The sample from `first` up to `end` whose lead is greatest if `way` is 1, and least if it's -1.
-fn best_lead(points: [Point], race: Race, first: Int, end: Int, way: Int) -> Int {
+// The sample from `first` up to `end` that gives a ramp the most lead, as its end on that side.
+fn best_end(points: [Point], race: Race, first: Int, end: Int, way: Way) -> Int {
   require first < end
   claim first <= result < end
 
   var best = first
   for i in first + 1..end {
-    if way * (race.lead_at(points[i]) - race.lead_at(points[best])) > 0 { best = i }
+    if race.gain(way, points[best], points[i]) > 0 { best = i }
   }
 
   best

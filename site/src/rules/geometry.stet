@@ -31,6 +31,16 @@ pub fn Span.covers(self, other: Span) -> Bool { @from <= other.from and other.to
 // Spans that only touch don't overlap.
 pub fn Span.overlaps(self, other: Span) -> Bool { @from < other.to and other.from < @to }
 
+// Which way along the route one place lies from another.
+pub table Way | sign: Int {
+  behind      | -1
+  ahead       | 1
+}
+
+pub fn Way.far_end(self, span: Span) -> Int {
+  if self == :ahead { span.to } else { span.from }
+}
+
 // The straight line through two points, which goes on past both.
 pub data Line { left: Point, right: Point } where left.station < right.station
 

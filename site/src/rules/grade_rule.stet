@@ -2,6 +2,10 @@
 import ./geometry { Point, Span, inch }
 import ./grades { Grade }
 
+pub spec fn opposite(ramp: Grade) -> Grade {
+  if ramp == :up { :down } else { :up }
+}
+
 // Whether all the pieces from `first` up to `end` have one grade.
 pub spec fn is_run(grades: [Grade], first: Int, end: Int, grade: Grade) -> Bool {
   0 <= first < end <= grades.size and every i in first..end { grades[i] == grade }

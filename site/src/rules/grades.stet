@@ -1,10 +1,11 @@
 import ./corners { place_corners, widen_ramps_at_domes }
 import ./faces { Face, faces_along }
-import ./flats { regrade_steep_flats, sure_flats, tallest_rib }
+import ./flats { regrade_steep_flats, tallest_rib }
 import ./geometry { Line, Point, Span, inch, millimeter, one_in_one }
-import ./grade_rule { has_no_face, is_run, only_adds_ramps }
+import ./grade_rule { has_no_face, is_run, only_adds_ramps, opposite }
 import ./limits { Limits }
 import ./profile { Profile }
+import ./race { Race, sure_flats }
 import ./slope_rule { is_climb, is_plain_slope, is_slope, is_steep, lead, reaches_between }
 
 // A slope that rises no more than this is only unevenness, which the straightedge judges.
@@ -41,8 +42,8 @@ pub fn grade_pieces(profile: Profile, faces: [Face], limits: Limits) -> List<Gra
   is_face = face_pieces(profile, changes)
   ground = without_domes(profile, faces)
   var grades = List.filled(profile.piece_count(), Grade.level)
-  grade_climbs(ground, is_face, 1, limits.ramp_above, edit grades)
-  grade_climbs(ground, is_face, -1, limits.ramp_above, edit grades)
+  grade_climbs(ground, is_face, Race { grade: :up, threshold: limits.ramp_above }, edit grades)
+  grade_climbs(ground, is_face, Race { grade: :down, threshold: limits.ramp_above }, edit grades)
   place_corners(ground, is_face, edit grades)
   widen_ramps_at_domes(ground, faces, edit grades)
   prove every last in 0..profile.points.size {
@@ -58,8 +59,8 @@ pub fn grade_pieces(profile: Profile, faces: [Face], limits: Limits) -> List<Gra
         == profile.points[i + 1].height - profile.points[i].height
     }
 
-    prove is_slope(ground.points, first, last, 1, limits.ramp_above)
-      or is_slope(ground.points, first, last, -1, limits.ramp_above)
+    prove is_slope(ground.points, first, last, :up, limits.ramp_above)
+      or is_slope(ground.points, first, last, :down, limits.ramp_above)
   }
 
   grade_faces(profile, changes, limits, edit grades)
@@ -170,19 +171,15 @@ fn face_pieces(profile: Profile, faces: [Face]) -> List<Bool> {
   is_face
 }
 
-fn grade_climbs(
-  profile: Profile,
-  is_face: [Bool],
-  direction: Int,
-  threshold: Int,
-  edit grades: [Grade],
-) {
+fn grade_climbs(profile: Profile, is_face: [Bool], race: Race, edit grades: [Grade]) {
+  spec grade = race.grade
+  spec threshold = race.threshold
   claim if not (old grades).has(:step) { not grades.has(:step) }
   claim every last in 0..=grades.size {
     every first in 0..last {
       if has_no_face(is_face, first, last)
-          and is_slope(profile.points, first, last, direction, threshold) {
-        is_run(grades, first, last, if direction > 0 { :up } else { :down })
+          and is_slope(profile.points, first, last, grade, threshold) {
+        is_run(grades, first, last, grade)
       }
     }
   }
@@ -190,21 +187,20 @@ fn grade_climbs(
   claim every last in 0..=grades.size {
     every first in 0..last {
       if has_no_face(is_face, first, last)
-          and is_slope(profile.points, first, last, -direction, threshold) {
+          and is_slope(profile.points, first, last, opposite(grade), threshold) {
         every i in first..last { grades[i] == old grades[i] }
       }
     }
   }
 
-  grade = if direction > 0 { Grade.up } else { :down }
-  climbs = find_climbs(profile, is_face, direction, threshold)
+  climbs = find_climbs(profile, is_face, race)
   for at, climb in climbs {
     invariant grades.size == (old grades).size and every i, found in grades {
       found
         == if any done in climbs[..at] { done.covers(i, i + 1) } { grade } else { old grades[i] }
     }
 
-    grades[climb.first..climb.end].fill(grade)
+    grades[climb.first..climb.end].fill(race.grade)
   }
 }
 
@@ -258,14 +254,16 @@ spec fn Climb.avoids(self, first: Int, end: Int) -> Bool { @end <= first or end 
 
 // Races the ground against the threshold slope. A climb starts where the ground begins to gain, and
 // ends where its lead is greatest. On exact heights, that puts both ends right on the corners.
-fn find_climbs(profile: Profile, is_face: [Bool], direction: Int, threshold: Int) -> List<Climb> {
-  require threshold >= 0 and (direction == 1 or direction == -1)
+fn find_climbs(profile: Profile, is_face: [Bool], race: Race) -> List<Climb> {
+  require race.threshold >= 0
   spec points = profile.points
+  spec grade = race.grade
+  spec threshold = race.threshold
 
   // A plain slope is all inside one climb, and one that goes the other way is in none.
   claim every last in 0..points.size {
     every first in 0..last {
-      if has_no_face(is_face, first, last) and is_slope(points, first, last, direction, threshold) {
+      if has_no_face(is_face, first, last) and is_slope(points, first, last, grade, threshold) {
         any climb in result { climb.covers(first, last) }
       }
     }
@@ -274,13 +272,13 @@ fn find_climbs(profile: Profile, is_face: [Bool], direction: Int, threshold: Int
   claim every last in 0..points.size {
     every first in 0..last {
       if has_no_face(is_face, first, last)
-          and is_slope(points, first, last, -direction, threshold) {
+          and is_slope(points, first, last, opposite(grade), threshold) {
         every climb in result { climb.avoids(first, last) }
       }
     }
   }
 
-  is_sure_flat = sure_flats(profile, threshold)
+  is_sure_flat = sure_flats(profile, race.threshold)
   var climbs = List<Climb>()
   var current = Climb { first: 0, end: 0 }
   var best = current
@@ -290,19 +288,19 @@ fn find_climbs(profile: Profile, is_face: [Bool], direction: Int, threshold: Int
 
     // Along a slope, the climb makes up what it had lost before it could have ended.
     invariant every first in 0..=i {
-      if has_no_face(is_face, first, i) and is_steep(points, first, i, direction, threshold) {
-        gain = lead(points[first], points[i], direction, threshold)
+      if has_no_face(is_face, first, i) and is_steep(points, first, i, grade, threshold) {
+        gain = lead(points[first], points[i], grade, threshold)
         current.first <= first
           and current.lead >= gain
-          and current.rise * one_in_one >= lead(points[first], points[i], direction, 0)
+          and current.rise * one_in_one >= lead(points[first], points[i], grade, 0)
           and (best == current or best.lead - current.lead + gain <= ramp_ends_after * one_in_one)
       }
     }
 
     // Along a slope that goes the other way, it ends where that began.
     invariant every first in 0..=i {
-      if has_no_face(is_face, first, i) and is_steep(points, first, i, -direction, threshold) {
-        loss = lead(points[first], points[i], -direction, threshold)
+      if has_no_face(is_face, first, i) and is_steep(points, first, i, opposite(grade), threshold) {
+        loss = lead(points[first], points[i], opposite(grade), threshold)
         (every climb in climbs { climb.end <= first })
           and ((current.first == i and best.lead == 0 and current.lead == 0)
             or (best.end <= first and best.lead - current.lead >= loss))
@@ -311,8 +309,7 @@ fn find_climbs(profile: Profile, is_face: [Bool], direction: Int, threshold: Int
 
     invariant every last in 0..=i {
       every first in 0..last {
-        if has_no_face(is_face, first, last)
-            and is_slope(points, first, last, direction, threshold) {
+        if has_no_face(is_face, first, last) and is_slope(points, first, last, grade, threshold) {
           (best.is_ramp() and best.covers(first, last))
             or any climb in climbs { climb.covers(first, last) }
         }
@@ -322,7 +319,7 @@ fn find_climbs(profile: Profile, is_face: [Bool], direction: Int, threshold: Int
     invariant every last in 0..=i {
       every first in 0..last {
         if has_no_face(is_face, first, last)
-            and is_slope(points, first, last, -direction, threshold) {
+            and is_slope(points, first, last, opposite(grade), threshold) {
           last <= current.first and every climb in climbs { climb.avoids(first, last) }
         }
       }
@@ -331,8 +328,8 @@ fn find_climbs(profile: Profile, is_face: [Bool], direction: Int, threshold: Int
     current.end = i + 1
     if not is_face[i] {
       piece = profile.piece(i)
-      current.rise += direction * piece.rise()
-      current.lead += direction * piece.rise() * one_in_one - threshold * piece.run()
+      current.rise += race.rise_of(piece)
+      current.lead += race.rise_of(piece) * one_in_one - race.threshold * piece.run()
     }
 
     if current.lead > best.lead { best = current }

@@ -2,7 +2,7 @@
 // a slope.
 import ./dip_rule { is_sloped_to }
 import ./faces { Face, faces_along }
-import ./geometry { Line, Point, Span, are_in_order, foot, inch, one_in_one }
+import ./geometry { Line, Point, Span, Way, are_in_order, foot, inch, one_in_one }
 import ./grades { Grade }
 import ./profile { Profile, chord }
 import ./scatter { exactly, is_straight, is_uneven_near, rounding, waviness }
@@ -55,23 +55,13 @@ pub fn Rim.lengthened(self, profile: Profile) -> Rim {
 pub spec fn Terrain.has_rim(self, rim: Rim, way: Way) -> Bool {
   @profile.points.has(rim.point)
     and (rim.grade == :level
-      or is_sloped_to(rim.far, rim.point, way.sign, rim.grade, @profile, @ramp_above))
+      or is_sloped_to(rim.far, rim.point, way, rim.grade, @profile, @ramp_above))
 }
 
 pub spec fn are_rims_in_order(rims: [Rim]) -> Bool {
   every later in 0..rims.size {
     every earlier in 0..later { rims[earlier].point.station < rims[later].point.station }
   }
-}
-
-// Which way a rim's side lies from it.
-pub table Way | sign: Int {
-  behind      | -1
-  ahead       | 1
-}
-
-fn Way.far_end(self, side: Span) -> Int {
-  if self == :ahead { side.to } else { side.from }
 }
 
 // The spans have to be in order. They may overlap, and each rim is returned once.
@@ -243,9 +233,7 @@ fn Terrain.only_grade(self, span: Span) -> Grade? {
 
 fn Terrain.grade_of(self, line: Line) -> Grade {
   claim result != :step
-  claim if result != :level {
-    lead(line.left, line.right, if result == :up { 1 } else { -1 }, @ramp_above) > 0
-  }
+  claim if result != :level { lead(line.left, line.right, result, @ramp_above) > 0 }
 
   slope = line.slope()
   if slope > @ramp_above { :up } else if slope < -@ramp_above { :down } else { :level }

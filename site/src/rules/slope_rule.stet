@@ -3,54 +3,43 @@
 import ./dip_rule { is_in_dip }
 import ./faces { Face }
 import ./geometry { Point, Span, are_in_order, inch, one_in_one }
+import ./grades { Grade }
 import ./limits { Limits }
 import ./parts { Part }
 
 // How much more the ground rises than the threshold slope would, multiplied by `one_in_one`.
-// `direction` is 1 for up, and -1 for down.
-pub spec fn lead(from: Point, to: Point, direction: Int, threshold: Int) -> Int {
-  rise = if direction > 0 { to.height - from.height } else { from.height - to.height }
+// Here and below, `grade` is up or down.
+pub spec fn lead(from: Point, to: Point, grade: Grade, threshold: Int) -> Int {
+  rise = if grade == :up { to.height - from.height } else { from.height - to.height }
   rise * one_in_one - threshold * (to.station - from.station)
 }
 
-pub spec fn gains_an_inch(from: Point, to: Point, direction: Int, threshold: Int) -> Bool {
-  lead(from, to, direction, threshold) > inch * one_in_one
+pub spec fn gains_an_inch(from: Point, to: Point, grade: Grade, threshold: Int) -> Bool {
+  lead(from, to, grade, threshold) > inch * one_in_one
 }
 
 pub spec fn is_gentle(from: Point, to: Point, threshold: Int) -> Bool {
-  lead(from, to, 1, threshold) <= 0 and lead(from, to, -1, threshold) <= 0
+  lead(from, to, :up, threshold) <= 0 and lead(from, to, :down, threshold) <= 0
 }
 
 // Whether two samples within 24 in differ by over 1/2 in more than the threshold rises in 24 in.
-pub spec fn rises_sharply(from: Point, to: Point, direction: Int, threshold: Int) -> Bool {
+pub spec fn rises_sharply(from: Point, to: Point, grade: Grade, threshold: Int) -> Bool {
   to.station - from.station <= 24 * inch
-    and lead(from, to, direction, 0) > inch / 2 * one_in_one + threshold * 24 * inch
+    and lead(from, to, grade, 0) > inch / 2 * one_in_one + threshold * 24 * inch
 }
 
 // Whether every piece from one sample to another is steeper than the threshold, the same way.
-pub spec fn is_steep(
-  points: [Point],
-  first: Int,
-  last: Int,
-  direction: Int,
-  threshold: Int,
-) -> Bool {
+pub spec fn is_steep(points: [Point], first: Int, last: Int, grade: Grade, threshold: Int) -> Bool {
   0 <= first <= last < points.size
-    and every i in first..last { lead(points[i], points[i + 1], direction, threshold) > 0 }
+    and every i in first..last { lead(points[i], points[i + 1], grade, threshold) > 0 }
 }
 
 // Such a stretch is a plain slope if it's 2 in long, rises over 1/2 in, and gains 1/8 in.
-pub spec fn is_slope(
-  points: [Point],
-  first: Int,
-  last: Int,
-  direction: Int,
-  threshold: Int,
-) -> Bool {
-  is_steep(points, first, last, direction, threshold)
+pub spec fn is_slope(points: [Point], first: Int, last: Int, grade: Grade, threshold: Int) -> Bool {
+  is_steep(points, first, last, grade, threshold)
     and points[last].station - points[first].station >= 2 * inch
-    and lead(points[first], points[last], direction, 0) > inch / 2 * one_in_one
-    and lead(points[first], points[last], direction, threshold) >= inch / 8 * one_in_one
+    and lead(points[first], points[last], grade, 0) > inch / 2 * one_in_one
+    and lead(points[first], points[last], grade, threshold) >= inch / 8 * one_in_one
 }
 
 pub spec fn reaches_between(span: Span, from: Point, to: Point) -> Bool {
@@ -64,8 +53,8 @@ pub spec fn is_plain_slope(
   faces: [Face],
   limits: Limits,
 ) -> Bool {
-  (is_slope(points, first, last, 1, limits.ramp_above)
-      or is_slope(points, first, last, -1, limits.ramp_above))
+  (is_slope(points, first, last, :up, limits.ramp_above)
+      or is_slope(points, first, last, :down, limits.ramp_above))
     and every face in faces { not reaches_between(face.span, points[first], points[last]) }
 }
 
@@ -124,10 +113,10 @@ pub spec fn is_climb(
   limits: Limits,
 ) -> Bool {
   0 <= first < last < points.size
-    and (gains_an_inch(points[first], points[last], 1, limits.ramp_above)
-      or gains_an_inch(points[first], points[last], -1, limits.ramp_above)
-      or rises_sharply(points[first], points[last], 1, limits.ramp_above)
-      or rises_sharply(points[first], points[last], -1, limits.ramp_above))
+    and (gains_an_inch(points[first], points[last], :up, limits.ramp_above)
+      or gains_an_inch(points[first], points[last], :down, limits.ramp_above)
+      or rises_sharply(points[first], points[last], :up, limits.ramp_above)
+      or rises_sharply(points[first], points[last], :down, limits.ramp_above))
     and every face in faces {
       if reaches_between(face.span, points[first], points[last]) { is_rib(face, points, limits) }
     }
