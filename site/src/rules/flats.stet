@@ -63,7 +63,7 @@ pub fn regrade_steep_flats(profile: Profile, faces: [Face], limits: Limits, edit
   regrade_climbs(points, is_break, up, edit grades)
   regrade_climbs(points, is_break, down, edit grades)
 
-  evened = without_lips(points, is_lip)
+  evened = without_lips(profile, is_lip).points
   regrade_sharp_rises(evened, is_lip, up, edit grades)
   regrade_sharp_rises(evened, is_lip, down, edit grades)
   regrade_climbs(points, is_lip, up, edit grades)
@@ -164,27 +164,23 @@ fn regrade_climbs(points: [Point], is_lip: [Bool], race: Race, edit grades: [Gra
 }
 
 // The ground as it would be if each lip were level.
-fn without_lips(points: [Point], is_lip: [Bool]) -> List<Point> {
-  require points.size == is_lip.size + 1
-  claim result.size == points.size
-    and every i, point in result { point.station == points[i].station }
+fn without_lips(profile: Profile, is_lip: [Bool]) -> Profile {
+  require is_lip.size == profile.piece_count()
+  spec points = profile.points
+  claim result.points.size == points.size
+    and every i, point in result.points { point.station == points[i].station }
   claim every last in 0..points.size {
     every first in 0..last {
       if has_no_face(is_lip, first, last) {
-        result[last].height - result[first].height == points[last].height - points[first].height
+        result.points[last].height - result.points[first].height
+          == points[last].height - points[first].height
       }
     }
   }
 
-  var evened: List<Point> = [points[0]], lifted = 0
-  for i, is_left_out in is_lip {
-    invariant evened.size == i + 1 and evened[i].height == points[i].height - lifted
-
-    if is_left_out { lifted += points[i + 1].height - points[i].height }
-    evened.push(Point { ..points[i + 1], height: points[i + 1].height - lifted })
-  }
-
-  evened
+  profile.without_rises(List.filled_by(is_lip.size, i => {
+    if is_lip[i] { profile.piece(i).rise() } else { 0 }
+  }))
 }
 
 // Puts a ramp between any two samples of a flat that are within `sharp_reach`, and rise too far.

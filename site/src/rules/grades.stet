@@ -106,10 +106,10 @@ fn without_domes(profile: Profile, faces: [Face]) -> Profile {
     }
   }
 
-  var lifts = List.filled(profile.piece_count(), 0)
+  var sides = List.filled(profile.piece_count(), 0)
   for face in faces {
-    invariant every i, lift in lifts {
-      lift == 0 or any side in faces { reaches_between(side.span, points[i], points[i + 1]) }
+    invariant every i, rise in sides {
+      rise == 0 or any other in faces { reaches_between(other.span, points[i], points[i + 1]) }
     }
 
     if not face.is_dome { continue }
@@ -117,22 +117,11 @@ fn without_domes(profile: Profile, faces: [Face]) -> Profile {
     (left, right) = (profile.points[first], profile.points[end])
     base = Line { left, right: Point { ..right, height: right.height - face.height } }
     for i in first..end {
-      lifts[i] = base.clearance(profile.points[i + 1]) - base.clearance(profile.points[i])
+      sides[i] = base.clearance(profile.points[i]) - base.clearance(profile.points[i + 1])
     }
   }
 
-  var moves: List<Int> = [0]
-  for i, lift in lifts {
-    invariant moves.size == i + 1 and every last in 0..=i {
-      every first in 0..last {
-        moves[last] == moves[first] or any k in first..last { lifts[k] != 0 }
-      }
-    }
-
-    moves.push(moves[i] + lift)
-  }
-
-  profile.moved_by(moves)
+  profile.without_rises(sides)
 }
 
 // Samples catch some sides of a row of ribs as faces, and not others. Leaving only those out would

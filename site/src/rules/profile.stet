@@ -45,6 +45,36 @@ pub fn Profile.moved_by(self, moves: [Int]) -> Profile {
   }
 }
 
+// The ground as it would be if each piece rose by so much less. It starts at the same height.
+pub fn Profile.without_rises(self, taken: [Int]) -> Profile {
+  require taken.size == @piece_count()
+  claim result.points.size == @points.size and result.points[0] == @points[0]
+  claim every i, point in result.points { point.station == @points[i].station }
+  claim every i in 1..@points.size {
+    result.points[i].height - result.points[i - 1].height
+      == @points[i].height - @points[i - 1].height - taken[i - 1]
+  }
+
+  // So a stretch that has nothing taken out rises as it did.
+  claim every last in 0..@points.size {
+    every first in 0..last {
+      (any i in first..last { taken[i] != 0 })
+        or result.points[last].height - result.points[first].height
+          == @points[last].height - @points[first].height
+    }
+  }
+
+  var points: List<Point> = [@points[0]], lowered = 0
+  for i, rise in taken {
+    invariant points.size == i + 1 and points[i].height == @points[i].height - lowered
+
+    lowered += rise
+    points.push(Point { ..@points[i + 1], height: @points[i + 1].height - lowered })
+  }
+
+  Profile { points }
+}
+
 // The same surface, but running straight across each of the spans.
 pub fn Profile.bridged(self, spans: [Span]) -> Profile {
   proved require every span in spans { @has_sample_at(span.from) and @has_sample_at(span.to) }

@@ -19,3 +19,8 @@ test "the nearest sample is found, even from off the route" {
   nearest = [-5.0, 1.9, 2.1, 5.5, 99.0].map(at => sparse(hill).nearest_sample(inches(at)))
   expect nearest == [0, 0, 1, 2, 3]
 }
+
+test "taking a piece's rise out lowers all the ground beyond it" {
+  ground = sparse(hill).without_rises([inches(2.0), 0, inches(-0.5)])
+  expect ground == sparse([(0.0, 0.0), (4.0, 0.0), (6.0, 0.0), (10.0, -1.5)])
+}

@@ -1,5 +1,4 @@
 // Each ramp's rise, once marked ground counts as level.
-import ./geometry { Point }
 import ./marks { Marks }
 import ./profile { Profile }
 import ./ramps { Ramp, is_rise_of, rise_within }
@@ -23,14 +22,9 @@ pub fn leveled(profile: Profile, marks: Marks) -> Profile {
 
   if marks.all.is_empty() { return profile }
 
-  var points: List<Point> = [profile.points[0]]
-  for i in 0..profile.piece_count() {
-    piece = profile.piece(i)
-    rise = if marks.has_ground(piece.left.station) { 0 } else { piece.rise() }
-    points.push(Point { station: piece.right.station, height: points[i].height + rise })
-  }
-
-  Profile.of(points) else panic("the stations haven't changed")
+  profile.without_rises(List.filled_by(profile.piece_count(), i => {
+    if marks.has_ground(profile.points[i].station) { profile.piece(i).rise() } else { 0 }
+  }))
 }
 
 // Each ramp from its first unmarked ground to its last, with its rise on the leveled surface. Marks
