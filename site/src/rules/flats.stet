@@ -1,18 +1,17 @@
 // Keeps a climb from hiding in a flat.
 //
 // Ribs, a run of small lips or coarse rounding can break a ramp into rises that are each too small
-// to count. So whatever has been graded level is looked over once more: from each ramp's corners,
-// as a whole, and then 2 ft at a time.
+// to count. These are the passes that look over whatever has been graded level. grades.stet runs
+// them, and says why in that order.
 import ./corners { ramp_ends }
 import ./faces { Face }
 import ./geometry { Point, Way, are_in_order, foot, inch, one_in_one }
 import ./grade_rule { has_no_face, is_flat, is_run, only_adds_ramps }
 import ./grades { Grade, pieces_of }
-import ./limits { Limits }
 import ./profile { Profile }
 import ./race { Race, sure_flats }
 import ./scatter { scatter }
-import ./slope_rule { gains_an_inch, is_climb, is_rib, lead, reaches_between, rises_sharply }
+import ./slope_rule { changes_level_little, gains_an_inch, lead, reaches_between, rises_sharply }
 
 // A flat gains no more than this on the threshold slope, multiplied by `one_in_one`.
 const most_lead = inch * one_in_one
@@ -26,60 +25,52 @@ const sharp_reach = 2 * foot
 // From the top of one rib to the top of the next.
 const widest_rib = foot
 
-pub fn regrade_steep_flats(profile: Profile, faces: [Face], limits: Limits, edit grades: [Grade]) {
-  require grades.size == profile.piece_count()
-  claim only_adds_ramps(grades, old grades)
-  claim every last in 0..profile.points.size {
-    every first in 0..last {
-      if is_climb(profile.points, first, last, faces, limits) {
-        any i in first..last { grades[i] != :level }
+// Which pieces are in a face that changes the level by too much to be a rib.
+pub fn tall_lip_pieces(profile: Profile, faces: [Face]) -> List<Bool> {
+  spec points = profile.points
+  claim result.size == profile.piece_count()
+  claim every i, is_tall in result {
+    if is_tall {
+      any lip in faces {
+        reaches_between(lip.span, points[i], points[i + 1])
+          and not changes_level_little(lip, points)
       }
     }
   }
 
-  (points, threshold) = (profile.points, limits.ramp_above)
-  (up, down) = (Race { grade: :up, threshold }, Race { grade: :down, threshold })
-  var is_lip = List.filled(profile.piece_count(), false)
+  var is_tall_lip = List.filled(profile.piece_count(), false)
   for face in faces {
-    invariant every i, is_left_out in is_lip {
-      if is_left_out {
-        any lip in faces {
-          reaches_between(lip.span, points[i], points[i + 1]) and not is_rib(lip, points, limits)
-        }
-      }
-    }
-
     (first, end) = pieces_of(face, profile)
-    if (points[end].height - points[first].height).abs() > tallest_rib {
-      is_lip[first..end].fill(true)
+    if (profile.points[end].height - profile.points[first].height).abs() > tallest_rib {
+      is_tall_lip[first..end].fill(true)
     }
   }
 
-  carry_ramps_over_ribs(points, is_lip, threshold, edit grades)
+  is_tall_lip
+}
 
-  // Ribs are first tried without the sure flats, so that one stays flat between two ribbed ramps.
+pub fn with_sure_flats(is_break: [Bool], profile: Profile, threshold: Int) -> List<Bool> {
+  claim result.size == is_break.size
+
   is_sure = sure_flats(profile, threshold)
-  is_break = List.filled_by(grades.size, i => is_lip[i] or is_sure[i])
-  regrade_climbs(points, is_break, up, edit grades)
-  regrade_climbs(points, is_break, down, edit grades)
-
-  evened = without_lips(profile, is_lip).points
-  regrade_sharp_rises(evened, is_lip, up, edit grades)
-  regrade_sharp_rises(evened, is_lip, down, edit grades)
-  regrade_climbs(points, is_lip, up, edit grades)
-  regrade_climbs(points, is_lip, down, edit grades)
+  List.filled_by(is_break.size, i => is_break[i] or is_sure[i])
 }
 
 // Ribs that go on from a ramp needn't gain an inch to be more of it. Otherwise a few feet of them
 // would add to the flat beyond, and could make a landing of it.
-fn carry_ramps_over_ribs(points: [Point], is_lip: [Bool], threshold: Int, edit grades: [Grade]) {
-  require points.size == grades.size + 1 and is_lip.size == grades.size
+pub fn carry_ramps_over_ribs(
+  points: [Point],
+  is_tall_lip: [Bool],
+  threshold: Int,
+  edit grades: [Grade],
+) {
+  require points.size == grades.size + 1 and is_tall_lip.size == grades.size
   claim only_adds_ramps(grades, old grades)
 
   before: List<Grade> = grades
   for ramp in ramp_ends(before) {
     race = Race { grade: ramp.grade, threshold }
-    end = end_of_ribs(points, is_lip, before, race, ramp.corner, ramp.way)
+    end = end_of_ribs(points, is_tall_lip, before, race, ramp.corner, ramp.way)
     grades[min(ramp.corner, end)..max(ramp.corner, end)].fill(ramp.grade)
   }
 }
@@ -88,7 +79,7 @@ fn carry_ramps_over_ribs(points: [Point], is_lip: [Bool], threshold: Int, edit g
 // slope and soon makes that up. One alone is only a lip near the ramp.
 fn end_of_ribs(
   points: [Point],
-  is_lip: [Bool],
+  is_tall_lip: [Bool],
   grades: [Grade],
   race: Race,
   corner: Int,
@@ -110,21 +101,21 @@ fn end_of_ribs(
     }
 
     piece = min(at, at + way.sign)
-    if grades.get(piece) != :level or is_lip[piece] { break }
+    if grades.get(piece) != :level or is_tall_lip[piece] { break }
     at += way.sign
   }
 
   if ribs >= 2 { best } else { corner }
 }
 
-// A climb counts once it has gained `most_lead`, and has ended once it has lost as much. `turn` is
-// the sample with the best lead while it's climbing, and otherwise the one with the worst.
-fn regrade_climbs(points: [Point], is_lip: [Bool], race: Race, edit grades: [Grade]) {
-  require points.size == grades.size + 1 and is_lip.size == grades.size
+// A climb counts once it has gained `most_lead`, and has ended once it has lost as much or meets a
+// break. `turn` is the sample with the best lead while it's climbing, and otherwise the worst.
+pub fn regrade_gains(points: [Point], is_break: [Bool], race: Race, edit grades: [Grade]) {
+  require points.size == grades.size + 1 and is_break.size == grades.size
   claim only_adds_ramps(grades, old grades)
   claim every last in 0..points.size {
     every first in 0..last {
-      if is_flat(grades, is_lip, first, last) {
+      if is_flat(grades, is_break, first, last) {
         not gains_an_inch(points[first], points[last], race.grade, race.threshold)
       }
     }
@@ -134,7 +125,7 @@ fn regrade_climbs(points: [Point], is_lip: [Bool], race: Race, edit grades: [Gra
   for i in 0..grades.size {
     // No sample of this flat is far enough behind the turn for a climb to have been missed.
     invariant every first in 0..=i {
-      if is_flat(grades, is_lip, first, i) {
+      if is_flat(grades, is_break, first, i) {
         behind = lead(points[first], points[turn], race.grade, race.threshold)
         if is_climbing { 0 <= behind <= most_lead } else { behind <= 0 }
       }
@@ -142,13 +133,13 @@ fn regrade_climbs(points: [Point], is_lip: [Bool], race: Race, edit grades: [Gra
 
     invariant every last in 0..=i {
       every first in 0..last {
-        if is_flat(grades, is_lip, first, last) {
+        if is_flat(grades, is_break, first, last) {
           not gains_an_inch(points[first], points[last], race.grade, race.threshold)
         }
       }
     }
 
-    if grades[i] != :level or is_lip[i] {
+    if grades[i] != :level or is_break[i] {
       (turn, is_climbing) = (i + 1, false)
       continue
     }
@@ -163,29 +154,29 @@ fn regrade_climbs(points: [Point], is_lip: [Bool], race: Race, edit grades: [Gra
   }
 }
 
-// The ground as it would be if each lip were level.
-fn without_lips(profile: Profile, is_lip: [Bool]) -> Profile {
-  require is_lip.size == profile.piece_count()
+// The ground as it would be if each tall lip were level.
+pub fn without_lips(profile: Profile, is_tall_lip: [Bool]) -> Profile {
+  require is_tall_lip.size == profile.piece_count()
   spec points = profile.points
   claim result.points.size == points.size
     and every i, point in result.points { point.station == points[i].station }
   claim every last in 0..points.size {
     every first in 0..last {
-      if has_no_face(is_lip, first, last) {
+      if has_no_face(is_tall_lip, first, last) {
         result.points[last].height - result.points[first].height
           == points[last].height - points[first].height
       }
     }
   }
 
-  profile.without_rises(List.filled_by(is_lip.size, i => {
-    if is_lip[i] { profile.piece(i).rise() } else { 0 }
+  profile.without_rises(List.filled_by(is_tall_lip.size, i => {
+    if is_tall_lip[i] { profile.piece(i).rise() } else { 0 }
   }))
 }
 
 // Puts a ramp between any two samples of a flat that are within `sharp_reach`, and rise too far.
-fn regrade_sharp_rises(points: [Point], is_lip: [Bool], race: Race, edit grades: [Grade]) {
-  require points.size == grades.size + 1 and is_lip.size == grades.size
+pub fn regrade_sharp_rises(points: [Point], is_tall_lip: [Bool], race: Race, edit grades: [Grade]) {
+  require points.size == grades.size + 1 and is_tall_lip.size == grades.size
   proved require are_in_order(points)
   claim only_adds_ramps(grades, old grades)
   claim every last in 0..points.size {
@@ -217,8 +208,8 @@ fn regrade_sharp_rises(points: [Point], is_lip: [Bool], race: Race, edit grades:
     heights = points[start..=end].map(point => race.height_at(point))
     floor = heights.min() else panic("it has the one at `end`")
     (bottom, top) = ramp_from_below(points, race, start, end, height - most_rise) else continue
-    from = end_of_ribs(points, is_lip, before, race, bottom, :behind)
-    to = end_of_ribs(points, is_lip, before, race, top, :ahead)
+    from = end_of_ribs(points, is_tall_lip, before, race, bottom, :behind)
+    to = end_of_ribs(points, is_tall_lip, before, race, top, :ahead)
     grades[from..to].fill(race.grade)
     prove grades[top - 1] != :level
   }

@@ -3,6 +3,7 @@ import random { Rng }
 import ./answers { found, starts }
 import ./findings { Kind }
 import ./layout { Layout }
+import ./limits { Limits }
 import ./lots {
   any_dip, any_route_of, any_run, any_spacings, any_survey, between, either_way, on_grade, one_of,
 }

@@ -1,6 +1,9 @@
-// What each step of the grading leaves true for the next. None of this runs.
-import ./geometry { Point, Span, inch }
+// What each pass of the grading leaves true for the next. None of this runs.
+import ./faces { Face }
+import ./geometry { Point, Span, are_in_order, inch }
 import ./grades { Grade }
+import ./limits { Limits }
+import ./slope_rule { is_plain_slope, is_slope, reaches_between }
 
 pub spec fn opposite(ramp: Grade) -> Grade {
   if ramp == :up { :down } else { :up }
@@ -15,17 +18,37 @@ pub spec fn has_no_face(is_face: [Bool], first: Int, end: Int) -> Bool {
   0 <= first and end <= is_face.size and every i in first..end { not is_face[i] }
 }
 
+// Whether each piece that's said to be in a face has one that reaches it.
+pub spec fn has_only_faces(is_face: [Bool], points: [Point], faces: [Face]) -> Bool {
+  is_face.size == points.size - 1 and every i in 0..is_face.size {
+    not is_face[i] or any face in faces { reaches_between(face.span, points[i], points[i + 1]) }
+  }
+}
+
+// Whether two lists of samples have the same stations, and rise alike wherever there's no face.
+pub spec fn differ_at_faces(ground: [Point], points: [Point], faces: [Face]) -> Bool {
+  ground.size == points.size
+    and (every i, point in ground { point.station == points[i].station })
+    and every last in 0..points.size {
+      every first in 0..last {
+        (any face in faces { reaches_between(face.span, points[first], points[last]) })
+          or ground[last].height - ground[first].height
+            == points[last].height - points[first].height
+      }
+    }
+}
+
 pub spec fn only_adds_ramps(grades: [Grade], before: [Grade]) -> Bool {
   grades.size == before.size and every i, grade in grades {
     grade == before[i] or (before[i] == :level and grade is :up | :down)
   }
 }
 
-pub spec fn is_flat(grades: [Grade], is_lip: [Bool], first: Int, last: Int) -> Bool {
+pub spec fn is_flat(grades: [Grade], is_break: [Bool], first: Int, last: Int) -> Bool {
   0 <= first
     and last <= grades.size
-    and last <= is_lip.size
-    and every i in first..last { grades[i] == :level and not is_lip[i] }
+    and last <= is_break.size
+    and every i in first..last { grades[i] == :level and not is_break[i] }
 }
 
 spec fn has_grade(i: Int, grade: Grade?, is_face: [Bool], grades: [Grade]) -> Bool {
@@ -119,5 +142,54 @@ pub proof fn keeps_ramps_backward(
       size - first,
       grade,
     )
+  }
+}
+
+// A plain slope has no dome in it, so it's as much of a slope on the `ground` under the domes.
+pub proof fn domes_hide_no_slope(
+  grades: [Grade],
+  points: [Point],
+  ground: [Point],
+  is_face: [Bool],
+  faces: [Face],
+  limits: Limits,
+) {
+  require are_in_order(points)
+  require differ_at_faces(ground, points, faces) and has_only_faces(is_face, points, faces)
+  require every last in 0..ground.size {
+    every first in 0..last {
+      if has_no_face(is_face, first, last) {
+        (if is_slope(ground, first, last, :up, limits.ramp_above) {
+          is_run(grades, first, last, :up)
+        })
+          and (if is_slope(ground, first, last, :down, limits.ramp_above) {
+            is_run(grades, first, last, :down)
+          })
+      }
+    }
+  }
+
+  claim every last in 0..points.size {
+    every first in 0..last {
+      if is_plain_slope(points, first, last, faces, limits) {
+        is_run(grades, first, last, :up) or is_run(grades, first, last, :down)
+      }
+    }
+  }
+
+  prove every last in 0..points.size {
+    every first in 0..last {
+      if is_plain_slope(points, first, last, faces, limits) {
+        is_run(grades, first, last, :up) or is_run(grades, first, last, :down)
+      }
+    }
+  } by {
+    prove has_no_face(is_face, first, last)
+    prove every i in first..last {
+      ground[i + 1].height - ground[i].height == points[i + 1].height - points[i].height
+    }
+
+    prove is_slope(ground, first, last, :up, limits.ramp_above)
+      or is_slope(ground, first, last, :down, limits.ramp_above)
   }
 }

@@ -1,18 +1,26 @@
+// Says what each piece of a profile belongs to.
 import ./climbs { grade_climbs }
 import ./corners { place_corners, widen_ramps_at_domes }
 import ./faces { Face, faces_along }
-import ./flats { regrade_steep_flats, tallest_rib }
+import ./flats { carry_ramps_over_ribs, regrade_gains, regrade_sharp_rises, tall_lip_pieces, tallest_rib, with_sure_flats, without_lips }
 import ./geometry { Line, Point, Span, inch }
-import ./grade_rule { has_no_face, is_run, only_adds_ramps }
+import ./grade_rule { differ_at_faces, has_only_faces, only_adds_ramps }
 import ./limits { Limits }
 import ./profile { Profile }
 import ./race { Race }
-import ./slope_rule { is_climb, is_plain_slope, is_slope, reaches_between }
+import ./slope_rule { is_climb, is_plain_slope, reaches_between }
 
 pub type Grade = level | up | down | step
 
-// Says what each piece of the profile belongs to.
-pub fn grade_pieces(profile: Profile, faces: [Face], limits: Limits) -> List<Grade> {
+// Every piece starts out level, and these are all the passes over them. One that looks for ramps
+// is run up and then down. A route is graded twice: as it stands, to find its dips, and again with
+// those `dips` filled in, to divide it.
+pub fn grade_pieces(
+  profile: Profile,
+  faces: [Face],
+  limits: Limits,
+  dips: [Span] = [],
+) -> List<Grade> {
   claim result.size == profile.piece_count()
   claim every last in 0..profile.points.size {
     every first in 0..last {
@@ -30,49 +38,58 @@ pub fn grade_pieces(profile: Profile, faces: [Face], limits: Limits) -> List<Gra
     }
   }
 
-  lips = faces.filter(face => not face.is_dome or face.height.abs() > limits.step_above)
-  changes = lips.filter(face => not is_side_of_rib(face, lips, limits))
-  is_face = face_pieces(profile, changes)
-  ground = without_domes(profile, faces)
+  (points, threshold) = (profile.points, limits.ramp_above)
+  (up, down) = (Race { grade: :up, threshold }, Race { grade: :down, threshold })
   var grades = List.filled(profile.piece_count(), Grade.level)
-  grade_climbs(ground, is_face, Race { grade: :up, threshold: limits.ramp_above }, edit grades)
-  grade_climbs(ground, is_face, Race { grade: :down, threshold: limits.ramp_above }, edit grades)
+
+  // 1. The plain ramps are found first, on the ground under the domes and with its faces left out.
+  changes = changes_of_level(faces, limits)
+  (ground, is_face) = (without_domes(profile, faces), face_pieces(profile, changes))
+  grade_climbs(ground, is_face, up, edit grades)
+  grade_climbs(ground, is_face, down, edit grades)
+
+  // 2. Their ends are put on their corners. This can take a sliver of ramp away, so it comes before
+  // any pass that only adds some.
   place_corners(ground, is_face, edit grades)
+
+  // 3. Where domes hide a corner that has just been placed, the ramp gets the doubt.
   widen_ramps_at_domes(ground, faces, edit grades)
-  prove every last in 0..profile.points.size {
-    every first in 0..last {
-      if is_plain_slope(profile.points, first, last, faces, limits) {
-        is_run(grades, first, last, :up) or is_run(grades, first, last, :down)
-      }
-    }
-  } by {
-    prove has_no_face(is_face, first, last)
-    prove every i in first..last {
-      ground.points[i + 1].height - ground.points[i].height
-        == profile.points[i + 1].height - profile.points[i].height
-    }
+  proof grade_rule.domes_hide_no_slope(grades, points, ground.points, is_face, faces, limits)
 
-    prove is_slope(ground.points, first, last, :up, limits.ramp_above)
-      or is_slope(ground.points, first, last, :down, limits.ramp_above)
-  }
-
+  // 4. Steps are graded, and each lip goes with any ramp that it touches, now that those have ends.
   grade_faces(profile, changes, limits, edit grades)
-  prove every i, grade in grades {
-    if grade == :step {
-      any face in faces {
-        face.height.abs() > limits.step_above
-          and reaches_between(face.span, profile.points[i], profile.points[i + 1])
-      }
-    }
-  }
 
-  regrade_steep_flats(profile, faces, limits, edit grades)
+  // Ribs can hide a ramp from all of that. So the next four passes look again at what's still
+  // level, on the heights as they were given, and leave out only the lips that are too tall for
+  // ribs. From here on, a pass can only turn level ground into ramp.
+  is_tall_lip = tall_lip_pieces(profile, faces)
+
+  // 5. Ribs that go on from a ramp are more of it, before they can be judged by themselves.
+  carry_ramps_over_ribs(points, is_tall_lip, threshold, edit grades)
+
+  // 6. Ground that gains an inch on the threshold slope is a ramp. It stops at a sure flat for now,
+  // so that one stays flat between two ribbed ramps.
+  is_break = with_sure_flats(is_tall_lip, profile, threshold)
+  regrade_gains(points, is_break, up, edit grades)
+  regrade_gains(points, is_break, down, edit grades)
+
+  // 7. So is ground that's left and rises sharply within 2 ft, though it gains less than that.
+  evened = without_lips(profile, is_tall_lip)
+  regrade_sharp_rises(evened.points, is_tall_lip, up, edit grades)
+  regrade_sharp_rises(evened.points, is_tall_lip, down, edit grades)
+
+  // 8. Pass 6 is run again across the sure flats, so that no flat is left that gains an inch.
+  regrade_gains(points, is_tall_lip, up, edit grades)
+  regrade_gains(points, is_tall_lip, down, edit grades)
+
+  // 9. A dip goes with the ramp that's on both its sides, which is only known once all are found.
+  carry_ramps_over_dips(profile, dips, edit grades)
   grades
 }
 
 // A dip may come back a little short of its slope's line, so that it's gentle once it's filled in.
 // It still makes no flat.
-pub fn carry_ramps_over_dips(profile: Profile, dips: [Span], edit grades: [Grade]) {
+fn carry_ramps_over_dips(profile: Profile, dips: [Span], edit grades: [Grade]) {
   require grades.size == profile.piece_count()
   claim only_adds_ramps(grades, old grades)
 
@@ -89,15 +106,7 @@ pub fn carry_ramps_over_dips(profile: Profile, dips: [Span], edit grades: [Grade
 // The ground as it would be with each dome's sides taken off.
 fn without_domes(profile: Profile, faces: [Face]) -> Profile {
   spec points = profile.points
-  claim result.points.size == points.size
-  claim every i, point in result.points { point.station == points[i].station }
-  claim every last in 0..points.size {
-    every first in 0..last {
-      (any face in faces { reaches_between(face.span, points[first], points[last]) })
-        or result.points[last].height - result.points[first].height
-          == points[last].height - points[first].height
-    }
-  }
+  claim differ_at_faces(result.points, points, faces)
 
   var sides = List.filled(profile.piece_count(), 0)
   for face in faces {
@@ -115,6 +124,14 @@ fn without_domes(profile: Profile, faces: [Face]) -> Profile {
   }
 
   profile.without_rises(sides)
+}
+
+// The faces that the ground under the domes really goes up or down by.
+fn changes_of_level(faces: [Face], limits: Limits) -> List<Face> {
+  claim every face in result { faces.has(face) }
+
+  lips = faces.filter(face => not face.is_dome or face.height.abs() > limits.step_above)
+  lips.filter(face => not is_side_of_rib(face, lips, limits))
 }
 
 // Samples catch some sides of a row of ribs as faces, and not others. Leaving only those out would
@@ -135,14 +152,7 @@ fn faces_near(face: Face, faces: [Face], reach: Int) -> [Face] {
 }
 
 fn face_pieces(profile: Profile, faces: [Face]) -> List<Bool> {
-  claim result.size == profile.piece_count()
-  claim every i, is_face in result {
-    if is_face {
-      any face in faces {
-        reaches_between(face.span, profile.points[i], profile.points[i + 1])
-      }
-    }
-  }
+  claim has_only_faces(result, profile.points, faces)
 
   var is_face = List.filled(profile.piece_count(), false)
   for face in faces {

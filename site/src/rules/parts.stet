@@ -1,6 +1,6 @@
 import ./faces { Face }
 import ./geometry { Span, foot }
-import ./grades { Grade, carry_ramps_over_dips, grade_pieces }
+import ./grades { Grade, grade_pieces }
 import ./limits { Limits }
 import ./profile { Profile }
 import ./slope_rule { finds_every_climb, finds_every_slope }
@@ -99,8 +99,7 @@ pub fn divide(profile: Profile, faces: [Face], limits: Limits, dips: [Span] = []
   claim finds_every_slope(result, profile.points, faces, [], limits)
   claim finds_every_climb(result, profile.points, faces, [], limits)
 
-  var grades = grade_pieces(profile, faces, limits)
-  carry_ramps_over_dips(profile, dips, edit grades)
+  grades = grade_pieces(profile, faces, limits, dips: dips)
   var parts = List<Part>(), first = 0
   for i, grade in grades {
     invariant 0 <= first <= i and (i < grades.size or first == i)

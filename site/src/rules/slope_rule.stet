@@ -94,7 +94,11 @@ pub spec fn is_in_ramp(parts: [Part], from: Point, to: Point) -> Bool {
 
 // A lip that changes the level by no more than 1/2 in.
 pub spec fn is_rib(face: Face, points: [Point], limits: Limits) -> Bool {
-  face.height.abs() <= limits.step_above and any left in points {
+  face.height.abs() <= limits.step_above and changes_level_little(face, points)
+}
+
+pub spec fn changes_level_little(face: Face, points: [Point]) -> Bool {
+  any left in points {
     any right in points {
       left.station == face.span.from
         and right.station == face.span.to
