@@ -1,5 +1,5 @@
 import json
-import test_tabs { css, open_tab, role }
+import test_tabs { css, open_tab }
 import ./source { Source, Upload }
 import ./steps { heights, open_route, paste_route, route_heading, rows, walkway }
 
@@ -62,6 +62,7 @@ test "an example opens in one tab, and leaves another tab's route alone" {
   second.click("Examples")
   second.click("Elm Street sidewalk")
   expect route_heading(second)[0] == "Elm Street sidewalk"
+  expect route_heading(second)[1].starts_with("A made-up example · ")
   expect route_heading(first)[0] == "Unnamed route"
 }
 

@@ -13,13 +13,7 @@ pub type Source = example(Example) | upload(Upload)
 pub Source is Json
 
 // `problem` is why a route that was saved would be refused today.
-pub data Route {
-  source: Source,
-  name: Text,
-  profile: Profile,
-  is_example: Bool,
-  problem: Text? = none,
-}
+pub data Route { source: Source, name: Text, profile: Profile, problem: Text? = none }
 
 // The marks that a route comes with.
 pub fn Route.own_marks(self) -> Marks {
@@ -27,12 +21,7 @@ pub fn Route.own_marks(self) -> Marks {
 }
 
 pub fn example_route(example: Example) -> Route {
-  Route {
-    source: :example(example),
-    name: example.title,
-    profile: example.profile(),
-    is_example: true,
-  }
+  Route { source: :example(example), name: example.title, profile: example.profile() }
 }
 
 pub fn Source.route(self, checks_commas: Bool = true) -> Route {
@@ -47,7 +36,6 @@ pub fn Source.route(self, checks_commas: Bool = true) -> Route {
         upload.height_unit,
         checks_commas: checks_commas,
       ),
-      is_example: false,
     }
   }
 }

@@ -10,8 +10,13 @@ import ./grades { Grade }
 import ./profile { Profile, chord }
 import ./scatter { exactly, is_straight, is_uneven_near, scatter }
 
-// This much of each end of a flat may really be ramp.
-const doubt = 8 * inch
+// How far a corner can still be from the true one once it's placed: on heights that aren't exact,
+// and among domes.
+pub const scatter_doubt = 3 * inch
+pub const dome_doubt = 6 * inch
+
+// Before it's placed, this much of each end of a flat may really be ramp.
+const doubtful_end = 8 * inch
 
 // Scatter alone can make this much ramp or flat beside a face, and this much flat between two
 // ramps.
@@ -185,12 +190,16 @@ fn race_halfway(profile: Profile, ramp: Span, flat: Span, ramp_slope: Int, flat_
   corner
 }
 
-fn start_of(flat: Span) -> Span { Span { ..flat, to: min(flat.from + doubt, flat.to) } }
+fn start_of(flat: Span) -> Span { Span { ..flat, to: min(flat.from + doubtful_end, flat.to) } }
 
 // The ground that's surely flat, if there's enough of it to have a slope.
 fn core_of(flat: Span) -> Span? {
-  core = Span { from: flat.from + doubt, to: min(flat.to - doubt, flat.from + flat_base) }
-  if core.length() >= doubt { core } else { none }
+  core = Span {
+    from: flat.from + doubtful_end,
+    to: min(flat.to - doubtful_end, flat.from + flat_base),
+  }
+
+  if core.length() >= doubtful_end { core } else { none }
 }
 
 // Errors that drift leave the heights even, and even heights are taken at their word unless they
@@ -201,7 +210,7 @@ fn is_blunted(profile: Profile, approach: Span, flat: Span) -> Bool {
 
   // A sharp corner that falls between two samples is left alone, and so is a rounded crest.
   past_corner = profile.samples_along(start_of(flat))[1..]
-  if flat.length() >= doubt and is_straight(past_corner, exactly) { return false }
+  if flat.length() >= doubtful_end and is_straight(past_corner, exactly) { return false }
   if core_of(flat) is none and not bends_both_ways(profile, around) { return false }
 
   ground = profile.samples_along(around)

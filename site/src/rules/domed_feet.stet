@@ -1,14 +1,12 @@
 // Tells a ramp's sound foot from a hollow, where it has domes. Domes and error can use up the whole
 // limit on a gap, which leaves nothing over for a corner or a slope that was found a little out.
+import ./corners { dome_doubt }
 import ./faces { Face, faces_along }
-import ./geometry { Line, Point, Span, are_in_order, foot, inch }
+import ./geometry { Line, Point, Span, are_in_order, foot }
 import ./layout { Layout }
 import ./parts { Part, meet_at_foot }
 import ./profile { Profile }
 import ./scatter { exactly, rounding }
-
-// Among domes, a ramp's true foot can be this far from where it was found.
-const corner_doubt = 6 * inch
 
 // The sides of a hollow are straight too, so the ground is followed this far from the foot, even if
 // the straightedge rests nearer. A gutter may be narrow.
@@ -57,11 +55,11 @@ pub fn has_sound_domed_foot(support: Span, profile: Profile, layout: Layout, dee
 
   claim if result { is_in_two_bands(profile, support, deepest + exactly) }
 
-  parts = layout.parts_along(widened(support, corner_doubt))
+  parts = layout.parts_along(widened(support, dome_doubt))
   for i in 1..parts.size {
     if not meet_at_foot(parts[i - 1], parts[i]) { continue }
     (corner, sides) = (parts[i].span.from, sides_of_foot(parts[i], layout))
-    meeting = widened(Span { from: corner, to: corner }, corner_doubt)
+    meeting = widened(Span { from: corner, to: corner }, dome_doubt)
     judged = Span { from: min(support.from, sides.from), to: max(support.to, sides.to) }
     if has_row_of_domes(layout.faces, judged)
         and fits_two_bands(profile.samples_along(judged), meeting, deepest + exactly) {
@@ -81,9 +79,9 @@ fn sides_of_foot(after: Part, layout: Layout) -> Span {
   corner = after.span.from
   ramp = layout.ramps[layout.ramps.partition_point(ramp => ramp.span.to < corner)].span
   if after.kind == :ramp_up {
-    Span { from: corner - along_flat, to: min(corner + along_ramp, ramp.to - corner_doubt) }
+    Span { from: corner - along_flat, to: min(corner + along_ramp, ramp.to - dome_doubt) }
   } else {
-    Span { from: max(corner - along_ramp, ramp.from + corner_doubt), to: corner + along_flat }
+    Span { from: max(corner - along_ramp, ramp.from + dome_doubt), to: corner + along_flat }
   }
 }
 

@@ -2,6 +2,7 @@
 import random { Rng }
 import ./answers { found }
 import ./findings { Finding, Kind }
+import ./geometry { inch }
 import ./limits { Limits }
 import ./lots { any_route_of, any_spacings, between, one_of, with_domes }
 import ./profile { Profile }

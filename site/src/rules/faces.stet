@@ -1,5 +1,6 @@
 import ./domes { dome_heights }
 import ./geometry { Line, Span, inch, millimeter }
+import ./limits { Limits }
 import ./profile { Profile, chord }
 import ./scatter { exactly, is_straight, is_uneven_near, scatter }
 
@@ -18,6 +19,11 @@ const longest_bevel = 8 * inch
 // An abrupt change of level, which is a lip or a step. Its height is negative if it drops. The side
 // of a dome is one too, but leaves the ground under it as it was.
 pub data Face { span: Span, height: Int, is_dome: Bool = false }
+
+// Only a face that has a finding of its own is allowed for in a slope or a gap.
+pub fn Face.is_listed(self, limits: Limits) -> Bool { @height.abs() > limits.max_lip }
+
+pub fn Face.is_step(self, limits: Limits) -> Bool { @height.abs() > limits.step_above }
 
 pub spec fn are_in_turn(faces: [Face]) -> Bool {
   (every face in faces { face.span.from < face.span.to }) and every later in 0..faces.size {

@@ -2,7 +2,10 @@
 import ./climbs { grade_climbs }
 import ./corners { place_corners, widen_ramps_at_domes }
 import ./faces { Face, faces_along }
-import ./flats { carry_ramps_over_ribs, regrade_gains, regrade_sharp_rises, tall_lip_pieces, tallest_rib, with_sure_flats, without_lips }
+import ./flats {
+  carry_ramps_over_ribs, regrade_gains, regrade_sharp_rises, tall_lip_pieces, tallest_rib,
+  with_sure_flats, without_lips,
+}
 import ./geometry { Line, Point, Span, inch }
 import ./grade_rule { differ_at_faces, has_only_faces, only_adds_ramps }
 import ./limits { Limits }
@@ -130,7 +133,7 @@ fn without_domes(profile: Profile, faces: [Face]) -> Profile {
 fn changes_of_level(faces: [Face], limits: Limits) -> List<Face> {
   claim every face in result { faces.has(face) }
 
-  lips = faces.filter(face => not face.is_dome or face.height.abs() > limits.step_above)
+  lips = faces.filter(face => not face.is_dome or face.is_step(limits))
   lips.filter(face => not is_side_of_rib(face, lips, limits))
 }
 
@@ -183,7 +186,7 @@ fn grade_faces(profile: Profile, faces: [Face], limits: Limits, edit grades: [Gr
 
   for face in faces {
     (first, end) = pieces_of(face, profile)
-    if face.height.abs() > limits.step_above {
+    if face.is_step(limits) {
       grades[first..end].fill(:step)
     } else if ramp_beside(grades, first, end) is some(ramp) {
       grades[first..end].fill(ramp)

@@ -183,9 +183,8 @@ fn rise_failures(ramps: [Ramp], limits: Limits) -> List<Finding> {
 fn face_failures(layout: Layout, limits: Limits) -> List<Finding> {
   claim every failure: Finding { result.has(failure) == is_tall_face(failure, layout, limits) }
 
-  layout.faces.filter(face => face.height.abs() > limits.max_lip).map(face => {
-    height = face.height.abs()
-    failure_along(face.span, if height > limits.step_above { :step } else { :lip }, height)
+  layout.faces.filter(face => face.is_listed(limits)).map(face => {
+    failure_along(face.span, if face.is_step(limits) { :step } else { :lip }, face.height.abs())
   })
 }
 

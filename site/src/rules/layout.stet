@@ -62,7 +62,7 @@ pub fn Layout.line_of(self, part: Part, profile: Profile) -> Line {
 // been filled in already, and one that's only partly on it counts for that share.
 pub fn Layout.slope_of(self, part: Part, profile: Profile, limits: Limits) -> Int {
   lips = faces_along(@faces, part.span)
-    .filter(face => face.height.abs() > limits.max_lip and dip_along(@dips, face.span) is none)
+    .filter(face => face.is_listed(limits) and dip_along(@dips, face.span) is none)
   lifted = lips.sum(face => {
     shared = min(face.span.to, part.span.to) - max(face.span.from, part.span.from)
     face.height * shared / face.span.length()

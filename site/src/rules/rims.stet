@@ -1,5 +1,6 @@
 // Finds the places that could be the rim of a dip: the ground bends down there, beside a flat or
 // a slope.
+import ./corners { scatter_doubt }
 import ./dip_rule { is_sloped_to }
 import ./faces { Face, faces_along }
 import ./geometry { Line, Point, Span, Way, are_in_order, foot, inch, one_in_one }
@@ -13,9 +14,6 @@ const shoulder = foot
 
 // A shoulder is a poor guide to the line of uneven heights, so more is used if it's as straight.
 const longer_sides = [48 * inch, 36 * inch, 24 * inch, 18 * inch]
-
-// Unless the heights are exact, a ramp can seem to end this far from its corner.
-const corner_doubt = 3 * inch
 
 // The route as it would be graded if nothing were known of dips.
 pub data Terrain { profile: read Profile, faces: [Face], grades: [Grade], ramp_above: Int }
@@ -44,7 +42,7 @@ pub fn Rim.outer(self, profile: Profile) -> Point {
 pub fn Rim.lengthened(self, profile: Profile) -> Rim {
   way = if @far.station > @point.station { Way.ahead } else { :behind }
   beside = beside_of(@point, way, profile.span())
-  onward = profile.outline(beside.between(2 * corner_doubt, 2 * shoulder))
+  onward = profile.outline(beside.between(2 * scatter_doubt, 2 * shoulder))
   if @side.length() > 2 * shoulder or not is_straight(onward, rounding) { return self }
 
   side = beside.up_to(2 * shoulder)
@@ -153,7 +151,7 @@ fn Terrain.rim_at(self, point: Point, way: Way) -> Rim? {
 
   // It has to stay straight a little further, or the side could end just past a corner.
   length = longer_sides.first_where(length => {
-    further = length + 2 * corner_doubt
+    further = length + 2 * scatter_doubt
     further <= beside.room and is_straight(@profile.outline(beside.up_to(further)), error)
   })
 
@@ -209,12 +207,12 @@ fn Terrain.has_lip(self, beside: Beside, grade: Grade) -> Bool {
 
 // This is none unless the shoulder is all flat, or all slopes one way.
 fn Terrain.grade_of_shoulder(self, beside: Beside) -> Grade? {
-  least = shoulder - corner_doubt
+  least = shoulder - scatter_doubt
   is_exact = is_straight(@profile.outline(beside.up_to(least)), exactly)
 
   // Even on exact heights, the shoulder may end between two samples.
   reach = if is_exact { shoulder - inch / 2 } else { least }
-  sure = beside.between(corner_doubt, reach)
+  sure = beside.between(scatter_doubt, reach)
 
   // Near the threshold, the ramp or the flat that a dip's side makes can run on over a shoulder.
   if is_exact and is_straight(@profile.outline(sure), exactly) {
@@ -223,7 +221,7 @@ fn Terrain.grade_of_shoulder(self, beside: Beside) -> Grade? {
 
   // A slope needs its whole foot, since the flat beyond a shorter one would tilt its line.
   grade = try @only_grade(sure)
-  if grade == :level { grade } else { @only_grade(beside.between(corner_doubt, shoulder)) }
+  if grade == :level { grade } else { @only_grade(beside.between(scatter_doubt, shoulder)) }
 }
 
 fn Terrain.only_grade(self, span: Span) -> Grade? {

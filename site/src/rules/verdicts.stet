@@ -208,27 +208,27 @@ pub fn judge_gap(reading: Reading, profile: Profile, layout: Layout, limits: Lim
   Verdict { ..verdict, outcome: if is_explained { :across_foot } else { :over } }
 }
 
-// How much of the straightedge's rise or fall comes from failing faces. It's negative if they run
+// How much of the straightedge's rise or fall comes from listed faces. It's negative if they run
 // against the slope.
 fn tilt_of_faces(reading: Reading, layout: Layout, limits: Limits) -> Int {
   claim result == steepened_by(layout, reading, limits)
 
-  failing_faces(reading.support, layout, limits).sum(face => {
+  listed_faces(reading.support, layout, limits).sum(face => {
     added = if reading.slope < 0 { -face.height } else { face.height }
     if reading.support.covers(face.span) { added } else { max(added, 0) }
   })
 }
 
-// The net height of the failing faces in a span. The two sides of a pothole cancel, so a pothole is
+// The net height of the listed faces in a span. The two sides of a pothole cancel, so a pothole is
 // still a hollow.
 fn height_of_faces(span: Span, layout: Layout, limits: Limits) -> Int {
   claim result == propped_by(layout, span, limits)
 
-  failing_faces(span, layout, limits).sum(face => face.height).abs()
+  listed_faces(span, layout, limits).sum(face => face.height).abs()
 }
 
-fn failing_faces(span: Span, layout: Layout, limits: Limits) -> List<Face> {
-  faces_along(layout.faces, span).filter(face => face.height.abs() > limits.max_lip)
+fn listed_faces(span: Span, layout: Layout, limits: Limits) -> List<Face> {
+  faces_along(layout.faces, span).filter(face => face.is_listed(limits))
 }
 
 // The gap that there would be across a span if each of its parts were perfectly straight.

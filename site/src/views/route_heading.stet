@@ -13,7 +13,7 @@ pub view RouteHeading() {
     <hgroup>
       <h2>{survey.route.name}</h2>
       <p>
-        if survey.route.is_example { "A made-up example · " }
+        if survey.route.source is :example(_) { "A made-up example · " }
         "{survey.profile.points.size.with_commas()} heights along {survey.system.station(length)}"
       </p>
     </hgroup>
