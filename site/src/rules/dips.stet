@@ -1,19 +1,16 @@
 // Finds the dips, which belong to the flat or the slope that they lie in, whatever their sides do.
-import ./corners { bends_both_ways }
+import ./comeback { comes_back }
 import ./dip_rule { are_separate, is_dip, is_in_flat_or_slope, sags_below, stays_near }
 import ./faces { Face }
-import ./geometry { Line, Point, Span, foot, inch }
+import ./geometry { Line, Point, Span, foot, inch, line_through }
 import ./grades { Grade, grade_pieces }
 import ./limits { Limits }
 import ./profile { Profile, chord }
-import ./rims { Rim, Terrain, are_rims_in_order }
+import ./rims { Rim, Side, Terrain, are_rims_in_order }
 import ./scatter { exactly, is_uneven_near, rounding, scatter }
 
 const widest_dip = 48 * inch
 const deepest_dip = 2 * inch
-
-// The ground has come back to its line if it's this near to it.
-const back_within = inch / 4
 
 // Returns each dip from rim to rim, in order.
 pub fn find_dips(profile: Profile, faces: [Face], limits: Limits) -> List<Span> {
@@ -44,11 +41,12 @@ fn dip_among(terrain: Terrain, starts: [Rim], ends: [Rim]) -> Span? {
   claim if result is some(dip) { is_dip_from(dip, terrain, starts) }
 
   for grade in [Grade.up, :down, :level] {
-    (near, far) = (starts.filter(rim => rim.grade == grade), ends.filter(rim => rim.grade == grade))
+    (near, far) =
+      (starts.filter(rim => rim.grade() == grade), ends.filter(rim => rim.grade() == grade))
     if dip_between(terrain, near, far) is some(dip) { return dip }
 
     // A dip that has a foot on each side is still one, though it's too deep from the route's end.
-    if near.any(rim => rim.is_near_end) or far.any(rim => rim.is_near_end) {
+    if near.any(rim => rim.is_near_end()) or far.any(rim => rim.is_near_end()) {
       if dip_between(terrain, away_from_ends(near), away_from_ends(far)) is some(dip) { return dip }
     }
   }
@@ -78,7 +76,7 @@ fn within(rims: [Rim], span: Span) -> [Rim] {
   rims[first..rims.partition_point(rim => rim.point.station <= span.to)]
 }
 
-fn away_from_ends(rims: [Rim]) -> List<Rim> { rims.filter(rim => not rim.is_near_end) }
+fn away_from_ends(rims: [Rim]) -> List<Rim> { rims.filter(rim => not rim.is_near_end()) }
 
 // Near the threshold, even a dip that's too shallow to see can make a ramp or a flat.
 fn grade_changes(profile: Profile, grades: [Grade]) -> List<Int> {
@@ -130,7 +128,7 @@ data Sag { line: Line, is_shallow: Bool }
 fn dip_between(terrain: Terrain, starts: [Rim], ends: [Rim]) -> Span? {
   proved require are_rims(terrain, starts, ends)
   proved require every start in starts {
-    every end in ends { start.grade == end.grade }
+    every end in ends { start.grade() == end.grade() }
   }
 
   claim if result is some(dip) { is_dip_from(dip, terrain, starts) }
@@ -155,7 +153,7 @@ fn is_above(line: Line, other: Line) -> Bool {
 
 fn sag_between(terrain: Terrain, start: Rim, end: Rim) -> Sag? {
   proved require terrain.has_rim(start, :behind) and terrain.has_rim(end, :ahead)
-  proved require start.grade == end.grade
+  proved require start.grade() == end.grade()
   claim if result is some(sag) {
     sag.line.left == start.point
       and sag.line.right == end.point
@@ -166,14 +164,14 @@ fn sag_between(terrain: Terrain, start: Rim, end: Rim) -> Sag? {
 
   line = Line { left: start.point, right: end.point }
   if not comes_back(terrain.profile, start, end) { return none }
-  if start.grade == :level and line.slope().abs() > terrain.ramp_above { return none }
+  if start.grade() == :level and line.slope().abs() > terrain.ramp_above { return none }
 
   ground = terrain.profile.samples_along(Span { from: start.point.station, to: end.point.station })
   bottom = lowest(ground, line)
   (depth, error) = (line.clearance(bottom), max(start.error, end.error))
   if depth <= error or ground.any(point => line.clearance(point) < -rounding) { return none }
   for (rim, other) in [(start, end), (end, start)] {
-    if rim.grade != :level and not stands_out(terrain.profile, rim, bottom, depth) { return none }
+    if not stands_out(terrain.profile, rim, bottom, depth) { return none }
     if not drops_from(rim, bottom) and not is_true_crest(terrain.profile, rim, other) {
       return none
     }
@@ -182,75 +180,30 @@ fn sag_between(terrain: Terrain, start: Rim, end: Rim) -> Sag? {
   Sag { line, is_shallow: depth <= deepest_dip + error }
 }
 
-// Whether the line of each side, carried across, meets the other rim.
-fn comes_back(profile: Profile, start: Rim, end: Rim) -> Bool {
-  if not start.gives_line() and not end.gives_line() { return false }
-  if start.is_near_end { return leads_alone_to(profile, end, start.point) }
-  if end.is_near_end { return leads_alone_to(profile, start, end.point) }
-
-  // On exact heights, a shoulder that bends gives no line, and the other one decides.
-  by_side = [leads_exactly_to(profile, start, end), leads_exactly_to(profile, end, start)]
-  verdicts = by_side.filter_map(verdict => verdict)
-  if not verdicts.is_empty() and not is_uneven_near(profile, start.point.station) {
-    if verdicts.all(verdict => verdict) { return true }
-    if verdicts.size == 2 or start.grade != :level { return false }
-  }
-
-  may_lead_to(profile, start, end.point) and may_lead_to(profile, end, start.point)
-}
-
-// This is none if the rim has no exact line. In a slope, a shoulder that bends has to keep near
-// that line too, or it could be a different ramp.
-fn leads_exactly_to(profile: Profile, rim: Rim, other: Rim) -> Bool? {
-  line = try rim.exact_line
-  may_stray = other.grade == :level or other.has_lip or other.exact_line is not none
-  points = [other.point, if may_stray { other.point } else { other.outer(profile) }]
-  points.all(point => line.clearance(point).abs() <= back_within + exactly)
-}
-
-// With no other side to check it, a line has to meet its own rim too. On even heights, a side that
-// bends only one way may be the top of a hump, while errors that drift bend it both ways.
-fn leads_alone_to(profile: Profile, rim: Rim, other: Point) -> Bool {
-  inner = Span { from: rim.side.from + inch, to: rim.side.to - inch }
-  if is_uneven_near(profile, rim.point.station) or bends_both_ways(profile, inner) {
-    return may_lead_to(profile, rim, other) and may_lead_to(profile, rim.lengthened(profile), other)
-  }
-
-  line = rim.exact_line else return false
-  [rim.point, other].all(point => line.clearance(point).abs() <= back_within + exactly)
-}
-
-// Unless the heights are exact, a side's line is any that's as near to it as rounding allows.
-fn may_lead_to(profile: Profile, rim: Rim, other: Point) -> Bool {
-  if rim.has_lip { return true }
-  line = through(rim.far, other)
-  line.clearance(rim.point).abs() <= rounding
-    and profile.outline(rim.side).all(point => line.clearance(point).abs() <= rounding)
-}
-
 // A flat that runs straight on to the foot of a ramp has no rim, even if scatter gives it crests.
 fn drops_from(rim: Rim, bottom: Point) -> Bool {
-  not rim.gives_line() or -through(rim.far, bottom).clearance(rim.point) > min(rim.error, scatter)
+  side = rim.side else return true
+  side.has_lip or height_of_crest(side, bottom) > min(rim.error, scatter)
 }
 
 // A ribbed slope sags between every two ribs, and rounding gives crests to one that runs straight
 // on from a short flat.
 fn stands_out(profile: Profile, rim: Rim, bottom: Point, depth: Int) -> Bool {
-  if rim.has_lip { return true }
-  is_exact = rim.exact_line is not none and not is_uneven_near(profile, rim.point.station)
-  depth > 2 * rim.texture
-    and (is_exact or -through(rim.far, bottom).clearance(rim.point) > rounding)
+  side = rim.side else return true
+  if side.grade == :level or side.has_lip { return true }
+  is_exact = side.exact_line is not none and not is_uneven_near(profile, rim.point.station)
+  depth > 2 * side.texture and (is_exact or height_of_crest(side, bottom) > rounding)
+}
+
+// How far a rim stands above the line from its side's far end to the bottom of the sag.
+fn height_of_crest(side: Side, bottom: Point) -> Int {
+  -line_through(side.far, bottom).clearance(side.near)
 }
 
 // On exact heights scatter makes no crests, though a change of grade may hide the drop from one.
 fn is_true_crest(profile: Profile, rim: Rim, other: Rim) -> Bool {
-  error = if other.is_near_end { rim.error } else { other.error }
+  error = if other.is_near_end() { rim.error } else { other.error }
   error <= 2 * exactly and not is_uneven_near(profile, rim.point.station)
-}
-
-fn through(one: Point, other: Point) -> Line {
-  (left, right) = if one.station < other.station { (one, other) } else { (other, one) }
-  Line { left, right }
 }
 
 // Finds the first of the dips that overlaps a span.

@@ -44,6 +44,11 @@ pub fn Way.far_end(self, span: Span) -> Int {
 // The straight line through two points, which goes on past both.
 pub data Line { left: Point, right: Point } where left.station < right.station
 
+pub fn line_through(one: Point, other: Point) -> Line {
+  (left, right) = if one.station < other.station { (one, other) } else { (other, one) }
+  Line { left, right }
+}
+
 pub fn Line.run(self) -> Int { @right.station - @left.station }
 pub fn Line.rise(self) -> Int { @right.height - @left.height }
 

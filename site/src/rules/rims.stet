@@ -18,42 +18,50 @@ const longer_sides = [48 * inch, 36 * inch, 24 * inch, 18 * inch]
 // The route as it would be graded if nothing were known of dips.
 pub data Terrain { profile: read Profile, faces: [Face], grades: [Grade], ramp_above: Int }
 
-pub data Rim {
-  point: Point,
-  side: Span,         // The ground beside it, which gives the dip its line.
-  grade: Grade,       // Whether that's level, or slopes up or down.
-  far: Point,         // The other end of that side.
+// `error` is how far the heights there seem to be out from one another. A rim has no side if the
+// route ends less than a shoulder away.
+pub data Rim { point: Point, error: Int, side: Side? } where 0 <= error <= rounding
+
+pub fn Rim.is_near_end(self) -> Bool { @side is none }
+
+// Any ground between a rim and the route's end is flat.
+pub fn Rim.grade(self) -> Grade { @side?.grade else :level }
+
+// The ground beside a rim, which gives the dip its line. Its shoulder is its nearest 12 in.
+pub data Side {
+  near: Point,  // Its end at the rim.
+  far: Point,
+  grade: Grade,       // Whether it's level, or slopes up or down.
   texture: Int,       // How far its shoulder is from straight.
-  error: Int,         // How far the heights there seem to be out from one another.
   exact_line: Line?,  // The shoulder's line, if it's perfectly straight.
   has_lip: Bool,
-  is_near_end: Bool,  // The route ends less than a shoulder away.
-} where 0 <= error <= rounding
-
-pub fn Rim.gives_line(self) -> Bool { not @has_lip and not @is_near_end }
-
-// The other end of its shoulder.
-pub fn Rim.outer(self, profile: Profile) -> Point {
-  profile.point_at(@far.station.clamp(@point.station - shoulder, @point.station + shoulder))
 }
 
-// A point a little way down a ramp can pass for a rim, and tilts a short side. So this gives it a
-// side of 2 ft, if the ground past that doubt is straight so far.
-pub fn Rim.lengthened(self, profile: Profile) -> Rim {
-  way = if @far.station > @point.station { Way.ahead } else { :behind }
-  beside = beside_of(@point, way, profile.span())
-  onward = profile.outline(beside.between(2 * scatter_doubt, 2 * shoulder))
-  if @side.length() > 2 * shoulder or not is_straight(onward, rounding) { return self }
+pub fn Side.span(self) -> Span {
+  Span { from: min(@near.station, @far.station), to: max(@near.station, @far.station) }
+}
 
-  side = beside.up_to(2 * shoulder)
-  Rim { ..self, side, far: profile.point_at(way.far_end(side)) }
+pub fn Side.end_of_shoulder(self, profile: Profile) -> Point {
+  profile.point_at(@far.station.clamp(@near.station - shoulder, @near.station + shoulder))
+}
+
+// A point a little way down a ramp can pass for a rim, and tilts a short side. So this makes it
+// 2 ft long, if the ground past that doubt is straight so far.
+pub fn Side.lengthened(self, profile: Profile) -> Side {
+  way = if @far.station > @near.station { Way.ahead } else { :behind }
+  beside = beside_of(@near, way, profile.span())
+  onward = profile.outline(beside.between(2 * scatter_doubt, 2 * shoulder))
+  if @span().length() > 2 * shoulder or not is_straight(onward, rounding) { return self }
+
+  Side { ..self, far: profile.point_at(way.far_end(beside.up_to(2 * shoulder))) }
 }
 
 // Whether it's a sample, and any slope that it's said to have is in the heights on that side.
 pub spec fn Terrain.has_rim(self, rim: Rim, way: Way) -> Bool {
   @profile.points.has(rim.point)
-    and (rim.grade == :level
-      or is_sloped_to(rim.far, rim.point, way, rim.grade, @profile, @ramp_above))
+    and if rim.side is some(side) and side.grade != :level {
+      is_sloped_to(side.far, rim.point, way, side.grade, @profile, @ramp_above)
+    }
 }
 
 pub spec fn are_rims_in_order(rims: [Rim]) -> Bool {
@@ -155,8 +163,7 @@ fn Terrain.rim_at(self, point: Point, way: Way) -> Rim? {
     further <= beside.room and is_straight(@profile.outline(beside.up_to(further)), error)
   })
 
-  side = beside.up_to(length else shoulder)
-  far = @profile.point_at(way.far_end(side))
+  far = @profile.point_at(way.far_end(beside.up_to(length else shoulder)))
   (left, right) = if way == :ahead { (point, far) } else { (far, point) }
   if grade != :level and @grade_of(Line { left, right }) != grade { return none }
 
@@ -165,34 +172,23 @@ fn Terrain.rim_at(self, point: Point, way: Way) -> Rim? {
   is_exact = is_straight(@profile.outline(core), exactly)
   exact_line = if is_exact { some(chord(@profile, core)) } else { none }
   has_lip = @has_lip(beside, grade)
-  Rim { point, side, grade, far, texture, error, exact_line, has_lip, is_near_end: false }
+  Rim { point, error, side: Side { near: point, far, grade, texture, exact_line, has_lip } }
 }
 
 // Whatever ground there is between such a rim and the route's end has to be flat.
 fn Terrain.rim_near_end(self, point: Point, beside: Beside) -> Rim? {
-  claim if result is some(rim) { rim.point == point and rim.grade == :level }
+  claim if result is some(rim) { rim.point == point and rim.side is none }
 
-  side = beside.up_to(shoulder)
+  rest = beside.up_to(shoulder)
   error = if is_uneven_near(@profile, point.station) { rounding } else { exactly }
-  for i in @profile.nearest_sample(side.from)..@profile.nearest_sample(side.to) {
+  for i in @profile.nearest_sample(rest.from)..@profile.nearest_sample(rest.to) {
     // The ramp that a dip's side makes can run on over ground that isn't steep.
     outer = @profile.points[if beside.way == :ahead { i + 1 } else { i }]
     (rise, run) = ((outer.height - point.height).abs(), (outer.station - point.station).abs())
     if @grades[i] != :level and (rise - error) * one_in_one > @ramp_above * run { return none }
   }
 
-  far = @profile.point_at(beside.way.far_end(side))
-  Rim {
-    point,
-    side,
-    grade: :level,
-    far,
-    texture: 0,
-    error,
-    exact_line: none,
-    has_lip: false,
-    is_near_end: true,
-  }
+  Rim { point, error, side: none }
 }
 
 // A face that's right at the rim, or on another grade, is part of the way down and not of the
