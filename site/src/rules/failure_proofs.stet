@@ -1,5 +1,9 @@
 // Why joining and merging the failures gives the findings that failure_rule.stet asks for.
-import ./failure_rule { Evidence }
+import ./failure_rule {
+  fails_at, gives_ends_of, gives_ground_of, gives_worst_of, has_failure, has_neighbors,
+  has_neighbors_joined, is_all_listed,
+}
+import ./failures { Evidence }
 import ./findings { Finding, are_apart }
 import ./geometry { Span }
 import ./landings { Landings }
@@ -32,7 +36,7 @@ pub spec fn are_joined_from(failures: [Finding], by_position: [Finding?]) -> Boo
 pub spec fn has_all_joined(evidence: Evidence, failures: [Finding]) -> Bool {
   every one: Finding {
     every next: Finding {
-      if evidence.has_neighbors(one, next) {
+      if has_neighbors(evidence, one, next) {
         any joined in failures {
           joined.accounts_for(next)
             and joined.span.from <= one.span.to
@@ -45,7 +49,7 @@ pub spec fn has_all_joined(evidence: Evidence, failures: [Finding]) -> Bool {
 
 pub spec fn adds_nothing(evidence: Evidence, failures: [Finding]) -> Bool {
   every failure in failures {
-    evidence.gives_worst_of(failure) and evidence.gives_ground_of(failure)
+    gives_worst_of(evidence, failure) and gives_ground_of(evidence, failure)
   }
 }
 
@@ -55,7 +59,7 @@ pub proof fn joining_adds_nothing(
   failures: [Finding],
 ) {
   require every i, found in by_position {
-    if found is some(failure) { evidence.fails_at(i, failure) }
+    if found is some(failure) { fails_at(evidence, i, failure) }
   }
 
   require are_joined_from(failures, by_position)
@@ -63,7 +67,7 @@ pub proof fn joining_adds_nothing(
 }
 
 pub proof fn follows_from_merging(evidence: Evidence, failures: [Finding], findings: [Finding]) {
-  require evidence.is_all_listed(failures)
+  require is_all_listed(evidence, failures)
   require has_all_joined(evidence, failures) and adds_nothing(evidence, failures)
   require every failure in failures { failure.span.from <= failure.span.to }
   require every failure in failures {
@@ -72,17 +76,17 @@ pub proof fn follows_from_merging(evidence: Evidence, failures: [Finding], findi
 
   require every finding in findings { finding.is_made_of(failures) }
   require are_apart(findings)
-  claim evidence.is_all_listed(findings)
-  claim evidence.has_neighbors_joined(findings)
-  claim every finding in findings { evidence.gives_worst_of(finding) }
-  claim every finding in findings { evidence.gives_ground_of(finding) }
+  claim is_all_listed(evidence, findings)
+  claim has_neighbors_joined(evidence, findings)
+  claim every finding in findings { gives_worst_of(evidence, finding) }
+  claim every finding in findings { gives_ground_of(evidence, finding) }
 }
 
 pub proof fn ends_follow(evidence: Evidence, findings: [Finding], finding: Finding) {
-  require evidence.is_all_listed(findings) and evidence.has_neighbors_joined(findings)
+  require is_all_listed(evidence, findings) and has_neighbors_joined(evidence, findings)
   require are_apart(findings) and findings.has(finding)
-  require evidence.gives_ground_of(finding) and finding.span.from <= finding.span.to
-  claim evidence.gives_ends_of(finding)
+  require gives_ground_of(evidence, finding) and finding.span.from <= finding.span.to
+  claim gives_ends_of(evidence, finding)
 }
 
 // No mark adds, hides or changes a lip, a step or a hollow, or changes which of them are neighbors.
@@ -97,8 +101,8 @@ pub proof fn marks_leave_defects(
 
   require failure.kind is :lip | :step | :hollow
 
-  claim one.has_failure(failure) == other.has_failure(failure)
+  claim has_failure(one, failure) == has_failure(other, failure)
   claim every position: Int {
-    one.fails_at(position, failure) == other.fails_at(position, failure)
+    fails_at(one, position, failure) == fails_at(other, position, failure)
   }
 }

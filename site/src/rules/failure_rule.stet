@@ -1,8 +1,9 @@
 // What a failure is, and how the findings have to follow from the failures. None of this runs.
+import ./failures { Evidence }
 import ./findings { Finding, Kind }
 import ./geometry { Span }
 import ./landing_rule { is_flat_of }
-import ./landings { Flat, Landings }
+import ./landings { Flat }
 import ./layout { Layout }
 import ./limits { Limits }
 import ./marks { Marks }
@@ -11,17 +12,6 @@ import ./profile { Profile }
 import ./ramps { Ramp }
 import ./reading { Reading }
 import ./verdicts { is_own_slope, judge_gap, judge_slope, steep_rule }
-
-// All that an inspection has to go on.
-pub spec data Evidence {
-  profile: Profile,
-  readings: [Reading],
-  layout: Layout,
-  landings: Landings,
-  ramps: [Ramp],
-  marks: Marks,
-  limits: Limits,
-} where limits.min_landing > 0
 
 spec fn middle_of(span: Span) -> Int { span.from + (span.to - span.from) / 2 }
 
@@ -97,14 +87,8 @@ pub spec fn has_position_on(part: Part, profile: Profile, length: Int) -> Bool {
 }
 
 // A ramp or a needed landing that the straightedge never lies on is measured from end to end.
-pub spec fn is_steep_along(
-  failure: Finding,
-  part: Part,
-  profile: Profile,
-  layout: Layout,
-  marks: Marks,
-  limits: Limits,
-) -> Bool {
+pub spec fn is_steep_along(evidence: Evidence, failure: Finding, part: Part) -> Bool {
+  Evidence { profile, layout, marks, limits, .. } = evidence
   (kind, limit) = if part.is_ramp() {
     steep_rule(part.span, marks, limits)
   } else {
@@ -118,29 +102,16 @@ pub spec fn is_steep_along(
     and failure.own_limit == street_limit_of(failure, marks, limits)
 }
 
-pub spec fn is_steep_part(
-  failure: Finding,
-  profile: Profile,
-  layout: Layout,
-  landings: Landings,
-  marks: Marks,
-  limits: Limits,
-) -> Bool {
+pub spec fn is_steep_part(evidence: Evidence, failure: Finding) -> Bool {
   failure.kind.is_slope() and any part: Part {
-    ((part.is_ramp() and layout.parts.has(part)) or landings.all.has(part))
-      and is_steep_along(failure, part, profile, layout, marks, limits)
+    ((part.is_ramp() and evidence.layout.parts.has(part)) or evidence.landings.all.has(part))
+      and is_steep_along(evidence, failure, part)
   }
 }
 
-pub spec fn is_steep_reading(
-  failure: Finding,
-  reading: Reading,
-  layout: Layout,
-  landings: Landings,
-  marks: Marks,
-  limits: Limits,
-) -> Bool {
+pub spec fn is_steep_reading(evidence: Evidence, failure: Finding, reading: Reading) -> Bool {
   if not failure.kind.is_slope() { return false }
+  Evidence { layout, landings, marks, limits, .. } = evidence
   verdict = judge_slope(reading, layout, landings, marks, limits)
   verdict.outcome == :over
     and failure.kind == verdict.kind
@@ -150,14 +121,8 @@ pub spec fn is_steep_reading(
     and failure.worst_at == middle_of(reading.edge.span)
 }
 
-pub spec fn is_hollow_reading(
-  failure: Finding,
-  reading: Reading,
-  profile: Profile,
-  layout: Layout,
-  limits: Limits,
-) -> Bool {
-  judge_gap(reading, profile, layout, limits).outcome == :over
+pub spec fn is_hollow_reading(evidence: Evidence, failure: Finding, reading: Reading) -> Bool {
+  judge_gap(reading, evidence.profile, evidence.layout, evidence.limits).outcome == :over
     and failure.kind == :hollow
     and failure.span == reading.hollow
     and failure.worst == reading.gap
@@ -165,42 +130,43 @@ pub spec fn is_hollow_reading(
     and failure.worst_at == middle_of(reading.edge.span)
 }
 
-pub spec fn Evidence.fails_at(self, position: Int, failure: Finding) -> Bool {
-  0 <= position < @readings.size
-    and (is_steep_reading(failure, @readings[position], @layout, @landings, @marks, @limits)
-      or is_hollow_reading(failure, @readings[position], @profile, @layout, @limits))
+pub spec fn fails_at(evidence: Evidence, position: Int, failure: Finding) -> Bool {
+  0 <= position < evidence.readings.size
+    and (is_steep_reading(evidence, failure, evidence.readings[position])
+      or is_hollow_reading(evidence, failure, evidence.readings[position]))
 }
 
-pub spec fn Evidence.has_layout_failure(self, failure: Finding) -> Bool {
-  is_tall_ramp(failure, @ramps, @limits)
-    or is_tall_face(failure, @layout, @limits)
-    or is_short_landing(failure, @layout.parts, @marks, @limits)
-    or is_steep_part(failure, @profile, @layout, @landings, @marks, @limits)
+pub spec fn has_layout_failure(evidence: Evidence, failure: Finding) -> Bool {
+  is_tall_ramp(failure, evidence.ramps, evidence.limits)
+    or is_tall_face(failure, evidence.layout, evidence.limits)
+    or is_short_landing(failure, evidence.layout.parts, evidence.marks, evidence.limits)
+    or is_steep_part(evidence, failure)
 }
 
-pub spec fn Evidence.has_failure(self, failure: Finding) -> Bool {
-  @has_layout_failure(failure) or any position in 0..@readings.size { @fails_at(position, failure) }
+pub spec fn has_failure(evidence: Evidence, failure: Finding) -> Bool {
+  has_layout_failure(evidence, failure)
+    or any position in 0..evidence.readings.size { fails_at(evidence, position, failure) }
 }
 
 // Whether two failures are of the same kind, and the second is in the position after the first.
-pub spec fn Evidence.has_neighbors(self, one: Finding, next: Finding) -> Bool {
-  one.kind == next.kind and any position in 1..@readings.size {
-    @fails_at(position - 1, one) and @fails_at(position, next)
+pub spec fn has_neighbors(evidence: Evidence, one: Finding, next: Finding) -> Bool {
+  one.kind == next.kind and any position in 1..evidence.readings.size {
+    fails_at(evidence, position - 1, one) and fails_at(evidence, position, next)
   }
 }
 
-pub spec fn Evidence.is_all_listed(self, findings: [Finding]) -> Bool {
+pub spec fn is_all_listed(evidence: Evidence, findings: [Finding]) -> Bool {
   every failure: Finding {
-    if @has_failure(failure) {
+    if has_failure(evidence, failure) {
       any finding in findings { finding.accounts_for(failure) }
     }
   }
 }
 
-pub spec fn Evidence.has_neighbors_joined(self, findings: [Finding]) -> Bool {
+pub spec fn has_neighbors_joined(evidence: Evidence, findings: [Finding]) -> Bool {
   every one: Finding {
     every next: Finding {
-      if @has_neighbors(one, next) {
+      if has_neighbors(evidence, one, next) {
         any finding in findings { finding.accounts_for(one) and finding.accounts_for(next) }
       }
     }
@@ -208,9 +174,9 @@ pub spec fn Evidence.has_neighbors_joined(self, findings: [Finding]) -> Bool {
 }
 
 // Whether a finding's worst reading, and its place and limit, are those of a failure inside it.
-pub spec fn Evidence.gives_worst_of(self, finding: Finding) -> Bool {
+pub spec fn gives_worst_of(evidence: Evidence, finding: Finding) -> Bool {
   any failure: Finding {
-    @has_failure(failure)
+    has_failure(evidence, failure)
       and finding.accounts_for(failure)
       and failure.worst == finding.worst
       and failure.worst_at == finding.worst_at
@@ -219,32 +185,35 @@ pub spec fn Evidence.gives_worst_of(self, finding: Finding) -> Bool {
 }
 
 // Whether a finding starts where one of its failures does, and ends where one does.
-pub spec fn Evidence.gives_ends_of(self, finding: Finding) -> Bool {
+pub spec fn gives_ends_of(evidence: Evidence, finding: Finding) -> Bool {
   (any first: Finding {
-    @has_failure(first) and finding.accounts_for(first) and first.span.from == finding.span.from
+    has_failure(evidence, first)
+      and finding.accounts_for(first)
+      and first.span.from == finding.span.from
   })
     and (any last: Finding {
-      @has_failure(last) and finding.accounts_for(last) and last.span.to == finding.span.to
+      has_failure(evidence, last) and finding.accounts_for(last) and last.span.to == finding.span.to
     })
 }
 
 // Whether all of a finding's ground is under its failures, or between two that are neighbors.
-pub spec fn Evidence.gives_ground_of(self, finding: Finding) -> Bool {
+pub spec fn gives_ground_of(evidence: Evidence, finding: Finding) -> Bool {
   every station in finding.span.from..=finding.span.to {
-    @is_under_failure(finding.kind, station) or @is_between_neighbors(finding.kind, station)
+    is_under_failure(evidence, finding.kind, station)
+      or is_between_neighbors(evidence, finding.kind, station)
   }
 }
 
-pub spec fn Evidence.is_under_failure(self, kind: Kind, station: Int) -> Bool {
+pub spec fn is_under_failure(evidence: Evidence, kind: Kind, station: Int) -> Bool {
   any failure: Finding {
-    @has_failure(failure) and failure.kind == kind and failure.span.has(station)
+    has_failure(evidence, failure) and failure.kind == kind and failure.span.has(station)
   }
 }
 
-pub spec fn Evidence.is_between_neighbors(self, kind: Kind, station: Int) -> Bool {
+pub spec fn is_between_neighbors(evidence: Evidence, kind: Kind, station: Int) -> Bool {
   any one: Finding {
     any next: Finding {
-      @has_neighbors(one, next)
+      has_neighbors(evidence, one, next)
         and one.kind == kind
         and (one.span.to < station < next.span.from or next.span.to < station < one.span.from)
     }

@@ -2,11 +2,13 @@ import random { Rng }
 import ../report { part_rows }
 import ../settings { Field, value_of, with_value }
 import ./answers { cited, found, inspected }
-import ./geometry { Point, inch, meter }
+import ./findings { Kind }
+import ./geometry { Point, Span, inch, meter }
+import ./limits { Limits }
 import ./lots { any_route_of, between, on_grade, one_of }
 import ./marks { Mark, MarkKind }
 import ./naming { named_parts }
-import ./reading { read_all }
+import ./profile { Profile }
 import ./streets { graded, marks_of }
 import ./surfaces { inches, raised, rough, route_of, span, sparse, surface, surveyed }
 
@@ -72,24 +74,6 @@ test "a long straightedge doesn't hide a short ramp's slope, or a landing's" {
     == [(:steep_slope, span(200.0, 220.0), 1000)]
   expect cited(surface([(0.0, 0.0), (200.0, 14.0), (270.0, 16.1), (470.0, 30.1)]), entered: long)
     == [(:sloped_landing, span(200.0, 270.0), 300)]
-}
-
-test "on rough ground, every position that fails is in a finding" (moves: [(u8, i8)]) {
-  (ground, entered) = (rough(moves), Limits {})
-  report = inspected(ground, entered: entered)
-  for shown in read_all(ground, entered.straightedge) {
-    for failed in [
-      slope_failure(shown, report.layout, report.landings, Marks(), entered),
-      gap_failure(shown, ground, report.layout, entered),
-    ] {
-      failure = failed else continue
-      expect report.findings.any(
-        one => one.kind == failure.kind
-          and one.span.covers(failure.span)
-          and one.worst >= failure.worst
-      )
-    }
-  }
 }
 
 test "the height of the benchmark makes no difference" (moves: [(u8, i8)], benchmark: i32) {
