@@ -1,5 +1,5 @@
 // The unit that a column of a file is read in, while it's being opened.
-import ./heights_file { Heading }
+import ./headings { Heading }
 import ./units { Unit }
 
 // `usual` is only for a file with no headings.

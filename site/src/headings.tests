@@ -1,143 +1,106 @@
-// The units that a file is opened in.
-import json
-import test_tabs { BrowserTab, css, open_tab }
-import ./rules/streets { graded }
-import ./rules/surfaces { surface }
-import ./source { Source, Upload }
-import ./steps { route_heading, rows }
-import ./units { Unit }
+import ./heights_file { problem_with, read_heights }
 
-with test_tabs
-
-// Ten feet of ramp at 12%, with level ground at each end.
-fn steep_ramp(heading: Str, unit: Unit) -> Text {
-  points = surface(graded([(10.0, 0.0), (10.0, 12.0), (10.0, 0.0)])).points
-  lines = points.map(point => "{unit.digits(point.station, 6)},{unit.digits(point.height, 6)}")
-  "{heading}\n{lines.join("\n")}"
+fn named_units(text: Str) -> (Unit?, Unit?) {
+  (station, height) = headings_of(text) else return (none, none)
+  units =
+    [station, height].map(heading => if heading.names is :one(unit) { some(unit) } else { none })
+  (units[0], units[1])
 }
 
-fn pasted(text: Str) -> BrowserTab {
-  tab = open_tab("/")
-  tab.click("Open heights")
-  tab.paste("Or paste the heights", text)
-  tab
+test "units are taken from the headings" {
+  expect named_units("Distance in feet,Height (mm)\n0,0") == (some(:feet), some(:millimeters))
+  expect named_units("station_m\theight\n") == (some(:meters), none)
+  expect named_units("0,0\n1,1") == (none, none)
 }
 
-fn expect_steep_ramp(tab: BrowserTab) {
-  steep: List<Text> = ["1 | Slope too steep | 9.42 ft | 20.00 ft | 12.00% | at most 8.33%"]
-  tab.click("Inspect this route")
-  expect rows(tab, "findings") == steep
-  tab.reload()
-  expect rows(tab, "findings") == steep
+test "every name of a unit is read as that unit" {
+  for (names, unit) in [
+    ("ft feet foot", Unit.feet),
+    ("in inch inches", :inches),
+    ("m meters metres", :meters),
+    ("cm centimeters centimetres", :centimeters),
+    ("mm millimeters millimetres", :millimeters),
+  ] {
+    for name in names.words() { expect named_units("distance,height_{name}") == (none, unit) }
+  }
 }
 
-test "a heading that names one unit sets it, whatever else is in it or above it" {
-  set_time_limit(120s)
-  heading = each(
-    "Station (ft),Elevation (ft) above M.S.L.",
-    "Station (ft),Elevation (ft a.m.s.l.)",
-    ",\ndistance_ft,height_ft",
+test "the word “in” before another word isn't inches, and µm isn't meters" {
+  expect named_units("Station (ft),Elev (ft) in NAVD88") == (some(:feet), some(:feet))
+  expect named_units("Distance in meter,Height in millimeter")
+    == (some(:meters), some(:millimeters))
+  expect named_units("Distance in yards,Change in height") == (none, none)
+  expect named_units("x (mm),z (µm)") == (some(:millimeters), none)
+}
+
+test "whatever else a heading says, it gives the unit that it names, and no other" {
+  (name, unit) = each(
+    ("ft", some(Unit.feet)),
+    ("in", some(Unit.inches)),
+    ("mm", some(Unit.millimeters)),
+    ("centimetre", some(Unit.centimeters)),
+    ("yd", none),
+    ("µm", none),
+    ("mètres", none),
   )
-  expect_steep_ramp(pasted(steep_ramp(heading, :feet)))
+  for heading in [
+    "height_{name}", "Height in {name}", "Height ({name})", "Change in height [{name}]",
+    "Height ({name}) in lane 2", "Höhe in {name}.", "Height ({name} above datum)",
+  ] {
+    expect named_units("x\t{heading}\n0\t0").1 == unit
+  }
 }
 
-test "under one that names none or several, the route can't be opened until the unit is chosen" {
-  set_time_limit(120s)
-  (heading, unit, field, question) = each(
-    (
-      "Station (ft),Elevation",
-      Unit.feet,
-      "Heights are in",
-      "The heading of the heights names no unit.",
-    ),
-    (
-      "Station (ft),Elevation (ft ±0.04 in)",
-      :feet,
-      "Heights are in",
-      "The heading of the heights names several units.",
-    ),
-    (
-      "Distance (m),Height (m ±1 mm)",
-      :meters,
-      "Heights are in",
-      "The heading of the heights names several units.",
-    ),
-    (
-      "Distance (in) from foot of ramp,Height (in)",
-      :inches,
-      "Distances are in",
-      "The heading of the distances names several units.",
-    ),
-  )
-  tab = pasted(steep_ramp(heading, unit))
-  expect tab.is_disabled("Inspect this route")
-  expect tab.texts(css(".open-route [role=alert]"))
-    == ["{question} Choose the unit that they're in."]
-  tab.type(field, unit.name)
-  expect_steep_ramp(tab)
+const unit_words = [("ft", Unit.feet), ("m", :meters), ("mm", :millimeters), ("inches", :inches)]
+
+test "a heading gives its unit just if it names no other" {
+  (word, unit) = unit_words[each(0..4)]
+  for other in ["ft", "m", "mm", "inches", "µm", "km", "yd"] {
+    for heading in [
+      "Height ({word} ±1 {other})",
+      "Height ({word}±1{other})",
+      "height_{word}_or_{other}",
+      "Height [{other}], 3\u{a0}{word} off center",
+      "Height in {word} ({other})",
+    ] {
+      expect named_units("x\t{heading}\n0\t0").1 == if other == word { some(unit) } else { none }
+    }
+  }
 }
 
-fn units_shown(tab: BrowserTab) -> List<Text> {
-  ["Distances are in", "Heights are in"].map(field => tab.value(field))
+test "no letter of an abbreviation names a unit, or hides one" {
+  (word, unit) = unit_words[each(0..4)]
+  for short in ["M.S.L.", "a.m.s.l.", "m.s.l", "T.B.M", "M. S. L.", "B.M."] {
+    expect named_units("x\tHeight ({word}) above {short}\n0\t0").1 == some(unit)
+    expect named_units("x\tHeight ({word} {short})\n0\t0").1 == some(unit)
+    expect named_units("x\tHeight above {short}\n0\t0").1 is none
+  }
+
+  expect named_units("Dist.{word}\tElev. {word}.\n0\t0") == (some(unit), some(unit))
 }
 
-fn replace_text(tab: BrowserTab, text: Str) {
-  tab.press_in("Or paste the heights", "ctrl+a")
-  tab.paste("Or paste the heights", text)
+test "empty rows above the headings change nothing" {
+  between = each(",", ";", "\t", " ")
+  text = "distance_ft{between}height_in\n0{between}0\n0.5{between}-1.25"
+  for empty in ["\n", ",\n", ";;\r\n", "\t\n", " , \n\n", "\"\",\"\"\n", "\u{feff},\n"] {
+    expect named_units(empty + text) == (some(:feet), some(:inches))
+    expect read_heights(empty + text, :feet, :inches) == read_heights(text, :feet, :inches)
+  }
+
+  expect problem_with(",\n\n{text}\n1").starts_with("Line 6 should have")
 }
 
-test "the page's own unit can be the one that's chosen, and it outlasts more typing" {
-  tab = pasted("x,z\n0,0\n1,1")
-  expect units_shown(tab) == ["", ""] and tab.count(css(".open-route [role=alert]")) == 2
-  tab.type("Distances are in", "feet")
-  expect tab.is_disabled("Inspect this route")
-  tab.type("Heights are in", "inches")
-  tab.press_in("Or paste the heights", "0")
-  expect tab.texts(css(".open-route .alert"))
-    == ["2 heights along 1.00 ft, with 10.00 in from lowest to highest."]
-}
+test "every row that's skipped as a heading gives both columns one" {
+  for (heading, wanted) in [
+    ("Station (ft),", (NamedUnits.one(:feet), NamedUnits.no_unit)),
+    (",Height (ft ±1 in)", (:no_unit, :several)),
+    ("DistanceMm,HeightMm", (:no_unit, :no_unit)),
+    ("Distance (mm) Height (mm)", (:unmatched, :unmatched)),
+    ("\"Distance\n(m)\",\"Height\n(mm)\"", (:one(:meters), :one(:millimeters))),
+  ] {
+    expect headings_of("{heading}\n0,0\n1,1").map(pair => (pair.0.names, pair.1.names)) == wanted
+  }
 
-test "no unit is carried over from another file to a heading that doesn't name one" {
-  tab = pasted(each("x_m,z_mm\n0,0\n1,1", "x_m,z\n0,0\n1,1", "0,0\n1,1"))
-  tab.type("Heights are in", "centimeters")
-  replace_text(tab, "Station,Elevation\n0,0\n1,1")
-  expect units_shown(tab) == ["", ""] and tab.is_disabled("Inspect this route")
-}
-
-test "one that's chosen before there's any file stays" {
-  tab = open_tab("/")
-  tab.click("Open heights")
-  tab.type("Heights are in", "centimeters")
-  tab.paste("Or paste the heights", "x_m,z\n0,0\n1,1")
-  expect units_shown(tab) == ["meters", "centimeters"] and tab.is_enabled("Inspect this route")
-}
-
-test "a file with no headings opens in the units that are showing" {
-  tab = pasted("0,0\n1,1")
-  expect units_shown(tab) == ["feet", "inches"] and tab.is_enabled("Inspect this route")
-  replace_text(tab, "x_m,z_mm\n0,0\n1,1")
-  replace_text(tab, "0,0\n1,1")
-  expect units_shown(tab) == ["meters", "millimeters"] and tab.is_enabled("Inspect this route")
-}
-
-test "a saved route opens in its saved units, whatever its headings say" {
-  text = "Station,Height (m ±1 mm)\n0,0\n3,1"
-  upload = Upload { name: "Old", text, station_unit: :feet, height_unit: :millimeters }
-  tab = open_tab("/")
-  tab.store(:local, "route", json.encode(Source.upload(upload)))
-  tab.reload()
-  expect route_heading(tab) == ["Old", "2 heights along 3.00 ft"]
-}
-
-test "headings with only spaces between them settle neither unit, and Escape discards the paste" {
-  tab = pasted("Distance (mm) Height (mm)\n0 0\n3000 0\n6000 360\n9000 360")
-  expect tab.texts(css(".open-route [role=alert]")) == [
-    "It isn't clear which heading the distances have. Choose the unit that they're in.",
-    "It isn't clear which heading the heights have. Choose the unit that they're in.",
-  ]
-  expect tab.is_disabled("Inspect this route")
-  tab.press("escape")
-  expect route_heading(tab)[0] == "Library entrance"
-  tab.click("Open heights")
-  expect tab.value("Or paste the heights") == ""
+  expect headings_of(each("", ",\n", "0,0\n1,1", ",\n0,0\n1,1")) is none
+  expect named_units("Distance (ft),Height\n0 0\n1 1") == (some(:feet), none)
 }

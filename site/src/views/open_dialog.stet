@@ -2,7 +2,7 @@ import icons { Icon }
 import uploads
 import widgets/dialog
 import ../column_unit { ColumnUnit }
-import ../heights_file { headings_of }
+import ../headings { headings_of }
 import ../source { Source, Upload }
 import ../state/opening
 import ../state/survey
