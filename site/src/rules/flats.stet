@@ -6,12 +6,14 @@
 import ./corners { ramp_ends }
 import ./faces { Face }
 import ./geometry { Point, Way, are_in_order, foot, inch, one_in_one }
-import ./grade_rule { has_no_face, is_flat, is_run, only_adds_ramps }
+import ./grade_rule {
+  differ_at_pieces, has_no_gain, has_no_sharp_rise, has_only_tall_lips, is_flat, only_adds_ramps,
+}
 import ./grades { Grade, pieces_of }
 import ./profile { Profile }
 import ./race { Race, sure_flats }
 import ./scatter { scatter }
-import ./slope_rule { changes_level_little, gains_an_inch, lead, reaches_between, rises_sharply }
+import ./slope_rule { gains_an_inch, lead }
 
 // A flat gains no more than this on the threshold slope, multiplied by `one_in_one`.
 const most_lead = inch * one_in_one
@@ -27,16 +29,7 @@ const widest_rib = foot
 
 // Which pieces are in a face that changes the level by too much to be a rib.
 pub fn tall_lip_pieces(profile: Profile, faces: [Face]) -> List<Bool> {
-  spec points = profile.points
-  claim result.size == profile.piece_count()
-  claim every i, is_tall in result {
-    if is_tall {
-      any lip in faces {
-        reaches_between(lip.span, points[i], points[i + 1])
-          and not changes_level_little(lip, points)
-      }
-    }
-  }
+  claim has_only_tall_lips(result, profile.points, faces)
 
   var is_tall_lip = List.filled(profile.piece_count(), false)
   for face in faces {
@@ -113,13 +106,7 @@ fn end_of_ribs(
 pub fn regrade_gains(points: [Point], is_break: [Bool], race: Race, edit grades: [Grade]) {
   require points.size == grades.size + 1 and is_break.size == grades.size
   claim only_adds_ramps(grades, old grades)
-  claim every last in 0..points.size {
-    every first in 0..last {
-      if is_flat(grades, is_break, first, last) {
-        not gains_an_inch(points[first], points[last], race.grade, race.threshold)
-      }
-    }
-  }
+  claim has_no_gain(grades, points, is_break, race.grade, race.threshold)
 
   var turn = 0, is_climbing = false
   for i in 0..grades.size {
@@ -157,17 +144,7 @@ pub fn regrade_gains(points: [Point], is_break: [Bool], race: Race, edit grades:
 // The ground as it would be if each tall lip were level.
 pub fn without_lips(profile: Profile, is_tall_lip: [Bool]) -> Profile {
   require is_tall_lip.size == profile.piece_count()
-  spec points = profile.points
-  claim result.points.size == points.size
-    and every i, point in result.points { point.station == points[i].station }
-  claim every last in 0..points.size {
-    every first in 0..last {
-      if has_no_face(is_tall_lip, first, last) {
-        result.points[last].height - result.points[first].height
-          == points[last].height - points[first].height
-      }
-    }
-  }
+  claim differ_at_pieces(result.points, profile.points, is_tall_lip)
 
   profile.without_rises(List.filled_by(is_tall_lip.size, i => {
     if is_tall_lip[i] { profile.piece(i).rise() } else { 0 }
@@ -179,13 +156,7 @@ pub fn regrade_sharp_rises(points: [Point], is_tall_lip: [Bool], race: Race, edi
   require points.size == grades.size + 1 and is_tall_lip.size == grades.size
   proved require are_in_order(points)
   claim only_adds_ramps(grades, old grades)
-  claim every last in 0..points.size {
-    every first in 0..last {
-      if is_run(grades, first, last, :level) {
-        not rises_sharply(points[first], points[last], race.grade, race.threshold)
-      }
-    }
-  }
+  claim has_no_sharp_rise(grades, points, race.grade, race.threshold)
 
   most_rise = tallest_rib * one_in_one + race.threshold * sharp_reach
   before: List<Grade> = grades

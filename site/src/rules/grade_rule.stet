@@ -3,7 +3,10 @@ import ./faces { Face }
 import ./geometry { Point, Span, are_in_order, inch }
 import ./grades { Grade }
 import ./limits { Limits }
-import ./slope_rule { is_plain_slope, is_slope, reaches_between }
+import ./slope_rule {
+  changes_level_little, gains_an_inch, is_climb, is_plain_slope, is_slope, reaches_between,
+  rises_sharply,
+}
 
 pub spec fn opposite(ramp: Grade) -> Grade {
   if ramp == :up { :down } else { :up }
@@ -145,6 +148,92 @@ pub proof fn keeps_ramps_backward(
   }
 }
 
+pub spec fn has_every_slope(
+  grades: [Grade],
+  points: [Point],
+  faces: [Face],
+  limits: Limits,
+) -> Bool {
+  every last in 0..points.size {
+    every first in 0..last {
+      if is_plain_slope(points, first, last, faces, limits) {
+        is_run(grades, first, last, :up) or is_run(grades, first, last, :down)
+      }
+    }
+  }
+}
+
+pub spec fn has_only_true_steps(
+  grades: [Grade],
+  points: [Point],
+  faces: [Face],
+  limits: Limits,
+) -> Bool {
+  grades.size == points.size - 1 and every i, grade in grades {
+    grade != :step or any face in faces {
+      face.height.abs() > limits.step_above and reaches_between(face.span, points[i], points[i + 1])
+    }
+  }
+}
+
+// Whether each piece that's said to be in a tall lip has one that reaches it.
+pub spec fn has_only_tall_lips(is_tall_lip: [Bool], points: [Point], faces: [Face]) -> Bool {
+  is_tall_lip.size == points.size - 1 and every i, is_tall in is_tall_lip {
+    if is_tall {
+      any lip in faces {
+        reaches_between(lip.span, points[i], points[i + 1])
+          and not changes_level_little(lip, points)
+      }
+    }
+  }
+}
+
+// Whether two lists of samples have the same stations, and rise alike but for those pieces.
+pub spec fn differ_at_pieces(evened: [Point], points: [Point], is_left_out: [Bool]) -> Bool {
+  evened.size == points.size
+    and (every i, point in evened { point.station == points[i].station })
+    and every last in 0..points.size {
+      every first in 0..last {
+        if has_no_face(is_left_out, first, last) {
+          evened[last].height - evened[first].height == points[last].height - points[first].height
+        }
+      }
+    }
+}
+
+// Whether no level stretch that has no break in it gains an inch on the threshold slope.
+pub spec fn has_no_gain(
+  grades: [Grade],
+  points: [Point],
+  is_break: [Bool],
+  grade: Grade,
+  threshold: Int,
+) -> Bool {
+  every last in 0..points.size {
+    every first in 0..last {
+      if is_flat(grades, is_break, first, last) {
+        not gains_an_inch(points[first], points[last], grade, threshold)
+      }
+    }
+  }
+}
+
+// Whether no level stretch rises sharply.
+pub spec fn has_no_sharp_rise(
+  grades: [Grade],
+  points: [Point],
+  grade: Grade,
+  threshold: Int,
+) -> Bool {
+  every last in 0..points.size {
+    every first in 0..last {
+      if is_run(grades, first, last, :level) {
+        not rises_sharply(points[first], points[last], grade, threshold)
+      }
+    }
+  }
+}
+
 // A plain slope has no dome in it, so it's as much of a slope on the `ground` under the domes.
 pub proof fn domes_hide_no_slope(
   grades: [Grade],
@@ -169,13 +258,7 @@ pub proof fn domes_hide_no_slope(
     }
   }
 
-  claim every last in 0..points.size {
-    every first in 0..last {
-      if is_plain_slope(points, first, last, faces, limits) {
-        is_run(grades, first, last, :up) or is_run(grades, first, last, :down)
-      }
-    }
-  }
+  claim has_every_slope(grades, points, faces, limits)
 
   prove every last in 0..points.size {
     every first in 0..last {
@@ -191,5 +274,45 @@ pub proof fn domes_hide_no_slope(
 
     prove is_slope(ground, first, last, :up, limits.ramp_above)
       or is_slope(ground, first, last, :down, limits.ramp_above)
+  }
+}
+
+// A climb has no step and no tall lip in it, so the passes that look at the flats find it if the
+// earlier ones, which gave the `plain` grades, didn't.
+pub proof fn ribs_hide_no_climb(
+  grades: [Grade],
+  plain: [Grade],
+  points: [Point],
+  evened: [Point],
+  is_tall_lip: [Bool],
+  faces: [Face],
+  limits: Limits,
+) {
+  require are_in_order(points) and only_adds_ramps(grades, plain)
+  require has_only_true_steps(plain, points, faces, limits)
+  require has_only_tall_lips(is_tall_lip, points, faces)
+  require differ_at_pieces(evened, points, is_tall_lip)
+  require has_no_gain(grades, points, is_tall_lip, :up, limits.ramp_above)
+  require has_no_gain(grades, points, is_tall_lip, :down, limits.ramp_above)
+  require has_no_sharp_rise(grades, evened, :up, limits.ramp_above)
+  require has_no_sharp_rise(grades, evened, :down, limits.ramp_above)
+  claim every last in 0..points.size {
+    every first in 0..last {
+      if is_climb(points, first, last, faces, limits) {
+        any i in first..last { grades[i] is :up | :down }
+      }
+    }
+  }
+
+  prove every last in 0..points.size {
+    every first in 0..last {
+      if is_climb(points, first, last, faces, limits) {
+        any i in first..last { grades[i] is :up | :down }
+      }
+    }
+  } by {
+    prove has_no_face(is_tall_lip, first, last)
+    prove every i in first..last { grades[i] != :step }
+    prove not is_run(grades, first, last, :level)
   }
 }

@@ -7,7 +7,9 @@ import ./flats {
   with_sure_flats, without_lips,
 }
 import ./geometry { Line, Point, Span, inch }
-import ./grade_rule { differ_at_faces, has_only_faces, only_adds_ramps }
+import ./grade_rule {
+  differ_at_faces, has_every_slope, has_only_faces, has_only_true_steps, only_adds_ramps,
+}
 import ./limits { Limits }
 import ./profile { Profile }
 import ./race { Race }
@@ -61,6 +63,9 @@ pub fn grade_pieces(
 
   // 4. Steps are graded, and each lip goes with any ramp that it touches, now that those have ends.
   grade_faces(profile, changes, limits, edit grades)
+  spec plain = grades
+  prove has_only_true_steps(plain, points, faces, limits)
+  prove has_every_slope(plain, points, faces, limits)
 
   // Ribs can hide a ramp from all of that. So the next four passes look again at what's still
   // level, on the heights as they were given, and leave out only the lips that are too tall for
@@ -87,6 +92,9 @@ pub fn grade_pieces(
 
   // 9. A dip goes with the ramp that's on both its sides, which is only known once all are found.
   carry_ramps_over_dips(profile, dips, edit grades)
+  proof grade_rule.ribs_hide_no_climb(
+    grades, plain, points, evened.points, is_tall_lip, faces, limits,
+  )
   grades
 }
 
