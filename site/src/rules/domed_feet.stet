@@ -134,6 +134,7 @@ fn fits_band(samples: [Point], height: Int) -> Bool {
     (least, most) = (edge.scaled_clearance(top), edge.scaled_clearance(bottom))
     if least >= 0 and most <= height * edge.run() { return true }
 
+    // The edge passes through `high`, and the band's whole height over `low`.
     prove room(edge, high) == 0 and room(edge, low) == height * edge.run()
     prove every band: Line {
       bottom.station < top.station

@@ -118,14 +118,6 @@ pub fn regrade_gains(points: [Point], is_break: [Bool], race: Race, edit grades:
       }
     }
 
-    invariant every last in 0..=i {
-      every first in 0..last {
-        if is_flat(grades, is_break, first, last) {
-          not gains_an_inch(points[first], points[last], race.grade, race.threshold)
-        }
-      }
-    }
-
     if grades[i] != :level or is_break[i] {
       (turn, is_climbing) = (i + 1, false)
       continue

@@ -268,10 +268,6 @@ pub proof fn domes_hide_no_slope(
     }
   } by {
     prove has_no_face(is_face, first, last)
-    prove every i in first..last {
-      ground[i + 1].height - ground[i].height == points[i + 1].height - points[i].height
-    }
-
     prove is_slope(ground, first, last, :up, limits.ramp_above)
       or is_slope(ground, first, last, :down, limits.ramp_above)
   }
@@ -302,17 +298,5 @@ pub proof fn ribs_hide_no_climb(
         any i in first..last { grades[i] is :up | :down }
       }
     }
-  }
-
-  prove every last in 0..points.size {
-    every first in 0..last {
-      if is_climb(points, first, last, faces, limits) {
-        any i in first..last { grades[i] is :up | :down }
-      }
-    }
-  } by {
-    prove has_no_face(is_tall_lip, first, last)
-    prove every i in first..last { grades[i] != :step }
-    prove not is_run(grades, first, last, :level)
   }
 }

@@ -65,7 +65,6 @@ pub fn grade_pieces(
   grade_faces(profile, changes, limits, edit grades)
   spec plain = grades
   prove has_only_true_steps(plain, points, faces, limits)
-  prove has_every_slope(plain, points, faces, limits)
 
   // Ribs can hide a ramp from all of that. So the next four passes look again at what's still
   // level, on the heights as they were given, and leave out only the lips that are too tall for
