@@ -1,7 +1,7 @@
 import json
 import test_tabs { css, open_tab }
 import ./source { Source, Upload }
-import ./steps { heights, open_route, paste_route, route_heading, rows, walkway }
+import ./steps { enter, heights, open_route, paste_route, route_heading, rows, walkway }
 
 with test_tabs
 
@@ -122,4 +122,6 @@ test "the example in README.md has the findings and the caution that it says" {
   ]
   expect tab.texts(css(".caution"))
     == ["Some heights are 240.00 in apart, so lips and hollows between them may be missed."]
+  enter(tab, "Shortest landing", "48")
+  expect tab.is_visible("No findings")
 }
