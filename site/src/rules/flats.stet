@@ -13,7 +13,7 @@ import ./grades { Grade, pieces_of }
 import ./profile { Profile }
 import ./race { Race, sure_flats }
 import ./scatter { scatter }
-import ./slope_rule { gains_an_inch, lead }
+import ./slope_rule { lead }
 
 // A flat gains no more than this on the threshold slope, multiplied by `one_in_one`.
 const most_lead = inch * one_in_one

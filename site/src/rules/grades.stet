@@ -7,9 +7,7 @@ import ./flats {
   with_sure_flats, without_lips,
 }
 import ./geometry { Line, Point, Span, inch }
-import ./grade_rule {
-  differ_at_faces, has_every_slope, has_only_faces, has_only_true_steps, only_adds_ramps,
-}
+import ./grade_rule { differ_at_faces, has_only_faces, has_only_true_steps, only_adds_ramps }
 import ./limits { Limits }
 import ./profile { Profile }
 import ./race { Race }

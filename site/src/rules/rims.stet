@@ -29,8 +29,8 @@ pub fn Rim.grade(self) -> Grade { @side?.grade else :level }
 
 // The ground beside a rim, which gives the dip its line. Its shoulder is its nearest 12 in.
 pub data Side {
-  near: Point,  // Its end at the rim.
-  far: Point,
+  near: Point,        // Its end at the rim.
+  far: Point,         // Its other end.
   grade: Grade,       // Whether it's level, or slopes up or down.
   texture: Int,       // How far its shoulder is from straight.
   exact_line: Line?,  // The shoulder's line, if it's perfectly straight.
